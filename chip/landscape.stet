@@ -1,0 +1,71 @@
+// The caller's map: a grid of heights and a grid of colors.
+
+import ./color { Color, Mixture }
+
+// The chip's positions are signed 16.16 fixed-point numbers, which reach this many cells.
+pub const max_side = 32_768
+
+pub type Side = Int where 1 <= it <= max_side
+
+// The width of a cell, in the unit that heights are given in.
+pub type CellSize = Int where 1 <= it <= 65_535
+
+pub type BadGrid = bad_side(Int) | ragged | sizes_differ | bad_cell_size(Int)
+
+BadGrid is Shown {
+  fn text(self) -> Text {
+    match self {
+      :bad_side(cells) => "a side of the map has {cells} cells, and must have 1 to {max_side}"
+      :ragged => "the grid's last row is incomplete"
+      :sizes_differ => "the grids of heights and colors have different sizes"
+      :bad_cell_size(size) => "the cell size is {size}, and must be 1 to 65535"
+    }
+  }
+}
+
+// A cell has one color. Its height is that of its northwest corner, and the ground slopes evenly
+// from there to its neighbors.
+pub type Landscape {
+  pub readonly columns: Side,
+  pub readonly rows: Side,
+  pub readonly cell_size: CellSize,
+  heights: List<u16>,
+  colors: List<Color>,
+} where heights.size == columns * rows and colors.size == heights.size
+
+// Both grids go row by row from the northwest corner. cell_size is a cell's width in the unit of
+// the heights, such as 10 for heights in meters on a 10 m grid.
+pub fn Landscape.new(
+  columns: Int,
+  take heights: List<u16>,
+  take colors: List<Color>,
+  cell_size: Int,
+) -> Landscape fails BadGrid {
+  width = Side.of(columns) else fail :bad_side(columns)
+  if heights.size != colors.size { fail :sizes_differ }
+  if heights.size % width != 0 { fail :ragged }
+  rows = Side.of(heights.size / width) else fail :bad_side(heights.size / width)
+  size = CellSize.of(cell_size) else fail :bad_cell_size(cell_size)
+  Landscape { columns: width, rows, cell_size: size, heights, colors }
+}
+
+// Returns a cell's height. The last row and column continue past the edge, so that they have
+// neighbors to slope toward.
+pub fn Landscape.height(self, x: Size, y: Size) -> u16 { @heights[@index(x, y)] }
+
+// Returns a cell's color. The last row and column continue past the edge.
+pub fn Landscape.color(self, x: Size, y: Size) -> Color { @colors[@index(x, y)] }
+
+// Returns the mean color of a square of cells, given its northwest corner.
+internal fn Landscape.mean_color(self, x: Size, y: Size, side: Side) -> Color {
+  var mixture = Mixture.new()
+  for row in y..y + side {
+    for column in x..x + side { mixture.add(@color(column, row)) }
+  }
+
+  mixture.mean()
+}
+
+fn Landscape.index(self, x: Size, y: Size) -> Size {
+  min(y, @rows - 1) * @columns + min(x, @columns - 1)
+}
