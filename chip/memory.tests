@@ -1,0 +1,51 @@
+// Three tiles by two, with the last of each cut short. A cell's color is its number.
+fn bumpy() -> Landscape {
+  heights = List.filled_by(70 * 40, i => u16(i * i % 1000))
+  Landscape.new(70, heights, List<Color>.filled_by(70 * 40, i => u32(i)), 1)
+}
+
+test "a loaded tile gives each cell's own height and color" {
+  land = bumpy()
+  var memory = TileMemory.new(land, 99)
+  expect memory.slots.size == 6
+  for tile in 0..6 { memory.install(land, tile, 5 - tile) }
+  for y in 0..40 {
+    for x in 0..70 {
+      ground = memory.ground_at(x * cell, y * cell)
+      expect ground.height == Int(land.height(x, y)) * 256 and not ground.is_coarse
+      expect memory.color_of(ground) == y * 70 + x
+    }
+  }
+}
+
+test "ground slopes evenly, even toward a tile that isn't loaded" {
+  land = bumpy()
+  var memory = TileMemory.new(land, 1)
+  memory.install(land, 0, 0)
+  corners = land.height(31, 31) + land.height(32, 31) + land.height(31, 32) + land.height(32, 32)
+  expect memory.ground_at(63 * cell / 2, 63 * cell / 2).height == Int(corners) * 64
+}
+
+test "a missing tile gives every fourth height, and mean colors" {
+  land = bumpy()
+  memory = TileMemory.new(land, 0)
+  expect memory.ground_at(36 * cell, 8 * cell).height == Int(land.height(36, 8)) * 256
+
+  ground = memory.ground_at(38 * cell, 8 * cell)
+  expect ground.is_coarse
+  expect ground.height == Int(land.height(36, 8) + land.height(40, 8)) * 128
+  expect memory.color_of(ground) == land.mean_color(36, 8, 4)
+}
+
+test "an evicted tile goes back to its coarse copy, and not to its slot's new tile" {
+  land = bumpy()
+  var memory = TileMemory.new(land, 1)
+  before = memory.ground_at(5 * cell, 6 * cell)
+  memory.install(land, 0, 0)
+  expect memory.ground_at(5 * cell, 6 * cell) != before
+
+  memory.evict(0)
+  memory.install(land, 4, 0)
+  expect memory.ground_at(5 * cell, 6 * cell) == before
+  expect memory.is_loaded(4) and not memory.is_loaded(0)
+}
