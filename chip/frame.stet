@@ -14,6 +14,7 @@ pub data Frame {
   height: ScreenSide,
   pixels: List<Color>,   // Row by row, from the top left.
   terrain_pixels: Size,  // How many times the chip wrote a pixel of terrain.
+  tiles_loaded: Size,    // How many tiles the loader finished during the frame.
   sacrifice: Sacrifice,
 } where pixels.size == width * height
 

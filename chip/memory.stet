@@ -74,6 +74,11 @@ pub fn TileMemory.new(land: Landscape, slot_count: Size) -> TileMemory {
 
 pub fn TileMemory.tile_count(self) -> Size { @pages.size }
 
+// Returns the tile that holds a cell.
+pub fn TileMemory.tile_at(self, x: Size, y: Size) -> Tile {
+  y / tile_side * @tiles_across + x / tile_side
+}
+
 pub fn TileMemory.is_loaded(self, tile: Tile) -> Bool { @pages[tile].shift == 0 }
 
 // Empties a slot. The tile that was there goes back to its coarse copy.
@@ -116,7 +121,7 @@ inline fn patch_side(shift: Shift) -> Int { (tile_side >> shift) + 1 }
 pub type Ground { pub readonly height: Elevation, pub readonly is_coarse: Bool, address: Size }
 
 pub inline fn TileMemory.ground_at(self, x: Coordinate, y: Coordinate) -> Ground {
-  page = @pages[y / (tile_side * cell) * @tiles_across + x / (tile_side * cell)]
+  page = @pages[@tile_at(x / cell, y / cell)]
   side = patch_side(page.shift)
 
   // These are in 256ths of the distance between the patch's points.

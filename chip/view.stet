@@ -147,3 +147,11 @@ fn depths_inside(start: Position, step: Direction, side: Side) -> (Int, Int) {
 
   if 0 <= start <= last_inside { (1, max_depth_steps) } else { (1, 0) }
 }
+
+// Returns how far ahead of the camera a position is, and how far to its right, in fixed point.
+pub fn View.ahead_and_right(self, x: Position, y: Position) -> (Int, Int) {
+  (east, south) = (x - @x, y - @y)
+  ahead = (east * @forward_x + south * @forward_y) >> 16
+  right = (south * @forward_x - east * @forward_y) >> 16
+  (ahead, right)
+}

@@ -38,7 +38,8 @@ test "a camera under the ground sees only ground, with each pixel written once" 
 }
 
 test "a frame keeps nothing of the one before" {
-  var used = Machine.new(plain(20), small), fresh = Machine.new(plain(20), small)
+  specs = Specs { ..small, load_rate: 0 }
+  var used = Machine.new(plain(20), specs), fresh = Machine.new(plain(20), specs)
   _ = used.draw(Camera { ..northward, altitude: -5.0 })
   expect used.draw(northward).pixels == fresh.draw(northward).pixels
 }
