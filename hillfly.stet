@@ -4,12 +4,14 @@ pub module
 
 import ./chip/color
 import ./chip/column { Column }
+import ./chip/cycles
+import ./chip/detail { Plan, affordable_plan, sampled_depths }
 import ./chip/frame
 import ./chip/landscape
 import ./chip/loader { Loader, cells_per_tile }
 import ./chip/march { Air, Rung, Tally, march }
 import ./chip/memory { TileMemory }
-import ./chip/view { Depth, View, max_depth_steps, steps_per_cell }
+import ./chip/view { Depth, View, steps_per_cell }
 
 pub type Color = color.Color
 pub type Side = landscape.Side
@@ -21,33 +23,42 @@ pub type BadCamera = view.BadCamera
 pub type ScreenSide = view.ScreenSide
 pub type Frame = frame.Frame
 pub type Sacrifice = frame.Sacrifice
-
-// A number of cells straight ahead, as far as the chip's 16-bit depths reach.
-pub type Distance = Int where 1 <= it <= max_depth_steps / steps_per_cell
+pub type Distance = detail.Distance
 
 // The console's hardware and settings.
 pub data Specs {
   width: ScreenSide = 320,
   height: ScreenSide = 200,
   view_distance: Distance = 800,
+  cycle_budget: Size = 1_000_000,        // For each frame.
   tile_slots: Size = 128,                // How many tiles of 32 by 32 cells the memory holds.
   load_rate: Size = 3 * cells_per_tile,  // How many cells the loader copies during a frame.
   sky: Color = 0x4f_8fdc,
   haze: Color = 0xcf_e0ee,
 }
 
+// A budget that couldn't fill the screen even at the lowest detail.
+pub data BudgetTooSmall { needed: Size }
+
+BudgetTooSmall is Shown {
+  fn text(self) -> Text { "this screen needs a cycle_budget of at least {@needed}" }
+}
+
 fn Specs.reach(self) -> Depth { @view_distance * steps_per_cell }
 
 // A console with a map in it. It remembers which tiles are loaded from one frame to the next.
 pub type Machine {
-  specs: Specs,
+  pub readonly specs: Specs,
   land: Landscape,
   memory: TileMemory,
   loader: Loader,
   columns: List<Column>,
-}
+} where specs.cycle_budget >= cycles.minimum(specs.width, specs.height)
 
-pub fn Machine.new(take land: Landscape, specs: Specs = Specs {}) -> Machine {
+pub fn Machine.new(take land: Landscape, specs: Specs = Specs {}) -> Machine fails BudgetTooSmall {
+  needed = cycles.minimum(specs.width, specs.height)
+  if specs.cycle_budget < needed { fail BudgetTooSmall { needed } }
+
   memory = TileMemory.new(land, specs.tile_slots)
   columns = List.filled(specs.width, Column.new(specs.height))
   Machine { specs, land, memory, loader: Loader.new(), columns }
@@ -72,28 +83,57 @@ fn Machine.view_of(self, camera: Camera) -> View {
 
 // Draws the next frame. The tiles that the loader finishes meanwhile are ready for the one after.
 pub fn Machine.draw(edit self, camera: Camera) -> Frame fails BadCamera {
+  claim if succeeds { result.cycles <= @specs.cycle_budget }
+
   view = @view_of(camera)
   air = Air.new(view, @specs.sky, @specs.haze, @specs.reach())
-  rungs = List.filled_by(air.reach, i => {
-    Rung { depth: i + 1, scale: view.scale_at(i + 1), haze: air.haze_at(i + 1) }
-  })
+  stretches =
+    List.filled_by(view.width, x => { view.ray(x).over_map(@land.columns, @land.rows, air.reach) })
 
-  var tally = Tally {}
-  for x in 0..view.width {
-    stretch = view.ray(x).over_map(@memory.columns, @memory.rows, air.reach)
-    (first, end) = if stretch is some(found) { (found.near - 1, found.far) } else { (0, 0) }
-    tally.add(march(view, x, rungs[first..end], @memory, air, edit @columns[x]))
-  }
+  // The detail is chosen for the worst case before anything is drawn, so it's even across the
+  // screen.
+  screen_cycles = cycles.for_screen(view.width, view.height)
+  allowance = (@specs.cycle_budget - screen_cycles) / cycles.per_sample
+  plan = affordable_plan(stretches, @specs.view_distance, allowance)
+  tally = draw_terrain(view, plan, @memory, air, edit @columns)
 
   tiles_loaded = @loader.run(edit @memory, @land, view, air.reach, @specs.load_rate)
   Frame {
     width: view.width,
     height: view.height,
     pixels: scan_out(@columns, view.height),
+    cycles: screen_cycles + tally.samples * cycles.per_sample,
     terrain_pixels: tally.terrain_pixels,
     tiles_loaded,
-    sacrifice: Sacrifice { coarse_pixels: tally.coarse_pixels },
+    sacrifice: Sacrifice {
+      full_detail_distance: plan.sharp,
+      skipped_samples: Plan.new(stretches, @specs.view_distance).samples - plan.samples,
+      coarse_pixels: tally.coarse_pixels,
+    },
   }
+}
+
+fn draw_terrain(
+  view: View,
+  plan: Plan,
+  memory: TileMemory,
+  air: Air,
+  edit columns: [Column],
+) -> Tally {
+  claim result.samples <= plan.samples
+
+  rungs = sampled_depths(plan.sharp, air.reach).map(depth => {
+    Rung { depth, scale: view.scale_at(depth), haze: air.haze_at(depth) }
+  })
+
+  var tally = Tally {}
+  for x, run in plan.runs {
+    invariant tally.samples <= plan.runs[..x].sum(each => each.count)
+
+    tally.add(march(view, x, rungs[run.start..run.start + run.count], memory, air, edit columns[x]))
+  }
+
+  tally
 }
 
 // Reads the columns out row by row, as a display does.

@@ -1,10 +1,18 @@
 // What the console returns for each camera.
 
 import ./color { Color }
+import ./detail { Distance }
 import ./view { ScreenSide }
 
 // The detail that a frame gave up.
 pub data Sacrifice {
+  // The terrain has all of its detail out to this many cells, half of it out to twice as many, a
+  // quarter out to four times, and so on. It's the view distance if the cycles were enough.
+  full_detail_distance: Distance,
+
+  // The samples of the map, hidden or not, that full detail has and this frame's detail doesn't.
+  skipped_samples: Size,
+
   // The terrain pixels that were drawn from coarse copies, because their tiles weren't loaded.
   coarse_pixels: Size,
 }
@@ -13,6 +21,7 @@ pub data Frame {
   width: ScreenSide,
   height: ScreenSide,
   pixels: List<Color>,   // Row by row, from the top left.
+  cycles: Size,          // How many cycles the chip took.
   terrain_pixels: Size,  // How many times the chip wrote a pixel of terrain.
   tiles_loaded: Size,    // How many tiles the loader finished during the frame.
   sacrifice: Sacrifice,

@@ -1,0 +1,27 @@
+test "the stride doubles each time that the distance does" {
+  expect sampled_depths(3, 50) == [1, 2, 3, 4, 5, 6, 8, 10, 12, 16, 20, 24, 32, 40, 48]
+  expect sampled_depths(3, 4) == [1, 2, 3, 4]
+  expect sampled_depths(1, max_depth_steps).size == fewest_samples
+}
+
+type Near = Int where 1 <= it <= 200
+
+test "less detail only removes samples, and none in the foreground" (sharp: Near, reach: Depth) {
+  more = Set.of(sampled_depths(sharp + 1, reach))
+  less = Set.of(sampled_depths(sharp, reach))
+  expect more.has_all(less)
+  expect more.difference(less).all(depth => depth > 2 * sharp)
+}
+
+test "counting a stretch's samples agrees with listing them" (sharp: Near, stretch: Stretch) {
+  depths = sampled_depths(sharp, max_depth_steps)
+  Run { start, count } = samples_in(stretch, sharp)
+  expect depths[start..start + count]
+    == depths.filter(depth => stretch.near <= depth <= stretch.far)
+}
+
+test "a ray that misses the map leaves its samples to the others" {
+  whole = Stretch { near: 1, far: 64 }
+  expect affordable_plan([whole, whole], 32, 64).sharp == 8
+  expect affordable_plan([whole, none], 32, 64).sharp == 32
+}
