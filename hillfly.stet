@@ -11,6 +11,7 @@ import ./chip/landscape
 import ./chip/loader { Loader, cells_per_tile }
 import ./chip/march { Air, Rung, Tally, march }
 import ./chip/memory { TileMemory }
+import ./chip/sprite
 import ./chip/view { Depth, View, steps_per_cell }
 
 pub type Color = color.Color
@@ -21,6 +22,8 @@ pub type BadGrid = landscape.BadGrid
 pub type Camera = view.Camera
 pub type BadCamera = view.BadCamera
 pub type ScreenSide = view.ScreenSide
+pub type Sprite = sprite.Sprite
+pub type BadSprite = sprite.BadSprite
 pub type Frame = frame.Frame
 pub type Sacrifice = frame.Sacrifice
 pub type Distance = detail.Distance

@@ -1,0 +1,29 @@
+// The console's built-in letters.
+
+pub const width = 3
+pub const height = 5
+
+const characters = "abcdefghijklmnopqrstuvwxyz0123456789 -.'<>"
+
+// There's a shape for each character. Its digits are its rows from the top down, in which 4, 2 and
+// 1 stand for the pixels from left to right.
+const shapes = [
+  25755, 65656, 34443, 65556, 74647, 74644, 34553, 55755, 72227, 11152, 55655, 44447, 57755,
+  65555, 25552, 65644, 25573, 65655, 34216, 72222, 55557, 55552, 55775, 55255, 55222, 71247,
+  75557, 26227, 61247, 61216, 55711, 74616, 34757, 71222, 75757, 75716,
+  0, 700, 2, 22000, 12421, 42124,
+]
+
+pub type Glyph { shape: Int }
+
+pub fn glyph(character: Char) -> Glyph? {
+  byte = try u8.of(Int(character))
+  Glyph { shape: shapes[try characters.bytes.find(byte.lower_ascii())] }
+}
+
+// Any pixel outside the glyph is blank.
+pub fn Glyph.has_ink(self, x: Int, y: Int) -> Bool {
+  if not (0 <= x < width and 0 <= y < height) { return false }
+  row = @shape / 10.pow(height - 1 - y) % 10
+  (row >> (width - 1 - x)) & 1 == 1
+}
