@@ -11,6 +11,7 @@ import ./chip/landscape
 import ./chip/loader { Loader, cells_per_tile }
 import ./chip/march { Air, Rung, Tally, march }
 import ./chip/memory { TileMemory }
+import ./chip/signposts { Post, affordable_billboards, project }
 import ./chip/sprite
 import ./chip/view { Depth, View, steps_per_cell }
 
@@ -24,6 +25,7 @@ pub type BadCamera = view.BadCamera
 pub type ScreenSide = view.ScreenSide
 pub type Sprite = sprite.Sprite
 pub type BadSprite = sprite.BadSprite
+pub type Signpost = signposts.Signpost
 pub type Frame = frame.Frame
 pub type Sacrifice = frame.Sacrifice
 pub type Distance = detail.Distance
@@ -40,11 +42,17 @@ pub data Specs {
   haze: Color = 0xcf_e0ee,
 }
 
-// A budget that couldn't fill the screen even at the lowest detail.
-pub data BudgetTooSmall { needed: Size }
+pub type BadSetup =
+  | budget_too_small(Size)  // This holds the least that fills the screen at the lowest detail.
+  | signpost_off_map(Size)  // This holds the signpost's position in the list.
 
-BudgetTooSmall is Shown {
-  fn text(self) -> Text { "this screen needs a cycle_budget of at least {@needed}" }
+BadSetup is Shown {
+  fn text(self) -> Text {
+    match self {
+      :budget_too_small(needed) => "this screen needs a cycle_budget of at least {needed}"
+      :signpost_off_map(index) => "signpost {index} isn't on the map"
+    }
+  }
 }
 
 fn Specs.reach(self) -> Depth { @view_distance * steps_per_cell }
@@ -53,18 +61,25 @@ fn Specs.reach(self) -> Depth { @view_distance * steps_per_cell }
 pub type Machine {
   pub readonly specs: Specs,
   land: Landscape,
+  posts: List<Post>,
   memory: TileMemory,
   loader: Loader,
   columns: List<Column>,
 } where specs.cycle_budget >= cycles.minimum(specs.width, specs.height)
 
-pub fn Machine.new(take land: Landscape, specs: Specs = Specs {}) -> Machine fails BudgetTooSmall {
+pub fn Machine.new(take land: Landscape, specs: Specs = Specs {}, signs: [Signpost] = []) -> Machine
+    fails BadSetup {
   needed = cycles.minimum(specs.width, specs.height)
-  if specs.cycle_budget < needed { fail BudgetTooSmall { needed } }
+  if specs.cycle_budget < needed { fail :budget_too_small(needed) }
+
+  var posts = List<Post>()
+  for index, sign in signs {
+    posts.push(Post.of(sign, land) else fail :signpost_off_map(index))
+  }
 
   memory = TileMemory.new(land, specs.tile_slots)
   columns = List.filled(specs.width, Column.new(specs.height))
-  Machine { specs, land, memory, loader: Loader.new(), columns }
+  Machine { specs, land, posts, memory, loader: Loader.new(), columns }
 }
 
 // Fills the memory with the tiles that a camera needs most, as a loading screen would. Without it,
@@ -93,25 +108,42 @@ pub fn Machine.draw(edit self, camera: Camera) -> Frame fails BadCamera {
   stretches =
     List.filled_by(view.width, x => { view.ray(x).over_map(@land.columns, @land.rows, air.reach) })
 
+  // Signposts may reserve half of the spare cycles, so that a crowd of them can't blur the terrain.
+  billboards = project(@posts, view, air.reach, @memory)
+  spare = @specs.cycle_budget - cycles.minimum(view.width, view.height)
+  (_, reserved) = affordable_billboards(billboards, spare / 2)
+
   // The detail is chosen for the worst case before anything is drawn, so it's even across the
   // screen.
   screen_cycles = cycles.for_screen(view.width, view.height)
-  allowance = (@specs.cycle_budget - screen_cycles) / cycles.per_sample
+  allowance = (@specs.cycle_budget - screen_cycles - reserved) / cycles.per_sample
   plan = affordable_plan(stretches, @specs.view_distance, allowance)
   tally = draw_terrain(view, plan, @memory, air, edit @columns)
+  terrain_cycles = screen_cycles + tally.samples * cycles.per_sample
+
+  // They also get whatever the terrain turned out not to need.
+  (drawn, sprite_cycles) = affordable_billboards(billboards, @specs.cycle_budget - terrain_cycles)
+  var shown_signposts = List<Size>()
+  for billboard in billboards[..drawn] {
+    if billboard.draw(@posts[billboard.index], air, edit @columns) {
+      shown_signposts.push(billboard.index)
+    }
+  }
 
   tiles_loaded = @loader.run(edit @memory, @land, view, air.reach, @specs.load_rate)
   Frame {
     width: view.width,
     height: view.height,
     pixels: scan_out(@columns, view.height),
-    cycles: screen_cycles + tally.samples * cycles.per_sample,
+    cycles: terrain_cycles + sprite_cycles,
     terrain_pixels: tally.terrain_pixels,
     tiles_loaded,
+    shown_signposts,
     sacrifice: Sacrifice {
       full_detail_distance: plan.sharp,
       skipped_samples: Plan.new(stretches, @specs.view_distance).samples - plan.samples,
       coarse_pixels: tally.coarse_pixels,
+      dropped_signposts: billboards[drawn..].map(billboard => billboard.index),
     },
   }
 }

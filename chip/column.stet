@@ -13,8 +13,8 @@ pub type Column {
   pub readonly depths: List<u16>,
   pub readonly top: Size,
 } where depths.size == colors.size and top <= colors.size
-  // No row is drawn twice: the drawn part only grows, and what's in it stays as it is.
-  claim every pub method except [restart] {
+  // No row is drawn twice: the drawn part only grows, and only a sprite can change what's in it.
+  claim every pub method except [restart, draw_sprite] {
     @top <= old @top
       and @colors[old @top..] == (old @colors)[old @top..]
       and @depths[old @top..] == (old @depths)[old @top..]
@@ -51,4 +51,25 @@ pub fn Column.draw_backdrop(edit self, row: Int, backdrop: [Color]) {
   @colors[new_top..@top].copy_from(backdrop[new_top..@top])
   @depths[new_top..@top].fill(backdrop_depth)
   @top = new_top
+}
+
+// Draws a pixel of a sprite if what's there is farther away, and returns whether it was.
+pub inline fn Column.draw_sprite(edit self, y: Size, color: Color, depth: Depth) -> Bool {
+  claim result == ((old @depths)[y] > depth)
+  claim if result { @colors[y] == color and @depths[y] == depth }
+  claim @keeps_nearer(old self, depth)
+
+  if @depths[y] <= depth { return false }
+  @colors[y] = color
+  @depths[y] = u16(depth)
+  true
+}
+
+// Whether each pixel that was at this depth or nearer is still as it was.
+pub spec fn Column.keeps_nearer(self, before: Column, depth: Depth) -> Bool {
+  @colors.size == before.colors.size and every y in 0..@colors.size {
+    if before.depths[y] <= depth {
+      @colors[y] == before.colors[y] and @depths[y] == before.depths[y]
+    }
+  }
 }

@@ -15,15 +15,20 @@ pub data Sacrifice {
 
   // The terrain pixels that were drawn from coarse copies, because their tiles weren't loaded.
   coarse_pixels: Size,
+
+  // The positions in the caller's list of the signposts that were in view, hidden or not, and that
+  // there were no cycles left for. They're nearest first, and no nearer than any that was drawn.
+  dropped_signposts: List<Size>,
 }
 
 pub data Frame {
   width: ScreenSide,
   height: ScreenSide,
-  pixels: List<Color>,   // Row by row, from the top left.
-  cycles: Size,          // How many cycles the chip took.
-  terrain_pixels: Size,  // How many times the chip wrote a pixel of terrain.
-  tiles_loaded: Size,    // How many tiles the loader finished during the frame.
+  pixels: List<Color>,          // Row by row, from the top left.
+  cycles: Size,                 // How many cycles the chip took.
+  terrain_pixels: Size,         // How many times the chip wrote a pixel of terrain.
+  tiles_loaded: Size,           // How many tiles the loader finished during the frame.
+  shown_signposts: List<Size>,  // Those that have a pixel in the picture, nearest first.
   sacrifice: Sacrifice,
 } where pixels.size == width * height
 

@@ -10,6 +10,7 @@ pub const height_unit = 1 << 8
 // Depth is measured straight ahead, in steps of half a cell. Even at the screen's edge, a step is
 // then too short to cross a whole cell.
 pub const steps_per_cell = 2
+pub const depth_step = cell / steps_per_cell
 pub const max_depth_steps = 65_534
 
 // These two limits keep a projection within 64 bits.
@@ -89,14 +90,24 @@ fn to_fixed_point(number: F64, one: Int, limit: Int) -> Int? {
   (number * F64(one)).round().to_int(-limit * one, limit * one)
 }
 
-pub fn View.scale_at(self, depth: Depth) -> Scale {
-  (@width << (scale_bits - 8)) / (depth * @cell_size)
+pub fn View.scale_at(self, depth: Depth) -> Scale { @scale_ahead(depth * depth_step) }
+
+// Returns the scale at a fixed-point distance, which may be between two depths.
+pub fn View.scale_ahead(self, ahead: Int) -> Scale {
+  require ahead >= depth_step
+
+  (@width << (scale_bits - 8)) * depth_step / (ahead * @cell_size)
+}
+
+// Returns how many screen rows a difference in height covers, to the nearest row.
+pub inline fn rows_for(rise: Int, scale: Scale) -> Int {
+  (rise * scale + (1 << (scale_bits - 1))) >> scale_bits
 }
 
 // Returns the highest screen row whose middle is covered by ground of this height. It may be off
 // the screen.
 pub inline fn View.row_of(self, height: Altitude, scale: Scale) -> Int {
-  Int(@horizon) - (((height - @altitude) * scale + (1 << (scale_bits - 1))) >> scale_bits)
+  Int(@horizon) - rows_for(height - @altitude, scale)
 }
 
 // A line over the map. It starts at (x, y), and moves by (dx, dy) with each step of depth.

@@ -1,4 +1,4 @@
-import hillfly { BudgetTooSmall, Camera, Frame, Machine, Specs }
+import hillfly { Camera, Frame, Machine, Specs }
 import ./scenes { letters, northward, plain, small }
 
 // Each of 32 columns costs 16 cycles to start, and 1 for each of its 24 pixels.
@@ -12,7 +12,7 @@ fn frame_with(cycle_budget: Size, camera: Camera = northward) -> Frame {
 }
 
 test "a budget that can't fill the screen is refused, and told what would" {
-  expect frame_with(least - 1) fails BudgetTooSmall { needed: 3328 }
+  expect frame_with(least - 1) fails :budget_too_small(3328)
   expect frame_with(least).terrain_pixels > 0
 }
 
