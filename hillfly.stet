@@ -11,6 +11,7 @@ import ./chip/landscape
 import ./chip/loader { Loader, cells_per_tile }
 import ./chip/march { Air, Rung, Tally, march }
 import ./chip/memory { TileMemory }
+import ./chip/path
 import ./chip/signposts { Post, affordable_billboards, project }
 import ./chip/sprite
 import ./chip/view { Depth, View, steps_per_cell }
@@ -97,6 +98,26 @@ pub fn Machine.is_loaded(self, x: Size, y: Size) -> Bool {
 
 fn Machine.view_of(self, camera: Camera) -> View {
   View.new(camera, @specs.width, @specs.height, @land.cell_size)
+}
+
+// Returns a camera for each frame, moving evenly from each waypoint to the next and ending on the
+// last. The heading turns the shorter way round.
+pub fn glide(waypoints: [Camera], frames_per_leg: Size) -> List<Camera> {
+  path.glide(waypoints, frames_per_leg)
+}
+
+// Draws a frame for each camera. If any of them is bad, it draws none. For a flight whose frames
+// wouldn't all fit in memory, call `draw` for each camera.
+pub fn Machine.fly(edit self, cameras: [Camera]) -> List<Frame> fails BadCamera {
+  claim if succeeds { result.size == cameras.size }
+  claim if succeeds {
+    every frame in result { frame.cycles <= old @specs.cycle_budget }
+  }
+
+  for camera in cameras { _ = @view_of(camera) }
+  var frames = List<Frame>()
+  for camera in cameras { frames.push(@draw(camera)) }
+  frames
 }
 
 // Draws the next frame. The tiles that the loader finishes meanwhile are ready for the one after.

@@ -37,3 +37,10 @@ pub fn Frame.pixel(self, x: Size, y: Size) -> Color {
 
   @pixels[y * @width + x]
 }
+
+// Returns the picture as a binary PPM file, which most image and video tools read.
+pub fn Frame.ppm(self) -> List<u8> {
+  var file = copy "P6\n{@width} {@height}\n255\n".bytes
+  for pixel in @pixels { file.extend(pixel.be_bytes()[1..]) }
+  file
+}

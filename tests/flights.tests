@@ -1,0 +1,34 @@
+import hillfly { Camera, Landscape, Machine, Specs, glide }
+import ./scenes { northward, plain, small }
+
+test "a glide passes through each waypoint, and turns the shorter way" {
+  start = Camera { x: 0.0, y: 8.0, altitude: 10.0, heading: 350.0 }
+  end = Camera { x: 4.0, y: 0.0, altitude: 20.0, heading: 30.0, pitch: -10.0 }
+  path = glide([start, end, start], 2)
+  expect path.size == 5 and path[0] == start and path[2] == end and path[4] == start
+  expect path[1] == Camera { x: 2.0, y: 4.0, altitude: 15.0, heading: 370.0, pitch: -5.0 }
+  expect path[3].heading == 10.0
+}
+
+test "a glide with no legs has just its waypoints" {
+  expect glide([], 5) == [] and glide([northward], 5) == [northward]
+}
+
+test "a flight is its cameras drawn in turn" {
+  path = glide([northward, Camera { ..northward, y: 20.0, altitude: 30.0 }], 4)
+  var flown = Machine.new(plain(20), small), drawn = Machine.new(plain(20), small)
+  expect flown.fly(path) == path.map(camera => drawn.draw(camera))
+  expect flown.fly([]) == []
+}
+
+test "a flight with a bad camera doesn't start" {
+  var machine = Machine.new(plain(), small)
+  expect machine.fly([northward, Camera { ..northward, pitch: 90.0 }]) fails :pitch
+  expect not machine.is_loaded(64, 127)
+}
+
+test "a frame as a PPM file" {
+  specs = Specs { width: 2, height: 1, sky: 0x41_4243, haze: 0x41_4243 }
+  var machine = Machine.new(Landscape.new(1, [0], [0], 1), specs)
+  expect machine.draw(northward).ppm() == "P6\n2 1\n255\nABCABC".bytes
+}
