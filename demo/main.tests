@@ -1,0 +1,14 @@
+import system { FakeDisk, FakeStdout }
+
+test "the demo saves a picture and prints a line for each frame" {
+  var stdout = FakeStdout.new(), disk = FakeDisk.new()
+  with Console = edit stdout, Fs, Disk, FileInfo, FileControl = edit disk {
+    fly_valley("frames", Specs { width: 16, height: 10 }, side: 200, frames_per_leg: 1)
+    expect io.list_names("frames").size == 25
+    expect io.read("frames/024.ppm").starts_with("P6\n16 10\n255\n")
+  }
+
+  // On a map this small, the first signpost is under the screen, and the second is the nearest.
+  lines = stdout.out.utf8_lossy()
+  expect lines.count("\n") == 25 and lines.contains(`showing ["Mill 2km"`)
+}

@@ -1,0 +1,73 @@
+// Makes up a map, in place of a cartographer's survey: a mountain valley with lakes and a trail.
+
+import hillfly { Color, Landscape }
+import shading
+import vectors { Vec2 }
+
+// The heights are in meters, on a 10 m grid.
+const cell_size = 10
+const water_level = 95.0
+
+// The trail winds from south to north. This returns its x on a row of the map.
+pub fn trail_x(side: Size, y: F64) -> F64 {
+  F64(side) / 2.0 + 70.0 * (y / 90.0).sin() + 14.0 * (y / 31.0).sin()
+}
+
+pub fn survey(side: Size) -> Landscape {
+  heights = List.filled_by(side * side, i => height_at(side, F64(i % side), F64(i / side)))
+  colors = List<Color>.filled_by(side * side, i => {
+    (x, y) = (i % side, i / side)
+    east = heights[y * side + min(x + 1, side - 1)] - heights[i]
+    south = heights[min(y + 1, side - 1) * side + x] - heights[i]
+    slope = (east * east + south * south).sqrt() / F64(cell_size)
+
+    // The sun is in the southwest.
+    facing = (0.6 + (0.7 * east - 0.4 * south) / F64(cell_size)) / (1.0 + slope * slope).sqrt()
+    light = 0.5 + 0.75 * max(facing, -0.2)
+    shade(cover(side, F64(x), F64(y), heights[i], slope), light)
+  })
+
+  Landscape.new(
+    side,
+    heights.map(height => u16(height.to_int_clamped(0, 65_535))),
+    colors,
+    cell_size,
+  )
+}
+
+fn noise(x: F64, y: F64, size: F64) -> F64 {
+  shading.noise(Vec2 { x: F32(x / size), y: F32(y / size) })
+}
+
+fn height_at(side: Size, x: F64, y: F64) -> F64 {
+  var crags = 0.0, size = 170.0, weight = 0.5
+  for _ in 0..6 {
+    ridge = 1.0 - (2.0 * noise(x + 0.4 * y + size, y - 0.4 * x + 900.0, size) - 1.0).abs()
+    crags += weight * ridge * ridge
+    size *= 0.47
+    weight *= 0.45
+  }
+
+  from_trail = x - trail_x(side, y)
+  walls = 1.0 - (-(from_trail / 125.0).powi(2)).exp()
+  knolls = 150.0 * noise(x, y, 60.0) + 25.0 * noise(x, y, 14.0)
+  causeway = 45.0 * (-(from_trail / 14.0).powi(2)).exp()
+  max(30.0 + knolls + causeway + 1700.0 * walls * crags, water_level)
+}
+
+fn cover(side: Size, x: F64, y: F64, height: F64, slope: F64) -> Color {
+  patchy_height = height + 220.0 * noise(x, y, 7.0)
+  if (x + 0.5 - trail_x(side, y)).abs() < 1.0 { return 0xc9_a56a }
+  if height <= water_level { return 0x2f_74b5 }
+  if height < water_level + 3.0 { return 0xb8_b284 }
+  if patchy_height > 1150.0 and slope < 1.6 { return 0xe6_ecf4 }
+  if patchy_height > 800.0 or slope > 1.2 { return 0x80_786e }
+  is_forest = noise(x, y, 25.0) + 0.35 * noise(x, y, 1.5) + height / 1500.0 > 0.85
+  if is_forest { shade(0x2c_5e2e, 0.75 + 0.5 * noise(x, y, 1.1)) } else { 0x74_a544 }
+}
+
+fn shade(color: Color, light: F64) -> Color {
+  u32(
+    [0, 8, 16].sum(shift => (F64((color >> shift) & 0xff) * light).to_int_clamped(0, 255) << shift)
+  )
+}
