@@ -5,11 +5,11 @@ pub module
 import ./chip/color
 import ./chip/column { Column }
 import ./chip/cycles
-import ./chip/detail { Plan, affordable_plan, sampled_depths }
+import ./chip/detail { Plan, affordable_plan }
 import ./chip/frame
 import ./chip/landscape
 import ./chip/loader { Loader, cells_per_tile }
-import ./chip/march { Air, Rung, Tally, march }
+import ./chip/march { Air, draw_terrain }
 import ./chip/memory { TileMemory }
 import ./chip/path
 import ./chip/signposts { Post, affordable_billboards, project }
@@ -167,29 +167,6 @@ pub fn Machine.draw(edit self, camera: Camera) -> Frame fails BadCamera {
       dropped_signposts: billboards[drawn..].map(billboard => billboard.index),
     },
   }
-}
-
-fn draw_terrain(
-  view: View,
-  plan: Plan,
-  memory: TileMemory,
-  air: Air,
-  edit columns: [Column],
-) -> Tally {
-  claim result.samples <= plan.samples
-
-  rungs = sampled_depths(plan.sharp, air.reach).map(depth => {
-    Rung { depth, scale: view.scale_at(depth), haze: air.haze_at(depth) }
-  })
-
-  var tally = Tally {}
-  for x, run in plan.runs {
-    invariant tally.samples <= plan.runs[..x].sum(each => each.count)
-
-    tally.add(march(view, x, rungs[run.start..run.start + run.count], memory, air, edit columns[x]))
-  }
-
-  tally
 }
 
 // Reads the columns out row by row, as a display does.

@@ -2,11 +2,9 @@
 
 import ./color { Color, Share, blend }
 import ./column { Column }
-import ./memory { TileMemory }
-import ./view { Depth, Scale, View }
-
-// A depth at which rays sample the ground, with what's the same there for every column.
-pub data Rung { depth: Depth, scale: Scale, haze: Share }
+import ./detail { Plan, Run, sampled_depths }
+import ./memory { Survey, TileMemory, lanes }
+import ./view { Depth, Ray, Scale, View }
 
 // The air that the ground is seen through. The backdrop has a color for each row of the screen.
 pub data Air { haze: Color, reach: Depth, backdrop: List<Color> }
@@ -36,40 +34,114 @@ pub fn Tally.add(edit self, other: Tally) {
   @coarse_pixels += other.coarse_pixels
 }
 
-// Draws every row of screen column x. The rungs must be in order, and over the map.
-pub fn march(
+// The depths at which rays sample the ground, with what's the same there for every column. `depths`
+// and `scales` are padded, so that a whole vector can be read from any sample on.
+type Ladder { depths: List<u32>, scales: List<Scale>, hazes: List<Share> }
+
+fn Ladder.new(depths: [Depth], view: View, air: Air) -> Ladder {
+  Ladder {
+    depths: depths.map(depth => u32(depth)) + List.filled(lanes, u32.max_value()),
+    scales: depths.map(depth => view.scale_at(depth)) + List<Scale>.filled(lanes, 0),
+    hazes: depths.map(depth => air.haze_at(depth)),
+  }
+}
+
+// Draws every row of every column, as either terrain or backdrop.
+pub fn draw_terrain(
+  view: View,
+  plan: Plan,
+  memory: TileMemory,
+  air: Air,
+  edit columns: [Column],
+) -> Tally {
+  claim result.samples <= plan.samples
+
+  ladder = Ladder.new(sampled_depths(plan.sharp, air.reach), view, air)
+  var tally = Tally {}
+  for x, run in plan.runs {
+    invariant tally.samples <= plan.runs[..x].sum(each => each.count)
+
+    tally.add(march(view, x, ladder, run, memory, air, edit columns[x]))
+  }
+
+  tally
+}
+
+// Draws screen column x. The run's samples must all be over the map.
+simd fn march(
   view: View,
   x: Size,
-  rungs: [Rung],
+  ladder: Ladder,
+  run: Run,
   memory: TileMemory,
   air: Air,
   edit column: Column,
 ) -> Tally {
   claim column.top == 0
-  claim result.samples <= rungs.size
+  claim result.samples <= run.count
 
   column.restart()
 
   // Seen from outside, the map is a block that stands on height 0.
-  if rungs.first() is some(edge) and edge.depth > 1 {
-    column.draw_backdrop(view.row_of(0, edge.scale), air.backdrop)
+  if run.count > 0 and ladder.depths[run.start] > 1 {
+    column.draw_backdrop(view.row_of(0, ladder.scales[run.start]), air.backdrop)
   }
 
   ray = view.ray(x)
-  var tally = Tally {}
-  for rung in rungs {
-    if column.top == 0 { break }
-    tally.samples += 1
-    ground = memory.ground_at(ray.x + ray.dx * rung.depth, ray.y + ray.dy * rung.depth)
-    row = view.row_of(ground.height, rung.scale)
-    if row >= column.top { continue }
+  var samples = 0, terrain_pixels = 0, coarse_pixels = 0
+  while samples < run.count and column.top > 0 {
+    at = run.start + samples
+    count = min(lanes, run.count - samples)
 
-    pixels = column.top - max(row, 0)
-    column.draw_ground(row, blend(memory.color_of(ground), air.haze, rung.haze), rung.depth)
-    tally.terrain_pixels += pixels
-    if ground.is_coarse { tally.coarse_pixels += pixels }
+    depths = ladder.depths[at..at + lanes]
+    survey = survey_ray(memory, ray, depths, depths[count - 1])
+
+    // Most samples are hidden, so only those that rise above the column are looked at singly.
+    scales = ladder.scales[at..at + lanes]
+    var rows = [0; lanes], rising = u32(0)
+    for k in 0..lanes { rows[k] = view.row_of(survey.heights[k], scales[k]) }
+    for k in 0..lanes {
+      rising |= if rows[k] < column.top { u32(1) << k } else { 0 }
+    }
+
+    var taken = count
+    while rising != 0 {
+      k = rising.trailing_zeros()
+      if k >= count { break }
+      rising &= rising - 1
+      row = rows[k]
+      if row >= column.top { continue }
+
+      pixels = column.top - max(row, 0)
+      color = blend(memory.color_of(survey, k), air.haze, ladder.hazes[at + k])
+      column.draw_ground(row, color, depths[k])
+      terrain_pixels += pixels
+      if memory.is_coarse(survey, k) { coarse_pixels += pixels }
+
+      // The chip stops at the sample that fills the column, though the host has read past it.
+      if row <= 0 {
+        taken = k + 1
+        break
+      }
+    }
+
+    samples += taken
   }
 
   column.draw_backdrop(0, air.backdrop)
-  tally
+  Tally { samples, terrain_pixels, coarse_pixels }
+}
+
+// Reads the ground at a vector of depths. Those past `last` repeat it, to stay over the map.
+inline fn survey_ray(memory: TileMemory, ray: Ray, depths: [u32], last: u32) -> Survey {
+  require depths.size == lanes
+
+  // A position on the map fits in 32 bits, so arithmetic that wraps finds it exactly.
+  var xs = [u32(0); lanes], ys = [u32(0); lanes]
+  for k in 0..lanes {
+    xs[k] = u32.wrap(ray.x) +% u32.wrap(ray.dx) *% min(depths[k], last)
+    ys[k] = u32.wrap(ray.y) +% u32.wrap(ray.dy) *% min(depths[k], last)
+  }
+
+  memory.survey(xs, ys)
 }

@@ -1,3 +1,10 @@
+data Ground { height: Int, color: Color, is_coarse: Bool }
+
+fn TileMemory.ground_at(self, x: Coordinate, y: Coordinate) -> Ground {
+  survey = @survey([u32(x); lanes], [u32(y); lanes])
+  Ground { height: @height_at(x, y), color: @color_of(survey, 3), is_coarse: @is_coarse(survey, 3) }
+}
+
 // Three tiles by two, with the last of each cut short. A cell's color is its number.
 fn bumpy() -> Landscape {
   heights = List.filled_by(70 * 40, i => u16(i * i % 1000))
@@ -13,7 +20,7 @@ test "a loaded tile gives each cell's own height and color" {
     for x in 0..70 {
       ground = memory.ground_at(x * cell, y * cell)
       expect ground.height == Int(land.height(x, y)) * 256 and not ground.is_coarse
-      expect memory.color_of(ground) == y * 70 + x
+      expect ground.color == y * 70 + x
     }
   }
 }
@@ -34,7 +41,7 @@ test "a missing tile gives every fourth height, and mean colors" {
   ground = memory.ground_at(38 * cell, 8 * cell)
   expect ground.is_coarse
   expect ground.height == Int(land.height(36, 8) + land.height(40, 8)) * 128
-  expect memory.color_of(ground) == land.mean_color(36, 8, 4)
+  expect ground.color == land.mean_color(36, 8, 4)
 }
 
 test "an evicted tile goes back to its coarse copy, and not to its slot's new tile" {
@@ -48,4 +55,13 @@ test "an evicted tile goes back to its coarse copy, and not to its slot's new ti
   memory.install(land, 4, 0)
   expect memory.ground_at(5 * cell, 6 * cell) == before
   expect memory.is_loaded(4) and not memory.is_loaded(0)
+}
+
+test "the steepest slopes don't overflow a lane" {
+  land = Landscape.new(2, [65_535, 0, 65_535, 65_535], [0, 0, 0, 0], 1)
+  var memory = TileMemory.new(land, 1)
+  memory.install(land, 0, 0)
+  expect memory.height_at(cell / 2, 0) == 65_535 * 128
+  expect memory.height_at(cell / 2, cell / 2) == 65_535 * 192
+  expect memory.height_at(2 * cell - 1, 2 * cell - 1) == 65_535 * 256
 }

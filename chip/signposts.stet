@@ -69,7 +69,7 @@ pub fn project(posts: [Post], view: View, reach: Depth, memory: TileMemory) -> L
     across = Extent.of((middle_twice - width + 1) >> 1, width, view.width) else continue
 
     // It stands on the ground as that's drawn, so a coarse tile neither buries nor strands it.
-    foot = view.row_of(memory.ground_at(post.x, post.y).height, scale)
+    foot = view.row_of(memory.height_at(post.x, post.y), scale)
     down = Extent.of(foot - height, height, view.height) else continue
     billboards.push(Billboard { index, depth: ahead / depth_step, ahead, across, down })
   }
