@@ -169,13 +169,17 @@ pub fn Machine.draw(edit self, camera: Camera) -> Frame fails BadCamera {
   }
 }
 
-// Reads the columns out row by row, as a display does.
+// Reads the columns out row by row, as a display does. Each pass takes a band of rows, so that it
+// uses a whole cache line of each column.
 fn scan_out(columns: [Column], height: ScreenSide) -> List<Color> {
-  var pixels = List<Color>()
-  pixels.reserve(columns.size * height)
-  for y in 0..height {
-    for column in columns { pixels.push(column.colors[y]) }
-  }
+  width = columns.size
+  var pixels = List<Color>.filled(width * height, 0)
+  pixels.parallel_chunks(16 * width, (start, edit band) => {
+    (top, rows) = (start / width, band.size / width)
+    for x, column in columns {
+      for y, color in column.colors[top..top + rows] { band[y * width + x] = color }
+    }
+  })
 
   pixels
 }

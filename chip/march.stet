@@ -1,5 +1,6 @@
 // The chip's inner loop, which follows one ray outward and draws one column.
 
+import parallel
 import ./color { Color, Share, blend }
 import ./column { Column }
 import ./detail { Plan, Run, sampled_depths }
@@ -28,12 +29,6 @@ pub fn Air.haze_at(self, depth: Depth) -> Share {
 // What the chip did in some columns.
 pub data Tally { samples: Size = 0, terrain_pixels: Size = 0, coarse_pixels: Size = 0 }
 
-pub fn Tally.add(edit self, other: Tally) {
-  @samples += other.samples
-  @terrain_pixels += other.terrain_pixels
-  @coarse_pixels += other.coarse_pixels
-}
-
 // The depths at which rays sample the ground, with what's the same there for every column. `depths`
 // and `scales` are padded, so that a whole vector can be read from any sample on.
 type Ladder { depths: List<u32>, scales: List<Scale>, hazes: List<Share> }
@@ -57,14 +52,16 @@ pub fn draw_terrain(
   claim result.samples <= plan.samples
 
   ladder = Ladder.new(sampled_depths(plan.sharp, air.reach), view, air)
-  var tally = Tally {}
-  for x, run in plan.runs {
-    invariant tally.samples <= plan.runs[..x].sum(each => each.count)
+  var tallies = List.filled(plan.runs.size, Tally {})
+  parallel.each_index(tallies.size, x => {
+    tallies[x] = march(view, x, ladder, plan.runs[x], memory, air, edit columns[x])
+  })
 
-    tally.add(march(view, x, ladder, run, memory, air, edit columns[x]))
+  Tally {
+    samples: tallies.sum(tally => tally.samples),
+    terrain_pixels: tallies.sum(tally => tally.terrain_pixels),
+    coarse_pixels: tallies.sum(tally => tally.coarse_pixels),
   }
-
-  tally
 }
 
 // Draws screen column x. The run's samples must all be over the map.
