@@ -87,7 +87,7 @@ pub fn to_position(cells: F64) -> Position? {
 }
 
 fn to_fixed_point(number: F64, one: Int, limit: Int) -> Int? {
-  (number * F64(one)).round().to_int(-limit * one, limit * one)
+  if number.abs() <= F64(limit) { (number * F64(one)).round().to_int() } else { none }
 }
 
 pub fn View.scale_at(self, depth: Depth) -> Scale { @scale_ahead(depth * depth_step) }

@@ -30,6 +30,7 @@ test "a camera that the chip can't hold is refused" {
   bad = each(0.0 / 0.0, F64.infinity(), -F64.infinity())
   expect view_of(Camera { ..level, x: bad }) fails :position
   expect view_of(Camera { ..level, y: 32_769.0 }) fails :position
+  expect view_of(Camera { ..level, x: 32_768.000_000_000_01 }) fails :position
   expect view_of(Camera { ..level, altitude: bad }) fails :altitude
   expect view_of(Camera { ..level, altitude: -1_000_001.0 }) fails :altitude
   expect view_of(Camera { ..level, heading: bad }) fails :heading
