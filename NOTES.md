@@ -12,3 +12,16 @@
 5. A frame never waits for a tile. A missing tile is drawn from its own coarse copy, and never from another tile or half of one.
 6. The loader never holds more tiles, or moves them faster, than the console allows.
 7. Each frame says truthfully what it gave up.
+
+## Other rules
+- Detail is chosen before a frame is drawn, as if no column would fill up early. A frame can thus give up detail and still finish under its budget. Signposts get the cycles that are left over.
+- The spare cycles, of which signposts may reserve half, are those above the least budget that the screen allows.
+- Once a signpost doesn't fit in the cycles, every farther one is dropped too, even a cheaper one.
+- Choosing the detail, placing the signposts and running the loader cost the chip no cycles.
+- A signpost stands on the ground as it's drawn, so it may shift a little when its tile arrives.
+- A signpost that's in view gets at least one pixel, even if its height is 0. One that's less than half a cell ahead isn't in view.
+- Of two signposts at the same distance, the one that's listed first is in front.
+- A signpost that's off the map is refused, and so is a label with a character that the font lacks.
+- A camera may be off the map, which then looks like a block in the haze. One that's under the ground sees only ground.
+- A tile is usable from the frame after its last cell arrives. The tile that it replaces is gone from when the copying starts.
+- `preload` stands for a loading screen between frames, so `load_rate` doesn't limit it.
