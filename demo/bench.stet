@@ -1,44 +1,84 @@
-// Times the package on this computer, over the demo's valley. The checksums show whether a change
-// to the code has changed any picture.
+// Times the package on this computer, over the demo's valley. With the argument `check`, it also
+// hashes every picture, to show whether a change to the code has changed any. That slows it down.
 
-import hillfly { Camera, Machine, Signpost, Specs, Sprite, glide }
+import hillfly { Camera, Frame, Landscape, Machine, Signpost, Specs, Sprite, glide }
 import ./valley
 
+const side = 4096
+const legs = 60
+
 fn main() {
-  land = valley.survey(2048)
-  signs = List.filled_by(100, i => {
-    y = F64(i) * 20.0
-    Signpost {
-      x: valley.trail_x(2048, y) + 5.0,
-      y,
-      height: 30,
-      sprite: Sprite.signboard("Post {i}"),
-    }
+  hashes_pictures = Env.args().any(word => word == "check")
+  land = valley.survey(side)
+  signs = List.filled_by(2000, i => {
+    y = (F64(i) + 0.5) * F64(side) / 2000.0
+    x = valley.trail_x(side, y) + F64(i * 37 % 61 - 30)
+    Signpost { x, y, height: u16(20 + i % 4 * 10), sprite: Sprite.signboard("Post {i}") }
   })
 
-  waypoints = List.filled_by(11, i => {
-    y = 2000.0 - F64(i) * 120.0
-    Camera { x: valley.trail_x(2048, y), y, altitude: 400.0, heading: F64(i * i) * 4.0 }
-  })
-
-  unlimited = Specs { cycle_budget: 1 << 40 }
-  large = Specs { ..unlimited, width: 1920, height: 1080, view_distance: 2000, tile_slots: 4096 }
-  for (name, specs, frames_per_leg) in [
-    ("the default console", Specs {}, 100),
-    ("with no cycle limit", unlimited, 100),
-    ("1920 by 1080", Specs { ..large, load_rate: 1 << 16 }, 10),
-  ] {
-    var machine = Machine.new(land, specs, signs)
-    path = glide(waypoints, frames_per_leg)
-    var spent = 0s, checksum = u32(0)
-    for camera in path {
-      start = Clock.monotonic()
-      frame = machine.draw(camera)
-      spent += Clock.monotonic() - start
-      for pixel in frame.pixels { checksum = checksum *% 31 +% pixel }
-      checksum +%= u32.wrap(frame.cycles)
-    }
-
-    Console.print("{name}: {spent.micros() / path.size} us a frame, checksum {checksum.hex(8)}")
+  waypoints = List.filled_by(legs + 1, i => waypoint(land, F64(i)))
+  large = Specs {
+    width: 1920,
+    height: 1080,
+    view_distance: 2000,
+    cycle_budget: 20_000_000,
+    tile_slots: 2048,
+    load_rate: 32 * 1024,
   }
+
+  for (name, specs, frames) in [
+    ("the default console", Specs {}, 6000),
+    ("150,000 cycles", Specs { cycle_budget: 150_000 }, 3000),
+    ("1920 by 1080", large, 300),
+    ("8 by 8", Specs { width: 8, height: 8, view_distance: 20, tile_slots: 4 }, 6000),
+    ("3 by 4096", Specs { width: 3, height: 4096, view_distance: 32_767 }, 300),
+  ] {
+    start = Clock.monotonic()
+    var machine = Machine.new(land, specs, signs)
+    setup = Clock.monotonic() - start
+    var drawing = 0s, encoding = 0s, checksum = u32(0)
+    for camera in glide(waypoints, frames / legs)[..frames] {
+      before = Clock.monotonic()
+      frame = machine.draw(camera)
+      drawn = Clock.monotonic()
+      file = frame.ppm()
+      drawing += drawn - before
+      encoding += Clock.monotonic() - drawn
+
+      for number in report(frame) { checksum = checksum *% 31 +% u32.wrap(number) }
+      for byte in if hashes_pictures { file[..] } else { file.last_items(3) } {
+        checksum = checksum *% 31 +% u32(byte)
+      }
+    }
+
+    Console.print(
+      "{name}: {(Clock.monotonic() - start).ms()} ms in all, {setup.micros()} us to set up, "
+        + "{drawing.micros() / frames} + {encoding.micros() / frames} us for a frame and its PPM, "
+        + "checksum {checksum.hex(8)}"
+    )
+  }
+}
+
+// The path follows the trail north. It climbs, dips and looks from side to side.
+fn waypoint(land: Landscape, leg: F64) -> Camera {
+  y = F64(side) * (0.97 - 0.9 * leg / F64(legs))
+  x = valley.trail_x(side, y)
+  ground = land.height(x.to_int_clamped(0, side - 1), y.to_int_clamped(0, side - 1))
+  along_trail = (valley.trail_x(side, y - 60.0) - x).atan2(60.0).to_degrees()
+  Camera {
+    x,
+    y,
+    altitude: F64(ground) + 460.0 - 400.0 * (leg / 3.0).cos(),
+    heading: along_trail + 40.0 * (leg / 2.0).sin(),
+    pitch: -6.0 + 7.0 * (leg / 3.0 + 0.5).cos(),
+  }
+}
+
+fn report(frame: Frame) -> List<Int> {
+  lost = frame.sacrifice
+  var numbers: List<Int> = [frame.cycles, frame.terrain_pixels, frame.tiles_loaded]
+  numbers.extend([lost.full_detail_distance, lost.skipped_samples, lost.coarse_pixels])
+  for index in frame.shown_signposts { numbers.push(index) }
+  for index in lost.dropped_signposts { numbers.push(-index) }
+  numbers
 }

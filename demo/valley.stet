@@ -1,6 +1,7 @@
 // Makes up a map, in place of a cartographer's survey: a mountain valley with lakes and a trail.
 
 import hillfly { Color, Landscape }
+import parallel
 import shading
 import vectors { Vec2 }
 
@@ -8,31 +9,47 @@ import vectors { Vec2 }
 const cell_size = 10
 const water_level = 95.0
 
+// The map is made a band at a time, so that its exact heights are never all in memory.
+const band_rows = 16
+
 // The trail winds from south to north. This returns its x on a row of the map.
 pub fn trail_x(side: Size, y: F64) -> F64 {
   F64(side) / 2.0 + 70.0 * (y / 90.0).sin() + 14.0 * (y / 31.0).sin()
 }
 
 pub fn survey(side: Size) -> Landscape {
-  heights = List.filled_by(side * side, i => height_at(side, F64(i % side), F64(i / side)))
-  colors = List<Color>.filled_by(side * side, i => {
-    (x, y) = (i % side, i / side)
-    east = heights[y * side + min(x + 1, side - 1)] - heights[i]
-    south = heights[min(y + 1, side - 1) * side + x] - heights[i]
+  var heights = List.filled(side * side, u16(0)), colors = List<Color>.filled(side * side, 0)
+  size = band_rows * side
+  parallel.each_index(side.ceil_div(band_rows), band => {
+    survey_band(
+      side,
+      band,
+      edit heights.chunk_up_to(band, size),
+      edit colors.chunk_up_to(band, size),
+    )
+  })
+
+  Landscape.new(side, heights, colors, cell_size)
+}
+
+fn survey_band(side: Size, band: Size, edit heights: [u16], edit colors: [Color]) {
+  north = band * band_rows
+  exact = List.filled_by(heights.size + side, i => {
+    height_at(side, F64(i % side), F64(min(north + i / side, side - 1)))
+  })
+
+  for i in 0..heights.size {
+    (x, y) = (i % side, north + i / side)
+    east = exact[if x + 1 < side { i + 1 } else { i }] - exact[i]
+    south = exact[i + side] - exact[i]
     slope = (east * east + south * south).sqrt() / F64(cell_size)
 
     // The sun is in the southwest.
     facing = (0.6 + (0.7 * east - 0.4 * south) / F64(cell_size)) / (1.0 + slope * slope).sqrt()
     light = 0.5 + 0.75 * max(facing, -0.2)
-    shade(cover(side, F64(x), F64(y), heights[i], slope), light)
-  })
-
-  Landscape.new(
-    side,
-    heights.map(height => u16(height.to_int_clamped(0, 65_535))),
-    colors,
-    cell_size,
-  )
+    colors[i] = shade(cover(side, F64(x), F64(y), exact[i], slope), light)
+    heights[i] = u16(exact[i].to_int_clamped(0, 65_535))
+  }
 }
 
 fn noise(x: F64, y: F64, size: F64) -> F64 {
