@@ -102,8 +102,10 @@ fn Shot.samples(self, column: Int) -> List<Sample> {
   })
 }
 
-// Returns a signpost's fixed-point distance, and its color at a pixel if it has one there.
-fn Shot.sign_at(self, sign: Signpost, x: Int, y: Int) -> (Int, Color)? {
+// A signpost's fixed-point distance, and its rectangle, which may be off the screen.
+data Place { ahead: Int, left: Int, top: Int, width: Int, height: Int }
+
+fn Shot.place_of(self, sign: Signpost) -> Place? {
   (east, south) = (fixed(sign.x) - fixed(@camera.x), fixed(sign.y) - fixed(@camera.y))
   ahead = (east * @forward().0 + south * @forward().1).floor_div(65_536)
   right = (south * @forward().0 - east * @forward().1).floor_div(65_536)
@@ -112,19 +114,57 @@ fn Shot.sign_at(self, sign: Signpost, x: Int, y: Int) -> (Int, Color)? {
   height = max(@rows(Int(sign.height) * 256, ahead), 1)
   width = max((2 * height * sign.sprite.width + sign.sprite.height) / (2 * sign.sprite.height), 1)
   screen = @world.specs.width
-  u = x - (screen + (right * screen).floor_div(ahead) - width + 1).floor_div(2)
-  v = y - (@row(@ground(fixed(sign.x), fixed(sign.y)).0, ahead) - height)
+  left = (screen + (right * screen).floor_div(ahead) - width + 1).floor_div(2)
+  top = @row(@ground(fixed(sign.x), fixed(sign.y)).0, ahead) - height
+  Place { ahead, left, top, width, height }
+}
+
+// Returns a signpost's color at a pixel, if it has one there.
+fn Place.color_at(self, sign: Signpost, x: Int, y: Int) -> Color? {
+  (u, v, width, height) = (x - @left, y - @top, @width, @height)
   if not (0 <= u < width and 0 <= v < height) { return none }
-  color = try sign.sprite.pixel(
+  sign.sprite.pixel(
     (2 * u + 1) * sign.sprite.width / (2 * width),
     (2 * v + 1) * sign.sprite.height / (2 * height),
   )
+}
 
-  (ahead, color)
+// Returns the index and cycles of each signpost that has a pixel on the screen, nearest first.
+fn Shot.signs_in_view(self) -> List<(Size, Int)> {
+  var found = List<(Int, Size, Int)>()
+  for index, sign in @world.signs {
+    place = @place_of(sign) else continue
+    across = min(place.left + place.width, @world.specs.width) - max(place.left, 0)
+    down = min(place.top + place.height, @world.specs.height) - max(place.top, 0)
+    if across > 0 and down > 0 { found.push((place.ahead, index, 32 + 2 * across * down)) }
+  }
+
+  found.sorted().map(((_, index, cycles)) => (index, cycles))
+}
+
+// Returns the cycles of each of the first signposts, for as long as they fit.
+fn costs_within(signs: [(Size, Int)], allowance: Int) -> List<Int> {
+  var costs = signs.map(sign => sign.1)
+  while costs.sum() > allowance { costs.pop() }
+  costs
+}
+
+// Checks that the frame has the most detail that fits beside the cycles that signposts reserve.
+fn expect_most_detail(shot: Shot) {
+  specs = shot.world.specs
+  spare = specs.cycle_budget - specs.width * (80 + specs.height)
+  reserved = costs_within(shot.signs_in_view(), spare / 2).sum()
+  allowance = (specs.cycle_budget - specs.width * (16 + specs.height) - reserved) / 4
+  steps = List.filled_by(specs.width, x => shot.steps(x)).flatten()
+  sharper = Shot { ..shot, sharp: shot.sharp + 1 }
+  expect steps.count(step => shot.is_sampled(step.0)) <= allowance
+  expect shot.sharp == specs.view_distance
+    or steps.count(step => sharper.is_sampled(step.0)) > allowance
 }
 
 fn expect_plain_version(shot: Shot, frame: Frame) {
   specs = shot.world.specs
+  places = shot.world.signs.map(sign => shot.place_of(sign))
   var terrain_pixels = 0, coarse_pixels = 0, skipped = 0, taken = 0, shown = Set<Size>()
   for x in 0..specs.width {
     samples = shot.samples(x)
@@ -151,7 +191,8 @@ fn expect_plain_version(shot: Shot, frame: Frame) {
 
       for index, sign in shot.world.signs {
         if frame.sacrifice.dropped_signposts.has(index) { continue }
-        (ahead, sign_color) = shot.sign_at(sign, x, y) else continue
+        place = places[index] else continue
+        (ahead, sign_color) = (place.ahead, place.color_at(sign, x, y) else continue)
         if ahead < nearest {
           (color, nearest, winner) = (shot.hazy(sign_color, ahead / 32_768), ahead, index)
         }
@@ -167,7 +208,13 @@ fn expect_plain_version(shot: Shot, frame: Frame) {
 
   terrain_cycles = specs.width * (16 + specs.height) + 4 * taken
   expect terrain_cycles <= frame.cycles <= specs.cycle_budget
-  if shot.world.signs.is_empty() { expect frame.cycles == terrain_cycles }
+
+  in_view = shot.signs_in_view()
+  costs = costs_within(in_view, specs.cycle_budget - terrain_cycles)
+  expect frame.cycles == terrain_cycles + costs.sum()
+  expect frame.sacrifice.dropped_signposts == in_view[costs.size..].map(sign => sign.0)
+  expect frame.shown_signposts == in_view.map(sign => sign.0).filter(index => shown.has(index))
+  expect_most_detail(shot)
 }
 
 // The ground is low and rough, with a few spikes, so that a wrongly skipped sample would show.
@@ -200,13 +247,45 @@ fn random_world(edit rng: random.Rng) -> World {
   World { columns, rows, heights, colors, cell_size, signs, specs }
 }
 
+// Smooth hills hide long stretches of ground from a wide screen, and a crowd of signposts.
+fn hilly_world(edit rng: random.Rng) -> World {
+  world = random_world(edit rng)
+  (wavelength, relief) = (F64(2 + rng.below(20)), F64(world.cell_size * (1 + rng.below(15))))
+  heights = List.filled_by(world.heights.size, i => {
+    wave = (F64(i % world.columns) / wavelength).sin() * (F64(i / world.columns) / 9.0).cos()
+    u16(((1.0 + wave) * relief).to_int_clamped(0, 65_535))
+  })
+
+  signs = List.filled_by(rng.below(50), i => Signpost {
+    x: F64(rng.below(world.columns)),
+    y: F64(rng.below(world.rows)),
+    height: u16(rng.below(world.cell_size * 12)),
+    sprite: Sprite.signboard("{i}"),
+  })
+
+  (width, height) = (16 + rng.below(24), 1 + rng.below(24))
+  cycle_budget = width * (80 + height + rng.below(700))
+  World { ..world, heights, signs, specs: Specs { ..world.specs, width, height, cycle_budget } }
+}
+
 test "a flight's frames and reports are those of the plain version" (seed: u32) {
   set_time_limit(120s)
   var rng = random.new(seed)
   world = random_world(edit rng)
+  expect_plain_flight(world, edit rng, frames: 4)
+}
+
+test "so are those of a wider screen among hills" (seed: u32) {
+  set_time_limit(120s)
+  var rng = random.new(seed)
+  world = hilly_world(edit rng)
+  expect_plain_flight(world, edit rng, frames: 2)
+}
+
+fn expect_plain_flight(world: World, edit rng: random.Rng, frames: Size) {
   land = Landscape.new(world.columns, world.heights, world.colors, world.cell_size)
   var machine = Machine.new(land, world.specs, world.signs)
-  for _ in 0..4 {
+  for _ in 0..frames {
     camera = Camera {
       x: F64(rng.below(world.columns * 4 + 80) - 40) / 4.0,
       y: F64(rng.below(world.rows * 4 + 80) - 40) / 4.0,
