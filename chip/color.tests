@@ -5,9 +5,8 @@ test "blending treats each channel by itself" (from: Color, to: Color, share: Sh
   }
 }
 
-test "a mixture's mean is taken for each channel" {
-  var mixture = Mixture.new()
-  mixture.add(0xff_0001)
-  mixture.add(0x01_ff00)
-  expect mixture.mean() == 0x80_7f00
+test "a mean is taken for each channel" {
+  colors = List<Color>.filled_by(16, i => if i < 8 { 0xff_0001 } else { 0x01_ff00 })
+  (outer, middle) = (colors.sum(color => color & red_blue), colors.sum(color => color & green))
+  expect mean_of_16(u32(outer), u32(middle)) == 0x80_7f00
 }

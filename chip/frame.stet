@@ -4,6 +4,10 @@ import ./color { Color }
 import ./detail { Distance }
 import ./view { ScreenSide }
 
+// A picture with fewer pixels fits in one core's cache, and sharing it out costs more than it
+// saves.
+pub const many_pixels = 200_000
+
 // The detail that a frame gave up.
 pub data Sacrifice {
   // The terrain has all of its detail out to this many cells, half of it out to twice as many, a
@@ -41,6 +45,25 @@ pub fn Frame.pixel(self, x: Size, y: Size) -> Color {
 // Returns the picture as a binary PPM file, which most image and video tools read.
 pub fn Frame.ppm(self) -> List<u8> {
   var file = copy "P6\n{@width} {@height}\n255\n".bytes
-  for pixel in @pixels { file.extend(pixel.be_bytes()[1..]) }
+  header = file.size
+  file.grow_by(3 * @pixels.size, 0)
+  if @pixels.size < many_pixels {
+    put_rgb(@pixels, edit file[header..])
+  } else {
+    file[header..].parallel_chunks(3 * @width, (start, edit row) => {
+      put_rgb(@pixels[start / 3..start / 3 + @width], edit row)
+    })
+  }
+
   file
+}
+
+simd fn put_rgb(pixels: [Color], edit bytes: [u8]) {
+  require bytes.size == 3 * pixels.size
+
+  for i, pixel in pixels {
+    bytes[3 * i] = u8.wrap(pixel >> 16)
+    bytes[3 * i + 1] = u8.wrap(pixel >> 8)
+    bytes[3 * i + 2] = u8.wrap(pixel)
+  }
 }

@@ -1,6 +1,6 @@
 // The caller's map: a grid of heights and a grid of colors.
 
-import ./color { Color, Mixture }
+import ./color { Color }
 
 // The chip's positions are signed 16.16 fixed-point numbers, which reach this many cells.
 pub const max_side = 32_768
@@ -56,14 +56,13 @@ pub fn Landscape.height(self, x: Size, y: Size) -> u16 { @heights[@index(x, y)] 
 // Returns a cell's color. The last row and column continue past the edge.
 pub fn Landscape.color(self, x: Size, y: Size) -> Color { @colors[@index(x, y)] }
 
-// Returns the mean color of a square of cells, given its northwest corner.
-internal fn Landscape.mean_color(self, x: Size, y: Size, side: Side) -> Color {
-  var mixture = Mixture.new()
-  for row in y..y + side {
-    for column in x..x + side { mixture.add(@color(column, row)) }
-  }
+// Returns a row's heights, from west to east. The last row continues past the edge.
+internal fn Landscape.height_row(self, y: Size) -> [u16] {
+  @heights.chunk(min(y, @rows - 1), @columns)
+}
 
-  mixture.mean()
+internal fn Landscape.color_row(self, y: Size) -> [Color] {
+  @colors.chunk(min(y, @rows - 1), @columns)
 }
 
 fn Landscape.index(self, x: Size, y: Size) -> Size {

@@ -7,7 +7,7 @@ test "grids go row by row, and their edges continue" {
   expect land.columns == 3 and land.rows == 2
   expect land.height(2, 0) == 3 and land.height(0, 1) == 4 and land.color(1, 1) == 50
   expect land.height(9, 0) == 3 and land.color(0, 9) == 40
-  expect land.mean_color(0, 0, 2) == 30 and land.mean_color(2, 0, 2) == 45
+  expect land.height_row(0) == [1, 2, 3] and land.color_row(9) == [40, 50, 60]
 }
 
 test "grids that aren't one rectangle are refused" {
@@ -23,3 +23,8 @@ test "a side may be as long as the chip's positions reach" {
   expect blank(32_769, 32_769) fails :bad_side(32_769)
   expect blank(1, 32_769) fails :bad_side(32_769)
 }
+
+// Sharing the grids through a Frozen would save a copy, but callers couldn't then write this.
+const built_in = Landscape.new(1, [7], [9], 1) catch _ { panic("the grids are good") }
+
+test "a landscape can be a constant" { expect built_in.height(0, 0) == 7 }

@@ -4,7 +4,8 @@
 // with a still picture, however small the memory is.
 
 import ./landscape { Landscape }
-import ./memory { Tile, TileMemory, tile_side }
+import ./memory { Tile, TileMemory }
+import ./patch { tile_side }
 import ./view { Depth, View, cell, steps_per_cell }
 
 pub const cells_per_tile = tile_side * tile_side

@@ -1,26 +1,21 @@
 // The only map data that the chip can read: a coarse copy of every tile, and a few slots that hold
 // tiles in full.
 //
-// Both kinds are stored as patches: square grids with one extra row and column from the neighboring
-// tiles, so that a slope can be read without leaving the patch. A page table says which patch
-// stands for each tile. Reading a missing tile thus takes the same steps as reading a loaded one.
+// Both kinds are stored as patches, and a page table says which patch stands for each tile. Reading
+// a missing tile thus takes the same steps as reading a loaded one.
 
+import parallel
 import cpu/simd
 import ./color { Color }
 import ./landscape { Landscape, Side, max_side }
+import ./patch {
+  coarse_points, coarse_shift, coarse_side, color_bytes, full_points, full_side, height_bytes,
+  tile_bits, tile_side,
+}
 import ./view { cell, height_unit }
-
-const tile_bits = 5
-pub const tile_side = 1 << tile_bits
 
 // Shifting a fixed-point position by this much gives its tile's row or column.
 const tile_shift = 16 + tile_bits
-
-// A coarse copy has one point for every 4 by 4 cells.
-const coarse_shift = 2
-
-const full_side = tile_side + 1
-const coarse_side = (tile_side >> coarse_shift) + 1
 
 // The host reads this many samples at a time.
 pub const lanes = 16
@@ -35,7 +30,7 @@ pub type Coordinate = Int where 0 <= it < max_side * cell
 pub type Elevation = Int where 0 <= it <= 65_535 * height_unit
 
 // The coarse patches come first, up to `coarse_end`, and then each slot's full one. A page is the
-// address of a patch. Each point holds its own height, and in the upper half its east neighbor's.
+// address of a patch, counted in points.
 pub type TileMemory {
   pub readonly columns: Side,
   pub readonly rows: Side,
@@ -44,8 +39,8 @@ pub type TileMemory {
   pub readonly slots: List<Tile?>,
   coarse_end: u32,
   pages: List<u32>,
-  height_pairs: List<u32>,
-  colors: List<Color>,
+  heights: List<u8>,
+  colors: List<u8>,
 }
   // The memory never grows.
   claim every pub method {
@@ -62,8 +57,19 @@ pub fn TileMemory.new(land: Landscape, slot_count: Size) -> TileMemory {
   tile_count = tiles_across * tiles_down
   slots = List<Tile?>.filled(min(slot_count, tile_count), none)
   coarse_end = coarse_page(tile_count)
-  size = Int(coarse_end) + slots.size * full_side * full_side
-  var memory = TileMemory {
+  points = Int(coarse_end) + slots.size * full_points
+
+  // Colors are read four bytes at a time, so the last needs one to spare.
+  var heights = List<u8>.filled(points * height_bytes, 0)
+  var colors = List<u8>.filled(points * color_bytes + 1, 0)
+  row_points = tiles_across * coarse_points
+  parallel.each_index(tiles_down, row => {
+    edit row_heights = heights.chunk(row, row_points * height_bytes)
+    edit row_colors = colors.chunk(row, row_points * color_bytes)
+    patch.fill_coarse_row(land, row * tile_side, edit row_heights, edit row_colors)
+  })
+
+  TileMemory {
     columns: land.columns,
     rows: land.rows,
     tiles_across,
@@ -71,15 +77,9 @@ pub fn TileMemory.new(land: Landscape, slot_count: Size) -> TileMemory {
     slots,
     coarse_end,
     pages: List.filled_by(tile_count, tile => coarse_page(tile)),
-    height_pairs: List.filled(size, 0),
-    colors: List.filled(size, 0),
+    heights,
+    colors,
   }
-
-  for tile in 0..tile_count {
-    memory.fill_patch(land, tile, coarse_page(tile), 1 << coarse_shift)
-  }
-
-  memory
 }
 
 pub fn TileMemory.tile_count(self) -> Size { @pages.size }
@@ -100,28 +100,20 @@ pub fn TileMemory.evict(edit self, slot: Size) {
 pub fn TileMemory.install(edit self, land: Landscape, tile: Tile, slot: Size) {
   require @slots[slot] is none, not @is_loaded(tile)
 
-  page = @coarse_end + u32(slot * full_side * full_side)
-  @fill_patch(land, tile, page, 1)
-  @pages[tile] = page
+  page = Int(@coarse_end) + slot * full_points
+  patch.fill_full(
+    land,
+    tile % @tiles_across * tile_side,
+    tile / @tiles_across * tile_side,
+    edit @heights[page * height_bytes..(page + full_points) * height_bytes],
+    edit @colors[page * color_bytes..(page + full_points) * color_bytes],
+  )
+
+  @pages[tile] = u32(page)
   @slots[slot] = tile
 }
 
-// The patch gets a point for every `spacing` cells each way.
-fn TileMemory.fill_patch(edit self, land: Landscape, tile: Tile, page: u32, spacing: Side) {
-  side = tile_side / spacing + 1
-  west = tile % @tiles_across * tile_side
-  north = tile / @tiles_across * tile_side
-  for row in 0..side {
-    for column in 0..side {
-      (x, y) = (west + column * spacing, north + row * spacing)
-      at = Int(page) + row * side + column
-      @height_pairs[at] = u32(land.height(x, y)) | (u32(land.height(x + spacing, y)) << 16)
-      @colors[at] = if spacing == 1 { land.color(x, y) } else { land.mean_color(x, y, spacing) }
-    }
-  }
-}
-
-fn coarse_page(tile: Tile) -> u32 { u32(tile * coarse_side * coarse_side) }
+fn coarse_page(tile: Tile) -> u32 { u32(tile * coarse_points) }
 
 // Returns the height of the ground at a position.
 pub fn TileMemory.height_at(self, x: Coordinate, y: Coordinate) -> Elevation {
@@ -156,8 +148,11 @@ pub inline fn TileMemory.survey(self, xs: [u32; lanes], ys: [u32; lanes]) -> Sur
   }
 
   var north = [u32(0); lanes], south = [u32(0); lanes], heights = [u32(0); lanes]
-  for k in 0..lanes { north[k] = @height_pairs[addresses[k]] }
-  for k in 0..lanes { south[k] = @height_pairs[below[k]] }
+  for k in 0..lanes {
+    north[k] = @heights.load_le32(Int(addresses[k] *% height_bytes))
+  }
+
+  for k in 0..lanes { south[k] = @heights.load_le32(Int(below[k] *% height_bytes)) }
   for k in 0..lanes {
     north_edge = between(north[k] & 0xffff, north[k] >> 16, across[k] & 0xff)
     south_edge = between(south[k] & 0xffff, south[k] >> 16, across[k] & 0xff)
@@ -168,7 +163,7 @@ pub inline fn TileMemory.survey(self, xs: [u32; lanes], ys: [u32; lanes]) -> Sur
 }
 
 pub inline fn TileMemory.color_of(self, survey: Survey, lane: Size) -> Color {
-  @colors[survey.addresses[lane]]
+  @colors.load_le32(Int(survey.addresses[lane]) * color_bytes) & 0xff_ffff
 }
 
 pub inline fn TileMemory.is_coarse(self, survey: Survey, lane: Size) -> Bool {

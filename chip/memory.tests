@@ -41,7 +41,15 @@ test "a missing tile gives every fourth height, and mean colors" {
   ground = memory.ground_at(38 * cell, 8 * cell)
   expect ground.is_coarse
   expect ground.height == Int(land.height(36, 8) + land.height(40, 8)) * 128
-  expect ground.color == land.mean_color(36, 8, 4)
+  expect ground.color == mean_color(land, 36, 8)
+
+  // The last square has only two columns on the map, and the second stands for three.
+  expect memory.ground_at(69 * cell, 39 * cell).color == mean_color(land, 68, 36)
+}
+
+fn mean_color(land: Landscape, x: Size, y: Size) -> Int {
+  colors = List.filled_by(16, i => Int(land.color(x + i % 4, y + i / 4)))
+  [1, 0x100, 0x1_0000].sum(place => colors.sum(color => color / place % 256) / 16 * place)
 }
 
 test "an evicted tile goes back to its coarse copy, and not to its slot's new tile" {
