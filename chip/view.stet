@@ -23,6 +23,7 @@ const scale_bits = 28
 pub type ScreenSide = Int where 1 <= it <= max_screen_side
 pub type Depth = Int where 1 <= it <= max_depth_steps
 pub type Position = Int where -max_side * cell <= it <= max_side * cell
+pub type Offset = Int where -4 * max_side * cell <= it <= 4 * max_side * cell
 pub type Direction = Int where -cell <= it <= cell
 pub type Altitude = Int where -max_altitude * height_unit <= it <= max_altitude * height_unit
 
@@ -160,7 +161,7 @@ fn depths_inside(start: Position, step: Direction, side: Side) -> (Int, Int) {
 }
 
 // Returns how far ahead of the camera a position is, and how far to its right, in fixed point.
-pub fn View.ahead_and_right(self, x: Position, y: Position) -> (Int, Int) {
+pub fn View.ahead_and_right(self, x: Position, y: Position) -> (Offset, Offset) {
   (east, south) = (x - @x, y - @y)
   ahead = (east * @forward_x + south * @forward_y) >> 16
   right = (south * @forward_x - east * @forward_y) >> 16
