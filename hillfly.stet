@@ -6,6 +6,7 @@ import ./chip/color
 import ./chip/column { Column }
 import ./chip/cycles
 import ./chip/detail { Plan, affordable_plan }
+import ./chip/fan { Fan }
 import ./chip/frame
 import ./chip/landscape
 import ./chip/loader { Loader, cells_per_tile }
@@ -109,8 +110,8 @@ pub fn glide(waypoints: [Camera], frames_per_leg: Size) -> List<Camera> {
 // Draws a frame for each camera. If any of them is bad, it draws none. For a flight whose frames
 // wouldn't all fit in memory, call `draw` for each camera.
 pub fn Machine.fly(edit self, cameras: [Camera]) -> List<Frame> fails BadCamera {
-  claim if succeeds { result.size == cameras.size }
-  claim if succeeds {
+  tested claim if succeeds { result.size == cameras.size }
+  tested claim if succeeds {
     every frame in result { frame.cycles <= old @specs.cycle_budget }
   }
 
@@ -122,12 +123,12 @@ pub fn Machine.fly(edit self, cameras: [Camera]) -> List<Frame> fails BadCamera 
 
 // Draws the next frame. The tiles that the loader finishes meanwhile are ready for the one after.
 pub fn Machine.draw(edit self, camera: Camera) -> Frame fails BadCamera {
-  claim if succeeds { result.cycles <= @specs.cycle_budget }
+  tested claim if succeeds { result.cycles <= @specs.cycle_budget }
 
   view = @view_of(camera)
   air = Air.new(view, @specs.sky, @specs.haze, @specs.reach())
-  stretches =
-    List.filled_by(view.width, x => { view.ray(x).over_map(@land.columns, @land.rows, air.reach) })
+  fan = Fan.new(view, @land.columns, @land.rows, air.reach)
+  (entries, exits) = (fan.entries[..view.width], fan.exits[..view.width])
 
   // Signposts may reserve half of the spare cycles, so that a crowd of them can't blur the terrain.
   billboards = project(@posts, view, air.reach, @memory)
@@ -138,8 +139,8 @@ pub fn Machine.draw(edit self, camera: Camera) -> Frame fails BadCamera {
   // screen.
   screen_cycles = cycles.for_screen(view.width, view.height)
   allowance = (@specs.cycle_budget - screen_cycles - reserved) / cycles.per_sample
-  plan = affordable_plan(stretches, @specs.view_distance, allowance)
-  tally = draw_terrain(view, plan, @memory, air, edit @columns)
+  plan = affordable_plan(entries, exits, @specs.view_distance, allowance)
+  tally = draw_terrain(view, fan, plan, @memory, air, edit @columns)
   terrain_cycles = screen_cycles + tally.samples * cycles.per_sample
 
   // They also get whatever the terrain turned out not to need.
@@ -162,7 +163,7 @@ pub fn Machine.draw(edit self, camera: Camera) -> Frame fails BadCamera {
     shown_signposts,
     sacrifice: Sacrifice {
       full_detail_distance: plan.sharp,
-      skipped_samples: Plan.new(stretches, @specs.view_distance).samples - plan.samples,
+      skipped_samples: Plan.new(entries, exits, @specs.view_distance).samples - plan.samples,
       coarse_pixels: tally.coarse_pixels,
       dropped_signposts: billboards[drawn..].map(billboard => billboard.index),
     },

@@ -4,7 +4,7 @@
 // take every second step, out to four times, every fourth, and so on. Lowering the number only
 // removes samples, and those that stay don't move, so the picture doesn't swim as it changes.
 
-import ./view { Depth, Stretch, max_depth_steps, steps_per_cell }
+import ./view { Depth, max_depth_steps, steps_per_cell }
 
 // A number of cells straight ahead, as far as the chip's 16-bit depths reach.
 pub type Distance = Int where 1 <= it <= max_depth_steps / steps_per_cell
@@ -37,58 +37,68 @@ pub fn sampled_depths(sharp: Distance, reach: Depth) -> List<Depth> {
   depths
 }
 
-// The part of `sampled_depths` that one ray takes.
-pub data Run { start: Size, count: Size }
-
-fn samples_in(stretch: Stretch?, sharp: Distance) -> Run {
-  claim if sharp == 1 { result.count <= fewest_samples }
-
-  found = stretch else return Run { start: 0, count: 0 }
-  start = samples_up_to(found.near - 1, sharp)
-  Run { start, count: samples_up_to(found.far, sharp) - start }
-}
-
 // Each band after the first is twice as long as the last with twice the stride, so all of them have
 // the same number of samples.
-fn samples_up_to(depth: Size, sharp: Distance) -> Size {
+pub fn samples_up_to(depth: Size, sharp: Distance) -> Size {
   claim if sharp == 1 and depth <= max_depth_steps { result <= fewest_samples }
 
-  // This is how often the depth must be halved to bring it into the first band.
-  bands = u64(depth / (sharp * steps_per_cell + 1)).bit_width()
+  bands = band_of(depth, sharp)
   bands * sharp + (depth >> bands)
 }
 
-// The samples that a frame may take: a run for each column of the screen.
-pub type Plan {
-  pub readonly sharp: Distance,
-  pub readonly runs: List<Run>,
-  pub readonly samples: Size,
+// Returns how often a depth must be halved to bring it into the first band.
+inline fn band_of(depth: Size, sharp: Distance) -> Size {
+  u64(depth / (sharp * steps_per_cell + 1)).bit_width()
 }
-  claim @samples == @runs.sum(run => run.count)
 
-// Each stretch is where a column's ray is over the map.
-pub fn Plan.new(stretches: [Stretch?], sharp: Distance) -> Plan {
+// The samples that a frame may take.
+pub type Plan { pub readonly sharp: Distance, pub readonly samples: Size }
+
+// Each ray is over the map at the depths after its entry, up to its exit.
+pub fn Plan.new(entries: [u16], exits: [u16], sharp: Distance) -> Plan {
+  require entries.size == exits.size
   claim result.sharp == sharp
-  claim if sharp == 1 { result.samples <= fewest_samples * stretches.size }
+  tested claim if sharp == 1 { result.samples <= fewest_samples * exits.size }
 
-  runs = stretches.map(stretch => samples_in(stretch, sharp))
-  Plan { sharp, samples: runs.sum(run => run.count), runs }
+  samples = total_up_to(exits, sharp) - total_up_to(entries, sharp)
+  Plan { sharp, samples: Size.of(samples) else panic("no ray leaves the map before it enters") }
+}
+
+// Adds up `samples_up_to` for many depths. Its formula gives the least count for the band that a
+// depth is really in, so this tries each band and doesn't divide.
+simd fn total_up_to(depths: [u16], sharp: Distance) -> Size {
+  tested claim result == depths.sum(depth => samples_up_to(depth, sharp))
+
+  var deepest = u16(0)
+  for depth in depths { deepest = max(deepest, depth) }
+  if deepest == 0 { return 0 }
+
+  var counts = copy depths
+  for band in 1..=band_of(deepest, sharp) {
+    // These are fewer than the deepest ray's samples, so the sum below fits.
+    (before, shift) = (u16(band * sharp), band & 15)
+    for i in 0..counts.size { counts[i] = min(counts[i], before +% (depths[i] >> shift)) }
+  }
+
+  counts.sum(count => Int(count))
 }
 
 // Returns the most detailed plan that takes no more than `allowance` samples.
-pub fn affordable_plan(stretches: [Stretch?], limit: Distance, allowance: Int) -> Plan {
-  require allowance >= fewest_samples * stretches.size
-  claim result.sharp <= limit and result.samples <= allowance
+pub fn affordable_plan(entries: [u16], exits: [u16], limit: Distance, allowance: Int) -> Plan {
+  require allowance >= fewest_samples * exits.size
+  tested claim result.sharp <= limit and result.samples <= allowance
 
   // Nothing is given up that would have fit.
-  claim if Plan.new(stretches, limit).samples <= allowance { result.sharp == limit }
-  claim if result.sharp < limit { Plan.new(stretches, result.sharp + 1).samples > allowance }
+  tested claim if Plan.new(entries, exits, limit).samples <= allowance { result.sharp == limit }
+  tested claim if result.sharp < limit {
+    Plan.new(entries, exits, result.sharp + 1).samples > allowance
+  }
 
-  full = Plan.new(stretches, limit)
+  full = Plan.new(entries, exits, limit)
   if full.samples <= allowance { return full }
-  var best = Plan.new(stretches, 1), too_far = limit
+  var best = Plan.new(entries, exits, 1), too_far = limit
   while too_far - best.sharp > 1 {
-    plan = Plan.new(stretches, (best.sharp + too_far) / 2)
+    plan = Plan.new(entries, exits, (best.sharp + too_far) / 2)
     if plan.samples <= allowance { best = plan } else { too_far = plan.sharp }
   }
 

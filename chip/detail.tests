@@ -1,3 +1,5 @@
+import ./view { Stretch }
+
 test "the stride doubles each time that the distance does" {
   expect sampled_depths(3, 50) == [1, 2, 3, 4, 5, 6, 8, 10, 12, 16, 20, 24, 32, 40, 48]
   expect sampled_depths(3, 4) == [1, 2, 3, 4]
@@ -15,13 +17,13 @@ test "less detail only removes samples, and none in the foreground" (sharp: Near
 
 test "counting a stretch's samples agrees with listing them" (sharp: Near, stretch: Stretch) {
   depths = sampled_depths(sharp, max_depth_steps)
-  Run { start, count } = samples_in(stretch, sharp)
+  start = samples_up_to(stretch.near - 1, sharp)
+  count = Plan.new([u16(stretch.near - 1)], [u16(stretch.far)], sharp).samples
   expect depths[start..start + count]
     == depths.filter(depth => stretch.near <= depth <= stretch.far)
 }
 
 test "a ray that misses the map leaves its samples to the others" {
-  whole = Stretch { near: 1, far: 64 }
-  expect affordable_plan([whole, whole], 32, 64).sharp == 8
-  expect affordable_plan([whole, none], 32, 64).sharp == 32
+  expect affordable_plan([0, 0], [64, 64], 32, 64).sharp == 8
+  expect affordable_plan([0, 0], [64, 0], 32, 64).sharp == 32
 }

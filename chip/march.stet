@@ -3,8 +3,9 @@
 import parallel
 import ./color { Color, Share, blend }
 import ./column { Column }
-import ./detail { Plan, Run, sampled_depths }
-import ./memory { Survey, TileMemory, lanes }
+import ./detail { Plan, sampled_depths, samples_up_to }
+import ./fan { Fan, lanes }
+import ./memory { Survey, TileMemory }
 import ./view { Depth, Ray, Scale, View }
 
 // The air that the ground is seen through. The backdrop has a color for each row of the screen.
@@ -44,17 +45,20 @@ fn Ladder.new(depths: [Depth], view: View, air: Air) -> Ladder {
 // Draws every row of every column, as either terrain or backdrop.
 pub fn draw_terrain(
   view: View,
+  fan: Fan,
   plan: Plan,
   memory: TileMemory,
   air: Air,
   edit columns: [Column],
 ) -> Tally {
-  claim result.samples <= plan.samples
+  tested claim result.samples <= plan.samples
 
   ladder = Ladder.new(sampled_depths(plan.sharp, air.reach), view, air)
-  var tallies = List.filled(plan.runs.size, Tally {})
+  var tallies = List.filled(fan.width, Tally {})
   parallel.each_index(tallies.size, x => {
-    tallies[x] = march(view, x, ladder, plan.runs[x], memory, air, edit columns[x])
+    start = samples_up_to(fan.entries[x], plan.sharp)
+    run = Run { start, count: samples_up_to(fan.exits[x], plan.sharp) - start }
+    tallies[x] = march(view, x, ladder, run, memory, air, edit columns[x])
   })
 
   Tally {
@@ -63,6 +67,9 @@ pub fn draw_terrain(
     coarse_pixels: tallies.sum(tally => tally.coarse_pixels),
   }
 }
+
+// The part of `sampled_depths` that one ray takes.
+data Run { start: Size, count: Size }
 
 // Draws screen column x. The run's samples must all be over the map.
 simd fn march(

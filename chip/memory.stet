@@ -7,6 +7,7 @@
 import parallel
 import cpu/simd
 import ./color { Color }
+import ./fan { lanes }
 import ./landscape { Landscape, Side, max_side }
 import ./patch {
   coarse_points, coarse_shift, coarse_side, color_bytes, full_points, full_side, height_bytes,
@@ -16,9 +17,6 @@ import ./view { cell, height_unit }
 
 // Shifting a fixed-point position by this much gives its tile's row or column.
 const tile_shift = 16 + tile_bits
-
-// The host reads this many samples at a time.
-pub const lanes = 16
 
 // Tiles are numbered row by row.
 pub type Tile = Size
