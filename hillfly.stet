@@ -2,17 +2,18 @@
 
 pub module
 
+import ./chip/air { Air }
 import ./chip/color
-import ./chip/column { Column }
 import ./chip/cycles
 import ./chip/detail { Plan, affordable_plan }
 import ./chip/fan { Fan }
 import ./chip/frame
 import ./chip/landscape
 import ./chip/loader { Loader, cells_per_tile }
-import ./chip/march { Air, draw_terrain }
+import ./chip/march { Rung, Scene, ladder }
 import ./chip/memory { TileMemory }
 import ./chip/path
+import ./chip/screen { Screen }
 import ./chip/signposts { Post, affordable_billboards, project }
 import ./chip/sprite
 import ./chip/view { Depth, View, steps_per_cell }
@@ -66,7 +67,9 @@ pub type Machine {
   posts: List<Post>,
   memory: TileMemory,
   loader: Loader,
-  columns: List<Column>,
+  air: Air,
+  ladder: List<Rung>,
+  screen: Screen,
 } where specs.cycle_budget >= cycles.minimum(specs.width, specs.height)
 
 pub fn Machine.new(take land: Landscape, specs: Specs = Specs {}, signs: [Signpost] = []) -> Machine
@@ -80,8 +83,10 @@ pub fn Machine.new(take land: Landscape, specs: Specs = Specs {}, signs: [Signpo
   }
 
   memory = TileMemory.new(land, specs.tile_slots)
-  columns = List.filled(specs.width, Column.new(specs.height))
-  Machine { specs, land, posts, memory, loader: Loader.new(), columns }
+  air = Air.new(specs.width, specs.sky, specs.haze, specs.reach())
+  rungs = ladder(specs.width, land.cell_size, air)
+  screen = Screen.new(specs.width, specs.height)
+  Machine { specs, land, posts, memory, loader: Loader.new(), air, ladder: rungs, screen }
 }
 
 // Fills the memory with the tiles that a camera needs most, as a loading screen would. Without it,
@@ -126,12 +131,12 @@ pub fn Machine.draw(edit self, camera: Camera) -> Frame fails BadCamera {
   tested claim if succeeds { result.cycles <= @specs.cycle_budget }
 
   view = @view_of(camera)
-  air = Air.new(view, @specs.sky, @specs.haze, @specs.reach())
-  fan = Fan.new(view, @land.columns, @land.rows, air.reach)
+  reach = @specs.reach()
+  fan = Fan.new(view, @land.columns, @land.rows, reach)
   (entries, exits) = (fan.entries[..view.width], fan.exits[..view.width])
 
   // Signposts may reserve half of the spare cycles, so that a crowd of them can't blur the terrain.
-  billboards = project(@posts, view, air.reach, @memory)
+  billboards = project(@posts, view, reach, @memory)
   spare = @specs.cycle_budget - cycles.minimum(view.width, view.height)
   (_, reserved) = affordable_billboards(billboards, spare / 2)
 
@@ -140,27 +145,37 @@ pub fn Machine.draw(edit self, camera: Camera) -> Frame fails BadCamera {
   screen_cycles = cycles.for_screen(view.width, view.height)
   allowance = (@specs.cycle_budget - screen_cycles - reserved) / cycles.per_sample
   plan = affordable_plan(entries, exits, @specs.view_distance, allowance)
-  tally = draw_terrain(view, fan, plan, @memory, air, edit @columns)
+  (certain, _) = affordable_billboards(
+    billboards,
+    @specs.cycle_budget - screen_cycles - plan.samples * cycles.per_sample,
+  )
+  backdrop = @air.backdrop(view)
+  scene = Scene {
+    view,
+    fan,
+    sharp: plan.sharp,
+    memory: @memory,
+    ladder: @ladder,
+    air: @air,
+    backdrop,
+  }
+
+  tally = @screen.draw(scene, @posts, billboards, certain)
   terrain_cycles = screen_cycles + tally.samples * cycles.per_sample
 
   // They also get whatever the terrain turned out not to need.
   (drawn, sprite_cycles) = affordable_billboards(billboards, @specs.cycle_budget - terrain_cycles)
-  var shown_signposts = List<Size>()
-  for billboard in billboards[..drawn] {
-    if billboard.draw(@posts[billboard.index], air, edit @columns) {
-      shown_signposts.push(billboard.index)
-    }
-  }
+  @screen.add_billboards(scene, @posts, billboards[..drawn], certain)
 
-  tiles_loaded = @loader.run(edit @memory, @land, view, air.reach, @specs.load_rate)
+  tiles_loaded = @loader.run(edit @memory, @land, view, reach, @specs.load_rate)
   Frame {
     width: view.width,
     height: view.height,
-    pixels: scan_out(@columns, view.height),
+    pixels: @screen.scan_out(backdrop),
     cycles: terrain_cycles + sprite_cycles,
     terrain_pixels: tally.terrain_pixels,
     tiles_loaded,
-    shown_signposts,
+    shown_signposts: @screen.shown(billboards),
     sacrifice: Sacrifice {
       full_detail_distance: plan.sharp,
       skipped_samples: Plan.new(entries, exits, @specs.view_distance).samples - plan.samples,
@@ -168,19 +183,4 @@ pub fn Machine.draw(edit self, camera: Camera) -> Frame fails BadCamera {
       dropped_signposts: billboards[drawn..].map(billboard => billboard.index),
     },
   }
-}
-
-// Reads the columns out row by row, as a display does. Each pass takes a band of rows, so that it
-// uses a whole cache line of each column.
-fn scan_out(columns: [Column], height: ScreenSide) -> List<Color> {
-  width = columns.size
-  var pixels = List<Color>.filled(width * height, 0)
-  pixels.parallel_chunks(16 * width, (start, edit band) => {
-    (top, rows) = (start / width, band.size / width)
-    for x, column in columns {
-      for y, color in column.colors[top..top + rows] { band[y * width + x] = color }
-    }
-  })
-
-  pixels
 }

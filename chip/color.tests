@@ -10,3 +10,7 @@ test "a mean is taken for each channel" {
   (outer, middle) = (colors.sum(color => color & red_blue), colors.sum(color => color & green))
   expect mean_of_16(u32(outer), u32(middle)) == 0x80_7f00
 }
+
+test "blending in lanes does the same" (from: Color, to: Color, share: Share, junk: u8) {
+  expect blend_lanes([from | (u32(junk) << 24)], to, share) == [blend(from, to, share)]
+}

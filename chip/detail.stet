@@ -46,6 +46,16 @@ pub fn samples_up_to(depth: Size, sharp: Distance) -> Size {
   bands * sharp + (depth >> bands)
 }
 
+// Returns the first sampled depth that's past this one.
+pub fn next_sampled(depth: Size, sharp: Distance) -> Size {
+  (depth + 1).round_up(stride_at(depth + 1, sharp))
+}
+
+// Returns the gap between the samples in a depth's band.
+pub fn stride_at(depth: Size, sharp: Distance) -> Size {
+  1 << u64((depth - 1) / (sharp * steps_per_cell)).bit_width()
+}
+
 // Returns how often a depth must be halved to bring it into the first band.
 inline fn band_of(depth: Size, sharp: Distance) -> Size {
   u64(depth / (sharp * steps_per_cell + 1)).bit_width()

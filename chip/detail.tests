@@ -27,3 +27,12 @@ test "a ray that misses the map leaves its samples to the others" {
   expect affordable_plan([0, 0], [64, 64], 32, 64).sharp == 8
   expect affordable_plan([0, 0], [64, 0], 32, 64).sharp == 32
 }
+
+test "stepping from sample to sample agrees with listing them" (sharp: Near, reach: Depth) {
+  var before = 0
+  for depth in sampled_depths(sharp, reach) {
+    expect next_sampled(before, sharp) == depth and next_sampled(depth - 1, sharp) == depth
+    expect stride_at(depth, sharp) == depth - before
+    before = depth
+  }
+}

@@ -1,151 +1,234 @@
-// The chip's inner loop, which follows one ray outward and draws one column.
+// The chip's inner loop, which follows each column's ray outward and tracks its skyline: the
+// highest row drawn so far. The host marches a strip of neighboring columns together.
 
-import parallel
-import ./color { Color, Share, blend }
-import ./column { Column }
-import ./detail { Plan, sampled_depths, samples_up_to }
+import hint
+import cpu/simd
+import ./air { Air }
+import ./color { Share, blend_lanes }
+import ./detail { Distance, next_sampled, samples_up_to, stride_at }
 import ./fan { Fan, lanes }
-import ./memory { Survey, TileMemory }
-import ./view { Depth, Ray, Scale, View }
+import ./landscape { CellSize }
+import ./memory { TileMemory }
+import ./strip { Cover, Lanes, Levels, Strip }
+import ./view { Depth, Scale, ScreenSide, View, depth_step, scale_of, steps_per_cell }
 
-// The air that the ground is seen through. The backdrop has a color for each row of the screen.
-pub data Air { haze: Color, reach: Depth, backdrop: List<Color> }
+// What's the same for every sample at some depth, in every frame.
+pub data Rung { scale: Scale, haze: Share }
 
-// The sky fades into the haze toward the horizon, and below that there's only haze.
-pub fn Air.new(view: View, sky: Color, haze: Color, reach: Depth) -> Air {
-  backdrop = List<Color>.filled_by(view.height, row => {
-    blend(haze, sky, ((Int(view.horizon) - row) * 768 / view.width).clamp(0, 256))
+// Returns a rung for each depth. The first is only padding.
+pub fn ladder(width: ScreenSide, cell_size: CellSize, air: Air) -> List<Rung> {
+  List.filled_by(air.reach + 1, i => {
+    depth = max(i, 1)
+    Rung { scale: scale_of(width, cell_size, depth * depth_step), haze: air.haze_at(depth) }
   })
-
-  Air { haze, reach, backdrop }
 }
 
-// The haze is complete at the end of the view, so that hills fade in and don't pop up.
-pub fn Air.haze_at(self, depth: Depth) -> Share {
-  require depth <= @reach
-
-  depth * 256 / @reach
+// All that a frame's terrain is drawn from.
+pub data Scene {
+  view: View,
+  fan: read Fan,
+  sharp: Distance,
+  memory: read TileMemory,
+  ladder: [Rung],
+  air: read Air,
+  backdrop: [u32],
 }
 
 // What the chip did in some columns.
 pub data Tally { samples: Size = 0, terrain_pixels: Size = 0, coarse_pixels: Size = 0 }
 
-// The depths at which rays sample the ground, with what's the same there for every column. `depths`
-// and `scales` are padded, so that a whole vector can be read from any sample on.
-type Ladder { depths: List<u32>, scales: List<Scale>, hazes: List<Share> }
+// A strip's rays. A position on the map fits in 32 bits, so arithmetic that wraps finds it exactly.
+data Rays { dxs: Lanes, dys: Lanes, entries: Lanes, exits: Lanes }
 
-fn Ladder.new(depths: [Depth], view: View, air: Air) -> Ladder {
-  Ladder {
-    depths: depths.map(depth => u32(depth)) + List.filled(lanes, u32.max_value()),
-    scales: depths.map(depth => view.scale_at(depth)) + List<Scale>.filled(lanes, 0),
-    hazes: depths.map(depth => air.haze_at(depth)),
-  }
+// The host takes this many steps between its tests of whether to go on.
+const leg = 32
+
+// The steps at which some column rose, and which have yet to be colored. The first of `skylines` is
+// the one before them, and each of the others is the one after a step.
+const max_rises = 2 * leg
+
+data Rises {
+  skylines: [Levels; max_rises + 1] = [[0; lanes]; max_rises + 1],
+  addresses: [Lanes; max_rises] = [[0; lanes]; max_rises],
+  depths: [u32; max_rises] = [0; max_rises],
 }
 
-// Draws every row of every column, as either terrain or backdrop.
-pub fn draw_terrain(
-  view: View,
-  fan: Fan,
-  plan: Plan,
-  memory: TileMemory,
-  air: Air,
-  edit columns: [Column],
+// Draws the terrain of one strip. For each of `stops`, which are depths in rising order, it adds
+// the ground that's no farther than that to `covers`.
+pub simd fn march(
+  scene: Scene,
+  number: Size,
+  stops: [Depth],
+  edit covers: List<Cover>,
+  edit strip: Strip,
 ) -> Tally {
-  tested claim result.samples <= plan.samples
+  simd.enable_gathers()
+  rays = Rays.of(scene.fan, number)
+  floor = floor_of(scene, rays)
+  height = u32(scene.view.height)
 
-  ladder = Ladder.new(sampled_depths(plan.sharp, air.reach), view, air)
-  var tallies = List.filled(fan.width, Tally {})
-  parallel.each_index(tallies.size, x => {
-    start = samples_up_to(fan.entries[x], plan.sharp)
-    run = Run { start, count: samples_up_to(fan.exits[x], plan.sharp) - start }
-    tallies[x] = march(view, x, ladder, run, memory, air, edit columns[x])
-  })
-
-  Tally {
-    samples: tallies.sum(tally => tally.samples),
-    terrain_pixels: tallies.sum(tally => tally.terrain_pixels),
-    coarse_pixels: tallies.sum(tally => tally.coarse_pixels),
-  }
-}
-
-// The part of `sampled_depths` that one ray takes.
-data Run { start: Size, count: Size }
-
-// Draws screen column x. The run's samples must all be over the map.
-simd fn march(
-  view: View,
-  x: Size,
-  ladder: Ladder,
-  run: Run,
-  memory: TileMemory,
-  air: Air,
-  edit column: Column,
-) -> Tally {
-  claim column.top == 0
-  claim result.samples <= run.count
-
-  column.restart()
-
-  // Seen from outside, the map is a block that stands on height 0.
-  if run.count > 0 and ladder.depths[run.start] > 1 {
-    column.draw_backdrop(view.row_of(0, ladder.scales[run.start]), air.backdrop)
+  // The chip stops at the sample that fills a column, though the host reads past it.
+  var ends = copy rays.exits, near = u32.max_value(), far = u32(0)
+  for k in 0..lanes {
+    ends[k] = if floor[k] == height { rays.entries[k] } else { ends[k] }
   }
 
-  ray = view.ray(x)
-  var samples = 0, terrain_pixels = 0, coarse_pixels = 0
-  while samples < run.count and column.top > 0 {
-    at = run.start + samples
-    count = min(lanes, run.count - samples)
+  for k in 0..lanes {
+    near = min(near, if ends[k] > rays.entries[k] { rays.entries[k] } else { 65_535 })
+  }
 
-    depths = ladder.depths[at..at + lanes]
-    survey = survey_ray(memory, ray, depths, depths[count - 1])
+  for k in 0..lanes { far = max(far, ends[k]) }
 
-    // Most samples are hidden, so only those that rise above the column are looked at singly.
-    scales = ladder.scales[at..at + lanes]
-    var rows = [0; lanes], rising = u32(0)
-    for k in 0..lanes { rows[k] = view.row_of(survey.heights[k], scales[k]) }
-    for k in 0..lanes {
-      rising |= if rows[k] < column.top { u32(1) << k } else { 0 }
+  var skyline = floor, coarse = [u32(0); lanes], rises = Rises {}, count = 0
+  rises.skylines[0] = floor
+  var depth = next_sampled(near, scene.sharp), stride = stride_at(depth, scene.sharp)
+  loop {
+    band_end = stride * scene.sharp * steps_per_cell
+    last = min(min(depth + (leg - 1) * stride, band_end), Int(far))
+    while depth <= last {
+      survey = scene.memory.survey(
+        rays.xs(scene.view, depth),
+        rays.ys(scene.view, depth),
+        rays.are_over_map(depth),
+      )
+      levels = levels_of(scene.view, survey.heights, scene.ladder[depth].scale)
+      over = rays.are_over_map(depth)
+      var risen = u32(0), next = skyline
+      for k in 0..lanes { next[k] = max(skyline[k], levels[k] & over[k]) }
+      for k in 0..lanes {
+        risen |= if next[k] != skyline[k] { u32(1) << k } else { 0 }
+      }
+
+      skyline = next
+      rises.skylines[count + 1] = skyline
+      rises.addresses[count] = survey.addresses
+      rises.depths[count] = u32.wrap(depth)
+      count += Int(risen != 0)
+      depth += stride
     }
 
-    var taken = count
-    while rising != 0 {
-      k = rising.trailing_zeros()
-      if k >= count { break }
-      rising &= rising - 1
-      row = rows[k]
-      if row >= column.top { continue }
+    if depth > band_end {
+      stride *= 2
+      depth = band_end + stride
+    }
 
-      pixels = column.top - max(row, 0)
-      color = blend(memory.color_of(survey, k), air.haze, ladder.hazes[at + k])
-      column.draw_ground(row, color, depths[k])
-      terrain_pixels += pixels
-      if memory.is_coarse(survey, k) { coarse_pixels += pixels }
-
-      // The chip stops at the sample that fills the column, though the host has read past it.
-      if row <= 0 {
-        taken = k + 1
-        break
+    var open = u32(0)
+    for k in 0..lanes {
+      open |= if (skyline[k] < height) & (rays.exits[k] >= u32.wrap(depth)) {
+        u32(1) << k
+      } else {
+        0
       }
     }
 
-    samples += taken
+    is_done = open == 0
+    if count > max_rises - leg or is_done {
+      for i in 0..count {
+        (before, after, addresses) = (rises.skylines[i], rises.skylines[i + 1], rises.addresses[i])
+        at = rises.depths[i]
+        strip.start_spans(
+          before,
+          blend_lanes(scene.memory.colors_at(addresses), scene.air.haze, scene.ladder[at].haze),
+        )
+        for k in 0..lanes {
+          coarse[k] +%= if scene.memory.is_coarse(addresses[k]) { after[k] -% before[k] } else { 0 }
+        }
+
+        for k in 0..lanes {
+          ends[k] = if before[k] < height { at } else { ends[k] }
+        }
+      }
+
+      var passed = 0
+      while covers.size < stops.size and (is_done or stops[covers.size] < depth) {
+        while passed < count and rises.depths[passed] <= stops[covers.size] { passed += 1 }
+        covers.push(Cover { floor, skyline: rises.skylines[passed] })
+      }
+
+      rises.skylines[0] = skyline
+      count = 0
+    }
+
+    if is_done { break }
   }
 
-  column.draw_backdrop(0, air.backdrop)
-  Tally { samples, terrain_pixels, coarse_pixels }
+  strip.sweep(floor, skyline, scene.backdrop)
+  var tally = Tally {}
+  for k in 0..lanes {
+    end = if skyline[k] == height { ends[k] } else { rays.exits[k] }
+    tally.samples += samples_up_to(end, scene.sharp) - samples_up_to(rays.entries[k], scene.sharp)
+    tally.terrain_pixels += skyline[k] - floor[k]
+    tally.coarse_pixels += coarse[k]
+  }
+
+  tally
 }
 
-// Reads the ground at a vector of depths. Those past `last` repeat it, to stay over the map.
-inline fn survey_ray(memory: TileMemory, ray: Ray, depths: [u32], last: u32) -> Survey {
-  require depths.size == lanes
-
-  // A position on the map fits in 32 bits, so arithmetic that wraps finds it exactly.
-  var xs = [u32(0); lanes], ys = [u32(0); lanes]
+inline fn Rays.of(fan: Fan, number: Size) -> Rays {
+  var rays = Rays { dxs: [0; lanes], dys: [0; lanes], entries: [0; lanes], exits: [0; lanes] }
+  (dxs, dys) = (fan.dxs.chunk(number, lanes), fan.dys.chunk(number, lanes))
+  (entries, exits) = (fan.entries.chunk(number, lanes), fan.exits.chunk(number, lanes))
   for k in 0..lanes {
-    xs[k] = u32.wrap(ray.x) +% u32.wrap(ray.dx) *% min(depths[k], last)
-    ys[k] = u32.wrap(ray.y) +% u32.wrap(ray.dy) *% min(depths[k], last)
+    (rays.dxs[k], rays.dys[k]) = (u32.wrap(dxs[k]), u32.wrap(dys[k]))
+    (rays.entries[k], rays.exits[k]) = (entries[k], exits[k])
   }
 
-  memory.survey(xs, ys)
+  rays
+}
+
+inline fn Rays.xs(self, view: View, depth: Int) -> Lanes {
+  var xs = @dxs
+  for k in 0..lanes { xs[k] = u32.wrap(view.x) +% xs[k] *% u32.wrap(depth) }
+  xs
+}
+
+inline fn Rays.ys(self, view: View, depth: Int) -> Lanes {
+  var ys = @dys
+  for k in 0..lanes { ys[k] = u32.wrap(view.y) +% ys[k] *% u32.wrap(depth) }
+  ys
+}
+
+// Returns all ones for each ray that's over the map, and 0 for the others.
+inline fn Rays.are_over_map(self, depth: Int) -> Lanes {
+  var over = [u32(0); lanes]
+  at = u32.wrap(depth)
+  for k in 0..lanes {
+    over[k] = if (@entries[k] < at) & (at <= @exits[k]) { u32.max_value() } else { 0 }
+  }
+
+  over
+}
+
+// Seen from outside, the map is a block that stands on height 0. Returns the level of its foot.
+inline fn floor_of(scene: Scene, rays: Rays) -> Levels {
+  var floor = [u32(0); lanes], outside = u32(0)
+  for k in 0..lanes { outside |= rays.entries[k] }
+  if outside == 0 { return floor }
+
+  for k in 0..lanes {
+    first = next_sampled(rays.entries[k], scene.sharp)
+    if 1 < first <= rays.exits[k] { floor[k] = scene.view.level_of(0, scene.ladder[first].scale) }
+  }
+
+  floor
+}
+
+// Returns `view.level_of` for each height.
+inline fn levels_of(view: View, heights: Lanes, scale: Scale) -> Levels {
+  var levels = heights
+  if scale >= 1 << 30 {
+    hint.cold_path()
+    for k in 0..lanes { levels[k] = view.level_of(heights[k], scale) }
+    return levels
+  }
+
+  // Under that scale, a row's number fits in 32 bits.
+  (altitude, factor) = (i32(view.altitude), i32(scale))
+  offset = (1 << 27) + ((view.height - Int(view.horizon)) << 28)
+  for k in 0..lanes {
+    level = i32.wrap((Int(i32.wrap(heights[k]) -% altitude) * Int(factor) +% offset) >> 28)
+    levels[k] = u32.wrap(min(max(level, 0), i32(view.height)))
+  }
+
+  levels
 }

@@ -6,7 +6,6 @@
 
 import parallel
 import cpu/simd
-import ./color { Color }
 import ./fan { lanes }
 import ./landscape { Landscape, Side, max_side }
 import ./patch {
@@ -115,22 +114,35 @@ fn coarse_page(tile: Tile) -> u32 { u32(tile * coarse_points) }
 
 // Returns the height of the ground at a position.
 pub fn TileMemory.height_at(self, x: Coordinate, y: Coordinate) -> Elevation {
-  @survey([u32(x); lanes], [u32(y); lanes]).heights[0]
+  page = @pages[@tile_at(x / cell, y / cell)]
+  (shift, side) = if page < @coarse_end { (coarse_shift, coarse_side) } else { (0, full_side) }
+  (across, down) =
+    ((u32(x >> 8) % (tile_side * 256)) >> shift, (u32(y >> 8) % (tile_side * 256)) >> shift)
+  address = Int(page) + Int(down >> 8) * side + Int(across >> 8)
+  north = @heights.load_le32(address * height_bytes)
+  south = @heights.load_le32((address + side) * height_bytes)
+  slope(north, south, across & 0xff, down & 0xff)
 }
 
 // The ground at several positions. Most ground is hidden, so its color is only fetched on demand.
-pub type Survey { pub readonly heights: [u32; lanes], addresses: [u32; lanes] }
+pub data Survey { heights: [u32; lanes], addresses: [u32; lanes] }
 
-// Reads the ground at positions on the map, each in one lane of a vector. Each result fits in 32
-// bits, so the wrapping operators find it exactly, and keep overflow guards out of the vector code.
-pub inline fn TileMemory.survey(self, xs: [u32; lanes], ys: [u32; lanes]) -> Survey {
+// Reads the ground at positions, each in one lane of a vector. A lane's mask is all ones if it's
+// over the map, and otherwise 0, and then what it reads means nothing. Each result fits in 32 bits,
+// so the wrapping operators find it exactly, and keep overflow guards out of the vector code.
+pub inline fn TileMemory.survey(
+  self,
+  xs: [u32; lanes],
+  ys: [u32; lanes],
+  masks: [u32; lanes],
+) -> Survey {
   simd.enable_gathers()
   tiles_across = u32(@tiles_across)
   coarse_end = @coarse_end
   var addresses = [u32(0); lanes], below = [u32(0); lanes], starts = [u32(0); lanes]
   var across = [u32(0); lanes], down = [u32(0); lanes], tiles = [u32(0); lanes]
   for k in 0..lanes {
-    tiles[k] = (ys[k] >> tile_shift) *% tiles_across +% (xs[k] >> tile_shift)
+    tiles[k] = ((ys[k] >> tile_shift) *% tiles_across +% (xs[k] >> tile_shift)) & masks[k]
   }
 
   for k in 0..lanes { starts[k] = @pages[tiles[k]] }
@@ -152,20 +164,30 @@ pub inline fn TileMemory.survey(self, xs: [u32; lanes], ys: [u32; lanes]) -> Sur
 
   for k in 0..lanes { south[k] = @heights.load_le32(Int(below[k] *% height_bytes)) }
   for k in 0..lanes {
-    north_edge = between(north[k] & 0xffff, north[k] >> 16, across[k] & 0xff)
-    south_edge = between(south[k] & 0xffff, south[k] >> 16, across[k] & 0xff)
-    heights[k] = between(north_edge, south_edge, down[k] & 0xff) >> 8
+    heights[k] = slope(north[k], south[k], across[k] & 0xff, down[k] & 0xff)
   }
 
   Survey { heights, addresses }
 }
 
-pub inline fn TileMemory.color_of(self, survey: Survey, lane: Size) -> Color {
-  @colors.load_le32(Int(survey.addresses[lane]) * color_bytes) & 0xff_ffff
+// Returns the colors at a survey's addresses, with junk above their 24 bits.
+pub inline fn TileMemory.colors_at(self, addresses: [u32; lanes]) -> [u32; lanes] {
+  simd.enable_gathers()
+  var colors = addresses
+  for k in 0..lanes {
+    colors[k] = @colors.load_le32(Int(addresses[k] *% color_bytes))
+  }
+
+  colors
 }
 
-pub inline fn TileMemory.is_coarse(self, survey: Survey, lane: Size) -> Bool {
-  survey.addresses[lane] < @coarse_end
+pub inline fn TileMemory.is_coarse(self, address: u32) -> Bool { address < @coarse_end }
+
+// Returns a height within a square, given the pairs of heights on its north and south edges.
+inline fn slope(north: u32, south: u32, across: u32, down: u32) -> u32 {
+  north_edge = between(north & 0xffff, north >> 16, across)
+  south_edge = between(south & 0xffff, south >> 16, across)
+  between(north_edge, south_edge, down) >> 8
 }
 
 // Returns the number that's `part` 256ths of the way from a to b, times 256.

@@ -1,8 +1,12 @@
+import ./color { Color }
+
 data Ground { height: Int, color: Color, is_coarse: Bool }
 
 fn TileMemory.ground_at(self, x: Coordinate, y: Coordinate) -> Ground {
-  survey = @survey([u32(x); lanes], [u32(y); lanes])
-  Ground { height: @height_at(x, y), color: @color_of(survey, 3), is_coarse: @is_coarse(survey, 3) }
+  survey = @survey([u32(x); lanes], [u32(y); lanes], [u32.max_value(); lanes])
+  expect survey.heights[3] == @height_at(x, y)
+  color = @colors_at(survey.addresses)[3] & 0xff_ffff
+  Ground { height: @height_at(x, y), color, is_coarse: @is_coarse(survey.addresses[3]) }
 }
 
 // Three tiles by two, with the last of each cut short. A cell's color is its number.

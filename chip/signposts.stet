@@ -1,13 +1,14 @@
 // Stands signposts on the terrain, and draws the parts of them that it doesn't hide.
 
-import ./color { blend }
-import ./column { Column }
+import ./air { Air }
+import ./color { blend_lanes }
 import ./cycles
+import ./fan { lanes }
 import ./landscape { Landscape }
-import ./march { Air }
 import ./memory { Coordinate, TileMemory }
 import ./sprite { Sprite }
-import ./view { Depth, View, cell, depth_step, height_unit, rows_for, to_position }
+import ./strip { Cover, Strip, is_sprite }
+import ./view { Depth, View, cell, depth_step, height_unit, rows_for, scale_of, to_position }
 
 pub data Signpost {
   x: F64,       // Cells east of the map's west edge.
@@ -62,7 +63,7 @@ pub fn project(posts: [Post], view: View, reach: Depth, memory: TileMemory) -> L
     if not (depth_step <= ahead <= reach * depth_step) { continue }
 
     // However far away it is, a signpost gets a pixel.
-    scale = view.scale_ahead(ahead)
+    scale = scale_of(view.width, view.cell_size, ahead)
     height = max(rows_for(Int(post.height) * height_unit, scale), 1)
     width = max((height * post.sprite.width + post.sprite.height / 2) / post.sprite.height, 1)
     middle_twice = view.width + (right * view.width).floor_div(ahead)
@@ -96,24 +97,57 @@ pub fn affordable_billboards(billboards: [Billboard], allowance: Size) -> (Size,
   (billboards.size, spent)
 }
 
-// Draws a signpost wherever nothing nearer has been drawn, and returns whether any of it shows.
-pub fn Billboard.draw(self, post: Post, air: Air, edit columns: [Column]) -> Bool {
-  // Nothing that's nearer is ever painted over.
-  claim columns.size == old columns.size
-  claim every x in 0..columns.size { columns[x].keeps_nearer((old columns)[x], @depth) }
+pub inline fn Billboard.crosses(self, strip_number: Size) -> Bool {
+  (@across.first < (strip_number + 1) * lanes) & (strip_number * lanes < @across.end)
+}
 
+// Draws a signpost in one strip, wherever nothing nearer has been drawn, and returns whether any of
+// it shows there.
+pub inline fn Billboard.draw(
+  self,
+  post: Post,
+  air: Air,
+  backdrop: [u32],
+  cover: Cover,
+  strip_number: Size,
+  edit strip: Strip,
+) -> Bool {
+  left = strip_number * lanes
+  (first, end) = (max(@across.first - left, 0), min(@across.end - left, lanes))
+  (bottom, top) = (backdrop.size - @down.end, backdrop.size - @down.first)
+
+  var lowest = u32.max_value()
+  for k in 0..lanes {
+    clear_from = if cover.floor[k] > u32(bottom) { 0 } else { cover.skyline[k] }
+    lowest = min(
+      lowest,
+      if (u32(first) <= u32(k)) & (u32(k) < u32(end)) { clear_from } else { u32.max_value() },
+    )
+  }
+
+  if Int(lowest) >= top { return false }
+  strip.extend(top, backdrop)
   haze = air.haze_at(@depth)
-  sprite_rows = List.filled_by(@down.end - @down.first, i => {
-    @down.source(@down.first + i, post.sprite.height)
-  })
+  var sprite_columns = [0; lanes], texels = [u32(0); lanes], colors = [u32(0); lanes]
+  for k in first..end {
+    sprite_columns[k] = @across.source(left + k, post.sprite.width)
+  }
 
-  var shows = false
-  for x in @across.first..@across.end {
-    sprite_column = @across.source(x, post.sprite.width)
-    for i, sprite_row in sprite_rows {
-      color = post.sprite.pixel(sprite_column, sprite_row) else continue
-      shows |= columns[x].draw_sprite(@down.first + i, blend(color, air.haze, haze), @depth)
+  var shows = false, last_row = -1
+  for level in max(bottom, Int(lowest))..top {
+    sprite_row = @down.source(backdrop.size - 1 - level, post.sprite.height)
+    if sprite_row != last_row {
+      for k in first..end {
+        texels[k] =
+          post.sprite.pixel(sprite_columns[k], sprite_row).map(color => color | is_sprite) else 0
+      }
+
+      colors = blend_lanes(texels, air.haze, haze)
+      for k in 0..lanes { colors[k] |= texels[k] & is_sprite }
+      last_row = sprite_row
     }
+
+    shows |= strip.draw_sprite_row(level, colors, cover)
   }
 
   shows

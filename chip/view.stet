@@ -91,13 +91,11 @@ fn to_fixed_point(number: F64, one: Int, limit: Int) -> Int? {
   if number.abs() <= F64(limit) { (number * F64(one)).round().to_int() } else { none }
 }
 
-pub fn View.scale_at(self, depth: Depth) -> Scale { @scale_ahead(depth * depth_step) }
-
 // Returns the scale at a fixed-point distance, which may be between two depths.
-pub fn View.scale_ahead(self, ahead: Int) -> Scale {
+pub fn scale_of(width: ScreenSide, cell_size: CellSize, ahead: Int) -> Scale {
   require ahead >= depth_step
 
-  (@width << (scale_bits - 8)) * depth_step / (ahead * @cell_size)
+  (width << (scale_bits - 8)) * depth_step / (ahead * cell_size)
 }
 
 // Returns how many screen rows a difference in height covers, to the nearest row.
@@ -109,6 +107,11 @@ pub inline fn rows_for(rise: Int, scale: Scale) -> Int {
 // the screen.
 pub inline fn View.row_of(self, height: Altitude, scale: Scale) -> Int {
   Int(@horizon) - rows_for(height - @altitude, scale)
+}
+
+// Returns how many of the screen's rows such ground covers, from the bottom up.
+pub inline fn View.level_of(self, height: Altitude, scale: Scale) -> u32 {
+  u32((@height - @row_of(height, scale)).clamp(0, @height))
 }
 
 // A line over the map. It starts at (x, y), and moves by (dx, dy) with each step of depth.

@@ -2,6 +2,8 @@ const level = Camera { x: 10.0, y: 20.0, altitude: 100.0 }
 
 fn view_of(camera: Camera) -> View { View.new(camera, 320, 200, 10) }
 
+fn View.scale_at(self, depth: Depth) -> Scale { scale_of(@width, @cell_size, depth * depth_step) }
+
 test "headings go clockwise from north, and north is up the grid" {
   (heading, dx, dy) = each((0.0, 0, -1), (90.0, 1, 0), (180.0, 0, 1), (-90.0, -1, 0), (450.0, 1, 0))
   ray = View.new(Camera { ..level, heading }, 1, 1, 1).ray(0)

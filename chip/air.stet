@@ -1,0 +1,27 @@
+// The air that the ground is seen through.
+
+import ./color { Color, Share, blend }
+import ./view { Depth, ScreenSide, View }
+
+// `sky` has a color for each row above the horizon, up to where it stops changing.
+pub type Air { pub readonly haze: Color, pub readonly reach: Depth, sky: List<Color> }
+
+// The sky fades into the haze toward the horizon, and below that there's only haze.
+pub fn Air.new(width: ScreenSide, sky: Color, haze: Color, reach: Depth) -> Air {
+  colors =
+    List<Color>.filled_by(width / 3 + 2, rows => blend(haze, sky, min(rows * 768 / width, 256)))
+  Air { haze, reach, sky: colors }
+}
+
+// Returns a color for each row of the screen, from the bottom up.
+pub fn Air.backdrop(self, view: View) -> List<u32> {
+  bottom = Int(view.horizon) - (view.height - 1)
+  List<u32>.filled_by(view.height, level => @sky[(bottom + level).clamp(0, @sky.size - 1)])
+}
+
+// The haze is complete at the end of the view, so that hills fade in and don't pop up.
+pub fn Air.haze_at(self, depth: Depth) -> Share {
+  require depth <= @reach
+
+  depth * 256 / @reach
+}

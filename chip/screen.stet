@@ -1,0 +1,147 @@
+// The screen, as strips that are drawn on all cores and then read out row by row.
+
+import ./color { Color }
+import ./fan { lanes }
+import ./frame { many_pixels }
+import ./march { Scene, Tally, march }
+import ./signposts { Billboard, Post }
+import ./strip { Cover, Strip }
+import ./view { Depth, ScreenSide }
+
+// A strip, and the signposts that cross it. Each of those is a position in the frame's billboards,
+// and has a cover.
+type Panel {
+  strip: Strip,
+  tally: Tally = Tally {},
+  crossing: List<Size> = [],
+  depths: List<Depth> = [],
+  covers: List<Cover> = [],
+  shown: List<Size> = [],
+}
+
+pub type Screen { width: ScreenSide, height: ScreenSide, panels: List<Panel> }
+
+pub fn Screen.new(width: ScreenSide, height: ScreenSide) -> Screen {
+  Screen {
+    width,
+    height,
+    panels: List.filled(width.ceil_div(lanes), Panel { strip: Strip.new(height) }),
+  }
+}
+
+// Draws the terrain, and the first `certain` billboards. The others can be added afterward.
+pub fn Screen.draw(
+  edit self,
+  scene: Scene,
+  posts: [Post],
+  billboards: [Billboard],
+  certain: Size,
+) -> Tally {
+  @panels.parallel_each((number, edit panel) => {
+    panel.crossing.clear()
+    panel.depths.clear()
+    panel.covers.clear()
+    panel.shown.clear()
+    for i, billboard in billboards {
+      if billboard.crosses(number) {
+        panel.crossing.push(i)
+        panel.depths.push(billboard.depth)
+      }
+    }
+
+    panel.tally = march(scene, number, panel.depths, edit panel.covers, edit panel.strip)
+    panel.draw_billboards(number, scene, posts, billboards[..certain], 0)
+  })
+
+  Tally {
+    samples: @panels.sum(panel => panel.tally.samples),
+    terrain_pixels: @panels.sum(panel => panel.tally.terrain_pixels),
+    coarse_pixels: @panels.sum(panel => panel.tally.coarse_pixels),
+  }
+}
+
+// Draws the billboards from `first` on.
+pub fn Screen.add_billboards(
+  edit self,
+  scene: Scene,
+  posts: [Post],
+  billboards: [Billboard],
+  first: Size,
+) {
+  if first >= billboards.size { return }
+  @panels.parallel_each((number, edit panel) => {
+    panel.draw_billboards(number, scene, posts, billboards, first)
+  })
+}
+
+simd fn Panel.draw_billboards(
+  edit self,
+  number: Size,
+  scene: Scene,
+  posts: [Post],
+  billboards: [Billboard],
+  first: Size,
+) {
+  for i, at in @crossing {
+    if not (first <= at < billboards.size) { continue }
+    billboard = billboards[at]
+    if billboard.draw(
+      posts[billboard.index],
+      scene.air,
+      scene.backdrop,
+      @covers[i],
+      number,
+      edit @strip,
+    ) {
+      @shown.push(at)
+    }
+  }
+}
+
+// Returns the caller's index of each billboard that has a pixel in the picture.
+pub fn Screen.shown(self, billboards: [Billboard]) -> List<Size> {
+  var shows = List.filled(billboards.size, false), indexes = List<Size>()
+  for panel in @panels {
+    for at in panel.shown { shows[at] = true }
+  }
+
+  for at, billboard in billboards {
+    if shows[at] { indexes.push(billboard.index) }
+  }
+
+  indexes
+}
+
+// Reads the strips out row by row, as a display does.
+pub fn Screen.scan_out(self, backdrop: [u32]) -> List<Color> {
+  var pixels = List<Color>.filled(@width * @height, 0)
+  if pixels.size < many_pixels {
+    @scan_rows(0, backdrop, edit pixels)
+  } else {
+    pixels.parallel_chunks(
+      8 * @width,
+      (start, edit band) => @scan_rows(start / @width, backdrop, edit band),
+    )
+  }
+
+  pixels
+}
+
+simd fn Screen.scan_rows(self, top: Size, backdrop: [u32], edit band: [Color]) {
+  whole = @width / lanes
+  for y in 0..band.size / @width {
+    level = @height - 1 - top - y
+    behind = backdrop[level]
+    edit row = band.chunk(y, @width)
+    for number, panel in @panels[..whole] {
+      pixels = panel.strip.pixels(level, behind)
+      edit out = row.chunk(number, lanes)
+      for k in 0..lanes { out[k] = pixels[k] & 0xff_ffff }
+    }
+
+    if whole < @panels.size {
+      pixels = @panels[whole].strip.pixels(level, behind)
+      for k in 0..@width % lanes { row[whole * lanes + k] = pixels[k] & 0xff_ffff }
+    }
+  }
+}
