@@ -13,6 +13,7 @@ import ./chip/loader { Loader, cells_per_tile }
 import ./chip/march { Rung, Scene, ladder }
 import ./chip/memory { TileMemory }
 import ./chip/path
+import ./chip/peaks { Peaks }
 import ./chip/screen { Screen }
 import ./chip/signposts { Post, affordable_billboards, project }
 import ./chip/sprite
@@ -67,6 +68,7 @@ pub type Machine {
   posts: List<Post>,
   memory: TileMemory,
   loader: Loader,
+  peaks: Peaks,
   air: Air,
   ladder: List<Rung>,
   screen: Screen,
@@ -83,10 +85,11 @@ pub fn Machine.new(take land: Landscape, specs: Specs = Specs {}, signs: [Signpo
   }
 
   memory = TileMemory.new(land, specs.tile_slots)
+  peaks = Peaks.new(land)
   air = Air.new(specs.width, specs.sky, specs.haze, specs.reach())
   rungs = ladder(specs.width, land.cell_size, air)
   screen = Screen.new(specs.width, specs.height)
-  Machine { specs, land, posts, memory, loader: Loader.new(), air, ladder: rungs, screen }
+  Machine { specs, land, posts, memory, loader: Loader.new(), peaks, air, ladder: rungs, screen }
 }
 
 // Fills the memory with the tiles that a camera needs most, as a loading screen would. Without it,
@@ -155,6 +158,7 @@ pub fn Machine.draw(edit self, camera: Camera) -> Frame fails BadCamera {
     fan,
     sharp: plan.sharp,
     memory: @memory,
+    peaks: @peaks,
     ladder: @ladder,
     air: @air,
     backdrop,

@@ -9,6 +9,7 @@ import ./detail { Distance, next_sampled, samples_up_to, stride_at }
 import ./fan { Fan, lanes }
 import ./landscape { CellSize }
 import ./memory { TileMemory }
+import ./peaks { Peaks }
 import ./strip { Cover, Lanes, Levels, Strip }
 import ./view { Depth, Scale, ScreenSide, View, depth_step, scale_of, steps_per_cell }
 
@@ -29,6 +30,7 @@ pub data Scene {
   fan: read Fan,
   sharp: Distance,
   memory: read TileMemory,
+  peaks: read Peaks,
   ladder: [Rung],
   air: read Air,
   backdrop: [u32],
@@ -38,10 +40,13 @@ pub data Scene {
 pub data Tally { samples: Size = 0, terrain_pixels: Size = 0, coarse_pixels: Size = 0 }
 
 // A strip's rays. A position on the map fits in 32 bits, so arithmetic that wraps finds it exactly.
-data Rays { dxs: Lanes, dys: Lanes, entries: Lanes, exits: Lanes }
+// `pace` is the most that any of them moves along either axis in a step.
+data Rays { dxs: Lanes, dys: Lanes, entries: Lanes, exits: Lanes, pace: u32 }
 
-// The host takes this many steps between its tests of whether to go on.
-const leg = 32
+// The host asks whether a whole leg of samples is hidden, and if it isn't, asks of each hop in it.
+const hop = 8
+const hops_per_leg = 4
+const leg = hop * hops_per_leg
 
 // The steps at which some column rose, and which have yet to be colored. The first of `skylines` is
 // the one before them, and each of the others is the one after a step.
@@ -85,28 +90,30 @@ pub simd fn march(
   loop {
     band_end = stride * scene.sharp * steps_per_cell
     last = min(min(depth + (leg - 1) * stride, band_end), Int(far))
-    while depth <= last {
-      survey = scene.memory.survey(
-        rays.xs(scene.view, depth),
-        rays.ys(scene.view, depth),
-        rays.are_over_map(depth),
-      )
-      levels = levels_of(scene.view, survey.heights, scene.ladder[depth].scale)
-      over = rays.are_over_map(depth)
-      var risen = u32(0), next = skyline
-      for k in 0..lanes { next[k] = max(skyline[k], levels[k] & over[k]) }
-      for k in 0..lanes {
-        risen |= if next[k] != skyline[k] { u32(1) << k } else { 0 }
-      }
+    if depth <= last and rises_above(ceiling(scene, rays, depth, last), skyline) {
+      for first in depth..=last by hop * stride {
+        hop_last = min(first + (hop - 1) * stride, last)
+        if not rises_above(ceiling(scene, rays, first, hop_last), skyline) { continue }
+        for at in first..=hop_last by stride {
+          over = rays.are_over_map(at)
+          survey = scene.memory.survey(rays.xs(scene.view, at), rays.ys(scene.view, at), over)
+          levels = levels_of(scene.view, survey.heights, scene.ladder[at].scale)
+          var risen = u32(0), next = skyline
+          for k in 0..lanes { next[k] = max(skyline[k], levels[k] & over[k]) }
+          for k in 0..lanes {
+            risen |= if next[k] != skyline[k] { u32(1) << k } else { 0 }
+          }
 
-      skyline = next
-      rises.skylines[count + 1] = skyline
-      rises.addresses[count] = survey.addresses
-      rises.depths[count] = u32.wrap(depth)
-      count += Int(risen != 0)
-      depth += stride
+          skyline = next
+          rises.skylines[count + 1] = skyline
+          rises.addresses[count] = survey.addresses
+          rises.depths[count] = u32.wrap(at)
+          count += Int(risen != 0)
+        }
+      }
     }
 
+    depth += leg * stride
     if depth > band_end {
       stride *= 2
       depth = band_end + stride
@@ -164,13 +171,62 @@ pub simd fn march(
   tally
 }
 
+// Returns a level that each ray's ground doesn't pass at any depth from first to last.
+inline fn ceiling(scene: Scene, rays: Rays, first: Int, last: Int) -> Levels {
+  (near_scale, far_scale) = (scene.ladder[first].scale, scene.ladder[last].scale)
+  if near_scale >= 1 << 30 { return [u32.max_value(); lanes] }
+
+  var wests = copy rays.dxs, norths = copy rays.dys, masks = copy rays.exits
+  for k in 0..lanes {
+    (from, to) = (max(u32.wrap(first), rays.entries[k] +% 1), min(u32.wrap(last), rays.exits[k]))
+    masks[k] = if from <= to { u32.max_value() } else { 0 }
+    wests[k] = u32.wrap(scene.view.x)
+      +% rays.dxs[k] *% if i32.wrap(rays.dxs[k]) < 0 { to } else { from }
+    norths[k] = u32.wrap(scene.view.y)
+      +% rays.dys[k] *% if i32.wrap(rays.dys[k]) < 0 { to } else { from }
+  }
+
+  peaks = scene.peaks.from(scene.peaks.grid_for((last - first) * rays.pace), wests, norths, masks)
+  altitude = i32(scene.view.altitude)
+  offset = (1 << 27) + ((scene.view.height - Int(scene.view.horizon)) << 28)
+  var levels = peaks
+  for k in 0..lanes {
+    rise = i32.wrap(peaks[k] <<% 8) -% altitude
+    factor = if rise > 0 { i32.wrap(near_scale) } else { i32.wrap(far_scale) }
+    level = i32.wrap((Int(rise) * Int(factor) +% offset) >> 28)
+    levels[k] = u32.wrap(min(max(level, 0), i32(scene.view.height))) & masks[k]
+  }
+
+  levels
+}
+
+inline fn rises_above(levels: Levels, skyline: Levels) -> Bool {
+  var rising = u32(0)
+  for k in 0..lanes {
+    rising |= if levels[k] > skyline[k] { u32(1) << k } else { 0 }
+  }
+
+  rising != 0
+}
+
 inline fn Rays.of(fan: Fan, number: Size) -> Rays {
-  var rays = Rays { dxs: [0; lanes], dys: [0; lanes], entries: [0; lanes], exits: [0; lanes] }
+  var rays = Rays {
+    dxs: [0; lanes],
+    dys: [0; lanes],
+    entries: [0; lanes],
+    exits: [0; lanes],
+    pace: 0,
+  }
+
   (dxs, dys) = (fan.dxs.chunk(number, lanes), fan.dys.chunk(number, lanes))
   (entries, exits) = (fan.entries.chunk(number, lanes), fan.exits.chunk(number, lanes))
   for k in 0..lanes {
     (rays.dxs[k], rays.dys[k]) = (u32.wrap(dxs[k]), u32.wrap(dys[k]))
     (rays.entries[k], rays.exits[k]) = (entries[k], exits[k])
+  }
+
+  for k in 0..lanes {
+    rays.pace = max(rays.pace, u32(max(dxs[k].abs(), dys[k].abs())))
   }
 
   rays
