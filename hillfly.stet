@@ -8,9 +8,10 @@ import ./chip/cycles
 import ./chip/detail { Plan, affordable_plan }
 import ./chip/fan { Fan }
 import ./chip/frame
+import ./chip/ladder { Rung, ladder }
 import ./chip/landscape
 import ./chip/loader { Loader, cells_per_tile }
-import ./chip/march { Rung, Scene, ladder }
+import ./chip/march { Scene }
 import ./chip/memory { TileMemory }
 import ./chip/path
 import ./chip/peaks { Peaks }

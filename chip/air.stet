@@ -1,10 +1,10 @@
 // The air that the ground is seen through.
 
-import ./color { Color, Share, blend }
+import ./color { Color, Tint, blend }
 import ./view { Depth, ScreenSide, View }
 
 // `sky` has a color for each row above the horizon, up to where it stops changing.
-pub type Air { pub readonly haze: Color, pub readonly reach: Depth, sky: List<Color> }
+pub type Air { haze: Color, pub readonly reach: Depth, sky: List<Color> }
 
 // The sky fades into the haze toward the horizon, and below that there's only haze.
 pub fn Air.new(width: ScreenSide, sky: Color, haze: Color, reach: Depth) -> Air {
@@ -20,8 +20,8 @@ pub fn Air.backdrop(self, view: View) -> List<u32> {
 }
 
 // The haze is complete at the end of the view, so that hills fade in and don't pop up.
-pub fn Air.haze_at(self, depth: Depth) -> Share {
+pub fn Air.haze_at(self, depth: Depth) -> Tint {
   require depth <= @reach
 
-  depth * 256 / @reach
+  Tint.new(@haze, depth * 256 / @reach)
 }

@@ -17,15 +17,24 @@ pub inline fn blend(from: Color, to: Color, share: Share) -> Color {
   (u32(outer >> 8) & red_blue) | (u32(middle >> 8) & green)
 }
 
-// Does the same to several colors at once, and ignores any bits above their 24. No channel's sum
-// passes 16 bits, so the wrapping operators are exact.
-pub inline fn blend_lanes<n>(from: [u32; n], to: Color, share: Share) -> [u32; n] {
-  (kept, added) = (u32(256 - share), u32(share))
-  (outer_added, middle_added) = ((to & red_blue) * added, (to & green) * added)
-  var mixed = from
+// A share of a color, ready to be mixed into others.
+pub type Tint { kept: u32, outer: u32, middle: u32 }
+
+pub fn Tint.new(color: Color, share: Share) -> Tint {
+  Tint {
+    kept: u32(256 - share),
+    outer: (color & red_blue) * u32(share),
+    middle: (color & green) * u32(share),
+  }
+}
+
+// Blends several colors at once, and ignores any bits above their 24. No channel's sum passes 16
+// bits, so the wrapping operators are exact.
+pub inline fn Tint.over<n>(self, colors: [u32; n]) -> [u32; n] {
+  var mixed = colors
   for k in 0..n {
-    outer = (from[k] & red_blue) *% kept +% outer_added
-    middle = (from[k] & green) *% kept +% middle_added
+    outer = (colors[k] & red_blue) *% @kept +% @outer
+    middle = (colors[k] & green) *% @kept +% @middle
     mixed[k] = ((outer & (red_blue << 8)) | (middle & (green << 8))) >> 8
   }
 

@@ -12,5 +12,5 @@ test "a mean is taken for each channel" {
 }
 
 test "blending in lanes does the same" (from: Color, to: Color, share: Share, junk: u8) {
-  expect blend_lanes([from | (u32(junk) << 24)], to, share) == [blend(from, to, share)]
+  expect Tint.new(to, share).over([from | (u32(junk) << 24)]) == [blend(from, to, share)]
 }

@@ -6,6 +6,9 @@ import ./view { Depth, View, cell, steps_per_cell }
 // The host works on this many neighboring columns at a time, one in each lane of a vector.
 pub const lanes = 16
 
+// A number for each of those columns.
+pub type Lanes = [u32; lanes]
+
 // A ray moves by (dx, dy) with each step. It's over the map at the depths after `entry` up to
 // `exit`, which are both 0 if it misses. The lists are padded to whole vectors with rays that miss.
 pub type Fan {

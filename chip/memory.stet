@@ -6,16 +6,19 @@
 
 import parallel
 import cpu/simd
-import ./fan { lanes }
+import ./fan { Lanes, lanes }
 import ./landscape { Landscape, Side, max_side }
 import ./patch {
-  coarse_points, coarse_shift, coarse_side, color_bytes, full_points, full_side, height_bytes,
+  coarse_shift, coarse_side, color_bytes, height_bias, height_bytes, patch_points, pitch, spacing,
   tile_bits, tile_side,
 }
 import ./view { cell, height_unit }
 
 // Shifting a fixed-point position by this much gives its tile's row or column.
-const tile_shift = 16 + tile_bits
+pub const tile_shift = 16 + tile_bits
+
+// A square of this many tiles each way has a page for each lane of a vector.
+pub const window_side = 4
 
 // Tiles are numbered row by row.
 pub type Tile = Size
@@ -27,7 +30,8 @@ pub type Coordinate = Int where 0 <= it < max_side * cell
 pub type Elevation = Int where 0 <= it <= 65_535 * height_unit
 
 // The coarse patches come first, up to `coarse_end`, and then each slot's full one. A page is the
-// address of a patch, counted in points.
+// address of a tile's first point. There are spare pages at the end, so that any tile can start a
+// window.
 pub type TileMemory {
   pub readonly columns: Side,
   pub readonly rows: Side,
@@ -53,17 +57,17 @@ pub fn TileMemory.new(land: Landscape, slot_count: Size) -> TileMemory {
   tiles_down = land.rows.ceil_div(tile_side)
   tile_count = tiles_across * tiles_down
   slots = List<Tile?>.filled(min(slot_count, tile_count), none)
-  coarse_end = coarse_page(tile_count)
-  points = Int(coarse_end) + slots.size * full_points
+  row_points = tiles_across.ceil_div(spacing) * patch_points
+  coarse_end = u32(tiles_down.ceil_div(spacing) * row_points)
+  points = Int(coarse_end) + slots.size * patch_points
 
   // Colors are read four bytes at a time, so the last needs one to spare.
   var heights = List<u8>.filled(points * height_bytes, 0)
   var colors = List<u8>.filled(points * color_bytes + 1, 0)
-  row_points = tiles_across * coarse_points
-  parallel.each_index(tiles_down, row => {
+  parallel.each_index(tiles_down.ceil_div(spacing), row => {
     edit row_heights = heights.chunk(row, row_points * height_bytes)
     edit row_colors = colors.chunk(row, row_points * color_bytes)
-    patch.fill_coarse_row(land, row * tile_side, edit row_heights, edit row_colors)
+    patch.fill_coarse_row(land, row * tile_side * spacing, edit row_heights, edit row_colors)
   })
 
   TileMemory {
@@ -73,13 +77,12 @@ pub fn TileMemory.new(land: Landscape, slot_count: Size) -> TileMemory {
     tiles_down,
     slots,
     coarse_end,
-    pages: List.filled_by(tile_count, tile => coarse_page(tile)),
+    pages: List.filled_by(tile_count, tile => coarse_page(tile, tiles_across))
+      + List<u32>.filled(window_side * (tiles_across + 1), 0),
     heights,
     colors,
   }
 }
-
-pub fn TileMemory.tile_count(self) -> Size { @pages.size }
 
 // Returns the tile that holds a cell.
 pub fn TileMemory.tile_at(self, x: Size, y: Size) -> Tile {
@@ -90,88 +93,124 @@ pub fn TileMemory.is_loaded(self, tile: Tile) -> Bool { @pages[tile] >= @coarse_
 
 // Empties a slot. The tile that was there goes back to its coarse copy.
 pub fn TileMemory.evict(edit self, slot: Size) {
-  if @slots[slot].take() is some(tile) { @pages[tile] = coarse_page(tile) }
+  if @slots[slot].take() is some(tile) { @pages[tile] = coarse_page(tile, @tiles_across) }
 }
 
 // Copies a tile into an empty slot.
 pub fn TileMemory.install(edit self, land: Landscape, tile: Tile, slot: Size) {
   require @slots[slot] is none, not @is_loaded(tile)
 
-  page = Int(@coarse_end) + slot * full_points
+  page = Int(@coarse_end) + slot * patch_points
   patch.fill_full(
     land,
     tile % @tiles_across * tile_side,
     tile / @tiles_across * tile_side,
-    edit @heights[page * height_bytes..(page + full_points) * height_bytes],
-    edit @colors[page * color_bytes..(page + full_points) * color_bytes],
+    edit @heights[page * height_bytes..(page + patch_points) * height_bytes],
+    edit @colors[page * color_bytes..(page + patch_points) * color_bytes],
   )
 
   @pages[tile] = u32(page)
   @slots[slot] = tile
 }
 
-fn coarse_page(tile: Tile) -> u32 { u32(tile * coarse_points) }
+fn coarse_page(tile: Tile, tiles_across: Side) -> u32 {
+  (row, column) = (tile / tiles_across, tile % tiles_across)
+  patch = row / spacing * tiles_across.ceil_div(spacing) + column / spacing
+  u32(patch * patch_points + (row % spacing * pitch + column % spacing) * coarse_side)
+}
 
 // Returns the height of the ground at a position.
 pub fn TileMemory.height_at(self, x: Coordinate, y: Coordinate) -> Elevation {
   page = @pages[@tile_at(x / cell, y / cell)]
-  (shift, side) = if page < @coarse_end { (coarse_shift, coarse_side) } else { (0, full_side) }
-  (across, down) =
-    ((u32(x >> 8) % (tile_side * 256)) >> shift, (u32(y >> 8) % (tile_side * 256)) >> shift)
-  address = Int(page) + Int(down >> 8) * side + Int(across >> 8)
+  shift = if @is_coarse(page) { 8 + coarse_shift } else { 8 }
+  (across, down) = ((x % (tile_side * cell)) >> shift, (y % (tile_side * cell)) >> shift)
+  address = Int(page) + (down >> 8) * pitch + (across >> 8)
   north = @heights.load_le32(address * height_bytes)
-  south = @heights.load_le32((address + side) * height_bytes)
-  slope(north, south, across & 0xff, down & 0xff)
+  south = @heights.load_le32((address + pitch) * height_bytes)
+  Int(slope(north, south, u32(across & 0xff), u32(down & 0xff))) + height_bias * height_unit
 }
 
-// The ground at several positions. Most ground is hidden, so its color is only fetched on demand.
-pub data Survey { heights: [u32; lanes], addresses: [u32; lanes] }
-
-// Reads the ground at positions, each in one lane of a vector. A lane's mask is all ones if it's
-// over the map, and otherwise 0, and then what it reads means nothing. Each result fits in 32 bits,
+// The rest of this module reads a position in each lane of a vector. Each result fits in 32 bits,
 // so the wrapping operators find it exactly, and keep overflow guards out of the vector code.
-pub inline fn TileMemory.survey(
-  self,
-  xs: [u32; lanes],
-  ys: [u32; lanes],
-  masks: [u32; lanes],
-) -> Survey {
+
+// Returns the page for each position. A lane's mask is all ones if it's on the map, and otherwise
+// 0, and then what it reads means nothing.
+pub inline fn TileMemory.pages_at(self, xs: Lanes, ys: Lanes, masks: Lanes) -> Lanes {
   simd.enable_gathers()
   tiles_across = u32(@tiles_across)
-  coarse_end = @coarse_end
-  var addresses = [u32(0); lanes], below = [u32(0); lanes], starts = [u32(0); lanes]
-  var across = [u32(0); lanes], down = [u32(0); lanes], tiles = [u32(0); lanes]
+  var tiles = xs, pages = xs
   for k in 0..lanes {
     tiles[k] = ((ys[k] >> tile_shift) *% tiles_across +% (xs[k] >> tile_shift)) & masks[k]
   }
 
-  for k in 0..lanes { starts[k] = @pages[tiles[k]] }
-  for k in 0..lanes {
-    // These are in 256ths of the distance between the patch's points.
-    (x, y) = ((xs[k] >> 8) % (tile_side * 256), (ys[k] >> 8) % (tile_side * 256))
-    is_coarse = starts[k] < coarse_end
-    across[k] = if is_coarse { x >> coarse_shift } else { x }
-    down[k] = if is_coarse { y >> coarse_shift } else { y }
-    side: u32 = if is_coarse { coarse_side } else { full_side }
-    addresses[k] = starts[k] +% (down[k] >> 8) *% side +% (across[k] >> 8)
-    below[k] = addresses[k] +% side
-  }
-
-  var north = [u32(0); lanes], south = [u32(0); lanes], heights = [u32(0); lanes]
-  for k in 0..lanes {
-    north[k] = @heights.load_le32(Int(addresses[k] *% height_bytes))
-  }
-
-  for k in 0..lanes { south[k] = @heights.load_le32(Int(below[k] *% height_bytes)) }
-  for k in 0..lanes {
-    heights[k] = slope(north[k], south[k], across[k] & 0xff, down[k] & 0xff)
-  }
-
-  Survey { heights, addresses }
+  for k in 0..lanes { pages[k] = @pages[tiles[k]] }
+  pages
 }
 
-// Returns the colors at a survey's addresses, with junk above their 24 bits.
-pub inline fn TileMemory.colors_at(self, addresses: [u32; lanes]) -> [u32; lanes] {
+// Returns the pages of a square of tiles, row by row, given its northwest tile.
+pub inline fn TileMemory.window(self, column: Size, row: Size) -> Lanes {
+  simd.enable_gathers()
+  (tiles_across, first) = (u32(@tiles_across), u32(row * @tiles_across + column))
+  var tiles = [first; lanes], pages = [first; lanes]
+  for k in 0..lanes {
+    tiles[k] +%= u32(k / window_side) *% tiles_across +% u32(k % window_side)
+  }
+
+  for k in 0..lanes { pages[k] = @pages[tiles[k]] }
+  pages
+}
+
+// Returns the page for each position, which is measured from a window's corner and is inside it.
+pub inline fn pages_in(window: Lanes, xs: Lanes, ys: Lanes) -> Lanes {
+  var pages = xs
+  for k in 0..lanes {
+    pages[k] =
+      window[(((ys[k] >> (tile_shift - 2)) & 0xc) | ((xs[k] >> tile_shift) & ~u32(0xc))) & 0xf]
+  }
+
+  pages
+}
+
+// Where positions are in their patches. An address is that of the point to the northwest. Each
+// half of an offset has 5 bits for that point, then 8 for the way to the next, and 3 to spare.
+pub data Spots { addresses: Lanes = [0; lanes], offsets: Lanes = [0; lanes] }
+
+pub inline fn TileMemory.locate(self, pages: Lanes, xs: Lanes, ys: Lanes) -> Spots {
+  coarse_end = @coarse_end
+  var addresses = pages, offsets = pages, points = pages
+  for k in 0..lanes {
+    both = ((ys[k] <<% (32 - tile_shift)) & 0xfff8_0000) | ((xs[k] >> (tile_shift - 16)) & 0xffff)
+    offsets[k] = if pages[k] < coarse_end { both >> coarse_shift } else { both }
+  }
+
+  for k in 0..lanes { points[k] = (offsets[k] >> 11) & 0x1f_001f }
+  for k in 0..lanes {
+    addresses[k] = pages[k] +% u32.wrap(dot(points[k], (pitch << 16) | 1))
+  }
+
+  Spots { addresses, offsets }
+}
+
+// Returns the height of the ground in 256ths, less the bias.
+pub inline fn TileMemory.heights_at(self, spots: Spots) -> [i32; lanes] {
+  simd.enable_gathers()
+  var places = copy spots.addresses, norths = [u32(0); lanes], souths = [u32(0); lanes]
+  below = @heights[pitch * height_bytes..]
+  for k in 0..lanes { places[k] *%= height_bytes }
+  for k in 0..lanes { souths[k] = below.load_le32(Int(places[k])) }
+  for k in 0..lanes { norths[k] = @heights.load_le32(Int(places[k])) }
+
+  var heights = [i32(0); lanes]
+  for k in 0..lanes {
+    (across, down) = ((spots.offsets[k] >> 3) & 0xff, (spots.offsets[k] >> 19) & 0xff)
+    heights[k] = slope(norths[k], souths[k], across, down)
+  }
+
+  heights
+}
+
+// Returns the colors at some addresses, with junk above their 24 bits.
+pub inline fn TileMemory.colors_at(self, addresses: Lanes) -> Lanes {
   simd.enable_gathers()
   var colors = addresses
   for k in 0..lanes {
@@ -183,12 +222,14 @@ pub inline fn TileMemory.colors_at(self, addresses: [u32; lanes]) -> [u32; lanes
 
 pub inline fn TileMemory.is_coarse(self, address: u32) -> Bool { address < @coarse_end }
 
-// Returns a height within a square, given the pairs of heights on its north and south edges.
-inline fn slope(north: u32, south: u32, across: u32, down: u32) -> u32 {
-  north_edge = between(north & 0xffff, north >> 16, across)
-  south_edge = between(south & 0xffff, south >> 16, across)
-  between(north_edge, south_edge, down) >> 8
+// Returns 256 times the height that's some 256ths across and down a square.
+inline fn slope(north: u32, south: u32, across: u32, down: u32) -> i32 {
+  weights = (across <<% 16) -% across +% 256
+  (north_edge, south_edge) = (dot(north, weights), dot(south, weights))
+  ((north_edge <<% 8) +% (south_edge -% north_edge) *% i32.wrap(down)) >> 8
 }
 
-// Returns the number that's `part` 256ths of the way from a to b, times 256.
-inline fn between(a: u32, b: u32, part: u32) -> u32 { (a <<% 8) +% (b -% a) *% part }
+// Multiplies two pairs of signed 16-bit numbers, and adds the products. It's one instruction.
+inline fn dot(a: u32, b: u32) -> i32 {
+  i32(i16.wrap(a)) * i32(i16.wrap(b)) +% i32(i16.wrap(a >> 16)) * i32(i16.wrap(b >> 16))
+}

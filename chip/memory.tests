@@ -3,10 +3,18 @@ import ./color { Color }
 data Ground { height: Int, color: Color, is_coarse: Bool }
 
 fn TileMemory.ground_at(self, x: Coordinate, y: Coordinate) -> Ground {
-  survey = @survey([u32(x); lanes], [u32(y); lanes], [u32.max_value(); lanes])
-  expect survey.heights[3] == @height_at(x, y)
-  color = @colors_at(survey.addresses)[3] & 0xff_ffff
-  Ground { height: @height_at(x, y), color, is_coarse: @is_coarse(survey.addresses[3]) }
+  (xs, ys) = ([u32(x); lanes], [u32(y); lanes])
+  pages = @pages_at(xs, ys, [u32.max_value(); lanes])
+  expect pages_in(@window(0, 0), xs, ys) == pages
+
+  spots = @locate(pages, xs, ys)
+  height = Int(@heights_at(spots)[3]) + height_bias * height_unit
+  expect height == @height_at(x, y)
+  Ground {
+    height,
+    color: @colors_at(spots.addresses)[3] & 0xff_ffff,
+    is_coarse: @is_coarse(spots.addresses[3]),
+  }
 }
 
 // Three tiles by two, with the last of each cut short. A cell's color is its number.

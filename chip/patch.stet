@@ -1,9 +1,10 @@
-// Copies the map into patches, which are how the tile memory holds a tile or its coarse copy.
+// Copies the map into patches, which are how the tile memory holds tiles and coarse copies.
 //
-// A patch is a square grid of points. Its heights have one extra row and column from the
-// neighboring tiles, so that a slope can be read without leaving the patch. Its colors are laid out
-// the same way, but the extra ones are never read. Both are kept as bytes, so that one load gets a
-// height with its east neighbor's, and a color takes only the three bytes that it needs.
+// A patch is a grid of 32 by 32 points, which is one tile in full or the coarse copies of 4 by 4
+// tiles. Its heights have one extra row and column from its neighbors, so that a slope can be read
+// without leaving the patch. Its colors are laid out the same way, but the extra ones are never
+// read. Both are kept as bytes, so that one load gets a height with its east neighbor's, and a
+// color takes only the three bytes that it needs.
 
 import ./color { Color, green, mean_of_16, red_blue }
 import ./landscape { Landscape }
@@ -13,16 +14,17 @@ pub const tile_side = 1 << tile_bits
 
 // A coarse copy has one point for every 4 by 4 cells.
 pub const coarse_shift = 2
-const spacing = 1 << coarse_shift
-const squares = tile_side / spacing
+pub const spacing = 1 << coarse_shift
+pub const coarse_side = tile_side / spacing
 
-pub const full_side = tile_side + 1
-pub const coarse_side = squares + 1
-pub const full_points = full_side * full_side
-pub const coarse_points = coarse_side * coarse_side
+pub const pitch = tile_side + 1
+pub const patch_points = pitch * pitch
 
 pub const height_bytes = 2
 pub const color_bytes = 3
+
+// Heights are stored less this, since processors multiply pairs of signed numbers fastest.
+pub const height_bias = 0x8000
 
 // Copies a tile, given its northwest cell.
 pub simd fn fill_full(
@@ -32,42 +34,47 @@ pub simd fn fill_full(
   edit heights: [u8],
   edit colors: [u8],
 ) {
-  require heights.size == full_points * height_bytes, colors.size == full_points * color_bytes
+  require heights.size == patch_points * height_bytes, colors.size == patch_points * color_bytes
 
-  for row in 0..full_side {
-    cells = cells_from<u16, full_side>(land.height_row(north + row), west)
-    put_heights(cells, edit heights.chunk(row, full_side * height_bytes))
+  for row in 0..pitch {
+    cells = cells_from<u16, pitch>(land.height_row(north + row), west)
+    put_heights(cells, edit heights.chunk(row, pitch * height_bytes))
   }
 
   for row in 0..tile_side {
     cells = cells_from<Color, tile_side>(land.color_row(north + row), west)
-    put_colors(cells, edit colors.chunk(row, full_side * color_bytes))
+    put_colors(cells, edit colors.chunk(row, pitch * color_bytes))
   }
 }
 
-// Makes the coarse copies of a row of tiles, given its first row of cells.
+// Fills a row of patches with coarse copies, given their first row of cells.
 pub simd fn fill_coarse_row(land: Landscape, north: Size, edit heights: [u8], edit colors: [u8]) {
-  tiles = land.columns.ceil_div(tile_side)
-  for row in 0..coarse_side {
+  patches = land.columns.ceil_div(tile_side * spacing)
+  for row in 0..pitch {
     line = land.height_row(north + row * spacing)
-    for tile in 0..tiles {
-      cells = cells_from<u16, full_side>(line, tile * tile_side)
-      var points = [u16(0); coarse_side]
-      for k in 0..coarse_side { points[k] = cells[k * spacing] }
-      put_heights(points, edit heights.chunk(tile * coarse_side + row, coarse_side * height_bytes))
+    for patch in 0..patches {
+      var points = [u16(0); pitch]
+      for k in 0..pitch {
+        points[k] = line[min((patch * tile_side + k) * spacing, line.size - 1)]
+      }
+
+      put_heights(points, edit heights.chunk(patch * pitch + row, pitch * height_bytes))
     }
   }
 
-  for row in 0..squares {
-    for tile in 0..tiles {
-      means = mean_colors(land, tile * tile_side, north + row * spacing)
-      put_colors(means, edit colors.chunk(tile * coarse_side + row, coarse_side * color_bytes))
+  for row in 0..min(tile_side, (land.rows - north).ceil_div(spacing)) {
+    for tile in 0..land.columns.ceil_div(tile_side) {
+      at = (tile / spacing * pitch + row) * pitch + tile % spacing * coarse_side
+      put_colors(
+        mean_colors(land, tile * tile_side, north + row * spacing),
+        edit colors[at * color_bytes..],
+      )
     }
   }
 }
 
 // Returns the mean color of each square in one row of a tile's squares.
-inline fn mean_colors(land: Landscape, west: Size, north: Size) -> [Color; squares] {
+inline fn mean_colors(land: Landscape, west: Size, north: Size) -> [Color; coarse_side] {
   var outer = [u32(0); tile_side], middle = [u32(0); tile_side]
   for y in 0..spacing {
     cells = cells_from<Color, tile_side>(land.color_row(north + y), west)
@@ -77,8 +84,8 @@ inline fn mean_colors(land: Landscape, west: Size, north: Size) -> [Color; squar
     }
   }
 
-  var means: [Color; squares] = [0; squares]
-  for k in 0..squares {
+  var means: [Color; coarse_side] = [0; coarse_side]
+  for k in 0..coarse_side {
     at = k * spacing
     means[k] = mean_of_16(
       outer[at] + outer[at + 1] + outer[at + 2] + outer[at + 3],
@@ -104,7 +111,7 @@ inline fn cells_from<T: Plain, n>(line: [T], west: Size) -> [T; n] {
 inline fn put_heights<n>(heights: [u16; n], edit bytes: [u8]) {
   require bytes.size >= n * height_bytes
 
-  for k in 0..n { bytes.store_le16(k * height_bytes, heights[k]) }
+  for k in 0..n { bytes.store_le16(k * height_bytes, heights[k] ^ height_bias) }
 }
 
 inline fn put_colors<n>(colors: [Color; n], edit bytes: [u8]) {

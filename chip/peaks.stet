@@ -9,8 +9,8 @@ import cpu/simd
 import ./fan { lanes }
 import ./landscape { Landscape }
 
-// The first grid's blocks are 4 cells wide.
-const block_bits = 2
+// The first grid's blocks are 8 cells wide.
+const block_bits = 3
 const block_side = 1 << block_bits
 
 // The last grid's blocks are as wide as the largest map.

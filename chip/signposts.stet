@@ -1,7 +1,6 @@
 // Stands signposts on the terrain, and draws the parts of them that it doesn't hide.
 
 import ./air { Air }
-import ./color { blend_lanes }
 import ./cycles
 import ./fan { lanes }
 import ./landscape { Landscape }
@@ -142,7 +141,7 @@ pub inline fn Billboard.draw(
           post.sprite.pixel(sprite_columns[k], sprite_row).map(color => color | is_sprite) else 0
       }
 
-      colors = blend_lanes(texels, air.haze, haze)
+      colors = haze.over(texels)
       for k in 0..lanes { colors[k] |= texels[k] & is_sprite }
       last_row = sprite_row
     }

@@ -5,11 +5,8 @@
 // then writes every pixel once, in the color of the last mark under it.
 
 import cpu/simd
-import ./fan { lanes }
+import ./fan { Lanes, lanes }
 import ./view { ScreenSide }
-
-// A number for each of a strip's columns.
-pub type Lanes = [u32; lanes]
 
 // For each column, a number of rows from the bottom of the screen.
 pub type Levels = [u32; lanes]

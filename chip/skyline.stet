@@ -1,0 +1,113 @@
+// Tracks the highest row drawn so far in each of a strip's columns, and draws what rises above it.
+//
+// Steps are only noted as they're taken, and those at which some column rose are colored later, in
+// a batch. That keeps a branch which can't be predicted out of the march.
+
+import ./fan { Lanes, lanes }
+import ./ladder { Rung }
+import ./memory { TileMemory }
+import ./strip { Cover, Levels, Strip }
+import ./view { Depth, ScreenSide }
+
+const batch_size = 64
+
+// The first of `history` is the skyline before the noted steps, and each of the others is the one
+// after a step. `rises` has a bit for each step that changed it. For a column that's full,
+// `last_open` is the depth of the last sample that the chip took.
+pub type Skyline {
+  pub readonly floor: Levels,
+  pub readonly levels: Levels,
+  pub readonly last_open: Lanes,
+  pub readonly coarse_pixels: Lanes = [0; lanes],
+  height: u32,
+  steps: Size = 0,
+  rises: u64 = 0,
+  history: [Levels; batch_size + 1] = [[0; lanes]; batch_size + 1],
+  addresses: [Lanes; batch_size] = [[0; lanes]; batch_size],
+  depths: [u32; batch_size] = [0; batch_size],
+}
+
+// Each column starts at its floor, and its first step is after its entry.
+pub inline fn Skyline.new(floor: Levels, entries: Lanes, height: ScreenSide) -> Skyline {
+  var skyline = Skyline { floor, levels: floor, last_open: entries, height: u32(height) }
+  skyline.history[0] = floor
+  skyline
+}
+
+pub inline fn Skyline.has_room_for(self, steps: Size) -> Bool { @steps + steps <= batch_size }
+
+pub inline fn Skyline.is_under(self, levels: [i32; lanes]) -> Bool { any_above(levels, @levels) }
+
+inline fn any_above(levels: [i32; lanes], skyline: Levels) -> Bool {
+  var rising = u32(0)
+  for k in 0..lanes {
+    rising |= if levels[k] > i32.wrap(skyline[k]) { u32(1) << k } else { 0 }
+  }
+
+  rising != 0
+}
+
+// The level that each column's ground reaches at a depth, and where its color is.
+pub data Step { depth: u32, levels: [i32; lanes], addresses: Lanes }
+
+pub inline fn Skyline.take_steps(edit self, count: Size, step_at: fn(Size) -> Step) {
+  // Local copies stay in registers.
+  var levels = @levels, rises = @rises
+  first = @steps
+  for i in 0..count {
+    (step, at) = (step_at(i), first + i)
+    has_risen = any_above(step.levels, levels)
+    for k in 0..lanes {
+      levels[k] = u32.wrap(max(i32.wrap(levels[k]), step.levels[k]))
+    }
+
+    @history[at + 1] = levels
+    @addresses[at] = step.addresses
+    @depths[at] = step.depth
+    rises |= u64(Int(has_risen)) << at
+  }
+
+  (@levels, @rises, @steps) = (levels, rises, first + count)
+}
+
+// For each of `stops` that's nearer than `next_depth` and has no cover yet, this adds the ground
+// that's no farther than the stop. Call it before `draw` forgets the noted steps.
+pub inline fn Skyline.cover(self, stops: [Depth], next_depth: Int, edit covers: List<Cover>) {
+  var passed = 0
+  while covers.size < stops.size and stops[covers.size] < next_depth {
+    while passed < @steps and @depths[passed] <= stops[covers.size] { passed += 1 }
+    covers.push(Cover { floor: @floor, skyline: @history[passed] })
+  }
+}
+
+// Starts a span in the strip for each of the noted steps.
+pub inline fn Skyline.draw(edit self, memory: TileMemory, ladder: [Rung], edit strip: Strip) {
+  var coarse_pixels = @coarse_pixels, last_open = @last_open
+  var left = @rises
+  while left != 0 {
+    i = left.trailing_zeros()
+    left &= left - 1
+    (before, after, addresses) = (@history[i], @history[i + 1], @addresses[i])
+    for k in 0..lanes {
+      coarse_pixels[k] +%= if memory.is_coarse(addresses[k]) { after[k] -% before[k] } else { 0 }
+    }
+
+    for k in 0..lanes {
+      last_open[k] = if before[k] < @height { @depths[i] } else { last_open[k] }
+    }
+
+    @addresses[i] = memory.colors_at(addresses)
+  }
+
+  // The addresses have given way to their colors.
+  left = @rises
+  while left != 0 {
+    i = left.trailing_zeros()
+    left &= left - 1
+    strip.start_spans(@history[i], ladder[@depths[i]].haze.over(@addresses[i]))
+  }
+
+  (@coarse_pixels, @last_open) = (coarse_pixels, last_open)
+  @history[0] = @levels
+  (@steps, @rises) = (0, 0)
+}
