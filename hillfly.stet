@@ -16,7 +16,7 @@ import ./chip/memory { TileMemory }
 import ./chip/path
 import ./chip/peaks { Peaks }
 import ./chip/screen { Screen }
-import ./chip/signposts { Post, affordable_billboards, project }
+import ./chip/signposts { Post, Posts, affordable_billboards }
 import ./chip/sprite
 import ./chip/view { Depth, View, steps_per_cell }
 
@@ -66,7 +66,7 @@ fn Specs.reach(self) -> Depth { @view_distance * steps_per_cell }
 pub type Machine {
   pub readonly specs: Specs,
   land: Landscape,
-  posts: List<Post>,
+  posts: Posts,
   memory: TileMemory,
   loader: Loader,
   peaks: Peaks,
@@ -80,11 +80,12 @@ pub fn Machine.new(take land: Landscape, specs: Specs = Specs {}, signs: [Signpo
   needed = cycles.minimum(specs.width, specs.height)
   if specs.cycle_budget < needed { fail :budget_too_small(needed) }
 
-  var posts = List<Post>()
+  var on_map = List<Post>()
   for index, sign in signs {
-    posts.push(Post.of(sign, land) else fail :signpost_off_map(index))
+    on_map.push(Post.of(sign, land) else fail :signpost_off_map(index))
   }
 
+  posts = Posts.new(on_map, specs.width, land.cell_size, specs.reach())
   memory = TileMemory.new(land, specs.tile_slots)
   peaks = Peaks.new(land)
   air = Air.new(specs.width, specs.sky, specs.haze, specs.reach())
@@ -140,7 +141,7 @@ pub fn Machine.draw(edit self, camera: Camera) -> Frame fails BadCamera {
   (entries, exits) = (fan.entries[..view.width], fan.exits[..view.width])
 
   // Signposts may reserve half of the spare cycles, so that a crowd of them can't blur the terrain.
-  billboards = project(@posts, view, reach, @memory)
+  billboards = @posts.project(view, reach, @memory)
   spare = @specs.cycle_budget - cycles.minimum(view.width, view.height)
   (_, reserved) = affordable_billboards(billboards, spare / 2)
 

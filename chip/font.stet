@@ -14,16 +14,17 @@ const shapes = [
   0, 700, 2, 22000, 12421, 42124,
 ]
 
-pub type Glyph { shape: Int }
+pub type Glyph { rows: [u8; height] }
 
 pub fn glyph(character: Char) -> Glyph? {
   byte = try u8.of(Int(character))
-  Glyph { shape: shapes[try characters.bytes.find(byte.lower_ascii())] }
+  var shape = shapes[try characters.bytes.find(byte.lower_ascii())], rows = [u8(0); height]
+  for y in reverse 0..height { (rows[y], shape) = (u8(shape % 10), shape / 10) }
+  Glyph { rows }
 }
 
 // Any pixel outside the glyph is blank.
 pub fn Glyph.has_ink(self, x: Int, y: Int) -> Bool {
   if not (0 <= x < width and 0 <= y < height) { return false }
-  row = @shape / 10.pow(height - 1 - y) % 10
-  (row >> (width - 1 - x)) & 1 == 1
+  (@rows[y] >> (width - 1 - x)) & 1 == 1
 }

@@ -12,7 +12,7 @@ import ./patch { height_bias }
 import ./peaks { Peaks }
 import ./rays { Rays }
 import ./skyline { Skyline, Step }
-import ./strip { Cover, Levels, Strip }
+import ./strip { Levels, Strip }
 import ./view { Depth, Scale, View, height_unit, steps_per_cell }
 
 // All that a frame's terrain is drawn from.
@@ -38,12 +38,12 @@ const leg = 4 * hop
 data Steps { first: Size, last: Size, stride: Size }
 
 // Draws the terrain of one strip. For each of `stops`, which are depths in rising order, it adds
-// the ground that's no farther than that to `covers`.
+// the skyline at that depth to `covers`.
 pub simd fn march(
   scene: Scene,
   number: Size,
   stops: [Depth],
-  edit covers: List<Cover>,
+  edit covers: List<Levels>,
   edit strip: Strip,
 ) -> Tally {
   simd.enable_gathers()

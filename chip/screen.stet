@@ -1,11 +1,12 @@
 // The screen, as strips that are drawn on all cores and then read out row by row.
 
+import cpu/simd
 import ./color { Color }
 import ./fan { lanes }
 import ./frame { many_pixels }
 import ./march { Scene, Tally, march }
-import ./signposts { Billboard, Post }
-import ./strip { Cover, Strip }
+import ./signposts { Billboard, Posts }
+import ./strip { Levels, Strip }
 import ./view { Depth, ScreenSide }
 
 // A strip, and the signposts that cross it. Each of those is a position in the frame's billboards,
@@ -15,7 +16,7 @@ type Panel {
   tally: Tally = Tally {},
   crossing: List<Size> = [],
   depths: List<Depth> = [],
-  covers: List<Cover> = [],
+  covers: List<Levels> = [],
   shown: List<Size> = [],
 }
 
@@ -33,22 +34,13 @@ pub fn Screen.new(width: ScreenSide, height: ScreenSide) -> Screen {
 pub fn Screen.draw(
   edit self,
   scene: Scene,
-  posts: [Post],
+  posts: Posts,
   billboards: [Billboard],
   certain: Size,
 ) -> Tally {
+  strips = billboards.map(billboard => billboard.strips())
   @panels.parallel_each((number, edit panel) => {
-    panel.crossing.clear()
-    panel.depths.clear()
-    panel.covers.clear()
-    panel.shown.clear()
-    for i, billboard in billboards {
-      if billboard.crosses(number) {
-        panel.crossing.push(i)
-        panel.depths.push(billboard.depth)
-      }
-    }
-
+    panel.begin(u8(number), strips, billboards)
     panel.tally = march(scene, number, panel.depths, edit panel.covers, edit panel.strip)
     panel.draw_billboards(number, scene, posts, billboards[..certain], 0)
   })
@@ -64,7 +56,7 @@ pub fn Screen.draw(
 pub fn Screen.add_billboards(
   edit self,
   scene: Scene,
-  posts: [Post],
+  posts: Posts,
   billboards: [Billboard],
   first: Size,
 ) {
@@ -74,25 +66,32 @@ pub fn Screen.add_billboards(
   })
 }
 
+// Finds the billboards that cross this panel, given the first and last strips of each.
+simd fn Panel.begin(edit self, number: u8, strips: [(u8, u8)], billboards: [Billboard]) {
+  @crossing.clear()
+  @depths.clear()
+  @covers.clear()
+  @shown.clear()
+  for i, (first, last) in strips {
+    if (first <= number) & (number <= last) { @crossing.push(i) }
+  }
+
+  for i in @crossing { @depths.push(billboards[i].depth()) }
+}
+
 simd fn Panel.draw_billboards(
   edit self,
   number: Size,
   scene: Scene,
-  posts: [Post],
+  posts: Posts,
   billboards: [Billboard],
   first: Size,
 ) {
+  simd.enable_gathers()
   for i, at in @crossing {
     if not (first <= at < billboards.size) { continue }
     billboard = billboards[at]
-    if billboard.draw(
-      posts[billboard.index],
-      scene.air,
-      scene.backdrop,
-      @covers[i],
-      number,
-      edit @strip,
-    ) {
+    if billboard.draw(posts, scene.air, scene.backdrop, @covers[i], number, edit @strip) {
       @shown.push(at)
     }
   }

@@ -6,7 +6,7 @@
 import ./fan { Lanes, lanes }
 import ./ladder { Rung }
 import ./memory { TileMemory }
-import ./strip { Cover, Levels, Strip }
+import ./strip { Levels, Strip }
 import ./view { Depth, ScreenSide }
 
 const batch_size = 64
@@ -70,13 +70,13 @@ pub inline fn Skyline.take_steps(edit self, count: Size, step_at: fn(Size) -> St
   (@levels, @rises, @steps) = (levels, rises, first + count)
 }
 
-// For each of `stops` that's nearer than `next_depth` and has no cover yet, this adds the ground
-// that's no farther than the stop. Call it before `draw` forgets the noted steps.
-pub inline fn Skyline.cover(self, stops: [Depth], next_depth: Int, edit covers: List<Cover>) {
+// For each of `stops` that's nearer than `next_depth` and has no cover yet, this adds the skyline
+// at its depth. Call it before `draw` forgets the noted steps.
+pub inline fn Skyline.cover(self, stops: [Depth], next_depth: Int, edit covers: List<Levels>) {
   var passed = 0
   while covers.size < stops.size and stops[covers.size] < next_depth {
     while passed < @steps and @depths[passed] <= stops[covers.size] { passed += 1 }
-    covers.push(Cover { floor: @floor, skyline: @history[passed] })
+    covers.push(@history[passed])
   }
 }
 

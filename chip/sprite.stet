@@ -1,11 +1,18 @@
 // Pictures for signposts.
 
+import cpu/simd
 import ./color { Color }
+import ./fan { Lanes, lanes }
 import ./font
+import ./strip { is_sprite }
 import ./view { ScreenSide, max_screen_side }
 
 const wood: Color = 0x5a_3a1e
 const post_height = 8
+
+// The letters are a pixel apart, inside a margin of one pixel and a wooden rim of another.
+const spacing = font.width + 1
+const board_height = font.height + 4
 
 pub type BadSprite = bad_side(Int) | ragged | unknown_character(Char)
 
@@ -20,18 +27,25 @@ BadSprite is Shown {
   }
 }
 
+// A texel is a color with the `is_sprite` flag, or 0 if it's transparent. A sprite with a palette
+// keeps 16 of its 2-bit shades in each word, and any other keeps a texel in each.
 pub type Sprite {
   pub readonly width: ScreenSide,
   pub readonly height: ScreenSide,
-  pixels: List<Color?>,
-} where pixels.size == width * height
+  palette: [u32; 4]?,
+  words: List<u32>,
+} where words.size == if palette is none { width * height } else { (width * height).ceil_div(16) }
+
+// A signboard's palette has these, in this order.
+type Shade = clear | wooden | painted | inked
 
 // The pixels go row by row from the top left. One that's none is transparent.
 pub fn Sprite.new(width: Int, take pixels: List<Color?>) -> Sprite fails BadSprite {
   columns = ScreenSide.of(width) else fail :bad_side(width)
   if pixels.size % columns != 0 { fail :ragged }
   rows = ScreenSide.of(pixels.size / columns) else fail :bad_side(pixels.size / columns)
-  Sprite { width: columns, height: rows, pixels }
+  words = pixels.map(pixel => pixel.map(color => color | is_sprite) else 0)
+  Sprite { width: columns, height: rows, palette: none, words }
 }
 
 // Makes a lettered board on a post. The font has capitals, which it also uses for small letters,
@@ -43,32 +57,52 @@ pub fn Sprite.signboard(label: Str, board: Color = 0xff_d23c, ink: Color = 0x20_
     glyphs.push(font.glyph(character) else fail :unknown_character(character))
   }
 
-  // The letters are a pixel apart, inside a margin of one pixel and a wooden rim of another.
-  spacing = font.width + 1
-  (width, height) = (glyphs.size * spacing + 3, font.height + 4)
-  var pixels = List<Color?>()
-  for y in 0..height + post_height {
-    for x in 0..width {
-      pixels.push(
-        if y >= height {
-          if (x - width / 2).abs() <= 1 { wood } else { none }
-        } else if x == 0 or x == width - 1 or y == 0 or y == height - 1 {
-          wood
-        } else if 2 <= x < width - 1
-            and glyphs[(x - 2) / spacing].has_ink((x - 2) % spacing, y - 2) {
-          ink
-        } else {
-          board
-        }
-      )
+  needed = glyphs.size * spacing + 3
+  width = ScreenSide.of(needed) else fail :bad_side(needed)
+  var words = List.filled((width * (board_height + post_height)).ceil_div(16), u32(0))
+  for y in 0..board_height + post_height {
+    (first, end) = if y < board_height { (0, width) } else { (width / 2 - 1, width / 2 + 2) }
+    for x in first..end {
+      at = y * width + x
+      words[at / 16] |= u32(Int(shade_at(glyphs, width, x, y))) << (at % 16 * 2)
     }
   }
 
-  Sprite.new(width, pixels)
+  palette = [0, wood | is_sprite, board | is_sprite, ink | is_sprite]
+  Sprite { width, height: board_height + post_height, palette, words }
+}
+
+// Returns the shade of a pixel that's on the board or its post.
+fn shade_at(glyphs: [font.Glyph], width: Size, x: Size, y: Size) -> Shade {
+  if x == 0 or x == width - 1 or y == 0 or y >= board_height - 1 { return :wooden }
+  is_inked = x >= 2 and glyphs[(x - 2) / spacing].has_ink((x - 2) % spacing, y - 2)
+  if is_inked { :inked } else { :painted }
 }
 
 pub fn Sprite.pixel(self, x: Size, y: Size) -> Color? {
   require x < @width, y < @height
 
-  @pixels[y * @width + x]
+  at = y * @width + x
+  texel = match @palette {
+    some(palette) => palette[(@words[at / 16] >> (at % 16 * 2)) & 3]
+    none => @words[at]
+  }
+
+  if texel == 0 { none } else { texel & 0xff_ffff }
+}
+
+// Returns the texels at some columns of a row.
+internal inline fn Sprite.texels(self, columns: Lanes, y: Size) -> Lanes {
+  simd.enable_gathers()
+  var places = columns, texels = columns
+  for k in 0..lanes { places[k] +%= u32(y * @width) }
+  palette = @palette else {
+    for k in 0..lanes { texels[k] = @words[places[k]] }
+    return texels
+  }
+
+  for k in 0..lanes { texels[k] = @words[places[k] / 16] }
+  for k in 0..lanes { texels[k] = (texels[k] >> (places[k] % 16 * 2)) & 3 }
+  for k in 0..lanes { texels[k] = palette[texels[k] & 3] }
+  texels
 }

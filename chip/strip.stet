@@ -17,7 +17,7 @@ pub const is_sprite: u32 = 1 << 30
 
 // The rows under `swept` hold pixels. Those above it are all backdrop, and hold leftovers from
 // earlier frames. One spare row takes the marks of columns that are full.
-pub type Strip { cells: List<u32>, pub readonly swept: Size }
+pub type Strip { cells: List<u32>, floor: Levels = [0; lanes], swept: Size }
 
 pub fn Strip.new(height: ScreenSide) -> Strip {
   Strip { cells: List.filled((height + 1) * lanes, 0), swept: 0 }
@@ -39,6 +39,7 @@ pub inline fn Strip.sweep(edit self, floor: Levels, skyline: Levels, backdrop: [
   var end = u32(0)
   for k in 0..lanes { end = max(end, skyline[k]) }
   @swept = min(Int(end) + 1, backdrop.size)
+  @floor = floor
 
   var ground = [u32(0); lanes]
   for level, behind in backdrop[..@swept] {
@@ -65,16 +66,25 @@ pub inline fn Strip.extend(edit self, end: Size, backdrop: [u32]) {
   @swept = max(@swept, end)
 }
 
-// The ground from `floor` up to `skyline` is nearer than some sprite.
-pub data Cover { floor: Levels, skyline: Levels }
+// Returns whether the ground under a cover fills the rows from bottom to top, in each column whose
+// mask is all ones.
+pub inline fn Strip.hides(self, masks: Lanes, bottom: Size, top: Size, cover: Levels) -> Bool {
+  var gaps = u32(0)
+  for k in 0..lanes {
+    has_gap = (u32.wrap(bottom) < @floor[k]) | (u32.wrap(top) > cover[k])
+    gaps |= if has_gap & (masks[k] != 0) { u32(1) << k } else { 0 }
+  }
 
-// Draws those colors that have the `is_sprite` flag, except behind the cover or an earlier sprite.
-// Returns whether it drew any.
-pub inline fn Strip.draw_sprite_row(edit self, level: Size, colors: Lanes, cover: Cover) -> Bool {
+  gaps == 0
+}
+
+// Draws those colors that have the `is_sprite` flag, except over an earlier sprite or the ground
+// that's under the cover. Returns whether it drew any.
+pub inline fn Strip.draw_sprite_row(edit self, level: Size, colors: Lanes, cover: Levels) -> Bool {
   var row = @row(level), drawn = u32(0)
   at = u32(level)
   for k in 0..lanes {
-    is_clear = (at < cover.floor[k]) | (at >= cover.skyline[k])
+    is_clear = (at < @floor[k]) | (at >= cover[k])
     shows = is_clear & (colors[k] >= is_sprite) & (row[k] < is_sprite)
     row[k] = if shows { colors[k] } else { row[k] }
     drawn |= if shows { u32(1) << k } else { 0 }

@@ -45,7 +45,7 @@ test "a sprite shows only where neither its cover nor an earlier sprite is" {
   var strip = Strip.new(5)
   strip.draw(1, [(2, 0xa), (3, 0xb)])
   strip.extend(5, backdrop)
-  cover = Cover { floor: [1; lanes], skyline: [2; lanes] }
+  cover = [u32(2); lanes]
   expect strip.draw_sprite_row(3, [0xc | is_sprite; lanes], cover)
   expect not strip.draw_sprite_row(4, [0xc; lanes], cover)
 
