@@ -2,6 +2,7 @@
 
 pub module
 
+import parallel
 import ./chip/air { Air }
 import ./chip/color
 import ./chip/cycles
@@ -173,11 +174,12 @@ pub fn Machine.draw(edit self, camera: Camera) -> Frame fails BadCamera {
   (drawn, sprite_cycles) = affordable_billboards(billboards, @specs.cycle_budget - terrain_cycles)
   @screen.add_billboards(scene, @posts, billboards[..drawn], certain)
 
-  tiles_loaded = @loader.run(edit @memory, @land, view, reach, @specs.load_rate)
+  (pixels, tiles_loaded) =
+    scan_and_load(@screen, backdrop, edit @loader, edit @memory, @land, view, @specs)
   Frame {
     width: view.width,
     height: view.height,
-    pixels: @screen.scan_out(backdrop),
+    pixels,
     cycles: terrain_cycles + sprite_cycles,
     terrain_pixels: tally.terrain_pixels,
     tiles_loaded,
@@ -189,4 +191,28 @@ pub fn Machine.draw(edit self, camera: Camera) -> Frame fails BadCamera {
       dropped_signposts: billboards[drawn..].map(billboard => billboard.index),
     },
   }
+}
+
+// Nothing reads the tile memory while the screen is read out, so another core can run the loader.
+// A large screen needs every core for itself.
+fn scan_and_load(
+  screen: Screen,
+  backdrop: [u32],
+  edit loader: Loader,
+  edit memory: TileMemory,
+  land: Landscape,
+  view: View,
+  specs: Specs,
+) -> (List<Color>, Size) {
+  if screen.is_large() {
+    return (
+      screen.scan_out(backdrop),
+      loader.run(edit memory, land, view, specs.reach(), specs.load_rate),
+    )
+  }
+
+  parallel.both_complete(
+    () => screen.scan_out(backdrop),
+    () => loader.run(edit memory, land, view, specs.reach(), specs.load_rate),
+  )
 }

@@ -46,16 +46,25 @@ pub fn Frame.pixel(self, x: Size, y: Size) -> Color {
 pub fn Frame.ppm(self) -> List<u8> {
   var file = copy "P6\n{@width} {@height}\n255\n".bytes
   header = file.size
-  file.grow_by(3 * @pixels.size, 0)
+  file.reserve_exact(3 * @pixels.size)
   if @pixels.size < many_pixels {
-    put_rgb(@pixels, edit file[header..])
+    add_rgb(@pixels, edit file)
   } else {
+    file.grow_by(3 * @pixels.size, 0)
     file[header..].parallel_chunks(3 * @width, (start, edit row) => {
       put_rgb(@pixels[start / 3..start / 3 + @width], edit row)
     })
   }
 
   file
+}
+
+simd fn add_rgb(pixels: [Color], edit bytes: List<u8>) {
+  for pixel in pixels {
+    bytes.push(u8.wrap(pixel >> 16))
+    bytes.push(u8.wrap(pixel >> 8))
+    bytes.push(u8.wrap(pixel))
+  }
 }
 
 simd fn put_rgb(pixels: [Color], edit bytes: [u8]) {

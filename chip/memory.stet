@@ -96,21 +96,33 @@ pub fn TileMemory.evict(edit self, slot: Size) {
   if @slots[slot].take() is some(tile) { @pages[tile] = coarse_page(tile, @tiles_across) }
 }
 
-// Copies a tile into an empty slot.
-pub fn TileMemory.install(edit self, land: Landscape, tile: Tile, slot: Size) {
-  require @slots[slot] is none, not @is_loaded(tile)
+pub data Arrival { tile: Tile, slot: Size }
 
-  page = Int(@coarse_end) + slot * patch_points
-  patch.fill_full(
-    land,
-    tile % @tiles_across * tile_side,
-    tile / @tiles_across * tile_side,
-    edit @heights[page * height_bytes..(page + patch_points) * height_bytes],
-    edit @colors[page * color_bytes..(page + patch_points) * color_bytes],
+// Copies missing tiles into empty slots.
+pub fn TileMemory.install(edit self, land: Landscape, take arrivals: List<Arrival>) {
+  for Arrival { tile, slot } in arrivals {
+    if @slots[slot] is not none or @is_loaded(tile) {
+      panic("the tile is missing, and the slot is empty")
+    }
+
+    @pages[tile] = @coarse_end + u32(slot * patch_points)
+    @slots[slot] = tile
+  }
+
+  // Each core gets the memory from one of these slots up to the next.
+  arrivals.sort_by(arrival => arrival.slot)
+  var bounds = arrivals.map(arrival => Int(@pages[arrival.tile]))
+  bounds.push((bounds.last() else return) + patch_points)
+  corners = arrivals.map(
+    arrival => (arrival.tile % @tiles_across * tile_side, arrival.tile / @tiles_across * tile_side)
   )
+  parallel.parts(edit @heights, bounds.map(point => point * height_bytes), (i, edit part) => {
+    patch.fill_heights(land, corners[i].0, corners[i].1, edit part[..patch_points * height_bytes])
+  })
 
-  @pages[tile] = u32(page)
-  @slots[slot] = tile
+  parallel.parts(edit @colors, bounds.map(point => point * color_bytes), (i, edit part) => {
+    patch.fill_colors(land, corners[i].0, corners[i].1, edit part[..patch_points * color_bytes])
+  })
 }
 
 fn coarse_page(tile: Tile, tiles_across: Side) -> u32 {

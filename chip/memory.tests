@@ -27,7 +27,7 @@ test "a loaded tile gives each cell's own height and color" {
   land = bumpy()
   var memory = TileMemory.new(land, 99)
   expect memory.slots.size == 6
-  for tile in 0..6 { memory.install(land, tile, 5 - tile) }
+  memory.install(land, List.filled_by(6, tile => Arrival { tile, slot: 5 - tile }))
   for y in 0..40 {
     for x in 0..70 {
       ground = memory.ground_at(x * cell, y * cell)
@@ -40,7 +40,7 @@ test "a loaded tile gives each cell's own height and color" {
 test "ground slopes evenly, even toward a tile that isn't loaded" {
   land = bumpy()
   var memory = TileMemory.new(land, 1)
-  memory.install(land, 0, 0)
+  memory.install(land, [Arrival { tile: 0, slot: 0 }])
   corners = land.height(31, 31) + land.height(32, 31) + land.height(31, 32) + land.height(32, 32)
   expect memory.ground_at(63 * cell / 2, 63 * cell / 2).height == Int(corners) * 64
 }
@@ -68,11 +68,11 @@ test "an evicted tile goes back to its coarse copy, and not to its slot's new ti
   land = bumpy()
   var memory = TileMemory.new(land, 1)
   before = memory.ground_at(5 * cell, 6 * cell)
-  memory.install(land, 0, 0)
+  memory.install(land, [Arrival { tile: 0, slot: 0 }])
   expect memory.ground_at(5 * cell, 6 * cell) != before
 
   memory.evict(0)
-  memory.install(land, 4, 0)
+  memory.install(land, [Arrival { tile: 4, slot: 0 }])
   expect memory.ground_at(5 * cell, 6 * cell) == before
   expect memory.is_loaded(4) and not memory.is_loaded(0)
 }
@@ -80,7 +80,7 @@ test "an evicted tile goes back to its coarse copy, and not to its slot's new ti
 test "the steepest slopes don't overflow a lane" {
   land = Landscape.new(2, [65_535, 0, 65_535, 65_535], [0, 0, 0, 0], 1)
   var memory = TileMemory.new(land, 1)
-  memory.install(land, 0, 0)
+  memory.install(land, [Arrival { tile: 0, slot: 0 }])
   expect memory.height_at(cell / 2, 0) == 65_535 * 128
   expect memory.height_at(cell / 2, cell / 2) == 65_535 * 192
   expect memory.height_at(2 * cell - 1, 2 * cell - 1) == 65_535 * 256

@@ -26,19 +26,26 @@ pub const color_bytes = 3
 // Heights are stored less this, since processors multiply pairs of signed numbers fastest.
 pub const height_bias = 0x8000
 
-// Copies a tile, given its northwest cell.
-pub simd fn fill_full(
-  land: Landscape,
-  west: Size,
-  north: Size,
-  edit heights: [u8],
-  edit colors: [u8],
-) {
-  require heights.size == patch_points * height_bytes, colors.size == patch_points * color_bytes
+// Copies a tile's heights, given its northwest cell.
+pub simd fn fill_heights(land: Landscape, west: Size, north: Size, edit heights: [u8]) {
+  require heights.size == patch_points * height_bytes
+
+  // Each row is far from the last, where the processor wouldn't look ahead by itself.
+  for row in 0..pitch {
+    for x in [0, tile_side] { land.height_row(north + row).prefetch(west + x) }
+  }
 
   for row in 0..pitch {
     cells = cells_from<u16, pitch>(land.height_row(north + row), west)
     put_heights(cells, edit heights.chunk(row, pitch * height_bytes))
+  }
+}
+
+pub simd fn fill_colors(land: Landscape, west: Size, north: Size, edit colors: [u8]) {
+  require colors.size == patch_points * color_bytes
+
+  for row in 0..tile_side {
+    for x in [0, tile_side / 2, tile_side - 1] { land.color_row(north + row).prefetch(west + x) }
   }
 
   for row in 0..tile_side {

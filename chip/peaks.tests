@@ -1,6 +1,6 @@
 import random
 import ./color { Color }
-import ./memory { TileMemory }
+import ./memory { Arrival, TileMemory }
 import ./view { cell }
 
 test "no ground in a box is above its peak, whether its tile is loaded or not" (seed: u32) {
@@ -11,7 +11,7 @@ test "no ground in a box is above its peak, whether its tile is loaded or not" (
   land = Landscape.new(columns, heights, List<Color>.filled(columns * rows, 0), 1)
   peaks = Peaks.new(land)
   var memory = TileMemory.new(land, 1)
-  memory.install(land, 0, 0)
+  memory.install(land, [Arrival { tile: 0, slot: 0 }])
   for _ in 0..200 {
     (west, north) = (rng.below(columns * cell), rng.below(rows * cell))
     extent = (cell << rng.below(7)) + rng.below(3) - 1

@@ -111,16 +111,35 @@ pub fn Screen.shown(self, billboards: [Billboard]) -> List<Size> {
   indexes
 }
 
+pub fn Screen.is_large(self) -> Bool { @width * @height >= many_pixels }
+
 // Reads the strips out row by row, as a display does.
 pub fn Screen.scan_out(self, backdrop: [u32]) -> List<Color> {
+  if not @is_large() { return @scan_alone(backdrop) }
+
   var pixels = List<Color>.filled(@width * @height, 0)
-  if pixels.size < many_pixels {
-    @scan_rows(0, backdrop, edit pixels)
-  } else {
-    pixels.parallel_chunks(
-      8 * @width,
-      (start, edit band) => @scan_rows(start / @width, backdrop, edit band),
-    )
+  pixels.parallel_chunks(
+    8 * @width,
+    (start, edit band) => @scan_rows(start / @width, backdrop, edit band),
+  )
+  pixels
+}
+
+simd fn Screen.scan_alone(self, backdrop: [u32]) -> List<Color> {
+  var pixels = List<Color>()
+  pixels.reserve_exact(@width * @height + lanes)
+  for y in 0..@height {
+    level = @height - 1 - y
+    behind = backdrop[level]
+    for panel in @panels {
+      panel.strip.prefetch(level - 8)
+      cells = panel.strip.pixels(level, behind)
+      var colors: [Color; lanes] = [0; lanes]
+      for k in 0..lanes { colors[k] = cells[k] & 0xff_ffff }
+      pixels.extend(colors)
+    }
+
+    pixels.truncate((y + 1) * @width)
   }
 
   pixels
@@ -133,6 +152,7 @@ simd fn Screen.scan_rows(self, top: Size, backdrop: [u32], edit band: [Color]) {
     behind = backdrop[level]
     edit row = band.chunk(y, @width)
     for number, panel in @panels[..whole] {
+      panel.strip.prefetch(level - 2)
       pixels = panel.strip.pixels(level, behind)
       edit out = row.chunk(number, lanes)
       for k in 0..lanes { out[k] = pixels[k] & 0xff_ffff }

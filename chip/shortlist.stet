@@ -3,7 +3,7 @@
 pub data Entry { rank: Int, id: Size }
 
 // Only a rank under `bar` can get in. Entries pile up to twice the count before they're thinned.
-pub type Shortlist { count: Size, bar: Int, entries: List<Entry> } where count > 0
+pub type Shortlist { count: Size, pub readonly bar: Int, entries: List<Entry> } where count > 0
 
 pub fn Shortlist.new(count: Size, bar: Int) -> Shortlist {
   require count > 0

@@ -101,6 +101,8 @@ pub inline fn Strip.pixels(self, level: Size, backdrop: u32) -> Lanes {
   row
 }
 
+pub inline fn Strip.prefetch(self, level: Int) { @cells.prefetch(min(level, @swept) * lanes) }
+
 inline fn Strip.row(self, level: Size) -> Lanes {
   var row = [u32(0); lanes]
   cells = @cells.chunk(level, lanes)
