@@ -4,6 +4,7 @@ pub module
 
 import parallel
 import ./chip/air { Air }
+import ./chip/billboard { affordable_billboards }
 import ./chip/color
 import ./chip/cycles
 import ./chip/detail { Plan, affordable_plan }
@@ -17,7 +18,7 @@ import ./chip/memory { TileMemory }
 import ./chip/path
 import ./chip/peaks { Peaks }
 import ./chip/screen { Screen }
-import ./chip/signposts { Post, Posts, affordable_billboards }
+import ./chip/signposts { Post, Posts }
 import ./chip/sprite
 import ./chip/view { Depth, View, steps_per_cell }
 

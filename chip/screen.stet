@@ -1,11 +1,13 @@
 // The screen, as strips that are drawn on all cores and then read out row by row.
 
+import masks
 import cpu/simd
+import ./billboard { Billboard }
 import ./color { Color }
 import ./fan { lanes }
 import ./frame { many_pixels }
 import ./march { Scene, Tally, march }
-import ./signposts { Billboard, Posts }
+import ./signposts { Posts }
 import ./strip { Levels, Strip }
 import ./view { Depth, ScreenSide }
 
@@ -38,9 +40,9 @@ pub fn Screen.draw(
   billboards: [Billboard],
   certain: Size,
 ) -> Tally {
-  strips = billboards.map(billboard => billboard.strips())
+  spans = Spans.of(billboards)
   @panels.parallel_each((number, edit panel) => {
-    panel.begin(u8(number), strips, billboards)
+    panel.begin(u8(number), spans, billboards)
     panel.tally = march(scene, number, panel.depths, edit panel.covers, edit panel.strip)
     panel.draw_billboards(number, scene, posts, billboards[..certain], 0)
   })
@@ -66,14 +68,31 @@ pub fn Screen.add_billboards(
   })
 }
 
-// Finds the billboards that cross this panel, given the first and last strips of each.
-simd fn Panel.begin(edit self, number: u8, strips: [(u8, u8)], billboards: [Billboard]) {
+// The first and last strips that each billboard crosses, padded to whole blocks with empty spans.
+data Spans { firsts: List<u8>, lasts: List<u8> }
+
+const block = 64
+
+fn Spans.of(billboards: [Billboard]) -> Spans {
+  size = billboards.size.round_up(block)
+  var spans = Spans { firsts: List.filled(size, 1), lasts: List.filled(size, 0) }
+  for i, billboard in billboards { (spans.firsts[i], spans.lasts[i]) = billboard.strips() }
+  spans
+}
+
+// Finds the billboards that cross this panel.
+simd fn Panel.begin(edit self, number: u8, spans: Spans, billboards: [Billboard]) {
   @crossing.clear()
   @depths.clear()
   @covers.clear()
   @shown.clear()
-  for i, (first, last) in strips {
-    if (first <= number) & (number <= last) { @crossing.push(i) }
+  for i in 0..spans.firsts.size / block {
+    (firsts, lasts) = (spans.firsts.chunk(i, block), spans.lasts.chunk(i, block))
+    var found = masks.bitmask_x64(k => (firsts[k] <= number) & (number <= lasts[k]))
+    while found != 0 {
+      @crossing.push(i * block + found.trailing_zeros())
+      found &= found - 1
+    }
   }
 
   for i in @crossing { @depths.push(billboards[i].depth()) }
@@ -91,7 +110,14 @@ simd fn Panel.draw_billboards(
   for i, at in @crossing {
     if not (first <= at < billboards.size) { continue }
     billboard = billboards[at]
-    if billboard.draw(posts, scene.air, scene.backdrop, @covers[i], number, edit @strip) {
+    if billboard.draw(
+      posts.sprite(billboard.index),
+      scene.air,
+      scene.backdrop,
+      @covers[i],
+      number,
+      edit @strip,
+    ) {
       @shown.push(at)
     }
   }

@@ -1,16 +1,15 @@
-// Stands signposts on the terrain, and draws the parts of them that it doesn't hide.
+// Finds the signposts that are in view, and stands them on the terrain.
 
 import masks
-import ./air { Air }
-import ./cycles
-import ./fan { Lanes, lanes }
+import sorted/numbers
+import ./billboard { Billboard, Extent }
+import ./fan { lanes }
 import ./landscape { CellSize, Landscape }
 import ./memory { Coordinate, TileMemory }
+import ./patch { height_bias }
 import ./sprite { Sprite }
-import ./strip { Levels, Strip, is_sprite }
 import ./view {
-  Depth, ScreenSide, View, cell, depth_step, height_unit, max_screen_side, rows_for, scale_of,
-  steps_per_cell, to_position,
+  Depth, ScreenSide, View, cell, depth_step, height_unit, scale_bits, steps_per_cell, to_position,
 }
 
 pub data Signpost {
@@ -67,6 +66,8 @@ pub fn Posts.new(
   }
 }
 
+pub fn Posts.sprite(self, index: Size) -> read Sprite { @all[index].sprite }
+
 // Returns the indexes of some signposts, which include all that are in view.
 simd fn Posts.near_view(self, view: View, reach: Depth) -> List<Size> {
   (x, y) = (F32(view.x) / F32(cell), F32(view.y) / F32(cell))
@@ -90,126 +91,90 @@ simd fn Posts.near_view(self, view: View, reach: Depth) -> List<Size> {
   indexes
 }
 
-// Where a sprite lies along one axis of the screen, and the part of that which is on the screen.
-type Extent { start: Int, size: Int, first: u16, end: u16 }
-  where size > 0 and start <= first and first < end and end <= start + size
-
-fn Extent.of(start: Int, size: Int, screen_size: Size) -> Extent? {
-  (first, end) = (max(start, 0), min(start + size, screen_size))
-  if first < end { Extent { start, size, first: u16(first), end: u16(end) } } else { none }
-}
-
-// Returns which of a sprite's rows or columns is at the middle of a screen row or column.
-fn Extent.source(self, at: Size, sprite_size: Size) -> Size {
-  (2 * (at - @start) + 1) * sprite_size / (2 * @size)
-}
-
-// Does the same for a strip's columns, given the first. A column that's off the sprite gets 0.
-// Floats divide in vectors, and the numbers are too small for rounding to reach a whole quotient.
-inline fn Extent.sources(self, left: Size, covered: Lanes, sprite_size: ScreenSide) -> Lanes {
-  (first, step) = (F64((2 * (left - @start) + 1) * sprite_size), F64(2 * sprite_size))
-  divisor = F64(2 * @size)
-  var sources = covered
-  for k in 0..lanes {
-    sources[k] &= u32(((first + step * F64(k)) / divisor).to_int_clamped(0, max_screen_side))
-  }
-
-  sources
-}
-
-// A signpost as it lies on the screen in one frame. `ahead` is its exact depth.
-pub type Billboard { pub readonly index: Size, ahead: u32, across: Extent, down: Extent }
-
 // Returns the signposts that are in view, nearest first. Some may be behind ridges.
-pub fn Posts.project(self, view: View, reach: Depth, memory: TileMemory) -> List<Billboard> {
+pub simd fn Posts.project(self, view: View, reach: Depth, memory: TileMemory) -> List<Billboard> {
   indexes = @near_view(view, reach)
   var billboards = List<Billboard>()
   billboards.reserve(indexes.size)
-  for index in indexes {
+  for batch in indexes.chunks(lanes) {
+    shapes = @shapes(batch, view, memory)
+    for k, index in batch {
+      ahead = whole(shapes.aheads[k])
+      if not (depth_step <= ahead <= reach * depth_step) { continue }
+      across = Extent.of(whole(shapes.lefts[k]), whole(shapes.widths[k]), view.width) else continue
+
+      // It stands on the ground as that's drawn, so a coarse tile neither buries nor strands it.
+      ground = Int(shapes.grounds[k]) + height_bias * height_unit
+      (foot, height) = (view.row_of(ground, whole(shapes.scales[k])), whole(shapes.heights[k]))
+      down = Extent.of(foot - height, height, view.height) else continue
+      billboards.push(Billboard { index, ahead: u32(ahead), across, down })
+    }
+  }
+
+  nearest_first(billboards)
+}
+
+// Plain numbers sort fastest, so each key has a distance above a position in the list.
+fn nearest_first(billboards: [Billboard]) -> List<Billboard> {
+  position_bits = 33
+  var keys =
+    List.filled_by(billboards.size, i => (u64(billboards[i].ahead) << position_bits) | u64(i))
+  numbers.sort_u64s(edit keys)
+  keys.map(key => billboards[Int(key % (1 << position_bits))])
+}
+
+type Floats = [F64; lanes]
+
+// The fixed-point distances of a batch of signposts, their rectangles, and the ground under them.
+data Shapes {
+  aheads: Floats,
+  scales: Floats,
+  lefts: Floats,
+  widths: Floats,
+  heights: Floats,
+  grounds: [i32; lanes],
+}
+
+inline fn whole(number: F64) -> Int {
+  number.to_int() else panic("it's finite for a signpost that's ahead")
+}
+
+// Floats divide in vectors, where integers don't. They give the same answers here, since nothing
+// has over 50 bits, and rounding thus can't carry a quotient past a whole number.
+inline fn Posts.shapes(self, batch: [Size], view: View, memory: TileMemory) -> Shapes {
+  var xs = [u32(0); lanes]
+  var ys = [u32(0); lanes]
+  var tall = [i32(0); lanes]
+  var columns = [i32(1); lanes]
+  var rows = [i32(1); lanes]
+  for k, index in batch {
     post = @all[index]
-    (ahead, right) = view.ahead_and_right(post.x, post.y)
-    if not (depth_step <= ahead <= reach * depth_step) { continue }
+    (xs[k], ys[k], tall[k]) = (u32(post.x), u32(post.y), post.height)
+    (columns[k], rows[k]) = (i32(post.sprite.width), i32(post.sprite.height))
+  }
+
+  spots = memory.locate(memory.pages_at(xs, ys, [u32.max_value(); lanes]), xs, ys)
+  var aheads = [0.0; lanes]
+  var scales = [0.0; lanes]
+  var lefts = [0.0; lanes]
+  var widths = [0.0; lanes]
+  var heights = [0.0; lanes]
+  (forward_x, forward_y, screen) =
+    (F64(view.forward_x) / F64(cell), F64(view.forward_y) / F64(cell), F64(view.width))
+  for k in 0..lanes {
+    (east, south) = (F64(i32.wrap(xs[k])) - F64(view.x), F64(i32.wrap(ys[k])) - F64(view.y))
+    aheads[k] = (east * forward_x + south * forward_y).floor()
+    right = (south * forward_x - east * forward_y).floor()
+    scales[k] =
+      (screen * F64(depth_step << (scale_bits - 8)) / (aheads[k] * F64(view.cell_size))).floor()
 
     // However far away it is, a signpost gets a pixel.
-    scale = scale_of(view.width, view.cell_size, ahead)
-    height = max(rows_for(Int(post.height) * height_unit, scale), 1)
-    width = max((height * post.sprite.width + post.sprite.height / 2) / post.sprite.height, 1)
-    middle_twice = view.width + (right * view.width).floor_div(ahead)
-    across = Extent.of((middle_twice - width + 1) >> 1, width, view.width) else continue
-
-    // It stands on the ground as that's drawn, so a coarse tile neither buries nor strands it.
-    foot = view.row_of(memory.height_at(post.x, post.y), scale)
-    down = Extent.of(foot - height, height, view.height) else continue
-    billboards.push(Billboard { index, ahead: u32(ahead), across, down })
+    height = (F64(tall[k]) * scales[k] / F64(1 << (scale_bits - 8)) + 0.5).floor()
+    heights[k] = if height > 1.0 { height } else { 1.0 }
+    width = ((heights[k] * F64(columns[k]) + F64(rows[k] >> 1)) / F64(rows[k])).floor()
+    widths[k] = if width > 1.0 { width } else { 1.0 }
+    lefts[k] = ((screen + (right * screen / aheads[k]).floor() - widths[k] + 1.0) * 0.5).floor()
   }
 
-  billboards.sort_by_int(billboard => billboard.ahead)
-  billboards
-}
-
-pub inline fn Billboard.depth(self) -> Depth { @ahead / depth_step }
-
-fn Billboard.cost(self) -> Size {
-  cycles.for_sprite(@across.end - @across.first, @down.end - @down.first)
-}
-
-// Returns how many of the first billboards fit in a number of cycles, and the cycles that they
-// take.
-pub fn affordable_billboards(billboards: [Billboard], allowance: Size) -> (Size, Size) {
-  claim result.0 <= billboards.size and result.1 <= allowance
-
-  var spent = 0
-  for count, billboard in billboards {
-    if billboard.cost() > allowance - spent { return (count, spent) }
-    spent += billboard.cost()
-  }
-
-  (billboards.size, spent)
-}
-
-// Returns the first and last strips that a billboard crosses.
-pub inline fn Billboard.strips(self) -> (u8, u8) {
-  (u8(@across.first / lanes), u8((@across.end - 1) / lanes))
-}
-
-// Draws a signpost in one strip, wherever nothing nearer has been drawn, and returns whether any of
-// it shows there. The cover is the strip's skyline at the signpost's depth.
-pub inline fn Billboard.draw(
-  self,
-  posts: Posts,
-  air: Air,
-  backdrop: [u32],
-  cover: Levels,
-  strip_number: Size,
-  edit strip: Strip,
-) -> Bool {
-  left = strip_number * lanes
-  (first, end) = (u32(@across.first), u32(@across.end))
-  var covered = [u32(left); lanes]
-  for k in 0..lanes {
-    x = covered[k] +% u32(k)
-    covered[k] = if (first <= x) & (x < end) { u32.max_value() } else { 0 }
-  }
-
-  (bottom, top) = (backdrop.size - @down.end, backdrop.size - @down.first)
-  if strip.hides(covered, bottom, top, cover) { return false }
-
-  strip.extend(top, backdrop)
-  sprite = posts.all[@index].sprite
-  haze = air.haze_at(@depth())
-  sprite_columns = @across.sources(left, covered, sprite.width)
-  var colors = [u32(0); lanes], shows = false, last_row = -1
-  for level in bottom..top {
-    sprite_row = @down.source(backdrop.size - 1 - level, sprite.height)
-    if sprite_row != last_row {
-      texels = sprite.texels(sprite_columns, sprite_row)
-      colors = haze.over(texels)
-      for k in 0..lanes { colors[k] |= texels[k] & covered[k] & is_sprite }
-      last_row = sprite_row
-    }
-
-    shows |= strip.draw_sprite_row(level, colors, cover)
-  }
-
-  shows
+  Shapes { aheads, scales, lefts, widths, heights, grounds: memory.heights_at(spots) }
 }

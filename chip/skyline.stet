@@ -96,15 +96,7 @@ pub inline fn Skyline.draw(edit self, memory: TileMemory, ladder: [Rung], edit s
       last_open[k] = if before[k] < @height { @depths[i] } else { last_open[k] }
     }
 
-    @addresses[i] = memory.colors_at(addresses)
-  }
-
-  // The addresses have given way to their colors.
-  left = @rises
-  while left != 0 {
-    i = left.trailing_zeros()
-    left &= left - 1
-    strip.start_spans(@history[i], ladder[@depths[i]].haze.over(@addresses[i]))
+    strip.start_spans(before, ladder[@depths[i]].haze.over(memory.colors_at(addresses)))
   }
 
   (@coarse_pixels, @last_open) = (coarse_pixels, last_open)

@@ -18,7 +18,7 @@ pub const max_screen_side = 4096
 const max_altitude = 1_000_000
 
 const max_pitch = 89
-const scale_bits = 28
+pub const scale_bits = 28
 
 pub type ScreenSide = Int where 1 <= it <= max_screen_side
 pub type Depth = Int where 1 <= it <= max_depth_steps
