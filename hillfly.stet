@@ -122,8 +122,8 @@ pub fn glide(waypoints: [Camera], frames_per_leg: Size) -> List<Camera> {
 // Draws a frame for each camera. If any of them is bad, it draws none. For a flight whose frames
 // wouldn't all fit in memory, call `draw` for each camera.
 pub fn Machine.fly(edit self, cameras: [Camera]) -> List<Frame> fails BadCamera {
-  tested claim if succeeds { result.size == cameras.size }
-  tested claim if succeeds {
+  claim if succeeds { result.size == cameras.size }
+  claim if succeeds {
     every frame in result { frame.cycles <= old @specs.cycle_budget }
   }
 
@@ -135,7 +135,7 @@ pub fn Machine.fly(edit self, cameras: [Camera]) -> List<Frame> fails BadCamera 
 
 // Draws the next frame. The tiles that the loader finishes meanwhile are ready for the one after.
 pub fn Machine.draw(edit self, camera: Camera) -> Frame fails BadCamera {
-  tested claim if succeeds { result.cycles <= @specs.cycle_budget }
+  claim if succeeds { result.cycles <= @specs.cycle_budget }
 
   view = @view_of(camera)
   reach = @specs.reach()
@@ -152,10 +152,10 @@ pub fn Machine.draw(edit self, camera: Camera) -> Frame fails BadCamera {
   screen_cycles = cycles.for_screen(view.width, view.height)
   allowance = (@specs.cycle_budget - screen_cycles - reserved) / cycles.per_sample
   plan = affordable_plan(entries, exits, @specs.view_distance, allowance)
-  (certain, _) = affordable_billboards(
-    billboards,
-    @specs.cycle_budget - screen_cycles - plan.samples * cycles.per_sample,
-  )
+
+  // The signposts that fit beside that worst case are drawn with the terrain.
+  most_for_terrain = screen_cycles + plan.samples * cycles.per_sample
+  (certain, _) = affordable_billboards(billboards, @specs.cycle_budget - most_for_terrain)
   backdrop = @air.backdrop(view)
   scene = Scene {
     view,
@@ -171,7 +171,7 @@ pub fn Machine.draw(edit self, camera: Camera) -> Frame fails BadCamera {
   tally = @screen.draw(scene, @posts, billboards, certain)
   terrain_cycles = screen_cycles + tally.samples * cycles.per_sample
 
-  // They also get whatever the terrain turned out not to need.
+  // The others get whatever the terrain turned out not to need.
   (drawn, sprite_cycles) = affordable_billboards(billboards, @specs.cycle_budget - terrain_cycles)
   @screen.add_billboards(scene, @posts, billboards[..drawn], certain)
 

@@ -12,7 +12,8 @@ pub type Distance = Int where 1 <= it <= max_depth_steps / steps_per_cell
 // At the lowest detail, a ray samples the depths 1, 2, 4 and so on up to 32,768.
 pub const fewest_samples = 16
 
-// Returns the depths up to `reach` that are sampled when detail is full out to `sharp`.
+// Returns the depths up to `reach` that are sampled when detail is full out to `sharp`. This is the
+// plain version, which tests hold the rest of this module to. The march steps by the bands.
 pub fn sampled_depths(sharp: Distance, reach: Depth) -> List<Depth> {
   // The foreground has every step.
   claim result.size >= min(sharp * steps_per_cell, reach)
@@ -52,12 +53,12 @@ pub fn next_sampled(depth: Size, sharp: Distance) -> Size {
 }
 
 // Returns the gap between the samples in a depth's band.
-pub fn stride_at(depth: Size, sharp: Distance) -> Size {
+fn stride_at(depth: Size, sharp: Distance) -> Size {
   1 << u64((depth - 1) / (sharp * steps_per_cell)).bit_width()
 }
 
 // Returns how often a depth must be halved to bring it into the first band.
-inline fn band_of(depth: Size, sharp: Distance) -> Size {
+pub inline fn band_of(depth: Size, sharp: Distance) -> Size {
   u64(depth / (sharp * steps_per_cell + 1)).bit_width()
 }
 
@@ -68,7 +69,7 @@ pub type Plan { pub readonly sharp: Distance, pub readonly samples: Size }
 pub fn Plan.new(entries: [u16], exits: [u16], sharp: Distance) -> Plan {
   require entries.size == exits.size
   claim result.sharp == sharp
-  tested claim if sharp == 1 { result.samples <= fewest_samples * exits.size }
+  claim if sharp == 1 { result.samples <= fewest_samples * exits.size }
 
   samples = total_up_to(exits, sharp) - total_up_to(entries, sharp)
   Plan { sharp, samples: Size.of(samples) else panic("no ray leaves the map before it enters") }
@@ -77,30 +78,56 @@ pub fn Plan.new(entries: [u16], exits: [u16], sharp: Distance) -> Plan {
 // Adds up `samples_up_to` for many depths. Its formula gives the least count for the band that a
 // depth is really in, so this tries each band and doesn't divide.
 simd fn total_up_to(depths: [u16], sharp: Distance) -> Size {
-  tested claim result == depths.sum(depth => samples_up_to(depth, sharp))
+  claim result == depths.sum(depth => samples_up_to(depth, sharp))
 
   var deepest = u16(0)
   for depth in depths { deepest = max(deepest, depth) }
   if deepest == 0 { return 0 }
 
   var counts = copy depths
-  for band in 1..=band_of(deepest, sharp) {
+  for band in 1..band_of(deepest, sharp) + 1 {
+    invariant counts.size == depths.size
+    invariant every j in 0..counts.size { counts[j] == count_by(depths[j], sharp, band - 1) }
+
     // These are fewer than the deepest ray's samples, so the sum below fits.
     (before, shift) = (u16(band * sharp), band & 15)
-    for i in 0..counts.size { counts[i] = min(counts[i], before +% (depths[i] >> shift)) }
+    for i in 0..counts.size {
+      invariant counts.size == depths.size
+      invariant every j in 0..counts.size {
+        counts[j] == count_by(depths[j], sharp, if j < i { band } else { band - 1 })
+      }
+
+      proof next_band_counts(depths[i], deepest, sharp, band)
+      counts[i] = min(counts[i], before +% (depths[i] >> shift))
+    }
   }
 
   counts.sum(count => Int(count))
 }
 
+// The least count of a depth's samples that the bands up to this one give.
+spec fn count_by(depth: Size, sharp: Distance, band: Size) -> Int {
+  bands = min(band, band_of(depth, sharp))
+  bands * sharp + (depth >> bands)
+}
+
+proof fn next_band_counts(depth: u16, deepest: u16, sharp: Distance, band: Size) {
+  require depth <= deepest, 1 <= band <= band_of(deepest, sharp)
+  claim band <= 15 and band * sharp + (depth >> band) <= 65_535 by { cases band }
+  claim count_by(depth, sharp, band)
+      == min(count_by(depth, sharp, band - 1), band * sharp + (depth >> band)) by {
+    cases band
+  }
+}
+
 // Returns the most detailed plan that takes no more than `allowance` samples.
 pub fn affordable_plan(entries: [u16], exits: [u16], limit: Distance, allowance: Int) -> Plan {
   require allowance >= fewest_samples * exits.size
-  tested claim result.sharp <= limit and result.samples <= allowance
+  claim result.sharp <= limit and result.samples <= allowance
 
   // Nothing is given up that would have fit.
-  tested claim if Plan.new(entries, exits, limit).samples <= allowance { result.sharp == limit }
-  tested claim if result.sharp < limit {
+  claim if Plan.new(entries, exits, limit).samples <= allowance { result.sharp == limit }
+  claim if result.sharp < limit {
     Plan.new(entries, exits, result.sharp + 1).samples > allowance
   }
 

@@ -59,6 +59,7 @@ pub fn Frame.ppm(self) -> List<u8> {
   file
 }
 
+// Appending saves clearing the bytes first, but only one core can do it.
 simd fn add_rgb(pixels: [Color], edit bytes: List<u8>) {
   for pixel in pixels {
     bytes.push(u8.wrap(pixel >> 16))

@@ -4,7 +4,7 @@
 import hint
 import cpu/simd
 import ./air { Air }
-import ./detail { Distance, Plan, next_sampled, stride_at }
+import ./detail { Distance, Plan, band_of, next_sampled }
 import ./fan { Fan, Lanes, lanes }
 import ./ladder { Projection, Rung, narrow_scales }
 import ./memory { Spots, TileMemory, pages_in, tile_shift, window_side }
@@ -37,6 +37,10 @@ const leg = 4 * hop
 // The sampled depths from `first` up to `last`, which are `stride` apart.
 data Steps { first: Size, last: Size, stride: Size }
 
+inline fn Steps.part(self, first: Size, count: Size) -> Steps {
+  Steps { first, last: min(first + (count - 1) * @stride, @last), stride: @stride }
+}
+
 // Draws the terrain of one strip. For each of `stops`, which are depths in rising order, it adds
 // the skyline at that depth to `covers`.
 pub simd fn march(
@@ -51,39 +55,34 @@ pub simd fn march(
   projection = Projection.new(scene.view)
   var skyline = Skyline.new(floor_of(scene, rays), rays.entries, scene.view.height)
   var spots = [Spots {}; hop]
-  var depth = next_sampled(rays.first_entry, scene.sharp), stride = stride_at(depth, scene.sharp)
-  loop {
+  start = next_sampled(rays.first_entry, scene.sharp)
+  var is_open = true
+  for band in band_of(start, scene.sharp)..=band_of(rays.last_exit, scene.sharp) {
+    stride = 1 << band
     band_end = stride * scene.sharp * steps_per_cell
-    whole = Steps {
-      first: depth,
-      last: min(min(depth + (leg - 1) * stride, band_end), Int(rays.last_exit)),
-      stride,
-    }
-
-    if whole.first <= whole.last and may_rise(scene, rays, projection, whole, skyline) {
-      for first in whole.first..=whole.last by hop * stride {
-        steps = Steps { first, last: min(first + (hop - 1) * stride, whole.last), stride }
+    first = if band == 0 { start } else { max(start, band_end / 2 + stride) }
+    all = Steps { first, last: min(band_end, Int(rays.last_exit)), stride }
+    for leg_start in all.first..=all.last by leg * stride {
+      if not is_open { break }
+      whole = all.part(leg_start, leg)
+      if not may_rise(scene, rays, projection, whole, skyline) { continue }
+      for hop_start in whole.first..=whole.last by hop * stride {
+        steps = whole.part(hop_start, hop)
         if may_rise(scene, rays, projection, steps, skyline) {
           take_hop(scene, rays, projection, steps, edit spots, edit skyline)
         }
       }
-    }
 
-    depth += leg * stride
-    if depth > band_end {
-      stride *= 2
-      depth = band_end + stride
+      is_open = rays.any_open(whole.last + 1, skyline.levels, scene.view.height)
+      if not skyline.has_room_for(leg) {
+        skyline.cover(stops, whole.last + 1, edit covers)
+        skyline.draw(scene.memory, scene.ladder, edit strip)
+      }
     }
-
-    is_done = not rays.any_open(depth, skyline.levels, scene.view.height)
-    if is_done or not skyline.has_room_for(leg) {
-      skyline.cover(stops, if is_done { Int.max_value() } else { depth }, edit covers)
-      skyline.draw(scene.memory, scene.ladder, edit strip)
-    }
-
-    if is_done { break }
   }
 
+  skyline.cover(stops, Int.max_value(), edit covers)
+  skyline.draw(scene.memory, scene.ladder, edit strip)
   strip.sweep(skyline.floor, skyline.levels, scene.backdrop)
   tally_of(scene, rays, skyline)
 }

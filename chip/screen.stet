@@ -4,6 +4,7 @@ import masks
 import cpu/simd
 import ./billboard { Billboard }
 import ./color { Color }
+import ./detail { Plan }
 import ./fan { lanes }
 import ./frame { many_pixels }
 import ./march { Scene, Tally, march }
@@ -40,6 +41,8 @@ pub fn Screen.draw(
   billboards: [Billboard],
   certain: Size,
 ) -> Tally {
+  tested claim result.samples <= Plan.new(scene.fan.entries, scene.fan.exits, scene.sharp).samples
+
   spans = Spans.of(billboards)
   @panels.parallel_each((number, edit panel) => {
     panel.begin(u8(number), spans, billboards)
@@ -151,6 +154,7 @@ pub fn Screen.scan_out(self, backdrop: [u32]) -> List<Color> {
   pixels
 }
 
+// Appending saves clearing the pixels first, but only one core can do it.
 simd fn Screen.scan_alone(self, backdrop: [u32]) -> List<Color> {
   var pixels = List<Color>()
   pixels.reserve_exact(@width * @height + lanes)
@@ -171,6 +175,7 @@ simd fn Screen.scan_alone(self, backdrop: [u32]) -> List<Color> {
   pixels
 }
 
+// Fills a band of rows, given the first of them.
 simd fn Screen.scan_rows(self, top: Size, backdrop: [u32], edit band: [Color]) {
   whole = @width / lanes
   for y in 0..band.size / @width {

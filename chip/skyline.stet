@@ -51,6 +51,9 @@ inline fn any_above(levels: [i32; lanes], skyline: Levels) -> Bool {
 pub data Step { depth: u32, levels: [i32; lanes], addresses: Lanes }
 
 pub inline fn Skyline.take_steps(edit self, count: Size, step_at: fn(Size) -> Step) {
+  // The drawn part of a column only grows.
+  claim every k in 0..lanes { i32.wrap(@levels[k]) >= i32.wrap((old @levels)[k]) }
+
   // Local copies stay in registers.
   var levels = @levels, rises = @rises
   first = @steps

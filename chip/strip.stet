@@ -6,7 +6,7 @@
 
 import cpu/simd
 import ./fan { Lanes, lanes }
-import ./view { ScreenSide }
+import ./view { ScreenSide, max_screen_side }
 
 // For each column, a number of rows from the bottom of the screen.
 pub type Levels = [u32; lanes]
@@ -25,6 +25,12 @@ pub fn Strip.new(height: ScreenSide) -> Strip {
 
 // Starts a span at the top of each column. A column that doesn't rise gets the mark again later.
 pub inline fn Strip.start_spans(edit self, skyline: Levels, colors: Lanes) {
+  // Nothing under a column's skyline is drawn again.
+  claim @cells.size == old @cells.size
+  claim every i in 0..@cells.size {
+    if i / lanes < skyline[i % lanes] <= max_screen_side { @cells[i] == (old @cells)[i] }
+  }
+
   simd.enable_gathers()
   var marks = colors, places = skyline
   for k in 0..lanes { marks[k] |= starts_span }
@@ -81,6 +87,15 @@ pub inline fn Strip.hides(self, masks: Lanes, bottom: Size, top: Size, cover: Le
 // Draws those colors that have the `is_sprite` flag, except over an earlier sprite or the ground
 // that's under the cover. Returns whether it drew any.
 pub inline fn Strip.draw_sprite_row(edit self, level: Size, colors: Lanes, cover: Levels) -> Bool {
+  // A sprite's pixel is drawn just where nothing nearer is, and every other pixel stays as it was.
+  claim @cells.size == old @cells.size
+  claim every i in 0..@cells.size {
+    (before, k) = ((old @cells)[i], i % lanes)
+    is_hidden = @floor[k] <= level < cover[k] or before >= is_sprite
+    is_drawn = i / lanes == level and colors[k] >= is_sprite and not is_hidden
+    @cells[i] == if is_drawn { colors[k] } else { before }
+  }
+
   var row = @row(level), drawn = u32(0)
   at = u32(level)
   for k in 0..lanes {

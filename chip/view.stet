@@ -117,7 +117,8 @@ pub inline fn View.level_of(self, height: Altitude, scale: Scale) -> u32 {
 // A line over the map. It starts at (x, y), and moves by (dx, dy) with each step of depth.
 pub data Ray { x: Position, y: Position, dx: Direction, dy: Direction }
 
-// Returns the ray through the middle of a screen column.
+// Returns the ray through the middle of a screen column. With `over_map`, this is the plain version
+// of a Fan.
 pub fn View.ray(self, column: Size) -> Ray {
   require column < @width
 

@@ -32,3 +32,16 @@ test "a frame as a PPM file" {
   var machine = Machine.new(Landscape.new(1, [0], [0], 1), specs)
   expect machine.draw(northward).ppm() == "P6\n2 1\n255\nABCABC".bytes
 }
+
+test "a large frame, which is read out in bands, has every pixel in its PPM file" {
+  set_time_limit(120s)
+  specs = Specs { ..small, width: 50, height: 4001, cycle_budget: 1 << 30, sky: 0x01_0203 }
+  var large = Machine.new(plain(20), specs)
+  var short = Machine.new(plain(20), Specs { ..specs, height: 41 })
+  frame = large.draw(northward)
+  expect frame.pixels[1980 * 50..2021 * 50] == short.draw(northward).pixels
+
+  var expected = copy "P6\n50 4001\n255\n".bytes
+  for pixel in frame.pixels { expected.extend(pixel.be_bytes()[1..]) }
+  expect frame.ppm() == expected
+}
