@@ -50,15 +50,24 @@ The demo flies up a mountain valley, and saves 241 frames. Try it with a budget 
 
 A frame's `sacrifice` has its `full_detail_distance`, `skipped_samples`, `coarse_pixels` and `dropped_signposts`.
 
-A map can have up to 32,768 cells on a side. On four cores of a Xeon, demo/bench.stet takes about 0.5 ms for a default frame, and 7 ms for 1920 by 1080 at full detail.
+A map can have up to 32,768 cells on a side.
+
+## Speed
+demo/bench.stet flies over a map of 4,096 by 4,096 cells with 2,000 signposts. On four quiet cores of a Xeon with AVX-512, a frame and its PPM file take about 0.09 ms on the default console, 0.05 ms with 150,000 cycles, and 1.3 ms at 1920 by 1080 with 20,000,000. With only AVX2 they take about a third longer.
+
+The host marches 16 columns at a time, and doesn't read ground that's surely hidden. The chip is charged for it all the same, so no frame or report depends on that.
+
+A `Machine` owns its map, at 6 bytes a cell. If you use the `Landscape` again after `Machine.new`, it's copied, which for that map takes 20 ms and 100 MB.
 
 ## What's proved
 These hold for every call that returns.
-- Drawing terrain never changes a row of a column that's already drawn, and each column ends up full. That a column is begun only once in a frame is only tested.
-- A signpost never paints over a pixel at its own depth or nearer, and a pixel of it that's nearer than what's there is drawn. Working out its place, depth and pixels is only tested.
-- A frame's cycle count is never over the budget. That the count matches the work is only tested.
-- No gap between sampled depths is wider than one that's farther away, and no step is skipped within the full-detail distance. That distance is the whole view if the terrain's share of the cycles covers it, and otherwise one more cell wouldn't fit. That each ray gets the right part of those depths is only tested.
+- A step of the march never lowers a column's skyline, and starting a span changes nothing under the skyline that it's given. That the spans then become the right pixels, each written once, is only tested.
+- A signpost's pixel is drawn just where there's no earlier signpost and none of the ground that it's told is nearer, and drawing it changes no other pixel. Finding that ground, and working out the signpost's place, order and pixels, are only tested.
+- The samples that a frame plans fit in the terrain's share of the cycles. The full-detail distance is the whole view if that share covers it, and otherwise one more cell wouldn't fit.
+- In the plain list of sampled depths, no gap is wider than one that's farther away, and no step is skipped within the full-detail distance. That the plan counts those depths, and that each ray takes the right part of them, is only tested.
 - The loader never finishes more tiles than the cells that it was given pay for, and the tile memory never grows.
 
+A frame's cycle count is never over the budget, but that rests on a check in every call, that the terrain's cycles fit. That the march keeps to its plan, and that the count matches the work, are only tested.
+
 ## What's only tested
-Random flights are compared, pixel for pixel and with their reports, against a plain version that works from the caller's grids (tests/model.tests). That covers the vector code, coarse copies, and signposts behind ridges. The order of loading and of dropping signposts, and the extremes of each limit, have tests of their own. Indexes and sums that aren't proved safe are checked at run time, apart from the wrapping arithmetic in the vector code.
+Random flights are compared, pixel for pixel and with their reports, against a plain version that works from the caller's grids (tests/model.tests). That covers the vector code, the ground that's passed over, coarse copies, and signposts behind ridges. The loader has a plain version too (tests/loader_model.tests), and the extremes of each limit have tests of their own. test/random_flights.sh runs 400 larger flights through the built code, on all cores, with and without AVX-512. Indexes and sums that aren't proved safe are checked at run time, apart from the wrapping arithmetic and the floats in the vector code.

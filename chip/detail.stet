@@ -38,6 +38,7 @@ pub fn sampled_depths(sharp: Distance, reach: Depth) -> List<Depth> {
   depths
 }
 
+// This is the plain version of `total_up_to`, for one depth.
 // Each band after the first is twice as long as the last with twice the stride, so all of them have
 // the same number of samples.
 pub fn samples_up_to(depth: Size, sharp: Distance) -> Size {
@@ -86,17 +87,11 @@ simd fn total_up_to(depths: [u16], sharp: Distance) -> Size {
 
   var counts = copy depths
   for band in 1..band_of(deepest, sharp) + 1 {
-    invariant counts.size == depths.size
     invariant every j in 0..counts.size { counts[j] == count_by(depths[j], sharp, band - 1) }
 
     // These are fewer than the deepest ray's samples, so the sum below fits.
     (before, shift) = (u16(band * sharp), band & 15)
     for i in 0..counts.size {
-      invariant counts.size == depths.size
-      invariant every j in 0..counts.size {
-        counts[j] == count_by(depths[j], sharp, if j < i { band } else { band - 1 })
-      }
-
       proof next_band_counts(depths[i], deepest, sharp, band)
       counts[i] = min(counts[i], before +% (depths[i] >> shift))
     }
@@ -115,9 +110,7 @@ proof fn next_band_counts(depth: u16, deepest: u16, sharp: Distance, band: Size)
   require depth <= deepest, 1 <= band <= band_of(deepest, sharp)
   claim band <= 15 and band * sharp + (depth >> band) <= 65_535 by { cases band }
   claim count_by(depth, sharp, band)
-      == min(count_by(depth, sharp, band - 1), band * sharp + (depth >> band)) by {
-    cases band
-  }
+    == min(count_by(depth, sharp, band - 1), band * sharp + (depth >> band))
 }
 
 // Returns the most detailed plan that takes no more than `allowance` samples.

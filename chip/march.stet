@@ -1,7 +1,6 @@
 // The chip's inner loop, which follows each column's ray outward and tracks its skyline: the
 // highest row drawn so far. The host marches a strip of neighboring columns together.
 
-import hint
 import cpu/simd
 import ./air { Air }
 import ./detail { Distance, Plan, band_of, next_sampled }
@@ -163,7 +162,6 @@ inline fn levels_of(
 ) -> [i32; lanes] {
   if scale < narrow_scales { return projection.levels(heights, _ => i32.wrap(scale)) }
 
-  hint.cold_path()
   var levels = heights
   for k in 0..lanes {
     levels[k] = i32.wrap(view.level_of(Int(heights[k]) + height_bias * height_unit, scale))
