@@ -1,0 +1,7 @@
+#!/bin/sh
+# Goes on from test/large_flights.sh, for a few minutes. Run it from the project's top.
+set -eu
+folder=$(mktemp -d)
+trap 'rm -rf "$folder"' EXIT
+stet build demo/compare.stet -o "$folder/compare"
+"$folder/compare" 100 2000
