@@ -4,6 +4,8 @@
 // take every second step, out to four times, every fourth, and so on. Lowering the number only
 // removes samples, and those that stay don't move, so the picture doesn't swim as it changes.
 
+part proofs/detail
+
 import ./view { Depth, max_depth_steps, steps_per_cell }
 
 // A number of cells straight ahead, as far as the chip's 16-bit depths reach.
@@ -12,9 +14,28 @@ pub type Distance = Int where 1 <= it <= max_depth_steps / steps_per_cell
 // At the lowest detail, a ray samples the depths 1, 2, 4 and so on up to 32,768.
 pub const fewest_samples = 16
 
-// Returns the depths up to `reach` that are sampled when detail is full out to `sharp`. This is the
-// plain version, which tests hold the rest of this module to. The march steps by the bands.
+// The rule that the march and the plan are both proved to follow.
+pub spec fn is_sampled(depth: Int, sharp: Distance) -> Bool {
+  depth <= sharp * steps_per_cell or (depth % 2 == 0 and is_sampled(depth / 2, sharp))
+}
+
+// How many depths are sampled after one, up to another.
+pub spec fn samples_between(after: Int, last: Int, sharp: Distance) -> Int {
+  range_list(after + 1, last + 1).count(depth => is_sampled(depth, sharp))
+}
+
+// Less detail only removes samples.
+pub proof fn less_detail_adds_nothing(depth: Int, sharp: Distance, sharper: Distance) {
+  require sharp <= sharper
+  claim if is_sampled(depth, sharp) { is_sampled(depth, sharper) }
+}
+
+// Lists the sampled depths up to `reach`. The march steps by the bands, and is proved to take
+// these.
 pub fn sampled_depths(sharp: Distance, reach: Depth) -> List<Depth> {
+  claim every depth in 1..=reach { result.has(depth) == is_sampled(depth, sharp) }
+  claim every depth in result { depth <= reach }
+
   // The foreground has every step.
   claim result.size >= min(sharp * steps_per_cell, reach)
   claim every i in 0..min(sharp * steps_per_cell, reach) { result[i] == i + 1 }
@@ -25,11 +46,19 @@ pub fn sampled_depths(sharp: Distance, reach: Depth) -> List<Depth> {
   }
 
   var depths = List<Depth>(), depth = 1, stride = 1, band_end = sharp * steps_per_cell
+  spec var band = 0
   while depth <= reach {
+    invariant 0 <= band <= 16 and stride == 1 << band and band_end == band_last(band, sharp)
+    invariant is_in_band(depth, band, sharp) and depth % stride == 0
+    invariant every near in depths { near < depth and near <= reach }
+    invariant every near in 1..min(depth, reach + 1) { depths.has(near) == is_sampled(near, sharp) }
+
+    proof step_in_band(depth, band, sharp)
     depths.push(depth)
     if depth >= band_end {
       stride *= 2
       band_end *= 2
+      spec band += 1
     }
 
     depth += stride
@@ -43,6 +72,9 @@ pub fn sampled_depths(sharp: Distance, reach: Depth) -> List<Depth> {
 // the same number of samples.
 pub fn samples_up_to(depth: Size, sharp: Distance) -> Size {
   claim if sharp == 1 and depth <= max_depth_steps { result <= fewest_samples }
+  claim if depth <= 65_535 { result == samples_between(0, depth, sharp) } by {
+    if depth <= 65_535 { formula_counts(depth, sharp) }
+  }
 
   bands = band_of(depth, sharp)
   bands * sharp + (depth >> bands)
@@ -50,26 +82,47 @@ pub fn samples_up_to(depth: Size, sharp: Distance) -> Size {
 
 // Returns the first sampled depth that's past this one.
 pub fn next_sampled(depth: Size, sharp: Distance) -> Size {
+  proved require depth <= 65_535
+  claim depth < result <= 1 << 17 and is_sampled(result, sharp)
+  claim every between in depth + 1..result { not is_sampled(between, sharp) }
+
+  proof rounds_to_sample(depth + 1, true_band(depth + 1, sharp), sharp)
   (depth + 1).round_up(stride_at(depth + 1, sharp))
 }
 
 // Returns the gap between the samples in a depth's band.
 fn stride_at(depth: Size, sharp: Distance) -> Size {
+  proved require 1 <= depth <= 65_536
+  claim result == 1 << true_band(depth, sharp)
+
+  proof quotient_bits(depth - 1, sharp * steps_per_cell)
+  proof only_band(depth, u64((depth - 1) / (sharp * steps_per_cell)).bit_width(), sharp)
   1 << u64((depth - 1) / (sharp * steps_per_cell)).bit_width()
 }
 
 // Returns how often a depth must be halved to bring it into the first band.
 pub inline fn band_of(depth: Size, sharp: Distance) -> Size {
+  claim if depth <= 1 << 17 {
+    result <= 16 and is_halved_by(depth, result, sharp * steps_per_cell + 1)
+  } by {
+    if depth <= 1 << 17 { quotient_bits(depth, sharp * steps_per_cell + 1) }
+  }
+
   u64(depth / (sharp * steps_per_cell + 1)).bit_width()
 }
 
 // The samples that a frame may take.
 pub type Plan { pub readonly sharp: Distance, pub readonly samples: Size }
 
+pub spec fn total_samples(depths: [u16], sharp: Distance) -> Int {
+  depths.sum(depth => samples_between(0, depth, sharp))
+}
+
 // Each ray is over the map at the depths after its entry, up to its exit.
 pub fn Plan.new(entries: [u16], exits: [u16], sharp: Distance) -> Plan {
   require entries.size == exits.size
   claim result.sharp == sharp
+  claim result.samples == total_samples(exits, sharp) - total_samples(entries, sharp)
   claim if sharp == 1 { result.samples <= fewest_samples * exits.size }
 
   samples = total_up_to(exits, sharp) - total_up_to(entries, sharp)
@@ -80,6 +133,7 @@ pub fn Plan.new(entries: [u16], exits: [u16], sharp: Distance) -> Plan {
 // depth is really in, so this tries each band and doesn't divide.
 simd fn total_up_to(depths: [u16], sharp: Distance) -> Size {
   claim result == depths.sum(depth => samples_up_to(depth, sharp))
+  claim result == total_samples(depths, sharp)
 
   var deepest = u16(0)
   for depth in depths { deepest = max(deepest, depth) }
@@ -98,19 +152,6 @@ simd fn total_up_to(depths: [u16], sharp: Distance) -> Size {
   }
 
   counts.sum(count => Int(count))
-}
-
-// The least count of a depth's samples that the bands up to this one give.
-spec fn count_by(depth: Size, sharp: Distance, band: Size) -> Int {
-  bands = min(band, band_of(depth, sharp))
-  bands * sharp + (depth >> bands)
-}
-
-proof fn next_band_counts(depth: u16, deepest: u16, sharp: Distance, band: Size) {
-  require depth <= deepest, 1 <= band <= band_of(deepest, sharp)
-  claim band <= 15 and band * sharp + (depth >> band) <= 65_535 by { cases band }
-  claim count_by(depth, sharp, band)
-    == min(count_by(depth, sharp, band - 1), band * sharp + (depth >> band))
 }
 
 // Returns the most detailed plan that takes no more than `allowance` samples.
