@@ -76,6 +76,7 @@ pub type Machine {
   ladder: List<Rung>,
   screen: Screen,
 } where specs.cycle_budget >= cycles.minimum(specs.width, specs.height)
+  claim identical(@memory.land, @land) and @memory.slots.size <= @specs.tile_slots
 
 pub fn Machine.new(take land: Landscape, specs: Specs = Specs {}, signs: [Signpost] = []) -> Machine
     fails BadSetup {
@@ -205,6 +206,9 @@ fn scan_and_load(
   view: View,
   specs: Specs,
 ) -> (List<Color>, Size) {
+  proved require identical(land, memory.land)
+  claim identical(memory.land, land) and memory.slots.size == old memory.slots.size
+
   if screen.is_large() {
     return (
       screen.scan_out(backdrop),

@@ -43,5 +43,11 @@ pub inline fn Tint.over<n>(self, colors: [u32; n]) -> [u32; n] {
 
 // Returns the mean of 16 colors, given the sums of their `red_blue` and of their `green` bits.
 pub inline fn mean_of_16(red_blue_sum: u32, green_sum: u32) -> Color {
+  spec red = red_blue_sum / 0x1_0000
+  spec blue = red_blue_sum % 0x1_0000
+  claim if red < 4096 and blue < 4096 and green_sum < 4096 * 0x100 {
+    result == red / 16 * 0x1_0000 + green_sum / 0x100 / 16 * 0x100 + blue / 16
+  }
+
   ((red_blue_sum >> 4) & red_blue) | ((green_sum >> 4) & green)
 }

@@ -51,18 +51,49 @@ pub fn Landscape.new(
 
 // Returns a cell's height. The last row and column continue past the edge, so that they have
 // neighbors to slope toward.
-pub fn Landscape.height(self, x: Size, y: Size) -> u16 { @heights[@index(x, y)] }
+pub fn Landscape.height(self, x: Size, y: Size) -> u16 {
+  claim result == @cell_height(x, y)
+
+  @heights[@index(x, y)]
+}
 
 // Returns a cell's color. The last row and column continue past the edge.
-pub fn Landscape.color(self, x: Size, y: Size) -> Color { @colors[@index(x, y)] }
+pub fn Landscape.color(self, x: Size, y: Size) -> Color {
+  claim result == @cell_color(x, y)
+
+  @colors[@index(x, y)]
+}
 
 // Returns a row's heights, from west to east. The last row continues past the edge.
 internal fn Landscape.height_row(self, y: Size) -> [u16] {
+  claim result.size == @columns
+  claim every x: Size { result[min(x, @columns - 1)] == @cell_height(x, y) } by {
+    unfold @cell_height(x, y)
+  }
+
+  claim every x in 0..@columns { result[x] == @cell_height(x, y) } by { unfold @cell_height(x, y) }
+
   @heights.chunk(min(y, @rows - 1), @columns)
 }
 
 internal fn Landscape.color_row(self, y: Size) -> [Color] {
+  claim result.size == @columns
+  claim every x: Size { result[min(x, @columns - 1)] == @cell_color(x, y) } by {
+    unfold @cell_color(x, y)
+  }
+
   @colors.chunk(min(y, @rows - 1), @columns)
+}
+
+// These are what claims call a cell's height and color.
+pub spec fn Landscape.cell_height(self, x: Int, y: Int) -> u16 {
+  opaque
+  @heights[y.clamp(0, @rows - 1) * @columns + x.clamp(0, @columns - 1)]
+}
+
+pub spec fn Landscape.cell_color(self, x: Int, y: Int) -> Color {
+  opaque
+  @colors[y.clamp(0, @rows - 1) * @columns + x.clamp(0, @columns - 1)]
 }
 
 fn Landscape.index(self, x: Size, y: Size) -> Size {

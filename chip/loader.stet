@@ -44,6 +44,8 @@ pub fn Loader.run(
   reach: Depth,
   cells: Size,
 ) -> Size {
+  proved require identical(land, memory.land)
+  claim identical(memory.land, land) and memory.slots.size == old memory.slots.size
   claim result * cells_per_tile + @cells_under_way() <= (old self).cells_under_way() + cells
 
   var cells_left = cells, finished = 0

@@ -4,13 +4,16 @@
 // Both kinds are stored as patches, and a page table says which patch stands for each tile. Reading
 // a missing tile thus takes the same steps as reading a loaded one.
 
+part proofs/memory
+
 import parallel
 import cpu/simd
 import ./fan { Lanes, lanes }
 import ./landscape { Landscape, Side, max_side }
 import ./patch {
-  coarse_shift, coarse_side, color_bytes, height_bias, height_bytes, patch_points, pitch, spacing,
-  tile_bits, tile_side,
+  coarse_color, coarse_height, coarse_x, coarse_y, color_in, full_color, full_height,
+  has_coarse_color, has_color, height_in, coarse_shift, coarse_side, color_bytes, height_bias,
+  height_bytes, patch_points, pitch, spacing, tile_bits, tile_side,
 }
 import ./view { cell, height_unit }
 
@@ -42,16 +45,27 @@ pub type TileMemory {
   pages: List<u32>,
   heights: List<u8>,
   colors: List<u8>,
+  pub readonly land: ProofOnly<Landscape>,
 }
+  claim @columns == @land.columns and @tiles_across == (@columns + tile_side - 1) / tile_side
+  claim @rows == @land.rows and @tiles_down == (@rows + tile_side - 1) / tile_side
+  claim @coarse_end == coarse_points(@land) and @coarse_end <= 1 << 27 and @slots.size <= 1 << 20
+  claim @heights.size == (@coarse_end + @slots.size * patch_points) * height_bytes
+  // Each page leads to its own tile's coarse copy, or to the slot that holds that tile.
+  claim are_pages_right(@pages, @slots, @land)
+  // Each coarse copy, and each slot that holds a tile, has all of that part of the map.
+  claim are_heights_right(@heights, @slots, @land) and are_colors_right(@colors, @slots, @land)
   // The memory never grows.
   claim every pub method {
-    @slots.size == old @slots.size and @colors.size == old @colors.size
+    @slots.size == old @slots.size
+      and @colors.size == old @colors.size
+      and identical(@land, old @land)
   }
 
 // Makes the coarse copies, and leaves the slots empty. Slots beyond one per tile would never be
 // used.
 pub fn TileMemory.new(land: Landscape, slot_count: Size) -> TileMemory {
-  claim result.slots.size <= slot_count
+  claim result.slots.size <= slot_count and identical(result.land, land)
 
   tiles_across = land.columns.ceil_div(tile_side)
   tiles_down = land.rows.ceil_div(tile_side)
@@ -65,11 +79,23 @@ pub fn TileMemory.new(land: Landscape, slot_count: Size) -> TileMemory {
   var heights = List<u8>.filled(points * height_bytes, 0)
   var colors = List<u8>.filled(points * color_bytes + 1, 0)
   parallel.each_index(tiles_down.ceil_div(spacing), row => {
+    invariant heights.size == points * height_bytes and colors.size == points * color_bytes + 1
+    invariant every point in 0..row * row_points { has_coarse_height(heights, land, point) }
+    invariant every point in 0..row * row_points { has_coarse_mean(colors, land, point) }
+
+    proof row_of_points(row, row_points)
     edit row_heights = heights.chunk(row, row_points * height_bytes)
     edit row_colors = colors.chunk(row, row_points * color_bytes)
-    patch.fill_coarse_row(land, row * tile_side * spacing, edit row_heights, edit row_colors)
+    patch.fill_coarse_heights(land, row * tile_side * spacing, edit row_heights)
+    patch.fill_coarse_colors(land, row * tile_side * spacing, edit row_colors)
   })
 
+  pages = List.filled_by(tile_count, tile => coarse_page(tile, tiles_across))
+    + List<u32>.filled(window_side * (tiles_across + 1), 0)
+  prove coarse_end == coarse_points(land)
+  prove are_pages_right(pages, slots, land)
+  prove are_heights_right(heights, slots, land)
+  prove are_colors_right(colors, slots, land)
   TileMemory {
     columns: land.columns,
     rows: land.rows,
@@ -77,10 +103,10 @@ pub fn TileMemory.new(land: Landscape, slot_count: Size) -> TileMemory {
     tiles_down,
     slots,
     coarse_end,
-    pages: List.filled_by(tile_count, tile => coarse_page(tile, tiles_across))
-      + List<u32>.filled(window_side * (tiles_across + 1), 0),
+    pages,
     heights,
     colors,
+    land: proof_only(land),
   }
 }
 
@@ -89,10 +115,25 @@ pub fn TileMemory.tile_at(self, x: Size, y: Size) -> Tile {
   y / tile_side * @tiles_across + x / tile_side
 }
 
-pub fn TileMemory.is_loaded(self, tile: Tile) -> Bool { @pages[tile] >= @coarse_end }
+pub fn TileMemory.is_loaded(self, tile: Tile) -> Bool {
+  claim if tile < @tiles_across * @tiles_down { result == @slots.has(tile) }
+
+  @pages[tile] >= @coarse_end
+}
+
+// Says that no slot holds the tile under a position.
+pub spec fn TileMemory.lacks(self, x: Int, y: Int) -> Bool {
+  opaque
+  not @slots.any(
+    held => held is some(tile)
+      and tile == y / (tile_side * cell) * @tiles_across + x / (tile_side * cell)
+  )
+}
 
 // Empties a slot. The tile that was there goes back to its coarse copy.
 pub fn TileMemory.evict(edit self, slot: Size) {
+  claim @slots == (old @slots).with_item_at(slot, none)
+
   if @slots[slot].take() is some(tile) { @pages[tile] = coarse_page(tile, @tiles_across) }
 }
 
@@ -100,8 +141,17 @@ pub data Arrival { tile: Tile, slot: Size }
 
 // Copies missing tiles into empty slots.
 pub fn TileMemory.install(edit self, land: Landscape, take arrivals: List<Arrival>) {
-  for Arrival { tile, slot } in arrivals {
-    if @slots[slot] is not none or @is_loaded(tile) {
+  proved require identical(land, @land)
+
+  arrivals.sort_by(arrival => arrival.slot)
+  spec before = @slots
+  for i, Arrival { tile, slot } in arrivals {
+    invariant are_pages_right(@pages, @slots, land)
+    invariant have_arrived(arrivals[..i], before, @slots)
+
+    if tile >= @tiles_across * @tiles_down
+        or @slots[slot] is not none
+        or @pages[tile] >= @coarse_end {
       panic("the tile is missing, and the slot is empty")
     }
 
@@ -109,23 +159,89 @@ pub fn TileMemory.install(edit self, land: Landscape, take arrivals: List<Arriva
     @slots[slot] = tile
   }
 
-  // Each core gets the memory from one of these slots up to the next.
-  arrivals.sort_by(arrival => arrival.slot)
-  var bounds = arrivals.map(arrival => Int(@pages[arrival.tile]))
-  bounds.push((bounds.last() else return) + patch_points)
-  corners = arrivals.map(
-    arrival => (arrival.tile % @tiles_across * tile_side, arrival.tile / @tiles_across * tile_side)
-  )
-  parallel.parts(edit @heights, bounds.map(point => point * height_bytes), (i, edit part) => {
-    patch.fill_heights(land, corners[i].0, corners[i].1, edit part[..patch_points * height_bytes])
-  })
+  prove have_arrived(arrivals, before, @slots)
+  copy_heights(land, arrivals, @coarse_end, edit @heights, proof_only(before), proof_only(@slots))
+  copy_colors(land, arrivals, @coarse_end, edit @colors, proof_only(before), proof_only(@slots))
+}
 
-  parallel.parts(edit @colors, bounds.map(point => point * color_bytes), (i, edit part) => {
-    patch.fill_colors(land, corners[i].0, corners[i].1, edit part[..patch_points * color_bytes])
+type Slots = ProofOnly<List<Tile?>>
+
+fn copy_heights(
+  land: Landscape,
+  arrivals: [Arrival],
+  coarse_end: u32,
+  edit heights: [u8],
+  before: Slots,
+  after: Slots,
+) {
+  proved require coarse_end == coarse_points(land) and have_arrived(arrivals, before, after)
+  proved require are_heights_right(heights, before, land)
+  claim are_heights_right(heights, after, land)
+
+  spec start = heights
+  parallel.parts(edit heights, parts_of(arrivals, coarse_end, height_bytes), (i, edit part) => {
+    invariant heights.size == start.size
+    invariant every point in 0..points_of(after, land) {
+      has_height(
+        heights,
+        if is_before(arrivals, i, coarse_end, point) { after } else { before },
+        land,
+        point,
+      )
+    }
+
+    (west, north) = corner_of(arrivals[i].tile, land)
+    patch.fill_heights(land, west, north, edit part[..patch_points * height_bytes])
   })
 }
 
+fn copy_colors(
+  land: Landscape,
+  arrivals: [Arrival],
+  coarse_end: u32,
+  edit colors: [u8],
+  before: Slots,
+  after: Slots,
+) {
+  proved require coarse_end == coarse_points(land) and have_arrived(arrivals, before, after)
+  proved require are_colors_right(colors, before, land)
+  claim are_colors_right(colors, after, land)
+
+  spec start = colors
+  parallel.parts(edit colors, parts_of(arrivals, coarse_end, color_bytes), (i, edit part) => {
+    invariant colors.size == start.size
+    invariant every point in 0..points_of(after, land) {
+      has_own_color(
+        colors,
+        if is_before(arrivals, i, coarse_end, point) { after } else { before },
+        land,
+        point,
+      )
+    }
+
+    (west, north) = corner_of(arrivals[i].tile, land)
+    patch.fill_colors(land, west, north, edit part[..patch_points * color_bytes])
+  })
+}
+
+// Each core gets the memory from one arrival's slot up to the next one's.
+inline fn parts_of(arrivals: [Arrival], coarse_end: u32, point_bytes: Size) -> List<Int> {
+  var bounds =
+    arrivals.map(arrival => (Int(coarse_end) + arrival.slot * patch_points) * point_bytes)
+  if bounds.last() is some(last) { bounds.push(last + patch_points * point_bytes) }
+  bounds
+}
+
+fn corner_of(tile: Tile, land: Landscape) -> (Size, Size) {
+  claim result.0 == tile_west(tile, land) and result.1 == tile_north(tile, land)
+
+  tiles_across = land.columns.ceil_div(tile_side)
+  (tile % tiles_across * tile_side, tile / tiles_across * tile_side)
+}
+
 fn coarse_page(tile: Tile, tiles_across: Side) -> u32 {
+  claim result == coarse_address(tile, tiles_across)
+
   (row, column) = (tile / tiles_across, tile % tiles_across)
   patch = row / spacing * tiles_across.ceil_div(spacing) + column / spacing
   u32(patch * patch_points + (row % spacing * pitch + column % spacing) * coarse_side)
