@@ -66,3 +66,8 @@ pub spec fn share_past(position: Int, is_coarse: Bool) -> Int {
 
 // 256 times the number that's some 256ths of the way from one to another.
 pub spec fn between(from: Int, to: Int, share: Int) -> Int { from * (256 - share) + to * share }
+
+pub proof fn stays_between(from: Int, to: Int, share: Int, low: Int, high: Int) {
+  require low <= from <= high, low <= to <= high, 0 <= share <= 256
+  claim 256 * low <= between(from, to, share) <= 256 * high
+}

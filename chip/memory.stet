@@ -9,6 +9,10 @@ part proofs/memory
 import parallel
 import cpu/simd
 import ./fan { Lanes, lanes }
+import ./ground {
+  between, ground_color, ground_height, point_before, point_color, share_past, spacing_of,
+  stays_between,
+}
 import ./landscape { Landscape, Side, max_side }
 import ./patch {
   coarse_color, coarse_height, coarse_x, coarse_y, color_in, full_color, full_height,
@@ -258,12 +262,74 @@ pub fn TileMemory.height_at(self, x: Coordinate, y: Coordinate) -> Elevation {
   Int(slope(north, south, u32(across & 0xff), u32(down & 0xff))) + height_bias * height_unit
 }
 
+pub spec fn TileMemory.is_on_map(self, x: Int, y: Int) -> Bool {
+  0 <= x < @columns * cell and 0 <= y < @rows * cell
+}
+
+// Says that this is the page of the tile under a position.
+pub spec fn TileMemory.is_page_of(self, page: u32, x: Int, y: Int) -> Bool {
+  @pages.get(y / (tile_side * cell) * @tiles_across + x / (tile_side * cell)) == page
+}
+
+// Says that this is the address of the point to the northwest of a position on the map.
+pub spec fn TileMemory.is_address_of(self, address: u32, x: Int, y: Int) -> Bool {
+  opaque
+  is_coarse = @lacks(x, y)
+  (west, north, gap) =
+    (point_before(x, is_coarse), point_before(y, is_coarse), spacing_of(is_coarse))
+  address < 1 << 31
+    and address * color_bytes < 1 << 32
+    and (address < @coarse_end) == is_coarse
+    and color_in(@colors, address) == point_color(@land, west, north, is_coarse)
+    and height_in(@heights, address) == Int(@land.cell_height(west, north))
+    and height_in(@heights, address + 1) == Int(@land.cell_height(west + gap, north))
+    and height_in(@heights, address + pitch) == Int(@land.cell_height(west, north + gap))
+    and height_in(@heights, address + pitch + 1) == Int(@land.cell_height(west + gap, north + gap))
+}
+
+pub spec fn TileMemory.is_spot_of(self, address: u32, offset: u32, x: Int, y: Int) -> Bool {
+  @is_address_of(address, x, y)
+    and (offset >> 3) & 0xff == share_past(x, @lacks(x, y))
+    and (offset >> 19) & 0xff == share_past(y, @lacks(x, y))
+}
+
+// What's read at a position comes from its own tile, or from that tile's own coarse copy if no slot
+// holds it.
+pub proof fn reads_own_height(
+  memory: TileMemory,
+  address: u32,
+  offset: u32,
+  x: Int,
+  y: Int,
+  height: Int,
+) {
+  require memory.is_spot_of(address, offset, x, y), memory.is_height_of(address, offset, height)
+  claim height + height_bias * height_unit == ground_height(memory.land, x, y, memory.lacks(x, y))
+
+  unfold memory.is_address_of(address, x, y)
+  unfold ground_height(memory.land, x, y, memory.lacks(x, y))
+}
+
+pub proof fn reads_own_color(memory: TileMemory, address: u32, x: Int, y: Int, color: Int) {
+  require memory.is_address_of(address, x, y), memory.is_color_of(address, color)
+  claim color == ground_color(memory.land, x, y, memory.lacks(x, y))
+  claim memory.is_coarse(address) == memory.lacks(x, y)
+
+  unfold memory.is_address_of(address, x, y)
+}
+
 // The rest of this module reads a position in each lane of a vector. Each result fits in 32 bits,
 // so the wrapping operators find it exactly, and keep overflow guards out of the vector code.
 
 // Returns the page for each position. A lane's mask is all ones if it's on the map, and otherwise
 // 0, and then what it reads means nothing.
 pub inline fn TileMemory.pages_at(self, xs: Lanes, ys: Lanes, masks: Lanes) -> Lanes {
+  claim every k in 0..lanes {
+    if masks[k] == u32.max_value() and @is_on_map(xs[k], ys[k]) {
+      @is_page_of(result[k], xs[k], ys[k])
+    }
+  }
+
   simd.enable_gathers()
   tiles_across = u32(@tiles_across)
   var tiles = xs, pages = xs
@@ -277,6 +343,16 @@ pub inline fn TileMemory.pages_at(self, xs: Lanes, ys: Lanes, masks: Lanes) -> L
 
 // Returns the pages of a square of tiles, row by row, given its northwest tile.
 pub inline fn TileMemory.window(self, column: Size, row: Size) -> Lanes {
+  claim if column < 1024 and row < 1024 {
+    every k in 0..lanes {
+      @is_page_of(
+        result[k],
+        (column + k % window_side) << tile_shift,
+        (row + k / window_side) << tile_shift,
+      )
+    }
+  }
+
   simd.enable_gathers()
   (tiles_across, first) = (u32(@tiles_across), u32(row * @tiles_across + column))
   var tiles = [first; lanes], pages = [first; lanes]
@@ -290,6 +366,13 @@ pub inline fn TileMemory.window(self, column: Size, row: Size) -> Lanes {
 
 // Returns the page for each position, which is measured from a window's corner and is inside it.
 pub inline fn pages_in(window: Lanes, xs: Lanes, ys: Lanes) -> Lanes {
+  claim every k in 0..lanes {
+    (column, row) = (xs[k] >> tile_shift, ys[k] >> tile_shift)
+    if column < window_side and row < window_side {
+      result[k] == window[row * window_side + column]
+    }
+  }
+
   var pages = xs
   for k in 0..lanes {
     pages[k] =
@@ -303,33 +386,76 @@ pub inline fn pages_in(window: Lanes, xs: Lanes, ys: Lanes) -> Lanes {
 // half of an offset has 5 bits for that point, then 8 for the way to the next, and 3 to spare.
 pub data Spots { addresses: Lanes = [0; lanes], offsets: Lanes = [0; lanes] }
 
+// The positions may be measured from any tile's corner.
 pub inline fn TileMemory.locate(self, pages: Lanes, xs: Lanes, ys: Lanes) -> Spots {
-  coarse_end = @coarse_end
-  var addresses = pages, offsets = pages, points = pages
-  for k in 0..lanes {
-    both = ((ys[k] <<% (32 - tile_shift)) & 0xfff8_0000) | ((xs[k] >> (tile_shift - 16)) & 0xffff)
-    offsets[k] = if pages[k] < coarse_end { both >> coarse_shift } else { both }
+  claim every k in 0..lanes {
+    @is_located(pages[k], xs[k], ys[k], result.addresses[k], result.offsets[k])
   }
 
+  coarse_end = @coarse_end
+  var addresses = pages, offsets = pages, points = pages
+  for k in 0..lanes { offsets[k] = offset_of(xs[k], ys[k], pages[k] < coarse_end) }
   for k in 0..lanes { points[k] = (offsets[k] >> 11) & 0x1f_001f }
   for k in 0..lanes {
     addresses[k] = pages[k] +% u32.wrap(dot(points[k], (pitch << 16) | 1))
   }
 
+  prove every k in 0..lanes {
+    @is_located(pages[k], xs[k], ys[k], addresses[k], offsets[k])
+  } by {
+    point_of_offset(offsets[k])
+  }
+
   Spots { addresses, offsets }
+}
+
+inline fn offset_of(x: u32, y: u32, is_coarse: Bool) -> u32 {
+  claim (result >> 3) & 0xff == share_past(x, is_coarse)
+    and (result >> 19) & 0xff == share_past(y, is_coarse)
+  claim (result >> 11) & 0x1f == point_in_tile(x, is_coarse)
+    and result >> 27 == point_in_tile(y, is_coarse)
+
+  both = ((y <<% (32 - tile_shift)) & 0xfff8_0000) | ((x >> (tile_shift - 16)) & 0xffff)
+  if is_coarse { both >> coarse_shift } else { both }
 }
 
 // Returns the height of the ground in 256ths, less the bias.
 pub inline fn TileMemory.heights_at(self, spots: Spots) -> [i32; lanes] {
+  claim every k in 0..lanes {
+    @is_height_of(spots.addresses[k], spots.offsets[k], result[k])
+  }
+
   simd.enable_gathers()
   var places = copy spots.addresses, norths = [u32(0); lanes], souths = [u32(0); lanes]
   below = @heights[pitch * height_bytes..]
   for k in 0..lanes { places[k] *%= height_bytes }
-  for k in 0..lanes { souths[k] = below.load_le32(Int(places[k])) }
+  prove every k in 0..lanes {
+    if spots.addresses[k] < 1 << 31 { places[k] == spots.addresses[k] * height_bytes }
+  }
+
+  for k in 0..lanes {
+    invariant every j in 0..k {
+      if spots.addresses[j] < 1 << 31 {
+        is_pair_at(@heights, spots.addresses[j] + pitch, souths[j])
+      }
+    }
+
+    souths[k] = below.load_le32(Int(places[k]))
+  }
+
   for k in 0..lanes { norths[k] = @heights.load_le32(Int(places[k])) }
 
   var heights = [i32(0); lanes]
   for k in 0..lanes {
+    invariant every j in 0..k {
+      @is_height_of(spots.addresses[j], spots.offsets[j], heights[j])
+    }
+
+    prove if spots.addresses[k] < 1 << 31 {
+      is_pair_at(@heights, spots.addresses[k], norths[k])
+        and is_pair_at(@heights, spots.addresses[k] + pitch, souths[k])
+    }
+
     (across, down) = ((spots.offsets[k] >> 3) & 0xff, (spots.offsets[k] >> 19) & 0xff)
     heights[k] = slope(norths[k], souths[k], across, down)
   }
@@ -339,9 +465,13 @@ pub inline fn TileMemory.heights_at(self, spots: Spots) -> [i32; lanes] {
 
 // Returns the colors at some addresses, with junk above their 24 bits.
 pub inline fn TileMemory.colors_at(self, addresses: Lanes) -> Lanes {
+  claim every k in 0..lanes { @is_color_of(addresses[k], result[k] % 0x100_0000) }
+
   simd.enable_gathers()
   var colors = addresses
   for k in 0..lanes {
+    invariant every j in 0..k { @is_color_of(addresses[j], colors[j] % 0x100_0000) }
+
     colors[k] = @colors.load_le32(Int(addresses[k] *% color_bytes))
   }
 
@@ -352,8 +482,22 @@ pub inline fn TileMemory.is_coarse(self, address: u32) -> Bool { address < @coar
 
 // Returns 256 times the height that's some 256ths across and down a square.
 inline fn slope(north: u32, south: u32, across: u32, down: u32) -> i32 {
+  proved require across < 256 and down < 256
+  claim result + height_bias * height_unit
+    == between(
+      between(low_half(north), high_half(north), across),
+      between(low_half(south), high_half(south), across),
+      down,
+    ) / 256
+
   weights = (across <<% 16) -% across +% 256
   (north_edge, south_edge) = (dot(north, weights), dot(south, weights))
+  proof {
+    weighs_halves(north, across)
+    weighs_halves(south, across)
+    mixes_edges(north_edge, south_edge, down)
+  }
+
   ((north_edge <<% 8) +% (south_edge -% north_edge) *% i32.wrap(down)) >> 8
 }
 

@@ -145,3 +145,232 @@ spec fn have_arrived(arrivals: [Arrival], before: [Tile?], after: [Tile?]) -> Bo
 spec fn is_before(arrivals: [Arrival], i: Int, coarse_end: Int, point: Int) -> Bool {
   not (0 <= i < arrivals.size) or point < coarse_end + arrivals[i].slot * patch_points
 }
+
+// Along one axis, which of its tile's points is the last at or before a position.
+spec fn point_in_tile(position: Int, is_coarse: Bool) -> Int {
+  if is_coarse { position / (spacing * cell) % coarse_side } else { position / cell % tile_side }
+}
+
+// What `locate` finds for one lane.
+pub spec fn TileMemory.is_located(
+  self,
+  page: u32,
+  x: Int,
+  y: Int,
+  address: u32,
+  offset: u32,
+) -> Bool {
+  is_coarse = page < @coarse_end
+  address == (page + point_in_tile(y, is_coarse) * pitch + point_in_tile(x, is_coarse)) % (1 << 32)
+    and (offset >> 3) & 0xff == share_past(x, is_coarse)
+    and (offset >> 19) & 0xff == share_past(y, is_coarse)
+}
+
+proof fn point_of_offset(offset: u32) {
+  claim dot((offset >> 11) & 0x1f_001f, (pitch << 16) | 1)
+    == (offset >> 27) * pitch + ((offset >> 11) & 0x1f)
+}
+
+// A position that's measured from any tile's corner leads to the points around it on the map.
+pub proof fn locates_spot(
+  memory: TileMemory,
+  page: u32,
+  x: Int,
+  y: Int,
+  from_x: Int,
+  from_y: Int,
+  address: u32,
+  offset: u32,
+) {
+  require memory.is_on_map(x, y), memory.is_page_of(page, x, y), 0 <= from_x, 0 <= from_y
+  require from_x % (1 << tile_shift) == x % (1 << tile_shift),
+    from_y % (1 << tile_shift) == y % (1 << tile_shift)
+  require memory.is_located(page, from_x, from_y, address, offset)
+  claim memory.is_spot_of(address, offset, x, y)
+
+  spec is_coarse = page < memory.coarse_end
+  tile_under(memory, page, x, y)
+  same_in_tile(from_x, x, is_coarse)
+  same_in_tile(from_y, y, is_coarse)
+  if is_coarse { coarse_spot(memory, page, x, y) } else { full_spot(memory, page, x, y) }
+}
+
+proof fn same_in_tile(a: Int, b: Int, is_coarse: Bool) {
+  require 0 <= a, 0 <= b, a % (1 << tile_shift) == b % (1 << tile_shift)
+  claim point_in_tile(a, is_coarse) == point_in_tile(b, is_coarse)
+    and share_past(a, is_coarse) == share_past(b, is_coarse)
+}
+
+spec fn TileMemory.tile_of(self, x: Int, y: Int) -> Int {
+  y / (tile_side * cell) * @tiles_across + x / (tile_side * cell)
+}
+
+proof fn tile_under(memory: TileMemory, page: u32, x: Int, y: Int) {
+  require memory.is_on_map(x, y), memory.is_page_of(page, x, y)
+
+  spec tile = memory.tile_of(x, y)
+  claim 0 <= tile < tile_count_of(memory.land)
+  claim tile / memory.tiles_across == y / (tile_side * cell)
+    and tile % memory.tiles_across == x / (tile_side * cell)
+  claim memory.lacks(x, y) == (page < memory.coarse_end) by { unfold memory.lacks(x, y) }
+
+  row_of_points(y / (tile_side * cell), memory.tiles_across)
+  mul_monotonic(y / (tile_side * cell) + 1, memory.tiles_down, memory.tiles_across)
+}
+
+proof fn full_spot(memory: TileMemory, page: u32, x: Int, y: Int) {
+  require memory.is_on_map(x, y), memory.is_page_of(page, x, y), page >= memory.coarse_end
+
+  spec address = page + point_in_tile(y, false) * pitch + point_in_tile(x, false)
+  claim address < 1 << 31 and memory.is_address_of(u32.wrap(address), x, y)
+
+  spec tile = memory.tile_of(x, y)
+  spec slot = (page - memory.coarse_end) / patch_points
+  (column, row) = (point_in_tile(x, false), point_in_tile(y, false))
+  tile_under(memory, page, x, y)
+  prove memory.slots[slot] is some(held)
+    and held == tile
+    and page == memory.coarse_end + slot * patch_points
+  prove tile_west(tile, memory.land) + column == x / cell by { unfold tile_west(tile, memory.land) }
+  prove tile_north(tile, memory.land) + row == y / cell by { unfold tile_north(tile, memory.land) }
+  full_point(memory, slot, tile, column, row)
+  full_point(memory, slot, tile, column + 1, row)
+  full_point(memory, slot, tile, column, row + 1)
+  full_point(memory, slot, tile, column + 1, row + 1)
+  unfold point_color(memory.land, x / cell, y / cell, false)
+  unfold memory.is_address_of(u32.wrap(address), x, y)
+}
+
+proof fn full_point(memory: TileMemory, slot: Int, tile: Int, column: Int, row: Int) {
+  require 0 <= slot < memory.slots.size,
+    memory.slots[slot] is some(held) and held == tile,
+    0 <= column < pitch,
+    0 <= row < pitch
+
+  spec point = memory.coarse_end + slot * patch_points + row * pitch + column
+  spec x = tile_west(tile, memory.land) + column
+  spec y = tile_north(tile, memory.land) + row
+  claim height_in(memory.heights, point) == Int(memory.land.cell_height(x, y))
+  claim if column < tile_side and row < tile_side {
+    color_in(memory.colors, point) == Int(memory.land.cell_color(x, y))
+  }
+
+  unfold are_heights_right(memory.heights, memory.slots, memory.land)
+  unfold are_colors_right(memory.colors, memory.slots, memory.land)
+  prove has_height(memory.heights, memory.slots, memory.land, point)
+  prove has_own_color(memory.colors, memory.slots, memory.land, point)
+  unfold full_height(memory.land, x - column, y - row, row * pitch + column)
+  unfold full_color(memory.land, x - column, y - row, row * pitch + column)
+}
+
+proof fn coarse_spot(memory: TileMemory, page: u32, x: Int, y: Int) {
+  require memory.is_on_map(x, y), memory.is_page_of(page, x, y), page < memory.coarse_end
+
+  spec address = page + point_in_tile(y, true) * pitch + point_in_tile(x, true)
+  claim address < 1 << 31 and memory.is_address_of(u32.wrap(address), x, y)
+
+  (down, across) = (y / (128 * cell), x / (128 * cell))
+  (column, row) = (x / (spacing * cell) % tile_side, y / (spacing * cell) % tile_side)
+  tile_under(memory, page, x, y)
+  prove address
+      == down * row_points_of(memory.land) + across * patch_points + row * pitch + column by {
+    unfold coarse_address(memory.tile_of(x, y), memory.tiles_across)
+    prove (memory.tiles_across + 3) / spacing == (memory.land.columns + 127) / 128
+    prove y / (tile_side * cell) / spacing == down and x / (tile_side * cell) / spacing == across
+    prove row == y / (tile_side * cell) % spacing * coarse_side + point_in_tile(y, true)
+    prove column == x / (tile_side * cell) % spacing * coarse_side + point_in_tile(x, true)
+  }
+
+  prove point_before(x, true) == across * 128 + column * spacing
+    and point_before(y, true) == down * 128 + row * spacing
+  coarse_point(memory, across, down, column, row)
+  coarse_point(memory, across, down, column + 1, row)
+  coarse_point(memory, across, down, column, row + 1)
+  coarse_point(memory, across, down, column + 1, row + 1)
+  unfold memory.is_address_of(u32.wrap(address), x, y)
+}
+
+proof fn coarse_point(memory: TileMemory, across: Int, down: Int, column: Int, row: Int) {
+  require 0 <= across * 128 < memory.columns,
+    0 <= down * 128 < memory.rows,
+    0 <= column < pitch,
+    0 <= row < pitch
+
+  spec point = down * row_points_of(memory.land) + across * patch_points + row * pitch + column
+  spec x = across * 128 + column * spacing
+  spec y = down * 128 + row * spacing
+  claim 0 <= point < memory.coarse_end
+    and height_in(memory.heights, point) == Int(memory.land.cell_height(x, y))
+  claim if column < tile_side and row < tile_side and x < memory.columns and y < memory.rows {
+    color_in(memory.colors, point) == point_color(memory.land, x, y, true)
+  }
+
+  spec in_row = across * patch_points + row * pitch + column
+  row_of_points(down, row_points_of(memory.land))
+  mul_monotonic(down + 1, (memory.rows + 127) / 128, row_points_of(memory.land))
+  unfold coarse_points(memory.land)
+  prove patch_row_north(point, memory.land) == down * 128
+    and point % row_points_of(memory.land) == in_row
+  prove in_row / pitch == across * pitch + row
+    and in_row / patch_points == across
+    and in_row % pitch == column
+  prove coarse_x(in_row) == x and coarse_y(in_row) == row * spacing
+  unfold are_heights_right(memory.heights, memory.slots, memory.land)
+  unfold are_colors_right(memory.colors, memory.slots, memory.land)
+  prove has_height(memory.heights, memory.slots, memory.land, point)
+  prove has_own_color(memory.colors, memory.slots, memory.land, point)
+  unfold coarse_height(memory.land, down * 128, in_row)
+  unfold coarse_color(memory.land, down * 128, in_row)
+}
+
+// The two heights that one load gets.
+spec fn low_half(pair: u32) -> Int { (pair % 0x1_0000 + height_bias) % 0x1_0000 }
+
+spec fn high_half(pair: u32) -> Int { (pair / 0x1_0000 + height_bias) % 0x1_0000 }
+
+spec fn is_pair_at(heights: [u8], point: Int, pair: u32) -> Bool {
+  height_in(heights, point) == low_half(pair) and height_in(heights, point + 1) == high_half(pair)
+}
+
+proof fn weighs_halves(pair: u32, across: u32) {
+  require across < 256
+
+  spec edge = dot(pair, (across <<% 16) -% across +% 256)
+  claim edge + height_bias * height_unit == between(low_half(pair), high_half(pair), across)
+  claim -(1 << 23) <= edge < 1 << 23
+
+  spec weights = (across <<% 16) -% across +% 256
+  prove i16.wrap(weights) == 256 - across and i16.wrap(weights >> 16) == across
+  prove i16.wrap(pair) == low_half(pair) - height_bias
+    and i16.wrap(pair >> 16) == high_half(pair) - height_bias
+  stays_between(i16.wrap(pair), i16.wrap(pair >> 16), across, -height_bias, height_bias - 1)
+}
+
+proof fn mixes_edges(north: i32, south: i32, down: u32) {
+  require -(1 << 23) <= north < 1 << 23, -(1 << 23) <= south < 1 << 23, down < 256
+
+  spec bias = height_bias * height_unit
+  claim (((north <<% 8) +% (south -% north) *% i32.wrap(down)) >> 8) + bias
+    == between(north + bias, south + bias, down) / 256
+
+  stays_between(north, south, down, -(1 << 23), (1 << 23) - 1)
+  prove (north <<% 8) +% (south -% north) *% i32.wrap(down) == between(north, south, down)
+  prove between(north + bias, south + bias, down) == between(north, south, down) + 256 * bias
+}
+
+// What `heights_at` and `colors_at` find for one lane.
+pub spec fn TileMemory.is_height_of(self, address: u32, offset: u32, height: Int) -> Bool {
+  (across, down) = ((offset >> 3) & 0xff, (offset >> 19) & 0xff)
+  north =
+    between(height_in(@heights, address) else 0, height_in(@heights, address + 1) else 0, across)
+  south = between(
+    height_in(@heights, address + pitch) else 0,
+    height_in(@heights, address + pitch + 1) else 0,
+    across,
+  )
+  address >= 1 << 31 or height + height_bias * height_unit == between(north, south, down) / 256
+}
+
+pub spec fn TileMemory.is_color_of(self, address: u32, color: Int) -> Bool {
+  address * color_bytes >= 1 << 32 or color_in(@colors, address) == color
+}
