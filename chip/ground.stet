@@ -71,3 +71,35 @@ pub proof fn stays_between(from: Int, to: Int, share: Int, low: Int, high: Int) 
   require low <= from <= high, low <= to <= high, 0 <= share <= 256
   claim 256 * low <= between(from, to, share) <= 256 * high
 }
+
+// The ground is no higher than the points around it.
+pub proof fn ground_within(land: Landscape, x: Int, y: Int, is_coarse: Bool, peak: Int) {
+  spec west = point_before(x, is_coarse)
+  spec north = point_before(y, is_coarse)
+  spec gap = spacing_of(is_coarse)
+
+  require 0 <= x,
+    0 <= y,
+    land.cell_height(west, north) <= peak,
+    land.cell_height(west + gap, north) <= peak
+  require land.cell_height(west, north + gap) <= peak,
+    land.cell_height(west + gap, north + gap) <= peak
+
+  claim 0 <= ground_height(land, x, y, is_coarse) <= peak * 256
+
+  (across, down) = (share_past(x, is_coarse), share_past(y, is_coarse))
+  spec north_edge =
+    between(land.cell_height(west, north), land.cell_height(west + gap, north), across)
+  spec south_edge =
+    between(land.cell_height(west, north + gap), land.cell_height(west + gap, north + gap), across)
+  stays_between(land.cell_height(west, north), land.cell_height(west + gap, north), across, 0, peak)
+  stays_between(
+    land.cell_height(west, north + gap),
+    land.cell_height(west + gap, north + gap),
+    across,
+    0,
+    peak,
+  )
+  stays_between(north_edge, south_edge, down, 0, 256 * peak)
+  unfold ground_height(land, x, y, is_coarse)
+}

@@ -5,9 +5,15 @@
 // greatest height in the square of 2 by 2 blocks that starts there. A block's corners are points of
 // the coarse copies, so its peak bounds those too.
 
+part proofs/peaks
+
+import parallel
 import cpu/simd
 import ./fan { lanes }
+import ./ground { ground_height, point_before, share_past, spacing_of, ground_within }
+import ./memory { row_of_points }
 import ./landscape { Landscape }
+import ./view { cell, height_unit }
 
 // The first grid's blocks are 8 cells wide.
 const block_bits = 3
@@ -20,64 +26,188 @@ const grid_count = 16 - block_bits
 pub type Grid { start: u32, across: u32, shift: Int where 16 <= it < 32 }
 
 // The peaks are kept as bytes, since a vector can't load 16-bit numbers from scattered places.
-pub type Peaks { grids: List<Grid>, bytes: List<u8> }
+pub type Peaks { grids: List<Grid>, bytes: List<u8>, pub readonly land: ProofOnly<Landscape> }
+  claim @grids.size == grid_count
+  claim every i, grid in @grids {
+    grid.shift == 16 + block_bits + i and is_grid_of(grid, @bytes, @land)
+  }
 
 pub fn Peaks.new(land: Landscape) -> Peaks {
-  var across = land.columns.ceil_div(block_side), down = land.rows.ceil_div(block_side)
-  var blocks = List.filled(across * down, u16(0))
-  row_size = across
-  blocks.parallel_chunks(
-    row_size,
-    (start, edit row) => highest_in_blocks(land, start / row_size * block_side, edit row),
-  )
+  claim identical(result.land, land)
 
+  var across = land.columns.ceil_div(block_side), down = land.rows.ceil_div(block_side)
+  var blocks = highest_in_blocks(land, across, down)
   var grids = List<Grid>(), bytes = List<u8>()
   bytes.reserve_exact(2 * (blocks.size * 4 / 3 + 2 * (across + down) + grid_count))
   for bits in block_bits..block_bits + grid_count {
-    grids.push(Grid { start: u32(bytes.size / 2), across: u32(across), shift: 16 + bits })
-    widen(edit blocks, across)
-    bytes.put_le16s(blocks, peak => peak)
-
-    // Every second peak is that of a block of the next grid.
-    for row in 0..down.ceil_div(2) {
-      for column in 0..across.ceil_div(2) {
-        blocks[row * across.ceil_div(2) + column] = blocks[2 * row * across + 2 * column]
-      }
+    invariant are_blocks(land, 1 << bits, across, down) and blocks.size == across * down
+    invariant are_tops(blocks, land, 1 << bits, across, 1)
+    invariant grids.size == bits - block_bits
+      and bytes.size % 2 == 0
+      and bytes.size <= grids.size << 25
+    invariant every i, grid in grids {
+      grid.shift == 16 + block_bits + i and is_grid_of(grid, bytes, land)
     }
 
+    spec (narrow, earlier) = (blocks, bytes)
+    widen(edit blocks, across)
+    proof wider_tops(narrow, blocks, land, 1 << bits, across, down)
+    grid = Grid { start: u32(bytes.size / 2), across: u32(across), shift: 16 + bits }
+    bytes.put_le16s(blocks, peak => peak)
+    prove every kept in grids { is_grid_of(kept, bytes, land) } by {
+      grid_stays(kept, earlier, bytes, land)
+    }
+
+    proof grid_is_stored(grid, blocks, bytes, land, down)
+    grids.push(grid)
+
+    spec wide = blocks
+    halve(edit blocks, across, down)
+    proof halved_tops(wide, blocks, land, 1 << bits, across, down)
     (across, down) = (across.ceil_div(2), down.ceil_div(2))
-    blocks.truncate(across * down)
   }
 
   // Peaks are read four bytes at a time.
+  spec unpadded = bytes
   bytes.put_le16(0)
-  Peaks { grids, bytes }
+  prove every grid in grids { is_grid_of(grid, bytes, land) } by {
+    grid_stays(grid, unpadded, bytes, land)
+  }
+
+  Peaks { grids, bytes, land: proof_only(land) }
+}
+
+fn highest_in_blocks(land: Landscape, across: Size, down: Size) -> List<u16> {
+  proved require are_blocks(land, block_side, across, down)
+  claim result.size == across * down and are_tops(result, land, block_side, across, 1)
+
+  var blocks = List.filled(across * down, u16(0))
+  parallel.each_index(down, row => {
+    invariant blocks.size == across * down
+    invariant every i in 0..row * across {
+      is_top(blocks[i], land, block_side, i % across, i / across, 1)
+    }
+
+    proof row_of_points(row, across)
+    highest_in_row(land, row, edit blocks.chunk(row, across))
+  })
+
+  blocks
+}
+
+// Keeps every second peak each way, which is that of a block of the next grid.
+fn halve(edit blocks: List<u16>, across: Size, down: Size) {
+  proved require across > 0 and down > 0 and blocks.size == across * down
+  spec half = (across + 1) / 2
+  claim blocks.size == half * ((down + 1) / 2)
+  claim every i in 0..blocks.size {
+    (old blocks).get(2 * (i / half) * across + 2 * (i % half)) == blocks[i]
+  }
+
+  spec start = blocks
+  kept = across.ceil_div(2)
+  for row in 0..down.ceil_div(2) {
+    invariant blocks.size == start.size and is_halved_up_to(start, blocks, across, row * kept)
+
+    proof {
+      row_of_points(row, kept)
+      mul_monotonic(kept, 2 * across, row)
+    }
+
+    for column in 0..kept {
+      invariant blocks.size == start.size
+        and is_halved_up_to(start, blocks, across, row * kept + column)
+
+      blocks[row * kept + column] = blocks[2 * row * across + 2 * column]
+    }
+  }
+
+  blocks.truncate(kept * down.ceil_div(2))
 }
 
 // Finds the greatest height in each of a row of blocks, including its south and east edges.
-simd fn highest_in_blocks(land: Landscape, north: Size, edit row: [u16]) {
+simd fn highest_in_row(land: Landscape, number: Size, edit row: [u16]) {
+  proved require land.columns <= row.size * block_side
+  claim every i in 0..row.size { is_top(row[i], land, block_side, i, number, 1) }
+
+  north = number * block_side
   var highest = copy land.height_row(north)
-  for y in north + 1..=north + block_side {
-    for x, height in land.height_row(y) { highest[x] = max(highest[x], height) }
+  for y in north + 1..north + block_side + 1 {
+    invariant highest.size == land.columns
+      and every x in 0..land.columns { is_over_column(highest[x], land, x, north, y) }
+
+    for x, height in land.height_row(y) {
+      invariant highest.size == land.columns
+      invariant every j in 0..land.columns {
+        is_over_column(highest[j], land, j, north, if j < x { y + 1 } else { y })
+      }
+
+      highest[x] = max(highest[x], height)
+    }
   }
 
   highest.grow_to((row.size + 1) * block_side, 0)
-  for i, edit peak in row {
-    for k in 0..=block_side { peak = max(peak, highest[i * block_side + k]) }
+  for i in 0..row.size {
+    invariant every j in 0..i { is_top(row[j], land, block_side, j, number, 1) }
+
+    var peak = u16(0)
+    for k in 0..block_side + 1 {
+      invariant every x in i * block_side..i * block_side + k { highest[x] <= peak }
+
+      peak = max(peak, highest[i * block_side + k])
+    }
+
+    prove is_top(peak, land, block_side, i, number, 1) by {
+      unfold is_top(peak, land, block_side, i, number, 1)
+    }
+
+    row[i] = peak
   }
 }
 
 // Makes each block as high as its neighbors to the east, south and southeast.
 simd fn widen(edit blocks: [u16], across: Size) {
-  for i in 0..blocks.size - across { blocks[i] = max(blocks[i], blocks[i + across]) }
-  for y in 0..blocks.size / across {
-    edit row = blocks.chunk(y, across)
-    for i in 0..row.size - 1 { row[i] = max(row[i], row[i + 1]) }
+  proved require across > 0 and blocks.size % across == 0
+  claim every i in 0..blocks.size { is_widened(old blocks, across, i, blocks[i]) }
+
+  spec start = blocks
+  for i in 0..blocks.size - across {
+    invariant every j in 0..blocks.size {
+      blocks[j] == if j < i { max(start[j], start[j + across]) } else { start[j] }
+    }
+
+    blocks[i] = max(blocks[i], blocks[i + across])
   }
+
+  spec tall = blocks
+  prove every j in 0..blocks.size { tall[j] >= max(start[j], start.get(j + across) else 0) }
+  for y in 0..blocks.size / across {
+    invariant every j in 0..blocks.size {
+      blocks[j]
+        == if j < y * across and j % across + 1 < across {
+          max(tall[j], tall.get(j + 1) else 0)
+        } else {
+          tall[j]
+        }
+    }
+
+    proof row_of_points(y, across)
+    widen_row(edit blocks.chunk(y, across))
+  }
+}
+
+inline fn widen_row(edit row: [u16]) {
+  claim every j in 0..row.size {
+    row[j] == if j + 1 < row.size { max((old row)[j], (old row)[j + 1]) } else { (old row)[j] }
+  }
+
+  for i in 0..row.size - 1 { row[i] = max(row[i], row[i + 1]) }
 }
 
 // Returns the finest grid for lines that go no farther than this along either axis, in fixed point.
 pub inline fn Peaks.grid_for(self, extent: Size) -> Grid {
+  claim @suits(result, extent)
+
   @grids[min((max(extent - 1, 0) >> (16 + block_bits)).bit_width(), grid_count - 1)]
 }
 
@@ -90,6 +220,15 @@ pub inline fn Peaks.from(
   norths: [u32; lanes],
   masks: [u32; lanes],
 ) -> [u32; lanes] {
+  claim every k in 0..lanes {
+    result[k] <= 65_535
+      and if masks[k] == u32.max_value() {
+        @is_peak(grid, wests[k], norths[k], result[k])
+      } else {
+        true
+      }
+  }
+
   simd.enable_gathers()
   var places = wests, peaks = wests
   for k in 0..lanes {
@@ -100,4 +239,30 @@ pub inline fn Peaks.from(
   for k in 0..lanes { peaks[k] = @bytes.load_le32(Int(places[k])) }
   for k in 0..lanes { peaks[k] &= 0xffff }
   peaks
+}
+
+// No ground in a box is above its peak, whether its tile is loaded or not.
+pub proof fn is_under_peak(
+  peaks: Peaks,
+  grid: Grid,
+  extent: Int,
+  west: Int,
+  north: Int,
+  peak: Int,
+  x: Int,
+  y: Int,
+  is_coarse: Bool,
+) {
+  require peaks.suits(grid, extent), peaks.is_peak(grid, west, north, peak), 0 <= peak <= 65_535
+  require 0 <= west <= x <= west + extent, x < peaks.land.columns * cell
+  require 0 <= north <= y <= north + extent, y < peaks.land.rows * cell
+  claim ground_height(peaks.land, x, y, is_coarse) <= peak * height_unit
+
+  spec side = 1 << (grid.shift - 16)
+  (column, row) = (west >> grid.shift, north >> grid.shift)
+  in_square(grid, west, x, peaks.land.columns, is_coarse)
+  in_square(grid, north, y, peaks.land.rows, is_coarse)
+  block_is_top(grid, peaks.bytes, peaks.land, column, row)
+  prove is_top(peak, peaks.land, side, column, row, 2)
+  ground_under_top(peak, peaks.land, side, column, row, x, y, is_coarse)
 }

@@ -85,7 +85,7 @@ spec fn has_coarse_mean(colors: [u8], land: Landscape, point: Int) -> Bool {
   }
 }
 
-proof fn row_of_points(row: Int, size: Int) {
+pub proof fn row_of_points(row: Int, size: Int) {
   require 0 <= row, 0 < size
   claim every point in row * size..row * size + size {
     point / size == row and point % size == point - row * size
