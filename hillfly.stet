@@ -10,13 +10,13 @@ import ./chip/cycles
 import ./chip/detail { Plan, affordable_plan }
 import ./chip/fan { Fan }
 import ./chip/frame
-import ./chip/ladder { Rung, ladder }
+import ./chip/ladder { Rung, is_ladder, ladder }
 import ./chip/landscape
 import ./chip/loader { Loader, cells_per_tile }
-import ./chip/march { Scene }
 import ./chip/memory { TileMemory }
 import ./chip/path
 import ./chip/peaks { Peaks }
+import ./chip/scene { Scene }
 import ./chip/screen { Screen }
 import ./chip/signposts { Post, Posts }
 import ./chip/sprite
@@ -77,6 +77,8 @@ pub type Machine {
   screen: Screen,
 } where specs.cycle_budget >= cycles.minimum(specs.width, specs.height)
   claim identical(@memory.land, @land) and @memory.slots.size <= @specs.tile_slots
+  claim identical(@peaks.land, @land) and @air.reach == @specs.view_distance * steps_per_cell
+  claim is_ladder(@ladder, @specs.width, @land.cell_size, @air)
 
 pub fn Machine.new(take land: Landscape, specs: Specs = Specs {}, signs: [Signpost] = []) -> Machine
     fails BadSetup {

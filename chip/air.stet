@@ -4,7 +4,7 @@ import ./color { Color, Tint, blend }
 import ./view { Depth, ScreenSide, View }
 
 // `sky` has a color for each row above the horizon, up to where it stops changing.
-pub type Air { haze: Color, pub readonly reach: Depth, sky: List<Color> }
+pub type Air { pub readonly haze: Color, pub readonly reach: Depth, sky: List<Color> }
 
 // The sky fades into the haze toward the horizon, and below that there's only haze.
 pub fn Air.new(width: ScreenSide, sky: Color, haze: Color, reach: Depth) -> Air {
@@ -15,13 +15,21 @@ pub fn Air.new(width: ScreenSide, sky: Color, haze: Color, reach: Depth) -> Air 
 
 // Returns a color for each row of the screen, from the bottom up.
 pub fn Air.backdrop(self, view: View) -> List<u32> {
-  bottom = Int(view.horizon) - (view.height - 1)
+  claim result.size == view.height and every color in result { color <= 0xff_ffff }
+
+  bottom = view.horizon - (view.height - 1)
   List<u32>.filled_by(view.height, level => @sky[(bottom + level).clamp(0, @sky.size - 1)])
 }
 
 // The haze is complete at the end of the view, so that hills fade in and don't pop up.
 pub fn Air.haze_at(self, depth: Depth) -> Tint {
   require depth <= @reach
+  claim @is_haze_at(result, depth)
 
   Tint.new(@haze, depth * 256 / @reach)
+}
+
+pub spec fn Air.is_haze_at(self, tint: Tint, depth: Int) -> Bool {
+  opaque
+  tint.is_of(@haze, depth * 256 / @reach)
 }

@@ -1,5 +1,7 @@
 // Colors, and the arithmetic that the chip does on them.
 
+import ./ground { between, stays_between }
+
 // A color as 0xRRGGBB.
 pub type Color = u32 where it <= 0xff_ffff
 
@@ -20,7 +22,26 @@ pub inline fn blend(from: Color, to: Color, share: Share) -> Color {
 // A share of a color, ready to be mixed into others.
 pub type Tint { kept: u32, outer: u32, middle: u32 }
 
+// What claims call a blend, which works on each channel by itself.
+pub spec fn blended(from: Int, to: Int, share: Int) -> Int {
+  opaque
+  mixed_channel(from / 0x1_0000, to / 0x1_0000, share) * 0x1_0000
+    + mixed_channel(from / 0x100 % 0x100, to / 0x100 % 0x100, share) * 0x100
+    + mixed_channel(from % 0x100, to % 0x100, share)
+}
+
+spec fn mixed_channel(from: Int, to: Int, share: Int) -> Int { between(from, to, share) / 256 }
+
+pub spec fn Tint.is_of(self, color: Color, share: Int) -> Bool {
+  0 <= share <= 256
+    and @kept == 256 - share
+    and @outer == (color & red_blue) * share
+    and @middle == (color & green) * share
+}
+
 pub fn Tint.new(color: Color, share: Share) -> Tint {
+  claim result.is_of(color, share)
+
   Tint {
     kept: u32(256 - share),
     outer: (color & red_blue) * u32(share),
@@ -31,14 +52,47 @@ pub fn Tint.new(color: Color, share: Share) -> Tint {
 // Blends several colors at once, and ignores any bits above their 24. No channel's sum passes 16
 // bits, so the wrapping operators are exact.
 pub inline fn Tint.over<n>(self, colors: [u32; n]) -> [u32; n] {
-  var mixed = colors
-  for k in 0..n {
-    outer = (colors[k] & red_blue) *% @kept +% @outer
-    middle = (colors[k] & green) *% @kept +% @middle
-    mixed[k] = ((outer & (red_blue << 8)) | (middle & (green << 8))) >> 8
-  }
+  claim every k in 0..n { result[k] == @mix(colors[k]) and result[k] <= 0xff_ffff }
 
+  var mixed = colors
+  for k in 0..n { mixed[k] = @mix(colors[k]) }
   mixed
+}
+
+pub inline fn Tint.mix(self, color: u32) -> u32 {
+  claim result <= 0xff_ffff
+
+  outer = (color & red_blue) *% @kept +% @outer
+  middle = (color & green) *% @kept +% @middle
+  ((outer & (red_blue << 8)) | (middle & (green << 8))) >> 8
+}
+
+pub proof fn tint_blends(tint: Tint, from: u32, to: Color, share: Int) {
+  require tint.is_of(to, share)
+  claim tint.mix(from) == blended(from % 0x100_0000, to, share)
+
+  channels_of(from)
+  channels_of(to)
+  spec red = between((from >> 16) % 0x100, to >> 16, share)
+  spec middle = between((from >> 8) % 0x100, (to >> 8) % 0x100, share)
+  spec blue = between(from % 0x100, to % 0x100, share)
+  stays_between((from >> 16) % 0x100, to >> 16, share, 0, 255)
+  stays_between((from >> 8) % 0x100, (to >> 8) % 0x100, share, 0, 255)
+  stays_between(from % 0x100, to % 0x100, share, 0, 255)
+  prove (from & red_blue) * tint.kept + tint.outer == red * 0x1_0000 + blue
+  prove (from & green) * tint.kept + tint.middle == middle * 0x100
+  high_bytes(u32(red * 0x1_0000 + blue), u32(middle * 0x100))
+  unfold blended(from % 0x100_0000, to, share)
+}
+
+proof fn high_bytes(outer: u32, middle: u32) {
+  claim ((outer & (red_blue << 8)) | (middle & (green << 8))) >> 8
+    == (outer >> 24) * 0x1_0000 + (middle >> 16) % 0x100 * 0x100 + (outer >> 8) % 0x100
+}
+
+pub proof fn channels_of(color: u32) {
+  claim color & red_blue == (color >> 16) % 256 * 0x1_0000 + color % 256
+  claim color & green == (color >> 8) % 256 * 0x100
 }
 
 // Returns the mean of 16 colors, given the sums of their `red_blue` and of their `green` bits.

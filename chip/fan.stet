@@ -42,7 +42,13 @@ pub spec fn Fan.fits(self, view: View, columns: Side, rows: Side, reach: Depth) 
 }
 
 pub spec fn is_inside(start: Int, step: Int, side: Int, depth: Int) -> Bool {
-  0 <= start + step * depth < side * cell
+  0 <= along(start, step, depth) < side * cell
+}
+
+// Where a ray is along one axis.
+pub spec fn along(start: Int, step: Int, depth: Int) -> Int {
+  opaque
+  start + step * depth
 }
 
 pub simd fn Fan.new(view: View, columns: Side, rows: Side, reach: Depth) -> Fan {

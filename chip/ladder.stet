@@ -5,43 +5,120 @@ import ./color { Tint }
 import ./fan { lanes }
 import ./landscape { CellSize }
 import ./patch { height_bias }
-import ./view { Scale, ScreenSide, View, depth_step, height_unit, scale_of }
+import ./view { Scale, ScreenSide, View, depth_step, height_unit, scale_bits, scale_of }
 
 pub data Rung { scale: Scale, haze: Tint }
 
+// The rows that a height of 1/256 covers at a depth.
+pub spec fn scale_at(width: ScreenSide, cell_size: CellSize, depth: Int) -> Int {
+  opaque
+
+  claim 0 <= result <= 1 << 32
+
+  (width << (scale_bits - 8)) * depth_step / (max(depth, 1) * depth_step * cell_size)
+}
+
+pub spec fn is_ladder(rungs: [Rung], width: ScreenSide, cell_size: CellSize, air: Air) -> Bool {
+  rungs.size == air.reach + 1 and every depth in 1..rungs.size {
+    rungs[depth].scale == scale_at(width, cell_size, depth)
+      and air.is_haze_at(rungs[depth].haze, depth)
+  }
+}
+
 // Returns a rung for each depth. The first is only padding.
 pub fn ladder(width: ScreenSide, cell_size: CellSize, air: Air) -> List<Rung> {
+  claim is_ladder(result, width, cell_size, air)
+
   List.filled_by(air.reach + 1, i => {
     depth = max(i, 1)
     Rung { scale: scale_of(width, cell_size, depth * depth_step), haze: air.haze_at(depth) }
   })
 }
 
+pub proof fn scale_shrinks(width: ScreenSide, cell_size: CellSize, near: Int, far: Int) {
+  require 1 <= near <= far
+  claim scale_at(width, cell_size, far) <= scale_at(width, cell_size, near)
+
+  mul_monotonic(near * depth_step, far * depth_step, cell_size)
+  quotient_shrinks(
+    (width << (scale_bits - 8)) * depth_step,
+    near * depth_step * cell_size,
+    far * depth_step * cell_size,
+  )
+  unfold scale_at(width, cell_size, near)
+  unfold scale_at(width, cell_size, far)
+}
+
+proof fn quotient_shrinks(dividend: Int, less: Int, more: Int) {
+  require 0 <= dividend, 0 < less <= more
+  claim dividend / more <= dividend / less
+
+  mul_monotonic(less, more, dividend / more)
+}
+
+// Ground above the camera looks highest when it's near, and ground below it when it's far.
+pub proof fn looks_no_higher(view: View, height: Int, peak: Int, scale: Int, near: Int, far: Int) {
+  require height <= peak, 0 <= far <= scale <= near
+
+  spec best = if peak > view.altitude { near } else { far }
+  claim view.level(height, scale) <= view.level(peak, best)
+
+  mul_monotonic(height - view.altitude, peak - view.altitude, scale)
+  prove (peak - view.altitude) * scale <= (peak - view.altitude) * best by {
+    cases peak > view.altitude
+  }
+
+  unfold view.level(height, scale)
+  unfold view.level(peak, best)
+}
+
 // Under this scale, a projection fits a vector's multiplication of 32-bit numbers.
 pub const narrow_scales = 1 << 27
 
 // A view's projection, for heights in 256ths less the bias.
-pub type Projection { pub readonly altitude: i32, offset: Int, height: i32 }
+pub type Projection {
+  pub readonly altitude: i32,
+  offset: Int,
+  height: i32,
+  pub readonly view: ProofOnly<View>,
+}
+  claim @altitude == @view.altitude - height_bias * height_unit and @height == @view.height
+  claim @offset == (1 << 31) + ((@view.height - @view.horizon) << 32)
 
 pub inline fn Projection.new(view: View) -> Projection {
+  claim result.view == view
+
   Projection {
     altitude: i32(view.altitude - height_bias * height_unit),
-    offset: (1 << 31) + ((view.height - Int(view.horizon)) << 32),
+    offset: (1 << 31) + ((view.height - view.horizon) << 32),
     height: i32(view.height),
+    view: proof_only(view),
   }
 }
 
-// Returns the level that each height reaches, up to the top of the screen. It may be negative.
-pub inline fn Projection.levels(
-  self,
-  heights: [i32; lanes],
-  scale_in: fn(Size) -> i32,
-) -> [i32; lanes] {
-  var levels = heights
-  for k in 0..lanes {
-    rise = heights[k] -% @altitude
-    levels[k] = min(i32.wrap((Int(rise) * Int(scale_in(k) <<% 4) +% @offset) >> 32), @height)
+// Returns the level that a height reaches, up to the top of the screen. It may be negative.
+pub inline fn Projection.level(self, height: i32, scale: i32) -> i32 {
+  spec unbiased = height + height_bias * height_unit
+  claim result <= @view.height
+  claim if 0 <= unbiased < 1 << 24 and 0 <= scale < narrow_scales {
+    max(result, 0) == @view.level(unbiased, scale)
   }
 
+  rise = height -% @altitude
+  proof if 0 <= unbiased < 1 << 24 and 0 <= scale < narrow_scales {
+    prove rise == unbiased - @view.altitude and scale <<% 4 == 16 * scale
+    prove -(1 << 56) <= rise * scale <= 1 << 56
+    prove Int(rise) * Int(scale <<% 4) == 16 * ((unbiased - @view.altitude) * scale)
+    unfold @view.level(unbiased, scale)
+  }
+
+  min(i32.wrap((Int(rise) * Int(scale <<% 4) +% @offset) >> 32), @height)
+}
+
+pub inline fn Projection.levels(self, heights: [i32; lanes], scales: [i32; lanes]) -> [i32; lanes] {
+  claim every k in 0..lanes { result[k] == @level(heights[k], scales[k]) }
+
+  var levels = heights
+  for k in 0..lanes { levels[k] = @level(heights[k], scales[k]) }
   levels
 }

@@ -10,21 +10,10 @@ import ./memory { Spots, TileMemory, pages_in, tile_shift, window_side }
 import ./patch { height_bias }
 import ./peaks { Peaks }
 import ./rays { Rays }
+import ./scene { Scene }
 import ./skyline { Skyline, Step }
 import ./strip { Levels, Strip }
 import ./view { Depth, Scale, View, height_unit, steps_per_cell }
-
-// All that a frame's terrain is drawn from.
-pub data Scene {
-  view: View,
-  fan: read Fan,
-  sharp: Distance,
-  memory: read TileMemory,
-  peaks: read Peaks,
-  ladder: [Rung],
-  air: read Air,
-  backdrop: [u32],
-}
 
 // What the chip did in some columns.
 pub data Tally { samples: Size = 0, terrain_pixels: Size = 0, coarse_pixels: Size = 0 }
@@ -49,6 +38,8 @@ pub simd fn march(
   edit covers: List<Levels>,
   edit strip: Strip,
 ) -> Tally {
+  proved require scene.is_consistent()
+
   simd.enable_gathers()
   rays = Rays.new(scene.view, scene.fan, number)
   projection = Projection.new(scene.view)
@@ -109,7 +100,7 @@ inline fn may_rise(
     scales[k] = if heights[k] > projection.altitude { i32.wrap(near) } else { i32.wrap(far) }
   }
 
-  skyline.is_under(masked(projection.levels(heights, k => scales[k]), masks))
+  skyline.is_under(masked(projection.levels(heights, scales), masks))
 }
 
 // Samples the ground at each step. It finds all of their addresses first, so that the processor can
@@ -160,7 +151,7 @@ inline fn levels_of(
   heights: [i32; lanes],
   scale: Scale,
 ) -> [i32; lanes] {
-  if scale < narrow_scales { return projection.levels(heights, _ => i32.wrap(scale)) }
+  if scale < narrow_scales { return projection.levels(heights, [i32.wrap(scale); lanes]) }
 
   var levels = heights
   for k in 0..lanes {

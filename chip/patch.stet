@@ -6,7 +6,7 @@
 // read. Both are kept as bytes, so that one load gets a height with its east neighbor's, and a
 // color takes only the three bytes that it needs.
 
-import ./color { Color, green, mean_of_16, red_blue }
+import ./color { Color, channels_of, green, mean_of_16, red_blue }
 import ./ground { column_total, point_color, square_total }
 import ./landscape { Landscape }
 
@@ -287,11 +287,6 @@ inline fn mean_colors(land: Landscape, west: Size, north: Size) -> [Color; coars
 spec fn are_totals(land: Landscape, x: Int, y: Int, count: Int, outer: Int, middle: Int) -> Bool {
   outer == column_total(land, x, y, 16, count) * 0x1_0000 + column_total(land, x, y, 0, count)
     and middle == column_total(land, x, y, 8, count) * 0x100
-}
-
-proof fn channels_of(color: Color) {
-  claim color & red_blue == (color >> 16) % 256 * 0x1_0000 + color % 256
-  claim color & green == (color >> 8) % 256 * 0x100
 }
 
 // Returns n cells of a row of the map. Its last cell continues past the edge.

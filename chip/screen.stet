@@ -7,7 +7,8 @@ import ./color { Color }
 import ./detail { Plan }
 import ./fan { lanes }
 import ./frame { many_pixels }
-import ./march { Scene, Tally, march }
+import ./march { Tally, march }
+import ./scene { Scene }
 import ./signposts { Posts }
 import ./strip { Levels, Strip }
 import ./view { Depth, ScreenSide }
@@ -41,6 +42,7 @@ pub fn Screen.draw(
   billboards: [Billboard],
   certain: Size,
 ) -> Tally {
+  proved require scene.is_consistent()
   tested claim result.samples <= Plan.new(scene.fan.entries, scene.fan.exits, scene.sharp).samples
 
   spans = Spans.of(billboards)

@@ -27,6 +27,9 @@ pub type Offset = Int where -4 * max_side * cell <= it <= 4 * max_side * cell
 pub type Direction = Int where -cell <= it <= cell
 pub type Altitude = Int where -max_altitude * height_unit <= it <= max_altitude * height_unit
 
+// The steepest pitch slides the widest screen's horizon by 117,330 rows.
+pub type Horizon = Int where -(1 << 17) <= it <= 1 << 17
+
 // The screen rows that a height of 1/256 covers at some depth, with 28 bits of fraction.
 pub type Scale = Int where 0 <= it <= 1 << 32
 
@@ -61,7 +64,7 @@ pub data View {
   altitude: Altitude,
   forward_x: Direction,
   forward_y: Direction,
-  horizon: i32,  // The first row that looks below level. It may be off the screen.
+  horizon: Horizon,  // The first row that looks below level. It may be off the screen.
 }
 
 pub fn View.new(camera: Camera, width: ScreenSide, height: ScreenSide, cell_size: CellSize) -> View
@@ -78,7 +81,7 @@ pub fn View.new(camera: Camera, width: ScreenSide, height: ScreenSide, cell_size
   slide = (camera.pitch.to_radians().tan() * F64(width) / 2.0).round().to_int()
     else panic("the pitch is less than a right angle")
 
-  horizon = i32(height / 2 + slide)
+  horizon = height / 2 + slide
   View { width, height, cell_size, x, y, altitude, forward_x, forward_y, horizon }
 }
 
@@ -106,12 +109,25 @@ pub inline fn rows_for(rise: Int, scale: Scale) -> Int {
 // Returns the highest screen row whose middle is covered by ground of this height. It may be off
 // the screen.
 pub inline fn View.row_of(self, height: Altitude, scale: Scale) -> Int {
-  Int(@horizon) - rows_for(height - @altitude, scale)
+  @horizon - rows_for(height - @altitude, scale)
 }
 
 // Returns how many of the screen's rows such ground covers, from the bottom up.
 pub inline fn View.level_of(self, height: Altitude, scale: Scale) -> u32 {
+  claim result == @level(height, scale)
+
   u32((@height - @row_of(height, scale)).clamp(0, @height))
+}
+
+// What claims call that.
+pub spec fn View.level(self, height: Int, scale: Int) -> Int {
+  opaque
+
+  claim 0 <= result <= @height
+
+  (
+    @height - @horizon + (((height - @altitude) * scale + (1 << (scale_bits - 1))) >> scale_bits)
+  ).clamp(0, @height)
 }
 
 // A line over the map. It starts at (x, y), and moves by (dx, dy) with each step of depth.

@@ -34,3 +34,16 @@ proof fn same_stretch(
       and is_inside(ray.y, ray.dy, rows, stretch.far)
   }
 }
+
+// Says that a fan's steps, depths and positions fit the chip's registers.
+pub spec fn Fan.is_in_range(self, view: View) -> Bool {
+  every x in 0..@dxs.size {
+    @exits[x] <= max_depth_steps
+      and -cell <= @dxs[x] <= cell
+      and -cell <= @dys[x] <= cell
+      and every depth in Int(@entries[x]) + 1..Int(@exits[x]) + 1 {
+        0 <= along(view.x, @dxs[x], depth) < 1 << 31
+          and 0 <= along(view.y, @dys[x], depth) < 1 << 31
+      }
+  }
+}
