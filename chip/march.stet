@@ -1,16 +1,18 @@
 // The chip's inner loop, which follows each column's ray outward and tracks its skyline: the
 // highest row drawn so far. The host marches a strip of neighboring columns together.
 
+part proofs/march
+
 import cpu/simd
-import ./air { Air }
-import ./detail { Distance, Plan, band_of, next_sampled }
-import ./fan { Fan, Lanes, lanes }
-import ./ladder { Projection, Rung, narrow_scales }
-import ./memory { Spots, TileMemory, pages_in, tile_shift, window_side }
+import ./detail { Plan, band_of, next_sampled }
+import ./fan { Lanes, lanes }
+import ./ground { ground_height }
+import ./ladder { Projection, looks_no_higher, narrow_scales, scale_shrinks }
+import ./memory { Spots, pages_in, tile_shift, window_side }
 import ./patch { height_bias }
-import ./peaks { Peaks }
+import ./peaks { Grid, is_under_peak }
 import ./rays { Rays }
-import ./scene { Scene }
+import ./scene { Scene, ray_of_column }
 import ./skyline { Skyline, Step }
 import ./strip { Levels, Strip }
 import ./view { Depth, Scale, View, height_unit, steps_per_cell }
@@ -85,6 +87,17 @@ inline fn may_rise(
   steps: Steps,
   skyline: Skyline,
 ) -> Bool {
+  proved require scene.has(rays)
+    and projection.view == scene.view
+    and 1 <= steps.first <= steps.last
+
+  // Ground that's passed over is really hidden.
+  claim result or every k in 0..lanes {
+    every depth in steps.first..steps.last + 1 {
+      scene.level(rays.left + k, depth) <= skyline.levels[k]
+    }
+  }
+
   (near, far) = (scene.ladder[steps.first].scale, scene.ladder[steps.last].scale)
   if near >= narrow_scales { return true }
 
@@ -100,7 +113,31 @@ inline fn may_rise(
     scales[k] = if heights[k] > projection.altitude { i32.wrap(near) } else { i32.wrap(far) }
   }
 
-  skyline.is_under(masked(projection.levels(heights, scales), masks))
+  levels = masked(projection.levels(heights, scales), masks)
+  prove every k in 0..lanes { heights[k] == (Int(peaks[k]) - height_bias) * height_unit }
+  prove every k in 0..lanes {
+    if masks[k] != 0 {
+      max(levels[k], 0) == scene.view.level(
+        peaks[k] * height_unit,
+        if peaks[k] * height_unit > scene.view.altitude { near } else { far },
+      )
+    }
+  } by {
+    scale_shrinks(scene.view.width, scene.view.cell_size, steps.first, steps.last)
+  }
+
+  prove every k in 0..lanes {
+    every depth in steps.first..steps.last + 1 {
+      scene.level(rays.left + k, depth) <= max(levels[k], 0)
+    }
+  } by {
+    ray_of_column(scene, rays, k, depth)
+    if masks[k] != 0 {
+      sample_under_peak(scene, rays, steps, grid, k, corners.xs[k], corners.ys[k], peaks[k], depth)
+    }
+  }
+
+  skyline.is_under(levels)
 }
 
 // Samples the ground at each step. It finds all of their addresses first, so that the processor can
@@ -162,6 +199,10 @@ inline fn levels_of(
 }
 
 inline fn masked(levels: [i32; lanes], masks: Lanes) -> [i32; lanes] {
+  claim every k in 0..lanes {
+    (masks[k] != 0 or result[k] == 0) and (masks[k] != u32.max_value() or result[k] == levels[k])
+  }
+
   var kept = levels
   for k in 0..lanes { kept[k] &= i32.wrap(masks[k]) }
   kept

@@ -15,9 +15,9 @@ import ./ground {
 }
 import ./landscape { Landscape, Side, max_side }
 import ./patch {
-  coarse_color, coarse_height, coarse_x, coarse_y, color_in, full_color, full_height,
-  has_coarse_color, has_color, height_in, coarse_shift, coarse_side, color_bytes, height_bias,
-  height_bytes, patch_points, pitch, spacing, tile_bits, tile_side,
+  coarse_color, coarse_height, coarse_shift, coarse_side, coarse_x, coarse_y, color_bytes, color_in,
+  full_color, full_height, has_coarse_color, has_color, height_bias, height_bytes, height_in,
+  patch_points, pitch, spacing, tile_bits, tile_side,
 }
 import ./view { cell, height_unit }
 

@@ -10,7 +10,7 @@ part proofs/peaks
 import parallel
 import cpu/simd
 import ./fan { lanes }
-import ./ground { ground_height, point_before, share_past, spacing_of, ground_within }
+import ./ground { ground_height, ground_within, point_before, spacing_of }
 import ./memory { row_of_points }
 import ./landscape { Landscape }
 import ./view { cell, height_unit }

@@ -7,6 +7,7 @@ import ./fan { Fan, Lanes, along, lanes }
 import ./view { Position, View, cell, max_depth_steps }
 
 pub type Rays {
+  pub readonly left: Size,  // The screen column of the first.
   x: Position,
   y: Position,
   dxs: Lanes,
@@ -49,14 +50,13 @@ pub spec fn Rays.y_at(self, k: Int, depth: Int) -> Int {
   along(@y, i32.wrap(@dys[k]), depth)
 }
 
-pub spec fn Rays.are_from(self, view: View, fan: Fan, strip_number: Int) -> Bool {
+pub spec fn Rays.are_from(self, view: View, fan: Fan) -> Bool {
   @x == view.x
     and @y == view.y
-    and 0 <= strip_number
-    and (strip_number + 1) * lanes <= fan.dxs.size
+    and @left + lanes <= fan.dxs.size
     and (any k in 0..lanes { @exits[k] == @last_exit })
     and every k in 0..lanes {
-      column = strip_number * lanes + k
+      column = @left + k
       i32.wrap(@dxs[k]) == fan.dxs[column]
         and i32.wrap(@dys[k]) == fan.dys[column]
         and @entries[k] == fan.entries[column]
@@ -66,7 +66,7 @@ pub spec fn Rays.are_from(self, view: View, fan: Fan, strip_number: Int) -> Bool
 
 pub inline fn Rays.new(view: View, fan: Fan, strip_number: Size) -> Rays {
   proved require fan.is_in_range(view)
-  claim result.are_from(view, fan, strip_number)
+  claim result.are_from(view, fan) and result.left == strip_number * lanes
 
   (fan_dxs, fan_dys) = (fan.dxs.chunk(strip_number, lanes), fan.dys.chunk(strip_number, lanes))
   fan_entries = fan.entries.chunk(strip_number, lanes)
@@ -85,6 +85,7 @@ pub inline fn Rays.new(view: View, fan: Fan, strip_number: Size) -> Rays {
 
   ends = [extremes(dxs), extremes(dys)]
   Rays {
+    left: strip_number * lanes,
     x: view.x,
     y: view.y,
     dxs,

@@ -36,11 +36,19 @@ pub inline fn Skyline.new(floor: Levels, entries: Lanes, height: ScreenSide) -> 
 
 pub inline fn Skyline.has_room_for(self, steps: Size) -> Bool { @steps + steps <= batch_size }
 
-pub inline fn Skyline.is_under(self, levels: [i32; lanes]) -> Bool { any_above(levels, @levels) }
+pub inline fn Skyline.is_under(self, levels: [i32; lanes]) -> Bool {
+  claim result or every k in 0..lanes { levels[k] <= @levels[k] }
+
+  any_above(levels, @levels)
+}
 
 inline fn any_above(levels: [i32; lanes], skyline: Levels) -> Bool {
+  claim result or every k in 0..lanes { levels[k] <= i32.wrap(skyline[k]) }
+
   var rising = u32(0)
   for k in 0..lanes {
+    invariant rising != 0 or every j in 0..k { levels[j] <= i32.wrap(skyline[j]) }
+
     rising |= if levels[k] > i32.wrap(skyline[k]) { u32(1) << k } else { 0 }
   }
 
