@@ -4,8 +4,11 @@
 // a batch. That keeps a branch which can't be predicted out of the march.
 
 import ./fan { Lanes, lanes }
-import ./ladder { Rung }
-import ./memory { TileMemory }
+import ./ladder { Projection, Rung }
+import ./memory { Spots, TileMemory }
+import ./rays { Rays }
+import ./scene { Scene }
+import ./steps { Steps, any_above, hop, locate_hop, step_at }
 import ./strip { Levels, Strip }
 import ./view { Depth, ScreenSide }
 
@@ -36,37 +39,28 @@ pub inline fn Skyline.new(floor: Levels, entries: Lanes, height: ScreenSide) -> 
 
 pub inline fn Skyline.has_room_for(self, steps: Size) -> Bool { @steps + steps <= batch_size }
 
-pub inline fn Skyline.is_under(self, levels: [i32; lanes]) -> Bool {
-  claim result or every k in 0..lanes { levels[k] <= @levels[k] }
+// Samples the ground at each step, and notes what it finds.
+pub inline fn Skyline.take_hop(
+  edit self,
+  scene: Scene,
+  rays: Rays,
+  projection: Projection,
+  steps: Steps,
+  edit spots: [Spots; hop],
+) {
+  proved require scene.has(rays) and projection.view == scene.view and steps.is_hop(scene.sharp)
 
-  any_above(levels, @levels)
-}
-
-inline fn any_above(levels: [i32; lanes], skyline: Levels) -> Bool {
-  claim result or every k in 0..lanes { levels[k] <= i32.wrap(skyline[k]) }
-
-  var rising = u32(0)
-  for k in 0..lanes {
-    invariant rising != 0 or every j in 0..k { levels[j] <= i32.wrap(skyline[j]) }
-
-    rising |= if levels[k] > i32.wrap(skyline[k]) { u32(1) << k } else { 0 }
-  }
-
-  rising != 0
-}
-
-// The level that each column's ground reaches at a depth, and where its color is.
-pub data Step { depth: u32, levels: [i32; lanes], addresses: Lanes }
-
-pub inline fn Skyline.take_steps(edit self, count: Size, step_at: fn(Size) -> Step) {
   // The drawn part of a column only grows.
   claim every k in 0..lanes { i32.wrap(@levels[k]) >= i32.wrap((old @levels)[k]) }
+
+  count = steps.count()
+  locate_hop(scene, rays, steps, edit spots)
 
   // Local copies stay in registers.
   var levels = @levels, rises = @rises
   first = @steps
   for i in 0..count {
-    (step, at) = (step_at(i), first + i)
+    (step, at) = (step_at(scene, rays, projection, steps, i, spots[i]), first + i)
     has_risen = any_above(step.levels, levels)
     for k in 0..lanes {
       levels[k] = u32.wrap(max(i32.wrap(levels[k]), step.levels[k]))

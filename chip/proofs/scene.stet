@@ -15,3 +15,9 @@ pub proof fn ray_of_column(scene: Scene, rays: Rays, k: Int, depth: Int) {
       and 1 <= depth < scene.ladder.size
   }
 }
+
+// Says that a column's sample, if it has one at this depth, has its color at this address.
+pub spec fn Scene.is_address(self, address: u32, column: Int, depth: Int) -> Bool {
+  not @has_sample(column, depth)
+    or @memory.is_address_of(address, @x_at(column, depth), @y_at(column, depth))
+}
