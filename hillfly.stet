@@ -78,6 +78,7 @@ pub type Machine {
 } where specs.cycle_budget >= cycles.minimum(specs.width, specs.height)
   claim identical(@memory.land, @land) and @memory.slots.size <= @specs.tile_slots
   claim identical(@peaks.land, @land) and @air.reach == @specs.view_distance * steps_per_cell
+  claim @screen.width == @specs.width and @screen.height == @specs.height
   claim is_ladder(@ladder, @specs.width, @land.cell_size, @air)
 
 pub fn Machine.new(take land: Landscape, specs: Specs = Specs {}, signs: [Signpost] = []) -> Machine

@@ -39,6 +39,12 @@ pub data Billboard { index: Size, ahead: u32, across: Extent, down: Extent }
 
 pub inline fn Billboard.depth(self) -> Depth { @ahead / depth_step }
 
+pub spec fn are_nearest_first(billboards: [Billboard]) -> Bool {
+  every j in 0..billboards.size {
+    every i in 0..j { billboards[i].ahead <= billboards[j].ahead }
+  }
+}
+
 fn Billboard.cost(self) -> Size {
   cycles.for_sprite(@across.end - @across.first, @down.end - @down.first)
 }

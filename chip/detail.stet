@@ -19,6 +19,19 @@ pub spec fn is_sampled(depth: Int, sharp: Distance) -> Bool {
   depth <= sharp * steps_per_cell or (depth % 2 == 0 and is_sampled(depth / 2, sharp))
 }
 
+// The first sampled depth that's past this one.
+pub spec fn sample_after(depth: Int, sharp: Distance) -> Int {
+  opaque
+
+  decreases max((1 << 17) - depth, 0)
+
+  if depth >= 1 << 17 or is_sampled(depth + 1, sharp) {
+    depth + 1
+  } else {
+    sample_after(depth + 1, sharp)
+  }
+}
+
 // How many depths are sampled after one, up to another.
 pub spec fn samples_between(after: Int, last: Int, sharp: Distance) -> Int {
   range_list(after + 1, last + 1).count(depth => is_sampled(depth, sharp))
@@ -85,6 +98,7 @@ pub fn next_sampled(depth: Size, sharp: Distance) -> Size {
   proved require depth <= 65_535
   claim depth < result <= 1 << 17 and is_sampled(result, sharp)
   claim every between in depth + 1..result { not is_sampled(between, sharp) }
+  claim result == sample_after(depth, sharp) by { is_sample_after(depth, result, sharp) }
 
   proof rounds_to_sample(depth + 1, true_band(depth + 1, sharp), sharp)
   (depth + 1).round_up(stride_at(depth + 1, sharp))

@@ -1,20 +1,32 @@
 // The chip's inner loop, which follows each column's ray outward and tracks its skyline: the
 // highest row drawn so far. The host marches a strip of neighboring columns together.
 
+part proofs/march
+
 import cpu/simd
-import ./detail { Distance, Plan, band_last, band_of, is_sampled, next_sampled }
+import ./detail {
+  Distance, Plan, band_last, band_of, gap_after_band, is_halved_by, is_sampled, next_sampled,
+  sample_after, total_samples,
+}
 import ./fan { lanes }
 import ./ladder { Projection }
 import ./memory { Spots }
 import ./rays { Rays }
-import ./scene { Scene }
-import ./skyline { Skyline }
+import ./scene { Scene, passes_over, reaches_top, skyline_ends }
+import ./skyline { Skyline, are_rising, can_cover }
 import ./steps { Band, Steps, band_start, hop, may_rise, run_in_band, splits_run }
 import ./strip { Levels, Strip }
 import ./view { Depth, max_depth_steps, steps_per_cell }
 
 // What the chip did in some columns.
 pub data Tally { samples: Size = 0, terrain_pixels: Size = 0, coarse_pixels: Size = 0 }
+
+// Says that this is the tally of the columns from `left` up to `end`.
+pub spec fn Tally.is_of(self, scene: Scene, left: Int, end: Int) -> Bool {
+  @samples == scene.samples_taken(left, end)
+    and @terrain_pixels == scene.terrain_pixels(left, end)
+    and @coarse_pixels == scene.coarse_pixels(left, end)
+}
 
 // The host asks whether a whole leg of samples is hidden, and if it isn't, asks of each hop in it.
 const leg = 4 * hop
@@ -28,15 +40,24 @@ pub simd fn march(
   edit covers: List<Levels>,
   edit strip: Strip,
 ) -> Tally {
-  proved require scene.is_consistent()
+  proved require scene.is_consistent() and are_rising(stops) and covers.size == 0
+  claim result.is_of(scene, number * lanes, (number + 1) * lanes)
+
+  // Each cover is the ground that's no farther away than its stop.
+  claim covers.size == stops.size and scene.are_covers(covers, number * lanes, stops)
 
   simd.enable_gathers()
   rays = Rays.new(scene.view, scene.fan, number)
   projection = Projection.new(scene.view)
-  var skyline = Skyline.new(floor_of(scene, rays), rays.entries, scene.view.height)
+  var skyline = Skyline.new(scene, rays, floor_of(scene, rays))
   var spots = [Spots {}; hop]
   start = next_sampled(rays.first_entry, scene.sharp)
-  for band in band_of(start, scene.sharp)..band_of(rays.last_exit, scene.sharp) + 1 {
+  (first_band, last_band) = (band_of(start, scene.sharp), band_of(rays.last_exit, scene.sharp))
+  proof starts_at_floor(scene, rays, skyline.levels, start)
+  for band in first_band..last_band + 1 {
+    invariant is_under_way(scene, rays, skyline, stops, covers) and skyline.has_room_for(leg)
+    invariant scene.is_skyline(skyline.levels, rays.left, band_start(band, scene.sharp, start) - 1)
+
     all = steps_in_band(band, scene.sharp, start, rays.last_exit)
     if not take_band(
       scene,
@@ -51,10 +72,26 @@ pub simd fn march(
     ) {
       break
     }
+
+    proof ends_band(scene, rays, skyline.levels, all, start)
   }
 
-  skyline.cover(stops, Int.max_value(), edit covers)
-  skyline.draw(scene.memory, scene.ladder, edit strip)
+  prove scene.is_top(skyline.levels, rays.left) by {
+    spec next = band_start(max(first_band, last_band + 1), scene.sharp, start)
+    past_last_band(scene.sharp, start, rays.last_exit)
+    if scene.is_skyline(skyline.levels, rays.left, next - 1) {
+      ends_at_gap(scene, rays, skyline.levels, next)
+    }
+  }
+
+  prove every k in 0..lanes {
+    skyline.levels[k] == scene.skyline(rays.left + k, max_depth_steps)
+  } by {
+    skyline_ends(scene, rays.left + k, max_depth_steps)
+  }
+
+  skyline.cover(scene, rays.left, stops, max_depth_steps, edit covers)
+  skyline.draw(scene, rays.left, edit strip)
   strip.sweep(skyline.floor, skyline.levels, scene.backdrop)
   tally_of(scene, rays, skyline)
 }
@@ -95,22 +132,48 @@ inline fn take_band(
   proved require scene.has(rays)
     and projection.view == scene.view
     and (all.first > all.last or all.is_run(scene.sharp))
+  proved require is_under_way(scene, rays, skyline, stops, covers)
+    and skyline.has_room_for(leg)
+    and are_rising(stops)
+  proved require scene.is_skyline(skyline.levels, rays.left, all.first - 1)
+  claim is_under_way(scene, rays, skyline, stops, covers) and skyline.has_room_for(leg)
+  claim if result {
+    scene.is_skyline(skyline.levels, rays.left, max(all.first - 1, all.last))
+  } else {
+    scene.is_top(skyline.levels, rays.left)
+  }
 
   var rest = all
   while rest.first <= rest.last {
-    invariant rest.last == all.last and (rest.first > rest.last or rest.is_run(scene.sharp))
+    invariant rest.last == all.last
+      and (rest.first > rest.last or rest.is_run(scene.sharp))
+      and all.first <= rest.first
+    invariant is_under_way(scene, rays, skyline, stops, covers) and skyline.has_room_for(leg)
+    invariant scene.is_skyline(
+      skyline.levels,
+      rays.left,
+      max(all.first - 1, min(rest.first - 1, all.last)),
+    )
 
     proof splits_run(rest, scene.sharp, leg)
     steps = rest.first_steps(leg)
     rest = rest.after(leg)
-    if not may_rise(scene, rays, projection, steps, skyline.levels) { continue }
-    take_leg(scene, rays, projection, steps, edit spots, edit skyline)
-    if not skyline.has_room_for(leg) {
-      skyline.cover(stops, steps.last + 1, edit covers)
-      skyline.draw(scene.memory, scene.ladder, edit strip)
+    if may_rise(scene, rays, projection, steps, skyline.levels) {
+      take_leg(scene, rays, projection, steps, edit spots, edit skyline)
+      if not skyline.has_room_for(leg) {
+        skyline.cover(scene, rays.left, stops, steps.last, edit covers)
+        skyline.draw(scene, rays.left, edit strip)
+      }
+
+      if not rays.any_open(steps.last + 1, skyline.levels, scene.view.height) {
+        proof reaches_top(scene, skyline.levels, rays.left, steps.last)
+        return false
+      }
+    } else {
+      proof passes_over(scene, skyline.levels, rays.left, steps.first - 1, steps.last)
     }
 
-    if not rays.any_open(steps.last + 1, skyline.levels, scene.view.height) { return false }
+    proof passes_over(scene, skyline.levels, rays.left, steps.last, min(rest.first - 1, all.last))
   }
 
   true
@@ -124,33 +187,75 @@ inline fn take_leg(
   edit spots: [Spots; hop],
   edit skyline: Skyline,
 ) {
-  proved require scene.has(rays) and projection.view == scene.view and all.is_run(scene.sharp)
+  proved require scene.has(rays)
+    and projection.view == scene.view
+    and all.is_run(scene.sharp)
+    and all.last < all.first + (leg << all.band)
+  proved require skyline.follows(scene, rays.left)
+    and skyline.has_room_for(leg)
+    and scene.is_skyline(skyline.levels, rays.left, all.first - 1)
+  claim skyline.follows(scene, rays.left) and scene.is_skyline(skyline.levels, rays.left, all.last)
+  claim skyline.drawn() == (old skyline).drawn()
 
+  spec (drawn, noted) = (skyline.drawn(), skyline.steps)
+  spec var hops = 0
   var rest = all
   while rest.first <= rest.last {
     invariant rest.last == all.last and (rest.first > rest.last or rest.is_run(scene.sharp))
+    invariant rest.band == all.band
+      and 0 <= hops
+      and rest.first == all.first + ((hops * hop) << all.band)
+      and skyline.steps <= noted + hops * hop
+    invariant skyline.follows(scene, rays.left) and skyline.drawn() == drawn
+    invariant scene.is_skyline(skyline.levels, rays.left, min(rest.first - 1, all.last))
 
     proof splits_run(rest, scene.sharp, hop)
+    prove hops < leg / hop
+    spec hops += 1
     steps = rest.first_steps(hop)
     rest = rest.after(hop)
     if may_rise(scene, rays, projection, steps, skyline.levels) {
       skyline.take_hop(scene, rays, projection, steps, edit spots)
+    } else {
+      proof passes_over(scene, skyline.levels, rays.left, steps.first - 1, steps.last)
     }
+
+    proof passes_over(scene, skyline.levels, rays.left, steps.last, min(rest.first - 1, all.last))
   }
 }
 
 // The chip takes every sample up to the one that fills a column, whichever of them the host read.
 inline fn tally_of(scene: Scene, rays: Rays, skyline: Skyline) -> Tally {
+  proved require scene.has(rays) and skyline.follows(scene, rays.left)
+  proved require scene.is_top(skyline.levels, rays.left) and skyline.drawn() == skyline.levels
+  claim result.is_of(scene, rays.left, rays.left + lanes)
+
   var starts = [u16(0); lanes], ends = [u16(0); lanes], terrain = u32(0), coarse = u32(0)
   height = u32(scene.view.height)
   for k in 0..lanes {
+    invariant every j in 0..k {
+      starts[j] == scene.entry(rays.left + j) and ends[j] == scene.last_taken(rays.left + j)
+    }
+
+    proof unfold scene.last_taken(rays.left + k)
     starts[k] = u16.wrap(rays.entries[k])
     ends[k] =
       u16.wrap(if skyline.levels[k] == height { skyline.last_open[k] } else { rays.exits[k] })
   }
 
-  for k in 0..lanes { terrain +%= skyline.levels[k] -% skyline.floor[k] }
-  for k in 0..lanes { coarse +%= skyline.coarse_pixels[k] }
+  for k in 0..lanes {
+    invariant terrain == scene.terrain_pixels(rays.left, rays.left + k) and terrain <= k * 4096
+
+    terrain +%= skyline.levels[k] -% skyline.floor[k]
+  }
+
+  for k in 0..lanes {
+    invariant coarse == scene.coarse_pixels(rays.left, rays.left + k) and coarse <= k * 4096
+
+    coarse +%= skyline.coarse_pixels[k]
+  }
+
+  proof plans_taken(scene, rays.left, starts, ends)
   Tally {
     samples: Plan.new(starts, ends, scene.sharp).samples,
     terrain_pixels: terrain,
@@ -158,12 +263,22 @@ inline fn tally_of(scene: Scene, rays: Rays, skyline: Skyline) -> Tally {
   }
 }
 
-// Seen from outside, the map is a block that stands on height 0. Returns the level of its foot.
 inline fn floor_of(scene: Scene, rays: Rays) -> Levels {
+  proved require scene.has(rays)
+  claim every k in 0..lanes { result[k] == scene.floor(rays.left + k) } by {
+    unfold scene.floor(rays.left + k)
+    unfold sample_after(0, scene.sharp)
+  }
+
   var floor = [u32(0); lanes]
   if rays.last_entry == 0 { return floor }
 
   for k in 0..lanes {
+    invariant every j in 0..lanes {
+      floor[j] == if j < k { scene.floor(rays.left + j) } else { 0 }
+    }
+
+    proof unfold scene.floor(rays.left + k)
     first = next_sampled(rays.entries[k], scene.sharp)
     if 1 < first <= rays.exits[k] { floor[k] = scene.view.level_of(0, scene.ladder[first].scale) }
   }

@@ -4,14 +4,15 @@
 part proofs/scene
 
 import ./air { Air }
-import ./detail { Distance, is_sampled }
+import ./detail { Distance, is_sampled, sample_after, samples_between, total_samples }
 import ./fan { Fan, along, lanes }
 import ./ground { ground_height }
 import ./ladder { Rung, is_ladder, scale_at }
 import ./memory { TileMemory }
 import ./peaks { Peaks }
 import ./rays { Rays }
-import ./view { View }
+import ./strip { Levels }
+import ./view { Depth, View }
 
 pub data Scene {
   view: View,
@@ -70,4 +71,83 @@ pub spec fn Scene.level(self, column: Int, depth: Int) -> Int {
     @is_coarse(column, depth),
   )
   @view.level(height, scale_at(@view.width, @view.cell_size, depth))
+}
+
+// Seen from outside, the map is a block that stands on height 0. This is the level of its foot.
+pub spec fn Scene.floor(self, column: Int) -> Int {
+  opaque
+
+  claim 0 <= result <= @view.height
+
+  first = sample_after(@entry(column), @sharp)
+  if 1 < first <= @exit(column) {
+    @view.level(0, scale_at(@view.width, @view.cell_size, first))
+  } else {
+    0
+  }
+}
+
+// The highest level that the samples up to a depth reach.
+pub spec fn Scene.skyline(self, column: Int, depth: Int) -> Int {
+  opaque
+
+  claim @floor(column) <= result <= @view.height
+
+  if depth <= 0 { @floor(column) } else { max(@skyline(column, depth - 1), @level(column, depth)) }
+}
+
+pub spec fn Scene.top(self, column: Int) -> Int { @skyline(column, @exit(column)) }
+
+// A row shows the nearest sample that covers it.
+pub spec fn Scene.depth_shown(self, column: Int, row: Int) -> Int { @first_over(column, row, 1) }
+
+spec fn Scene.first_over(self, column: Int, row: Int, near: Int) -> Int {
+  opaque
+
+  decreases max(@exit(column) - near, 0)
+  claim near <= result <= max(near, @exit(column))
+
+  if near >= @exit(column) or @level(column, near) > row {
+    near
+  } else {
+    @first_over(column, row, near + 1)
+  }
+}
+
+// How many of the rows from the floor up to this one show a coarse copy.
+pub spec fn Scene.coarse_rows(self, column: Int, end: Int) -> Int {
+  opaque
+
+  claim 0 <= result <= max(end - @floor(column), 0)
+
+  if end <= @floor(column) { return 0 }
+  @coarse_rows(column, end - 1) + Int(@is_coarse(column, @depth_shown(column, end - 1)))
+}
+
+// The chip takes every sample up to the one that fills a column.
+pub spec fn Scene.last_taken(self, column: Int) -> Int {
+  opaque
+
+  claim @entry(column) <= result <= @exit(column) by {
+    shown_is_sample(self, column, @view.height - 1)
+  }
+
+  if @floor(column) == @view.height { return @entry(column) }
+  if @top(column) == @view.height { @depth_shown(column, @view.height - 1) } else { @exit(column) }
+}
+
+// These are totals for the columns from `left` up to `end`.
+pub spec fn Scene.samples_taken(self, left: Int, end: Int) -> Int {
+  range_list(left, end).sum(
+    column => samples_between(0, @last_taken(column), @sharp)
+      - samples_between(0, @entry(column), @sharp)
+  )
+}
+
+pub spec fn Scene.terrain_pixels(self, left: Int, end: Int) -> Int {
+  range_list(left, end).sum(column => @top(column) - @floor(column))
+}
+
+pub spec fn Scene.coarse_pixels(self, left: Int, end: Int) -> Int {
+  range_list(left, end).sum(column => @coarse_rows(column, @top(column)))
 }

@@ -2,16 +2,17 @@
 
 import masks
 import cpu/simd
-import ./billboard { Billboard }
+import ./billboard { Billboard, are_nearest_first }
 import ./color { Color }
-import ./detail { Plan }
+import ./detail { total_samples }
 import ./fan { lanes }
 import ./frame { many_pixels }
 import ./march { Tally, march }
-import ./scene { Scene }
+import ./scene { Scene, takes_no_more }
 import ./signposts { Posts }
+import ./skyline { are_rising }
 import ./strip { Levels, Strip }
-import ./view { Depth, ScreenSide }
+import ./view { Depth, ScreenSide, View, depth_step }
 
 // A strip, and the signposts that cross it. Each of those is a position in the frame's billboards,
 // and has a cover.
@@ -24,7 +25,17 @@ type Panel {
   shown: List<Size> = [],
 }
 
-pub type Screen { width: ScreenSide, height: ScreenSide, panels: List<Panel> }
+pub type Screen {
+  pub readonly width: ScreenSide,
+  pub readonly height: ScreenSide,
+  panels: List<Panel>,
+}
+  claim @panels.size == (@width + lanes - 1) / lanes
+  claim every pub method { @width == old @width and @height == old @height }
+
+pub spec fn Screen.is_for(self, view: View) -> Bool {
+  @width == view.width and @height == view.height
+}
 
 pub fn Screen.new(width: ScreenSide, height: ScreenSide) -> Screen {
   Screen {
@@ -42,21 +53,36 @@ pub fn Screen.draw(
   billboards: [Billboard],
   certain: Size,
 ) -> Tally {
-  proved require scene.is_consistent()
-  tested claim result.samples <= Plan.new(scene.fan.entries, scene.fan.exits, scene.sharp).samples
+  proved require scene.is_consistent() and @is_for(scene.view) and are_nearest_first(billboards)
+  claim result.is_of(scene, 0, scene.fan.exits.size)
+
+  // The march takes no more samples than its plan.
+  claim result.samples
+      <= total_samples(scene.fan.exits, scene.sharp)
+        - total_samples(scene.fan.entries, scene.sharp) by {
+    takes_no_more(scene, scene.fan.exits.size)
+  }
 
   spans = Spans.of(billboards)
   @panels.parallel_each((number, edit panel) => {
+    invariant @panels.size == (scene.view.width + lanes - 1) / lanes
+    invariant every i in 0..number { @panels[i].tally.is_of(scene, i * lanes, (i + 1) * lanes) }
+
     panel.begin(u8(number), spans, billboards)
     panel.tally = march(scene, number, panel.depths, edit panel.covers, edit panel.strip)
     panel.draw_billboards(number, scene, posts, billboards[..certain], 0)
   })
 
-  Tally {
-    samples: @panels.sum(panel => panel.tally.samples),
-    terrain_pixels: @panels.sum(panel => panel.tally.terrain_pixels),
-    coarse_pixels: @panels.sum(panel => panel.tally.coarse_pixels),
+  var total = Tally {}
+  for number, panel in @panels {
+    invariant total.is_of(scene, 0, number * lanes)
+
+    total.samples += panel.tally.samples
+    total.terrain_pixels += panel.tally.terrain_pixels
+    total.coarse_pixels += panel.tally.coarse_pixels
   }
+
+  total
 }
 
 // Draws the billboards from `first` on.
@@ -87,20 +113,39 @@ fn Spans.of(billboards: [Billboard]) -> Spans {
 
 // Finds the billboards that cross this panel.
 simd fn Panel.begin(edit self, number: u8, spans: Spans, billboards: [Billboard]) {
+  proved require are_nearest_first(billboards)
+  claim are_rising(@depths) and @covers.size == 0
+
   @crossing.clear()
   @depths.clear()
   @covers.clear()
   @shown.clear()
   for i in 0..spans.firsts.size / block {
+    invariant are_ascending(@crossing, i * block)
+
     (firsts, lasts) = (spans.firsts.chunk(i, block), spans.lasts.chunk(i, block))
     var found = masks.bitmask_x64(k => (firsts[k] <= number) & (number <= lasts[k]))
     while found != 0 {
+      invariant are_ascending(@crossing, i * block + found.trailing_zeros())
+
       @crossing.push(i * block + found.trailing_zeros())
       found &= found - 1
     }
   }
 
-  for i in @crossing { @depths.push(billboards[i].depth()) }
+  for i, at in @crossing {
+    invariant @depths.size == i and every j in 0..i {
+      @crossing[j] < billboards.size and @depths[j] == billboards[@crossing[j]].ahead / depth_step
+    }
+
+    @depths.push(billboards[at].depth())
+  }
+}
+
+spec fn are_ascending(positions: [Size], end: Int) -> Bool {
+  every j in 0..positions.size {
+    positions[j] < end and every i in 0..j { positions[i] < positions[j] }
+  }
 }
 
 simd fn Panel.draw_billboards(

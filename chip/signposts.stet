@@ -2,7 +2,7 @@
 
 import masks
 import sorted/numbers
-import ./billboard { Billboard, Extent }
+import ./billboard { Billboard, Extent, are_nearest_first }
 import ./fan { lanes }
 import ./landscape { CellSize, Landscape }
 import ./memory { Coordinate, TileMemory }
@@ -93,6 +93,8 @@ simd fn Posts.near_view(self, view: View, reach: Depth) -> List<Size> {
 
 // Returns the signposts that are in view, nearest first. Some may be behind ridges.
 pub simd fn Posts.project(self, view: View, reach: Depth, memory: TileMemory) -> List<Billboard> {
+  claim are_nearest_first(result)
+
   indexes = @near_view(view, reach)
   var billboards = List<Billboard>()
   billboards.reserve(indexes.size)
@@ -114,13 +116,28 @@ pub simd fn Posts.project(self, view: View, reach: Depth, memory: TileMemory) ->
   nearest_first(billboards)
 }
 
+const position_bits = 33
+
 // Plain numbers sort fastest, so each key has a distance above a position in the list.
 fn nearest_first(billboards: [Billboard]) -> List<Billboard> {
-  position_bits = 33
+  require billboards.size <= 1 << position_bits
+  claim are_nearest_first(result)
+
   var keys =
-    List.filled_by(billboards.size, i => (u64(billboards[i].ahead) << position_bits) | u64(i))
+    List.filled_by(billboards.size, i => (u64(billboards[i].ahead) << position_bits) + u64(i))
+  prove every key in keys { is_key_in(billboards, key) }
   numbers.sort_u64s(edit keys)
+  prove every key in keys { is_key_in(billboards, key) }
+  prove every j in 0..keys.size {
+    every i in 0..j { keys[i] <= keys[j] }
+  }
+
   keys.map(key => billboards[Int(key % (1 << position_bits))])
+}
+
+spec fn is_key_in(billboards: [Billboard], key: Int) -> Bool {
+  billboards.get(key % (1 << position_bits)) is some(billboard)
+    and billboard.ahead == key >> position_bits
 }
 
 type Floats = [F64; lanes]

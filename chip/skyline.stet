@@ -3,16 +3,18 @@
 // Steps are only noted as they're taken, and those at which some column rose are colored later, in
 // a batch. That keeps a branch which can't be predicted out of the march.
 
-import ./fan { Lanes, lanes }
-import ./ladder { Projection, Rung }
-import ./memory { Spots, TileMemory }
-import ./rays { Rays }
-import ./scene { Scene }
-import ./steps { Steps, any_above, hop, locate_hop, step_at }
-import ./strip { Levels, Strip }
-import ./view { Depth, ScreenSide }
+part proofs/skyline
 
-const batch_size = 64
+import ./fan { Lanes, lanes }
+import ./ladder { Projection }
+import ./memory { Spots }
+import ./rays { Rays }
+import ./scene { Scene, coarse_rows_added, passes_over, shows_riser, skyline_ends, skyline_rises }
+import ./steps { Step, Steps, any_above, hop, locate_hop, step_at, step_in_run }
+import ./strip { Levels, Strip }
+import ./view { Depth }
+
+pub const batch_size = 64
 
 // The first of `history` is the skyline before the noted steps, and each of the others is the one
 // after a step. `rises` has a bit for each step that changed it. For a column that's full,
@@ -23,7 +25,7 @@ pub type Skyline {
   pub readonly last_open: Lanes,
   pub readonly coarse_pixels: Lanes = [0; lanes],
   height: u32,
-  steps: Size = 0,
+  pub readonly steps: Size = 0,
   rises: u64 = 0,
   history: [Levels; batch_size + 1] = [[0; lanes]; batch_size + 1],
   addresses: [Lanes; batch_size] = [[0; lanes]; batch_size],
@@ -31,13 +33,36 @@ pub type Skyline {
 }
 
 // Each column starts at its floor, and its first step is after its entry.
-pub inline fn Skyline.new(floor: Levels, entries: Lanes, height: ScreenSide) -> Skyline {
-  var skyline = Skyline { floor, levels: floor, last_open: entries, height: u32(height) }
+pub inline fn Skyline.new(scene: Scene, rays: Rays, floor: Levels) -> Skyline {
+  proved require scene.has(rays) and every k in 0..lanes { floor[k] == scene.floor(rays.left + k) }
+  claim result.follows(scene, rays.left)
+    and result.levels == floor
+    and result.drawn() == floor
+    and result.has_room_for(batch_size)
+
+  var skyline = Skyline {
+    floor,
+    levels: floor,
+    last_open: rays.entries,
+    height: u32(scene.view.height),
+  }
+
   skyline.history[0] = floor
+  proof no_bits()
+  prove every k in 0..lanes {
+    is_counted(scene, rays.left + k, floor[k], 0, rays.entries[k])
+  } by {
+    unfold scene.coarse_rows(rays.left + k, floor[k])
+    unfold scene.last_taken(rays.left + k)
+  }
+
   skyline
 }
 
 pub inline fn Skyline.has_room_for(self, steps: Size) -> Bool { @steps + steps <= batch_size }
+
+// The skyline up to which the spans have been started.
+pub spec fn Skyline.drawn(self) -> Levels { @history[0] }
 
 // Samples the ground at each step, and notes what it finds.
 pub inline fn Skyline.take_hop(
@@ -49,59 +74,170 @@ pub inline fn Skyline.take_hop(
   edit spots: [Spots; hop],
 ) {
   proved require scene.has(rays) and projection.view == scene.view and steps.is_hop(scene.sharp)
+  proved require @follows(scene, rays.left)
+    and scene.is_skyline(@levels, rays.left, steps.first - 1)
+    and @has_room_for(hop)
+  claim @follows(scene, rays.left) and scene.is_skyline(@levels, rays.left, steps.last)
+  claim @drawn() == (old self).drawn() and @steps <= old @steps + hop
 
   // The drawn part of a column only grows.
-  claim every k in 0..lanes { i32.wrap(@levels[k]) >= i32.wrap((old @levels)[k]) }
+  claim every k in 0..lanes { @levels[k] >= (old @levels)[k] } by {
+    skyline_rises(scene, rays.left + k, steps.first - 1, steps.last)
+  }
 
   count = steps.count()
   locate_hop(scene, rays, steps, edit spots)
+  proof step_in_run(steps, scene.sharp, 0)
 
   // Local copies stay in registers.
+  spec drawn = @history[0]
   var levels = @levels, rises = @rises
   first = @steps
   for i in 0..count {
+    invariant scene.is_skyline(levels, rays.left, min(steps.depth(i) - 1, steps.last))
+    invariant @history[0] == drawn and @history[first + i] == levels
+    invariant are_noted(scene, rays.left, first + i, @history, @addresses, @depths)
+      and are_rises(rises, first + i, @history)
+
+    proof step_in_run(steps, scene.sharp, i)
     (step, at) = (step_at(scene, rays, projection, steps, i, spots[i]), first + i)
     has_risen = any_above(step.levels, levels)
-    for k in 0..lanes {
-      levels[k] = u32.wrap(max(i32.wrap(levels[k]), step.levels[k]))
-    }
+    spec (before, earlier_rises, earlier) = (levels, rises, @history)
+    levels = raised(levels, step.levels)
+    proof notes_step(scene, rays.left, before, levels, step)
+    proof passes_over(scene, levels, rays.left, step.depth, min(steps.depth(i + 1) - 1, steps.last))
 
     @history[at + 1] = levels
     @addresses[at] = step.addresses
     @depths[at] = step.depth
     rises |= u64(Int(has_risen)) << at
+    proof adds_rise(earlier_rises, rises, at, has_risen, earlier, @history)
   }
 
+  proof step_in_run(steps, scene.sharp, count - 1)
   (@levels, @rises, @steps) = (levels, rises, first + count)
 }
 
-// For each of `stops` that's nearer than `next_depth` and has no cover yet, this adds the skyline
-// at its depth. Call it before `draw` forgets the noted steps.
-pub inline fn Skyline.cover(self, stops: [Depth], next_depth: Int, edit covers: List<Levels>) {
+inline fn raised(skyline: Levels, levels: [i32; lanes]) -> Levels {
+  proved require every k in 0..lanes { skyline[k] < 1 << 31 }
+  claim every k in 0..lanes { result[k] == max(Int(skyline[k]), Int(levels[k])) }
+
+  var higher = skyline
+  for k in 0..lanes { higher[k] = u32.wrap(max(i32.wrap(skyline[k]), levels[k])) }
+  higher
+}
+
+// For each of `stops` up to the depth that the march has reached that has no cover yet, this adds
+// the skyline at its depth. Call it before `draw` forgets the noted steps.
+pub inline fn Skyline.cover(
+  self,
+  _scene: Scene,
+  _left: Size,
+  stops: [Depth],
+  reached: Size,
+  edit covers: List<Levels>,
+) {
+  proved require @follows(_scene, _left) and _scene.is_skyline(@levels, _left, reached)
+  proved require are_rising(stops) and can_cover(_scene, _left, stops, covers, @drawn())
+  claim can_cover(_scene, _left, stops, covers, @levels)
+    and (covers.size == stops.size or stops[covers.size] > reached)
+
   var passed = 0
-  while covers.size < stops.size and stops[covers.size] < next_depth {
-    while passed < @steps and @depths[passed] <= stops[covers.size] { passed += 1 }
+  while covers.size < stops.size and stops[covers.size] <= reached {
+    invariant 0 <= passed <= @steps and can_cover(_scene, _left, stops, covers, @history[passed])
+
+    while passed < @steps and @depths[passed] <= stops[covers.size] {
+      invariant 0 <= passed <= @steps and can_cover(_scene, _left, stops, covers, @history[passed])
+
+      proof {
+        unfold is_noted(
+          _scene,
+          _left,
+          @history[passed],
+          @history[passed + 1],
+          @addresses[passed],
+          @depths[passed],
+        )
+        covers_from(_scene, _left, stops, covers, @history[passed + 1], @depths[passed])
+      }
+
+      passed += 1
+    }
+
+    proof if passed < @steps {
+      unfold is_noted(
+        _scene,
+        _left,
+        @history[passed],
+        @history[passed + 1],
+        @addresses[passed],
+        @depths[passed],
+      )
+    }
+
+    proof adds_cover(
+      _scene,
+      _left,
+      stops,
+      covers,
+      @history[passed],
+      if passed < @steps { @depths[passed] - 1 } else { reached },
+    )
     covers.push(@history[passed])
   }
+
+  proof covers_from(_scene, _left, stops, covers, @levels, reached)
 }
 
 // Starts a span in the strip for each of the noted steps.
-pub inline fn Skyline.draw(edit self, memory: TileMemory, ladder: [Rung], edit strip: Strip) {
+pub inline fn Skyline.draw(edit self, scene: Scene, _left: Size, edit strip: Strip) {
+  proved require scene.is_consistent() and @follows(scene, _left)
+  claim @follows(scene, _left)
+    and @levels == old @levels
+    and @drawn() == @levels
+    and @has_room_for(batch_size)
+
   var coarse_pixels = @coarse_pixels, last_open = @last_open
-  var left = @rises
-  while left != 0 {
-    i = left.trailing_zeros()
-    left &= left - 1
-    (before, after, addresses) = (@history[i], @history[i + 1], @addresses[i])
+  var rises = @rises
+  spec var next = 0
+  while rises != 0 {
+    invariant 0 <= next <= @steps and are_left(rises, @rises, next)
+    invariant are_counted(scene, _left, @history[next], coarse_pixels, last_open)
+
+    i = rises.trailing_zeros()
+    proof {
+      takes_lowest(rises, @rises, next, @steps, @history)
+      skips_flat(@rises, @steps, @history, next, i)
+    }
+
+    rises &= rises - 1
+    spec next = i + 1
+    (before, after, addresses, depth) = (@history[i], @history[i + 1], @addresses[i], @depths[i])
+    spec (was_coarse, was_open) = (coarse_pixels, last_open)
     for k in 0..lanes {
-      coarse_pixels[k] +%= if memory.is_coarse(addresses[k]) { after[k] -% before[k] } else { 0 }
+      coarse_pixels[k] +%= if scene.memory.is_coarse(addresses[k]) {
+        after[k] -% before[k]
+      } else {
+        0
+      }
     }
 
     for k in 0..lanes {
-      last_open[k] = if before[k] < @height { @depths[i] } else { last_open[k] }
+      last_open[k] = if before[k] < @height { depth } else { last_open[k] }
     }
 
-    strip.start_spans(before, ladder[@depths[i]].haze.over(memory.colors_at(addresses)))
+    prove every k in 0..lanes {
+      is_counted(scene, _left + k, after[k], coarse_pixels[k], last_open[k])
+    } by {
+      counts_step(scene, _left, k, before, after, addresses, depth, was_coarse[k], was_open[k])
+    }
+
+    strip.start_spans(before, scene.ladder[depth].haze.over(scene.memory.colors_at(addresses)))
+  }
+
+  proof {
+    no_bits()
+    skips_flat(@rises, @steps, @history, next, @steps)
   }
 
   (@coarse_pixels, @last_open) = (coarse_pixels, last_open)

@@ -138,3 +138,14 @@ proof fn next_band_counts(depth: u16, deepest: u16, sharp: Distance, band: Size)
   claim count_by(depth, sharp, band)
     == min(count_by(depth, sharp, band - 1), band * sharp + (depth >> band))
 }
+
+proof fn is_sample_after(depth: Int, next: Int, sharp: Distance) {
+  require depth < next <= 1 << 17,
+    is_sampled(next, sharp),
+    every between in depth + 1..next { not is_sampled(between, sharp) }
+  decreases next - depth
+  claim sample_after(depth, sharp) == next
+
+  unfold sample_after(depth, sharp)
+  if depth + 1 < next { is_sample_after(depth + 1, next, sharp) }
+}

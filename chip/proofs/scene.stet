@@ -21,3 +21,152 @@ pub spec fn Scene.is_address(self, address: u32, column: Int, depth: Int) -> Boo
   not @has_sample(column, depth)
     or @memory.is_address_of(address, @x_at(column, depth), @y_at(column, depth))
 }
+
+pub proof fn skyline_rises(scene: Scene, column: Int, near: Int, far: Int) {
+  require near <= far
+  decreases far - near
+  claim scene.skyline(column, near) <= scene.skyline(column, far)
+
+  unfold scene.skyline(column, far)
+  if near < far {
+    unfold scene.skyline(column, far - 1)
+    skyline_rises(scene, column, near, far - 1)
+  }
+}
+
+pub proof fn skyline_stays(scene: Scene, column: Int, near: Int, far: Int) {
+  require 0 <= near <= far,
+    every depth in near + 1..far + 1 { scene.level(column, depth) <= scene.skyline(column, near) }
+  decreases far - near
+  claim scene.skyline(column, near) == scene.skyline(column, far)
+
+  unfold scene.skyline(column, far)
+  if near < far { skyline_stays(scene, column, near, far - 1) }
+}
+
+// A column is finished once it's full, or its ray has left the map.
+pub proof fn skyline_ends(scene: Scene, column: Int, depth: Int) {
+  require 0 <= depth
+  claim scene.skyline(column, depth) <= scene.top(column)
+  claim if depth >= scene.exit(column) or scene.skyline(column, depth) == scene.view.height {
+    scene.skyline(column, depth) == scene.top(column)
+  }
+
+  if depth >= scene.exit(column) {
+    skyline_stays(scene, column, scene.exit(column), depth)
+  } else {
+    skyline_rises(scene, column, depth, scene.exit(column))
+  }
+}
+
+// The rows that a sample adds to a column show that sample.
+pub proof fn shows_riser(scene: Scene, column: Int, row: Int, depth: Int, near: Int) {
+  require 1 <= near <= depth, scene.skyline(column, depth - 1) <= row < scene.skyline(column, depth)
+  decreases depth - near
+  claim scene.first_over(column, row, near) == depth and scene.has_sample(column, depth)
+
+  unfold scene.skyline(column, depth)
+  unfold scene.first_over(column, row, near)
+  if near < depth {
+    skyline_rises(scene, column, near, depth - 1)
+    unfold scene.skyline(column, near)
+    shows_riser(scene, column, row, depth, near + 1)
+  }
+}
+
+// A row is under the skyline at some depth just if the ground that it shows is no farther away.
+pub proof fn shown_by(scene: Scene, column: Int, row: Int, depth: Int) {
+  require scene.floor(column) <= row < scene.skyline(column, depth)
+  decreases max(depth, 0)
+
+  spec shown = scene.depth_shown(column, row)
+  claim shown <= depth and scene.has_sample(column, shown) and row < scene.skyline(column, shown)
+
+  unfold scene.skyline(column, depth)
+  if row < scene.skyline(column, depth - 1) and depth > 0 {
+    shown_by(scene, column, row, depth - 1)
+  } else {
+    shows_riser(scene, column, row, depth, 1)
+  }
+}
+
+proof fn shown_is_sample(scene: Scene, column: Int, row: Int) {
+  claim if scene.floor(column) <= row < scene.top(column) {
+    scene.has_sample(column, scene.depth_shown(column, row))
+  }
+
+  if scene.floor(column) <= row < scene.top(column) {
+    shown_by(scene, column, row, scene.exit(column))
+  }
+}
+
+pub proof fn coarse_rows_added(scene: Scene, column: Int, depth: Int, end: Int) {
+  spec start = scene.skyline(column, depth - 1)
+
+  require 1 <= depth, start <= end <= scene.skyline(column, depth)
+  decreases end - start
+
+  claim scene.coarse_rows(column, end)
+    == scene.coarse_rows(column, start)
+      + if scene.is_coarse(column, depth) { end - start } else { 0 }
+
+  if start < end {
+    unfold scene.coarse_rows(column, end)
+    shows_riser(scene, column, end - 1, depth, 1)
+    coarse_rows_added(scene, column, depth, end - 1)
+  }
+}
+
+// Says that these are a strip's skylines at a depth, given its first column.
+pub spec fn Scene.is_skyline(self, levels: Levels, left: Int, depth: Int) -> Bool {
+  every k in 0..lanes { levels[k] == @skyline(left + k, depth) }
+}
+
+pub spec fn Scene.is_top(self, levels: Levels, left: Int) -> Bool {
+  every k in 0..lanes { levels[k] == @top(left + k) }
+}
+
+pub proof fn passes_over(scene: Scene, levels: Levels, left: Int, near: Int, far: Int) {
+  require 0 <= near <= far, scene.is_skyline(levels, left, near)
+  require every k in 0..lanes {
+    every depth in near + 1..far + 1 { scene.level(left + k, depth) <= levels[k] }
+  }
+
+  claim scene.is_skyline(levels, left, far)
+
+  prove every k in 0..lanes { levels[k] == scene.skyline(left + k, far) } by {
+    skyline_stays(scene, left + k, near, far)
+  }
+}
+
+pub proof fn reaches_top(scene: Scene, levels: Levels, left: Int, depth: Int) {
+  require 0 <= depth, scene.is_skyline(levels, left, depth)
+  require every k in 0..lanes {
+    levels[k] >= scene.view.height or scene.exit(left + k) <= depth
+  }
+
+  claim scene.is_top(levels, left)
+
+  prove every k in 0..lanes { levels[k] == scene.top(left + k) } by {
+    skyline_ends(scene, left + k, depth)
+  }
+}
+
+// Says that each cover is the skyline at its stop.
+pub spec fn Scene.are_covers(self, covers: [Levels], left: Int, stops: [Depth]) -> Bool {
+  covers.size <= stops.size and every i in 0..covers.size { @is_skyline(covers[i], left, stops[i]) }
+}
+
+pub proof fn takes_no_more(scene: Scene, end: Int) {
+  require 0 <= end <= scene.fan.exits.size
+  decreases end
+  claim scene.samples_taken(0, end)
+    <= total_samples(scene.fan.exits[..end], scene.sharp)
+      - total_samples(scene.fan.entries[..end], scene.sharp)
+
+  if end > 0 {
+    takes_no_more(scene, end - 1)
+    prove samples_between(0, scene.last_taken(end - 1), scene.sharp)
+      <= samples_between(0, scene.exit(end - 1), scene.sharp)
+  }
+}
