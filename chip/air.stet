@@ -1,6 +1,6 @@
 // The air that the ground is seen through.
 
-import ./color { Color, Tint, blend }
+import ./color { Color, Tint, blend, blended, tint_blends }
 import ./view { Depth, ScreenSide, View }
 
 // `sky` has a color for each row above the horizon, up to where it stops changing.
@@ -32,4 +32,17 @@ pub fn Air.haze_at(self, depth: Depth) -> Tint {
 pub spec fn Air.is_haze_at(self, tint: Tint, depth: Int) -> Bool {
   opaque
   tint.is_of(@haze, depth * 256 / @reach)
+}
+
+// What claims call a color that's seen through the haze.
+pub spec fn Air.hazy(self, color: Int, depth: Int) -> Int {
+  blended(color, @haze, depth * 256 / @reach)
+}
+
+pub proof fn haze_blends(air: Air, tint: Tint, depth: Int, color: u32) {
+  require air.is_haze_at(tint, depth)
+  claim tint.mix(color) == air.hazy(color % 0x100_0000, depth) and tint.mix(color) <= 0xff_ffff
+
+  unfold air.is_haze_at(tint, depth)
+  tint_blends(tint, color, air.haze, depth * 256 / air.reach)
 }

@@ -4,7 +4,7 @@ import ./air { Air }
 import ./cycles
 import ./fan { Lanes, lanes }
 import ./sprite { Sprite }
-import ./strip { Levels, Strip, is_sprite }
+import ./strip { Levels, Strip, is_backdrop, is_sprite, starts_span }
 import ./view { Depth, ScreenSide, depth_step, max_screen_side }
 
 // Where a sprite lies along one axis of the screen, and the part of that which is on the screen.
@@ -79,6 +79,9 @@ pub inline fn Billboard.draw(
   strip_number: Size,
   edit strip: Strip,
 ) -> Bool {
+  proved require strip.has_no_marks() and is_backdrop(backdrop, strip.height())
+  claim strip.has_no_marks() and strip.height() == old strip.height()
+
   left = strip_number * lanes
   (first, end) = (u32(@across.first), u32(@across.end))
   var covered = [u32(left); lanes]
@@ -95,6 +98,10 @@ pub inline fn Billboard.draw(
   sprite_columns = @across.sources(left, covered, sprite.width)
   var colors = [u32(0); lanes], shows = false, last_row = -1
   for level in bottom..top {
+    invariant strip.has_no_marks()
+      and strip.height() == backdrop.size
+      and every k in 0..lanes { colors[k] < starts_span }
+
     sprite_row = @down.source(backdrop.size - 1 - level, sprite.height)
     if sprite_row != last_row {
       texels = sprite.texels(sprite_columns, sprite_row)

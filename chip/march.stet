@@ -13,7 +13,7 @@ import ./ladder { Projection }
 import ./memory { Spots }
 import ./rays { Rays }
 import ./scene { Scene, passes_over, reaches_top, skyline_ends }
-import ./skyline { Skyline, are_rising, can_cover }
+import ./skyline { Skyline, are_rising, can_cover, has_spans }
 import ./steps { Band, Steps, band_start, hop, may_rise, run_in_band, splits_run }
 import ./strip { Levels, Strip }
 import ./view { Depth, max_depth_steps, steps_per_cell }
@@ -41,6 +41,17 @@ pub simd fn march(
   edit strip: Strip,
 ) -> Tally {
   proved require scene.is_consistent() and are_rising(stops) and covers.size == 0
+  proved require strip.height() == scene.view.height and strip.has_no_marks()
+  claim strip.height() == scene.view.height and strip.has_no_marks()
+  claim every k in 0..lanes { strip.floor[k] == scene.floor(number * lanes + k) }
+
+  // Each column ends up full, and each row has the color of the nearest sample that covers it.
+  claim every k in 0..lanes {
+    every row in 0..scene.view.height {
+      strip.pixel(row, k, scene.backdrop) == scene.pixel(number * lanes + k, row)
+    }
+  }
+
   claim result.is_of(scene, number * lanes, (number + 1) * lanes)
 
   // Each cover is the ground that's no farther away than its stop.
@@ -55,7 +66,7 @@ pub simd fn march(
   (first_band, last_band) = (band_of(start, scene.sharp), band_of(rays.last_exit, scene.sharp))
   proof starts_at_floor(scene, rays, skyline.levels, start)
   for band in first_band..last_band + 1 {
-    invariant is_under_way(scene, rays, skyline, stops, covers) and skyline.has_room_for(leg)
+    invariant is_under_way(scene, rays, skyline, stops, covers, strip) and skyline.has_room_for(leg)
     invariant scene.is_skyline(skyline.levels, rays.left, band_start(band, scene.sharp, start) - 1)
 
     all = steps_in_band(band, scene.sharp, start, rays.last_exit)
@@ -132,11 +143,11 @@ inline fn take_band(
   proved require scene.has(rays)
     and projection.view == scene.view
     and (all.first > all.last or all.is_run(scene.sharp))
-  proved require is_under_way(scene, rays, skyline, stops, covers)
+  proved require is_under_way(scene, rays, skyline, stops, covers, strip)
     and skyline.has_room_for(leg)
     and are_rising(stops)
   proved require scene.is_skyline(skyline.levels, rays.left, all.first - 1)
-  claim is_under_way(scene, rays, skyline, stops, covers) and skyline.has_room_for(leg)
+  claim is_under_way(scene, rays, skyline, stops, covers, strip) and skyline.has_room_for(leg)
   claim if result {
     scene.is_skyline(skyline.levels, rays.left, max(all.first - 1, all.last))
   } else {
@@ -148,7 +159,7 @@ inline fn take_band(
     invariant rest.last == all.last
       and (rest.first > rest.last or rest.is_run(scene.sharp))
       and all.first <= rest.first
-    invariant is_under_way(scene, rays, skyline, stops, covers) and skyline.has_room_for(leg)
+    invariant is_under_way(scene, rays, skyline, stops, covers, strip) and skyline.has_room_for(leg)
     invariant scene.is_skyline(
       skyline.levels,
       rays.left,

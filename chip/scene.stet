@@ -6,12 +6,12 @@ part proofs/scene
 import ./air { Air }
 import ./detail { Distance, is_sampled, sample_after, samples_between, total_samples }
 import ./fan { Fan, along, lanes }
-import ./ground { ground_height }
+import ./ground { ground_color, ground_height }
 import ./ladder { Rung, is_ladder, scale_at }
 import ./memory { TileMemory }
 import ./peaks { Peaks }
 import ./rays { Rays }
-import ./strip { Levels }
+import ./strip { Levels, is_backdrop }
 import ./view { Depth, View }
 
 pub data Scene {
@@ -30,8 +30,7 @@ pub spec fn Scene.is_consistent(self) -> Bool {
   @fan.fits(@view, @memory.columns, @memory.rows, @air.reach)
     and identical(@peaks.land, @memory.land)
     and is_ladder(@ladder, @view.width, @view.cell_size, @air)
-    and @backdrop.size == @view.height
-    and every color in @backdrop { color <= 0xff_ffff }
+    and is_backdrop(@backdrop, @view.height)
 }
 
 pub spec fn Scene.entry(self, column: Int) -> Int { @fan.entries.get(column) else 0 }
@@ -111,6 +110,30 @@ spec fn Scene.first_over(self, column: Int, row: Int, near: Int) -> Int {
     near
   } else {
     @first_over(column, row, near + 1)
+  }
+}
+
+pub spec fn Scene.color(self, column: Int, depth: Int) -> Int {
+  opaque
+  ground = ground_color(
+    @memory.land,
+    @x_at(column, depth),
+    @y_at(column, depth),
+    @is_coarse(column, depth),
+  )
+  @air.hazy(ground, depth)
+}
+
+pub spec fn Scene.is_ground(self, column: Int, row: Int) -> Bool {
+  @floor(column) <= row < @top(column)
+}
+
+// A pixel's color before any signpost is drawn. Rows count from the bottom.
+pub spec fn Scene.pixel(self, column: Int, row: Int) -> Int {
+  if @is_ground(column, row) {
+    @color(column, @depth_shown(column, row))
+  } else {
+    @backdrop.get(row) else 0
   }
 }
 

@@ -31,6 +31,9 @@ pub type Screen {
   panels: List<Panel>,
 }
   claim @panels.size == (@width + lanes - 1) / lanes
+  claim every panel in @panels {
+    panel.strip.height() == @height and panel.strip.has_no_marks()
+  }
   claim every pub method { @width == old @width and @height == old @height }
 
 pub spec fn Screen.is_for(self, view: View) -> Bool {
@@ -66,6 +69,7 @@ pub fn Screen.draw(
   spans = Spans.of(billboards)
   @panels.parallel_each((number, edit panel) => {
     invariant @panels.size == (scene.view.width + lanes - 1) / lanes
+    invariant every each in @panels { each.strip.height() == @height and each.strip.has_no_marks() }
     invariant every i in 0..number { @panels[i].tally.is_of(scene, i * lanes, (i + 1) * lanes) }
 
     panel.begin(u8(number), spans, billboards)
@@ -93,8 +97,13 @@ pub fn Screen.add_billboards(
   billboards: [Billboard],
   first: Size,
 ) {
+  proved require scene.is_consistent() and @is_for(scene.view)
+
   if first >= billboards.size { return }
   @panels.parallel_each((number, edit panel) => {
+    invariant @panels.size == (scene.view.width + lanes - 1) / lanes
+    invariant every each in @panels { each.strip.height() == @height and each.strip.has_no_marks() }
+
     panel.draw_billboards(number, scene, posts, billboards, first)
   })
 }
@@ -156,6 +165,11 @@ simd fn Panel.draw_billboards(
   billboards: [Billboard],
   first: Size,
 ) {
+  proved require scene.is_consistent()
+    and @strip.height() == scene.view.height
+    and @strip.has_no_marks()
+  claim @strip.height() == scene.view.height and @strip.has_no_marks() and @tally == old @tally
+
   simd.enable_gathers()
   for i, at in @crossing {
     if not (first <= at < billboards.size) { continue }

@@ -5,9 +5,10 @@
 
 part proofs/skyline
 
+import ./air { haze_blends }
 import ./fan { Lanes, lanes }
 import ./ladder { Projection }
-import ./memory { Spots }
+import ./memory { Spots, reads_own_color }
 import ./rays { Rays }
 import ./scene { Scene, coarse_rows_added, passes_over, shows_riser, skyline_ends, skyline_rises }
 import ./steps { Step, Steps, any_above, hop, locate_hop, step_at, step_in_run }
@@ -191,7 +192,10 @@ pub inline fn Skyline.cover(
 
 // Starts a span in the strip for each of the noted steps.
 pub inline fn Skyline.draw(edit self, scene: Scene, _left: Size, edit strip: Strip) {
-  proved require scene.is_consistent() and @follows(scene, _left)
+  proved require scene.is_consistent()
+    and @follows(scene, _left)
+    and has_spans(strip, scene, _left, @drawn())
+  claim has_spans(strip, scene, _left, @levels)
   claim @follows(scene, _left)
     and @levels == old @levels
     and @drawn() == @levels
@@ -203,6 +207,7 @@ pub inline fn Skyline.draw(edit self, scene: Scene, _left: Size, edit strip: Str
   while rises != 0 {
     invariant 0 <= next <= @steps and are_left(rises, @rises, next)
     invariant are_counted(scene, _left, @history[next], coarse_pixels, last_open)
+    invariant has_spans(strip, scene, _left, @history[next])
 
     i = rises.trailing_zeros()
     proof {
@@ -232,7 +237,18 @@ pub inline fn Skyline.draw(edit self, scene: Scene, _left: Size, edit strip: Str
       counts_step(scene, _left, k, before, after, addresses, depth, was_coarse[k], was_open[k])
     }
 
-    strip.start_spans(before, scene.ladder[depth].haze.over(scene.memory.colors_at(addresses)))
+    colors = scene.memory.colors_at(addresses)
+    hazy = scene.ladder[depth].haze.over(colors)
+    prove every k in 0..lanes {
+      before[k] <= after[k] <= @height
+        and (before[k] == after[k] or hazy[k] == scene.color(_left + k, depth))
+    } by {
+      colors_step(scene, _left, k, before, after, addresses, depth, colors[k])
+    }
+
+    spec unmarked = strip
+    strip.start_spans(before, hazy)
+    proof adds_spans(scene, _left, unmarked, strip, before, after, addresses, depth, hazy)
   }
 
   proof {

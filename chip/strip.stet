@@ -4,6 +4,8 @@
 // The march doesn't write pixels. It marks the row where each span of ground starts, and one sweep
 // then writes every pixel once, in the color of the last mark under it.
 
+part proofs/strip
+
 import cpu/simd
 import ./fan { Lanes, lanes }
 import ./view { ScreenSide, max_screen_side }
@@ -12,46 +14,143 @@ import ./view { ScreenSide, max_screen_side }
 pub type Levels = [u32; lanes]
 
 // These flags go above a color's 24 bits.
-const starts_span: u32 = 1 << 31
+pub const starts_span: u32 = 1 << 31
 pub const is_sprite: u32 = 1 << 30
 
 // The rows under `swept` hold pixels. Those above it are all backdrop, and hold leftovers from
 // earlier frames. One spare row takes the marks of columns that are full.
-pub type Strip { cells: List<u32>, floor: Levels = [0; lanes], swept: Size }
+pub type Strip {
+  cells: List<u32>,
+  pub readonly floor: Levels = [0; lanes],
+  pub readonly swept: Size,
+}
+  claim @cells.size % lanes == 0 and lanes < @cells.size <= (max_screen_side + 1) * lanes
+
+pub spec fn Strip.height(self) -> Int { @cells.size / lanes - 1 }
+
+spec fn Strip.cell(self, level: Int, k: Int) -> u32 { @cells.get(level * lanes + k) else 0 }
+
+// What the screen shows at a place, given the backdrop.
+pub spec fn Strip.pixel(self, level: Int, k: Int, backdrop: [u32]) -> u32 {
+  if level < @swept { @cell(level, k) } else { backdrop.get(level) else 0 }
+}
+
+// The color of the span that a place is in.
+pub spec fn Strip.span_color(self, level: Int, k: Int) -> Int {
+  opaque
+  if level < 0 { return 0 }
+  if @cell(level, k) >= starts_span {
+    @cell(level, k) - starts_span
+  } else {
+    @span_color(level - 1, k)
+  }
+}
+
+pub spec fn Strip.has_no_marks(self) -> Bool {
+  every i in 0..@cells.size - lanes { @cells[i] < starts_span }
+}
+
+pub spec fn Strip.has_no_marks_over(self, skyline: Levels) -> Bool {
+  every i in 0..@cells.size - lanes { i / lanes <= skyline[i % lanes] or @cells[i] < starts_span }
+}
 
 pub fn Strip.new(height: ScreenSide) -> Strip {
+  claim result.height() == height and result.has_no_marks()
+
   Strip { cells: List.filled((height + 1) * lanes, 0), swept: 0 }
 }
 
 // Starts a span at the top of each column. A column that doesn't rise gets the mark again later.
 pub inline fn Strip.start_spans(edit self, skyline: Levels, colors: Lanes) {
+  proved require @has_no_marks_over(skyline)
+  proved require every k in 0..lanes { skyline[k] <= @height() and colors[k] <= 0xff_ffff }
+
   // Nothing under a column's skyline is drawn again.
   claim @cells.size == old @cells.size
   claim every i in 0..@cells.size {
     if i / lanes < skyline[i % lanes] <= max_screen_side { @cells[i] == (old @cells)[i] }
   }
 
+  // The spans under it keep their colors, and the new one runs up from there.
+  claim @has_no_marks_over(skyline)
+  claim every k in 0..lanes {
+    every level in 0..@height() {
+      @span_color(level, k)
+        == if level < skyline[k] { (old self).span_color(level, k) } else { Int(colors[k]) }
+    }
+  } by {
+    spans_after_mark(old self, self, k, skyline[k], colors[k], level)
+  }
+
   simd.enable_gathers()
+  spec before = @cells
   var marks = colors, places = skyline
   for k in 0..lanes { marks[k] |= starts_span }
   for k in 0..lanes { places[k] = skyline[k] *% lanes +% u32(k) }
-  for k in 0..lanes { @cells[places[k]] = marks[k] }
+  prove every k in 0..lanes {
+    marks[k] == colors[k] + starts_span and places[k] == skyline[k] * lanes + k
+  }
+
+  for k in 0..lanes {
+    invariant @cells.size == before.size
+    invariant every i in 0..@cells.size {
+      @cells[i]
+        == if i % lanes < k and i / lanes == skyline[i % lanes] {
+          marks[i % lanes]
+        } else {
+          before[i]
+        }
+    }
+
+    @cells[places[k]] = marks[k]
+  }
 }
 
 // Writes each column's ground, from its floor up to its skyline, with backdrop under and over that.
 // The backdrop has a color for each level.
 pub inline fn Strip.sweep(edit self, floor: Levels, skyline: Levels, backdrop: [u32]) {
+  proved require @has_no_marks_over(skyline) and is_backdrop(backdrop, @height())
+
+  // Each pixel is the color of its span or else backdrop, and nothing is left of an earlier frame.
+  claim @height() == old @height() and @floor == floor and @has_no_marks()
+  claim every k in 0..lanes {
+    every level in 0..@height() {
+      @pixel(level, k, backdrop) == (old self).swept_color(level, k, floor, skyline, backdrop)
+    }
+  }
+
   // A column's last mark may be on its skyline, and mustn't be left for the next frame.
+  spec marked = self
   var end = u32(0)
   for k in 0..lanes { end = max(end, skyline[k]) }
   @swept = min(Int(end) + 1, backdrop.size)
   @floor = floor
 
   var ground = [u32(0); lanes]
+  proof unfold marked.span_color(-1, 0)
   for level, behind in backdrop[..@swept] {
+    invariant @cells.size == marked.cells.size
+      and @floor == floor
+      and @swept == min(end + 1, backdrop.size)
+    invariant every k in 0..lanes {
+      ground[k] == marked.span_color(level - 1, k) and ground[k] < starts_span
+    }
+
+    invariant every i in level * lanes..@cells.size { @cells[i] == marked.cells[i] }
+    invariant every i in 0..level * lanes {
+      @cells[i] < starts_span
+        and @cells[i] == marked.swept_color(i / lanes, i % lanes, floor, skyline, backdrop)
+    }
+
     var row = @row(level)
     for k in 0..lanes {
       ground[k] = if row[k] >= starts_span { row[k] ^ starts_span } else { ground[k] }
+    }
+
+    prove every k in 0..lanes {
+      ground[k] == marked.span_color(level, k) and ground[k] < starts_span
+    } by {
+      unfold marked.span_color(level, k)
     }
 
     for k in 0..lanes {
@@ -62,21 +161,67 @@ pub inline fn Strip.sweep(edit self, floor: Levels, skyline: Levels, backdrop: [
       }
     }
 
+    prove every k in 0..lanes {
+      row[k] < starts_span and row[k] == marked.swept_color(level, k, floor, skyline, backdrop)
+    }
+
     @put_row(level, row)
   }
 }
 
+pub spec fn Strip.swept_color(
+  self,
+  level: Int,
+  k: Int,
+  floor: Levels,
+  skyline: Levels,
+  backdrop: [u32],
+) -> Int {
+  require 0 <= k < lanes
+
+  if floor[k] <= level < skyline[k] { @span_color(level, k) } else { backdrop.get(level) else 0 }
+}
+
+pub spec fn is_backdrop(colors: [u32], height: Int) -> Bool {
+  colors.size == height and every color in colors { color <= 0xff_ffff }
+}
+
 // Writes out the backdrop up to a level, so that sprites can be drawn on it.
 pub inline fn Strip.extend(edit self, end: Size, backdrop: [u32]) {
-  for level in @swept..end { @put_row(level, [backdrop[level]; lanes]) }
+  proved require @has_no_marks() and is_backdrop(backdrop, @height())
+  claim @height() == old @height() and @floor == old @floor and @has_no_marks() and @swept >= end
+  claim every k in 0..lanes {
+    every level in 0..@height() {
+      @pixel(level, k, backdrop) == (old self).pixel(level, k, backdrop)
+    }
+  }
+
+  spec before = self
+  for level in @swept..end {
+    invariant @cells.size == before.cells.size and @floor == before.floor and @swept == before.swept
+    invariant every i in 0..@cells.size - lanes {
+      @cells[i] == if @swept <= i / lanes < level { backdrop[i / lanes] } else { before.cells[i] }
+    }
+
+    @put_row(level, [backdrop[level]; lanes])
+  }
+
   @swept = max(@swept, end)
 }
 
 // Returns whether the ground under a cover fills the rows from bottom to top, in each column whose
 // mask is all ones.
 pub inline fn Strip.hides(self, masks: Lanes, bottom: Size, top: Size, cover: Levels) -> Bool {
+  proved require bottom <= max_screen_side and top <= max_screen_side
+  claim if result {
+    every k in 0..lanes { masks[k] == 0 or (@floor[k] <= bottom and top <= cover[k]) }
+  }
+
   var gaps = u32(0)
   for k in 0..lanes {
+    invariant gaps != 0
+      or every j in 0..k { masks[j] == 0 or (@floor[j] <= bottom and top <= cover[j]) }
+
     has_gap = (u32.wrap(bottom) < @floor[k]) | (u32.wrap(top) > cover[k])
     gaps |= if has_gap & (masks[k] != 0) { u32(1) << k } else { 0 }
   }
@@ -87,6 +232,11 @@ pub inline fn Strip.hides(self, masks: Lanes, bottom: Size, top: Size, cover: Le
 // Draws those colors that have the `is_sprite` flag, except over an earlier sprite or the ground
 // that's under the cover. Returns whether it drew any.
 pub inline fn Strip.draw_sprite_row(edit self, level: Size, colors: Lanes, cover: Levels) -> Bool {
+  proved require every k in 0..lanes { colors[k] < starts_span }
+  claim @floor == old @floor
+    and @swept == old @swept
+    and (@has_no_marks() or not (old self).has_no_marks())
+
   // A sprite's pixel is drawn just where nothing nearer is, and every other pixel stays as it was.
   claim @cells.size == old @cells.size
   claim every i in 0..@cells.size {
@@ -111,6 +261,10 @@ pub inline fn Strip.draw_sprite_row(edit self, level: Size, colors: Lanes, cover
 
 // Returns a row's pixels, given the backdrop at that level.
 pub inline fn Strip.pixels(self, level: Size, backdrop: u32) -> Lanes {
+  claim every k in 0..lanes {
+    result[k] == if level < @swept { @cell(level, k) } else { backdrop }
+  }
+
   var row = [backdrop; lanes]
   if level < @swept { row = @row(level) }
   row
@@ -119,6 +273,8 @@ pub inline fn Strip.pixels(self, level: Size, backdrop: u32) -> Lanes {
 pub inline fn Strip.prefetch(self, level: Int) { @cells.prefetch(min(level, @swept) * lanes) }
 
 inline fn Strip.row(self, level: Size) -> Lanes {
+  claim every k in 0..lanes { result[k] == @cell(level, k) }
+
   var row = [u32(0); lanes]
   cells = @cells.chunk(level, lanes)
   for k in 0..lanes { row[k] = cells[k] }
@@ -126,6 +282,11 @@ inline fn Strip.row(self, level: Size) -> Lanes {
 }
 
 inline fn Strip.put_row(edit self, level: Size, row: Lanes) {
+  claim @cells.size == old @cells.size and @floor == old @floor and @swept == old @swept
+  claim every i in 0..@cells.size {
+    @cells[i] == if i / lanes == level { row[i % lanes] } else { (old @cells)[i] }
+  }
+
   edit cells = @cells.chunk(level, lanes)
   for k in 0..lanes { cells[k] = row[k] }
 }

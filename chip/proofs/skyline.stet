@@ -248,3 +248,83 @@ proof fn adds_cover(
     skyline_rises(scene, left + k, stops[covers.size], depth)
   }
 }
+
+// Says that each row of a strip under these levels is in a span of its own sample's color.
+pub spec fn has_spans(strip: Strip, scene: Scene, left: Int, levels: Levels) -> Bool {
+  strip.height() == scene.view.height and strip.has_no_marks_over(levels) and every k in 0..lanes {
+    every row in scene.floor(left + k)..Int(levels[k]) {
+      strip.span_color(row, k) == scene.color(left + k, scene.depth_shown(left + k, row))
+    }
+  }
+}
+
+proof fn colors_step(
+  scene: Scene,
+  left: Int,
+  k: Int,
+  before: Levels,
+  after: Levels,
+  addresses: Lanes,
+  depth: u32,
+  color: u32,
+) {
+  require scene.is_consistent(),
+    0 <= k < lanes,
+    is_noted(scene, left, before, after, addresses, depth),
+    depth < scene.ladder.size
+  require scene.memory.is_color_of(addresses[k], color % 0x100_0000)
+  claim before[k] <= after[k] <= scene.view.height
+  claim before[k] == after[k] or scene.ladder[depth].haze.mix(color) == scene.color(left + k, depth)
+
+  spec column = left + k
+  unfold is_noted(scene, left, before, after, addresses, depth)
+  skyline_rises(scene, column, depth - 1, depth)
+  if before[k] < after[k] {
+    shows_riser(scene, column, before[k], depth, 1)
+    reads_own_color(
+      scene.memory,
+      addresses[k],
+      scene.x_at(column, depth),
+      scene.y_at(column, depth),
+      color % 0x100_0000,
+    )
+    haze_blends(scene.air, scene.ladder[depth].haze, depth, color)
+    unfold scene.color(column, depth)
+  }
+}
+
+proof fn adds_spans(
+  scene: Scene,
+  left: Int,
+  unmarked: Strip,
+  marked: Strip,
+  before: Levels,
+  after: Levels,
+  addresses: Lanes,
+  depth: u32,
+  colors: Lanes,
+) {
+  require is_noted(scene, left, before, after, addresses, depth),
+    has_spans(unmarked, scene, left, before)
+  require marked.height() == unmarked.height(), marked.has_no_marks_over(before)
+  require every k in 0..lanes {
+    before[k] <= after[k] <= scene.view.height
+      and (before[k] == after[k] or colors[k] == scene.color(left + k, depth))
+  }
+
+  require every k in 0..lanes {
+    every row in 0..marked.height() {
+      marked.span_color(row, k)
+        == if row < before[k] { unmarked.span_color(row, k) } else { Int(colors[k]) }
+    }
+  }
+
+  claim has_spans(marked, scene, left, after)
+
+  unfold is_noted(scene, left, before, after, addresses, depth)
+  prove every k in 0..lanes {
+    every row in Int(before[k])..Int(after[k]) { scene.depth_shown(left + k, row) == depth }
+  } by {
+    shows_riser(scene, left + k, row, depth, 1)
+  }
+}
