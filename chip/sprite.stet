@@ -35,6 +35,13 @@ pub type Sprite {
   palette: [u32; 4]?,
   words: List<u32>,
 } where words.size == if palette is none { width * height } else { (width * height).ceil_div(16) }
+  claim if @palette is some(texels) {
+    every texel in texels { is_texel(texel) }
+  } else {
+    every texel in @words { is_texel(texel) }
+  }
+
+spec fn is_texel(texel: u32) -> Bool { texel == 0 or is_sprite <= texel <= is_sprite + 0xff_ffff }
 
 // A signboard's palette has these, in this order.
 type Shade = clear | wooden | painted | inked
@@ -79,8 +86,26 @@ fn shade_at(glyphs: [font.Glyph], width: Size, x: Size, y: Size) -> Shade {
   if is_inked { :inked } else { :painted }
 }
 
+// What claims call a pixel's texel.
+pub spec fn Sprite.texel(self, x: Int, y: Int) -> u32 {
+  opaque
+
+  claim result == 0 or is_sprite <= result <= is_sprite + 0xff_ffff
+
+  at = y * @width + x
+  if at < 0 { return 0 }
+  if @palette is some(palette) {
+    palette[((@words.get(at / 16) else 0) >> (at % 16 * 2)) & 3]
+  } else {
+    @words.get(at) else 0
+  }
+}
+
 pub fn Sprite.pixel(self, x: Size, y: Size) -> Color? {
   require x < @width, y < @height
+  claim (result is none) == (@texel(x, y) == 0) and (result else 0) == @texel(x, y) & 0xff_ffff by {
+    unfold @texel(x, y)
+  }
 
   at = y * @width + x
   texel = match @palette {
@@ -93,6 +118,12 @@ pub fn Sprite.pixel(self, x: Size, y: Size) -> Color? {
 
 // Returns the texels at some columns of a row.
 internal inline fn Sprite.texels(self, columns: Lanes, y: Size) -> Lanes {
+  claim every k in 0..lanes {
+    if columns[k] < @width and y < @height { result[k] == @texel(columns[k], y) }
+  } by {
+    unfold @texel(columns[k], y)
+  }
+
   simd.enable_gathers()
   var places = columns, texels = columns
   for k in 0..lanes { places[k] +%= u32(y * @width) }

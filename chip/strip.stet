@@ -246,9 +246,21 @@ pub inline fn Strip.draw_sprite_row(edit self, level: Size, colors: Lanes, cover
     @cells[i] == if is_drawn { colors[k] } else { before }
   }
 
+  claim result == any k in 0..lanes { (old self).takes_sprite(level, k, colors[k], cover[k]) }
+
   var row = @row(level), drawn = u32(0)
   at = u32(level)
   for k in 0..lanes {
+    invariant (drawn != 0) == any j in 0..k { @takes_sprite(level, j, colors[j], cover[j]) }
+    invariant every j in 0..lanes {
+      row[j]
+        == if j < k and @takes_sprite(level, j, colors[j], cover[j]) {
+          colors[j]
+        } else {
+          @cell(level, j)
+        }
+    }
+
     is_clear = (at < @floor[k]) | (at >= cover[k])
     shows = is_clear & (colors[k] >= is_sprite) & (row[k] < is_sprite)
     row[k] = if shows { colors[k] } else { row[k] }

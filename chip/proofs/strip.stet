@@ -15,3 +15,9 @@ proof fn spans_after_mark(before: Strip, after: Strip, k: Int, top: Int, color: 
   unfold before.span_color(level, k)
   if level >= 0 { spans_after_mark(before, after, k, top, color, level - 1) }
 }
+
+pub spec fn Strip.takes_sprite(self, level: Int, k: Int, color: Int, cover: Int) -> Bool {
+  require 0 <= k < lanes
+
+  color >= is_sprite and @cell(level, k) < is_sprite and not (@floor[k] <= level < cover)
+}
