@@ -4,7 +4,7 @@ pub module
 
 import parallel
 import ./chip/air { Air }
-import ./chip/billboard { affordable_billboards }
+import ./chip/billboard { affordable_billboards, more_cost_more }
 import ./chip/color
 import ./chip/cycles
 import ./chip/detail { Plan, affordable_plan }
@@ -16,6 +16,7 @@ import ./chip/loader { Loader, cells_per_tile }
 import ./chip/memory { TileMemory }
 import ./chip/path
 import ./chip/peaks { Peaks }
+import ./chip/picture { Picture }
 import ./chip/scene { Scene }
 import ./chip/screen { Screen }
 import ./chip/signposts { Post, Posts }
@@ -172,12 +173,15 @@ pub fn Machine.draw(edit self, camera: Camera) -> Frame fails BadCamera {
     backdrop,
   }
 
-  tally = @screen.draw(scene, @posts, billboards, certain)
+  picture = Picture { scene, posts: @posts, billboards }
+  tally = @screen.draw(picture, certain)
   terrain_cycles = screen_cycles + tally.samples * cycles.per_sample
 
   // The others get whatever the terrain turned out not to need.
   (drawn, sprite_cycles) = affordable_billboards(billboards, @specs.cycle_budget - terrain_cycles)
-  @screen.add_billboards(scene, @posts, billboards[..drawn], certain)
+  proof if drawn < certain { more_cost_more(billboards, drawn + 1, certain) }
+  @screen.add_billboards(picture, certain, drawn)
+  shown_signposts = @screen.shown(picture, drawn)
 
   (pixels, tiles_loaded) =
     scan_and_load(@screen, backdrop, edit @loader, edit @memory, @land, view, @specs)
@@ -188,7 +192,7 @@ pub fn Machine.draw(edit self, camera: Camera) -> Frame fails BadCamera {
     cycles: terrain_cycles + sprite_cycles,
     terrain_pixels: tally.terrain_pixels,
     tiles_loaded,
-    shown_signposts: @screen.shown(billboards),
+    shown_signposts,
     sacrifice: Sacrifice {
       full_detail_distance: plan.sharp,
       skipped_samples: Plan.new(entries, exits, @specs.view_distance).samples - plan.samples,

@@ -36,7 +36,9 @@ pub spec fn Air.is_haze_at(self, tint: Tint, depth: Int) -> Bool {
 
 // What claims call a color that's seen through the haze.
 pub spec fn Air.hazy(self, color: Int, depth: Int) -> Int {
-  blended(color, @haze, depth * 256 / @reach)
+  claim if 0 <= color <= 0xff_ffff { 0 <= result <= 0xff_ffff }
+
+  blended(color, @haze, (depth * 256 / @reach).clamp(0, 256))
 }
 
 pub proof fn haze_blends(air: Air, tint: Tint, depth: Int, color: u32) {

@@ -96,17 +96,37 @@ pub spec fn are_nearest_first(billboards: [Billboard]) -> Bool {
   }
 }
 
+// What claims call the cycles that some billboards take.
+pub spec fn cycles_for(billboards: [Billboard]) -> Int {
+  billboards.sum(billboard => billboard.cycles())
+}
+
+pub spec fn Billboard.cycles(self) -> Int {
+  opaque
+
+  claim result > 0
+
+  32 + 2 * (Int(@across.end) - @across.first) * (Int(@down.end) - @down.first)
+}
+
 fn Billboard.cost(self) -> Size {
+  claim result == @cycles() by { unfold @cycles() }
+
   cycles.for_sprite(@across.end - @across.first, @down.end - @down.first)
 }
 
 // Returns how many of the first billboards fit in a number of cycles, and the cycles that they
 // take.
-pub fn affordable_billboards(billboards: [Billboard], allowance: Size) -> (Size, Size) {
+pub fn affordable_billboards(billboards: [Billboard], allowance: Int) -> (Size, Size) {
+  proved require allowance >= 0
   claim result.0 <= billboards.size and result.1 <= allowance
+  claim result.1 == cycles_for(billboards[..result.0])
+  claim result.0 == billboards.size or cycles_for(billboards[..result.0 + 1]) > allowance
 
   var spent = 0
   for count, billboard in billboards {
+    invariant spent == cycles_for(billboards[..count]) and 0 <= spent <= allowance
+
     if billboard.cost() > allowance - spent { return (count, spent) }
     spent += billboard.cost()
   }

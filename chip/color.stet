@@ -25,6 +25,15 @@ pub type Tint { kept: u32, outer: u32, middle: u32 }
 // What claims call a blend, which works on each channel by itself.
 pub spec fn blended(from: Int, to: Int, share: Int) -> Int {
   opaque
+
+  claim if 0 <= from <= 0xff_ffff and 0 <= to <= 0xff_ffff and 0 <= share <= 256 {
+    0 <= result <= 0xff_ffff
+  } by {
+    stays_between(from / 0x1_0000, to / 0x1_0000, share, 0, 255)
+    stays_between(from / 0x100 % 0x100, to / 0x100 % 0x100, share, 0, 255)
+    stays_between(from % 0x100, to % 0x100, share, 0, 255)
+  }
+
   mixed_channel(from / 0x1_0000, to / 0x1_0000, share) * 0x1_0000
     + mixed_channel(from / 0x100 % 0x100, to / 0x100 % 0x100, share) * 0x100
     + mixed_channel(from % 0x100, to % 0x100, share)

@@ -28,6 +28,9 @@ pub spec fn ground_color(land: Landscape, x: Int, y: Int, is_coarse: Bool) -> In
 // A point of a coarse copy has the mean color of the 4 by 4 cells that start there.
 pub spec fn point_color(land: Landscape, x: Int, y: Int, is_coarse: Bool) -> Int {
   opaque
+
+  claim 0 <= result <= 0xff_ffff
+
   if not is_coarse { return land.cell_color(x, y) }
   square_total(land, x, y, 16) / 16 * 0x1_0000
     + square_total(land, x, y, 8) / 16 * 0x100

@@ -1,16 +1,22 @@
 // The screen, as strips that are drawn on all cores and then read out row by row.
 
+part proofs/screen
+
 import masks
 import cpu/simd
-import ./billboard { Billboard, are_nearest_first }
+import ./billboard { Billboard, are_nearest_first, goes_in }
 import ./color { Color }
 import ./detail { total_samples }
 import ./fan { lanes }
 import ./frame { many_pixels }
 import ./march { Tally, march }
-import ./scene { Scene, takes_no_more }
-import ./signposts { Posts }
-import ./skyline { are_rising }
+import ./picture {
+  Picture, adds_billboard, cover_is_nearer_ground, flag_marks_sprite, has_no_sprites,
+  shows_in_either, shows_only_where_it_crosses, skips_billboards,
+}
+import ./scene { takes_no_more }
+import ./skyline { has_bit, lowest_bit, no_bits }
+import ./sprite { Sprite }
 import ./strip { Levels, Strip }
 import ./view { Depth, ScreenSide, View, depth_step }
 
@@ -48,38 +54,41 @@ pub fn Screen.new(width: ScreenSide, height: ScreenSide) -> Screen {
   }
 }
 
+// Says that the screen has a picture, with this many of its billboards.
+pub spec fn Screen.has(self, picture: Picture, drawn: Int) -> Bool {
+  @is_for(picture.scene.view)
+    and every number, panel in @panels { panel.has(picture, number, drawn) }
+}
+
 // Draws the terrain, and the first `certain` billboards. The others can be added afterward.
-pub fn Screen.draw(
-  edit self,
-  scene: Scene,
-  posts: Posts,
-  billboards: [Billboard],
-  certain: Size,
-) -> Tally {
-  proved require scene.is_consistent() and @is_for(scene.view) and are_nearest_first(billboards)
-  claim result.is_of(scene, 0, scene.fan.exits.size)
+pub fn Screen.draw(edit self, picture: Picture, certain: Size) -> Tally {
+  spec fan = picture.scene.fan
+  spec sharp = picture.scene.sharp
+  proved require picture.scene.is_consistent() and @is_for(picture.scene.view)
+  proved require are_nearest_first(picture.billboards) and certain <= picture.billboards.size
+  claim @has(picture, certain) and result.is_of(picture.scene, 0, fan.exits.size)
 
   // The march takes no more samples than its plan.
-  claim result.samples
-      <= total_samples(scene.fan.exits, scene.sharp)
-        - total_samples(scene.fan.entries, scene.sharp) by {
-    takes_no_more(scene, scene.fan.exits.size)
+  claim result.samples <= total_samples(fan.exits, sharp) - total_samples(fan.entries, sharp) by {
+    takes_no_more(picture.scene, fan.exits.size)
   }
 
-  spans = Spans.of(billboards)
+  spans = Spans.of(picture.billboards)
   @panels.parallel_each((number, edit panel) => {
-    invariant @panels.size == (scene.view.width + lanes - 1) / lanes
+    invariant @panels.size == (@width + lanes - 1) / lanes
     invariant every each in @panels { each.strip.height() == @height and each.strip.has_no_marks() }
-    invariant every i in 0..number { @panels[i].tally.is_of(scene, i * lanes, (i + 1) * lanes) }
+    invariant every i in 0..number {
+      @panels[i].has(picture, i, certain)
+        and @panels[i].tally.is_of(picture.scene, i * lanes, (i + 1) * lanes)
+    }
 
-    panel.begin(u8(number), spans, billboards)
-    panel.tally = march(scene, number, panel.depths, edit panel.covers, edit panel.strip)
-    panel.draw_billboards(number, scene, posts, billboards[..certain], 0)
+    panel.draw_terrain(picture, number, spans)
+    panel.draw_billboards(picture, number, 0, certain)
   })
 
   var total = Tally {}
   for number, panel in @panels {
-    invariant total.is_of(scene, 0, number * lanes)
+    invariant total.is_of(picture.scene, 0, number * lanes)
 
     total.samples += panel.tally.samples
     total.terrain_pixels += panel.tally.terrain_pixels
@@ -89,22 +98,22 @@ pub fn Screen.draw(
   total
 }
 
-// Draws the billboards from `first` on.
-pub fn Screen.add_billboards(
-  edit self,
-  scene: Scene,
-  posts: Posts,
-  billboards: [Billboard],
-  first: Size,
-) {
-  proved require scene.is_consistent() and @is_for(scene.view)
+// Draws the billboards from `first` up to `end`.
+pub fn Screen.add_billboards(edit self, picture: Picture, first: Size, end: Size) {
+  proved require picture.scene.is_consistent()
+    and @has(picture, first)
+    and first <= end <= picture.billboards.size
+  claim @has(picture, end)
 
-  if first >= billboards.size { return }
+  if first == end { return }
   @panels.parallel_each((number, edit panel) => {
-    invariant @panels.size == (scene.view.width + lanes - 1) / lanes
+    invariant @panels.size == (@width + lanes - 1) / lanes
     invariant every each in @panels { each.strip.height() == @height and each.strip.has_no_marks() }
+    invariant every i, each in @panels {
+      each.has(picture, i, if i < number { end } else { first })
+    }
 
-    panel.draw_billboards(number, scene, posts, billboards, first)
+    panel.draw_billboards(picture, number, first, end)
   })
 }
 
@@ -114,88 +123,155 @@ data Spans { firsts: List<u8>, lasts: List<u8> }
 const block = 64
 
 fn Spans.of(billboards: [Billboard]) -> Spans {
+  claim result.are_of(billboards)
+
   size = billboards.size.round_up(block)
   var spans = Spans { firsts: List.filled(size, 1), lasts: List.filled(size, 0) }
-  for i, billboard in billboards { (spans.firsts[i], spans.lasts[i]) = billboard.strips() }
+  for i, billboard in billboards {
+    invariant spans.firsts.size == size and spans.are_of(billboards[..i])
+
+    (spans.firsts[i], spans.lasts[i]) = billboard.strips()
+  }
+
   spans
 }
 
-// Finds the billboards that cross this panel.
-simd fn Panel.begin(edit self, number: u8, spans: Spans, billboards: [Billboard]) {
-  proved require are_nearest_first(billboards)
-  claim are_rising(@depths) and @covers.size == 0
+fn Panel.draw_terrain(edit self, picture: Picture, number: Size, spans: Spans) {
+  proved require picture.scene.is_consistent()
+    and are_nearest_first(picture.billboards)
+    and spans.are_of(picture.billboards)
+  proved require @strip.height() == picture.scene.view.height and @strip.has_no_marks()
+  claim @strip.height() == picture.scene.view.height and @strip.has_no_marks()
+  claim @has(picture, number, 0)
+    and @tally.is_of(picture.scene, number * lanes, (number + 1) * lanes)
 
-  @crossing.clear()
+  find_crossing(picture, u8(number), spans, edit @crossing)
   @depths.clear()
   @covers.clear()
   @shown.clear()
+  for i, at in @crossing {
+    invariant @depths.size == i and every j in 0..i {
+      @depths[j] == picture.billboards[@crossing[j]].ahead / depth_step
+    }
+
+    @depths.push(picture.billboards[at].depth())
+  }
+
+  @tally = march(picture.scene, number, @depths, edit @covers, edit @strip)
+  prove has_pixels(@strip, picture, number, 0) by { has_terrain(@strip, picture, number) }
+  proof unfold @has(picture, number, 0)
+}
+
+// Lists the billboards that cross a strip.
+simd fn find_crossing(_picture: Picture, number: u8, spans: Spans, edit crossing: List<Size>) {
+  proved require spans.are_of(_picture.billboards)
+  claim are_crossing(crossing, _picture, number, _picture.billboards.size)
+
+  crossing.clear()
   for i in 0..spans.firsts.size / block {
-    invariant are_ascending(@crossing, i * block)
+    invariant are_crossing(crossing, _picture, number, i * block)
 
     (firsts, lasts) = (spans.firsts.chunk(i, block), spans.lasts.chunk(i, block))
     var found = masks.bitmask_x64(k => (firsts[k] <= number) & (number <= lasts[k]))
-    while found != 0 {
-      invariant are_ascending(@crossing, i * block + found.trailing_zeros())
+    prove every k in 0..block { has_bit(found, k) == _picture.crosses(i * block + k, number) } by {
+      unfold has_bit(found, k)
+    }
 
-      @crossing.push(i * block + found.trailing_zeros())
+    spec var next = 0
+    while found != 0 {
+      invariant 0 <= next <= block and are_crossing(crossing, _picture, number, i * block + next)
+      invariant every k in 0..block {
+        has_bit(found, k) == (k >= next and _picture.crosses(i * block + k, number))
+      }
+
+      proof {
+        lowest_bit(found)
+        adds_crossing(crossing, _picture, number, i * block, next, found.trailing_zeros())
+      }
+
+      spec next = found.trailing_zeros() + 1
+      crossing.push(i * block + found.trailing_zeros())
       found &= found - 1
     }
-  }
 
-  for i, at in @crossing {
-    invariant @depths.size == i and every j in 0..i {
-      @crossing[j] < billboards.size and @depths[j] == billboards[@crossing[j]].ahead / depth_step
+    proof no_bits()
+    prove every at in i * block + next..(i + 1) * block { not _picture.crosses(at, number) } by {
+      prove not has_bit(found, at - i * block)
     }
-
-    @depths.push(billboards[at].depth())
   }
 }
 
-spec fn are_ascending(positions: [Size], end: Int) -> Bool {
-  every j in 0..positions.size {
-    positions[j] < end and every i in 0..j { positions[i] < positions[j] }
-  }
-}
-
-simd fn Panel.draw_billboards(
-  edit self,
-  number: Size,
-  scene: Scene,
-  posts: Posts,
-  billboards: [Billboard],
-  first: Size,
-) {
-  proved require scene.is_consistent()
-    and @strip.height() == scene.view.height
+// Draws those of the billboards from `first` up to `end` that cross this panel.
+simd fn Panel.draw_billboards(edit self, picture: Picture, number: Size, first: Size, end: Size) {
+  proved require picture.scene.is_consistent()
+    and @has(picture, number, first)
+    and first <= end <= picture.billboards.size
+  proved require @strip.height() == picture.scene.view.height and @strip.has_no_marks()
+  claim @strip.height() == picture.scene.view.height
     and @strip.has_no_marks()
-  claim @strip.height() == scene.view.height and @strip.has_no_marks() and @tally == old @tally
+    and @tally == old @tally
+  claim @has(picture, number, end)
 
   simd.enable_gathers()
+  proof unfold @has(picture, number, first)
+  spec floor = @strip.floor
+  spec var drawn = first
   for i, at in @crossing {
-    if not (first <= at < billboards.size) { continue }
-    billboard = billboards[at]
-    if billboard.draw(
-      posts.sprite(billboard.index),
-      scene.air,
-      scene.backdrop,
-      @covers[i],
-      number,
-      edit @strip,
-    ) {
-      @shown.push(at)
+    invariant @strip.height() == picture.scene.view.height
+      and @strip.has_no_marks()
+      and @strip.floor == floor
+    invariant first <= drawn <= end
+      and has_pixels(@strip, picture, number, drawn)
+      and are_shown(@shown, picture, number, drawn)
+    invariant every j in 0..@crossing.size {
+      if first <= @crossing[j] < end { (@crossing[j] < drawn) == (j < i) }
     }
+
+    if not (first <= at < end) { continue }
+    proof skips_others(@strip, @shown, picture, number, drawn, at)
+    spec (before, shown_before) = (@strip, @shown)
+    (billboard, scene) = (picture.billboards[at], picture.scene)
+    sprite = picture.posts.sprite(billboard.index)
+    shows = billboard.draw(sprite, scene.air, scene.backdrop, @covers[i], number, edit @strip)
+    proof draws_billboard(before, @strip, picture, number, at, sprite, @covers[i], shows)
+    if shows { @shown.push(at) }
+    spec drawn = at + 1
   }
+
+  proof skips_others(@strip, @shown, picture, number, drawn, end)
+  proof unfold @has(picture, number, end)
 }
 
 // Returns the caller's index of each billboard that has a pixel in the picture.
-pub fn Screen.shown(self, billboards: [Billboard]) -> List<Size> {
-  var shows = List.filled(billboards.size, false), indexes = List<Size>()
-  for panel in @panels {
-    for at in panel.shown { shows[at] = true }
+pub fn Screen.shown(self, picture: Picture, drawn: Size) -> List<Size> {
+  proved require @has(picture, drawn) and drawn <= picture.billboards.size
+  claim result == picture.shown(drawn)
+
+  var shows = List.filled(drawn, false), indexes = List<Size>()
+  prove every at in 0..drawn { not picture.shows(at, 0, 0) } by { unfold picture.shows(at, 0, 0) }
+  for number, panel in @panels {
+    invariant shows.size == drawn
+      and every at in 0..drawn { shows[at] == picture.shows(at, 0, number * lanes) }
+
+    proof unfold panel.has(picture, number, drawn)
+    for i, found in panel.shown {
+      invariant shows.size == drawn
+      invariant every at in 0..drawn {
+        shows[at] == (picture.shows(at, 0, number * lanes) or panel.shown[..i].has(at))
+      }
+
+      shows[found] = true
+    }
+
+    prove every at in 0..drawn { shows[at] == picture.shows(at, 0, (number + 1) * lanes) } by {
+      shows_in_either(picture, at, number * lanes, (number + 1) * lanes)
+    }
   }
 
-  for at, billboard in billboards {
-    if shows[at] { indexes.push(billboard.index) }
+  for at in 0..drawn {
+    invariant indexes == picture.shown(at)
+
+    if shows[at] { indexes.push(picture.billboards[at].index) }
   }
 
   indexes

@@ -68,6 +68,10 @@ pub fn Posts.new(
 
 pub fn Posts.sprite(self, index: Size) -> read Sprite { @all[index].sprite }
 
+pub spec fn Posts.sprite_at(self, index: Int) -> Sprite? {
+  if 0 <= index < @all.size { @all[index].sprite } else { none }
+}
+
 // Returns the indexes of some signposts, which include all that are in view.
 simd fn Posts.near_view(self, view: View, reach: Depth) -> List<Size> {
   (x, y) = (F32(view.x) / F32(cell), F32(view.y) / F32(cell))

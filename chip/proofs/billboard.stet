@@ -59,3 +59,11 @@ spec fn Billboard.are_colors(
 ) -> Bool {
   every k in 0..lanes { @is_color(sprite, air, left + k, sprite_row, colors[k]) }
 }
+
+pub proof fn more_cost_more(billboards: [Billboard], fewer: Int, more: Int) {
+  require 0 <= fewer <= more <= billboards.size
+  decreases more - fewer
+  claim cycles_for(billboards[..fewer]) <= cycles_for(billboards[..more])
+
+  if fewer < more { more_cost_more(billboards, fewer, more - 1) }
+}

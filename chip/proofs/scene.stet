@@ -170,3 +170,10 @@ pub proof fn takes_no_more(scene: Scene, end: Int) {
       <= samples_between(0, scene.exit(end - 1), scene.sharp)
   }
 }
+
+pub proof fn color_is_plain(scene: Scene, column: Int, depth: Int) {
+  require scene.is_consistent(), scene.has_sample(column, depth)
+  claim 0 <= scene.color(column, depth) <= 0xff_ffff
+
+  unfold scene.color(column, depth)
+}

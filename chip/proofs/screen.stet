@@ -1,0 +1,199 @@
+part of screen
+
+spec fn Spans.are_of(self, billboards: [Billboard]) -> Bool {
+  @firsts.size == @lasts.size
+    and @firsts.size % block == 0
+    and billboards.size <= @firsts.size
+    and every at in 0..@firsts.size {
+      if at < billboards.size {
+        @firsts[at] == billboards[at].across.first / lanes
+          and @lasts[at] == (billboards[at].across.end - 1) / lanes
+      } else {
+        @firsts[at] > @lasts[at]
+      }
+    }
+}
+
+// Says that these are the billboards before `end` that cross a strip, in order.
+spec fn are_crossing(crossing: [Size], picture: Picture, number: Int, end: Int) -> Bool {
+  (every j in 0..crossing.size { crossing[j] < end and picture.crosses(crossing[j], number) })
+    and (every j in 0..crossing.size {
+      every i in 0..j { crossing[i] < crossing[j] }
+    })
+    and every at in 0..end {
+      not picture.crosses(at, number) or any j in 0..crossing.size { crossing[j] == at }
+    }
+}
+
+proof fn adds_crossing(
+  crossing: [Size],
+  picture: Picture,
+  number: Int,
+  start: Size,
+  next: Int,
+  lowest: Size,
+) {
+  require are_crossing(crossing, picture, number, start + next),
+    0 <= next <= lowest,
+    picture.crosses(start + lowest, number),
+    start + lowest < 1 << 56
+  require every k in next..lowest { not picture.crosses(start + k, number) }
+  claim every at in start + next..start + lowest { not picture.crosses(at, number) } by {
+    prove not picture.crosses(start + (at - start), number)
+  }
+}
+
+spec fn has_pixels(strip: Strip, picture: Picture, number: Int, drawn: Int) -> Bool {
+  opaque
+  every k in 0..lanes {
+    every row in 0..picture.scene.view.height {
+      strip.pixel(row, k, picture.scene.backdrop) == picture.pixel(drawn, number * lanes + k, row)
+    }
+  }
+}
+
+spec fn are_shown(shown: [Size], picture: Picture, number: Int, drawn: Int) -> Bool {
+  every at: Size {
+    shown.has(at) == (at < drawn and picture.shows(at, number * lanes, (number + 1) * lanes))
+  }
+}
+
+spec fn Panel.has(self, picture: Picture, number: Int, drawn: Int) -> Bool {
+  opaque
+  are_crossing(@crossing, picture, number, picture.billboards.size)
+    and @covers.size == @crossing.size
+    and (every i, at in @crossing {
+      picture.billboards.get(at) is some(billboard)
+        and picture.scene.is_skyline(@covers[i], number * lanes, billboard.ahead / depth_step)
+    })
+    and (every k in 0..lanes { @strip.floor[k] == picture.scene.floor(number * lanes + k) })
+    and has_pixels(@strip, picture, number, drawn)
+    and are_shown(@shown, picture, number, drawn)
+}
+
+proof fn has_terrain(strip: Strip, picture: Picture, number: Int) {
+  require every k in 0..lanes {
+    every row in 0..picture.scene.view.height {
+      strip.pixel(row, k, picture.scene.backdrop) == picture.scene.pixel(number * lanes + k, row)
+    }
+  }
+
+  claim has_pixels(strip, picture, number, 0)
+
+  unfold has_pixels(strip, picture, number, 0)
+  prove every k in 0..lanes {
+    every row in 0..picture.scene.view.height {
+      strip.pixel(row, k, picture.scene.backdrop) == picture.pixel(0, number * lanes + k, row)
+    }
+  } by {
+    has_no_sprites(picture, number * lanes + k, row)
+  }
+}
+
+proof fn skips_others(
+  strip: Strip,
+  shown: [Size],
+  picture: Picture,
+  number: Int,
+  from: Int,
+  to: Int,
+) {
+  require 0 <= from <= to, 0 <= number, every at in from..to { not picture.crosses(at, number) }
+  require has_pixels(strip, picture, number, from), are_shown(shown, picture, number, from)
+  claim has_pixels(strip, picture, number, to) and are_shown(shown, picture, number, to)
+
+  unfold has_pixels(strip, picture, number, from)
+  unfold has_pixels(strip, picture, number, to)
+  prove every k in 0..lanes {
+    every row in 0..picture.scene.view.height {
+      strip.pixel(row, k, picture.scene.backdrop) == picture.pixel(to, number * lanes + k, row)
+    }
+  } by {
+    skips_billboards(picture, from, to, number, k, row)
+  }
+
+  prove every at in from..to { not picture.shows(at, number * lanes, (number + 1) * lanes) } by {
+    shows_only_where_it_crosses(picture, at, number)
+  }
+}
+
+proof fn draws_billboard(
+  before: Strip,
+  after: Strip,
+  picture: Picture,
+  number: Int,
+  at: Int,
+  sprite: Sprite,
+  cover: Levels,
+  shows: Bool,
+) {
+  require picture.scene.is_consistent(),
+    0 <= at < picture.billboards.size,
+    has_pixels(before, picture, number, at)
+
+  spec scene = picture.scene
+  spec billboard = picture.billboards[at]
+  spec left = number * lanes
+
+  require picture.posts.sprite_at(billboard.index) is some(own) and identical(own, sprite)
+  require scene.is_skyline(cover, left, billboard.ahead / depth_step),
+    every k in 0..lanes { before.floor[k] == scene.floor(left + k) }
+  require every k in 0..lanes {
+    every row in 0..scene.view.height {
+      color = billboard.color(sprite, scene.air, scene.view.height, left + k, row)
+      after.pixel(row, k, scene.backdrop)
+        == if goes_in(before, scene.backdrop, cover, row, k, color) {
+          color
+        } else {
+          Int(before.pixel(row, k, scene.backdrop))
+        }
+    }
+  }
+
+  require shows == any row in 0..scene.view.height {
+    billboard.shows_in_row(sprite, scene.air, scene.backdrop, cover, left, before, row)
+  }
+
+  claim has_pixels(after, picture, number, at + 1)
+    and shows == picture.shows(at, left, (number + 1) * lanes)
+
+  unfold has_pixels(before, picture, number, at)
+  prove every k in 0..lanes {
+    every row in 0..scene.view.height {
+      goes_in(
+        before,
+        scene.backdrop,
+        cover,
+        row,
+        k,
+        billboard.color(sprite, scene.air, scene.view.height, left + k, row),
+      ) == picture.is_in_front(at, left + k, row)
+    }
+  } by {
+    cover_is_nearer_ground(scene, left + k, row, billboard.ahead)
+    flag_marks_sprite(picture, at, left + k, row)
+  }
+
+  unfold has_pixels(after, picture, number, at + 1)
+  prove every k in 0..lanes {
+    every row in 0..scene.view.height {
+      after.pixel(row, k, scene.backdrop) == picture.pixel(at + 1, left + k, row)
+    }
+  } by {
+    adds_billboard(picture, at, left + k, row)
+  }
+
+  unfold picture.shows(at, left, (number + 1) * lanes)
+  prove every column in left..left + lanes {
+    every row in 0..scene.view.height { not picture.is_in_front(at, column, row) or shows }
+  } by {
+    prove goes_in(
+      before,
+      scene.backdrop,
+      cover,
+      row,
+      column - left,
+      billboard.color(sprite, scene.air, scene.view.height, column, row),
+    )
+  }
+}
