@@ -3,25 +3,91 @@
 pub module
 
 import parallel
-import ./chip/air { Air }
+import ./chip/air
 import ./chip/billboard { affordable_billboards, more_cost_more }
 import ./chip/color
 import ./chip/cycles
 import ./chip/detail { Plan, affordable_plan }
-import ./chip/fan { Fan }
+import ./chip/fan
 import ./chip/frame
-import ./chip/ladder { Rung, is_ladder, ladder }
+import ./chip/ladder { is_ladder, ladder }
 import ./chip/landscape
 import ./chip/loader { Loader, cells_per_tile }
-import ./chip/memory { TileMemory }
+import ./chip/memory
 import ./chip/path
-import ./chip/peaks { Peaks }
-import ./chip/picture { Picture }
-import ./chip/scene { Scene }
-import ./chip/screen { Screen }
-import ./chip/signposts { Post, Posts }
+import ./chip/peaks
+import ./chip/picture
+import ./chip/scene
+import ./chip/screen { Screen, reads_picture }
+import ./chip/signposts
 import ./chip/sprite
-import ./chip/view { Depth, View, steps_per_cell }
+import ./chip/view { steps_per_cell }
+import ./chip/rays
+import ./chip/strip
+
+pub type Strip = strip.Strip
+
+pub type Extent = billboard.Extent
+
+pub type Billboard = billboard.Billboard
+
+pub type Post = signposts.Post
+
+pub type Posts = signposts.Posts
+
+pub type Bounds = rays.Bounds
+
+pub type Positions = rays.Positions
+
+pub type Rays = rays.Rays
+
+pub type Air = air.Air
+
+pub type Share = color.Share
+
+pub type Tint = color.Tint
+
+pub type Rung = ladder.Rung
+
+pub type Grid = peaks.Grid
+
+pub type Peaks = peaks.Peaks
+
+pub type Arrival = memory.Arrival
+
+pub type Spots = memory.Spots
+
+pub type Elevation = memory.Elevation
+
+pub type Coordinate = memory.Coordinate
+
+pub type TileMemory = memory.TileMemory
+
+pub type Fan = fan.Fan
+
+pub type Stretch = view.Stretch
+
+pub type Depth = view.Depth
+
+pub type Ray = view.Ray
+
+pub type Scale = view.Scale
+
+pub type Offset = view.Offset
+
+pub type Horizon = view.Horizon
+
+pub type Direction = view.Direction
+
+pub type Altitude = view.Altitude
+
+pub type Position = view.Position
+
+pub type View = view.View
+
+pub type Scene = scene.Scene
+
+pub type Picture = picture.Picture
 
 pub type Color = color.Color
 pub type Side = landscape.Side
@@ -142,6 +208,25 @@ pub fn Machine.fly(edit self, cameras: [Camera]) -> List<Frame> fails BadCamera 
 pub fn Machine.draw(edit self, camera: Camera) -> Frame fails BadCamera {
   claim if succeeds { result.cycles <= @specs.cycle_budget }
 
+  // The frame is the plain picture of what was in the memory when it began.
+  claim if succeeds {
+    before = old self
+    view = before.view_of(camera)
+    scene = Scene {
+      view,
+      fan: Fan.new(view, before.land.columns, before.land.rows, before.specs.reach()),
+      sharp: result.sacrifice.full_detail_distance,
+      memory: before.memory,
+      peaks: before.peaks,
+      ladder: before.ladder,
+      air: before.air,
+      backdrop: before.air.backdrop(view),
+    }
+
+    billboards = before.posts.project(view, before.specs.reach(), before.memory)
+    result.is_of(Picture { scene, posts: before.posts, billboards })
+  }
+
   view = @view_of(camera)
   reach = @specs.reach()
   fan = Fan.new(view, @land.columns, @land.rows, reach)
@@ -183,8 +268,10 @@ pub fn Machine.draw(edit self, camera: Camera) -> Frame fails BadCamera {
   @screen.add_billboards(picture, certain, drawn)
   shown_signposts = @screen.shown(picture, drawn)
 
+  spec drawn_picture = picture
   (pixels, tiles_loaded) =
     scan_and_load(@screen, backdrop, edit @loader, edit @memory, @land, view, @specs)
+  proof reads_picture(@screen, drawn_picture, drawn, pixels)
   Frame {
     width: view.width,
     height: view.height,
@@ -214,6 +301,7 @@ fn scan_and_load(
   specs: Specs,
 ) -> (List<Color>, Size) {
   proved require identical(land, memory.land)
+  claim screen.is_read_out(result.0, backdrop)
   claim identical(memory.land, land) and memory.slots.size == old memory.slots.size
 
   if screen.is_large() {

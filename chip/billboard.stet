@@ -96,6 +96,10 @@ pub spec fn are_nearest_first(billboards: [Billboard]) -> Bool {
   }
 }
 
+pub spec fn are_on_screen(billboards: [Billboard], width: Int) -> Bool {
+  every billboard in billboards { billboard.across.end <= width }
+}
+
 // What claims call the cycles that some billboards take.
 pub spec fn cycles_for(billboards: [Billboard]) -> Int {
   billboards.sum(billboard => billboard.cycles())

@@ -2,7 +2,8 @@
 
 part proofs/picture
 
-import ./billboard { Billboard }
+import ./billboard { Billboard, are_on_screen }
+import ./color { Color }
 import ./fan { lanes }
 import ./scene { Scene, color_is_plain, shown_by, skyline_ends, skyline_rises }
 import ./signposts { Posts }
@@ -64,14 +65,24 @@ pub spec fn Picture.is_in_front(self, at: Int, column: Int, row: Int) -> Bool {
   @is_unhidden(at, column, row) and @front(at, column, row) is none
 }
 
-// The caller's indexes of those that show, nearest first. No billboard reaches the columns that pad
-// the last strip.
+// The caller's indexes of those that show, nearest first.
 pub spec fn Picture.shown(self, drawn: Int) -> [Size] {
   if not (0 < drawn <= @billboards.size) { return [] }
   nearer = @shown(drawn - 1)
-  if @shows(drawn - 1, 0, @scene.view.width.round_up(lanes)) {
+  if @shows(drawn - 1, 0, @scene.view.width) {
     nearer + [@billboards[drawn - 1].index]
   } else {
     nearer
+  }
+}
+
+// Says that these are the picture's pixels, row by row from the top left.
+pub spec fn Picture.is_in(self, pixels: [Color], drawn: Int) -> Bool {
+  (width, height) = (@scene.view.width, @scene.view.height)
+  every x in 0..width {
+    every y in 0..height {
+      pixels.get(y * width + x) is some(color)
+        and color == @pixel(drawn, x, height - 1 - y) % 0x100_0000
+    }
   }
 }

@@ -4,15 +4,16 @@ part proofs/screen
 
 import masks
 import cpu/simd
-import ./billboard { Billboard, are_nearest_first, goes_in }
+import ./billboard { Billboard, are_nearest_first, are_on_screen, goes_in }
 import ./color { Color }
 import ./detail { total_samples }
-import ./fan { lanes }
+import ./fan { Lanes, lanes }
 import ./frame { many_pixels }
 import ./march { Tally, march }
+import ./memory { row_of_points }
 import ./picture {
   Picture, adds_billboard, cover_is_nearer_ground, flag_marks_sprite, has_no_sprites,
-  shows_in_either, shows_only_where_it_crosses, skips_billboards,
+  shows_in_either, shows_on_screen, shows_only_where_it_crosses, skips_billboards,
 }
 import ./scene { takes_no_more }
 import ./skyline { has_bit, lowest_bit, no_bits }
@@ -244,7 +245,9 @@ simd fn Panel.draw_billboards(edit self, picture: Picture, number: Size, first: 
 
 // Returns the caller's index of each billboard that has a pixel in the picture.
 pub fn Screen.shown(self, picture: Picture, drawn: Size) -> List<Size> {
-  proved require @has(picture, drawn) and drawn <= picture.billboards.size
+  proved require @has(picture, drawn)
+    and drawn <= picture.billboards.size
+    and are_on_screen(picture.billboards, @width)
   claim result == picture.shown(drawn)
 
   var shows = List.filled(drawn, false), indexes = List<Size>()
@@ -271,6 +274,7 @@ pub fn Screen.shown(self, picture: Picture, drawn: Size) -> List<Size> {
   for at in 0..drawn {
     invariant indexes == picture.shown(at)
 
+    proof shows_on_screen(picture, at, @panels.size * lanes)
     if shows[at] { indexes.push(picture.billboards[at].index) }
   }
 
@@ -281,28 +285,43 @@ pub fn Screen.is_large(self) -> Bool { @width * @height >= many_pixels }
 
 // Reads the strips out row by row, as a display does.
 pub fn Screen.scan_out(self, backdrop: [u32]) -> List<Color> {
+  claim @is_read_out(result, backdrop)
+
   if not @is_large() { return @scan_alone(backdrop) }
 
   var pixels = List<Color>.filled(@width * @height, 0)
-  pixels.parallel_chunks(
-    8 * @width,
-    (start, edit band) => @scan_rows(start / @width, backdrop, edit band),
-  )
+  pixels.parallel_chunks(8 * @width, (start, edit band) => {
+    invariant pixels.size == @width * @height
+      and every i in 0..min(start, pixels.size) { pixels[i] == @color_at(i, backdrop) }
+
+    proof whole_rows(start, band.size, @width, @height)
+    @scan_rows(start / @width, backdrop, edit band)
+  })
+
   pixels
 }
 
 // Appending saves clearing the pixels first, but only one core can do it.
 simd fn Screen.scan_alone(self, backdrop: [u32]) -> List<Color> {
+  claim @is_read_out(result, backdrop)
+
   var pixels = List<Color>()
   pixels.reserve_exact(@width * @height + lanes)
   for y in 0..@height {
+    invariant pixels.size == y * @width
+      and every i in 0..pixels.size { pixels[i] == @color_at(i, backdrop) }
+
     level = @height - 1 - y
     behind = backdrop[level]
-    for panel in @panels {
+    for number, panel in @panels {
+      invariant pixels.size == y * @width + number * lanes
+      invariant every i in 0..min(pixels.size, (y + 1) * @width) {
+        pixels[i] == @color_at(i, backdrop)
+      }
+
       panel.strip.prefetch(level - 8)
-      cells = panel.strip.pixels(level, behind)
-      var colors: [Color; lanes] = [0; lanes]
-      for k in 0..lanes { colors[k] = cells[k] & 0xff_ffff }
+      colors = without_flags(panel.strip.pixels(level, behind))
+      proof reads_strip(self, y, number, backdrop, colors)
       pixels.extend(colors)
     }
 
@@ -314,21 +333,47 @@ simd fn Screen.scan_alone(self, backdrop: [u32]) -> List<Color> {
 
 // Fills a band of rows, given the first of them.
 simd fn Screen.scan_rows(self, top: Size, backdrop: [u32], edit band: [Color]) {
-  whole = @width / lanes
-  for y in 0..band.size / @width {
-    level = @height - 1 - top - y
-    behind = backdrop[level]
-    edit row = band.chunk(y, @width)
-    for number, panel in @panels[..whole] {
-      panel.strip.prefetch(level - 2)
-      pixels = panel.strip.pixels(level, behind)
-      edit out = row.chunk(number, lanes)
-      for k in 0..lanes { out[k] = pixels[k] & 0xff_ffff }
-    }
+  proved require band.size % @width == 0
+  claim every i in 0..band.size { band[i] == @color_at(top * @width + i, backdrop) }
 
-    if whole < @panels.size {
-      pixels = @panels[whole].strip.pixels(level, behind)
-      for k in 0..@width % lanes { row[whole * lanes + k] = pixels[k] & 0xff_ffff }
+  for y in 0..band.size / @width {
+    invariant every i in 0..y * @width { band[i] == @color_at(top * @width + i, backdrop) }
+
+    @scan_row(top + y, backdrop, edit band.chunk(y, @width))
+  }
+}
+
+inline fn Screen.scan_row(self, y: Size, backdrop: [u32], edit row: [Color]) {
+  proved require row.size == @width
+  claim every x in 0..@width { row[x] == @color_at(y * @width + x, backdrop) }
+
+  (whole, level) = (@width / lanes, @height - 1 - y)
+  behind = backdrop[level]
+  for number, panel in @panels[..whole] {
+    invariant every x in 0..number * lanes { row[x] == @color_at(y * @width + x, backdrop) }
+
+    panel.strip.prefetch(level - 2)
+    colors = without_flags(panel.strip.pixels(level, behind))
+    proof reads_strip(self, y, number, backdrop, colors)
+    edit out = row.chunk(number, lanes)
+    for k in 0..lanes { out[k] = colors[k] }
+  }
+
+  if whole < @panels.size {
+    colors = without_flags(@panels[whole].strip.pixels(level, behind))
+    proof reads_strip(self, y, whole, backdrop, colors)
+    for k in 0..@width % lanes {
+      invariant every x in 0..whole * lanes + k { row[x] == @color_at(y * @width + x, backdrop) }
+
+      row[whole * lanes + k] = colors[k]
     }
   }
+}
+
+inline fn without_flags(cells: Lanes) -> [Color; lanes] {
+  claim every k in 0..lanes { result[k] == cells[k] % 0x100_0000 }
+
+  var colors: [Color; lanes] = [0; lanes]
+  for k in 0..lanes { colors[k] = cells[k] & 0xff_ffff }
+  colors
 }

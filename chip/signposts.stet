@@ -2,7 +2,7 @@
 
 import masks
 import sorted/numbers
-import ./billboard { Billboard, Extent, are_nearest_first }
+import ./billboard { Billboard, Extent, are_nearest_first, are_on_screen }
 import ./fan { lanes }
 import ./landscape { CellSize, Landscape }
 import ./memory { Coordinate, TileMemory }
@@ -97,14 +97,18 @@ simd fn Posts.near_view(self, view: View, reach: Depth) -> List<Size> {
 
 // Returns the signposts that are in view, nearest first. Some may be behind ridges.
 pub simd fn Posts.project(self, view: View, reach: Depth, memory: TileMemory) -> List<Billboard> {
-  claim are_nearest_first(result)
+  claim are_nearest_first(result) and are_on_screen(result, view.width)
 
   indexes = @near_view(view, reach)
   var billboards = List<Billboard>()
   billboards.reserve(indexes.size)
   for batch in indexes.chunks(lanes) {
+    invariant are_on_screen(billboards, view.width)
+
     shapes = @shapes(batch, view, memory)
     for k, index in batch {
+      invariant are_on_screen(billboards, view.width)
+
       ahead = whole(shapes.aheads[k])
       if not (depth_step <= ahead <= reach * depth_step) { continue }
       across = Extent.of(whole(shapes.lefts[k]), whole(shapes.widths[k]), view.width) else continue
@@ -125,7 +129,10 @@ const position_bits = 33
 // Plain numbers sort fastest, so each key has a distance above a position in the list.
 fn nearest_first(billboards: [Billboard]) -> List<Billboard> {
   require billboards.size <= 1 << position_bits
-  claim are_nearest_first(result)
+  claim are_nearest_first(result) and result.size == billboards.size
+  claim every billboard in result {
+    any i in 0..billboards.size { identical(billboard, billboards[i]) }
+  }
 
   var keys =
     List.filled_by(billboards.size, i => (u64(billboards[i].ahead) << position_bits) + u64(i))

@@ -95,3 +95,13 @@ pub proof fn shows_in_either(picture: Picture, at: Int, middle: Int, end: Int) {
   unfold picture.shows(at, 0, middle)
   unfold picture.shows(at, middle, end)
 }
+
+// No billboard reaches the columns that pad the last strip.
+pub proof fn shows_on_screen(picture: Picture, at: Int, end: Int) {
+  require are_on_screen(picture.billboards, picture.scene.view.width),
+    picture.scene.view.width <= end
+  claim picture.shows(at, 0, end) == picture.shows(at, 0, picture.scene.view.width)
+
+  unfold picture.shows(at, 0, end)
+  unfold picture.shows(at, 0, picture.scene.view.width)
+}

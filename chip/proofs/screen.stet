@@ -197,3 +197,67 @@ proof fn draws_billboard(
     )
   }
 }
+
+// The color of a pixel, counting row by row from the top left.
+spec fn Screen.color_at(self, i: Int, backdrop: [u32]) -> Int {
+  opaque
+  (x, row) = (i % @width, @height - 1 - i / @width)
+  if 0 <= x / lanes < @panels.size {
+    @panels[x / lanes].strip.pixel(row, x % lanes, backdrop) % 0x100_0000
+  } else {
+    0
+  }
+}
+
+pub spec fn Screen.is_read_out(self, pixels: [Color], backdrop: [u32]) -> Bool {
+  pixels.size == @width * @height
+    and every i in 0..pixels.size { pixels[i] == @color_at(i, backdrop) }
+}
+
+proof fn reads_strip(screen: Screen, y: Int, number: Int, backdrop: [u32], colors: [Color; lanes]) {
+  require 0 <= y, 0 <= number < screen.panels.size
+  require every k in 0..lanes {
+    colors[k] == screen.panels[number].strip.pixel(screen.height - 1 - y, k, backdrop) % 0x100_0000
+  }
+
+  spec first = y * screen.width + number * lanes
+  claim every i in first..min(first + lanes, (y + 1) * screen.width) {
+    colors[i - first] == screen.color_at(i, backdrop)
+  } by {
+    row_of_points(y, screen.width)
+    unfold screen.color_at(i, backdrop)
+  }
+}
+
+proof fn whole_rows(start: Int, size: Int, width: Int, height: Int) {
+  require 0 < width,
+    0 <= start < width * height,
+    start % (8 * width) == 0,
+    size == min(8 * width, width * height - start)
+  claim start / width * width == start and size % width == 0
+
+  spec rows = start / (8 * width) * 8
+  prove start == rows * width
+  row_of_points(rows, width)
+  prove rows < height
+  row_of_points(height - rows, width)
+  row_of_points(8, width)
+}
+
+pub proof fn reads_picture(screen: Screen, picture: Picture, drawn: Int, pixels: [Color]) {
+  require screen.has(picture, drawn), screen.is_read_out(pixels, picture.scene.backdrop)
+  claim picture.is_in(pixels, drawn)
+
+  prove every x in 0..screen.width {
+    every y in 0..screen.height {
+      pixels.get(y * screen.width + x) is some(color)
+        and color == picture.pixel(drawn, x, screen.height - 1 - y) % 0x100_0000
+    }
+  } by {
+    row_of_points(y, screen.width)
+    mul_monotonic(y + 1, screen.height, screen.width)
+    unfold screen.color_at(y * screen.width + x, picture.scene.backdrop)
+    unfold screen.panels[x / lanes].has(picture, x / lanes, drawn)
+    unfold has_pixels(screen.panels[x / lanes].strip, picture, x / lanes, drawn)
+  }
+}
