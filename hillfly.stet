@@ -13,11 +13,12 @@ import ./chip/frame
 import ./chip/ladder { is_ladder, ladder }
 import ./chip/landscape
 import ./chip/loader { Loader, cells_per_tile }
-import ./chip/memory
+import ./chip/memory { new_tiles }
 import ./chip/path
 import ./chip/peaks
 import ./chip/picture
-import ./chip/scene
+import ./chip/report { gives_up_no_more, has_pixels_of, reports_truly }
+import ./chip/scene { padding_is_empty, skips_the_difference }
 import ./chip/screen { Screen, reads_picture }
 import ./chip/signposts
 import ./chip/sprite
@@ -208,7 +209,14 @@ pub fn Machine.fly(edit self, cameras: [Camera]) -> List<Frame> fails BadCamera 
 pub fn Machine.draw(edit self, camera: Camera) -> Frame fails BadCamera {
   claim if succeeds { result.cycles <= @specs.cycle_budget }
 
-  // The frame is the plain picture of what was in the memory when it began.
+  // The loader moves no more cells than its rate, and no more tiles arrive than the frame says.
+  claim if succeeds {
+    new_tiles(old @memory.slots, @memory.slots) <= result.tiles_loaded
+      and result.tiles_loaded * 32 * 32 + @loader.cells_under_way()
+        <= (old @loader).cells_under_way() + @specs.load_rate
+  }
+
+  // The frame is the plain picture of what was in the memory when it began, and its report is true.
   claim if succeeds {
     before = old self
     view = before.view_of(camera)
@@ -224,7 +232,10 @@ pub fn Machine.draw(edit self, camera: Camera) -> Frame fails BadCamera {
     }
 
     billboards = before.posts.project(view, before.specs.reach(), before.memory)
-    result.is_of(Picture { scene, posts: before.posts, billboards })
+    picture = Picture { scene, posts: before.posts, billboards }
+    has_pixels_of(result, picture)
+      and reports_truly(result, picture)
+      and gives_up_no_more(result, picture, @specs.cycle_budget, @specs.view_distance)
   }
 
   view = @view_of(camera)
@@ -260,6 +271,11 @@ pub fn Machine.draw(edit self, camera: Camera) -> Frame fails BadCamera {
 
   picture = Picture { scene, posts: @posts, billboards }
   tally = @screen.draw(picture, certain)
+  proof {
+    padding_is_empty(scene, fan.exits.size)
+    skips_the_difference(scene, @specs.view_distance, view.width)
+  }
+
   terrain_cycles = screen_cycles + tally.samples * cycles.per_sample
 
   // The others get whatever the terrain turned out not to need.
@@ -302,6 +318,9 @@ fn scan_and_load(
 ) -> (List<Color>, Size) {
   proved require identical(land, memory.land)
   claim screen.is_read_out(result.0, backdrop)
+  claim new_tiles(old memory.slots, memory.slots) <= result.1
+  claim result.1 * cells_per_tile + loader.cells_under_way()
+    <= (old loader).cells_under_way() + specs.load_rate
   claim identical(memory.land, land) and memory.slots.size == old memory.slots.size
 
   if screen.is_large() {

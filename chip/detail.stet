@@ -132,11 +132,16 @@ pub spec fn total_samples(depths: [u16], sharp: Distance) -> Int {
   depths.sum(depth => samples_between(0, depth, sharp))
 }
 
+// The samples that some rays have, if no column fills up.
+pub spec fn planned_samples(entries: [u16], exits: [u16], sharp: Distance) -> Int {
+  total_samples(exits, sharp) - total_samples(entries, sharp)
+}
+
 // Each ray is over the map at the depths after its entry, up to its exit.
 pub fn Plan.new(entries: [u16], exits: [u16], sharp: Distance) -> Plan {
   require entries.size == exits.size
   claim result.sharp == sharp
-  claim result.samples == total_samples(exits, sharp) - total_samples(entries, sharp)
+  claim result.samples == planned_samples(entries, exits, sharp)
   claim if sharp == 1 { result.samples <= fewest_samples * exits.size }
 
   samples = total_up_to(exits, sharp) - total_up_to(entries, sharp)
@@ -171,13 +176,13 @@ simd fn total_up_to(depths: [u16], sharp: Distance) -> Size {
 // Returns the most detailed plan that takes no more than `allowance` samples.
 pub fn affordable_plan(entries: [u16], exits: [u16], limit: Distance, allowance: Int) -> Plan {
   require allowance >= fewest_samples * exits.size
-  claim result.samples == total_samples(exits, result.sharp) - total_samples(entries, result.sharp)
+  claim result.samples == planned_samples(entries, exits, result.sharp)
   claim result.sharp <= limit and result.samples <= allowance
 
   // Nothing is given up that would have fit.
-  claim if Plan.new(entries, exits, limit).samples <= allowance { result.sharp == limit }
+  claim if planned_samples(entries, exits, limit) <= allowance { result.sharp == limit }
   claim if result.sharp < limit {
-    Plan.new(entries, exits, result.sharp + 1).samples > allowance
+    planned_samples(entries, exits, result.sharp + 1) > allowance
   }
 
   full = Plan.new(entries, exits, limit)

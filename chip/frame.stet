@@ -2,7 +2,6 @@
 
 import ./color { Color }
 import ./detail { Distance }
-import ./picture { Picture }
 import ./view { ScreenSide }
 
 // A picture with fewer pixels fits in one core's cache, and sharing it out costs more than it
@@ -36,15 +35,6 @@ pub data Frame {
   shown_signposts: List<Size>,  // Those that have a pixel in the picture, nearest first.
   sacrifice: Sacrifice,
 } where pixels.size == width * height
-
-// Says that a frame has a picture's pixels, with all of the signposts that it doesn't say it
-// dropped.
-pub spec fn Frame.is_of(self, picture: Picture) -> Bool {
-  drawn = picture.billboards.size - @sacrifice.dropped_signposts.size
-  @width == picture.scene.view.width
-    and @height == picture.scene.view.height
-    and picture.is_in(@pixels, drawn)
-}
 
 pub fn Frame.pixel(self, x: Size, y: Size) -> Color {
   require x < @width, y < @height

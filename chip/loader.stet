@@ -5,7 +5,7 @@
 
 import masks
 import ./landscape { Landscape, Side, max_side }
-import ./memory { Arrival, TileMemory }
+import ./memory { Arrival, TileMemory, changes_slot, new_tiles, nothing_is_new }
 import ./patch { tile_side }
 import ./shortlist { Entry, Shortlist }
 import ./view { Depth, Offset, Position, View, cell, steps_per_cell }
@@ -48,6 +48,11 @@ pub fn Loader.run(
   claim identical(memory.land, land) and memory.slots.size == old memory.slots.size
   claim result * cells_per_tile + @cells_under_way() <= (old self).cells_under_way() + cells
 
+  // No tile gets into the memory without being counted.
+  claim new_tiles(old memory.slots, memory.slots) <= result
+
+  spec start = memory.slots
+  proof nothing_is_new(start, start.size)
   var cells_left = cells, finished = 0
   if @transfer.take() is some(transfer) {
     cells_left = @advance(transfer, cells_left) else return 0
@@ -57,7 +62,11 @@ pub fn Loader.run(
 
   var arrivals = List<Arrival>()
   for arrival in next_arrivals(memory, view, reach, cells_left.ceil_div(cells_per_tile)) {
+    invariant new_tiles(start, memory.slots) + arrivals.size <= finished
+
+    spec before = memory.slots
     memory.evict(arrival.slot)
+    proof changes_slot(start, before, arrival.slot, none)
     cells_left = @advance(Transfer { arrival, cells_done: 0 }, cells_left) else break
     arrivals.push(arrival)
     finished += 1

@@ -54,6 +54,10 @@ pub simd fn march(
 
   claim result.is_of(scene, number * lanes, (number + 1) * lanes)
 
+  // One sweep writes the pixels.
+  claim Strip.sweep.calls.size <= 1
+  claim never uses Strip.put_row except [Strip.sweep]
+
   // Each cover is the ground that's no farther away than its stop.
   claim covers.size == stops.size and scene.are_covers(covers, number * lanes, stops)
 

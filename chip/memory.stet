@@ -134,6 +134,15 @@ pub spec fn TileMemory.lacks(self, x: Int, y: Int) -> Bool {
   )
 }
 
+// How many slots have a tile that they didn't have before.
+pub spec fn new_tiles(before: [Tile?], after: [Tile?]) -> Int {
+  opaque
+  if after.size == 0 { return 0 }
+  last = after.size - 1
+  is_new = after[last] is not none and (last >= before.size or before[last] != after[last])
+  new_tiles(before, after[..last]) + Int(is_new)
+}
+
 // Empties a slot. The tile that was there goes back to its coarse copy.
 pub fn TileMemory.evict(edit self, slot: Size) {
   claim @slots == (old @slots).with_item_at(slot, none)
@@ -146,12 +155,16 @@ pub data Arrival { tile: Tile, slot: Size }
 // Copies missing tiles into empty slots.
 pub fn TileMemory.install(edit self, land: Landscape, take arrivals: List<Arrival>) {
   proved require identical(land, @land)
+  claim every start: List<Tile?> {
+    new_tiles(start, @slots) <= new_tiles(start, old @slots) + (old arrivals).size
+  }
 
   arrivals.sort_by(arrival => arrival.slot)
   spec before = @slots
   for i, Arrival { tile, slot } in arrivals {
     invariant are_pages_right(@pages, @slots, land)
     invariant have_arrived(arrivals[..i], before, @slots)
+    invariant every start: List<Tile?> { new_tiles(start, @slots) <= new_tiles(start, before) + i }
 
     if tile >= @tiles_across * @tiles_down
         or @slots[slot] is not none
@@ -160,6 +173,12 @@ pub fn TileMemory.install(edit self, land: Landscape, take arrivals: List<Arriva
     }
 
     @pages[tile] = @coarse_end + u32(slot * patch_points)
+    prove every start: List<Tile?> {
+      new_tiles(start, @slots.with_item_at(slot, tile)) <= new_tiles(start, @slots) + 1
+    } by {
+      changes_slot(start, @slots, slot, tile)
+    }
+
     @slots[slot] = tile
   }
 

@@ -4,7 +4,9 @@
 part proofs/scene
 
 import ./air { Air }
-import ./detail { Distance, is_sampled, sample_after, samples_between, total_samples }
+import ./detail {
+  Distance, is_sampled, planned_samples, sample_after, samples_between, total_samples,
+}
 import ./fan { Fan, along, lanes }
 import ./ground { ground_color, ground_height }
 import ./ladder { Rung, is_ladder, scale_at }
@@ -173,4 +175,13 @@ pub spec fn Scene.terrain_pixels(self, left: Int, end: Int) -> Int {
 
 pub spec fn Scene.coarse_pixels(self, left: Int, end: Int) -> Int {
   range_list(left, end).sum(column => @coarse_rows(column, @top(column)))
+}
+
+// The steps over the map that full detail would have sampled, and this detail doesn't.
+pub spec fn Scene.samples_skipped(self, left: Int, end: Int) -> Int {
+  range_list(left, end).sum(column => @skipped_in(column))
+}
+
+spec fn Scene.skipped_in(self, column: Int) -> Int {
+  range_list(@entry(column) + 1, @exit(column) + 1).count(depth => not is_sampled(depth, @sharp))
 }

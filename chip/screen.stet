@@ -6,7 +6,7 @@ import masks
 import cpu/simd
 import ./billboard { Billboard, are_nearest_first, are_on_screen, goes_in }
 import ./color { Color }
-import ./detail { total_samples }
+import ./detail { planned_samples }
 import ./fan { Lanes, lanes }
 import ./frame { many_pixels }
 import ./march { Tally, march }
@@ -70,7 +70,7 @@ pub fn Screen.draw(edit self, picture: Picture, certain: Size) -> Tally {
   claim @has(picture, certain) and result.is_of(picture.scene, 0, fan.exits.size)
 
   // The march takes no more samples than its plan.
-  claim result.samples <= total_samples(fan.exits, sharp) - total_samples(fan.entries, sharp) by {
+  claim result.samples <= planned_samples(fan.entries, fan.exits, sharp) by {
     takes_no_more(picture.scene, fan.exits.size)
   }
 

@@ -119,6 +119,9 @@ pub inline fn Strip.sweep(edit self, floor: Levels, skyline: Levels, backdrop: [
     }
   }
 
+  // No row is written twice.
+  claim before Strip.put_row(_, row_level, _) { not Strip.put_row(level: row_level) called }
+
   // A column's last mark may be on its skyline, and mustn't be left for the next frame.
   spec marked = self
   var end = u32(0)

@@ -374,3 +374,32 @@ pub spec fn TileMemory.is_height_of(self, address: u32, offset: u32, height: Int
 pub spec fn TileMemory.is_color_of(self, address: u32, color: Int) -> Bool {
   address * color_bytes >= 1 << 32 or color_in(@colors, address) == color
 }
+
+pub proof fn changes_slot(start: [Tile?], slots: [Tile?], slot: Int, held: Tile?) {
+  require 0 <= slot < slots.size
+
+  spec changed = slots.with_item_at(slot, held)
+
+  decreases slots.size
+
+  claim new_tiles(start, changed) <= new_tiles(start, slots) + Int(held is not none)
+
+  unfold new_tiles(start, changed)
+  unfold new_tiles(start, slots)
+  spec rest = slots[..slots.size - 1]
+  if slot < rest.size {
+    changes_slot(start, rest, slot, held)
+    prove changed[..rest.size] == rest.with_item_at(slot, held)
+  } else {
+    prove changed[..rest.size] == rest
+  }
+}
+
+pub proof fn nothing_is_new(slots: [Tile?], count: Int) {
+  require 0 <= count <= slots.size
+  decreases count
+  claim new_tiles(slots, slots[..count]) == 0
+
+  unfold new_tiles(slots, slots[..count])
+  if count > 0 { nothing_is_new(slots, count - 1) }
+}

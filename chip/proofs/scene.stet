@@ -177,3 +177,53 @@ pub proof fn color_is_plain(scene: Scene, column: Int, depth: Int) {
 
   unfold scene.color(column, depth)
 }
+
+// The columns that pad the last strip count for nothing.
+pub proof fn padding_is_empty(scene: Scene, end: Int) {
+  spec width = scene.view.width
+
+  require scene.is_consistent(), width <= end <= scene.fan.exits.size
+  decreases end
+
+  claim scene.samples_taken(0, end) == scene.samples_taken(0, width)
+  claim scene.terrain_pixels(0, end) == scene.terrain_pixels(0, width)
+  claim scene.coarse_pixels(0, end) == scene.coarse_pixels(0, width)
+  claim planned_samples(scene.fan.entries[..end], scene.fan.exits[..end], scene.sharp)
+    == planned_samples(scene.fan.entries[..width], scene.fan.exits[..width], scene.sharp)
+
+  if width < end {
+    padding_is_empty(scene, end - 1)
+    prove scene.exit(end - 1) == 0 and scene.entry(end - 1) == 0
+    unfold scene.skyline(end - 1, 0)
+    unfold scene.coarse_rows(end - 1, scene.top(end - 1))
+  }
+}
+
+pub proof fn skips_the_difference(scene: Scene, full: Distance, end: Int) {
+  require scene.is_consistent(), scene.air.reach == 2 * full, 0 <= end <= scene.fan.exits.size
+
+  spec entries = scene.fan.entries[..end]
+  spec exits = scene.fan.exits[..end]
+
+  decreases end
+
+  claim scene.samples_skipped(0, end)
+    == planned_samples(entries, exits, full) - planned_samples(entries, exits, scene.sharp)
+
+  if end > 0 {
+    skips_the_difference(scene, full, end - 1)
+    skips_in_stretch(scene.entry(end - 1), scene.exit(end - 1), scene.sharp, full)
+  }
+}
+
+proof fn skips_in_stretch(entry: Int, exit: Int, sharp: Distance, full: Distance) {
+  require 0 <= entry <= exit <= 2 * full
+  decreases exit
+  claim range_list(entry + 1, exit + 1).count(depth => not is_sampled(depth, sharp))
+    == samples_between(0, exit, full)
+      - samples_between(0, entry, full)
+      - samples_between(0, exit, sharp)
+      + samples_between(0, entry, sharp)
+
+  if entry < exit { skips_in_stretch(entry, exit - 1, sharp, full) }
+}

@@ -1,0 +1,54 @@
+// What `Machine.draw` claims of a frame, in terms of its picture. This is only for claims.
+
+import ./billboard { cycles_for }
+import ./detail { Distance, planned_samples }
+import ./frame { Frame }
+import ./picture { Picture }
+
+// A frame draws all of the signposts in view that it doesn't say it dropped.
+spec fn drawn_in(frame: Frame, picture: Picture) -> Int {
+  max(picture.billboards.size - frame.sacrifice.dropped_signposts.size, 0)
+}
+
+pub spec fn has_pixels_of(frame: Frame, picture: Picture) -> Bool {
+  frame.width == picture.scene.view.width
+    and frame.height == picture.scene.view.height
+    and picture.is_in(frame.pixels, drawn_in(frame, picture))
+}
+
+// The costs are written out here as README.md gives them, and don't come from the code's constants.
+pub spec fn reports_truly(frame: Frame, picture: Picture) -> Bool {
+  (scene, drawn) = (picture.scene, drawn_in(frame, picture))
+  frame.cycles
+      == frame.width * (16 + frame.height)
+        + 4 * scene.samples_taken(0, frame.width)
+        + cycles_for(picture.billboards[..drawn])
+    and frame.terrain_pixels == scene.terrain_pixels(0, frame.width)
+    and frame.shown_signposts == picture.shown(drawn)
+    and frame.sacrifice.full_detail_distance == scene.sharp
+    and frame.sacrifice.skipped_samples == scene.samples_skipped(0, frame.width)
+    and frame.sacrifice.coarse_pixels == scene.coarse_pixels(0, frame.width)
+    and frame.sacrifice.dropped_signposts
+      == picture.billboards[drawn..].map(billboard => billboard.index)
+}
+
+// The nearest signpost that's dropped wouldn't have fit. Nor would one more cell of full detail,
+// beside the half of the spare cycles that signposts may reserve.
+pub spec fn gives_up_no_more(
+  frame: Frame,
+  picture: Picture,
+  budget: Int,
+  view_distance: Distance,
+) -> Bool {
+  (fan, sharp) = (picture.scene.fan, picture.scene.sharp)
+  most_reserved = (budget - frame.width * (80 + frame.height)) / 2
+  (drawn_in(frame, picture) == picture.billboards.size
+      or frame.cycles + picture.billboards[drawn_in(frame, picture)].cycles() > budget)
+    and sharp <= view_distance
+    and frame.width <= fan.exits.size
+    and (sharp == view_distance
+      or frame.width * (16 + frame.height)
+          + 4 * planned_samples(fan.entries[..frame.width], fan.exits[..frame.width], sharp + 1)
+          + most_reserved
+        > budget)
+}
