@@ -45,6 +45,5 @@ pub proof fn haze_blends(air: Air, tint: Tint, depth: Int, color: u32) {
   require air.is_haze_at(tint, depth)
   claim tint.mix(color) == air.hazy(color % 0x100_0000, depth) and tint.mix(color) <= 0xff_ffff
 
-  unfold air.is_haze_at(tint, depth)
   tint_blends(tint, color, air.haze, depth * 256 / air.reach)
 }

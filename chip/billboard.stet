@@ -34,9 +34,7 @@ spec fn Extent.middle(self, at: Int, sprite_size: ScreenSide) -> Int {
 }
 
 fn Extent.source(self, at: Size, sprite_size: ScreenSide) -> Size {
-  claim if @first <= at { result == @middle(at, sprite_size) } by {
-    unfold @middle(at, sprite_size)
-  }
+  claim if @first <= at { result == @middle(at, sprite_size) }
 
   (2 * (at - @start) + 1) * sprite_size / (2 * @size)
 }
@@ -114,7 +112,7 @@ pub spec fn Billboard.cycles(self) -> Int {
 }
 
 fn Billboard.cost(self) -> Size {
-  claim result == @cycles() by { unfold @cycles() }
+  claim result == @cycles()
 
   cycles.for_sprite(@across.end - @across.first, @down.end - @down.first)
 }
@@ -129,8 +127,6 @@ pub fn affordable_billboards(billboards: [Billboard], allowance: Int) -> (Size, 
 
   var spent = 0
   for count, billboard in billboards {
-    invariant spent == cycles_for(billboards[..count]) and 0 <= spent <= allowance
-
     if billboard.cost() > allowance - spent { return (count, spent) }
     spent += billboard.cost()
   }
@@ -223,10 +219,6 @@ pub inline fn Billboard.draw(
   sprite_columns = @across.sources(left, covered, sprite.width)
   var colors = [u32(0); lanes], shows = false, last_row = -1
   for level in bottom..top {
-    invariant strip.has_no_marks()
-      and strip.height() == backdrop.size
-      and strip.floor == before.floor
-      and strip.swept >= top
     invariant last_row == -1 or @are_colors(sprite, air, left, last_row, colors)
     invariant every k in 0..lanes {
       every row in 0..backdrop.size {
@@ -254,12 +246,9 @@ pub inline fn Billboard.draw(
       color = @color(sprite, air, backdrop.size, left + k, level)
       colors[k] < starts_span
         and if colors[k] >= is_sprite { color == colors[k] } else { color == 0 }
-    } by {
-      unfold @color(sprite, air, backdrop.size, left + k, level)
     }
 
     has_drawn = strip.draw_sprite_row(level, colors, cover)
-    prove has_drawn == @shows_in_row(sprite, air, backdrop, cover, left, before, level)
     shows |= has_drawn
   }
 

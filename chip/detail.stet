@@ -62,9 +62,6 @@ pub fn sampled_depths(sharp: Distance, reach: Depth) -> List<Depth> {
   spec var band = 0
   while depth <= reach {
     invariant 0 <= band <= 16 and stride == 1 << band and band_end == band_last(band, sharp)
-    invariant is_in_band(depth, band, sharp) and depth % stride == 0
-    invariant every near in depths { near < depth and near <= reach }
-    invariant every near in 1..min(depth, reach + 1) { depths.has(near) == is_sampled(near, sharp) }
 
     proof step_in_band(depth, band, sharp)
     depths.push(depth)
@@ -109,8 +106,6 @@ fn stride_at(depth: Size, sharp: Distance) -> Size {
   proved require 1 <= depth <= 65_536
   claim result == 1 << true_band(depth, sharp)
 
-  proof quotient_bits(depth - 1, sharp * steps_per_cell)
-  proof only_band(depth, u64((depth - 1) / (sharp * steps_per_cell)).bit_width(), sharp)
   1 << u64((depth - 1) / (sharp * steps_per_cell)).bit_width()
 }
 
@@ -118,8 +113,6 @@ fn stride_at(depth: Size, sharp: Distance) -> Size {
 pub inline fn band_of(depth: Size, sharp: Distance) -> Size {
   claim if depth <= 1 << 17 {
     result <= 16 and is_halved_by(depth, result, sharp * steps_per_cell + 1)
-  } by {
-    if depth <= 1 << 17 { quotient_bits(depth, sharp * steps_per_cell + 1) }
   }
 
   u64(depth / (sharp * steps_per_cell + 1)).bit_width()

@@ -160,11 +160,7 @@ inline fn quotient(dividend: Offset, divisor: i32) -> i32 {
   claim result == min(dividend / divisor, cell)
 
   exact = (F64(dividend) + 0.5) / F64(divisor)
-  prove (exact * F64(divisor) - F64(dividend) - 0.5).abs() <= 0.001
   spec whole = exact.floor().to_int_clamped(0, 1 << 40)
-  prove F64(whole) <= exact < F64(whole) + 1.0
   prove whole * divisor <= dividend < (whole + 1) * divisor
-  prove whole == dividend / divisor
-  prove exact.floor().to_int_clamped(0, cell) == min(whole, cell)
   i32(exact.floor().to_int_clamped(0, cell))
 }

@@ -91,10 +91,6 @@ pub proof fn ground_within(land: Landscape, x: Int, y: Int, is_coarse: Bool, pea
   claim 0 <= ground_height(land, x, y, is_coarse) <= peak * 256
 
   (across, down) = (share_past(x, is_coarse), share_past(y, is_coarse))
-  spec north_edge =
-    between(land.cell_height(west, north), land.cell_height(west + gap, north), across)
-  spec south_edge =
-    between(land.cell_height(west, north + gap), land.cell_height(west + gap, north + gap), across)
   stays_between(land.cell_height(west, north), land.cell_height(west + gap, north), across, 0, peak)
   stays_between(
     land.cell_height(west, north + gap),
@@ -103,6 +99,4 @@ pub proof fn ground_within(land: Landscape, x: Int, y: Int, is_coarse: Bool, pea
     0,
     peak,
   )
-  stays_between(north_edge, south_edge, down, 0, 256 * peak)
-  unfold ground_height(land, x, y, is_coarse)
 }

@@ -40,20 +40,6 @@ pub proof fn scale_shrinks(width: ScreenSide, cell_size: CellSize, near: Int, fa
   claim scale_at(width, cell_size, far) <= scale_at(width, cell_size, near)
 
   mul_monotonic(near * depth_step, far * depth_step, cell_size)
-  quotient_shrinks(
-    (width << (scale_bits - 8)) * depth_step,
-    near * depth_step * cell_size,
-    far * depth_step * cell_size,
-  )
-  unfold scale_at(width, cell_size, near)
-  unfold scale_at(width, cell_size, far)
-}
-
-proof fn quotient_shrinks(dividend: Int, less: Int, more: Int) {
-  require 0 <= dividend, 0 < less <= more
-  claim dividend / more <= dividend / less
-
-  mul_monotonic(less, more, dividend / more)
 }
 
 // Ground above the camera looks highest when it's near, and ground below it when it's far.
@@ -62,14 +48,6 @@ pub proof fn looks_no_higher(view: View, height: Int, peak: Int, scale: Int, nea
 
   spec best = if peak > view.altitude { near } else { far }
   claim view.level(height, scale) <= view.level(peak, best)
-
-  mul_monotonic(height - view.altitude, peak - view.altitude, scale)
-  prove (peak - view.altitude) * scale <= (peak - view.altitude) * best by {
-    cases peak > view.altitude
-  }
-
-  unfold view.level(height, scale)
-  unfold view.level(peak, best)
 }
 
 // Under this scale, a projection fits a vector's multiplication of 32-bit numbers.
@@ -105,12 +83,6 @@ pub inline fn Projection.level(self, height: i32, scale: i32) -> i32 {
   }
 
   rise = height -% @altitude
-  proof if 0 <= unbiased < 1 << 24 and 0 <= scale < narrow_scales {
-    prove rise == unbiased - @view.altitude and scale <<% 4 == 16 * scale
-    prove -(1 << 56) <= rise * scale <= 1 << 56
-    prove Int(rise) * Int(scale <<% 4) == 16 * ((unbiased - @view.altitude) * scale)
-    unfold @view.level(unbiased, scale)
-  }
 
   min(i32.wrap((Int(rise) * Int(scale <<% 4) +% @offset) >> 32), @height)
 }

@@ -67,20 +67,16 @@ pub fn Landscape.color(self, x: Size, y: Size) -> Color {
 // Returns a row's heights, from west to east. The last row continues past the edge.
 internal fn Landscape.height_row(self, y: Size) -> [u16] {
   claim result.size == @columns
-  claim every x: Size { result[min(x, @columns - 1)] == @cell_height(x, y) } by {
-    unfold @cell_height(x, y)
-  }
+  claim every x: Size { result[min(x, @columns - 1)] == @cell_height(x, y) }
 
-  claim every x in 0..@columns { result[x] == @cell_height(x, y) } by { unfold @cell_height(x, y) }
+  claim every x in 0..@columns { result[x] == @cell_height(x, y) }
 
   @heights.chunk(min(y, @rows - 1), @columns)
 }
 
 internal fn Landscape.color_row(self, y: Size) -> [Color] {
   claim result.size == @columns
-  claim every x: Size { result[min(x, @columns - 1)] == @cell_color(x, y) } by {
-    unfold @cell_color(x, y)
-  }
+  claim every x: Size { result[min(x, @columns - 1)] == @cell_color(x, y) }
 
   @colors.chunk(min(y, @rows - 1), @columns)
 }

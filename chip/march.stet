@@ -6,7 +6,6 @@ part proofs/march
 import cpu/simd
 import ./detail {
   Distance, Plan, band_last, band_of, gap_after_band, is_halved_by, is_sampled, next_sampled,
-  sample_after, total_samples,
 }
 import ./fan { lanes }
 import ./ladder { Projection }
@@ -216,12 +215,10 @@ inline fn take_leg(
   spec var hops = 0
   var rest = all
   while rest.first <= rest.last {
-    invariant rest.last == all.last and (rest.first > rest.last or rest.is_run(scene.sharp))
     invariant rest.band == all.band
       and 0 <= hops
       and rest.first == all.first + ((hops * hop) << all.band)
       and skyline.steps <= noted + hops * hop
-    invariant skyline.follows(scene, rays.left) and skyline.drawn() == drawn
     invariant scene.is_skyline(skyline.levels, rays.left, min(rest.first - 1, all.last))
 
     proof splits_run(rest, scene.sharp, hop)
@@ -231,8 +228,6 @@ inline fn take_leg(
     rest = rest.after(hop)
     if may_rise(scene, rays, projection, steps, skyline.levels) {
       skyline.take_hop(scene, rays, projection, steps, edit spots)
-    } else {
-      proof passes_over(scene, skyline.levels, rays.left, steps.first - 1, steps.last)
     }
 
     proof passes_over(scene, skyline.levels, rays.left, steps.last, min(rest.first - 1, all.last))
@@ -252,7 +247,6 @@ inline fn tally_of(scene: Scene, rays: Rays, skyline: Skyline) -> Tally {
       starts[j] == scene.entry(rays.left + j) and ends[j] == scene.last_taken(rays.left + j)
     }
 
-    proof unfold scene.last_taken(rays.left + k)
     starts[k] = u16.wrap(rays.entries[k])
     ends[k] =
       u16.wrap(if skyline.levels[k] == height { skyline.last_open[k] } else { rays.exits[k] })
@@ -270,7 +264,6 @@ inline fn tally_of(scene: Scene, rays: Rays, skyline: Skyline) -> Tally {
     coarse +%= skyline.coarse_pixels[k]
   }
 
-  proof plans_taken(scene, rays.left, starts, ends)
   Tally {
     samples: Plan.new(starts, ends, scene.sharp).samples,
     terrain_pixels: terrain,
@@ -282,7 +275,6 @@ inline fn floor_of(scene: Scene, rays: Rays) -> Levels {
   proved require scene.has(rays)
   claim every k in 0..lanes { result[k] == scene.floor(rays.left + k) } by {
     unfold scene.floor(rays.left + k)
-    unfold sample_after(0, scene.sharp)
   }
 
   var floor = [u32(0); lanes]

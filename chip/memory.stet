@@ -11,7 +11,6 @@ import cpu/simd
 import ./fan { Lanes, lanes }
 import ./ground {
   between, ground_color, ground_height, point_before, point_color, share_past, spacing_of,
-  stays_between,
 }
 import ./landscape { Landscape, Side, max_side }
 import ./patch {
@@ -83,7 +82,6 @@ pub fn TileMemory.new(land: Landscape, slot_count: Size) -> TileMemory {
   var heights = List<u8>.filled(points * height_bytes, 0)
   var colors = List<u8>.filled(points * color_bytes + 1, 0)
   parallel.each_index(tiles_down.ceil_div(spacing), row => {
-    invariant heights.size == points * height_bytes and colors.size == points * color_bytes + 1
     invariant every point in 0..row * row_points { has_coarse_height(heights, land, point) }
     invariant every point in 0..row * row_points { has_coarse_mean(colors, land, point) }
 
@@ -97,9 +95,6 @@ pub fn TileMemory.new(land: Landscape, slot_count: Size) -> TileMemory {
   pages = List.filled_by(tile_count, tile => coarse_page(tile, tiles_across))
     + List<u32>.filled(window_side * (tiles_across + 1), 0)
   prove coarse_end == coarse_points(land)
-  prove are_pages_right(pages, slots, land)
-  prove are_heights_right(heights, slots, land)
-  prove are_colors_right(colors, slots, land)
   TileMemory {
     columns: land.columns,
     rows: land.rows,
@@ -161,11 +156,7 @@ pub fn TileMemory.install(edit self, land: Landscape, take arrivals: List<Arriva
 
   arrivals.sort_by(arrival => arrival.slot)
   spec before = @slots
-  for i, Arrival { tile, slot } in arrivals {
-    invariant are_pages_right(@pages, @slots, land)
-    invariant have_arrived(arrivals[..i], before, @slots)
-    invariant every start: List<Tile?> { new_tiles(start, @slots) <= new_tiles(start, before) + i }
-
+  for Arrival { tile, slot } in arrivals {
     if tile >= @tiles_across * @tiles_down
         or @slots[slot] is not none
         or @pages[tile] >= @coarse_end {
@@ -182,7 +173,6 @@ pub fn TileMemory.install(edit self, land: Landscape, take arrivals: List<Arriva
     @slots[slot] = tile
   }
 
-  prove have_arrived(arrivals, before, @slots)
   copy_heights(land, arrivals, @coarse_end, edit @heights, proof_only(before), proof_only(@slots))
   copy_colors(land, arrivals, @coarse_end, edit @colors, proof_only(before), proof_only(@slots))
 }
@@ -201,9 +191,7 @@ fn copy_heights(
   proved require are_heights_right(heights, before, land)
   claim are_heights_right(heights, after, land)
 
-  spec start = heights
   parallel.parts(edit heights, parts_of(arrivals, coarse_end, height_bytes), (i, edit part) => {
-    invariant heights.size == start.size
     invariant every point in 0..points_of(after, land) {
       has_height(
         heights,
@@ -230,9 +218,7 @@ fn copy_colors(
   proved require are_colors_right(colors, before, land)
   claim are_colors_right(colors, after, land)
 
-  spec start = colors
   parallel.parts(edit colors, parts_of(arrivals, coarse_end, color_bytes), (i, edit part) => {
-    invariant colors.size == start.size
     invariant every point in 0..points_of(after, land) {
       has_own_color(
         colors,
@@ -324,17 +310,12 @@ pub proof fn reads_own_height(
 ) {
   require memory.is_spot_of(address, offset, x, y), memory.is_height_of(address, offset, height)
   claim height + height_bias * height_unit == ground_height(memory.land, x, y, memory.lacks(x, y))
-
-  unfold memory.is_address_of(address, x, y)
-  unfold ground_height(memory.land, x, y, memory.lacks(x, y))
 }
 
 pub proof fn reads_own_color(memory: TileMemory, address: u32, x: Int, y: Int, color: Int) {
   require memory.is_address_of(address, x, y), memory.is_color_of(address, color)
   claim color == ground_color(memory.land, x, y, memory.lacks(x, y))
   claim memory.is_coarse(address) == memory.lacks(x, y)
-
-  unfold memory.is_address_of(address, x, y)
 }
 
 // The rest of this module reads a position in each lane of a vector. Each result fits in 32 bits,
@@ -448,9 +429,6 @@ pub inline fn TileMemory.heights_at(self, spots: Spots) -> [i32; lanes] {
   var places = copy spots.addresses, norths = [u32(0); lanes], souths = [u32(0); lanes]
   below = @heights[pitch * height_bytes..]
   for k in 0..lanes { places[k] *%= height_bytes }
-  prove every k in 0..lanes {
-    if spots.addresses[k] < 1 << 31 { places[k] == spots.addresses[k] * height_bytes }
-  }
 
   for k in 0..lanes {
     invariant every j in 0..k {
@@ -466,15 +444,6 @@ pub inline fn TileMemory.heights_at(self, spots: Spots) -> [i32; lanes] {
 
   var heights = [i32(0); lanes]
   for k in 0..lanes {
-    invariant every j in 0..k {
-      @is_height_of(spots.addresses[j], spots.offsets[j], heights[j])
-    }
-
-    prove if spots.addresses[k] < 1 << 31 {
-      is_pair_at(@heights, spots.addresses[k], norths[k])
-        and is_pair_at(@heights, spots.addresses[k] + pitch, souths[k])
-    }
-
     (across, down) = ((spots.offsets[k] >> 3) & 0xff, (spots.offsets[k] >> 19) & 0xff)
     heights[k] = slope(norths[k], souths[k], across, down)
   }
@@ -489,8 +458,6 @@ pub inline fn TileMemory.colors_at(self, addresses: Lanes) -> Lanes {
   simd.enable_gathers()
   var colors = addresses
   for k in 0..lanes {
-    invariant every j in 0..k { @is_color_of(addresses[j], colors[j] % 0x100_0000) }
-
     colors[k] = @colors.load_le32(Int(addresses[k] *% color_bytes))
   }
 

@@ -101,11 +101,6 @@ pub simd fn fill_heights(land: Landscape, west: Size, north: Size, edit heights:
     }
 
     cells = cells_from<u16, pitch>(land.height_row(north + row), west)
-    prove every point in row * pitch..(row + 1) * pitch {
-      cells[point - row * pitch] == full_height(land, west, north, point)
-    } by {
-      unfold full_height(land, west, north, point)
-    }
 
     put_heights(cells, row * pitch, edit heights)
   }
@@ -131,11 +126,6 @@ pub simd fn fill_colors(land: Landscape, west: Size, north: Size, edit colors: [
     }
 
     cells = cells_from<Color, tile_side>(land.color_row(north + row), west)
-    prove every point in row * pitch..row * pitch + tile_side {
-      cells[point - row * pitch] == full_color(land, west, north, point)
-    } by {
-      unfold full_color(land, west, north, point)
-    }
 
     put_colors(cells, row * pitch, edit colors)
   }
@@ -150,12 +140,6 @@ pub simd fn fill_coarse_heights(land: Landscape, north: Size, edit heights: [u8]
 
   patches = land.columns.ceil_div(tile_side * spacing)
   for row in 0..pitch {
-    invariant every point in 0..points {
-      if point / pitch % pitch < row {
-        height_in(heights, point) == coarse_height(land, north, point)
-      }
-    }
-
     line = land.height_row(north + row * spacing)
     for patch in 0..patches {
       invariant every point in 0..points {
@@ -167,20 +151,10 @@ pub simd fn fill_coarse_heights(land: Landscape, north: Size, edit heights: [u8]
 
       var cells = [u16(0); pitch]
       for k in 0..pitch {
-        invariant every j in 0..k {
-          cells[j] == land.cell_height((patch * tile_side + j) * spacing, north + row * spacing)
-        }
-
         cells[k] = line[min((patch * tile_side + k) * spacing, line.size - 1)]
       }
 
       first = patch * patch_points + row * pitch
-      prove every point in first..first + pitch {
-        cells[point - first] == coarse_height(land, north, point)
-      } by {
-        prove point / pitch == patch * pitch + row and point / patch_points == patch
-        unfold coarse_height(land, north, point)
-      }
 
       put_heights(cells, first, edit heights)
     }
@@ -197,12 +171,6 @@ pub simd fn fill_coarse_colors(land: Landscape, north: Size, edit colors: [u8]) 
   }
 
   for row in 0..min(tile_side, (land.rows - north).ceil_div(spacing)) {
-    invariant every point in 0..points {
-      if has_coarse_color(land, north, point) and coarse_y(point) < row * spacing {
-        color_in(colors, point) == coarse_color(land, north, point)
-      }
-    }
-
     for tile in 0..land.columns.ceil_div(tile_side) {
       invariant every point in 0..points {
         if has_coarse_color(land, north, point)
@@ -217,19 +185,9 @@ pub simd fn fill_coarse_colors(land: Landscape, north: Size, edit colors: [u8]) 
       prove every point in first..first + coarse_side {
         means[point - first] == coarse_color(land, north, point)
       } by {
-        prove point / pitch == tile / spacing * pitch + row
-          and point / patch_points == tile / spacing
         prove coarse_x(point) == tile * tile_side + (point - first) * spacing
           and coarse_y(point) == row * spacing
         unfold coarse_color(land, north, point)
-      }
-
-      prove every point in 0..points {
-        if has_color(point)
-            and coarse_y(point) == row * spacing
-            and coarse_x(point) / tile_side == tile {
-          first <= point < first + coarse_side
-        }
       }
 
       put_colors(means, first, edit colors)
@@ -245,14 +203,8 @@ inline fn mean_colors(land: Landscape, west: Size, north: Size) -> [Color; coars
 
   var outer = [u32(0); tile_side], middle = [u32(0); tile_side]
   for y in 0..spacing {
-    invariant every k in 0..tile_side { are_totals(land, west + k, north, y, outer[k], middle[k]) }
-
     cells = cells_from<Color, tile_side>(land.color_row(north + y), west)
     for k in 0..tile_side {
-      invariant every j in 0..k {
-        are_totals(land, west + j, north, y + 1, outer[j], middle[j])
-      }
-
       invariant every j in k..tile_side {
         are_totals(land, west + j, north, y, outer[j], middle[j])
       }
@@ -325,8 +277,6 @@ inline fn put_colors<n>(colors: [Color; n], first: Size, edit bytes: [u8]) {
 
   edit part = bytes[first * color_bytes..(first + n) * color_bytes]
   for k in 0..n {
-    invariant every j in 0..k { color_in(part, j) == Int(colors[j]) }
-
     part[k * color_bytes] = u8.wrap(colors[k])
     part[k * color_bytes + 1] = u8.wrap(colors[k] >> 8)
     part[k * color_bytes + 2] = u8.wrap(colors[k] >> 16)

@@ -11,7 +11,6 @@ import parallel
 import cpu/simd
 import ./fan { lanes }
 import ./ground { ground_height, ground_within, point_before, spacing_of }
-import ./memory { row_of_points }
 import ./landscape { Landscape }
 import ./view { cell, height_unit }
 
@@ -40,8 +39,6 @@ pub fn Peaks.new(land: Landscape) -> Peaks {
   var grids = List<Grid>(), bytes = List<u8>()
   bytes.reserve_exact(2 * (blocks.size * 4 / 3 + 2 * (across + down) + grid_count))
   for bits in block_bits..block_bits + grid_count {
-    invariant are_blocks(land, 1 << bits, across, down) and blocks.size == across * down
-    invariant are_tops(blocks, land, 1 << bits, across, 1)
     invariant grids.size == bits - block_bits
       and bytes.size % 2 == 0
       and bytes.size <= grids.size << 25
@@ -68,12 +65,7 @@ pub fn Peaks.new(land: Landscape) -> Peaks {
   }
 
   // Peaks are read four bytes at a time.
-  spec unpadded = bytes
   bytes.put_le16(0)
-  prove every grid in grids { is_grid_of(grid, bytes, land) } by {
-    grid_stays(grid, unpadded, bytes, land)
-  }
-
   Peaks { grids, bytes, land: proof_only(land) }
 }
 
@@ -82,16 +74,7 @@ fn highest_in_blocks(land: Landscape, across: Size, down: Size) -> List<u16> {
   claim result.size == across * down and are_tops(result, land, block_side, across, 1)
 
   var blocks = List.filled(across * down, u16(0))
-  parallel.each_index(down, row => {
-    invariant blocks.size == across * down
-    invariant every i in 0..row * across {
-      is_top(blocks[i], land, block_side, i % across, i / across, 1)
-    }
-
-    proof row_of_points(row, across)
-    highest_in_row(land, row, edit blocks.chunk(row, across))
-  })
-
+  parallel.each_index(down, row => highest_in_row(land, row, edit blocks.chunk(row, across)))
   blocks
 }
 
@@ -109,15 +92,7 @@ fn halve(edit blocks: List<u16>, across: Size, down: Size) {
   for row in 0..down.ceil_div(2) {
     invariant blocks.size == start.size and is_halved_up_to(start, blocks, across, row * kept)
 
-    proof {
-      row_of_points(row, kept)
-      mul_monotonic(kept, 2 * across, row)
-    }
-
     for column in 0..kept {
-      invariant blocks.size == start.size
-        and is_halved_up_to(start, blocks, across, row * kept + column)
-
       blocks[row * kept + column] = blocks[2 * row * across + 2 * column]
     }
   }
@@ -136,14 +111,7 @@ simd fn highest_in_row(land: Landscape, number: Size, edit row: [u16]) {
     invariant highest.size == land.columns
       and every x in 0..land.columns { is_over_column(highest[x], land, x, north, y) }
 
-    for x, height in land.height_row(y) {
-      invariant highest.size == land.columns
-      invariant every j in 0..land.columns {
-        is_over_column(highest[j], land, j, north, if j < x { y + 1 } else { y })
-      }
-
-      highest[x] = max(highest[x], height)
-    }
+    for x, height in land.height_row(y) { highest[x] = max(highest[x], height) }
   }
 
   highest.grow_to((row.size + 1) * block_side, 0)
@@ -157,10 +125,6 @@ simd fn highest_in_row(land: Landscape, number: Size, edit row: [u16]) {
       peak = max(peak, highest[i * block_side + k])
     }
 
-    prove is_top(peak, land, block_side, i, number, 1) by {
-      unfold is_top(peak, land, block_side, i, number, 1)
-    }
-
     row[i] = peak
   }
 }
@@ -170,17 +134,9 @@ simd fn widen(edit blocks: [u16], across: Size) {
   proved require across > 0 and blocks.size % across == 0
   claim every i in 0..blocks.size { is_widened(old blocks, across, i, blocks[i]) }
 
-  spec start = blocks
-  for i in 0..blocks.size - across {
-    invariant every j in 0..blocks.size {
-      blocks[j] == if j < i { max(start[j], start[j + across]) } else { start[j] }
-    }
-
-    blocks[i] = max(blocks[i], blocks[i + across])
-  }
+  for i in 0..blocks.size - across { blocks[i] = max(blocks[i], blocks[i + across]) }
 
   spec tall = blocks
-  prove every j in 0..blocks.size { tall[j] >= max(start[j], start.get(j + across) else 0) }
   for y in 0..blocks.size / across {
     invariant every j in 0..blocks.size {
       blocks[j]
@@ -191,7 +147,6 @@ simd fn widen(edit blocks: [u16], across: Size) {
         }
     }
 
-    proof row_of_points(y, across)
     widen_row(edit blocks.chunk(y, across))
   }
 }
@@ -262,7 +217,5 @@ pub proof fn is_under_peak(
   (column, row) = (west >> grid.shift, north >> grid.shift)
   in_square(grid, west, x, peaks.land.columns, is_coarse)
   in_square(grid, north, y, peaks.land.rows, is_coarse)
-  block_is_top(grid, peaks.bytes, peaks.land, column, row)
-  prove is_top(peak, peaks.land, side, column, row, 2)
   ground_under_top(peak, peaks.land, side, column, row, x, y, is_coarse)
 }

@@ -2,10 +2,10 @@
 
 part proofs/picture
 
-import ./billboard { Billboard, are_on_screen }
+import ./billboard { Billboard }
 import ./color { Color }
 import ./fan { lanes }
-import ./scene { Scene, color_is_plain, shown_by, skyline_ends, skyline_rises }
+import ./scene { Scene, shown_by, skyline_ends, skyline_rises }
 import ./signposts { Posts }
 import ./strip { is_sprite }
 import ./view { depth_step }

@@ -123,10 +123,6 @@ pub inline fn Rays.at(self, depth: Int, west: u32 = 0, north: u32 = 0) -> Positi
     moves_from_start(@x, i32.wrap(@dxs[k]), depth)
   }
 
-  prove every k in 0..lanes { here.ys[k] == wrapped(@y_at(k, depth) - north) } by {
-    moves_from_start(@y, i32.wrap(@dys[k]), depth)
-  }
-
   here
 }
 
@@ -140,7 +136,7 @@ pub inline fn Rays.stride(self, steps: Int) -> Positions {
 }
 
 inline fn times(step: u32, count: Int) -> u32 {
-  claim result == wrapped(along(0, i32.wrap(step), count)) by { product_wraps(step, count) }
+  claim result == wrapped(along(0, i32.wrap(step), count))
 
   step *% u32.wrap(count)
 }
@@ -179,8 +175,6 @@ pub inline fn Rays.any_open(self, depth: Int, skyline: Lanes, height: Size) -> B
 
   var open = u32(0)
   for k in 0..lanes {
-    invariant open != 0 or every j in 0..k { skyline[j] >= height or @exits[j] < depth }
-
     is_open = (skyline[k] < u32.wrap(height)) & (@exits[k] >= u32.wrap(depth))
     open |= if is_open { u32(1) << k } else { 0 }
   }
@@ -195,9 +189,6 @@ pub inline fn Rays.corners(self, first: Int, last: Int) -> Positions {
 
   var xs = copy @dxs, ys = copy @dys
   for k in 0..lanes {
-    invariant every j in 0..k { @is_corner(j, first, last, xs[j], ys[j]) }
-    invariant every j in k..lanes { xs[j] == @dxs[j] and ys[j] == @dys[j] }
-
     (from, to) = (max(u32.wrap(first), @entries[k] +% 1), min(u32.wrap(last), @exits[k]))
     xs[k] = position(@x, xs[k], if i32.wrap(xs[k]) < 0 { to } else { from })
     ys[k] = position(@y, ys[k], if i32.wrap(ys[k]) < 0 { to } else { from })
@@ -208,9 +199,7 @@ pub inline fn Rays.corners(self, first: Int, last: Int) -> Positions {
 }
 
 inline fn position(start: Position, step: u32, depth: Int) -> u32 {
-  claim result == wrapped(along(start, i32.wrap(step), depth)) by {
-    moves_from_start(start, i32.wrap(step), depth)
-  }
+  claim result == wrapped(along(start, i32.wrap(step), depth))
 
   u32.wrap(start) +% times(step, depth)
 }

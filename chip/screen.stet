@@ -12,11 +12,10 @@ import ./frame { many_pixels }
 import ./march { Tally, march }
 import ./memory { row_of_points }
 import ./picture {
-  Picture, adds_billboard, cover_is_nearer_ground, flag_marks_sprite, has_no_sprites,
-  shows_in_either, shows_on_screen, shows_only_where_it_crosses, skips_billboards,
+  Picture, cover_is_nearer_ground, flag_marks_sprite, shows_in_either, skips_billboards,
 }
 import ./scene { takes_no_more }
-import ./skyline { has_bit, lowest_bit, no_bits }
+import ./skyline { has_bit, lowest_bit }
 import ./sprite { Sprite }
 import ./strip { Levels, Strip }
 import ./view { Depth, ScreenSide, View, depth_step }
@@ -108,8 +107,6 @@ pub fn Screen.add_billboards(edit self, picture: Picture, first: Size, end: Size
 
   if first == end { return }
   @panels.parallel_each((number, edit panel) => {
-    invariant @panels.size == (@width + lanes - 1) / lanes
-    invariant every each in @panels { each.strip.height() == @height and each.strip.has_no_marks() }
     invariant every i, each in @panels {
       each.has(picture, i, if i < number { end } else { first })
     }
@@ -128,11 +125,7 @@ fn Spans.of(billboards: [Billboard]) -> Spans {
 
   size = billboards.size.round_up(block)
   var spans = Spans { firsts: List.filled(size, 1), lasts: List.filled(size, 0) }
-  for i, billboard in billboards {
-    invariant spans.firsts.size == size and spans.are_of(billboards[..i])
-
-    (spans.firsts[i], spans.lasts[i]) = billboard.strips()
-  }
+  for i, billboard in billboards { (spans.firsts[i], spans.lasts[i]) = billboard.strips() }
 
   spans
 }
@@ -160,7 +153,6 @@ fn Panel.draw_terrain(edit self, picture: Picture, number: Size, spans: Spans) {
 
   @tally = march(picture.scene, number, @depths, edit @covers, edit @strip)
   prove has_pixels(@strip, picture, number, 0) by { has_terrain(@strip, picture, number) }
-  proof unfold @has(picture, number, 0)
 }
 
 // Lists the billboards that cross a strip.
@@ -170,13 +162,8 @@ simd fn find_crossing(_picture: Picture, number: u8, spans: Spans, edit crossing
 
   crossing.clear()
   for i in 0..spans.firsts.size / block {
-    invariant are_crossing(crossing, _picture, number, i * block)
-
     (firsts, lasts) = (spans.firsts.chunk(i, block), spans.lasts.chunk(i, block))
     var found = masks.bitmask_x64(k => (firsts[k] <= number) & (number <= lasts[k]))
-    prove every k in 0..block { has_bit(found, k) == _picture.crosses(i * block + k, number) } by {
-      unfold has_bit(found, k)
-    }
 
     spec var next = 0
     while found != 0 {
@@ -185,19 +172,11 @@ simd fn find_crossing(_picture: Picture, number: u8, spans: Spans, edit crossing
         has_bit(found, k) == (k >= next and _picture.crosses(i * block + k, number))
       }
 
-      proof {
-        lowest_bit(found)
-        adds_crossing(crossing, _picture, number, i * block, next, found.trailing_zeros())
-      }
+      proof { lowest_bit(found) }
 
       spec next = found.trailing_zeros() + 1
       crossing.push(i * block + found.trailing_zeros())
       found &= found - 1
-    }
-
-    proof no_bits()
-    prove every at in i * block + next..(i + 1) * block { not _picture.crosses(at, number) } by {
-      prove not has_bit(found, at - i * block)
     }
   }
 }
@@ -214,13 +193,8 @@ simd fn Panel.draw_billboards(edit self, picture: Picture, number: Size, first: 
   claim @has(picture, number, end)
 
   simd.enable_gathers()
-  proof unfold @has(picture, number, first)
-  spec floor = @strip.floor
   spec var drawn = first
   for i, at in @crossing {
-    invariant @strip.height() == picture.scene.view.height
-      and @strip.has_no_marks()
-      and @strip.floor == floor
     invariant first <= drawn <= end
       and has_pixels(@strip, picture, number, drawn)
       and are_shown(@shown, picture, number, drawn)
@@ -240,7 +214,6 @@ simd fn Panel.draw_billboards(edit self, picture: Picture, number: Size, first: 
   }
 
   proof skips_others(@strip, @shown, picture, number, drawn, end)
-  proof unfold @has(picture, number, end)
 }
 
 // Returns the caller's index of each billboard that has a pixel in the picture.
@@ -251,14 +224,8 @@ pub fn Screen.shown(self, picture: Picture, drawn: Size) -> List<Size> {
   claim result == picture.shown(drawn)
 
   var shows = List.filled(drawn, false), indexes = List<Size>()
-  prove every at in 0..drawn { not picture.shows(at, 0, 0) } by { unfold picture.shows(at, 0, 0) }
   for number, panel in @panels {
-    invariant shows.size == drawn
-      and every at in 0..drawn { shows[at] == picture.shows(at, 0, number * lanes) }
-
-    proof unfold panel.has(picture, number, drawn)
     for i, found in panel.shown {
-      invariant shows.size == drawn
       invariant every at in 0..drawn {
         shows[at] == (picture.shows(at, 0, number * lanes) or panel.shown[..i].has(at))
       }
@@ -274,7 +241,6 @@ pub fn Screen.shown(self, picture: Picture, drawn: Size) -> List<Size> {
   for at in 0..drawn {
     invariant indexes == picture.shown(at)
 
-    proof shows_on_screen(picture, at, @panels.size * lanes)
     if shows[at] { indexes.push(picture.billboards[at].index) }
   }
 
@@ -313,15 +279,13 @@ simd fn Screen.scan_alone(self, backdrop: [u32]) -> List<Color> {
 
     level = @height - 1 - y
     behind = backdrop[level]
-    for number, panel in @panels {
-      invariant pixels.size == y * @width + number * lanes
+    for panel in @panels {
       invariant every i in 0..min(pixels.size, (y + 1) * @width) {
         pixels[i] == @color_at(i, backdrop)
       }
 
       panel.strip.prefetch(level - 8)
       colors = without_flags(panel.strip.pixels(level, behind))
-      proof reads_strip(self, y, number, backdrop, colors)
       pixels.extend(colors)
     }
 
@@ -336,11 +300,7 @@ simd fn Screen.scan_rows(self, top: Size, backdrop: [u32], edit band: [Color]) {
   proved require band.size % @width == 0
   claim every i in 0..band.size { band[i] == @color_at(top * @width + i, backdrop) }
 
-  for y in 0..band.size / @width {
-    invariant every i in 0..y * @width { band[i] == @color_at(top * @width + i, backdrop) }
-
-    @scan_row(top + y, backdrop, edit band.chunk(y, @width))
-  }
+  for y in 0..band.size / @width { @scan_row(top + y, backdrop, edit band.chunk(y, @width)) }
 }
 
 inline fn Screen.scan_row(self, y: Size, backdrop: [u32], edit row: [Color]) {
@@ -361,12 +321,7 @@ inline fn Screen.scan_row(self, y: Size, backdrop: [u32], edit row: [Color]) {
 
   if whole < @panels.size {
     colors = without_flags(@panels[whole].strip.pixels(level, behind))
-    proof reads_strip(self, y, whole, backdrop, colors)
-    for k in 0..@width % lanes {
-      invariant every x in 0..whole * lanes + k { row[x] == @color_at(y * @width + x, backdrop) }
-
-      row[whole * lanes + k] = colors[k]
-    }
+    for k in 0..@width % lanes { row[whole * lanes + k] = colors[k] }
   }
 }
 

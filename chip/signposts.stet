@@ -107,8 +107,6 @@ pub simd fn Posts.project(self, view: View, reach: Depth, memory: TileMemory) ->
 
     shapes = @shapes(batch, view, memory)
     for k, index in batch {
-      invariant are_on_screen(billboards, view.width)
-
       ahead = whole(shapes.aheads[k])
       if not (depth_step <= ahead <= reach * depth_step) { continue }
       across = Extent.of(whole(shapes.lefts[k]), whole(shapes.widths[k]), view.width) else continue
@@ -136,7 +134,6 @@ fn nearest_first(billboards: [Billboard]) -> List<Billboard> {
 
   var keys =
     List.filled_by(billboards.size, i => (u64(billboards[i].ahead) << position_bits) + u64(i))
-  prove every key in keys { is_key_in(billboards, key) }
   numbers.sort_u64s(edit keys)
   prove every key in keys { is_key_in(billboards, key) }
   prove every j in 0..keys.size {

@@ -49,14 +49,6 @@ pub inline fn Skyline.new(scene: Scene, rays: Rays, floor: Levels) -> Skyline {
   }
 
   skyline.history[0] = floor
-  proof no_bits()
-  prove every k in 0..lanes {
-    is_counted(scene, rays.left + k, floor[k], 0, rays.entries[k])
-  } by {
-    unfold scene.coarse_rows(rays.left + k, floor[k])
-    unfold scene.last_taken(rays.left + k)
-  }
-
   skyline
 }
 
@@ -82,13 +74,10 @@ pub inline fn Skyline.take_hop(
   claim @drawn() == (old self).drawn() and @steps <= old @steps + hop
 
   // The drawn part of a column only grows.
-  claim every k in 0..lanes { @levels[k] >= (old @levels)[k] } by {
-    skyline_rises(scene, rays.left + k, steps.first - 1, steps.last)
-  }
+  claim every k in 0..lanes { @levels[k] >= (old @levels)[k] }
 
   count = steps.count()
   locate_hop(scene, rays, steps, edit spots)
-  proof step_in_run(steps, scene.sharp, 0)
 
   // Local copies stay in registers.
   spec drawn = @history[0]
@@ -97,8 +86,6 @@ pub inline fn Skyline.take_hop(
   for i in 0..count {
     invariant scene.is_skyline(levels, rays.left, min(steps.depth(i) - 1, steps.last))
     invariant @history[0] == drawn and @history[first + i] == levels
-    invariant are_noted(scene, rays.left, first + i, @history, @addresses, @depths)
-      and are_rises(rises, first + i, @history)
 
     proof step_in_run(steps, scene.sharp, i)
     (step, at) = (step_at(scene, rays, projection, steps, i, spots[i]), first + i)
@@ -115,7 +102,6 @@ pub inline fn Skyline.take_hop(
     proof adds_rise(earlier_rises, rises, at, has_risen, earlier, @history)
   }
 
-  proof step_in_run(steps, scene.sharp, count - 1)
   (@levels, @rises, @steps) = (levels, rises, first + count)
 }
 
@@ -205,7 +191,6 @@ pub inline fn Skyline.draw(edit self, scene: Scene, _left: Size, edit strip: Str
   var rises = @rises
   spec var next = 0
   while rises != 0 {
-    invariant 0 <= next <= @steps and are_left(rises, @rises, next)
     invariant are_counted(scene, _left, @history[next], coarse_pixels, last_open)
     invariant has_spans(strip, scene, _left, @history[next])
 
@@ -251,11 +236,7 @@ pub inline fn Skyline.draw(edit self, scene: Scene, _left: Size, edit strip: Str
     proof adds_spans(scene, _left, unmarked, strip, before, after, addresses, depth, hazy)
   }
 
-  proof {
-    no_bits()
-    skips_flat(@rises, @steps, @history, next, @steps)
-  }
-
+  proof skips_flat(@rises, @steps, @history, next, @steps)
   (@coarse_pixels, @last_open) = (coarse_pixels, last_open)
   @history[0] = @levels
   (@steps, @rises) = (0, 0)

@@ -103,9 +103,7 @@ pub spec fn Sprite.texel(self, x: Int, y: Int) -> u32 {
 
 pub fn Sprite.pixel(self, x: Size, y: Size) -> Color? {
   require x < @width, y < @height
-  claim (result is none) == (@texel(x, y) == 0) and (result else 0) == @texel(x, y) & 0xff_ffff by {
-    unfold @texel(x, y)
-  }
+  claim (result is none) == (@texel(x, y) == 0) and (result else 0) == @texel(x, y) & 0xff_ffff
 
   at = y * @width + x
   texel = match @palette {
@@ -120,8 +118,6 @@ pub fn Sprite.pixel(self, x: Size, y: Size) -> Color? {
 internal inline fn Sprite.texels(self, columns: Lanes, y: Size) -> Lanes {
   claim every k in 0..lanes {
     if columns[k] < @width and y < @height { result[k] == @texel(columns[k], y) }
-  } by {
-    unfold @texel(columns[k], y)
   }
 
   simd.enable_gathers()

@@ -105,7 +105,6 @@ pub inline fn may_rise(
       scene.level(rays.left + k, depth) <= max(levels[k], 0)
     }
   } by {
-    ray_of_column(scene, rays, k, depth)
     if masks[k] != 0 {
       sample_under_peak(scene, rays, steps, grid, k, corners.xs[k], corners.ys[k], peaks[k], depth)
     }
@@ -119,8 +118,6 @@ pub inline fn any_above(levels: [i32; lanes], skyline: Levels) -> Bool {
 
   var rising = u32(0)
   for k in 0..lanes {
-    invariant rising != 0 or every j in 0..k { levels[j] <= i32.wrap(skyline[j]) }
-
     rising |= if levels[k] > i32.wrap(skyline[k]) { u32(1) << k } else { 0 }
   }
 
@@ -138,14 +135,10 @@ pub inline fn locate_hop(scene: Scene, rays: Rays, steps: Steps, edit spots: [Sp
   bounds = rays.bounds(steps.first, steps.last)
   (column, row) = (bounds.west >> tile_shift, bounds.north >> tile_shift)
   tiles_crossed = max((bounds.east >> tile_shift) -% column, (bounds.south >> tile_shift) -% row)
-  proof step_in_run(steps, scene.sharp, 0)
   if are_over_map(rays, steps) and tiles_crossed < window_side {
     window = scene.memory.window(column, row)
     var here = rays.at(steps.first, column << tile_shift, row << tile_shift)
     for i in 0..count {
-      invariant rays.are_at(here, steps.depth(i), column << tile_shift, row << tile_shift)
-      invariant every j in 0..i { are_spots(scene, rays, steps.depth(j), spots[j]) }
-
       pages = pages_in(window, here.xs, here.ys)
       found = scene.memory.locate(pages, here.xs, here.ys)
       proof step_in_run(steps, scene.sharp, i)
@@ -171,9 +164,7 @@ pub inline fn locate_hop(scene: Scene, rays: Rays, steps: Steps, edit spots: [Sp
     var here = rays.at(steps.first)
     for i in 0..count {
       invariant rays.are_at(here, steps.depth(i), 0, 0)
-      invariant every j in 0..i { are_spots(scene, rays, steps.depth(j), spots[j]) }
 
-      proof step_in_run(steps, scene.sharp, i)
       depth = depth_of(steps, i)
       pages = scene.memory.pages_at(here.xs, here.ys, rays.masks(depth, depth))
       found = scene.memory.locate(pages, here.xs, here.ys)
@@ -208,7 +199,7 @@ inline fn are_over_map(rays: Rays, steps: Steps) -> Bool {
 
 inline fn depth_of(steps: Steps, i: Size) -> Int {
   proved require i < hop
-  claim result == steps.depth(i) by { cases steps.band }
+  claim result == steps.depth(i)
 
   steps.first +% i *% steps.stride()
 }
@@ -248,7 +239,6 @@ pub inline fn step_at(
     max(levels[k], 0) == scene.level(rays.left + k, depth)
       and scene.is_address(spots.addresses[k], rays.left + k, depth)
   } by {
-    ray_of_column(scene, rays, k, depth)
     if scene.has_sample(rays.left + k, depth) {
       level_of_spot(scene, rays, k, depth, spots, heights[k])
     }

@@ -87,12 +87,8 @@ pub inline fn Strip.start_spans(edit self, skyline: Levels, colors: Lanes) {
   var marks = colors, places = skyline
   for k in 0..lanes { marks[k] |= starts_span }
   for k in 0..lanes { places[k] = skyline[k] *% lanes +% u32(k) }
-  prove every k in 0..lanes {
-    marks[k] == colors[k] + starts_span and places[k] == skyline[k] * lanes + k
-  }
 
   for k in 0..lanes {
-    invariant @cells.size == before.size
     invariant every i in 0..@cells.size {
       @cells[i]
         == if i % lanes < k and i / lanes == skyline[i % lanes] {
@@ -122,19 +118,17 @@ pub inline fn Strip.sweep(edit self, floor: Levels, skyline: Levels, backdrop: [
   // No row is written twice.
   claim before Strip.put_row(_, row_level, _) { not Strip.put_row(level: row_level) called }
 
-  // A column's last mark may be on its skyline, and mustn't be left for the next frame.
   spec marked = self
+
+  // A column's last mark may be on its skyline, and mustn't be left for the next frame.
   var end = u32(0)
   for k in 0..lanes { end = max(end, skyline[k]) }
   @swept = min(Int(end) + 1, backdrop.size)
   @floor = floor
 
   var ground = [u32(0); lanes]
-  proof unfold marked.span_color(-1, 0)
   for level, behind in backdrop[..@swept] {
-    invariant @cells.size == marked.cells.size
-      and @floor == floor
-      and @swept == min(end + 1, backdrop.size)
+    // Each column carries the color of its last mark up to the next.
     invariant every k in 0..lanes {
       ground[k] == marked.span_color(level - 1, k) and ground[k] < starts_span
     }
@@ -150,6 +144,7 @@ pub inline fn Strip.sweep(edit self, floor: Levels, skyline: Levels, backdrop: [
       ground[k] = if row[k] >= starts_span { row[k] ^ starts_span } else { ground[k] }
     }
 
+    // A mark in this row starts a new span.
     prove every k in 0..lanes {
       ground[k] == marked.span_color(level, k) and ground[k] < starts_span
     } by {
@@ -162,10 +157,6 @@ pub inline fn Strip.sweep(edit self, floor: Levels, skyline: Levels, backdrop: [
       } else {
         behind
       }
-    }
-
-    prove every k in 0..lanes {
-      row[k] < starts_span and row[k] == marked.swept_color(level, k, floor, skyline, backdrop)
     }
 
     @put_row(level, row)
@@ -199,15 +190,7 @@ pub inline fn Strip.extend(edit self, end: Size, backdrop: [u32]) {
     }
   }
 
-  spec before = self
-  for level in @swept..end {
-    invariant @cells.size == before.cells.size and @floor == before.floor and @swept == before.swept
-    invariant every i in 0..@cells.size - lanes {
-      @cells[i] == if @swept <= i / lanes < level { backdrop[i / lanes] } else { before.cells[i] }
-    }
-
-    @put_row(level, [backdrop[level]; lanes])
-  }
+  for level in @swept..end { @put_row(level, [backdrop[level]; lanes]) }
 
   @swept = max(@swept, end)
 }
@@ -222,9 +205,6 @@ pub inline fn Strip.hides(self, masks: Lanes, bottom: Size, top: Size, cover: Le
 
   var gaps = u32(0)
   for k in 0..lanes {
-    invariant gaps != 0
-      or every j in 0..k { masks[j] == 0 or (@floor[j] <= bottom and top <= cover[j]) }
-
     has_gap = (u32.wrap(bottom) < @floor[k]) | (u32.wrap(top) > cover[k])
     gaps |= if has_gap & (masks[k] != 0) { u32(1) << k } else { 0 }
   }
@@ -255,14 +235,6 @@ pub inline fn Strip.draw_sprite_row(edit self, level: Size, colors: Lanes, cover
   at = u32(level)
   for k in 0..lanes {
     invariant (drawn != 0) == any j in 0..k { @takes_sprite(level, j, colors[j], cover[j]) }
-    invariant every j in 0..lanes {
-      row[j]
-        == if j < k and @takes_sprite(level, j, colors[j], cover[j]) {
-          colors[j]
-        } else {
-          @cell(level, j)
-        }
-    }
 
     is_clear = (at < @floor[k]) | (at >= cover[k])
     shows = is_clear & (colors[k] >= is_sprite) & (row[k] < is_sprite)

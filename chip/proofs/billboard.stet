@@ -17,12 +17,6 @@ proof fn adds_quotients(
   require further == (remainder + 2 * sprite_size * k) / divisor
 
   claim extent.middle(left + k, sprite_size) == first + further
-
-  unfold extent.middle(left + k, sprite_size)
-  mul_nonnegative(2 * sprite_size, k)
-  spec dividend = (2 * (left + k - extent.start) + 1) * sprite_size
-  prove dividend == first * divisor + remainder + 2 * sprite_size * k
-  prove (first + further) * divisor <= dividend < (first + further + 1) * divisor
 }
 
 proof fn flags_color(color: Color, texel: u32, mask: u32) {

@@ -19,34 +19,17 @@ spec fn true_band(depth: Int, sharp: Distance) -> Int {
   if depth <= sharp * steps_per_cell { 0 } else { 1 + true_band((depth + 1) / 2, sharp) }
 }
 
-proof fn only_band(depth: Int, band: Int, sharp: Distance) {
-  require 1 <= depth <= 1 << 17,
-    0 <= band <= 17,
-    is_halved_by(depth - 1, band, sharp * steps_per_cell)
-  claim true_band(depth, sharp) == band by { cases band }
-}
-
 // Says that a number has to be halved this many times to bring it under a limit.
 pub spec fn is_halved_by(number: Int, times: Int, limit: Int) -> Bool {
   0 <= times and number < limit << times and (times == 0 or 2 * number >= limit << times)
 }
 
-proof fn quotient_bits(number: Size, limit: Size) {
-  require number <= 1 << 17, limit >= 2
-
-  spec bits = u64(number / limit).bit_width()
-  claim bits <= 17 and is_halved_by(number, bits, limit) by { cases bits }
-}
-
 pub proof fn sampled_in_band(depth: Int, band: Int, sharp: Distance) {
   require is_in_band(depth, band, sharp)
-  claim is_sampled(depth, sharp) == (depth % (1 << band) == 0) by { cases band }
+  claim is_sampled(depth, sharp) == (depth % (1 << band) == 0)
   decreases band
 
-  if band > 0 and depth % 2 == 0 {
-    prove is_in_band(depth / 2, band - 1, sharp) by { cases band }
-    sampled_in_band(depth / 2, band - 1, sharp)
-  }
+  if band > 0 and depth % 2 == 0 { sampled_in_band(depth / 2, band - 1, sharp) }
 }
 
 // Nothing is sampled between the end of a band and the next band's first stride.
@@ -55,7 +38,6 @@ pub proof fn gap_after_band(band: Int, sharp: Distance) {
   claim every depth in band_last(band, sharp) + 1..band_last(band, sharp) + (2 << band) {
     not is_sampled(depth, sharp)
   } by {
-    prove is_in_band(depth, band + 1, sharp) and depth % (1 << (band + 1)) != 0 by { cases band }
     sampled_in_band(depth, band + 1, sharp)
   }
 }
@@ -65,13 +47,9 @@ proof fn step_in_band(depth: Int, band: Int, sharp: Distance) {
 
   spec next_band = if depth == band_last(band, sharp) { band + 1 } else { band }
   spec next = depth + (1 << next_band)
-  claim is_sampled(depth, sharp) by { sampled_in_band(depth, band, sharp) }
-  claim is_in_band(next, next_band, sharp) and next % (1 << next_band) == 0 by { cases band }
+  claim is_sampled(depth, sharp)
+  claim is_in_band(next, next_band, sharp) and next % (1 << next_band) == 0
   claim every between in depth + 1..next { not is_sampled(between, sharp) } by {
-    prove is_in_band(between, next_band, sharp) and between % (1 << next_band) != 0 by {
-      cases band
-    }
-
     sampled_in_band(between, next_band, sharp)
   }
 }
@@ -81,24 +59,18 @@ proof fn rounds_to_sample(depth: Size, band: Size, sharp: Distance) {
 
   spec next = depth.round_up(1 << band)
   claim depth <= next <= 1 << 17 and is_sampled(next, sharp) by {
-    prove depth <= next <= 1 << 17
-        and is_in_band(next, band, sharp)
-        and next % (1 << band) == 0 by {
-      cases band
-    }
-
-    sampled_in_band(next, band, sharp)
+    prove depth <= next <= 1 << 17 and is_in_band(next, band, sharp) and next % (1 << band) == 0
   }
 
   claim every between in depth..next { not is_sampled(between, sharp) } by {
-    prove is_in_band(between, band, sharp) and between % (1 << band) != 0 by { cases band }
+    prove is_in_band(between, band, sharp) and between % (1 << band) != 0
     sampled_in_band(between, band, sharp)
   }
 }
 
 proof fn count_in_band(depth: Int, band: Int, sharp: Distance) {
   require is_in_band(depth, band, sharp)
-  claim samples_between(0, depth, sharp) == band * sharp + (depth >> band) by { cases band }
+  claim samples_between(0, depth, sharp) == band * sharp + (depth >> band)
   decreases depth
 
   sampled_in_band(depth, band, sharp)
@@ -107,7 +79,6 @@ proof fn count_in_band(depth: Int, band: Int, sharp: Distance) {
   if is_in_band(depth - 1, band, sharp) {
     count_in_band(depth - 1, band, sharp)
   } else if band > 0 {
-    prove is_in_band(depth - 1, band - 1, sharp) by { cases band }
     count_in_band(depth - 1, band - 1, sharp)
   }
 }
@@ -121,8 +92,8 @@ proof fn formula_counts(depth: Size, sharp: Distance) {
   if depth > 0 {
     spec band = true_band(depth, sharp)
     count_in_band(depth, band, sharp)
-    prove band == bands or band == bands + 1 by { cases bands }
-    prove bands * sharp + (depth >> bands) == band * sharp + (depth >> band) by { cases bands }
+    prove band == bands or band == bands + 1
+    prove bands * sharp + (depth >> bands) == band * sharp + (depth >> band)
   }
 }
 
@@ -134,7 +105,7 @@ spec fn count_by(depth: Size, sharp: Distance, band: Size) -> Int {
 
 proof fn next_band_counts(depth: u16, deepest: u16, sharp: Distance, band: Size) {
   require depth <= deepest, 1 <= band <= band_of(deepest, sharp)
-  claim band <= 15 and band * sharp + (depth >> band) <= 65_535 by { cases band }
+  claim band <= 15 and band * sharp + (depth >> band) <= 65_535
   claim count_by(depth, sharp, band)
     == min(count_by(depth, sharp, band - 1), band * sharp + (depth >> band))
 }
@@ -146,6 +117,5 @@ proof fn is_sample_after(depth: Int, next: Int, sharp: Distance) {
   decreases next - depth
   claim sample_after(depth, sharp) == next
 
-  unfold sample_after(depth, sharp)
   if depth + 1 < next { is_sample_after(depth + 1, next, sharp) }
 }

@@ -20,10 +20,6 @@ proof fn starts_at_floor(scene: Scene, rays: Rays, floor: Levels, start: Size) {
   claim scene.is_skyline(floor, rays.left, start - 1)
   claim band_start(band_of(start, scene.sharp), scene.sharp, start) == start
 
-  prove every k in 0..lanes { floor[k] == scene.skyline(rays.left + k, 0) } by {
-    unfold scene.skyline(rays.left + k, 0)
-  }
-
   passes_over(scene, floor, rays.left, 0, start - 1)
   starts_in_band(start, band_of(start, scene.sharp), scene.sharp)
 }
@@ -34,18 +30,7 @@ proof fn starts_in_band(start: Size, band: Band, sharp: Distance) {
     is_halved_by(start, band, sharp * steps_per_cell + 1)
   claim band_start(band, sharp, start) == start and start <= band_last(band, sharp)
 
-  if start > band_last(band, sharp) {
-    prove band <= 15 and start < band_last(band, sharp) + (2 << band) by { cases band }
-    gap_after_band(band, sharp)
-  }
-
-  if band > 0 {
-    gap_after_band(band - 1, sharp)
-    prove start > band_last(band - 1, sharp)
-        and band_last(band - 1, sharp) + (2 << (band - 1)) == (sharp + 1) << band by {
-      cases band
-    }
-  }
+  if band > 0 { gap_after_band(band - 1, sharp) }
 }
 
 // After a band's last step, there's no sample before the next band's first.
@@ -63,10 +48,7 @@ proof fn ends_band(scene: Scene, rays: Rays, levels: Levels, all: Steps, start: 
 
   spec first_band = band_of(start, scene.sharp)
   starts_in_band(start, first_band, scene.sharp)
-  prove band_last(first_band, scene.sharp) <= band_last(all.band, scene.sharp) by { cases all.band }
-  prove next == band_last(all.band, scene.sharp) + (2 << all.band) and 1 <= all.first < next by {
-    cases all.band
-  }
+  prove band_last(first_band, scene.sharp) <= band_last(all.band, scene.sharp)
 
   gap_after_band(all.band, scene.sharp)
   passes_over(scene, levels, rays.left, max(all.first - 1, all.last), next - 1)
@@ -77,10 +59,6 @@ proof fn past_last_band(sharp: Distance, start: Size, end: Size) {
 
   spec band = max(band_of(start, sharp), band_of(end, sharp) + 1)
   claim band_start(band, sharp, start) > end
-
-  spec last_band = band_of(end, sharp)
-  prove end < (sharp + 1) << (last_band + 1) by { cases last_band }
-  prove (sharp + 1) << (last_band + 1) <= (sharp + 1) << band by { cases last_band }
 }
 
 proof fn ends_at_gap(scene: Scene, rays: Rays, levels: Levels, next: Int) {
@@ -88,19 +66,4 @@ proof fn ends_at_gap(scene: Scene, rays: Rays, levels: Levels, next: Int) {
   claim scene.is_top(levels, rays.left)
 
   reaches_top(scene, levels, rays.left, next - 1)
-}
-
-proof fn plans_taken(scene: Scene, left: Int, starts: [u16], ends: [u16]) {
-  require starts.size == ends.size
-  require every k in 0..starts.size {
-    starts[k] == scene.entry(left + k) and ends[k] == scene.last_taken(left + k)
-  }
-
-  decreases starts.size
-  claim total_samples(ends, scene.sharp) - total_samples(starts, scene.sharp)
-    == scene.samples_taken(left, left + starts.size)
-
-  if starts.size > 0 {
-    plans_taken(scene, left, starts[..starts.size - 1], ends[..ends.size - 1])
-  }
 }

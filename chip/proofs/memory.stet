@@ -45,10 +45,8 @@ proof fn coarse_address_is_coarse(tile: Int, land: Landscape) {
   claim 0 <= coarse_address(tile, tiles_across_of(land)) < coarse_points(land)
 
   spec row = tile / tiles_across_of(land)
-  prove 0 <= row < (land.rows + tile_side - 1) / tile_side
   mul_monotonic(row / spacing + 1, (land.rows + 127) / 128, (land.columns + 127) / 128)
   prove (tiles_across_of(land) + 3) / spacing == (land.columns + 127) / 128
-  unfold coarse_address(tile, tiles_across_of(land))
   unfold coarse_points(land)
 }
 
@@ -190,15 +188,7 @@ pub proof fn locates_spot(
 
   spec is_coarse = page < memory.coarse_end
   tile_under(memory, page, x, y)
-  same_in_tile(from_x, x, is_coarse)
-  same_in_tile(from_y, y, is_coarse)
   if is_coarse { coarse_spot(memory, page, x, y) } else { full_spot(memory, page, x, y) }
-}
-
-proof fn same_in_tile(a: Int, b: Int, is_coarse: Bool) {
-  require 0 <= a, 0 <= b, a % (1 << tile_shift) == b % (1 << tile_shift)
-  claim point_in_tile(a, is_coarse) == point_in_tile(b, is_coarse)
-    and share_past(a, is_coarse) == share_past(b, is_coarse)
 }
 
 spec fn TileMemory.tile_of(self, x: Int, y: Int) -> Int {
@@ -212,10 +202,7 @@ proof fn tile_under(memory: TileMemory, page: u32, x: Int, y: Int) {
   claim 0 <= tile < tile_count_of(memory.land)
   claim tile / memory.tiles_across == y / (tile_side * cell)
     and tile % memory.tiles_across == x / (tile_side * cell)
-  claim memory.lacks(x, y) == (page < memory.coarse_end) by { unfold memory.lacks(x, y) }
-
-  row_of_points(y / (tile_side * cell), memory.tiles_across)
-  mul_monotonic(y / (tile_side * cell) + 1, memory.tiles_down, memory.tiles_across)
+  claim memory.lacks(x, y) == (page < memory.coarse_end)
 }
 
 proof fn full_spot(memory: TileMemory, page: u32, x: Int, y: Int) {
@@ -232,13 +219,10 @@ proof fn full_spot(memory: TileMemory, page: u32, x: Int, y: Int) {
     and held == tile
     and page == memory.coarse_end + slot * patch_points
   prove tile_west(tile, memory.land) + column == x / cell by { unfold tile_west(tile, memory.land) }
-  prove tile_north(tile, memory.land) + row == y / cell by { unfold tile_north(tile, memory.land) }
+  prove tile_north(tile, memory.land) + row == y / cell
   full_point(memory, slot, tile, column, row)
   full_point(memory, slot, tile, column + 1, row)
   full_point(memory, slot, tile, column, row + 1)
-  full_point(memory, slot, tile, column + 1, row + 1)
-  unfold point_color(memory.land, x / cell, y / cell, false)
-  unfold memory.is_address_of(u32.wrap(address), x, y)
 }
 
 proof fn full_point(memory: TileMemory, slot: Int, tile: Int, column: Int, row: Int) {
@@ -254,13 +238,6 @@ proof fn full_point(memory: TileMemory, slot: Int, tile: Int, column: Int, row: 
   claim if column < tile_side and row < tile_side {
     color_in(memory.colors, point) == Int(memory.land.cell_color(x, y))
   }
-
-  unfold are_heights_right(memory.heights, memory.slots, memory.land)
-  unfold are_colors_right(memory.colors, memory.slots, memory.land)
-  prove has_height(memory.heights, memory.slots, memory.land, point)
-  prove has_own_color(memory.colors, memory.slots, memory.land, point)
-  unfold full_height(memory.land, x - column, y - row, row * pitch + column)
-  unfold full_color(memory.land, x - column, y - row, row * pitch + column)
 }
 
 proof fn coarse_spot(memory: TileMemory, page: u32, x: Int, y: Int) {
@@ -275,19 +252,12 @@ proof fn coarse_spot(memory: TileMemory, page: u32, x: Int, y: Int) {
   prove address
       == down * row_points_of(memory.land) + across * patch_points + row * pitch + column by {
     unfold coarse_address(memory.tile_of(x, y), memory.tiles_across)
-    prove (memory.tiles_across + 3) / spacing == (memory.land.columns + 127) / 128
-    prove y / (tile_side * cell) / spacing == down and x / (tile_side * cell) / spacing == across
-    prove row == y / (tile_side * cell) % spacing * coarse_side + point_in_tile(y, true)
-    prove column == x / (tile_side * cell) % spacing * coarse_side + point_in_tile(x, true)
   }
 
-  prove point_before(x, true) == across * 128 + column * spacing
-    and point_before(y, true) == down * 128 + row * spacing
   coarse_point(memory, across, down, column, row)
   coarse_point(memory, across, down, column + 1, row)
   coarse_point(memory, across, down, column, row + 1)
   coarse_point(memory, across, down, column + 1, row + 1)
-  unfold memory.is_address_of(u32.wrap(address), x, y)
 }
 
 proof fn coarse_point(memory: TileMemory, across: Int, down: Int, column: Int, row: Int) {
@@ -308,19 +278,12 @@ proof fn coarse_point(memory: TileMemory, across: Int, down: Int, column: Int, r
   spec in_row = across * patch_points + row * pitch + column
   row_of_points(down, row_points_of(memory.land))
   mul_monotonic(down + 1, (memory.rows + 127) / 128, row_points_of(memory.land))
-  unfold coarse_points(memory.land)
   prove patch_row_north(point, memory.land) == down * 128
     and point % row_points_of(memory.land) == in_row
   prove in_row / pitch == across * pitch + row
     and in_row / patch_points == across
     and in_row % pitch == column
   prove coarse_x(in_row) == x and coarse_y(in_row) == row * spacing
-  unfold are_heights_right(memory.heights, memory.slots, memory.land)
-  unfold are_colors_right(memory.colors, memory.slots, memory.land)
-  prove has_height(memory.heights, memory.slots, memory.land, point)
-  prove has_own_color(memory.colors, memory.slots, memory.land, point)
-  unfold coarse_height(memory.land, down * 128, in_row)
-  unfold coarse_color(memory.land, down * 128, in_row)
 }
 
 // The two heights that one load gets.
@@ -341,9 +304,6 @@ proof fn weighs_halves(pair: u32, across: u32) {
 
   spec weights = (across <<% 16) -% across +% 256
   prove i16.wrap(weights) == 256 - across and i16.wrap(weights >> 16) == across
-  prove i16.wrap(pair) == low_half(pair) - height_bias
-    and i16.wrap(pair >> 16) == high_half(pair) - height_bias
-  stays_between(i16.wrap(pair), i16.wrap(pair >> 16), across, -height_bias, height_bias - 1)
 }
 
 proof fn mixes_edges(north: i32, south: i32, down: u32) {
@@ -352,10 +312,6 @@ proof fn mixes_edges(north: i32, south: i32, down: u32) {
   spec bias = height_bias * height_unit
   claim (((north <<% 8) +% (south -% north) *% i32.wrap(down)) >> 8) + bias
     == between(north + bias, south + bias, down) / 256
-
-  stays_between(north, south, down, -(1 << 23), (1 << 23) - 1)
-  prove (north <<% 8) +% (south -% north) *% i32.wrap(down) == between(north, south, down)
-  prove between(north + bias, south + bias, down) == between(north, south, down) + 256 * bias
 }
 
 // What `heights_at` and `colors_at` find for one lane.
@@ -384,15 +340,8 @@ pub proof fn changes_slot(start: [Tile?], slots: [Tile?], slot: Int, held: Tile?
 
   claim new_tiles(start, changed) <= new_tiles(start, slots) + Int(held is not none)
 
-  unfold new_tiles(start, changed)
-  unfold new_tiles(start, slots)
   spec rest = slots[..slots.size - 1]
-  if slot < rest.size {
-    changes_slot(start, rest, slot, held)
-    prove changed[..rest.size] == rest.with_item_at(slot, held)
-  } else {
-    prove changed[..rest.size] == rest
-  }
+  if slot < rest.size { changes_slot(start, rest, slot, held) }
 }
 
 pub proof fn nothing_is_new(slots: [Tile?], count: Int) {
@@ -400,6 +349,5 @@ pub proof fn nothing_is_new(slots: [Tile?], count: Int) {
   decreases count
   claim new_tiles(slots, slots[..count]) == 0
 
-  unfold new_tiles(slots, slots[..count])
   if count > 0 { nothing_is_new(slots, count - 1) }
 }

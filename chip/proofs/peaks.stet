@@ -72,45 +72,6 @@ proof fn wider_top(
     0 <= row < down,
     is_widened(narrow, across, row * across + column, peak)
   claim is_top(peak, land, side, column, row, 2)
-
-  row_of_points(row, across)
-  unfold is_top(peak, land, side, column, row, 2)
-  prove every x in column * side..min((column + 2) * side + 1, land.columns) {
-    every y in row * side..min((row + 2) * side + 1, land.rows) { land.cell_height(x, y) <= peak }
-  } by {
-    spec own_column = if x <= (column + 1) * side { column } else { column + 1 }
-    spec own_row = if y <= (row + 1) * side { row } else { row + 1 }
-    prove own_column < across and own_row < down
-    cell_under_block(narrow, land, side, across, down, own_column, own_row, x, y)
-  }
-}
-
-proof fn cell_under_block(
-  blocks: [u16],
-  land: Landscape,
-  side: Int,
-  across: Int,
-  down: Int,
-  column: Int,
-  row: Int,
-  x: Int,
-  y: Int,
-) {
-  require blocks.size == across * down,
-    are_tops(blocks, land, side, across, 1),
-    0 <= column < across,
-    0 <= row < down
-  require column * side <= x <= (column + 1) * side,
-    x < land.columns,
-    row * side <= y <= (row + 1) * side,
-    y < land.rows
-  claim 0 <= row * across + column < blocks.size
-    and land.cell_height(x, y) <= blocks[row * across + column]
-
-  row_of_points(row, across)
-  mul_monotonic(row + 1, down, across)
-  prove is_top(blocks[row * across + column], land, side, column, row, 1)
-  unfold is_top(blocks[row * across + column], land, side, column, row, 1)
 }
 
 spec fn is_halved_up_to(start: [u16], blocks: [u16], across: Int, done: Int) -> Bool {
@@ -138,21 +99,9 @@ proof fn halved_tops(
   claim are_blocks(land, 2 * side, half, (down + 1) / 2)
     and are_tops(halved, land, 2 * side, half, 1)
 
-  mul_monotonic(across, 2 * half, side)
-  mul_monotonic(down, 2 * ((down + 1) / 2), side)
   prove every i in 0..halved.size { is_top(halved[i], land, 2 * side, i % half, i / half, 1) } by {
-    row_of_points(2 * (i / half), across)
     prove is_top(halved[i], land, side, 2 * (i % half), 2 * (i / half), 2)
-    same_square(halved[i], land, side, i % half, i / half)
   }
-}
-
-proof fn same_square(peak: Int, land: Landscape, side: Int, column: Int, row: Int) {
-  require is_top(peak, land, side, 2 * column, 2 * row, 2)
-  claim is_top(peak, land, 2 * side, column, row, 1)
-
-  unfold is_top(peak, land, side, 2 * column, 2 * row, 2)
-  unfold is_top(peak, land, 2 * side, column, row, 1)
 }
 
 spec fn peak_in(bytes: [u8], place: Int) -> Int? {
@@ -179,21 +128,9 @@ spec fn is_grid_of(grid: Grid, bytes: [u8], land: Landscape) -> Bool {
   }
 }
 
-proof fn block_is_top(grid: Grid, bytes: [u8], land: Landscape, column: Int, row: Int) {
-  require is_grid_of(grid, bytes, land)
-  require 0 <= column <= (land.columns - 1) >> (grid.shift - 16),
-    0 <= row <= (land.rows - 1) >> (grid.shift - 16)
-  claim is_block_of(grid, bytes, land, column, row)
-
-  unfold is_grid_of(grid, bytes, land)
-}
-
 proof fn grid_stays(grid: Grid, bytes: [u8], longer: [u8], land: Landscape) {
   require is_grid_of(grid, bytes, land), bytes.is_prefix_of(longer)
   claim is_grid_of(grid, longer, land)
-
-  unfold is_grid_of(grid, longer, land)
-  unfold is_grid_of(grid, bytes, land)
 }
 
 proof fn grid_is_stored(grid: Grid, blocks: [u16], bytes: [u8], land: Landscape, down: Int) {
@@ -207,21 +144,11 @@ proof fn grid_is_stored(grid: Grid, blocks: [u16], bytes: [u8], land: Landscape,
 
   claim blocks.size <= 1 << 24 and is_grid_of(grid, bytes, land)
 
-  prove blocks.size <= 1 << 24
-  prove (land.columns - 1) >> (grid.shift - 16) < grid.across
-      and (land.rows - 1) >> (grid.shift - 16) < down by {
-    cases grid.shift
-  }
-
-  unfold is_grid_of(grid, bytes, land)
   prove every column in 0..grid.across {
     every row in 0..down { is_block_of(grid, bytes, land, column, row) }
   } by {
     spec i = row * grid.across + column
-    row_of_points(row, grid.across)
-    mul_monotonic(row + 1, down, grid.across)
     prove has_le16(bytes[2 * grid.start..], 2 * i, blocks[i])
-    prove peak_in(bytes, grid.start + i) == Int(blocks[i])
   }
 }
 
@@ -246,11 +173,8 @@ proof fn in_square(grid: Grid, start: Int, position: Int, cells: Int, is_coarse:
   spec side = 1 << (grid.shift - 16)
   spec block = start >> grid.shift
   spec point = point_before(position, is_coarse)
-  claim 0 <= block <= (cells - 1) >> (grid.shift - 16) by { cases grid.shift }
-  claim 0 <= block * side <= point < cells
-      and point + spacing_of(is_coarse) <= (block + 2) * side by {
-    cases grid.shift
-  }
+  claim 0 <= block <= (cells - 1) >> (grid.shift - 16)
+  claim 0 <= block * side <= point < cells and point + spacing_of(is_coarse) <= (block + 2) * side
 }
 
 proof fn ground_under_top(
@@ -272,23 +196,6 @@ proof fn ground_under_top(
   require 0 <= row * side <= north < land.rows, north + gap <= (row + 2) * side
 
   claim ground_height(land, x, y, is_coarse) <= peak * height_unit
-
-  (east, south) = (min(west + gap, land.columns - 1), min(north + gap, land.rows - 1))
-  unfold is_top(peak, land, side, column, row, 2)
-  prove land.cell_height(west + gap, north) == land.cell_height(east, north) by {
-    unfold land.cell_height(west + gap, north)
-    unfold land.cell_height(east, north)
-  }
-
-  prove land.cell_height(west, north + gap) == land.cell_height(west, south) by {
-    unfold land.cell_height(west, north + gap)
-    unfold land.cell_height(west, south)
-  }
-
-  prove land.cell_height(west + gap, north + gap) == land.cell_height(east, south) by {
-    unfold land.cell_height(west + gap, north + gap)
-    unfold land.cell_height(east, south)
-  }
 
   ground_within(land, x, y, is_coarse, peak)
 }

@@ -60,17 +60,6 @@ proof fn moves_from_start(start: Int, step: Int, depth: Int) {
   claim along(start, step, depth) == start + along(0, step, depth)
 }
 
-proof fn product_wraps(step: u32, count: Int) {
-  claim step *% u32.wrap(count) == wrapped(along(0, i32.wrap(step), count))
-
-  unfold along(0, i32.wrap(step), count)
-  spec laps = count.floor_div(1 << 32)
-  spec sign = Int(i32.wrap(step) < 0)
-  prove step == i32.wrap(step) + (sign << 32) and u32.wrap(count) == count - (laps << 32)
-  prove step * u32.wrap(count)
-    == i32.wrap(step) * count + ((sign * u32.wrap(count) - i32.wrap(step) * laps) << 32)
-}
-
 // Says that a ray's way over the map from first to last is in a box that starts at this corner.
 pub spec fn Rays.is_corner(self, k: Int, first: Int, last: Int, west: Int, north: Int) -> Bool {
   require 0 <= k < lanes
@@ -95,8 +84,6 @@ proof fn corner_of_box(rays: Rays, k: Int, first: Int, last: Int, west: Int, nor
   if from <= to {
     stays_near(rays.x, i32.wrap(rays.dxs[k]), from, to, rays.pace, last - first)
     stays_near(rays.y, i32.wrap(rays.dys[k]), from, to, rays.pace, last - first)
-    prove 0 <= rays.x_at(k, from) < 1 << 31 and 0 <= rays.x_at(k, to) < 1 << 31
-    prove 0 <= rays.y_at(k, from) < 1 << 31 and 0 <= rays.y_at(k, to) < 1 << 31
   }
 }
 
@@ -104,15 +91,7 @@ proof fn stays_near(start: Int, step: Int, from: Int, to: Int, pace: Int, length
   require -pace <= step <= pace, to - from <= length
 
   spec least = along(start, step, if step < 0 { to } else { from })
-  claim every depth in from..to + 1 {
-    least <= along(start, step, depth) <= least + length * pace
-  } by {
-    spec steps = if step < 0 { to - depth } else { depth - from }
-    prove along(start, step, depth) == least + steps * step.abs()
-    mul_nonnegative(steps, step.abs())
-    mul_monotonic(steps, length, step.abs())
-    mul_monotonic(step.abs(), pace, length)
-  }
+  claim every depth in from..to + 1 { least <= along(start, step, depth) <= least + length * pace }
 }
 
 spec fn are_reached(
@@ -150,14 +129,6 @@ proof fn within_reach(
   } by {
     between_rays(start, ends.0, i32.wrap(steps[k]), ends.1, first, depth, last)
   }
-
-  prove every k in 0..lanes {
-    0 <= along(start, i32.wrap(steps[k]), first) < 1 << 31
-      and 0 <= along(start, i32.wrap(steps[k]), last) < 1 << 31
-  }
-
-  prove low == min(along(start, ends.0, first), along(start, ends.0, last))
-  prove high == max(along(start, ends.1, first), along(start, ends.1, last))
 }
 
 proof fn between_rays(
@@ -173,9 +144,4 @@ proof fn between_rays(
   claim min(along(start, least, first), along(start, least, last)) <= along(start, step, depth)
   claim along(start, step, depth)
     <= max(along(start, greatest, first), along(start, greatest, last))
-
-  mul_monotonic(least, step, depth)
-  mul_monotonic(step, greatest, depth)
-  prove min(least * first, least * last) <= least * depth by { cases least < 0 }
-  prove greatest * depth <= max(greatest * first, greatest * last) by { cases greatest < 0 }
 }

@@ -27,11 +27,7 @@ pub proof fn skyline_rises(scene: Scene, column: Int, near: Int, far: Int) {
   decreases far - near
   claim scene.skyline(column, near) <= scene.skyline(column, far)
 
-  unfold scene.skyline(column, far)
-  if near < far {
-    unfold scene.skyline(column, far - 1)
-    skyline_rises(scene, column, near, far - 1)
-  }
+  if near < far { skyline_rises(scene, column, near, far - 1) }
 }
 
 pub proof fn skyline_stays(scene: Scene, column: Int, near: Int, far: Int) {
@@ -40,7 +36,6 @@ pub proof fn skyline_stays(scene: Scene, column: Int, near: Int, far: Int) {
   decreases far - near
   claim scene.skyline(column, near) == scene.skyline(column, far)
 
-  unfold scene.skyline(column, far)
   if near < far { skyline_stays(scene, column, near, far - 1) }
 }
 
@@ -52,11 +47,7 @@ pub proof fn skyline_ends(scene: Scene, column: Int, depth: Int) {
     scene.skyline(column, depth) == scene.top(column)
   }
 
-  if depth >= scene.exit(column) {
-    skyline_stays(scene, column, scene.exit(column), depth)
-  } else {
-    skyline_rises(scene, column, depth, scene.exit(column))
-  }
+  if depth >= scene.exit(column) { skyline_stays(scene, column, scene.exit(column), depth) }
 }
 
 // The rows that a sample adds to a column show that sample.
@@ -65,11 +56,8 @@ pub proof fn shows_riser(scene: Scene, column: Int, row: Int, depth: Int, near: 
   decreases depth - near
   claim scene.first_over(column, row, near) == depth and scene.has_sample(column, depth)
 
-  unfold scene.skyline(column, depth)
-  unfold scene.first_over(column, row, near)
   if near < depth {
     skyline_rises(scene, column, near, depth - 1)
-    unfold scene.skyline(column, near)
     shows_riser(scene, column, row, depth, near + 1)
   }
 }
@@ -82,7 +70,6 @@ pub proof fn shown_by(scene: Scene, column: Int, row: Int, depth: Int) {
   spec shown = scene.depth_shown(column, row)
   claim shown <= depth and scene.has_sample(column, shown) and row < scene.skyline(column, shown)
 
-  unfold scene.skyline(column, depth)
   if row < scene.skyline(column, depth - 1) and depth > 0 {
     shown_by(scene, column, row, depth - 1)
   } else {
@@ -111,7 +98,6 @@ pub proof fn coarse_rows_added(scene: Scene, column: Int, depth: Int, end: Int) 
       + if scene.is_coarse(column, depth) { end - start } else { 0 }
 
   if start < end {
-    unfold scene.coarse_rows(column, end)
     shows_riser(scene, column, end - 1, depth, 1)
     coarse_rows_added(scene, column, depth, end - 1)
   }
@@ -133,10 +119,6 @@ pub proof fn passes_over(scene: Scene, levels: Levels, left: Int, near: Int, far
   }
 
   claim scene.is_skyline(levels, left, far)
-
-  prove every k in 0..lanes { levels[k] == scene.skyline(left + k, far) } by {
-    skyline_stays(scene, left + k, near, far)
-  }
 }
 
 pub proof fn reaches_top(scene: Scene, levels: Levels, left: Int, depth: Int) {
@@ -171,13 +153,6 @@ pub proof fn takes_no_more(scene: Scene, end: Int) {
   }
 }
 
-pub proof fn color_is_plain(scene: Scene, column: Int, depth: Int) {
-  require scene.is_consistent(), scene.has_sample(column, depth)
-  claim 0 <= scene.color(column, depth) <= 0xff_ffff
-
-  unfold scene.color(column, depth)
-}
-
 // The columns that pad the last strip count for nothing.
 pub proof fn padding_is_empty(scene: Scene, end: Int) {
   spec width = scene.view.width
@@ -194,8 +169,6 @@ pub proof fn padding_is_empty(scene: Scene, end: Int) {
   if width < end {
     padding_is_empty(scene, end - 1)
     prove scene.exit(end - 1) == 0 and scene.entry(end - 1) == 0
-    unfold scene.skyline(end - 1, 0)
-    unfold scene.coarse_rows(end - 1, scene.top(end - 1))
   }
 }
 

@@ -25,24 +25,6 @@ spec fn are_crossing(crossing: [Size], picture: Picture, number: Int, end: Int) 
     }
 }
 
-proof fn adds_crossing(
-  crossing: [Size],
-  picture: Picture,
-  number: Int,
-  start: Size,
-  next: Int,
-  lowest: Size,
-) {
-  require are_crossing(crossing, picture, number, start + next),
-    0 <= next <= lowest,
-    picture.crosses(start + lowest, number),
-    start + lowest < 1 << 56
-  require every k in next..lowest { not picture.crosses(start + k, number) }
-  claim every at in start + next..start + lowest { not picture.crosses(at, number) } by {
-    prove not picture.crosses(start + (at - start), number)
-  }
-}
-
 spec fn has_pixels(strip: Strip, picture: Picture, number: Int, drawn: Int) -> Bool {
   opaque
   every k in 0..lanes {
@@ -79,15 +61,6 @@ proof fn has_terrain(strip: Strip, picture: Picture, number: Int) {
   }
 
   claim has_pixels(strip, picture, number, 0)
-
-  unfold has_pixels(strip, picture, number, 0)
-  prove every k in 0..lanes {
-    every row in 0..picture.scene.view.height {
-      strip.pixel(row, k, picture.scene.backdrop) == picture.pixel(0, number * lanes + k, row)
-    }
-  } by {
-    has_no_sprites(picture, number * lanes + k, row)
-  }
 }
 
 proof fn skips_others(
@@ -102,18 +75,12 @@ proof fn skips_others(
   require has_pixels(strip, picture, number, from), are_shown(shown, picture, number, from)
   claim has_pixels(strip, picture, number, to) and are_shown(shown, picture, number, to)
 
-  unfold has_pixels(strip, picture, number, from)
-  unfold has_pixels(strip, picture, number, to)
   prove every k in 0..lanes {
     every row in 0..picture.scene.view.height {
       strip.pixel(row, k, picture.scene.backdrop) == picture.pixel(to, number * lanes + k, row)
     }
   } by {
     skips_billboards(picture, from, to, number, k, row)
-  }
-
-  prove every at in from..to { not picture.shows(at, number * lanes, (number + 1) * lanes) } by {
-    shows_only_where_it_crosses(picture, at, number)
   }
 }
 
@@ -179,22 +146,6 @@ proof fn draws_billboard(
     every row in 0..scene.view.height {
       after.pixel(row, k, scene.backdrop) == picture.pixel(at + 1, left + k, row)
     }
-  } by {
-    adds_billboard(picture, at, left + k, row)
-  }
-
-  unfold picture.shows(at, left, (number + 1) * lanes)
-  prove every column in left..left + lanes {
-    every row in 0..scene.view.height { not picture.is_in_front(at, column, row) or shows }
-  } by {
-    prove goes_in(
-      before,
-      scene.backdrop,
-      cover,
-      row,
-      column - left,
-      billboard.color(sprite, scene.air, scene.view.height, column, row),
-    )
   }
 }
 
@@ -223,9 +174,6 @@ proof fn reads_strip(screen: Screen, y: Int, number: Int, backdrop: [u32], color
   spec first = y * screen.width + number * lanes
   claim every i in first..min(first + lanes, (y + 1) * screen.width) {
     colors[i - first] == screen.color_at(i, backdrop)
-  } by {
-    row_of_points(y, screen.width)
-    unfold screen.color_at(i, backdrop)
   }
 }
 
@@ -236,11 +184,6 @@ proof fn whole_rows(start: Int, size: Int, width: Int, height: Int) {
     size == min(8 * width, width * height - start)
   claim start / width * width == start and size % width == 0
 
-  spec rows = start / (8 * width) * 8
-  prove start == rows * width
-  row_of_points(rows, width)
-  prove rows < height
-  row_of_points(height - rows, width)
   row_of_points(8, width)
 }
 
@@ -258,6 +201,5 @@ pub proof fn reads_picture(screen: Screen, picture: Picture, drawn: Int, pixels:
     mul_monotonic(y + 1, screen.height, screen.width)
     unfold screen.color_at(y * screen.width + x, picture.scene.backdrop)
     unfold screen.panels[x / lanes].has(picture, x / lanes, drawn)
-    unfold has_pixels(screen.panels[x / lanes].strip, picture, x / lanes, drawn)
   }
 }

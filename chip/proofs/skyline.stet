@@ -50,12 +50,6 @@ proof fn notes_step(scene: Scene, left: Int, before: Levels, after: Levels, step
 
   claim scene.is_skyline(after, left, step.depth)
     and is_noted(scene, left, before, after, step.addresses, step.depth)
-
-  prove every k in 0..lanes { after[k] == scene.skyline(left + k, step.depth) } by {
-    unfold scene.skyline(left + k, step.depth)
-  }
-
-  unfold is_noted(scene, left, before, after, step.addresses, step.depth)
 }
 
 pub spec fn has_bit(bits: u64, i: Int) -> Bool {
@@ -67,10 +61,6 @@ spec fn are_rises(rises: u64, count: Int, history: History) -> Bool {
   0 <= count <= batch_size
     and (every i in count..batch_size { not has_bit(rises, i) })
     and every i in 0..count { has_bit(rises, i) or history[i] == history[i + 1] }
-}
-
-pub proof fn no_bits() {
-  claim every i in 0..batch_size { not has_bit(0, i) } by { unfold has_bit(0, i) }
 }
 
 proof fn adds_rise(
@@ -87,13 +77,6 @@ proof fn adds_rise(
   require (every i in 0..at + 1 { history[i] == earlier[i] }),
     has_risen or history[at] == history[at + 1]
   claim are_rises(after, at + 1, history)
-
-  prove every i in 0..batch_size {
-    has_bit(after, i) == (has_bit(before, i) or (i == at and has_risen))
-  } by {
-    unfold has_bit(after, i)
-    unfold has_bit(before, i)
-  }
 }
 
 // Says that these are the bits from `next` on.
@@ -115,13 +98,10 @@ pub proof fn lowest_bit(bits: u64) {
   require bits != 0
 
   spec lowest = bits.trailing_zeros()
-  claim 0 <= lowest < 64 and has_bit(bits, lowest) by { unfold has_bit(bits, lowest) }
-  claim every i in 0..lowest { not has_bit(bits, i) } by { unfold has_bit(bits, i) }
+  claim 0 <= lowest < 64 and has_bit(bits, lowest)
+  claim every i in 0..lowest { not has_bit(bits, i) }
   claim every i in 0..64 {
     has_bit(bits & (bits - 1), i) == (i != lowest and has_bit(bits, i))
-  } by {
-    unfold has_bit(bits, i)
-    unfold has_bit(bits & (bits - 1), i)
   }
 }
 
@@ -185,17 +165,10 @@ proof fn counts_step(
 
   spec column = left + k
   unfold is_noted(scene, left, before, after, addresses, depth)
-  skyline_rises(scene, column, depth - 1, depth)
   coarse_rows_added(scene, column, depth, after[k])
   if before[k] < after[k] {
     shows_riser(scene, column, after[k] - 1, depth, 1)
     skyline_ends(scene, column, depth)
-    unfold scene.memory.is_address_of(
-      addresses[k],
-      scene.x_at(column, depth),
-      scene.y_at(column, depth),
-    )
-    unfold scene.last_taken(column)
   }
 }
 
@@ -284,10 +257,7 @@ proof fn colors_step(
   claim before[k] == after[k] or scene.ladder[depth].haze.mix(color) == scene.color(left + k, depth)
 
   spec column = left + k
-  unfold is_noted(scene, left, before, after, addresses, depth)
-  skyline_rises(scene, column, depth - 1, depth)
   if before[k] < after[k] {
-    shows_riser(scene, column, before[k], depth, 1)
     reads_own_color(
       scene.memory,
       addresses[k],
@@ -296,7 +266,6 @@ proof fn colors_step(
       color % 0x100_0000,
     )
     haze_blends(scene.air, scene.ladder[depth].haze, depth, color)
-    unfold scene.color(column, depth)
   }
 }
 
@@ -328,7 +297,6 @@ proof fn adds_spans(
 
   claim has_spans(marked, scene, left, after)
 
-  unfold is_noted(scene, left, before, after, addresses, depth)
   prove every k in 0..lanes {
     every row in Int(before[k])..Int(after[k]) { scene.depth_shown(left + k, row) == depth }
   } by {

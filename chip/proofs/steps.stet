@@ -51,7 +51,6 @@ proof fn sample_under_peak(
       near,
       far,
     )
-    unfold scene.level(rays.left + k, depth)
   }
 }
 
@@ -68,17 +67,6 @@ pub proof fn step_in_run(steps: Steps, sharp: Distance, i: Int) {
     not is_sampled(between, sharp)
   }
 
-  unfold steps.is_run(sharp)
-  prove steps.depth(0) == steps.first and steps.depth(i + 1) == depth + steps.stride() by {
-    cases steps.band
-  }
-
-  prove steps.first <= depth <= steps.last
-      and (i + 1 == steps.count()) == (steps.depth(i + 1) > steps.last) by {
-    cases steps.band
-  }
-
-  prove depth % (1 << steps.band) == 0 by { cases steps.band }
   sampled_in_band(depth, steps.band, sharp)
   gap_in_run(steps, sharp, depth)
 }
@@ -88,8 +76,6 @@ proof fn gap_in_run(steps: Steps, sharp: Distance, depth: Int) {
   claim every between in depth + 1..min(depth + steps.stride(), steps.last + 1) {
     not is_sampled(between, sharp)
   } by {
-    unfold steps.is_run(sharp)
-    prove between % (1 << steps.band) != 0 by { cases steps.band }
     sampled_in_band(between, steps.band, sharp)
   }
 }
@@ -104,14 +90,7 @@ pub proof fn splits_run(steps: Steps, sharp: Distance, count: Size) {
   claim if next <= steps.last { steps.after(count).is_run(sharp) }
   claim every between in part.last + 1..min(next, steps.last + 1) { not is_sampled(between, sharp) }
 
-  unfold steps.is_run(sharp)
-  unfold part.is_run(sharp)
-  prove next % (1 << steps.band) == 0 and (next - steps.stride()) % (1 << steps.band) == 0 by {
-    cases steps.band
-  }
-
   gap_in_run(steps, sharp, next - steps.stride())
-  if next <= steps.last { unfold steps.after(count).is_run(sharp) }
 }
 
 spec fn is_spot(scene: Scene, rays: Rays, k: Int, depth: Int, spots: Spots) -> Bool {
@@ -177,13 +156,6 @@ proof fn spot_in_window(
 
   ray_of_column(scene, rays, k, depth)
   prove here.xs[k] == x - (column << tile_shift) and here.ys[k] == y - (row << tile_shift)
-  spec j = (here.ys[k] >> tile_shift) * window_side + (here.xs[k] >> tile_shift)
-  prove column + j % window_side == x >> tile_shift and row + j / window_side == y >> tile_shift
-  prove scene.memory.is_page_of(
-    window[j],
-    (x >> tile_shift) << tile_shift,
-    (y >> tile_shift) << tile_shift,
-  )
   locates_spot(
     scene.memory,
     page,
@@ -210,10 +182,8 @@ proof fn level_of_spot(scene: Scene, rays: Rays, k: Int, depth: Int, spots: Spot
 
   (x, y) = (rays.x_at(k, depth), rays.y_at(k, depth))
   ray_of_column(scene, rays, k, depth)
-  unfold are_spots(scene, rays, depth, spots)
   reads_own_height(scene.memory, spots.addresses[k], spots.offsets[k], x, y, biased)
   ground_within(scene.memory.land, x, y, scene.memory.lacks(x, y), 65_535)
-  unfold scene.level(rays.left + k, depth)
 }
 
 // A band's first step, for a march that starts at this depth.
@@ -227,10 +197,5 @@ pub proof fn run_in_band(steps: Steps, sharp: Distance, start: Size) {
     steps.last <= min(band_last(steps.band, sharp), max_depth_steps)
   claim steps.first > steps.last or steps.is_run(sharp)
 
-  if steps.first <= steps.last {
-    prove is_in_band(steps.first, steps.band, sharp) by { cases steps.band }
-    sampled_in_band(steps.first, steps.band, sharp)
-    prove steps.first % (1 << steps.band) == 0 by { cases steps.band }
-    unfold steps.is_run(sharp)
-  }
+  if steps.first <= steps.last { sampled_in_band(steps.first, steps.band, sharp) }
 }

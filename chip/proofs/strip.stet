@@ -11,8 +11,6 @@ proof fn spans_after_mark(before: Strip, after: Strip, k: Int, top: Int, color: 
   decreases max(level + 1, 0)
   claim after.span_color(level, k) == if level < top { before.span_color(level, k) } else { color }
 
-  unfold after.span_color(level, k)
-  unfold before.span_color(level, k)
   if level >= 0 { spans_after_mark(before, after, k, top, color, level - 1) }
 }
 
