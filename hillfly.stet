@@ -22,7 +22,7 @@ import ./chip/scene { padding_is_empty, skips_the_difference }
 import ./chip/screen { Screen, reads_picture }
 import ./chip/signposts
 import ./chip/sprite
-import ./chip/view { steps_per_cell }
+import ./chip/view { cell, steps_per_cell }
 import ./chip/rays
 import ./chip/strip
 
@@ -147,10 +147,16 @@ pub type Machine {
   claim identical(@memory.land, @land) and @memory.slots.size <= @specs.tile_slots
   claim identical(@peaks.land, @land) and @air.reach == @specs.view_distance * steps_per_cell
   claim @screen.width == @specs.width and @screen.height == @specs.height
-  claim is_ladder(@ladder, @specs.width, @land.cell_size, @air)
+  claim is_ladder(@ladder, @specs.width, @land.cell_size, @air) and @air.haze == @specs.haze
+  // A flight changes neither the map nor the console.
+  claim every pub method {
+    identical(@land, old @land) and @specs == old @specs and identical(@posts, old @posts)
+  }
 
 pub fn Machine.new(take land: Landscape, specs: Specs = Specs {}, signs: [Signpost] = []) -> Machine
     fails BadSetup {
+  claim if succeeds { identical(result.land, old land) and result.specs == specs }
+
   needed = cycles.minimum(specs.width, specs.height)
   if specs.cycle_budget < needed { fail :budget_too_small(needed) }
 
@@ -178,6 +184,8 @@ pub fn Machine.preload(edit self, camera: Camera) fails BadCamera {
 
 // Says whether the next frame will have this cell's tile in full.
 pub fn Machine.is_loaded(self, x: Size, y: Size) -> Bool {
+  claim result == (x < @land.columns and y < @land.rows and not @memory.lacks(x * cell, y * cell))
+
   x < @land.columns and y < @land.rows and @memory.is_loaded(@memory.tile_at(x, y))
 }
 
@@ -208,6 +216,9 @@ pub fn Machine.fly(edit self, cameras: [Camera]) -> List<Frame> fails BadCamera 
 // Draws the next frame. The tiles that the loader finishes meanwhile are ready for the one after.
 pub fn Machine.draw(edit self, camera: Camera) -> Frame fails BadCamera {
   claim if succeeds { result.cycles <= @specs.cycle_budget }
+
+  // Only a bad camera is refused, and never a frame whose tiles are missing.
+  claim succeeds == ((old self).view_of(camera) succeeds)
 
   // The loader moves no more cells than its rate, and no more tiles arrive than the frame says.
   claim if succeeds {

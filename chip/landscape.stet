@@ -41,6 +41,13 @@ pub fn Landscape.new(
   take colors: List<Color>,
   cell_size: Int,
 ) -> Landscape fails BadGrid {
+  claim if succeeds {
+    result.columns == columns
+      and result.cell_size == cell_size
+      and result.heights == old heights
+      and result.colors == old colors
+  }
+
   width = Side.of(columns) else fail :bad_side(columns)
   if heights.size != colors.size { fail :sizes_differ }
   if heights.size % width != 0 { fail :ragged }

@@ -1,4 +1,6 @@
 import hillfly { Camera, Color, Landscape, Machine, Signpost, Specs, Sprite }
+import /plain/machine { PlainMachine }
+import /plain/shot { World }
 
 const white: Color = 0xff_ffff
 
@@ -34,6 +36,35 @@ test "the most extreme cameras, screens and signposts make a frame" {
     for (altitude, pitch) in [(-1e6, -89.0), (1e6, 89.0), (40_000.0, 0.0)] {
       expect machine.draw(Camera { x, y, altitude, pitch }).pixels.size == 4096
     }
+  }
+}
+
+test "the widest and tallest signposts, right in front, are the plain version's" {
+  set_time_limit(120s)
+  (width, height) = each((4096, 1), (33, 40))
+  across = each(1, 4095, 4096)
+  pixels = List<Color?>.filled_by(if across == 1 { 4096 } else { across }, i => u32(i * 4001))
+  sign = Signpost { x: 1.0, y: 1.0, height: 65_535, sprite: Sprite.new(across, pixels) }
+  specs = Specs { width, height, view_distance: 2, cycle_budget: 1 << 30 }
+  heights: List<u16> = [0, 0, 0, 0]
+  colors = List<Color>.filled(4, white)
+  var machine = Machine.new(Landscape.new(2, heights, colors, 1), specs, [sign])
+  var plain = PlainMachine.new(World {
+    columns: 2,
+    rows: 2,
+    heights,
+    colors,
+    cell_size: 1,
+    signs: [sign],
+    specs,
+  })
+
+  // From far to one side, only a wide sprite reaches the screen.
+  for x in [1.0, 0.75, -32_768.0, 32_768.0] {
+    camera = Camera { x, y: 1.5, altitude: 40_000.0 }
+    frame = machine.draw(camera)
+    expect frame == plain.draw(camera)
+    expect frame.shown_signposts == [0] or (across == 1 and x.abs() > 1.0)
   }
 }
 
