@@ -60,14 +60,30 @@ The host marches 16 columns at a time, and doesn't read ground that's surely hid
 A `Machine` owns its map, at 6 bytes a cell. If you use the `Landscape` again after `Machine.new`, it's copied, which for that map takes 20 ms and 100 MB.
 
 ## What's proved
-These hold for every call that returns.
-- A step of the march never lowers a column's skyline, and starting a span changes nothing under the skyline that it's given. That the spans then become the right pixels, each written once, is only tested.
-- A signpost's pixel is drawn just where there's no earlier signpost and none of the ground that it's told is nearer, and drawing it changes no other pixel. Finding that ground, and working out the signpost's place, order and pixels, are only tested.
-- The samples that a frame plans fit in the terrain's share of the cycles. The full-detail distance is the whole view if that share covers it, and otherwise one more cell wouldn't fit.
-- In the plain list of sampled depths, no gap is wider than one that's farther away, and no step is skipped within the full-detail distance. That the plan counts those depths, and that each ray takes the right part of them, is only tested.
-- The loader never finishes more tiles than the cells that it was given pay for, and the tile memory never grows.
+These hold for every call that returns. The main claims are on `Machine.draw`. They compare a frame with a plain description, which follows one column at a time over the caller's own grids (chip/ground.stet, scene.stet, picture.stet and report.stet). The numbers are those of the rules in NOTES.md.
 
-A frame's cycle count is never over the budget, but that rests on a check in every call, that the terrain's cycles fit. That the march keeps to its plan, and that the count matches the work, are only tested.
+1. **Terrain.** Each pixel has the color of the nearest sample that covers it, or else the backdrop, unless a signpost is in front. A row that's drawn never changes as the march goes on, and nothing is left of an earlier frame. A strip of columns gets one sweep, which writes no row twice. The ground that the host passes over is really hidden.
+2. **Signposts.** A signpost that's drawn shows at just those of its opaque pixels that have neither ground as near as it is, nor a signpost before it. They go nearest first. That's for the distance and rectangle that each was given, and working those out is only tested.
+3. **Cycles.** The march takes no more samples than its plan, and a frame takes no more cycles than its budget. Neither rests on a check at run time.
+4. **Detail.** The rays are those of plain integer arithmetic, and each has a sample at just the sampled depths where it's over the map. No step is skipped within the full-detail distance, no gap is wider than one that's farther away, and less detail only removes samples. That distance is the whole view, unless one more cell wouldn't fit beside half of the spare cycles.
+5. **Tiles.** A sample's height and color come from its own tile if that was loaded when the frame began, and otherwise from that tile's own coarse copy. A loaded tile is all there. A missing tile never makes `draw` fail, and a sample costs the same either way.
+6. **The loader.** The memory has no more slots than `tile_slots`, and never grows. In a frame, the loader moves no more than `load_rate` cells, and no more tiles arrive than `tiles_loaded` says.
+7. **The report.** `cycles`, `terrain_pixels`, `shown_signposts` and each part of `sacrifice` are exactly those of the picture, given which signposts are in view. The nearest signpost that's dropped wouldn't have fit.
+
+It isn't proved that a call never panics. Indexes and sums that aren't proved safe are checked at run time. So is the loader's choice, that each tile it installs is missing and its slot is empty.
 
 ## What's only tested
-Random flights are compared, pixel for pixel and with their reports, against a plain version that works from the caller's grids (tests/model.tests). That covers the vector code, the ground that's passed over, coarse copies, and signposts behind ridges. The loader has a plain version too (tests/loader_model.tests), and the extremes of each limit have tests of their own. test/random_flights.sh runs 400 larger flights through the built code, on all cores, with and without AVX-512. Indexes and sums that aren't proved safe are checked at run time, apart from the wrapping arithmetic and the floats in the vector code.
+- Turning a camera into fixed point, and which cameras, maps and signposts are refused.
+- Which signposts are in view, and each one's distance and rectangle. These use floats.
+- Which tiles the loader chooses, that it keeps busy, and that `tiles_loaded` isn't too high.
+- The sky's colors, making sprites, `glide`, PPM files, and that `fly` is `draw` for each camera.
+
+plain/ has a slow, plain version of the whole console, which chooses its own detail and loads its own tiles. Tests compare whole frames with it, pixels and reports alike.
+
+| Where | Flights |
+|-|-|
+| tests/model.tests, loader_model.tests and limits.tests | Small random ones, and the largest signposts |
+| test/large_flights.sh | 100 random ones, with screens of up to 4096 pixels and maps of up to 32,768 cells on a side, and the benchmark's valley at up to 1920 by 1080. They run through the built code on all cores, with and without AVX-512. |
+| slow/large_flights.sh | 1,900 more, which the gate doesn't run |
+
+test/random_flights.sh also pins a hash of 400 flights. A change that's meant to alter the pictures needs a new hash, and the same change in plain/ and in the description that the claims use.
