@@ -168,7 +168,7 @@ simd fn total_up_to(depths: [u16], sharp: Distance) -> Size {
 
 // Returns the most detailed plan that takes no more than `allowance` samples.
 pub fn affordable_plan(entries: [u16], exits: [u16], limit: Distance, allowance: Int) -> Plan {
-  require allowance >= fewest_samples * exits.size
+  proved require allowance >= fewest_samples * exits.size
   claim result.samples == planned_samples(entries, exits, result.sharp)
   claim result.sharp <= limit and result.samples <= allowance
 
