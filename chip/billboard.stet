@@ -49,7 +49,8 @@ inline fn Extent.sources(self, left: Size, covered: Lanes, sprite_size: ScreenSi
   }
 
   (dividend, divisor) = ((2 * (left - @start) + 1) * sprite_size, 2 * @size)
-  (first, remainder) = (dividend.floor_div(divisor), dividend.floor_mod(divisor))
+  first = dividend.floor_div(divisor)
+  remainder = dividend - first * divisor
   var sources = covered
   for k in 0..lanes {
     invariant every j in 0..k {

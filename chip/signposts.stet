@@ -1,6 +1,7 @@
 // Finds the signposts that are in view, and stands them on the terrain.
 
 import masks
+import cpu/simd512
 import sorted/numbers
 import ./billboard { Billboard, Extent, are_nearest_first, are_on_screen }
 import ./fan { lanes }
@@ -99,6 +100,7 @@ simd fn Posts.near_view(self, view: View, reach: Depth) -> List<Size> {
 pub simd fn Posts.project(self, view: View, reach: Depth, memory: TileMemory) -> List<Billboard> {
   claim are_nearest_first(result) and are_on_screen(result, view.width)
 
+  simd512.enable()
   indexes = @near_view(view, reach)
   var billboards = List<Billboard>()
   billboards.reserve(indexes.size)
@@ -133,7 +135,7 @@ fn nearest_first(billboards: [Billboard]) -> List<Billboard> {
   }
 
   var keys =
-    List.filled_by(billboards.size, i => (u64(billboards[i].ahead) << position_bits) + u64(i))
+    List.filled_by(billboards.size, i => (u64(billboards[i].ahead) << position_bits) | u64(i))
   numbers.sort_u64s(edit keys)
   prove every key in keys { is_key_in(billboards, key) }
   prove every j in 0..keys.size {
