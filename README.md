@@ -83,7 +83,7 @@ plain/ has a slow, plain version of the whole console, which chooses its own det
 | Where | Flights |
 |-|-|
 | tests/model.tests, loader_model.tests and limits.tests | Small random ones, and the largest signposts |
-| test/large_flights.sh | 100 random ones, with screens of up to 4096 pixels and maps of up to 32,768 cells on a side, and the benchmark's valley at up to 1920 by 1080. They run through the built code on all cores, with and without AVX-512. |
-| slow/large_flights.sh | 1,900 more, which the gate doesn't run |
+| test/large_flights.sh | 50 random ones, with screens of up to 4096 pixels and maps of up to 26,811 cells on a side, and the benchmark's valley at up to 1920 by 1080. They run through the built code on all cores, with and without AVX-512. |
+| slow/large_flights.sh | 1,950 more, which the gate doesn't run |
 
 test/random_flights.sh also pins a hash of 400 flights. A change that's meant to alter the pictures needs a new hash, and the same change in plain/ and in the description that the claims use.

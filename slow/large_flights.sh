@@ -4,4 +4,4 @@ set -eu
 folder=$(mktemp -d)
 trap 'rm -rf "$folder"' EXIT
 stet build demo/compare.stet -o "$folder/compare"
-"$folder/compare" 100 2000
+"$folder/compare" 50 2000

@@ -5,5 +5,5 @@ folder=$(mktemp -d)
 trap 'rm -rf "$folder"' EXIT
 for option in "" --no-avx512; do
   stet build demo/compare.stet $option -o "$folder/compare"
-  "$folder/compare" 0 100
+  "$folder/compare" 0 50
 done
