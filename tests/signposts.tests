@@ -85,6 +85,18 @@ test "a crowd of signposts leaves the terrain half of the spare cycles" {
   expect crowded.sacrifice.full_detail_distance == empty.sacrifice.full_detail_distance
 }
 
+test "a signpost in the foreground outlasts the detail of the terrain behind it" {
+  // Alone, the terrain has full detail for 4 cells. The signpost is 3 cells away and has 21 by 21
+  // pixels, so it takes 914 of the 1600 spare cycles.
+  (specs, camera) =
+    (Specs { ..dark, cycle_budget: 3328 + 1600 }, Camera { ..northward, altitude: 2.0 })
+  var empty = Machine.new(plain(), specs), machine = Machine.new(plain(), specs, [square(124.0, 4)])
+  expect empty.draw(camera).sacrifice.full_detail_distance == 4
+
+  frame = machine.draw(camera)
+  expect frame.shown_signposts == [0] and frame.sacrifice.dropped_signposts == []
+}
+
 test "a signpost must be on the map" {
   bad = square(each(-0.1, 128.0, 0.0 / 0.0), 5)
   expect frame_of(0, [square(0.0, 5), bad]) fails :signpost_off_map(1)
