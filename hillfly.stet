@@ -17,7 +17,7 @@ import ./chip/memory { new_tiles }
 import ./chip/path
 import ./chip/peaks
 import ./chip/picture
-import ./chip/report { gives_up_no_more, has_pixels_of, reports_truly }
+import ./chip/report { gives_up_no_more, has_pixels_of, keeps_the_foreground, reports_truly }
 import ./chip/scene { padding_is_empty, skips_the_difference }
 import ./chip/screen { Screen, reads_picture }
 import ./chip/signposts
@@ -247,6 +247,7 @@ pub fn Machine.draw(edit self, camera: Camera) -> Frame fails BadCamera {
     has_pixels_of(result, picture)
       and reports_truly(result, picture)
       and gives_up_no_more(result, picture, @specs.cycle_budget, @specs.view_distance)
+      and keeps_the_foreground(result, picture, @specs.cycle_budget)
   }
 
   view = @view_of(camera)

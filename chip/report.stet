@@ -4,6 +4,7 @@ import ./billboard { cycles_for }
 import ./detail { Distance, planned_samples }
 import ./frame { Frame }
 import ./picture { Picture }
+import ./view { cell }
 
 // A frame draws all of the signposts in view that it doesn't say it dropped.
 spec fn drawn_in(frame: Frame, picture: Picture) -> Int {
@@ -51,4 +52,13 @@ pub spec fn gives_up_no_more(
           + 4 * planned_samples(fan.entries[..frame.width], fan.exits[..frame.width], sharp + 1)
           + most_reserved
         > budget)
+}
+
+// No signpost is dropped while the terrain has full detail as far out as it stands, unless it
+// wouldn't fit, with those before it, even beside the lowest detail.
+pub spec fn keeps_the_foreground(frame: Frame, picture: Picture, budget: Int) -> Bool {
+  every at in drawn_in(frame, picture)..picture.billboards.size {
+    picture.billboards[at].ahead > frame.sacrifice.full_detail_distance * cell
+      or frame.width * (80 + frame.height) + cycles_for(picture.billboards[..at + 1]) > budget
+  }
 }
