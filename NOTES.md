@@ -2,7 +2,7 @@
 
 ## Open questions
 - **Should a ridge that wasn't drawn hide a signpost?** A thin ridge can be stepped over when detail is reduced, or be flattened in a coarse copy. For now only the terrain that's drawn hides a signpost, so that a picture never has a signpost cut off by nothing.
-- **Which goes first, terrain or signposts?** SPEC.md only says that distant detail does. For now signposts may reserve up to half of the spare cycles, and each kind gives up its most distant detail first.
+- **Is a distant signpost "distant detail"?** For now signposts beyond the full-detail distance may reserve up to half of the spare cycles, since they're what a walker looks for. So with 150,000 cycles, a crowd of them 700 cells away cuts the terrain's full detail from 7 cells to 4. The alternative is to drop them first, which on that budget would leave few signposts beyond 7 cells.
 
 ## Rules that must always hold
 1. No terrain pixel is written twice in a frame.
@@ -15,7 +15,7 @@
 
 ## Other rules
 - Detail is chosen before a frame is drawn, as if no column would fill up early. A frame can thus give up detail and still finish under its budget. Signposts get the cycles that are left over.
-- The spare cycles, of which signposts may reserve half, are those above the least budget that the screen allows.
+- The spare cycles are those above the least budget that the screen allows. A signpost that would be within the full-detail distance may reserve all of them, so the terrain can get blurry as a large one is passed. One that needs more than that may still be dropped.
 - Once a signpost doesn't fit in the cycles, every farther one is dropped too, even a cheaper one.
 - Choosing the detail, placing the signposts and running the loader cost the chip no cycles.
 - A signpost stands on the ground as it's drawn, so it may shift a little when its tile arrives.

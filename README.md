@@ -44,7 +44,7 @@ The demo flies up a mountain valley, and saves 241 frames. Try it with a budget 
 
 **The chip** follows a ray for each screen column, in 16.16 fixed point and steps of half a cell. It draws only the ground that rises above what it has drawn so far. A column costs 16 cycles, a pixel 1, and a sample of the ground 4. A signpost costs 32, and 2 for each pixel of its rectangle that's on the screen.
 
-**When cycles run short,** the chip keeps every step out to some distance, every second step out to twice that, and so on. Signposts are dropped from the farthest in.
+**When cycles run short,** the chip keeps every step out to some distance, every second step out to twice that, and so on. Signposts are dropped from the farthest in. One that's in the foreground outlasts the detail of the ground behind it.
 
 **The loader** brings in the nearest tiles, favoring those in view. A tile that isn't there yet is drawn from a coarse copy with one point for every 4 by 4 cells, at the same cost.
 
@@ -65,7 +65,7 @@ These hold for every call that returns. The main claims are on `Machine.draw`. T
 1. **Terrain.** Each pixel has the color of the nearest sample that covers it, or else the backdrop, unless a signpost is in front. A row that's drawn never changes as the march goes on, and nothing is left of an earlier frame. The march of a strip of columns writes its pixels in one sweep, which writes no row twice. The ground that the host passes over is really hidden.
 2. **Signposts.** A signpost that's drawn shows at just those of its opaque pixels that have neither ground as near as it is, nor a signpost before it. They go nearest first. That's for the distance and rectangle that each was given, and working those out is only tested.
 3. **Cycles.** The march takes no more samples than its plan, and a frame takes no more cycles than its budget. Neither rests on a check at run time.
-4. **Detail.** The rays are those of plain integer arithmetic, and each has a sample at just the sampled depths where it's over the map. No step is skipped within the full-detail distance, no gap is wider than one that's farther away, and less detail only removes samples. That distance is the whole view, unless one more cell wouldn't fit beside half of the spare cycles.
+4. **Detail.** The rays are those of plain integer arithmetic, and each has a sample at just the sampled depths where it's over the map. No step is skipped within the full-detail distance, no gap is wider than one that's farther away, and less detail only removes samples. That distance is the whole view, unless one more cell might not fit beside the signposts that are drawn. They take more than half of the spare cycles from it only for one that would otherwise be within it. No signpost within it is dropped, unless it and those before it need more than all of the spare cycles.
 5. **Tiles.** A sample's height and color come from its own tile if that was loaded when the frame began, and otherwise from that tile's own coarse copy. A loaded tile is all there. A missing tile never makes `draw` fail, and a sample costs the same either way.
 6. **The loader.** The memory has no more slots than `tile_slots`, and never grows. In a frame, the loader moves no more than `load_rate` cells, and no more tiles arrive than `tiles_loaded` says.
 7. **The report.** `cycles`, `terrain_pixels`, `shown_signposts` and each part of `sacrifice` are exactly those of the picture, given which signposts are in view. The nearest signpost that's dropped wouldn't have fit.

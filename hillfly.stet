@@ -5,9 +5,10 @@ pub module
 import parallel
 import ./chip/air
 import ./chip/billboard { affordable_billboards, more_cost_more }
+import ./chip/budget { Demands }
 import ./chip/color
 import ./chip/cycles
-import ./chip/detail { Plan, affordable_plan }
+import ./chip/detail { Plan }
 import ./chip/fan
 import ./chip/frame
 import ./chip/ladder { is_ladder, ladder }
@@ -255,20 +256,12 @@ pub fn Machine.draw(edit self, camera: Camera) -> Frame fails BadCamera {
   fan = Fan.new(view, @land.columns, @land.rows, reach)
   (entries, exits) = (fan.entries[..view.width], fan.exits[..view.width])
 
-  // Signposts may reserve half of the spare cycles, so that a crowd of them can't blur the terrain.
-  billboards = @posts.project(view, reach, @memory)
-  spare = @specs.cycle_budget - cycles.minimum(view.width, view.height)
-  (_, reserved) = affordable_billboards(billboards, spare / 2)
-
   // The detail is chosen for the worst case before anything is drawn, so it's even across the
-  // screen.
+  // screen. The signposts that have cycles reserved are drawn with the terrain.
+  billboards = @posts.project(view, reach, @memory)
   screen_cycles = cycles.for_screen(view.width, view.height)
-  allowance = (@specs.cycle_budget - screen_cycles - reserved) / cycles.per_sample
-  plan = affordable_plan(entries, exits, @specs.view_distance, allowance)
-
-  // The signposts that fit beside that worst case are drawn with the terrain.
-  most_for_terrain = screen_cycles + plan.samples * cycles.per_sample
-  (certain, _) = affordable_billboards(billboards, @specs.cycle_budget - most_for_terrain)
+  demands = Demands { entries, exits, billboards }
+  (plan, certain) = demands.share(@specs.cycle_budget - screen_cycles, @specs.view_distance)
   backdrop = @air.backdrop(view)
   scene = Scene {
     view,

@@ -112,7 +112,7 @@ pub spec fn Billboard.cycles(self) -> Int {
   32 + 2 * (Int(@across.end) - @across.first) * (Int(@down.end) - @down.first)
 }
 
-fn Billboard.cost(self) -> Size {
+pub fn Billboard.cost(self) -> Size {
   claim result == @cycles()
 
   cycles.for_sprite(@across.end - @across.first, @down.end - @down.first)

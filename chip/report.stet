@@ -1,7 +1,8 @@
 // What `Machine.draw` claims of a frame, in terms of its picture. This is only for claims.
 
 import ./billboard { cycles_for }
-import ./detail { Distance, planned_samples }
+import ./budget { Demands }
+import ./detail { Distance }
 import ./frame { Frame }
 import ./picture { Picture }
 import ./view { cell }
@@ -33,25 +34,26 @@ pub spec fn reports_truly(frame: Frame, picture: Picture) -> Bool {
       == picture.billboards[drawn..].map(billboard => billboard.index)
 }
 
-// The nearest signpost that's dropped wouldn't have fit. Nor would one more cell of full detail,
-// beside the half of the spare cycles that signposts may reserve.
+// The nearest signpost that's dropped wouldn't have fit, in what was left or in half of the spare
+// cycles. Nor would one more cell of full detail, beside drawn signposts that may reserve theirs.
 pub spec fn gives_up_no_more(
   frame: Frame,
   picture: Picture,
   budget: Int,
   view_distance: Distance,
 ) -> Bool {
-  (fan, sharp) = (picture.scene.fan, picture.scene.sharp)
-  most_reserved = (budget - frame.width * (80 + frame.height)) / 2
-  (drawn_in(frame, picture) == picture.billboards.size
-      or frame.cycles + picture.billboards[drawn_in(frame, picture)].cycles() > budget)
-    and sharp <= view_distance
-    and frame.width <= fan.exits.size
-    and (sharp == view_distance
-      or frame.width * (16 + frame.height)
-          + 4 * planned_samples(fan.entries[..frame.width], fan.exits[..frame.width], sharp + 1)
-          + most_reserved
-        > budget)
+  (fan, sharp, billboards) = (picture.scene.fan, picture.scene.sharp, picture.billboards)
+  if frame.width > fan.exits.size or sharp > view_distance { return false }
+
+  (entries, exits) = (fan.entries[..frame.width], fan.exits[..frame.width])
+  demands = Demands { entries, exits, billboards }
+  (drawn, available) = (drawn_in(frame, picture), budget - frame.width * (16 + frame.height))
+  (drawn == billboards.size
+      or (frame.cycles + billboards[drawn].cycles() > budget
+        and cycles_for(billboards[..drawn + 1]) > demands.spare(available) / 2))
+    and (sharp == view_distance or any count in 0..=drawn {
+      demands.may_reserve(count, available) and demands.cycles(sharp + 1, count) > available
+    })
 }
 
 // No signpost is dropped while the terrain has full detail as far out as it stands, unless it

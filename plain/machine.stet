@@ -1,7 +1,7 @@
 // A plain version of the console, for tests to compare it with. It has no patches, peaks, skyline
 // or vectors, and shares no code with the chip except for reading a sprite's pixel.
 
-import hillfly { Camera, Color, Frame, Sacrifice }
+import hillfly { Camera, Color, Frame, Sacrifice, Specs }
 import parallel
 import ./loader { PlainLoader }
 import ./shot { Place, Shot, World }
@@ -18,11 +18,8 @@ pub fn PlainMachine.draw(edit self, camera: Camera) -> Frame {
   shot = Shot { world: @world, camera, loaded: Set.of(@loader.slots.filter_map(tile => tile)) }
   (width, height, budget) = (@world.specs.width, @world.specs.height, @world.specs.cycle_budget)
   in_view = shot.places()
-  reserved = cycles_of(first_within(in_view, (budget - width * (80 + height)) / 2))
   rays = rays_at_each_depth(shot)
-  allowance = (budget - width * (16 + height) - reserved) / 4
-  distances = List.filled_by(@world.specs.view_distance, i => i + 1)
-  sharp = distances.partition_point(distance => sample_count(rays, distance) <= allowance)
+  sharp = full_detail_distance(@world.specs, rays, in_view)
 
   var columns = parallel.filled_by(width, x => terrain(shot, sharp, x))
   terrain_cycles = width * (16 + height) + 4 * columns.sum(column => column.samples)
@@ -47,6 +44,22 @@ pub fn PlainMachine.draw(edit self, camera: Camera) -> Frame {
       dropped_signposts: in_view[drawn.size..].map(place => place.index),
     },
   }
+}
+
+// Each signpost in turn reserves its cycles, out of all the spare ones if the full detail would
+// otherwise reach it, and out of half of them if it wouldn't.
+fn full_detail_distance(specs: Specs, rays: [Int], in_view: [Place]) -> Int {
+  spare = specs.cycle_budget - specs.width * (80 + specs.height)
+  var reserved = 0, allowance = specs.cycle_budget - specs.width * (16 + specs.height)
+  for place in in_view {
+    is_foreground = 4 * sample_count(rays, place.ahead.ceil_div(65_536)) <= allowance
+    if reserved + place.cycles > (if is_foreground { spare } else { spare / 2 }) { break }
+    reserved += place.cycles
+    allowance -= place.cycles
+  }
+
+  distances = List.filled_by(specs.view_distance, i => i + 1)
+  distances.partition_point(distance => 4 * sample_count(rays, distance) <= allowance)
 }
 
 fn cycles_of(places: [Place]) -> Int { places.sum(place => place.cycles) }

@@ -1,0 +1,62 @@
+// Shares a frame's cycles between the terrain and the signposts, before anything is drawn.
+
+import ./billboard { Billboard, affordable_billboards, cycles_for }
+import ./cycles
+import ./detail { Distance, Plan, affordable_plan, fewest_samples, planned_samples }
+import ./view { cell }
+
+// What a frame could spend cycles on: each column's way over the map, and the signposts in view.
+pub data Demands { entries: [u16], exits: [u16], billboards: [Billboard] }
+
+// The cycles for some detail and the first few signposts, if no column fills up.
+pub spec fn Demands.cycles(self, sharp: Distance, count: Int) -> Int {
+  require 0 <= count <= @billboards.size
+
+  4 * planned_samples(@entries, @exits, sharp) + cycles_for(@billboards[..count])
+}
+
+// The cycles that the lowest detail can't need.
+pub spec fn Demands.spare(self, available: Int) -> Int { available - 64 * @exits.size }
+
+// The first few signposts may take cycles from the terrain if they need no more than half of the
+// spare ones, or if the terrain could otherwise have full detail as far out as the last of them.
+pub spec fn Demands.may_reserve(self, count: Int, available: Int) -> Bool {
+  require 0 <= count <= @billboards.size
+
+  count == 0 or cycles_for(@billboards[..count]) <= @spare(available) / 2 or any sharp: Distance {
+    @billboards[count - 1].ahead <= sharp * cell and @cycles(sharp, count - 1) <= available
+  }
+}
+
+// Returns the terrain's plan, and how many of the signposts have cycles reserved for them.
+pub fn Demands.share(self, available: Size, limit: Distance) -> (Plan, Size) {
+  proved require @spare(available) >= 0
+
+  spec sharp = result.0.sharp
+  spec kept = result.1
+  claim result.0.samples == planned_samples(@entries, @exits, sharp) and sharp <= limit
+  claim kept <= @billboards.size and @cycles(sharp, kept) <= available
+  claim sharp == limit or @cycles(sharp + 1, kept) > available
+  claim @may_reserve(kept, available)
+  claim kept == @billboards.size
+    or cycles_for(@billboards[..kept + 1]) > @spare(available)
+    or (@billboards[kept].ahead > sharp * cell
+      and cycles_for(@billboards[..kept + 1]) > @spare(available) / 2)
+
+  // Distant signposts get half of the spare cycles, so that a crowd of them can't blur the terrain.
+  spare = available - @exits.size * fewest_samples * cycles.per_sample
+  var (count, reserved) = affordable_billboards(@billboards, spare / 2)
+  var plan = affordable_plan(@entries, @exits, limit, (available - reserved) / cycles.per_sample)
+
+  // One that's in the foreground comes before the detail behind it, and may have them all.
+  while count < @billboards.size {
+    billboard = @billboards[count]
+    if billboard.ahead > plan.sharp * cell or billboard.cost() > spare - reserved { break }
+    reserved += billboard.cost()
+    count += 1
+    allowance = (available - reserved) / cycles.per_sample
+    if plan.samples > allowance { plan = affordable_plan(@entries, @exits, limit, allowance) }
+  }
+
+  (plan, count)
+}
