@@ -104,3 +104,8 @@ test "a signpost must be on the map" {
   var machine = Machine.new(plain(), dark, [square(127.999_999_9, 5)])
   expect machine.draw(Camera { ..northward, y: 100.0, heading: 180.0 }).shown_signposts == [0]
 }
+
+test "a signpost doesn't show through the map from under its foot" {
+  var machine = Machine.new(plain(20), dark, [square(63.0, 5)])
+  expect machine.draw(Camera { x: 64.0, y: 140.0, altitude: -10.0 }).shown_signposts == []
+}
