@@ -5,11 +5,11 @@ part proofs/scene
 
 import ./air { Air }
 import ./detail {
-  Distance, is_sampled, planned_samples, sample_after, samples_between, total_samples,
+  Distance, is_sampled, misses_no_sample, planned_samples, sample_after, samples_between, total_samples,
 }
 import ./fan { Fan, along, lanes }
 import ./ground { ground_color, ground_height }
-import ./ladder { Rung, is_ladder, scale_at }
+import ./ladder { Rung, is_ladder, scale_at, scale_shrinks }
 import ./memory { TileMemory }
 import ./peaks { Peaks }
 import ./rays { Rays }
@@ -86,6 +86,18 @@ pub spec fn Scene.floor(self, column: Int) -> Int {
   } else {
     0
   }
+}
+
+// Nothing on the map that's behind a sample looks lower than the floor. So the rows under the
+// floor, which no ground covers, aren't a way to see past it.
+pub proof fn nothing_is_under_floor(scene: Scene, column: Int, depth: Int, height: Int, scale: Int) {
+  require scene.has_sample(column, depth), 0 <= height
+  require 0 <= scale <= scale_at(scene.view.width, scene.view.cell_size, depth)
+  claim scene.floor(column) <= scene.view.level(height, scale)
+
+  spec first = sample_after(scene.entry(column), scene.sharp)
+  misses_no_sample(scene.entry(column), depth, scene.sharp)
+  scale_shrinks(scene.view.width, scene.view.cell_size, first, depth)
 }
 
 // The highest level that the samples up to a depth reach.

@@ -119,3 +119,11 @@ proof fn is_sample_after(depth: Int, next: Int, sharp: Distance) {
 
   if depth + 1 < next { is_sample_after(depth + 1, next, sharp) }
 }
+
+pub proof fn misses_no_sample(depth: Int, sampled: Int, sharp: Distance) {
+  require depth < sampled, is_sampled(sampled, sharp)
+  decreases sampled - depth
+  claim depth < sample_after(depth, sharp) <= sampled
+
+  if depth + 1 < sampled { misses_no_sample(depth + 1, sampled, sharp) }
+}
