@@ -22,6 +22,7 @@
 - A signpost that's in view gets at least one pixel, even if its height is 0. One that's less than half a cell ahead isn't in view.
 - Of two signposts at the same distance, the one that's listed first is in front.
 - A signpost that's off the map is refused, and so is a label with a character that the font lacks.
-- A camera may be off the map, which then looks like a block in the haze. One that's under the ground sees only ground.
+- A camera may be off the map, which then looks like a block in the haze. Its sides go down to height 0, or to the camera if that's lower.
+- A camera may be under the ground. It sees nothing that's behind the ground half a cell ahead, so one that's only just under still sees the sky.
 - A tile is usable from the frame after its last cell arrives. The tile that it replaces is gone from when the copying starts.
 - `preload` stands for a loading screen between frames, so `load_rate` doesn't limit it.

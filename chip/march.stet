@@ -287,7 +287,9 @@ inline fn floor_of(scene: Scene, rays: Rays) -> Levels {
 
     proof unfold scene.floor(rays.left + k)
     first = next_sampled(rays.entries[k], scene.sharp)
-    if 1 < first <= rays.exits[k] { floor[k] = scene.view.level_of(0, scene.ladder[first].scale) }
+    if 1 < first <= rays.exits[k] {
+      floor[k] = scene.view.level_of(scene.view.foot(), scene.ladder[first].scale)
+    }
   }
 
   floor

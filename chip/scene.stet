@@ -5,7 +5,8 @@ part proofs/scene
 
 import ./air { Air }
 import ./detail {
-  Distance, is_sampled, misses_no_sample, planned_samples, sample_after, samples_between, total_samples,
+  Distance, is_sampled, misses_no_sample, planned_samples, sample_after, samples_between,
+  total_samples,
 }
 import ./fan { Fan, along, lanes }
 import ./ground { ground_color, ground_height }
@@ -74,7 +75,7 @@ pub spec fn Scene.level(self, column: Int, depth: Int) -> Int {
   @view.level(height, scale_at(@view.width, @view.cell_size, depth))
 }
 
-// Seen from outside, the map is a block that stands on height 0. This is the level of its foot.
+// Seen from outside, the map is a block. This is the level of its foot.
 pub spec fn Scene.floor(self, column: Int) -> Int {
   opaque
 
@@ -82,7 +83,7 @@ pub spec fn Scene.floor(self, column: Int) -> Int {
 
   first = sample_after(@entry(column), @sharp)
   if 1 < first <= @exit(column) {
-    @view.level(0, scale_at(@view.width, @view.cell_size, first))
+    @view.level(@view.foot(), scale_at(@view.width, @view.cell_size, first))
   } else {
     0
   }
@@ -90,7 +91,13 @@ pub spec fn Scene.floor(self, column: Int) -> Int {
 
 // Nothing on the map that's behind a sample looks lower than the floor. So the rows under the
 // floor, which no ground covers, aren't a way to see past it.
-pub proof fn nothing_is_under_floor(scene: Scene, column: Int, depth: Int, height: Int, scale: Int) {
+pub proof fn nothing_is_under_floor(
+  scene: Scene,
+  column: Int,
+  depth: Int,
+  height: Int,
+  scale: Int,
+) {
   require scene.has_sample(column, depth), 0 <= height
   require 0 <= scale <= scale_at(scene.view.width, scene.view.cell_size, depth)
   claim scene.floor(column) <= scene.view.level(height, scale)

@@ -130,6 +130,10 @@ pub spec fn View.level(self, height: Int, scale: Int) -> Int {
   ).clamp(0, @height)
 }
 
+// Returns the height that the map's sides go down to. A camera is never under that, where it would
+// see through the ground.
+pub inline fn View.foot(self) -> Altitude { min(@altitude, 0) }
+
 // A line over the map. It starts at (x, y), and moves by (dx, dy) with each step of depth.
 pub data Ray { x: Position, y: Position, dx: Direction, dy: Direction }
 

@@ -4,6 +4,7 @@
 import hillfly { Camera, Color, Frame, Sacrifice, Specs }
 import parallel
 import ./loader { PlainLoader }
+import ./numbers { nearest }
 import ./shot { Place, Shot, World }
 
 pub type PlainMachine { world: World, loader: PlainLoader }
@@ -118,7 +119,8 @@ fn terrain(shot: Shot, sharp: Int, x: Int) -> Column {
   // From outside the map, the rows under its near edge are empty.
   var bottom = height
   if samples.first() is some(edge) and edge.depth > 1 {
-    bottom = shot.row(0, edge.depth * 32_768).clamp(0, height)
+    foot = min(nearest(shot.camera.altitude * 256.0), 0)
+    bottom = shot.row(foot, edge.depth * 32_768).clamp(0, height)
   }
 
   if bottom > 0 {

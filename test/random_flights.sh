@@ -7,5 +7,5 @@ trap 'rm -rf "$folder"' EXIT
 for option in "" --no-avx512; do
   stet build demo/random_flights.stet $option -o "$folder/flights"
   hash=$("$folder/flights" 0 400)
-  [ "$hash" = 58b878fb3bf240b7 ] || { echo "the flights have changed: $hash $option"; exit 1; }
+  [ "$hash" = c344de21e6a098e5 ] || { echo "the flights have changed: $hash $option"; exit 1; }
 done
