@@ -14,6 +14,13 @@ test "a glide with no legs has just its waypoints" {
   expect glide([], 5) == [] and glide([northward], 5) == [northward]
 }
 
+test "a glide turns evenly between headings of any size" {
+  // These are 296 and 64 degrees.
+  var machine = Machine.new(plain(), small)
+  path = glide([Camera { ..northward, heading: 1e308 }, Camera { ..northward, heading: -1e308 }], 2)
+  expect machine.fly(path).size == 3 and path[1].heading == 360.0
+}
+
 test "a flight is its cameras drawn in turn" {
   path = glide([northward, Camera { ..northward, y: 20.0, altitude: 30.0 }], 4)
   var flown = Machine.new(plain(20), small), drawn = Machine.new(plain(20), small)
