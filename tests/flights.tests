@@ -21,6 +21,24 @@ test "a glide turns evenly between headings of any size" {
   expect machine.fly(path).size == 3 and path[1].heading == 360.0
 }
 
+// Returns the angle between two cameras' headings, from 0 to 180 degrees.
+fn angle(from: Camera, to: Camera) -> F64 {
+  apart = (to.heading % 360.0 - from.heading % 360.0).abs() % 360.0
+  min(apart, 360.0 - apart)
+}
+
+type FramesPerLeg = Int where 1 <= it <= 9
+
+test "a glide turns by equal parts of the shorter way" (from: F64, to: F64, frames: FramesPerLeg) {
+  if not (from.is_finite() and to.is_finite()) { return }
+  (start, end) = (Camera { ..northward, heading: from }, Camera { ..northward, heading: to })
+  path = glide([start, end], frames)
+  expect path.size == frames + 1 and path[0] == start and path[frames] == end
+  for i in 0..frames {
+    expect (angle(path[i], path[i + 1]) - angle(start, end) / F64(frames)).abs() < 1e-9
+  }
+}
+
 test "a flight is its cameras drawn in turn" {
   path = glide([northward, Camera { ..northward, y: 20.0, altitude: 30.0 }], 4)
   var flown = Machine.new(plain(20), small), drawn = Machine.new(plain(20), small)
