@@ -7,7 +7,8 @@ pub fn glide(waypoints: [Camera], frames_per_leg: Size) -> List<Camera> {
 
   var path = List<Camera>()
   for i in 1..waypoints.size {
-    for frame in 0..frames_per_leg {
+    path.push(waypoints[i - 1])
+    for frame in 1..frames_per_leg {
       path.push(between(waypoints[i - 1], waypoints[i], F64(frame) / F64(frames_per_leg)))
     }
   }
@@ -17,12 +18,14 @@ pub fn glide(waypoints: [Camera], frames_per_leg: Size) -> List<Camera> {
 }
 
 fn between(from: Camera, to: Camera, part: F64) -> Camera {
-  turn = to.heading - from.heading
+  // Whole turns come off first, since a large heading would swallow a small change.
+  heading = from.heading % 360.0
+  turn = to.heading % 360.0 - heading
   Camera {
     x: from.x + (to.x - from.x) * part,
     y: from.y + (to.y - from.y) * part,
     altitude: from.altitude + (to.altitude - from.altitude) * part,
-    heading: from.heading + (turn - (turn / 360.0).round() * 360.0) * part,
+    heading: heading + (turn - (turn / 360.0).round() * 360.0) * part,
     pitch: from.pitch + (to.pitch - from.pitch) * part,
   }
 }
