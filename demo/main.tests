@@ -1,4 +1,4 @@
-import system { FakeDisk, FakeStdout }
+import system { FakeDisk, FakeEnv, FakeStdout }
 
 test "the demo saves a picture and prints a line for each frame" {
   var stdout = FakeStdout.new(), disk = FakeDisk.new()
@@ -11,4 +11,14 @@ test "the demo saves a picture and prints a line for each frame" {
   // On a map this small, the first signpost is under the screen, and the second is the nearest.
   lines = stdout.out.utf8_lossy()
   expect lines.count("\n") == 25 and lines.contains(`showing ["Mill 2km"`)
+}
+
+test "a budget that isn't a number of cycles gets the usage" {
+  budget = each("lots", "-1", "99999999999999999")
+  var stdout = FakeStdout.new(), disk = FakeDisk.new()
+  with Env = FakeEnv { arguments: ["frames", "{budget}"] },
+      Console = edit stdout,
+      Fs, Disk, FileInfo, FileControl = edit disk {
+    expect main() == 2
+  }
 }
