@@ -10,7 +10,7 @@ const places = ["Trailhead", "Mill 2km", "Tarn >", "< High Pass", "Hut", "Spring
 fn main() -> u8 {
   args = Env.args()
   budget = if args.get(1) is some(word) { word.to_int() } else { Specs {}.cycle_budget }
-  if 1 <= args.size <= 2 and budget is some(cycles) and cycles >= 0 {
+  if 1 <= args.size <= 2 and budget is some(number) and Size.of(number) is some(cycles) {
     fly_valley("{args[0]}", Specs { cycle_budget: cycles }, side: 1024, frames_per_leg: 10)
     return 0
   }
