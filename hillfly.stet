@@ -3,93 +3,27 @@
 pub module
 
 import parallel
-import ./chip/air
+import ./chip/air { Air }
 import ./chip/billboard { affordable_billboards, more_cost_more }
 import ./chip/budget { Demands }
 import ./chip/color
 import ./chip/cycles
 import ./chip/detail { Plan }
-import ./chip/fan
+import ./chip/fan { Fan }
 import ./chip/frame
-import ./chip/ladder { is_ladder, ladder }
+import ./chip/ladder { Rung, is_ladder, ladder }
 import ./chip/landscape
 import ./chip/loader { Loader, cells_per_tile }
-import ./chip/memory { new_tiles }
+import ./chip/memory { TileMemory, new_tiles }
 import ./chip/path
-import ./chip/peaks
-import ./chip/picture
+import ./chip/peaks { Peaks }
+import ./chip/picture { Picture }
 import ./chip/report { gives_up_no_more, has_pixels_of, keeps_the_foreground, reports_truly }
-import ./chip/scene { padding_is_empty, skips_the_difference }
+import ./chip/scene { Scene, padding_is_empty, skips_the_difference }
 import ./chip/screen { Screen, reads_picture }
-import ./chip/signposts
+import ./chip/signposts { Post, Posts }
 import ./chip/sprite
-import ./chip/view { cell, steps_per_cell }
-import ./chip/rays
-import ./chip/strip
-
-pub type Strip = strip.Strip
-
-pub type Extent = billboard.Extent
-
-pub type Billboard = billboard.Billboard
-
-pub type Post = signposts.Post
-
-pub type Posts = signposts.Posts
-
-pub type Bounds = rays.Bounds
-
-pub type Positions = rays.Positions
-
-pub type Rays = rays.Rays
-
-pub type Air = air.Air
-
-pub type Share = color.Share
-
-pub type Tint = color.Tint
-
-pub type Rung = ladder.Rung
-
-pub type Grid = peaks.Grid
-
-pub type Peaks = peaks.Peaks
-
-pub type Arrival = memory.Arrival
-
-pub type Spots = memory.Spots
-
-pub type Elevation = memory.Elevation
-
-pub type Coordinate = memory.Coordinate
-
-pub type TileMemory = memory.TileMemory
-
-pub type Fan = fan.Fan
-
-pub type Stretch = view.Stretch
-
-pub type Depth = view.Depth
-
-pub type Ray = view.Ray
-
-pub type Scale = view.Scale
-
-pub type Offset = view.Offset
-
-pub type Horizon = view.Horizon
-
-pub type Direction = view.Direction
-
-pub type Altitude = view.Altitude
-
-pub type Position = view.Position
-
-pub type View = view.View
-
-pub type Scene = scene.Scene
-
-pub type Picture = picture.Picture
+import ./chip/view { Depth, View, cell, steps_per_cell }
 
 pub type Color = color.Color
 pub type Side = landscape.Side
