@@ -131,6 +131,8 @@ fn Machine.view_of(self, camera: Camera) -> View {
 // Returns a camera for each frame, moving evenly from each waypoint to the next and ending on the
 // last. The heading turns the shorter way round.
 pub fn glide(waypoints: [Camera], frames_per_leg: Size) -> List<Camera> {
+  require frames_per_leg > 0
+
   path.glide(waypoints, frames_per_leg)
 }
 
