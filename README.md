@@ -63,7 +63,7 @@ A `Machine` owns its map, at 6 bytes a cell. If you use the `Landscape` again af
 These hold for every call that returns. The main claims are on `Machine.draw`. They compare a frame with a plain description, which follows one column at a time over the caller's own grids (chip/ground.stet, scene.stet, picture.stet and report.stet). The numbers are those of the rules in NOTES.md.
 
 1. **Terrain.** Each pixel has the color of the nearest sample that covers it, or else the backdrop, unless a signpost is in front. A row that's drawn never changes as the march goes on, and nothing is left of an earlier frame. The march of a strip of columns writes its pixels in one sweep, which writes no row twice. The ground that the host passes over is really hidden.
-2. **Signposts.** A signpost that's drawn shows at just those of its opaque pixels that have neither ground as near as it is, nor a signpost before it. They go nearest first. That's for the distance and rectangle that each was given, and working those out is only tested. Seen from off the map, no farther place on it lies in the empty rows under its near edge.
+2. **Signposts.** A signpost that's drawn shows at just those opaque pixels of its own sprite that have neither ground as near as it is, nor a signpost before it. They go nearest first. That's for the distance and rectangle that each was given, and working those out is only tested. Seen from off the map, no farther place on it lies in the empty rows under its near edge.
 3. **Cycles.** The march takes no more samples than its plan, and a frame takes no more cycles than its budget. Neither rests on a check at run time.
 4. **Detail.** The rays are those of plain integer arithmetic, and each has a sample at just the sampled depths where it's over the map. No step is skipped within the full-detail distance, no gap is wider than one that's farther away, and less detail only removes samples. That distance is the whole view, unless one more cell might not fit beside the signposts that are drawn. They take more than half of the spare cycles from it only for one that would otherwise be within it. No signpost within it is dropped, unless it and those before it need more than all of the spare cycles.
 5. **Tiles.** A sample's height and color come from its own tile if that was loaded when the frame began, and otherwise from that tile's own coarse copy. A loaded tile is all there. A missing tile never makes `draw` fail, and a sample costs the same either way.

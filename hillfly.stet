@@ -92,6 +92,9 @@ pub fn Machine.new(take land: Landscape, specs: Specs = Specs {}, signs: [Signpo
     fails BadSetup {
   claim if succeeds { identical(result.land, old land) and result.specs == specs }
 
+  // Each signpost keeps its position in the list, and its own sprite.
+  claim if succeeds { result.posts.are_of(signs) }
+
   needed = cycles.minimum(specs.width, specs.height)
   if specs.cycle_budget < needed { fail :budget_too_small(needed) }
 

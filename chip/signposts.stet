@@ -51,6 +51,8 @@ pub fn Posts.new(
   cell_size: CellSize,
   reach: Depth,
 ) -> Posts {
+  claim identical(result.all, old all)
+
   padding = List.filled(all.size.round_up(block) - all.size, F32.nan())
   margins = all.map(post => {
     // Rounding can add a pixel to its height, and another to its width.
@@ -71,6 +73,11 @@ pub fn Posts.sprite(self, index: Size) -> read Sprite { @all[index].sprite }
 
 pub spec fn Posts.sprite_at(self, index: Int) -> Sprite? {
   if 0 <= index < @all.size { @all[index].sprite } else { none }
+}
+
+// Says that these have the caller's sprites, in the caller's order.
+pub spec fn Posts.are_of(self, signs: [Signpost]) -> Bool {
+  @all.size == signs.size and every i, sign in signs { identical(@all[i].sprite, sign.sprite) }
 }
 
 // Returns the indexes of some signposts, which include all that are in view.
