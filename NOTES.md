@@ -1,7 +1,7 @@
 # Notes
 
 ## Open questions
-- **Should a ridge that wasn't drawn hide a signpost?** A thin ridge can be stepped over when detail is reduced, or be flattened in a coarse copy. For now only the terrain that's drawn hides a signpost, so that a picture never has a signpost cut off by nothing.
+- **Should a ridge that wasn't drawn hide a signpost?** A thin ridge can be stepped over when detail is reduced, or be flattened in a coarse copy. For now only the terrain that's drawn hides a signpost, so that a picture never has a signpost cut off by nothing. The cost is flicker: with 150,000 cycles, a signpost behind a ridge that's 8 cells thick and about 110 cells away showed in 11 of 40 frames of an approach. With the default budget and the tiles loaded, even a ridge of 1 cell hid it in all 40. The alternative is to march a full-detail ray to each signpost, which costs cycles, and can't see a ridge whose tile is missing.
 - **Is a distant signpost "distant detail"?** For now signposts beyond the full-detail distance may reserve up to half of the spare cycles, since they're what a walker looks for. So with 150,000 cycles, a crowd of them 700 cells away cuts the terrain's full detail from 7 cells to 4. The alternative is to drop them first, which on that budget would leave few signposts beyond 7 cells.
 
 ## Rules that must always hold
@@ -19,7 +19,7 @@
 - Once a signpost doesn't fit in the cycles, every farther one is dropped too, even a cheaper one.
 - Choosing the detail, placing the signposts and running the loader cost the chip no cycles.
 - A signpost stands on the ground as it's drawn, so it may shift a little when its tile arrives.
-- A signpost that's in view gets at least one pixel, even if its height is 0. One that's less than half a cell ahead isn't in view.
+- A signpost that's in view gets a rectangle of at least one pixel, even if its height is 0. That pixel is the middle of its sprite, which may be transparent. One that's less than half a cell ahead isn't in view.
 - Of two signposts at the same distance, the one that's listed first is in front.
 - A signpost that's off the map is refused, and so is a label with a character that the font lacks.
 - A camera may be off the map, which then looks like a block in the haze. Its sides go down to height 0, or to the camera if that's lower.
