@@ -184,6 +184,7 @@ inline fn take_band(
         return false
       }
     } else {
+      // The whole leg is hidden, so the skyline is the same at its end.
       proof passes_over(scene, skyline.levels, rays.left, steps.first - 1, steps.last)
     }
 
@@ -281,11 +282,6 @@ inline fn floor_of(scene: Scene, rays: Rays) -> Levels {
   if rays.last_entry == 0 { return floor }
 
   for k in 0..lanes {
-    invariant every j in 0..lanes {
-      floor[j] == if j < k { scene.floor(rays.left + j) } else { 0 }
-    }
-
-    proof unfold scene.floor(rays.left + k)
     first = next_sampled(rays.entries[k], scene.sharp)
     if 1 < first <= rays.exits[k] {
       floor[k] = scene.view.level_of(scene.view.foot(), scene.ladder[first].scale)

@@ -187,7 +187,6 @@ pub simd fn fill_coarse_colors(land: Landscape, north: Size, edit colors: [u8]) 
       } by {
         prove coarse_x(point) == tile * tile_side + (point - first) * spacing
           and coarse_y(point) == row * spacing
-        unfold coarse_color(land, north, point)
       }
 
       put_colors(means, first, edit colors)

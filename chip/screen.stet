@@ -233,6 +233,7 @@ pub fn Screen.shown(self, picture: Picture, drawn: Size) -> List<Size> {
       shows[found] = true
     }
 
+    // A billboard shows so far if it shows in the earlier strips or in this one.
     prove every at in 0..drawn { shows[at] == picture.shows(at, 0, (number + 1) * lanes) } by {
       shows_in_either(picture, at, number * lanes, (number + 1) * lanes)
     }

@@ -147,8 +147,6 @@ pub inline fn Strip.sweep(edit self, floor: Levels, skyline: Levels, backdrop: [
     // A mark in this row starts a new span.
     prove every k in 0..lanes {
       ground[k] == marked.span_color(level, k) and ground[k] < starts_span
-    } by {
-      unfold marked.span_color(level, k)
     }
 
     for k in 0..lanes {

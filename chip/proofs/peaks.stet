@@ -146,9 +146,6 @@ proof fn grid_is_stored(grid: Grid, blocks: [u16], bytes: [u8], land: Landscape,
 
   prove every column in 0..grid.across {
     every row in 0..down { is_block_of(grid, bytes, land, column, row) }
-  } by {
-    spec i = row * grid.across + column
-    prove has_le16(bytes[2 * grid.start..], 2 * i, blocks[i])
   }
 }
 

@@ -47,6 +47,7 @@ pub proof fn skyline_ends(scene: Scene, column: Int, depth: Int) {
     scene.skyline(column, depth) == scene.top(column)
   }
 
+  // Past its exit, a column has no samples to raise it.
   if depth >= scene.exit(column) { skyline_stays(scene, column, scene.exit(column), depth) }
 }
 

@@ -184,6 +184,7 @@ proof fn whole_rows(start: Int, size: Int, width: Int, height: Int) {
     size == min(8 * width, width * height - start)
   claim start / width * width == start and size % width == 0
 
+  // Each band starts on a multiple of 8 rows.
   row_of_points(8, width)
 }
 
