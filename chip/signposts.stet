@@ -25,14 +25,16 @@ pub type Post { x: Coordinate, y: Coordinate, height: u16, sprite: Sprite }
 
 // Returns none if the signpost is off the map, where it would have no ground to stand on.
 pub fn Post.of(signpost: Signpost, land: Landscape) -> Post? {
-  if not (0.0 <= signpost.x < F64(land.columns) and 0.0 <= signpost.y < F64(land.rows)) {
-    return none
-  }
-
-  // Rounding mustn't carry a signpost over the edge.
-  x = min(try to_position(signpost.x), land.columns * cell - 1)
-  y = min(try to_position(signpost.y), land.rows * cell - 1)
+  (x, y) = try place_on(land, signpost.x, signpost.y)
   Post { x, y, height: signpost.height, sprite: signpost.sprite }
+}
+
+// Converts a place in cells to fixed point, or returns none if it's off the map.
+pub fn place_on(land: Landscape, x: F64, y: F64) -> (Coordinate, Coordinate)? {
+  if not (0.0 <= x < F64(land.columns) and 0.0 <= y < F64(land.rows)) { return none }
+
+  // Rounding mustn't carry it over the edge.
+  (min(try to_position(x), land.columns * cell - 1), min(try to_position(y), land.rows * cell - 1))
 }
 
 // A console's signposts. The lists of floats are for finding those that may be in view, and are

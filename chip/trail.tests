@@ -1,0 +1,66 @@
+fn flat() -> Landscape {
+  Landscape.new(64, List.filled(64 * 64, u16(0)), List<Color>.filled(64 * 64, 0), 10)
+}
+
+fn through(points: [(F64, F64)]) -> Trail {
+  Trail { points: points.map(((x, y)) => Point { x, y }), color: 0 }
+}
+
+fn stations_of(points: [(F64, F64)], spacing: F64, most: Size = 1000) -> List<F64>? {
+  trail = through(points)
+  Route.new(trail, flat()).stations(spacing, most)
+}
+
+test "a place is measured along the legs, past repeated points, and stops at the ends" {
+  trail = through([(1.0, 1.0), (1.0, 1.0), (4.0, 5.0), (4.0, 5.0), (4.0, 1.0)])
+  route = Route.new(trail, flat())
+  expect route.length() == 9.0
+  expect [-1.0, 0.0, 2.5, 5.0, 6.0, 9.0, 1e308].map(distance => route.at(distance))
+    == through([
+      (1.0, 1.0),
+      (1.0, 1.0),
+      (2.5, 3.0),
+      (4.0, 5.0),
+      (4.0, 4.0),
+      (4.0, 1.0),
+      (4.0, 1.0),
+    ]).points
+}
+
+test "the end gets a station only if none falls there" {
+  line = [(0.0, 0.0), (3.0, 0.0)]
+  expect stations_of(line, 1.5) == [0.0, 1.5, 3.0]
+  expect stations_of(line, 2.0) == [0.0, 2.0, 3.0]
+  expect stations_of(line, 1e308) == [0.0, 3.0]
+  expect stations_of([(5.0, 5.0), (5.0, 5.0)], each(1e-320, 1.0)) == [0.0]
+  expect stations_of([(0.0, 0.0), (3.000_001, 0.0)], 1.5)?.size == 4
+}
+
+test "rounding doesn't put a second station at the end" {
+  tenths = each(0..200)
+  line = [(F64(tenths) / 10.0, 0.0), (F64(tenths + 30) / 10.0, 0.0)]
+  expect stations_of(line, 0.5)?.size == 7 and stations_of(line, 0.1)?.size == 31
+}
+
+test "there may be just as many stations as are allowed" {
+  line = [(0.0, 0.0), (3.0, 0.0)]
+  expect stations_of(line, 1.0, most: 4)?.size == 4
+  expect stations_of(line, each(0.99, 1e-320), most: 4) is none
+}
+
+test "a bad trail is refused with the reason" {
+  expect stations_of([], 1.0) fails :no_points
+
+  off = each(-0.1, 64.0, 0.0 / 0.0, 1.0 / 0.0)
+  expect stations_of([(1.0, 1.0), each((off, 1.0), (1.0, off))], 1.0) fails :point_off_map(1)
+
+  thickness = each(-1, 0, 9)
+  trail = Trail { ..through([(1.0, 1.0)]), thickness }
+  expect Route.new(trail, flat()) fails BadTrail.bad_thickness(thickness)
+}
+
+test "trails may total 1,000,000 cells and no more" {
+  trail = through([(0.0, 0.0), (3.0, 0.0)])
+  expect Route.new(trail, flat(), earlier: 999_997.0).length() == 3.0
+  expect Route.new(trail, flat(), earlier: 999_997.001) fails :too_long
+}
