@@ -10,6 +10,7 @@ import ./chip/color
 import ./chip/cycles
 import ./chip/detail { Plan }
 import ./chip/fan { Fan }
+import ./chip/follow as following
 import ./chip/frame
 import ./chip/ladder { Rung, is_ladder, ladder }
 import ./chip/landscape
@@ -23,6 +24,7 @@ import ./chip/scene { Scene, padding_is_empty, skips_the_difference }
 import ./chip/screen { Screen, reads_picture }
 import ./chip/signposts { Post, Posts }
 import ./chip/sprite
+import ./chip/trail as trails
 import ./chip/view { Depth, View, cell, steps_per_cell }
 
 pub type Color = color.Color
@@ -36,6 +38,11 @@ pub type ScreenSide = view.ScreenSide
 pub type Sprite = sprite.Sprite
 pub type BadSprite = sprite.BadSprite
 pub type Signpost = signposts.Signpost
+pub type Point = trails.Point
+pub type Trail = trails.Trail
+pub type BadTrail = trails.BadTrail
+pub type Following = following.Following
+pub type BadFollowing = following.BadFollowing
 pub type Frame = frame.Frame
 pub type Sacrifice = frame.Sacrifice
 pub type Distance = detail.Distance
@@ -137,6 +144,13 @@ pub fn glide(waypoints: [Camera], frames_per_leg: Size) -> List<Camera> {
   require frames_per_leg > 0
 
   path.glide(waypoints, frames_per_leg)
+}
+
+// Returns cameras directly above a trail, from its start to its end, as low as the clearance and
+// the climb allow.
+pub fn follow(land: Landscape, trail: Trail, how: Following = Following {}) -> List<Camera>
+    fails BadTrail | BadFollowing {
+  following.follow(land, trail, how)
 }
 
 // Draws a frame for each camera. If any of them is bad, it draws none. For a flight whose frames

@@ -73,7 +73,7 @@ pub fn View.new(camera: Camera, width: ScreenSide, height: ScreenSide, cell_size
   y = to_position(camera.y) else fail :position
   altitude = to_fixed_point(camera.altitude, height_unit, max_altitude) else fail :altitude
   if not camera.heading.is_finite() { fail :heading }
-  if not (camera.pitch.abs() <= F64(max_pitch)) { fail :pitch }
+  if not is_pitch(camera.pitch) { fail :pitch }
 
   heading = (camera.heading % 360.0).to_radians()
   forward_x = to_fixed_point(heading.sin(), cell, 1) else panic("a sine is at most 1")
@@ -84,6 +84,8 @@ pub fn View.new(camera: Camera, width: ScreenSide, height: ScreenSide, cell_size
   horizon = height / 2 + slide
   View { width, height, cell_size, x, y, altitude, forward_x, forward_y, horizon }
 }
+
+pub fn is_pitch(degrees: F64) -> Bool { degrees.abs() <= F64(max_pitch) }
 
 // Converts a number of cells, or returns none if the chip can't hold it.
 pub fn to_position(cells: F64) -> Position? {

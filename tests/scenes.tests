@@ -1,6 +1,6 @@
 // Small maps and consoles that the tests share.
 
-import hillfly { Camera, Color, Frame, Landscape, Specs }
+import hillfly { Camera, Color, Frame, Landscape, Point, Specs, Trail }
 
 // The haze is black, and the sky is blue. A pixel's channels thus show what was drawn there.
 pub const small = Specs { width: 32, height: 24, view_distance: 200, sky: 0x00_00ff, haze: 0 }
@@ -15,6 +15,18 @@ pub const northward = Camera { x: 64.0, y: 127.0, altitude: 10.0 }
 pub fn plain(ridge_height: u16 = 0) -> Landscape {
   heights = List.filled_by(128 * 128, i => if 96 <= i / 128 < 104 { ridge_height } else { 0 })
   Landscape.new(128, heights, heights.map(height => if height > 0 { red } else { green }), 1)
+}
+
+// A green field of 64 by 64 cells that are 10 wide, given the height at each x and y.
+pub fn field(height_at: fn(Int, Int) -> u16) -> Landscape {
+  heights = List.filled_by(64 * 64, i => height_at(i % 64, i / 64))
+  Landscape.new(64, heights, List<Color>.filled(64 * 64, green), 10)
+}
+
+pub fn flat_field() -> Landscape { field((_, _) => 0) }
+
+pub fn red_trail(points: [(F64, F64)]) -> Trail {
+  Trail { points: points.map(((x, y)) => Point { x, y }), color: red }
 }
 
 // Describes a column from the top down, with the first letter of each pixel's strongest channel.
