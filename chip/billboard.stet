@@ -1,4 +1,5 @@
-// A signpost as it lies on the screen: what it costs, and how the parts of it that show are drawn.
+// A signpost or a trail's mark as it lies on the screen: what it costs, and how the parts of it
+// that show are drawn.
 
 part proofs/billboard
 
@@ -84,8 +85,10 @@ inline fn quotient(remainder: Int, more: i32, divisor: Int) -> i32 {
   i32(exact.floor().to_int_clamped(0, 1 << 17))
 }
 
-// `index` is the signpost's position in the caller's list, and `ahead` is its exact depth.
-pub data Billboard { index: Size, ahead: u32, across: Extent, down: Extent }
+pub type Kind = signpost | mark
+
+// `index` is its position among all of the signposts or marks, and `ahead` is its exact depth.
+pub data Billboard { kind: Kind, index: Size, ahead: u32, across: Extent, down: Extent }
 
 pub inline fn Billboard.depth(self) -> Depth { @ahead / depth_step }
 
@@ -93,6 +96,10 @@ pub spec fn are_nearest_first(billboards: [Billboard]) -> Bool {
   every j in 0..billboards.size {
     every i in 0..j { billboards[i].ahead <= billboards[j].ahead }
   }
+}
+
+pub spec fn are_all(billboards: [Billboard], kind: Kind) -> Bool {
+  every billboard in billboards { billboard.kind == kind }
 }
 
 pub spec fn are_on_screen(billboards: [Billboard], width: Int) -> Bool {
@@ -109,13 +116,18 @@ pub spec fn Billboard.cycles(self) -> Int {
 
   claim result > 0
 
-  32 + 2 * (Int(@across.end) - @across.first) * (Int(@down.end) - @down.first)
+  (if @kind is :mark { 4 } else { 32 })
+    + 2 * (Int(@across.end) - @across.first) * (Int(@down.end) - @down.first)
 }
 
 pub fn Billboard.cost(self) -> Size {
   claim result == @cycles()
 
-  cycles.for_sprite(@across.end - @across.first, @down.end - @down.first)
+  (width, height) = (@across.end - @across.first, @down.end - @down.first)
+  match @kind {
+    :signpost => cycles.for_sprite(width, height)
+    :mark => cycles.for_mark(width, height)
+  }
 }
 
 // Returns how many of the first billboards fit in a number of cycles, and the cycles that they

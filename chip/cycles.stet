@@ -7,6 +7,8 @@ const per_column = 16
 const per_pixel = 1
 const per_sprite = 32
 const per_sprite_pixel = 2
+const per_mark = 4
+const per_mark_pixel = 2
 
 // A sample costs the same whether its tile is loaded or not.
 pub const per_sample = 4
@@ -25,3 +27,5 @@ pub fn minimum(width: ScreenSide, height: ScreenSide) -> Size {
 pub fn for_sprite(width: Size, height: Size) -> Size {
   per_sprite + width * height * per_sprite_pixel
 }
+
+pub fn for_mark(width: Size, height: Size) -> Size { per_mark + width * height * per_mark_pixel }

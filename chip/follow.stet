@@ -52,7 +52,9 @@ pub fn follow(land: Landscape, trail: Trail, how: Following) -> List<Camera>
 
   route = Route.new(trail, land)
   how.check()
-  stations = route.stations(how.speed, max_cameras) else fail BadFollowing.too_many_cameras
+  if route.station_count(how.speed) > F64(max_cameras) { fail BadFollowing.too_many_cameras }
+
+  stations = route.stations(how.speed)
   places = stations.map(distance => route.at(distance))
   floors = places.map(place => floor_at(land, place, how.clearance))
   limits = List.filled_by(stations.size - 1, i => how.climb * (stations[i + 1] - stations[i]))

@@ -3,7 +3,7 @@
 import masks
 import cpu/simd512
 import sorted/numbers
-import ./billboard { Billboard, Extent, are_nearest_first, are_on_screen }
+import ./billboard { Billboard, Extent, are_all, are_nearest_first, are_on_screen }
 import ./fan { lanes }
 import ./landscape { CellSize, Landscape }
 import ./memory { Coordinate, TileMemory }
@@ -107,14 +107,16 @@ simd fn Posts.near_view(self, view: View, reach: Depth) -> List<Size> {
 
 // Returns the signposts that are in view, nearest first. Some may be behind ridges.
 pub simd fn Posts.project(self, view: View, reach: Depth, memory: TileMemory) -> List<Billboard> {
-  claim are_nearest_first(result) and are_on_screen(result, view.width)
+  claim are_nearest_first(result)
+    and are_on_screen(result, view.width)
+    and are_all(result, :signpost)
 
   simd512.enable()
   indexes = @near_view(view, reach)
   var billboards = List<Billboard>()
   billboards.reserve(indexes.size)
   for batch in indexes.chunks(lanes) {
-    invariant are_on_screen(billboards, view.width)
+    invariant are_on_screen(billboards, view.width) and are_all(billboards, :signpost)
 
     shapes = @shapes(batch, view, memory)
     for k, index in batch {
@@ -126,7 +128,7 @@ pub simd fn Posts.project(self, view: View, reach: Depth, memory: TileMemory) ->
       ground = Int(shapes.grounds[k]) + height_bias * height_unit
       (foot, height) = (view.row_of(ground, whole(shapes.scales[k])), whole(shapes.heights[k]))
       down = Extent.of(foot - height, height, view.height) else continue
-      billboards.push(Billboard { index, ahead: u32(ahead), across, down })
+      billboards.push(Billboard { kind: :signpost, index, ahead: u32(ahead), across, down })
     }
   }
 
@@ -136,7 +138,7 @@ pub simd fn Posts.project(self, view: View, reach: Depth, memory: TileMemory) ->
 const position_bits = 33
 
 // Plain numbers sort fastest, so each key has a distance above a position in the list.
-fn nearest_first(billboards: [Billboard]) -> List<Billboard> {
+pub fn nearest_first(billboards: [Billboard]) -> List<Billboard> {
   require billboards.size <= 1 << position_bits
   claim are_nearest_first(result) and result.size == billboards.size
   claim every billboard in result {

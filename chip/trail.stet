@@ -82,10 +82,15 @@ fn part_way(from: F64, to: F64, gone: F64, leg: F64) -> F64 {
 }
 
 // Returns the distances of the start, of a place every `spacing` cells, and of the end if none of
-// those falls there. It returns none if there would be over `most` of them.
-pub fn Route.stations(self, spacing: F64, most: Size) -> List<F64>? {
+// those falls there.
+pub fn Route.stations(self, spacing: F64) -> List<F64> {
+  count = @station_count(spacing).to_int() else panic("the caller has limited the count")
+  List.filled_by(count, i => if i < count - 1 { F64(i) * spacing } else { @length() })
+}
+
+// This is a float because a tiny spacing gives more than any integer holds.
+pub fn Route.station_count(self, spacing: F64) -> F64 {
   require spacing > 0.0
 
-  gaps = try (@length() / spacing * (1.0 - length_error)).ceil().to_int(0, most - 1)
-  List.filled_by(gaps + 1, i => if i < gaps { F64(i) * spacing } else { @length() })
+  (@length() / spacing * (1.0 - length_error)).ceil() + 1.0
 }

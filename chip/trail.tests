@@ -6,9 +6,9 @@ fn through(points: [(F64, F64)]) -> Trail {
   Trail { points: points.map(((x, y)) => Point { x, y }), color: 0 }
 }
 
-fn stations_of(points: [(F64, F64)], spacing: F64, most: Size = 1000) -> List<F64>? {
+fn stations_of(points: [(F64, F64)], spacing: F64) -> List<F64> {
   trail = through(points)
-  Route.new(trail, flat()).stations(spacing, most)
+  Route.new(trail, flat()).stations(spacing)
 }
 
 test "a place is measured along the legs, past repeated points, and stops at the ends" {
@@ -33,19 +33,20 @@ test "the end gets a station only if none falls there" {
   expect stations_of(line, 2.0) == [0.0, 2.0, 3.0]
   expect stations_of(line, 1e308) == [0.0, 3.0]
   expect stations_of([(5.0, 5.0), (5.0, 5.0)], each(1e-320, 1.0)) == [0.0]
-  expect stations_of([(0.0, 0.0), (3.000_001, 0.0)], 1.5)?.size == 4
+  expect stations_of([(0.0, 0.0), (3.000_001, 0.0)], 1.5).size == 4
 }
 
 test "rounding doesn't put a second station at the end" {
   tenths = each(0..200)
   line = [(F64(tenths) / 10.0, 0.0), (F64(tenths + 30) / 10.0, 0.0)]
-  expect stations_of(line, 0.5)?.size == 7 and stations_of(line, 0.1)?.size == 31
+  expect stations_of(line, 0.5).size == 7 and stations_of(line, 0.1).size == 31
 }
 
-test "there may be just as many stations as are allowed" {
-  line = [(0.0, 0.0), (3.0, 0.0)]
-  expect stations_of(line, 1.0, most: 4)?.size == 4
-  expect stations_of(line, each(0.99, 1e-320), most: 4) is none
+test "stations are counted without being made" {
+  trail = through([(0.0, 0.0), (3.0, 0.0)])
+  route = Route.new(trail, flat())
+  expect [1.0, 0.99, 1e-320].map(spacing => route.station_count(spacing))
+    == [4.0, 5.0, F64.infinity()]
 }
 
 test "a bad trail is refused with the reason" {
