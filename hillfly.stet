@@ -15,6 +15,7 @@ import ./chip/frame
 import ./chip/ladder { Rung, is_ladder, ladder }
 import ./chip/landscape
 import ./chip/loader { Loader, cells_per_tile }
+import ./chip/marks as marking { Mark, marks_along, project_marks }
 import ./chip/memory { TileMemory, new_tiles }
 import ./chip/path
 import ./chip/peaks { Peaks }
@@ -24,7 +25,7 @@ import ./chip/scene { Scene, padding_is_empty, skips_the_difference }
 import ./chip/screen { Screen, reads_picture }
 import ./chip/signposts { Post, Posts }
 import ./chip/sprite
-import ./chip/trail as trails
+import ./chip/trail as route
 import ./chip/view { Depth, View, cell, steps_per_cell }
 
 pub type Color = color.Color
@@ -38,9 +39,10 @@ pub type ScreenSide = view.ScreenSide
 pub type Sprite = sprite.Sprite
 pub type BadSprite = sprite.BadSprite
 pub type Signpost = signposts.Signpost
-pub type Point = trails.Point
-pub type Trail = trails.Trail
-pub type BadTrail = trails.BadTrail
+pub type Point = route.Point
+pub type Trail = route.Trail
+pub type BadTrail = route.BadTrail
+pub type RefusedTrail = marking.RefusedTrail
 pub type Following = following.Following
 pub type BadFollowing = following.BadFollowing
 pub type Frame = frame.Frame
@@ -79,6 +81,7 @@ pub type Machine {
   pub readonly specs: Specs,
   land: Landscape,
   posts: Posts,
+  laid: List<Mark> = [],
   memory: TileMemory,
   loader: Loader,
   peaks: Peaks,
@@ -92,7 +95,10 @@ pub type Machine {
   claim is_ladder(@ladder, @specs.width, @land.cell_size, @air) and @air.haze == @specs.haze
   // A flight changes neither the map nor the console.
   claim every pub method {
-    identical(@land, old @land) and @specs == old @specs and identical(@posts, old @posts)
+    identical(@land, old @land)
+      and @specs == old @specs
+      and identical(@posts, old @posts)
+      and @laid == old @laid
   }
 
 pub fn Machine.new(take land: Landscape, specs: Specs = Specs {}, signs: [Signpost] = []) -> Machine
@@ -100,7 +106,7 @@ pub fn Machine.new(take land: Landscape, specs: Specs = Specs {}, signs: [Signpo
   claim if succeeds { identical(result.land, old land) and result.specs == specs }
 
   // Each signpost keeps its position in the list, and its own sprite.
-  claim if succeeds { result.posts.are_of(signs) }
+  claim if succeeds { result.posts.are_of(signs) and result.laid.size == 0 }
 
   needed = cycles.minimum(specs.width, specs.height)
   if specs.cycle_budget < needed { fail :budget_too_small(needed) }
@@ -117,6 +123,21 @@ pub fn Machine.new(take land: Landscape, specs: Specs = Specs {}, signs: [Signpo
   rungs = ladder(specs.width, land.cell_size, air)
   screen = Screen.new(specs.width, specs.height)
   Machine { specs, land, posts, memory, loader: Loader.new(), peaks, air, ladder: rungs, screen }
+}
+
+// Makes a console that also shows trails. It's apart from `new` so that a caller with no trails has
+// no new failure to handle.
+pub fn Machine.with_trails(
+  take land: Landscape,
+  trails: [Trail],
+  specs: Specs = Specs {},
+  signs: [Signpost] = [],
+) -> Machine fails BadSetup | RefusedTrail {
+  claim if succeeds { identical(result.land, old land) and result.specs == specs }
+  claim if succeeds { result.posts.are_of(signs) }
+
+  laid = marks_along(trails, land)
+  Machine { ..Machine.new(land, specs, signs), laid }
 }
 
 // Fills the memory with the tiles that a camera needs most, as a loading screen would. Without it,
@@ -197,7 +218,8 @@ pub fn Machine.draw(edit self, camera: Camera) -> Frame fails BadCamera {
     }
 
     billboards = before.posts.project(view, before.specs.reach(), before.memory)
-    picture = Picture { scene, posts: before.posts, billboards }
+    marks = project_marks(before.laid, view, before.specs.reach(), before.memory)
+    picture = Picture { scene, posts: before.posts, billboards, laid: before.laid, marks }
     has_pixels_of(result, picture)
       and reports_truly(result, picture)
       and gives_up_no_more(result, picture, @specs.cycle_budget, @specs.view_distance)
@@ -212,9 +234,11 @@ pub fn Machine.draw(edit self, camera: Camera) -> Frame fails BadCamera {
   // The detail is chosen for the worst case before anything is drawn, so it's even across the
   // screen. The signposts that have cycles reserved are drawn with the terrain.
   billboards = @posts.project(view, reach, @memory)
+  marks = project_marks(@laid, view, reach, @memory)
   screen_cycles = cycles.for_screen(view.width, view.height)
   demands = Demands { entries, exits, billboards }
-  (plan, certain) = demands.share(@specs.cycle_budget - screen_cycles, @specs.view_distance)
+  shares = demands.share_with(marks, @specs.cycle_budget - screen_cycles, @specs.view_distance)
+  (plan, certain) = (shares.plan, shares.signposts)
   backdrop = @air.backdrop(view)
   scene = Scene {
     view,
@@ -227,7 +251,7 @@ pub fn Machine.draw(edit self, camera: Camera) -> Frame fails BadCamera {
     backdrop,
   }
 
-  picture = Picture { scene, posts: @posts, billboards }
+  picture = Picture { scene, posts: @posts, billboards, laid: @laid, marks }
   tally = @screen.draw(picture, certain)
   proof {
     padding_is_empty(scene, fan.exits.size)
@@ -236,22 +260,27 @@ pub fn Machine.draw(edit self, camera: Camera) -> Frame fails BadCamera {
 
   terrain_cycles = screen_cycles + tally.samples * cycles.per_sample
 
-  // The others get whatever the terrain turned out not to need.
-  (drawn, sprite_cycles) = affordable_billboards(billboards, @specs.cycle_budget - terrain_cycles)
+  // The others get whatever the terrain turned out not to need, unless marks have reserved it.
+  left = @specs.cycle_budget - terrain_cycles
+  (drawn, sprite_cycles) = affordable_billboards(billboards, left - shares.mark_cycles)
   proof if drawn < certain { more_cost_more(billboards, drawn + 1, certain) }
   @screen.add_billboards(picture, certain, drawn)
   shown_signposts = @screen.shown(picture, drawn)
 
+  (marked, mark_cycles) = affordable_billboards(marks, left - sprite_cycles)
+  trail_pixels = @screen.add_marks(picture, marked)
+
   spec drawn_picture = picture
   (pixels, tiles_loaded) =
     scan_and_load(@screen, backdrop, edit @loader, edit @memory, @land, view, @specs)
-  proof reads_picture(@screen, drawn_picture, drawn, pixels)
+  proof reads_picture(@screen, drawn_picture, drawn, marked, pixels)
   Frame {
     width: view.width,
     height: view.height,
     pixels,
-    cycles: terrain_cycles + sprite_cycles,
+    cycles: terrain_cycles + sprite_cycles + mark_cycles,
     terrain_pixels: tally.terrain_pixels,
+    trail_pixels,
     tiles_loaded,
     shown_signposts,
     sacrifice: Sacrifice {
@@ -259,6 +288,7 @@ pub fn Machine.draw(edit self, camera: Camera) -> Frame fails BadCamera {
       skipped_samples: Plan.new(entries, exits, @specs.view_distance).samples - plan.samples,
       coarse_pixels: tally.coarse_pixels,
       dropped_signposts: billboards[drawn..].map(billboard => billboard.index),
+      dropped_marks: marks.size - marked,
     },
   }
 }

@@ -283,6 +283,31 @@ pub spec fn Billboard.shows_in_row(
   }
 }
 
+// Says that a pixel is in a billboard's rectangle. Rows count from the bottom.
+pub spec fn Billboard.covers(self, height: Int, column: Int, row: Int) -> Bool {
+  @across.first <= column < @across.end and @down.first <= height - 1 - row < @down.end
+}
+
+// Fills the rectangle in one strip, wherever `draw` would put an opaque pixel. The color has its
+// flags.
+pub inline fn Billboard.fill(
+  self,
+  color: u32,
+  backdrop: [u32],
+  cover: Levels,
+  strip_number: Size,
+  edit strip: Strip,
+) {
+  covered = @across.masks(strip_number * lanes)
+  (bottom, top) = (backdrop.size - @down.end, backdrop.size - @down.first)
+  if strip.hides(covered, bottom, top, cover) { return }
+
+  strip.extend(top, backdrop)
+  var colors = [color; lanes]
+  for k in 0..lanes { colors[k] &= covered[k] }
+  for level in bottom..top { _ = strip.draw_sprite_row(level, colors, cover) }
+}
+
 // Returns all ones for each of a strip's columns that's in the extent, and 0 for the others.
 inline fn Extent.masks(self, left: Size) -> Lanes {
   claim every k in 0..lanes {

@@ -1,11 +1,14 @@
-// Shares a frame's cycles between the terrain and the signposts, before anything is drawn.
+// Shares a frame's cycles between the terrain, the signposts and the marks, before anything is
+// drawn.
 
 import ./billboard { Billboard, affordable_billboards, cycles_for }
 import ./cycles
 import ./detail { Distance, Plan, affordable_plan, fewest_samples, planned_samples }
 import ./view { cell }
 
-// What a frame could spend cycles on: each column's way over the map, and the signposts in view.
+// What a frame could spend cycles on: each column's way over the map, and the billboards in view.
+// Those are all signposts or all marks, and marks go by the rules that are given here for
+// signposts.
 pub data Demands { entries: [u16], exits: [u16], billboards: [Billboard] }
 
 // The cycles for some detail and the first few signposts, if no column fills up.
@@ -59,4 +62,26 @@ pub fn Demands.share(self, available: Size, limit: Distance) -> (Plan, Size) {
   }
 
   (plan, count)
+}
+
+// `signposts` and `marks` are how many of each have cycles reserved, and `mark_cycles` is what
+// those marks take.
+pub data Shares { plan: Plan, signposts: Size, marks: Size = 0, mark_cycles: Size = 0 }
+
+// The signposts reserve as if there were no marks, and the marks from what that leaves.
+pub fn Demands.share_with(self, marks: [Billboard], available: Size, limit: Distance) -> Shares {
+  proved require @spare(available) >= 0
+
+  (plan, signposts) = @share(available, limit)
+  if marks.is_empty() { return Shares { plan, signposts } }
+
+  rest = available - cost_of(@billboards[..signposts])
+  (lower, count) = Demands { ..self, billboards: marks }.share(rest, plan.sharp)
+  Shares { plan: lower, signposts, marks: count, mark_cycles: cost_of(marks[..count]) }
+}
+
+fn cost_of(billboards: [Billboard]) -> Size {
+  claim result == cycles_for(billboards)
+
+  billboards.sum(billboard => billboard.cost())
 }

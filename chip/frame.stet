@@ -23,6 +23,10 @@ pub data Sacrifice {
   // The positions in the caller's list of the signposts that were in view, hidden or not, and that
   // there were no cycles left for. They're nearest first, and no nearer than any that was drawn.
   dropped_signposts: List<Size>,
+
+  // How many of the trails' marks were in view, hidden or not, with no cycles left for them.
+  // They're no nearer than any that was drawn.
+  dropped_marks: Size = 0,
 }
 
 pub data Frame {
@@ -31,6 +35,7 @@ pub data Frame {
   pixels: List<Color>,          // Row by row, from the top left.
   cycles: Size,                 // How many cycles the chip took.
   terrain_pixels: Size,         // How many times the chip wrote a pixel of terrain.
+  trail_pixels: Size = 0,       // How many of the picture's pixels show a trail.
   tiles_loaded: Size,           // How many tiles the loader finished during the frame.
   shown_signposts: List<Size>,  // Those that have a pixel in the picture, nearest first.
   sacrifice: Sacrifice,

@@ -256,7 +256,7 @@ fn coarse_page(tile: Tile, tiles_across: Side) -> u32 {
   u32(patch * patch_points + (row % spacing * pitch + column % spacing) * coarse_side)
 }
 
-// Returns the height of the ground at a position. This is the plain version of `heights_at`.
+// Returns the height of the ground at a position. `heights_at` does the same for many at once.
 pub fn TileMemory.height_at(self, x: Coordinate, y: Coordinate) -> Elevation {
   page = @pages[@tile_at(x / cell, y / cell)]
   shift = if @is_coarse(page) { 8 + coarse_shift } else { 8 }

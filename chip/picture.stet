@@ -1,17 +1,25 @@
-// What a frame shows, with its signposts. This is only for claims.
+// What a frame shows, with its signposts and trails. This is only for claims.
 
 part proofs/picture
 
 import ./billboard { Billboard }
 import ./color { Color }
 import ./fan { lanes }
+import ./marks { Mark }
 import ./scene { Scene, shown_by, skyline_ends, skyline_rises }
 import ./signposts { Posts }
-import ./strip { is_sprite }
+import ./strip { is_sprite, is_trail }
 import ./view { depth_step }
 
-// The billboards are the signposts that are in view, nearest first.
-pub data Picture { scene: Scene, posts: read Posts, billboards: [Billboard] }
+// `billboards` has the signposts that are in view, nearest first, and `marks` has the same for the
+// marks that are laid along the trails.
+pub data Picture {
+  scene: Scene,
+  posts: read Posts,
+  billboards: [Billboard],
+  laid: [Mark],
+  marks: [Billboard],
+}
 
 // Says that a pixel's ground is no farther away than a fixed-point distance.
 pub spec fn is_ground_within(scene: Scene, column: Int, row: Int, ahead: Int) -> Bool {
@@ -76,13 +84,64 @@ pub spec fn Picture.shown(self, drawn: Int) -> [Size] {
   }
 }
 
+// A mark is solid. Nearer ground hides it, and no other ground does.
+pub spec fn Picture.is_mark_unhidden(self, at: Int, column: Int, row: Int) -> Bool {
+  @marks.get(at) is some(mark)
+    and mark.covers(@scene.view.height, column, row)
+    and not is_ground_within(@scene, column, row, mark.ahead)
+}
+
+// The first mark that's unhidden at a pixel, of those that are drawn.
+pub spec fn Picture.front_mark(self, marked: Int, column: Int, row: Int) -> Int? {
+  opaque
+
+  claim if result is some(at) { 0 <= at < marked and @is_mark_unhidden(at, column, row) }
+
+  if marked <= 0 { return none }
+  @front_mark(marked - 1, column, row)
+    else (if @is_mark_unhidden(marked - 1, column, row) { marked - 1 } else { none })
+}
+
+// A mark's color in the haze, with both flags.
+pub spec fn Picture.mark_color(self, at: Int) -> Int {
+  mark = @marks.get(at) else return is_sprite + is_trail
+  color = @laid.get(mark.index)?.color else 0
+  @scene.air.hazy(color, mark.ahead / depth_step) + is_sprite + is_trail
+}
+
+// A pixel, once this many signposts and marks are drawn. Any signpost is in front of any mark.
+pub spec fn Picture.marked_pixel(self, drawn: Int, marked: Int, column: Int, row: Int) -> Int {
+  opaque
+  if @front(drawn, column, row) is none and @front_mark(marked, column, row) is some(at) {
+    @mark_color(at)
+  } else {
+    @pixel(drawn, column, row)
+  }
+}
+
+pub spec fn Picture.shows_trail(self, drawn: Int, marked: Int, column: Int, row: Int) -> Bool {
+  @front(drawn, column, row) is none and @front_mark(marked, column, row) is not none
+}
+
+// How many of a column's rows, up to this one, show a trail.
+pub spec fn Picture.trail_rows(self, drawn: Int, marked: Int, column: Int, end: Int) -> Int {
+  opaque
+  if end <= 0 { return 0 }
+  @trail_rows(drawn, marked, column, end - 1) + Int(@shows_trail(drawn, marked, column, end - 1))
+}
+
+// The total for the columns from `left` up to `end`.
+pub spec fn Picture.trail_pixels(self, drawn: Int, marked: Int, left: Int, end: Int) -> Int {
+  range_list(left, end).sum(column => @trail_rows(drawn, marked, column, @scene.view.height))
+}
+
 // Says that these are the picture's pixels, row by row from the top left.
-pub spec fn Picture.is_in(self, pixels: [Color], drawn: Int) -> Bool {
+pub spec fn Picture.is_in(self, pixels: [Color], drawn: Int, marked: Int) -> Bool {
   (width, height) = (@scene.view.width, @scene.view.height)
   every x in 0..width {
     every y in 0..height {
       pixels.get(y * width + x) is some(color)
-        and color == @pixel(drawn, x, height - 1 - y) % 0x100_0000
+        and color == @marked_pixel(drawn, marked, x, height - 1 - y) % 0x100_0000
     }
   }
 }

@@ -12,26 +12,33 @@ spec fn drawn_in(frame: Frame, picture: Picture) -> Int {
   max(picture.billboards.size - frame.sacrifice.dropped_signposts.size, 0)
 }
 
+spec fn marked_in(frame: Frame, picture: Picture) -> Int {
+  max(picture.marks.size - frame.sacrifice.dropped_marks, 0)
+}
+
 pub spec fn has_pixels_of(frame: Frame, picture: Picture) -> Bool {
   frame.width == picture.scene.view.width
     and frame.height == picture.scene.view.height
-    and picture.is_in(frame.pixels, drawn_in(frame, picture))
+    and picture.is_in(frame.pixels, drawn_in(frame, picture), marked_in(frame, picture))
 }
 
 // The costs are written out here as README.md gives them, and don't come from the code's constants.
 pub spec fn reports_truly(frame: Frame, picture: Picture) -> Bool {
-  (scene, drawn) = (picture.scene, drawn_in(frame, picture))
+  (scene, drawn, marked) = (picture.scene, drawn_in(frame, picture), marked_in(frame, picture))
   frame.cycles
       == frame.width * (16 + frame.height)
         + 4 * scene.samples_taken(0, frame.width)
         + cycles_for(picture.billboards[..drawn])
+        + cycles_for(picture.marks[..marked])
     and frame.terrain_pixels == scene.terrain_pixels(0, frame.width)
+    and frame.trail_pixels == picture.trail_pixels(drawn, marked, 0, frame.width)
     and frame.shown_signposts == picture.shown(drawn)
     and frame.sacrifice.full_detail_distance == scene.sharp
     and frame.sacrifice.skipped_samples == scene.samples_skipped(0, frame.width)
     and frame.sacrifice.coarse_pixels == scene.coarse_pixels(0, frame.width)
     and frame.sacrifice.dropped_signposts
       == picture.billboards[drawn..].map(billboard => billboard.index)
+    and frame.sacrifice.dropped_marks == picture.marks.size - marked
 }
 
 // The nearest signpost that's dropped wouldn't have fit, in what was left or in half of the spare

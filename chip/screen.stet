@@ -12,23 +12,25 @@ import ./frame { many_pixels }
 import ./march { Tally, march }
 import ./memory { row_of_points }
 import ./picture {
-  Picture, cover_is_nearer_ground, flag_marks_sprite, shows_in_either, skips_billboards,
+  Picture, cover_is_nearer_ground, crosses, flag_marks_sprite, shows_in_either, skips_billboards,
 }
 import ./scene { takes_no_more }
 import ./skyline { has_bit, lowest_bit }
 import ./sprite { Sprite }
-import ./strip { Levels, Strip }
+import ./strip { Levels, Strip, is_sprite, is_trail }
 import ./view { Depth, ScreenSide, View, depth_step }
 
-// A strip, and the signposts that cross it. Each of those is a position in the frame's billboards,
-// and has a cover.
+// A strip, and the signposts and marks that cross it, as positions among those in view. `depths`
+// has all of their depths in rising order, and each of those has a cover.
 type Panel {
   strip: Strip,
   tally: Tally = Tally {},
   crossing: List<Size> = [],
+  crossing_marks: List<Size> = [],
   depths: List<Depth> = [],
   covers: List<Levels> = [],
   shown: List<Size> = [],
+  trail_pixels: Size = 0,
 }
 
 pub type Screen {
@@ -73,7 +75,7 @@ pub fn Screen.draw(edit self, picture: Picture, certain: Size) -> Tally {
     takes_no_more(picture.scene, fan.exits.size)
   }
 
-  spans = Spans.of(picture.billboards)
+  (spans, mark_spans) = (Spans.of(picture.billboards), Spans.of(picture.marks))
   @panels.parallel_each((number, edit panel) => {
     invariant @panels.size == (@width + lanes - 1) / lanes
     invariant every each in @panels { each.strip.height() == @height and each.strip.has_no_marks() }
@@ -82,7 +84,7 @@ pub fn Screen.draw(edit self, picture: Picture, certain: Size) -> Tally {
         and @panels[i].tally.is_of(picture.scene, i * lanes, (i + 1) * lanes)
     }
 
-    panel.draw_terrain(picture, number, spans)
+    panel.draw_terrain(picture, number, spans, mark_spans)
     panel.draw_billboards(picture, number, 0, certain)
   })
 
@@ -115,6 +117,14 @@ pub fn Screen.add_billboards(edit self, picture: Picture, first: Size, end: Size
   })
 }
 
+// Draws the first marks, and returns how many pixels show them. The signposts are all drawn by now,
+// which keeps them in front.
+pub fn Screen.add_marks(edit self, picture: Picture, marked: Size) -> Size {
+  if marked == 0 { return 0 }
+  @panels.parallel_each((number, edit panel) => { panel.draw_marks(picture, number, marked) })
+  @panels.sum(panel => panel.trail_pixels)
+}
+
 // The first and last strips that each billboard crosses, padded to whole blocks with empty spans.
 data Spans { firsts: List<u8>, lasts: List<u8> }
 
@@ -130,16 +140,18 @@ fn Spans.of(billboards: [Billboard]) -> Spans {
   spans
 }
 
-fn Panel.draw_terrain(edit self, picture: Picture, number: Size, spans: Spans) {
+fn Panel.draw_terrain(edit self, picture: Picture, number: Size, spans: Spans, mark_spans: Spans) {
   proved require picture.scene.is_consistent()
     and are_nearest_first(picture.billboards)
     and spans.are_of(picture.billboards)
+    and mark_spans.are_of(picture.marks)
   proved require @strip.height() == picture.scene.view.height and @strip.has_no_marks()
   claim @strip.height() == picture.scene.view.height and @strip.has_no_marks()
   claim @has(picture, number, 0)
     and @tally.is_of(picture.scene, number * lanes, (number + 1) * lanes)
 
-  find_crossing(picture, u8(number), spans, edit @crossing)
+  find_crossing(picture.billboards, u8(number), spans, edit @crossing)
+  find_crossing(picture.marks, u8(number), mark_spans, edit @crossing_marks)
   @depths.clear()
   @covers.clear()
   @shown.clear()
@@ -151,14 +163,35 @@ fn Panel.draw_terrain(edit self, picture: Picture, number: Size, spans: Spans) {
     @depths.push(picture.billboards[at].depth())
   }
 
+  // Many marks may share a depth, and they need only one cover.
+  for at in @crossing_marks {
+    depth = picture.marks[at].depth()
+    if @depths.last() != depth { @depths.push(depth) }
+  }
+
+  if not @crossing_marks.is_empty() { @depths.sort() }
   @tally = march(picture.scene, number, @depths, edit @covers, edit @strip)
   prove has_pixels(@strip, picture, number, 0) by { has_terrain(@strip, picture, number) }
 }
 
+// Returns where a depth is in a list, looking on from an earlier position.
+inline fn find_depth(depths: [Depth], depth: Depth, from: Size) -> Size {
+  claim result < depths.size and depths[result] == depth
+
+  var at = from
+  while depths[at] != depth { at += 1 }
+  at
+}
+
 // Lists the billboards that cross a strip.
-simd fn find_crossing(_picture: Picture, number: u8, spans: Spans, edit crossing: List<Size>) {
-  proved require spans.are_of(_picture.billboards)
-  claim are_crossing(crossing, _picture, number, _picture.billboards.size)
+simd fn find_crossing(
+  _billboards: [Billboard],
+  number: u8,
+  spans: Spans,
+  edit crossing: List<Size>,
+) {
+  proved require spans.are_of(_billboards)
+  claim are_crossing(crossing, _billboards, number, _billboards.size)
 
   crossing.clear()
   for i in 0..spans.firsts.size / block {
@@ -167,9 +200,9 @@ simd fn find_crossing(_picture: Picture, number: u8, spans: Spans, edit crossing
 
     spec var next = 0
     while found != 0 {
-      invariant 0 <= next <= block and are_crossing(crossing, _picture, number, i * block + next)
+      invariant 0 <= next <= block and are_crossing(crossing, _billboards, number, i * block + next)
       invariant every k in 0..block {
-        has_bit(found, k) == (k >= next and _picture.crosses(i * block + k, number))
+        has_bit(found, k) == (k >= next and crosses(_billboards, i * block + k, number))
       }
 
       proof { lowest_bit(found) }
@@ -194,6 +227,7 @@ simd fn Panel.draw_billboards(edit self, picture: Picture, number: Size, first: 
 
   simd.enable_gathers()
   spec var drawn = first
+  var stop = 0
   for i, at in @crossing {
     invariant first <= drawn <= end
       and has_pixels(@strip, picture, number, drawn)
@@ -207,13 +241,28 @@ simd fn Panel.draw_billboards(edit self, picture: Picture, number: Size, first: 
     spec (before, shown_before) = (@strip, @shown)
     (billboard, scene) = (picture.billboards[at], picture.scene)
     sprite = picture.posts.sprite(billboard.index)
-    shows = billboard.draw(sprite, scene.air, scene.backdrop, @covers[i], number, edit @strip)
-    proof draws_billboard(before, @strip, picture, number, at, sprite, @covers[i], shows)
+    stop = find_depth(@depths, billboard.depth(), stop)
+    shows = billboard.draw(sprite, scene.air, scene.backdrop, @covers[stop], number, edit @strip)
+    proof draws_billboard(before, @strip, picture, number, at, sprite, @covers[stop], shows)
     if shows { @shown.push(at) }
     spec drawn = at + 1
   }
 
   proof skips_others(@strip, @shown, picture, number, drawn, end)
+}
+
+// Draws those of the first marks that cross this panel.
+simd fn Panel.draw_marks(edit self, picture: Picture, number: Size, marked: Size) {
+  var stop = 0
+  for at in @crossing_marks {
+    if at >= marked { break }
+    (mark, scene) = (picture.marks[at], picture.scene)
+    color = scene.air.haze_at(mark.depth()).mix(picture.laid[mark.index].color)
+    stop = find_depth(@depths, mark.depth(), stop)
+    mark.fill(color + is_sprite + is_trail, scene.backdrop, @covers[stop], number, edit @strip)
+  }
+
+  @trail_pixels = @strip.trail_pixels()
 }
 
 // Returns the caller's index of each billboard that has a pixel in the picture.

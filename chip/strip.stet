@@ -2,7 +2,8 @@
 // can write their pixels, so the rules about overwriting them are all here.
 //
 // The march doesn't write pixels. It marks the row where each span of ground starts, and one sweep
-// then writes every pixel once, in the color of the last mark under it.
+// then writes every pixel once, in the color of the last mark under it. Those marks have
+// nothing to do with a trail's, which are sprites here.
 
 part proofs/strip
 
@@ -16,6 +17,7 @@ pub type Levels = [u32; lanes]
 // These flags go above a color's 24 bits.
 pub const starts_span: u32 = 1 << 31
 pub const is_sprite: u32 = 1 << 30
+pub const is_trail: u32 = 1 << 29  // Only a sprite's pixel has this.
 
 // The rows under `swept` hold pixels. Those above it are all backdrop, and hold leftovers from
 // earlier frames. One spare row takes the marks of columns that are full.
@@ -242,6 +244,19 @@ pub inline fn Strip.draw_sprite_row(edit self, level: Size, colors: Lanes, cover
 
   @put_row(level, row)
   drawn != 0
+}
+
+// Counts the pixels that have the `is_trail` flag.
+pub inline fn Strip.trail_pixels(self) -> Size {
+  var counts = [u32(0); lanes]
+  for level in 0..@swept {
+    row = @row(level)
+    for k in 0..lanes {
+      counts[k] +%= if row[k] >= is_sprite + is_trail { 1 } else { 0 }
+    }
+  }
+
+  counts.sum(count => Int(count))
 }
 
 // Returns a row's pixels, given the backdrop at that level.

@@ -22,8 +22,8 @@ pub proof fn flag_marks_sprite(picture: Picture, drawn: Int, column: Int, row: I
     == (picture.front(drawn, column, row) is none)
 }
 
-pub spec fn Picture.crosses(self, at: Int, strip_number: Int) -> Bool {
-  @billboards.get(at) is some(billboard)
+pub spec fn crosses(billboards: [Billboard], at: Int, strip_number: Int) -> Bool {
+  billboards.get(at) is some(billboard)
     and billboard.across.first / lanes <= strip_number <= (billboard.across.end - 1) / lanes
 }
 
@@ -39,7 +39,7 @@ pub proof fn skips_billboards(
   require 0 <= from <= to,
     0 <= k < lanes,
     0 <= strip_number,
-    every at in from..to { not picture.crosses(at, strip_number) }
+    every at in from..to { not crosses(picture.billboards, at, strip_number) }
   decreases to - from
   claim picture.pixel(to, strip_number * lanes + k, row)
     == picture.pixel(from, strip_number * lanes + k, row)

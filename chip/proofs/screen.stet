@@ -15,13 +15,15 @@ spec fn Spans.are_of(self, billboards: [Billboard]) -> Bool {
 }
 
 // Says that these are the billboards before `end` that cross a strip, in order.
-spec fn are_crossing(crossing: [Size], picture: Picture, number: Int, end: Int) -> Bool {
-  (every j in 0..crossing.size { crossing[j] < end and picture.crosses(crossing[j], number) })
+spec fn are_crossing(crossing: [Size], billboards: [Billboard], number: Int, end: Int) -> Bool {
+  (every j in 0..crossing.size {
+    crossing[j] < end and crosses(billboards, crossing[j], number)
+  })
     and (every j in 0..crossing.size {
       every i in 0..j { crossing[i] < crossing[j] }
     })
     and every at in 0..end {
-      not picture.crosses(at, number) or any j in 0..crossing.size { crossing[j] == at }
+      not crosses(billboards, at, number) or any j in 0..crossing.size { crossing[j] == at }
     }
 }
 
@@ -42,12 +44,10 @@ spec fn are_shown(shown: [Size], picture: Picture, number: Int, drawn: Int) -> B
 
 spec fn Panel.has(self, picture: Picture, number: Int, drawn: Int) -> Bool {
   opaque
-  are_crossing(@crossing, picture, number, picture.billboards.size)
-    and @covers.size == @crossing.size
-    and (every i, at in @crossing {
-      picture.billboards.get(at) is some(billboard)
-        and picture.scene.is_skyline(@covers[i], number * lanes, billboard.ahead / depth_step)
-    })
+  are_crossing(@crossing, picture.billboards, number, picture.billboards.size)
+    and are_crossing(@crossing_marks, picture.marks, number, picture.marks.size)
+    and @covers.size == @depths.size
+    and picture.scene.are_covers(@covers, number * lanes, @depths)
     and (every k in 0..lanes { @strip.floor[k] == picture.scene.floor(number * lanes + k) })
     and has_pixels(@strip, picture, number, drawn)
     and are_shown(@shown, picture, number, drawn)
@@ -71,7 +71,9 @@ proof fn skips_others(
   from: Int,
   to: Int,
 ) {
-  require 0 <= from <= to, 0 <= number, every at in from..to { not picture.crosses(at, number) }
+  require 0 <= from <= to,
+    0 <= number,
+    every at in from..to { not crosses(picture.billboards, at, number) }
   require has_pixels(strip, picture, number, from), are_shown(shown, picture, number, from)
   claim has_pixels(strip, picture, number, to) and are_shown(shown, picture, number, to)
 
@@ -188,14 +190,20 @@ proof fn whole_rows(start: Int, size: Int, width: Int, height: Int) {
   row_of_points(8, width)
 }
 
-pub proof fn reads_picture(screen: Screen, picture: Picture, drawn: Int, pixels: [Color]) {
+pub proof fn reads_picture(
+  screen: Screen,
+  picture: Picture,
+  drawn: Int,
+  marked: Int,
+  pixels: [Color],
+) {
   require screen.has(picture, drawn), screen.is_read_out(pixels, picture.scene.backdrop)
-  claim picture.is_in(pixels, drawn)
+  claim picture.is_in(pixels, drawn, marked)
 
   prove every x in 0..screen.width {
     every y in 0..screen.height {
       pixels.get(y * screen.width + x) is some(color)
-        and color == picture.pixel(drawn, x, screen.height - 1 - y) % 0x100_0000
+        and color == picture.marked_pixel(drawn, marked, x, screen.height - 1 - y) % 0x100_0000
     }
   } by {
     row_of_points(y, screen.width)

@@ -1,0 +1,120 @@
+import hillfly {
+  BadSetup, BadTrail, Camera, Color, Frame, Landscape, Machine, RefusedTrail, Signpost, Specs,
+  Sprite, Trail,
+}
+import ./scenes { field, flat_field, red, red_trail, small }
+
+const camera = Camera { x: 32.0, y: 40.0, altitude: 50.0 }
+const blue: Color = 0x00_00ff
+
+// This has 21 marks, from 10 to 20 cells ahead of the camera.
+fn ahead() -> Trail { red_trail([(32.0, 30.0), (32.0, 20.0)]) }
+
+fn frame_of(
+  land: Landscape,
+  trails: [Trail],
+  specs: Specs = Specs {},
+  signs: [Signpost] = [],
+) -> Frame {
+  var machine = Machine.with_trails(land, trails, specs, signs)
+  machine.preload(camera)
+  machine.draw(camera)
+}
+
+// Returns the column and row of each pixel where two frames differ, row by row.
+fn changes(before: Frame, after: Frame) -> List<(Int, Int)> {
+  var found = List<(Int, Int)>()
+  for i, pixel in after.pixels {
+    if pixel != before.pixels[i] { found.push((i % after.width, i / after.width)) }
+  }
+
+  found
+}
+
+test "a trail shows as marks on the ground" {
+  (bare, frame) = (frame_of(flat_field(), []), frame_of(flat_field(), [ahead()]))
+  expect frame.cycles == 169_444 and bare.cycles == 169_192
+  expect frame.trail_pixels == 70 and bare.trail_pixels == 0 and frame.sacrifice.dropped_marks == 0
+  expect frame.terrain_pixels == 25_424 and bare.terrain_pixels == 25_424
+
+  shown = changes(bare, frame)
+  expect shown.size == 70 and shown.all(((x, _)) => x == 159 or x == 160)
+  expect shown[..4] == [(159, 138), (160, 138), (159, 139), (160, 139)]
+  expect shown[66..] == [(159, 178), (160, 178), (159, 179), (160, 179)]
+
+  // These are 3 and 6 256ths of the way from red to the haze.
+  expect frame.pixel(159, 179) == 0xfe_0202 and frame.pixel(159, 138) == 0xfd_0505
+}
+
+test "a ridge hides a trail, whose marks still cost their cycles" {
+  land = field((_, y) => if 34 <= y <= 36 { 300 } else { 0 })
+  (bare, frame) = (frame_of(land, []), frame_of(land, [ahead()]))
+  expect frame.trail_pixels == 0 and frame.sacrifice.dropped_marks == 0
+  expect frame.cycles == 78_332 and bare.cycles == 78_080 and frame.pixels == bare.pixels
+}
+
+test "a signpost is in front of nearer marks" {
+  signs = [Signpost { x: 32.0, y: 20.0, height: 10, sprite: Sprite.new(1, [blue]) }]
+  (bare, signed) = (frame_of(flat_field(), []), frame_of(flat_field(), [], signs: signs))
+  frame = frame_of(flat_field(), [ahead()], signs: signs)
+  expect frame.trail_pixels == 66 and frame.cycles == 169_604 and frame.shown_signposts == [0]
+
+  post = changes(bare, signed)
+  expect post.size == 64 and post.all(((x, y)) => frame.pixel(x, y) == signed.pixel(x, y))
+}
+
+test "on a tight budget the farthest marks are dropped" {
+  frame =
+    frame_of(flat_field(), [Trail { ..ahead(), thickness: 8 }], Specs { cycle_budget: 91_600 })
+  expect frame.sacrifice.dropped_marks == 14 and frame.sacrifice.full_detail_distance == 3
+  expect frame.trail_pixels == 208 and frame.cycles == 91_548
+
+  // The nearest 7 are from 10 to 13 cells away.
+  expect (frame.pixel(156, 179), frame.pixel(163, 154)) == (0xfe_0202, 0xfe_0303)
+}
+
+// With this black haze, the marks' colors are only dimmed.
+fn is_blue(frame: Frame, x: Size, y: Size) -> Bool { 0 < frame.pixel(x, y) <= 0xff }
+
+test "the nearer mark is in front, and the earlier trail wins a tie" {
+  near = Trail { ..red_trail([(32.0, 30.0)]), color: blue }
+  (tied, far) = (red_trail([(32.0, 30.0)]), red_trail([(32.0, 29.99)]))
+  expect is_blue(frame_of(flat_field(), [far, near], small), 16, 19)
+  expect is_blue(frame_of(flat_field(), [near, far], small), 16, 19)
+  expect is_blue(frame_of(flat_field(), [near, tied], small), 16, 19)
+  expect frame_of(flat_field(), [tied, near], small).pixel(16, 19) > 0xffff
+}
+
+test "a trail of one point has one mark, which costs only its pixels that are on the screen" {
+  bare = frame_of(flat_field(), [], small)
+  whole = frame_of(flat_field(), [red_trail([(32.0, 30.0)])], small)
+  expect whole.trail_pixels == 4 and whole.cycles == bare.cycles + 4 + 2 * 4
+
+  cut = frame_of(flat_field(), [Trail { ..red_trail([(42.0, 30.0)]), thickness: 8 }], small)
+  expect cut.trail_pixels == 32 and cut.cycles == bare.cycles + 4 + 2 * 32
+}
+
+test "a refusal says which trail and why" {
+  (bad, reason) = each(
+    (red_trail([(1.0, 1.0), (64.0, 10.0)]), BadTrail.point_off_map(1)),
+    (red_trail([]), BadTrail.no_points),
+    (Trail { ..ahead(), thickness: 9 }, BadTrail.bad_thickness(9)),
+  )
+  expect Machine.with_trails(flat_field(), [ahead(), bad]) fails RefusedTrail { index: 1, reason }
+  expect "{RefusedTrail { index: 1, reason: :no_points }}"
+    == "trail 1 is refused: the trail has no points"
+}
+
+test "a caller from before trails still handles every way that `new` can fail" {
+  land = flat_field()
+  _ = Machine.new(land, Specs { cycle_budget: 0 }) catch problem {
+    match problem {
+      :budget_too_small(needed) => expect needed == 89_600
+      :signpost_off_map(_) => panic("there are no signposts")
+    }
+
+    return
+  }
+
+  panic("the budget is too small")
+}
