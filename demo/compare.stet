@@ -11,6 +11,8 @@ fn main() {
   for seed in first..end {
     flight = Flight.random(seed)
     compare("flight {seed}", flight.world, flight.legs)
+    marked = flight.with_trails(seed)
+    compare("flight {seed} with trails", marked.world, marked.legs)
   }
 
   var world = valley_world(4096)
@@ -25,14 +27,17 @@ fn main() {
   }
 
   for specs in [Specs {}, Specs { cycle_budget: 150_000 }, large] {
-    world.specs = specs
+    (world.specs, world.trails) = (specs, [])
     compare("the valley in {specs.cycle_budget} cycles", world, legs)
+    world.trails = [valley.trail(world.rows)]
+    compare("the valley's trail in {specs.cycle_budget} cycles", world, legs)
   }
 }
 
 fn compare(name: Str, world: World, legs: [Leg]) {
   land = Landscape.new(world.columns, world.heights, world.colors, world.cell_size)
-  var machine = Machine.new(land, world.specs, world.signs), plain = PlainMachine.new(world)
+  var machine = Machine.with_trails(land, world.trails, world.specs, world.signs)
+  var plain = PlainMachine.new(world)
   for i, Leg { camera, preloads } in legs {
     if preloads {
       machine.preload(camera)

@@ -1,6 +1,6 @@
 // Makes up flights whose maps and screens are larger and odder than tests/model.tests has time for.
 
-import hillfly { Camera, Color, Signpost, Specs, Sprite }
+import hillfly { Camera, Color, Point, Signpost, Specs, Sprite, Trail }
 import random
 import /plain/shot { World }
 
@@ -30,6 +30,34 @@ pub fn Flight.random(seed: Int) -> Flight {
   })
 
   Flight { world: World { ..land, signs, specs }, legs }
+}
+
+// Returns the same flight with some trails. Half of them pass a camera, so that they fill its
+// foreground.
+pub fn Flight.with_trails(take self, seed: Int) -> Flight {
+  var rng = random.new(seed)
+  for _ in 0..up_to(edit rng, [2, 12]) {
+    camera = @legs[rng.below(@legs.size)].camera
+    (x, y) = if rng.below(2) == 0 {
+      (camera.x, camera.y)
+    } else {
+      (rng.float() * F64(@world.columns), rng.float() * F64(@world.rows))
+    }
+
+    spread = F64(up_to(edit rng, [5, 100, 2000]))
+    points = List.filled_by(up_to(edit rng, [2, 12]), _ => Point {
+      x: (x + (rng.float() - 0.5) * spread).clamp(0.0, F64(@world.columns) - 1e-9),
+      y: (y + (rng.float() - 0.5) * spread).clamp(0.0, F64(@world.rows) - 1e-9),
+    })
+
+    @world.trails.push(Trail {
+      points,
+      color: u32(rng.below(1 << 24)),
+      thickness: 1 + rng.below(8),
+    })
+  }
+
+  self
 }
 
 // Returns a number from 1 up to one of the limits.

@@ -1,6 +1,6 @@
 // Makes up a map, in place of a cartographer's survey: a mountain valley with lakes and a trail.
 
-import hillfly { Color, Landscape }
+import hillfly { Color, Landscape, Point, Trail }
 import parallel
 import shading
 import vectors { Vec2 }
@@ -15,6 +15,16 @@ const band_rows = 16
 // The trail winds from south to north. This returns its x on a row of the map.
 pub fn trail_x(side: Size, y: F64) -> F64 {
   F64(side) / 2.0 + 70.0 * (y / 90.0).sin() + 14.0 * (y / 31.0).sin()
+}
+
+// The trail as a surveyor would hand it over, with a point on every fourth row.
+pub fn trail(side: Size) -> Trail {
+  points = List.filled_by(side * 9 / 50 + 1, i => {
+    y = 0.96 * F64(side) - 4.0 * F64(i)
+    Point { x: trail_x(side, y), y }
+  })
+
+  Trail { points, color: 0xe8_3a24 }
 }
 
 pub fn survey(side: Size) -> Landscape {

@@ -18,24 +18,32 @@ pub fn PlainMachine.preload(edit self, camera: Camera) { _ = @loader.run(camera,
 pub fn PlainMachine.draw(edit self, camera: Camera) -> Frame {
   shot = Shot { world: @world, camera, loaded: Set.of(@loader.slots.filter_map(tile => tile)) }
   (width, height, budget) = (@world.specs.width, @world.specs.height, @world.specs.cycle_budget)
-  in_view = shot.places()
+  (in_view, marks) = (shot.places(), shot.marks())
   rays = rays_at_each_depth(shot)
-  sharp = full_detail_distance(@world.specs, rays, in_view)
+  for_signs = reserved_for(in_view, @world.specs, rays, 0)
+  for_marks = reserved_for(marks, @world.specs, rays, for_signs)
+  sharp = List
+    .filled_by(@world.specs.view_distance, i => i + 1)
+    .partition_point(distance => fits(@world.specs, rays, distance, for_signs + for_marks))
 
   var columns = parallel.filled_by(width, x => terrain(shot, sharp, x))
   terrain_cycles = width * (16 + height) + 4 * columns.sum(column => column.samples)
-  drawn = first_within(in_view, budget - terrain_cycles)
+  drawn = first_within(in_view, budget - terrain_cycles - for_marks)
+  marked = first_within(marks, budget - terrain_cycles - cycles_of(drawn))
   var shown = List<Size>()
   for place in drawn {
     if draw_signpost(shot, place, edit columns) { shown.push(place.index) }
   }
 
+  for mark in marked { draw_mark(shot, mark, edit columns) }
+
   Frame {
     width,
     height,
     pixels: List.filled_by(width * height, i => columns[i % width].pixels[i / width].color),
-    cycles: terrain_cycles + cycles_of(drawn),
+    cycles: terrain_cycles + cycles_of(drawn) + cycles_of(marked),
     terrain_pixels: columns.sum(column => column.terrain_pixels),
+    trail_pixels: columns.sum(column => column.pixels.count(pixel => pixel.layer is :trail)),
     tiles_loaded: @loader.run(camera, @world.specs.load_rate),
     shown_signposts: shown,
     sacrifice: Sacrifice {
@@ -43,32 +51,41 @@ pub fn PlainMachine.draw(edit self, camera: Camera) -> Frame {
       skipped_samples: rays.sum() - sample_count(rays, sharp),
       coarse_pixels: columns.sum(column => column.coarse_pixels),
       dropped_signposts: in_view[drawn.size..].map(place => place.index),
+      dropped_marks: marks.size - marked.size,
     },
   }
 }
 
-// Each signpost in turn reserves its cycles, out of all the spare ones if the full detail would
-// otherwise reach it, and out of half of them if it wouldn't.
-fn full_detail_distance(specs: Specs, rays: [Int], in_view: [Place]) -> Int {
-  spare = specs.cycle_budget - specs.width * (80 + specs.height)
-  var reserved = 0, allowance = specs.cycle_budget - specs.width * (16 + specs.height)
-  for place in in_view {
-    is_foreground = 4 * sample_count(rays, place.ahead.ceil_div(65_536)) <= allowance
+// Each place in turn reserves its cycles, out of all the spare ones if the full detail would
+// otherwise reach it, and out of half of them if it wouldn't. `taken` were reserved before these.
+fn reserved_for(places: [Place], specs: Specs, rays: [Int], taken: Int) -> Int {
+  spare = specs.cycle_budget - specs.width * (80 + specs.height) - taken
+  var reserved = 0
+  for place in places {
+    is_foreground = fits(specs, rays, place.ahead.ceil_div(65_536), taken + reserved)
     if reserved + place.cycles > (if is_foreground { spare } else { spare / 2 }) { break }
     reserved += place.cycles
-    allowance -= place.cycles
   }
 
-  distances = List.filled_by(specs.view_distance, i => i + 1)
-  distances.partition_point(distance => 4 * sample_count(rays, distance) <= allowance)
+  reserved
+}
+
+// Says whether the terrain can have full detail out to a distance, beside some reserved cycles.
+fn fits(specs: Specs, rays: [Int], distance: Int, reserved: Int) -> Bool {
+  specs.width * (16 + specs.height) + 4 * sample_count(rays, distance) + reserved
+    <= specs.cycle_budget
 }
 
 fn cycles_of(places: [Place]) -> Int { places.sum(place => place.cycles) }
 
-// Returns the first signposts, for as long as they fit.
+// Returns the first places, for as long as they fit.
 fn first_within(places: [Place], allowance: Int) -> [Place] {
-  var count = places.size
-  while cycles_of(places[..count]) > allowance { count -= 1 }
+  var count = places.size, cycles = cycles_of(places)
+  while cycles > allowance {
+    count -= 1
+    cycles -= places[count].cycles
+  }
+
   places[..count]
 }
 
@@ -97,8 +114,10 @@ fn sample_count(rays: [Int], sharp: Int) -> Int {
   total
 }
 
+type Layer = scenery | trail | signpost
+
 // `ahead` is the fixed-point distance of what the pixel shows.
-data Pixel { color: Color, ahead: Int }
+data Pixel { color: Color, ahead: Int, layer: Layer = :scenery }
 
 data Column {
   pixels: List<Pixel>,
@@ -154,6 +173,7 @@ fn draw_signpost(shot: Shot, place: Place, edit columns: [Column]) -> Bool {
       columns[x].pixels[y] = Pixel {
         color: shot.hazy(color, place.ahead / 32_768),
         ahead: place.ahead,
+        layer: :signpost,
       }
 
       shows = true
@@ -161,4 +181,17 @@ fn draw_signpost(shot: Shot, place: Place, edit columns: [Column]) -> Bool {
   }
 
   shows
+}
+
+// Draws a mark over whatever is farther away, unless that's a signpost.
+fn draw_mark(shot: Shot, mark: Place, edit columns: [Column]) {
+  color = shot.hazy(shot.world.trails[mark.index].color, mark.ahead / 32_768)
+  for x in max(mark.left, 0)..min(mark.left + mark.width, columns.size) {
+    for y in max(mark.top, 0)..min(mark.top + mark.height, shot.world.specs.height) {
+      edit pixel = columns[x].pixels[y]
+      if pixel.layer is not :signpost and pixel.ahead > mark.ahead {
+        pixel = Pixel { color, ahead: mark.ahead, layer: :trail }
+      }
+    }
+  }
 }

@@ -1,7 +1,8 @@
 // What a camera sees, worked out from the caller's grids.
 
-import hillfly { Camera, Color, Signpost, Specs, Sprite }
+import hillfly { Camera, Color, Point, Signpost, Specs, Sprite, Trail }
 import ./numbers { fixed, forward, mix, nearest }
+import ./trail { distances_along, point_along }
 
 pub data World {
   columns: Int,
@@ -11,6 +12,7 @@ pub data World {
   cell_size: Int,
   signs: List<Signpost>,
   specs: Specs,
+  trails: List<Trail> = [],
 }
 
 // What a frame is drawn from. `loaded` has the row and column of each tile that's in memory.
@@ -93,8 +95,8 @@ pub fn Shot.steps(self, column: Int) -> List<Step> {
   steps
 }
 
-// A signpost's position in the caller's list, its fixed-point distance, and its rectangle, which
-// may be partly off the screen.
+// The position in the caller's list of a signpost or of a mark's trail, its fixed-point distance,
+// and its rectangle, which may be partly off the screen.
 pub data Place {
   index: Size,
   ahead: Int,
@@ -105,22 +107,54 @@ pub data Place {
   cycles: Int,
 }
 
-// Returns none unless the signpost has a pixel on the screen.
-fn Shot.place_of(self, index: Size) -> Place? {
-  (sign, specs, (forward_x, forward_y)) = (@world.signs[index], @world.specs, forward(@camera))
-  (east, south) = (fixed(sign.x) - fixed(@camera.x), fixed(sign.y) - fixed(@camera.y))
+// Stands a rectangle on the ground, given its width and height at a distance. Returns none unless
+// it has a pixel on the screen.
+fn Shot.stand(
+  self,
+  index: Size,
+  at: Point,
+  base_cycles: Int,
+  size_at: fn(Int) -> (Int, Int),
+) -> Place? {
+  (specs, (forward_x, forward_y)) = (@world.specs, forward(@camera))
+  (x, y) =
+    (min(fixed(at.x), @world.columns * 65_536 - 1), min(fixed(at.y), @world.rows * 65_536 - 1))
+  (east, south) = (x - fixed(@camera.x), y - fixed(@camera.y))
   ahead = (east * forward_x + south * forward_y).floor_div(65_536)
   right = (south * forward_x - east * forward_y).floor_div(65_536)
   if ahead < 32_768 or ahead > specs.view_distance * 65_536 { return none }
 
-  height = max(@rows(Int(sign.height) * 256, ahead), 1)
-  width = max((2 * height * sign.sprite.width + sign.sprite.height) / (2 * sign.sprite.height), 1)
+  (width, height) = size_at(ahead)
   left = (specs.width + (right * specs.width).floor_div(ahead) - width + 1).floor_div(2)
-  top = @row(@height(fixed(sign.x), fixed(sign.y)), ahead) - height
+  top = @row(@height(x, y), ahead) - height
   across = min(left + width, specs.width) - max(left, 0)
   down = min(top + height, specs.height) - max(top, 0)
   if across <= 0 or down <= 0 { return none }
-  Place { index, ahead, left, top, width, height, cycles: 32 + 2 * across * down }
+  Place { index, ahead, left, top, width, height, cycles: base_cycles + 2 * across * down }
+}
+
+fn Shot.place_of(self, index: Size) -> Place? {
+  sign = @world.signs[index]
+  @stand(index, Point { x: sign.x, y: sign.y }, 32, ahead => {
+    height = max(@rows(Int(sign.height) * 256, ahead), 1)
+    (
+      max((2 * height * sign.sprite.width + sign.sprite.height) / (2 * sign.sprite.height), 1),
+      height,
+    )
+  })
+}
+
+// Returns the marks that are in view, nearest first. The sort keeps ties in the order they're laid.
+pub fn Shot.marks(self) -> List<Place> {
+  var marks = List<Place>()
+  for index, trail in @world.trails {
+    for distance in distances_along(trail, 0.5) {
+      square = (trail.thickness, trail.thickness)
+      marks.push(@stand(index, point_along(trail, distance), 4, _ => square) else continue)
+    }
+  }
+
+  marks.sorted_by(mark => mark.ahead)
 }
 
 // Returns the signposts that are in view, nearest first.

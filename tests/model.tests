@@ -1,6 +1,6 @@
 // Compares the console with its plain version, on small flights.
 
-import hillfly { Camera, Color, Landscape, Machine, Signpost, Specs, Sprite }
+import hillfly { Camera, Color, Landscape, Machine, Point, Signpost, Specs, Sprite, Trail }
 import random
 import /plain/machine { PlainMachine }
 import /plain/shot { World }
@@ -70,9 +70,28 @@ test "so are those of a wider screen among hills" (seed: u32) {
   expect_plain_flight(world, edit rng, frames: 2)
 }
 
+// The points are on a coarse grid, so that they repeat and marks tie.
+fn random_trail(world: World, edit rng: random.Rng) -> Trail {
+  points = List.filled_by(1 + rng.below(4), _ => Point {
+    x: F64(rng.below(6) * world.columns) / 6.0,
+    y: F64(rng.below(6) * world.rows) / 6.0,
+  })
+
+  Trail { points, color: u32(rng.below(1 << 24)), thickness: 1 + rng.below(8) }
+}
+
+test "and those with trails" (seed: u32, is_hilly: Bool) {
+  set_time_limit(120s)
+  var rng = random.new(seed)
+  var world = if is_hilly { hilly_world(edit rng) } else { random_world(edit rng) }
+  world.trails = List.filled_by(1 + rng.below(4), _ => random_trail(world, edit rng))
+  expect_plain_flight(world, edit rng, frames: 3)
+}
+
 fn expect_plain_flight(world: World, edit rng: random.Rng, frames: Size) {
   land = Landscape.new(world.columns, world.heights, world.colors, world.cell_size)
-  var machine = Machine.new(land, world.specs, world.signs), plain = PlainMachine.new(world)
+  var machine = Machine.with_trails(land, world.trails, world.specs, world.signs)
+  var plain = PlainMachine.new(world)
   for _ in 0..frames {
     camera = Camera {
       x: F64(rng.below(world.columns * 4 + 80) - 40) / 4.0,
