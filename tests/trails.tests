@@ -94,6 +94,43 @@ test "a trail of one point has one mark, which costs only its pixels that are on
   expect cut.trail_pixels == 32 and cut.cycles == bare.cycles + 4 + 2 * 32
 }
 
+// The camera is under the ground, which fills each column at its first sample. So the terrain
+// leaves nearly all of the cycles that are planned for it.
+fn buried(marks: Size, signposts: Size, spare: Size) -> Frame {
+  // Each of these is 15 cells ahead, and has one pixel. A mark costs 6, and a signpost 34.
+  dot = Trail { ..red_trail([(32.0, 25.0)]), thickness: 1 }
+  sign = Signpost { x: 32.0, y: 25.0, height: 0, sprite: Sprite.new(1, [blue]) }
+  specs = Specs { ..small, cycle_budget: 3328 + spare }
+  land = field((_, y) => if y > 35 { 1000 } else { 0 })
+  frame_of(land, List.filled(marks, dot), specs, List.filled(signposts, sign))
+}
+
+test "marks reserve half of what signposts don't, and signposts get the leftovers first" {
+  // Of 680 spare cycles, 10 signposts reserve 340, and 28 marks 168. The terrain takes 128 of the
+  // other 2220, which leaves enough for 61 more signposts, and then for 3 more marks.
+  frame = buried(marks: 100, signposts: 100, spare: 680)
+  expect frame.sacrifice.dropped_signposts.size == 100 - 71
+    and frame.sacrifice.dropped_marks == 100 - 31
+  expect frame.cycles == 3328 + 680 and frame.trail_pixels == 0
+}
+
+test "a mark in the foreground outlasts the detail of the terrain behind it" {
+  // The marks are 2 cells ahead, and take 1320 of the 1600 spare cycles.
+  dots = List.filled(10, Trail { ..red_trail([(32.0, 38.0)]), thickness: 8 })
+  (land, specs) = (field((_, _) => 49), Specs { ..small, cycle_budget: 3328 + 1600 })
+  frame = frame_of(land, dots, specs)
+  expect frame.sacrifice.dropped_marks == 0 and frame.trail_pixels == 64
+  expect frame.sacrifice.full_detail_distance
+    < frame_of(land, [], specs).sacrifice.full_detail_distance
+}
+
+test "a ridge that isn't drawn hides nothing" {
+  // The coarse copy has no point on this ridge.
+  land = field((_, y) => if y == 34 { 300 } else { 0 })
+  var cold = Machine.with_trails(land, [ahead()])
+  expect cold.draw(camera).trail_pixels == 70 and frame_of(land, [ahead()]).trail_pixels == 0
+}
+
 test "a refusal says which trail and why" {
   (bad, reason) = each(
     (red_trail([(1.0, 1.0), (64.0, 10.0)]), BadTrail.point_off_map(1)),
