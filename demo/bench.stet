@@ -16,6 +16,7 @@ fn main() {
     Signpost { x, y, height: u16(20 + i % 4 * 10), sprite: Sprite.signboard("Post {i}") }
   })
 
+  trails = [valley.trail(side)]
   waypoints = List.filled_by(legs + 1, i => waypoint(land, F64(i)))
   large = Specs {
     width: 1920,
@@ -26,15 +27,16 @@ fn main() {
     load_rate: 32 * 1024,
   }
 
-  for (name, specs, frames) in [
-    ("the default console", Specs {}, 6000),
-    ("150,000 cycles", Specs { cycle_budget: 150_000 }, 3000),
-    ("1920 by 1080", large, 300),
-    ("8 by 8", Specs { width: 8, height: 8, view_distance: 20, tile_slots: 4 }, 6000),
-    ("3 by 4096", Specs { width: 3, height: 4096, view_distance: 32_767 }, 300),
+  for (name, specs, frames, trail_count) in [
+    ("the default console", Specs {}, 6000, 0),
+    ("150,000 cycles", Specs { cycle_budget: 150_000 }, 3000, 0),
+    ("1920 by 1080", large, 300, 0),
+    ("8 by 8", Specs { width: 8, height: 8, view_distance: 20, tile_slots: 4 }, 6000, 0),
+    ("3 by 4096", Specs { width: 3, height: 4096, view_distance: 32_767 }, 300, 0),
+    ("the default console with a trail", Specs {}, 6000, 1),
   ] {
     start = Clock.monotonic()
-    var machine = Machine.new(land, specs, signs)
+    var machine = Machine.with_trails(land, trails[..trail_count], specs, signs)
     setup = Clock.monotonic() - start
     var drawing = 0s, encoding = 0s, checksum = u32(0)
     for camera in glide(waypoints, frames / legs)[..frames] {

@@ -57,7 +57,7 @@ fn survey_band(side: Size, band: Size, edit heights: [u16], edit colors: [Color]
     // The sun is in the southwest.
     facing = (0.6 + (0.7 * east - 0.4 * south) / F64(cell_size)) / (1.0 + slope * slope).sqrt()
     light = 0.5 + 0.75 * max(facing, -0.2)
-    colors[i] = shade(cover(side, F64(x), F64(y), exact[i], slope), light)
+    colors[i] = shade(cover(F64(x), F64(y), exact[i], slope), light)
     heights[i] = u16(exact[i].to_int_clamped(0, 65_535))
   }
 }
@@ -82,9 +82,8 @@ fn height_at(side: Size, x: F64, y: F64) -> F64 {
   max(30.0 + knolls + causeway + 1700.0 * walls * crags, water_level)
 }
 
-fn cover(side: Size, x: F64, y: F64, height: F64, slope: F64) -> Color {
+fn cover(x: F64, y: F64, height: F64, slope: F64) -> Color {
   patchy_height = height + 220.0 * noise(x, y, 7.0)
-  if (x + 0.5 - trail_x(side, y)).abs() < 1.0 { return 0xc9_a56a }
   if height <= water_level { return 0x2f_74b5 }
   if height < water_level + 3.0 { return 0xb8_b284 }
   if patchy_height > 1150.0 and slope < 1.6 { return 0xe6_ecf4 }
