@@ -4,8 +4,9 @@ pub module
 
 import parallel
 import ./chip/air { Air }
-import ./chip/billboard { affordable_billboards, more_cost_more }
-import ./chip/budget { Demands }
+import ./chip/billboard { affordable_billboards, are_all, cycles_for, more_cost_more }
+import ./chip/budget { Demands, none_later_may_reserve }
+import ./chip/clearance { is_clear }
 import ./chip/color
 import ./chip/cycles
 import ./chip/detail { Plan }
@@ -20,7 +21,10 @@ import ./chip/memory { TileMemory, new_tiles }
 import ./chip/path
 import ./chip/peaks { Peaks }
 import ./chip/picture { Picture }
-import ./chip/report { gives_up_no_more, has_pixels_of, keeps_the_foreground, reports_truly }
+import ./chip/report {
+  gives_up_no_more, has_pixels_of, is_shared, keeps_the_foreground, keeps_the_near_trail,
+  reports_truly,
+}
 import ./chip/scene { Scene, padding_is_empty, skips_the_difference }
 import ./chip/screen { Screen, reads_picture }
 import ./chip/signposts { Post, Posts }
@@ -171,6 +175,12 @@ pub fn glide(waypoints: [Camera], frames_per_leg: Size) -> List<Camera> {
 // the climb allow.
 pub fn follow(land: Landscape, trail: Trail, how: Following = Following {}) -> List<Camera>
     fails BadTrail | BadFollowing {
+  claim if succeeds {
+    every camera in result {
+      is_clear(land, camera.x, camera.y, camera.altitude, how.clearance)
+    }
+  }
+
   following.follow(land, trail, how)
 }
 
@@ -220,10 +230,13 @@ pub fn Machine.draw(edit self, camera: Camera) -> Frame fails BadCamera {
     billboards = before.posts.project(view, before.specs.reach(), before.memory)
     marks = project_marks(before.laid, view, before.specs.reach(), before.memory)
     picture = Picture { scene, posts: before.posts, billboards, laid: before.laid, marks }
-    has_pixels_of(result, picture)
+    are_all(billboards, :signpost)
+      and are_all(marks, :mark)
+      and has_pixels_of(result, picture)
       and reports_truly(result, picture)
       and gives_up_no_more(result, picture, @specs.cycle_budget, @specs.view_distance)
       and keeps_the_foreground(result, picture, @specs.cycle_budget)
+      and keeps_the_near_trail(result, picture, @specs.cycle_budget)
   }
 
   view = @view_of(camera)
@@ -268,13 +281,14 @@ pub fn Machine.draw(edit self, camera: Camera) -> Frame fails BadCamera {
   shown_signposts = @screen.shown(picture, drawn)
 
   (marked, mark_cycles) = affordable_billboards(marks, left - sprite_cycles)
-  trail_pixels = @screen.add_marks(picture, marked)
+  proof if marked < shares.marks { more_cost_more(marks, marked + 1, shares.marks) }
+  trail_pixels = @screen.add_marks(picture, drawn, marked)
 
   spec drawn_picture = picture
   (pixels, tiles_loaded) =
     scan_and_load(@screen, backdrop, edit @loader, edit @memory, @land, view, @specs)
   proof reads_picture(@screen, drawn_picture, drawn, marked, pixels)
-  Frame {
+  finished = Frame {
     width: view.width,
     height: view.height,
     pixels,
@@ -291,6 +305,27 @@ pub fn Machine.draw(edit self, camera: Camera) -> Frame fails BadCamera {
       dropped_marks: marks.size - marked,
     },
   }
+
+  proof {
+    spec available = @specs.cycle_budget - screen_cycles
+    spec remaining = available - cycles_for(billboards[..certain])
+    none_later_may_reserve(demands, certain, plan.sharp, available)
+    none_later_may_reserve(
+      Demands { entries, exits, billboards: marks },
+      shares.marks,
+      plan.sharp,
+      remaining,
+    )
+    more_cost_more(billboards, certain, drawn)
+  }
+
+  prove is_shared(
+    finished, drawn_picture, @specs.cycle_budget, @specs.view_distance, certain, shares.marks,
+  )
+  prove gives_up_no_more(finished, drawn_picture, @specs.cycle_budget, @specs.view_distance)
+  prove keeps_the_foreground(finished, drawn_picture, @specs.cycle_budget)
+  prove keeps_the_near_trail(finished, drawn_picture, @specs.cycle_budget)
+  finished
 }
 
 // Nothing reads the tile memory while the screen is read out, so another core can run the loader.

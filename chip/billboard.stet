@@ -166,6 +166,7 @@ pub spec fn Billboard.color(
 
   claim result == 0
     or (@across.first <= column < @across.end and @down.first <= height - 1 - row < @down.end)
+  claim result <= is_sprite + 0xff_ffff
 
   y = height - 1 - row
   if not (@across.first <= column < @across.end and @down.first <= y < @down.end) { return 0 }
@@ -298,14 +299,47 @@ pub inline fn Billboard.fill(
   strip_number: Size,
   edit strip: Strip,
 ) {
+  proved require strip.has_no_marks() and is_backdrop(backdrop, strip.height())
+  proved require is_sprite <= color < starts_span
+  claim strip.has_no_marks()
+    and strip.height() == old strip.height()
+    and strip.floor == old strip.floor
+  claim every k in 0..lanes {
+    every row in 0..backdrop.size {
+      strip.pixel(row, k, backdrop)
+        == if @covers(backdrop.size, strip_number * lanes + k, row)
+            and goes_in(old strip, backdrop, cover, row, k, color) {
+              color
+            } else {
+              (old strip).pixel(row, k, backdrop)
+            }
+    }
+  }
+
   covered = @across.masks(strip_number * lanes)
   (bottom, top) = (backdrop.size - @down.end, backdrop.size - @down.first)
   if strip.hides(covered, bottom, top, cover) { return }
 
+  spec before = strip
   strip.extend(top, backdrop)
   var colors = [color; lanes]
   for k in 0..lanes { colors[k] &= covered[k] }
-  for level in bottom..top { _ = strip.draw_sprite_row(level, colors, cover) }
+  for level in bottom..top {
+    invariant every k in 0..lanes {
+      every row in 0..backdrop.size {
+        strip.pixel(row, k, backdrop)
+          == if row < level
+              and @covers(backdrop.size, strip_number * lanes + k, row)
+              and goes_in(before, backdrop, cover, row, k, color) {
+                color
+              } else {
+                before.pixel(row, k, backdrop)
+              }
+      }
+    }
+
+    _ = strip.draw_sprite_row(level, colors, cover)
+  }
 }
 
 // Returns all ones for each of a strip's columns that's in the extent, and 0 for the others.

@@ -1,7 +1,9 @@
 // Shares a frame's cycles between the terrain, the signposts and the marks, before anything is
 // drawn.
 
-import ./billboard { Billboard, affordable_billboards, cycles_for }
+import ./billboard {
+  Billboard, affordable_billboards, are_nearest_first, cycles_for, more_cost_more,
+}
 import ./cycles
 import ./detail { Distance, Plan, affordable_plan, fewest_samples, planned_samples }
 import ./view { cell }
@@ -31,6 +33,29 @@ pub spec fn Demands.may_reserve(self, count: Int, available: Int) -> Bool {
   }
 }
 
+// The next signpost would need more than all of the spare cycles, or more than half of them while
+// it's beyond the full detail.
+pub spec fn Demands.reserves_enough(self, count: Int, sharp: Distance, available: Int) -> Bool {
+  require 0 <= count <= @billboards.size
+
+  count == @billboards.size
+    or cycles_for(@billboards[..count + 1]) > @spare(available)
+    or (@billboards[count].ahead > sharp * cell
+      and cycles_for(@billboards[..count + 1]) > @spare(available) / 2)
+}
+
+// Those after the next one are farther away, and need more cycles still.
+pub proof fn none_later_may_reserve(demands: Demands, count: Int, sharp: Distance, available: Int) {
+  spec billboards = demands.billboards
+
+  require 0 <= count <= billboards.size, are_nearest_first(billboards)
+  require demands.reserves_enough(count, sharp, available)
+
+  claim every at in count..billboards.size { demands.reserves_enough(at, sharp, available) } by {
+    more_cost_more(billboards, count + 1, at + 1)
+  }
+}
+
 // Returns the terrain's plan, and how many of the signposts have cycles reserved for them.
 pub fn Demands.share(self, available: Size, limit: Distance) -> (Plan, Size) {
   proved require @spare(available) >= 0
@@ -40,11 +65,8 @@ pub fn Demands.share(self, available: Size, limit: Distance) -> (Plan, Size) {
   claim result.0.samples == planned_samples(@entries, @exits, sharp) and sharp <= limit
   claim kept <= @billboards.size and @cycles(sharp, kept) <= available
   claim sharp == limit or @cycles(sharp + 1, kept) > available
-  claim @may_reserve(kept, available)
-  claim kept == @billboards.size
-    or cycles_for(@billboards[..kept + 1]) > @spare(available)
-    or (@billboards[kept].ahead > sharp * cell
-      and cycles_for(@billboards[..kept + 1]) > @spare(available) / 2)
+  claim @may_reserve(kept, available) and cycles_for(@billboards[..kept]) <= @spare(available)
+  claim @reserves_enough(kept, sharp, available)
 
   // Distant signposts get half of the spare cycles, so that a crowd of them can't blur the terrain.
   spare = available - @exits.size * fewest_samples * cycles.per_sample
@@ -71,6 +93,21 @@ pub data Shares { plan: Plan, signposts: Size, marks: Size = 0, mark_cycles: Siz
 // The signposts reserve as if there were no marks, and the marks from what that leaves.
 pub fn Demands.share_with(self, marks: [Billboard], available: Size, limit: Distance) -> Shares {
   proved require @spare(available) >= 0
+
+  spec sharp = result.plan.sharp
+  claim result.plan.samples == planned_samples(@entries, @exits, sharp) and sharp <= limit
+  claim result.signposts == @share(available, limit).1
+  claim result.signposts <= @billboards.size and result.marks <= marks.size
+  claim result.mark_cycles == cycles_for(marks[..result.marks])
+  claim @may_reserve(result.signposts, available)
+    and @reserves_enough(result.signposts, sharp, available)
+
+  spec remaining = available - cycles_for(@billboards[..result.signposts])
+  spec trails = Demands { entries: @entries, exits: @exits, billboards: marks }
+  claim trails.cycles(sharp, result.marks) <= remaining
+  claim sharp == limit or trails.cycles(sharp + 1, result.marks) > remaining
+  claim trails.may_reserve(result.marks, remaining)
+    and trails.reserves_enough(result.marks, sharp, remaining)
 
   (plan, signposts) = @share(available, limit)
   if marks.is_empty() { return Shares { plan, signposts } }

@@ -19,7 +19,7 @@ pub spec fn is_clear(land: Landscape, x: F64, y: F64, altitude: F64, clearance: 
 // Returns the lowest altitude that's clear of the ground.
 pub fn floor_at(land: Landscape, place: Point, clearance: F64) -> F64 {
   proved require 0.0 <= clearance <= 65_535.0
-  claim is_clear(land, place.x, place.y, result, clearance)
+  claim is_clear(land, place.x, place.y, result, clearance) and result.is_finite()
 
   (x, y) = place_on(land, place.x, place.y) else panic("a route stays on the map")
   (full, coarse) = (ground_at(land, x, y, false), ground_at(land, x, y, true))
@@ -40,17 +40,30 @@ fn ground_at(land: Landscape, x: Coordinate, y: Coordinate, is_coarse: Bool) -> 
 
 fn slope(from: Int, to: Int, share: Int) -> Int { from * 256 + (to - from) * share }
 
+pub spec fn are_above(altitudes: [F64], floors: [F64]) -> Bool {
+  altitudes.size == floors.size
+    and every i, floor in floors { not floor.is_finite() or altitudes[i] >= floor }
+}
+
 // Returns the lowest altitudes that are at or above their floors, where each differs from the next
 // by no more than its limit.
 pub fn lowest_altitudes(floors: [F64], limits: [F64]) -> List<F64> {
   require limits.size == floors.size - 1
+  claim are_above(result, floors)
 
   // A hill holds up the cameras after it, and then those before it.
   var altitudes = copy floors
   for i, limit in limits {
-    altitudes[i + 1] = max(altitudes[i + 1], altitudes[i] - limit)
+    invariant are_above(altitudes, floors)
+
+    if altitudes[i] - limit > altitudes[i + 1] { altitudes[i + 1] = altitudes[i] - limit }
   }
 
-  for i, limit in reverse limits { altitudes[i] = max(altitudes[i], altitudes[i + 1] - limit) }
+  for i, limit in reverse limits {
+    invariant are_above(altitudes, floors)
+
+    if altitudes[i + 1] - limit > altitudes[i] { altitudes[i] = altitudes[i + 1] - limit }
+  }
+
   altitudes
 }

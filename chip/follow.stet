@@ -62,6 +62,10 @@ pub fn follow(land: Landscape, trail: Trail, how: Following) -> List<Camera>
 
   var cameras = List<Camera>(), heading = 0.0
   for i, distance in stations {
+    invariant every camera in cameras {
+      is_clear(land, camera.x, camera.y, camera.altitude, how.clearance)
+    }
+
     heading = bearing(route.at(distance - how.look), route.at(distance + how.look)) else heading
     Point { x, y } = places[i]
     cameras.push(Camera { x, y, altitude: altitudes[i], heading, pitch: how.pitch })

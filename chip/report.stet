@@ -41,26 +41,51 @@ pub spec fn reports_truly(frame: Frame, picture: Picture) -> Bool {
     and frame.sacrifice.dropped_marks == picture.marks.size - marked
 }
 
-// The nearest signpost that's dropped wouldn't have fit, in what was left or in half of the spare
-// cycles. Nor would one more cell of full detail, beside drawn signposts that may reserve theirs.
+// The cycles were shared as some numbers of signposts and marks may reserve them.
 pub spec fn gives_up_no_more(
   frame: Frame,
   picture: Picture,
   budget: Int,
   view_distance: Distance,
 ) -> Bool {
-  (fan, sharp, billboards) = (picture.scene.fan, picture.scene.sharp, picture.billboards)
+  any signposts in 0..=drawn_in(frame, picture) {
+    any marks in 0..=marked_in(frame, picture) {
+      is_shared(frame, picture, budget, view_distance, signposts, marks)
+    }
+  }
+}
+
+// The nearest signpost that's dropped wouldn't have fit, in half of the spare cycles or in what the
+// terrain and the reserved marks left. The same goes for the nearest mark, after the signposts. Nor
+// would one more cell of full detail, beside those that reserved their cycles.
+pub spec fn is_shared(
+  frame: Frame,
+  picture: Picture,
+  budget: Int,
+  view_distance: Distance,
+  signposts: Int,
+  marks: Int,
+) -> Bool {
+  (fan, sharp) = (picture.scene.fan, picture.scene.sharp)
+  (drawn, marked) = (drawn_in(frame, picture), marked_in(frame, picture))
   if frame.width > fan.exits.size or sharp > view_distance { return false }
+  if not (0 <= signposts <= drawn and 0 <= marks <= marked) { return false }
 
   (entries, exits) = (fan.entries[..frame.width], fan.exits[..frame.width])
-  demands = Demands { entries, exits, billboards }
-  (drawn, available) = (drawn_in(frame, picture), budget - frame.width * (16 + frame.height))
-  (drawn == billboards.size
-      or (frame.cycles + billboards[drawn].cycles() > budget
-        and cycles_for(billboards[..drawn + 1]) > demands.spare(available) / 2))
-    and (sharp == view_distance or any count in 0..=drawn {
-      demands.may_reserve(count, available) and demands.cycles(sharp + 1, count) > available
-    })
+  signs = Demands { entries, exits, billboards: picture.billboards }
+  trails = Demands { entries, exits, billboards: picture.marks }
+  available = budget - frame.width * (16 + frame.height)
+  remaining = available - cycles_for(picture.billboards[..signposts])
+  unreserved = cycles_for(picture.marks[..marked]) - cycles_for(picture.marks[..marks])
+  signs.may_reserve(signposts, available)
+    and trails.may_reserve(marks, remaining)
+    and (drawn == picture.billboards.size
+      or (frame.cycles - unreserved + picture.billboards[drawn].cycles() > budget
+        and cycles_for(picture.billboards[..drawn + 1]) > signs.spare(available) / 2))
+    and (marked == picture.marks.size
+      or (frame.cycles + picture.marks[marked].cycles() > budget
+        and cycles_for(picture.marks[..marked + 1]) > trails.spare(remaining) / 2))
+    and (sharp == view_distance or trails.cycles(sharp + 1, marks) > remaining)
 }
 
 // No signpost is dropped while the terrain has full detail as far out as it stands, unless it
@@ -69,5 +94,15 @@ pub spec fn keeps_the_foreground(frame: Frame, picture: Picture, budget: Int) ->
   every at in drawn_in(frame, picture)..picture.billboards.size {
     picture.billboards[at].ahead > frame.sacrifice.full_detail_distance * cell
       or frame.width * (80 + frame.height) + cycles_for(picture.billboards[..at + 1]) > budget
+  }
+}
+
+// The same goes for marks, beside the signposts that are drawn.
+pub spec fn keeps_the_near_trail(frame: Frame, picture: Picture, budget: Int) -> Bool {
+  least =
+    frame.width * (80 + frame.height) + cycles_for(picture.billboards[..drawn_in(frame, picture)])
+  every at in marked_in(frame, picture)..picture.marks.size {
+    picture.marks[at].ahead > frame.sacrifice.full_detail_distance * cell
+      or least + cycles_for(picture.marks[..at + 1]) > budget
   }
 }

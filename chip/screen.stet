@@ -4,6 +4,7 @@ part proofs/screen
 
 import masks
 import cpu/simd
+import ./air { haze_blends }
 import ./billboard { Billboard, are_nearest_first, are_on_screen, goes_in }
 import ./color { Color }
 import ./detail { planned_samples }
@@ -12,7 +13,8 @@ import ./frame { many_pixels }
 import ./march { Tally, march }
 import ./memory { row_of_points }
 import ./picture {
-  Picture, cover_is_nearer_ground, crosses, flag_marks_sprite, shows_in_either, skips_billboards,
+  Picture, cover_is_nearer_ground, crosses, flag_marks_sprite, flags_tell_layer, no_marks_no_trail,
+  skips_marks, shows_in_either, skips_billboards,
 }
 import ./scene { takes_no_more }
 import ./skyline { has_bit, lowest_bit }
@@ -30,7 +32,7 @@ type Panel {
   depths: List<Depth> = [],
   covers: List<Levels> = [],
   shown: List<Size> = [],
-  trail_pixels: Size = 0,
+  trail_rows: Lanes = [0; lanes],
 }
 
 pub type Screen {
@@ -60,6 +62,12 @@ pub fn Screen.new(width: ScreenSide, height: ScreenSide) -> Screen {
 pub spec fn Screen.has(self, picture: Picture, drawn: Int) -> Bool {
   @is_for(picture.scene.view)
     and every number, panel in @panels { panel.has(picture, number, drawn) }
+}
+
+// Says the same once this many of its marks are drawn too.
+pub spec fn Screen.has_all(self, picture: Picture, drawn: Int, marked: Int) -> Bool {
+  @is_for(picture.scene.view)
+    and every number, panel in @panels { has_marks(panel.strip, picture, number, drawn, marked) }
 }
 
 // Draws the terrain, and the first `certain` billboards. The others can be added afterward.
@@ -119,10 +127,40 @@ pub fn Screen.add_billboards(edit self, picture: Picture, first: Size, end: Size
 
 // Draws the first marks, and returns how many pixels show them. The signposts are all drawn by now,
 // which keeps them in front.
-pub fn Screen.add_marks(edit self, picture: Picture, marked: Size) -> Size {
-  if marked == 0 { return 0 }
-  @panels.parallel_each((number, edit panel) => { panel.draw_marks(picture, number, marked) })
-  @panels.sum(panel => panel.trail_pixels)
+pub fn Screen.add_marks(edit self, picture: Picture, drawn: Size, marked: Size) -> Size {
+  proved require picture.scene.is_consistent() and @has(picture, drawn)
+  claim @has_all(picture, drawn, marked)
+  claim result == picture.trail_pixels(drawn, marked, 0, @width)
+
+  if marked == 0 {
+    prove every number, panel in @panels { has_marks(panel.strip, picture, number, drawn, 0) } by {
+      starts_unmarked(panel, picture, number, drawn)
+    }
+
+    prove every column in 0..@width { picture.trail_rows(drawn, 0, column, @height) == 0 } by {
+      no_marks_no_trail(picture, drawn, column, @height)
+    }
+
+    return 0
+  }
+
+  @panels.parallel_each((number, edit panel) => {
+    invariant @panels.size == (@width + lanes - 1) / lanes
+    invariant every each in @panels { each.strip.height() == @height and each.strip.has_no_marks() }
+    invariant every i in number..@panels.size { @panels[i].has(picture, i, drawn) }
+    invariant every i in 0..number { @panels[i].has_trails(picture, i, drawn, marked) }
+
+    panel.draw_marks(picture, number, drawn, marked)
+  })
+
+  var total = 0
+  for column in 0..@width {
+    invariant total == picture.trail_pixels(drawn, marked, 0, column)
+
+    total += @panels[column / lanes].trail_rows[column % lanes]
+  }
+
+  total
 }
 
 // The first and last strips that each billboard crosses, padded to whole blocks with empty spans.
@@ -252,17 +290,40 @@ simd fn Panel.draw_billboards(edit self, picture: Picture, number: Size, first: 
 }
 
 // Draws those of the first marks that cross this panel.
-simd fn Panel.draw_marks(edit self, picture: Picture, number: Size, marked: Size) {
+simd fn Panel.draw_marks(edit self, picture: Picture, number: Size, _drawn: Size, marked: Size) {
+  proved require picture.scene.is_consistent() and @has(picture, number, _drawn)
+  proved require @strip.height() == picture.scene.view.height and @strip.has_no_marks()
+  claim @strip.height() == picture.scene.view.height and @strip.has_no_marks()
+  claim @has_trails(picture, number, _drawn, marked)
+
+  proof starts_unmarked(self, picture, number, _drawn)
+  spec var done = 0
   var stop = 0
-  for at in @crossing_marks {
+  for i, at in @crossing_marks {
+    invariant 0 <= done <= marked and has_marks(@strip, picture, number, _drawn, done)
+    invariant every j in 0..@crossing_marks.size { (@crossing_marks[j] < done) == (j < i) }
+
     if at >= marked { break }
+    proof skips_other_marks(@strip, picture, number, _drawn, done, at)
+    spec before = @strip
     (mark, scene) = (picture.marks[at], picture.scene)
-    color = scene.air.haze_at(mark.depth()).mix(picture.laid[mark.index].color)
+    (haze, color) = (scene.air.haze_at(mark.depth()), picture.laid[mark.index].color)
+    proof haze_blends(scene.air, haze, mark.ahead / depth_step, color)
     stop = find_depth(@depths, mark.depth(), stop)
-    mark.fill(color + is_sprite + is_trail, scene.backdrop, @covers[stop], number, edit @strip)
+    flagged = haze.mix(color) + is_sprite + is_trail
+    mark.fill(flagged, scene.backdrop, @covers[stop], number, edit @strip)
+    proof draws_mark(before, @strip, picture, number, _drawn, at, @covers[stop])
+    spec done = at + 1
   }
 
-  @trail_pixels = @strip.trail_pixels()
+  proof skips_other_marks(@strip, picture, number, _drawn, done, marked)
+  @trail_rows = @strip.count_trail_rows(picture.scene.backdrop)
+  prove every k in 0..lanes {
+    @trail_rows[k]
+      == picture.trail_rows(_drawn, marked, number * lanes + k, picture.scene.view.height)
+  } by {
+    counts_trail(@strip, picture, number, _drawn, marked, k, picture.scene.view.height)
+  }
 }
 
 // Returns the caller's index of each billboard that has a pixel in the picture.

@@ -246,17 +246,32 @@ pub inline fn Strip.draw_sprite_row(edit self, level: Size, colors: Lanes, cover
   drawn != 0
 }
 
-// Counts the pixels that have the `is_trail` flag.
-pub inline fn Strip.trail_pixels(self) -> Size {
+// How many of a column's rows, up to this one, have the `is_trail` flag.
+pub spec fn Strip.trail_rows(self, k: Int, end: Int, backdrop: [u32]) -> Int {
+  opaque
+
+  claim 0 <= result <= max(end, 0)
+
+  if end <= 0 { return 0 }
+  @trail_rows(k, end - 1, backdrop) + Int(@pixel(end - 1, k, backdrop) >= is_sprite + is_trail)
+}
+
+// Counts them in each column.
+pub inline fn Strip.count_trail_rows(self, backdrop: [u32]) -> Lanes {
+  proved require backdrop.size <= max_screen_side
+  claim every k in 0..lanes { result[k] == @trail_rows(k, backdrop.size, backdrop) }
+
   var counts = [u32(0); lanes]
-  for level in 0..@swept {
-    row = @row(level)
+  for level, behind in backdrop {
+    invariant every k in 0..lanes { counts[k] == @trail_rows(k, level, backdrop) }
+
+    row = @pixels(level, behind)
     for k in 0..lanes {
       counts[k] +%= if row[k] >= is_sprite + is_trail { 1 } else { 0 }
     }
   }
 
-  counts.sum(count => Int(count))
+  counts
 }
 
 // Returns a row's pixels, given the backdrop at that level.

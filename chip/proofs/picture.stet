@@ -54,3 +54,41 @@ pub proof fn shows_in_either(picture: Picture, at: Int, middle: Int, end: Int) {
   claim picture.shows(at, 0, end)
     == (picture.shows(at, 0, middle) or picture.shows(at, middle, end))
 }
+
+// The flags say whether a pixel shows a mark, a signpost or neither.
+pub proof fn flags_tell_layer(picture: Picture, drawn: Int, marked: Int, column: Int, row: Int) {
+  require picture.scene.is_consistent()
+
+  spec pixel = picture.marked_pixel(drawn, marked, column, row)
+  claim (pixel >= is_sprite + is_trail) == picture.shows_trail(drawn, marked, column, row)
+  claim (pixel < is_sprite)
+    == (picture.front(drawn, column, row) is none
+      and picture.front_mark(marked, column, row) is none)
+
+  flag_marks_sprite(picture, drawn, column, row)
+}
+
+// Marks that don't cross a strip change nothing in it.
+pub proof fn skips_marks(
+  picture: Picture,
+  from: Int,
+  to: Int,
+  strip_number: Int,
+  k: Int,
+  row: Int,
+) {
+  require 0 <= from <= to, 0 <= k < lanes, 0 <= strip_number
+  require every at in from..to { not crosses(picture.marks, at, strip_number) }
+  decreases to - from
+  claim picture.front_mark(to, strip_number * lanes + k, row)
+    == picture.front_mark(from, strip_number * lanes + k, row)
+
+  if from < to { skips_marks(picture, from, to - 1, strip_number, k, row) }
+}
+
+pub proof fn no_marks_no_trail(picture: Picture, drawn: Int, column: Int, end: Int) {
+  decreases max(end, 0)
+  claim picture.trail_rows(drawn, 0, column, end) == 0
+
+  if end > 0 { no_marks_no_trail(picture, drawn, column, end - 1) }
+}

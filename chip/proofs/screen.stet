@@ -151,6 +151,118 @@ proof fn draws_billboard(
   }
 }
 
+spec fn has_marks(strip: Strip, picture: Picture, number: Int, drawn: Int, marked: Int) -> Bool {
+  opaque
+  every k in 0..lanes {
+    every row in 0..picture.scene.view.height {
+      strip.pixel(row, k, picture.scene.backdrop)
+        == picture.marked_pixel(drawn, marked, number * lanes + k, row)
+    }
+  }
+}
+
+spec fn Panel.has_trails(self, picture: Picture, number: Int, drawn: Int, marked: Int) -> Bool {
+  has_marks(@strip, picture, number, drawn, marked) and every k in 0..lanes {
+    @trail_rows[k]
+      == picture.trail_rows(drawn, marked, number * lanes + k, picture.scene.view.height)
+  }
+}
+
+proof fn starts_unmarked(panel: Panel, picture: Picture, number: Int, drawn: Int) {
+  require panel.has(picture, number, drawn)
+  claim has_marks(panel.strip, picture, number, drawn, 0)
+}
+
+proof fn skips_other_marks(
+  strip: Strip,
+  picture: Picture,
+  number: Int,
+  drawn: Int,
+  from: Int,
+  to: Int,
+) {
+  require 0 <= from <= to,
+    0 <= number,
+    every at in from..to { not crosses(picture.marks, at, number) }
+  require has_marks(strip, picture, number, drawn, from)
+  claim has_marks(strip, picture, number, drawn, to)
+
+  prove every k in 0..lanes {
+    every row in 0..picture.scene.view.height {
+      strip.pixel(row, k, picture.scene.backdrop)
+        == picture.marked_pixel(drawn, to, number * lanes + k, row)
+    }
+  } by {
+    skips_marks(picture, from, to, number, k, row)
+  }
+}
+
+proof fn draws_mark(
+  before: Strip,
+  after: Strip,
+  picture: Picture,
+  number: Int,
+  drawn: Int,
+  at: Int,
+  cover: Levels,
+) {
+  require picture.scene.is_consistent(),
+    0 <= at < picture.marks.size,
+    has_marks(before, picture, number, drawn, at)
+
+  spec scene = picture.scene
+  spec mark = picture.marks[at]
+  spec left = number * lanes
+  spec color = picture.mark_color(at)
+
+  require scene.is_skyline(cover, left, mark.ahead / depth_step),
+    every k in 0..lanes { before.floor[k] == scene.floor(left + k) }
+  require every k in 0..lanes {
+    every row in 0..scene.view.height {
+      after.pixel(row, k, scene.backdrop)
+        == if mark.covers(scene.view.height, left + k, row)
+            and goes_in(before, scene.backdrop, cover, row, k, color) {
+              color
+            } else {
+              Int(before.pixel(row, k, scene.backdrop))
+            }
+    }
+  }
+
+  claim has_marks(after, picture, number, drawn, at + 1)
+
+  unfold has_marks(before, picture, number, drawn, at)
+  prove every k in 0..lanes {
+    every row in 0..scene.view.height {
+      after.pixel(row, k, scene.backdrop) == picture.marked_pixel(drawn, at + 1, left + k, row)
+    }
+  } by {
+    cover_is_nearer_ground(scene, left + k, row, mark.ahead)
+    flags_tell_layer(picture, drawn, at, left + k, row)
+  }
+}
+
+proof fn counts_trail(
+  strip: Strip,
+  picture: Picture,
+  number: Int,
+  drawn: Int,
+  marked: Int,
+  k: Int,
+  end: Int,
+) {
+  require picture.scene.is_consistent(), has_marks(strip, picture, number, drawn, marked)
+  require 0 <= k < lanes, 0 <= end <= picture.scene.view.height
+  decreases end
+  claim strip.trail_rows(k, end, picture.scene.backdrop)
+    == picture.trail_rows(drawn, marked, number * lanes + k, end)
+
+  if end > 0 {
+    counts_trail(strip, picture, number, drawn, marked, k, end - 1)
+    flags_tell_layer(picture, drawn, marked, number * lanes + k, end - 1)
+  }
+}
+
 // The color of a pixel, counting row by row from the top left.
 spec fn Screen.color_at(self, i: Int, backdrop: [u32]) -> Int {
   opaque
@@ -197,7 +309,7 @@ pub proof fn reads_picture(
   marked: Int,
   pixels: [Color],
 ) {
-  require screen.has(picture, drawn), screen.is_read_out(pixels, picture.scene.backdrop)
+  require screen.has_all(picture, drawn, marked), screen.is_read_out(pixels, picture.scene.backdrop)
   claim picture.is_in(pixels, drawn, marked)
 
   prove every x in 0..screen.width {
@@ -209,6 +321,6 @@ pub proof fn reads_picture(
     row_of_points(y, screen.width)
     mul_monotonic(y + 1, screen.height, screen.width)
     unfold screen.color_at(y * screen.width + x, picture.scene.backdrop)
-    unfold screen.panels[x / lanes].has(picture, x / lanes, drawn)
+    unfold has_marks(screen.panels[x / lanes].strip, picture, x / lanes, drawn, marked)
   }
 }
