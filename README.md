@@ -1,5 +1,5 @@
 # hillfly
-A fantasy console for flying over maps, as a Stet package. Give it a grid of heights, a grid of colors, some signposts and a camera path. It returns the frames, and what each one gave up to meet the console's cycle budget and small tile memory.
+A fantasy console for flying over maps, as a Stet package. Give it a grid of heights, a grid of colors, some signposts and trails, and a camera path. It returns the frames, and what each one gave up to meet the console's cycle budget and small tile memory.
 
 Add it with `stet add DIR trails/hillfly`, where DIR is this folder. The package touches no files. This example does, so it needs `may edit frame*.ppm` among the limits in your package.stet.
 
@@ -28,10 +28,55 @@ fn main() {
 
 `machine.draw(camera)` makes one frame at a time. The tile memory starts empty, so call `machine.preload(camera)` first if the opening frames should be sharp. `Sprite.new` takes a picture of your own.
 
-The demo flies up a mountain valley, and saves 241 frames. Try it with a budget of 150000 too.
+The demo shows a trail up a mountain valley, follows it, and saves 252 frames. Try it with a budget of 150000 too.
 
     stet build demo/main.stet -o tmp/demo
     tmp/demo tmp/frames 1000000
+
+## Trails
+A console can show any number of surveyed trails, and `follow` makes a camera path along one.
+
+```stet
+import io
+import trails/hillfly { Color, Following, Landscape, Machine, Point, Trail, follow }
+
+fn main() {
+  heights = List.filled_by(256 * 256, i => u16(max(0, 200 - 8 * (i / 256 - 128).abs())))
+  land = Landscape.new(256, heights, List<Color>.filled(256 * 256, 0x5c_9a40), cell_size: 10)
+  trail = Trail {
+    points: [
+      Point { x: 128.0, y: 200.0 },
+      Point { x: 100.0, y: 128.0 },
+      Point { x: 140.0, y: 60.0 },
+    ],
+    color: 0xe8_3a24,
+  }
+
+  // The cameras rise in time to clear the ridge. Making them first saves a copy of the map.
+  path = follow(land, trail, Following { speed: 10.0, clearance: 80.0 })
+  var machine = Machine.with_trails(land, [trail])
+  for i, frame in machine.fly(path) {
+    io.save("frame{i}.ppm", frame.ppm())
+    Console.print(
+      "{frame.trail_pixels} trail pixels, {frame.sacrifice.dropped_marks} marks dropped"
+    )
+  }
+}
+```
+
+`Machine.with_trails` takes specs and signposts after the trails, as `Machine.new` does. A trail needs at least one point, all on the map, and a `thickness` of 1 to 8 pixels, which is normally 2. Trails may total 1,000,000 cells. A `RefusedTrail` says which trail broke a rule, and why.
+
+A trail is drawn as **marks**: one at its start, one every half cell, and one at its end. Each is a solid square of the trail's thickness at any distance, and stands on the ground as a signpost does. Signposts are always in front of marks.
+
+`follow` puts a camera directly above the trail's start, every `speed` cells along it, and above its end, up to 1,000,000 cameras. It uses the lowest altitudes that keep both the clearance and the climb. Distances along a trail ignore height.
+
+| `Following` | Default | |
+|-|-|-|
+| `speed` | 2 | Cells from one camera to the next. It must be over 0. |
+| `look` | 20 | The heading points from the place this many cells back to the one this many on. It must be over 0. Where those are under 0.01 cells apart, the heading stays as it was, or north at first. |
+| `clearance` | 100 | Each camera's least height over the ground, on both the full tile and its coarse copy. From 0 to 65,535. |
+| `climb` | 5 | The most that the altitude changes for each cell along the trail. It can't be negative. |
+| `pitch` | -15 | From -89 to 89 degrees. |
 
 ## The console
 | `Specs` | Default | |
@@ -42,18 +87,22 @@ The demo flies up a mountain valley, and saves 241 frames. Try it with a budget 
 | `tile_slots` | 128 | The memory's room for tiles of 32 by 32 cells. |
 | `load_rate` | 3072 | The cells that the loader copies during a frame. |
 
-**The chip** follows a ray for each screen column, in 16.16 fixed point and steps of half a cell. It draws only the ground that rises above what it has drawn so far. A column costs 16 cycles, a pixel 1, and a sample of the ground 4. A signpost costs 32, and 2 for each pixel of its rectangle that's on the screen.
+**The chip** follows a ray for each screen column, in 16.16 fixed point and steps of half a cell. It draws only the ground that rises above what it has drawn so far. A column costs 16 cycles, a pixel 1, and a sample of the ground 4. A signpost costs 32, and 2 for each pixel of its rectangle that's on the screen. A mark costs 4, and 2 for each of those. Both are charged even when they're hidden.
 
-**When cycles run short,** the chip keeps every step out to some distance, every second step out to twice that, and so on. Signposts are dropped from the farthest in. One that's in the foreground outlasts the detail of the ground behind it.
+**When cycles run short,** the chip keeps every step out to some distance, every second step out to twice that, and so on. Signposts are dropped from the farthest in. One that's in the foreground outlasts the detail of the ground behind it, and distant ones may keep half of the spare cycles. Marks go by the same rule, with the spare cycles that the signposts don't reserve.
+
+**Only ground that's drawn hides a signpost or a mark.** A tight budget can step over a thin ridge, and a missing tile can flatten one. What's behind that ridge then shows, and may flicker as the camera moves. More cycles and `preload` help.
 
 **The loader** brings in the nearest tiles, favoring those in view. A tile that isn't there yet is drawn from a coarse copy with one point for every 4 by 4 cells, at the same cost.
 
-A frame's `sacrifice` has its `full_detail_distance`, `skipped_samples`, `coarse_pixels` and `dropped_signposts`.
+A frame's `sacrifice` has its `full_detail_distance`, `skipped_samples`, `coarse_pixels`, `dropped_signposts` and `dropped_marks`. The frame's `trail_pixels` says how many pixels show a trail.
 
 A map can have up to 32,768 cells on a side.
 
 ## Speed
 demo/bench.stet flies over a map of 4,096 by 4,096 cells with 2,000 signposts. On four quiet cores of a Xeon with AVX-512, a frame and its PPM file take about 0.09 ms on the default console, 0.05 ms with 150,000 cycles, and 1.3 ms at 1920 by 1080 with 20,000,000. With only AVX2 they take about a third longer.
+
+The valley's trail, which is 3,500 cells long, adds about 0.1 ms on the default console. Each frame looks at every mark, so 1,000,000 cells of trail take 48 MB and about 10 ms a frame, or 300 MB more and 0.3 s with all of it in view.
 
 The host marches 16 columns at a time, and doesn't read ground that's surely hidden. The chip is charged for it all the same, so no frame or report depends on that.
 
@@ -62,19 +111,22 @@ A `Machine` owns its map, at 6 bytes a cell. If you use the `Landscape` again af
 ## What's proved
 These hold for every call that returns. The main claims are on `Machine.draw`. They compare a frame with a plain description, which follows one column at a time over the caller's own grids (chip/ground.stet, scene.stet, picture.stet and report.stet). The numbers are those of the rules in NOTES.md.
 
-1. **Terrain.** Each pixel has the color of the nearest sample that covers it, or else the backdrop, unless a signpost is in front. A row that's drawn never changes as the march goes on, and nothing is left of an earlier frame. The march of a strip of columns writes its pixels in one sweep, which writes no row twice. The ground that the host passes over is really hidden.
-2. **Signposts.** A signpost that's drawn shows at just those opaque pixels of its own sprite that have neither ground as near as it is, nor a signpost before it. They go nearest first. That's for the distance and rectangle that each was given, and working those out is only tested. Seen from off the map, no farther place on it lies in the empty rows under its near edge.
+1. **Terrain.** Each pixel has the color of the nearest sample that covers it, or else the backdrop, unless a signpost or a mark is in front. A row that's drawn never changes as the march goes on, and nothing is left of an earlier frame. The march of a strip of columns writes its pixels in one sweep, which writes no row twice. The ground that the host passes over is really hidden.
+2. **Signposts and marks.** A signpost that's drawn shows at just those opaque pixels of its own sprite that have neither drawn ground as near as it is, nor a signpost before it. A mark that's drawn shows, in its hazed color, at just those pixels of its rectangle that have no such ground, no signpost and no mark before it. Both go nearest first. That's for the distance and rectangle that each was given, and working those out is only tested. Seen from off the map, no farther place on it lies in the empty rows under its near edge.
 3. **Cycles.** The march takes no more samples than its plan, and a frame takes no more cycles than its budget. Neither rests on a check at run time.
-4. **Detail.** The rays are those of plain integer arithmetic, and each has a sample at just the sampled depths where it's over the map. No step is skipped within the full-detail distance, no gap is wider than one that's farther away, and less detail only removes samples. That distance is the whole view, unless one more cell might not fit beside the signposts that are drawn. They take more than half of the spare cycles from it only for one that would otherwise be within it. No signpost within it is dropped, unless it and those before it need more than all of the spare cycles.
+4. **Detail.** The rays are those of plain integer arithmetic, and each has a sample at just the sampled depths where it's over the map. No step is skipped within the full-detail distance, no gap is wider than one that's farther away, and less detail only removes samples. That distance is the whole view, unless one more cell might not fit beside the signposts and marks that are drawn. Signposts take more than half of the spare cycles from it only for one that would otherwise be within it, and marks do the same with those that remain. No signpost within it is dropped, unless it and those before it need more than all of the spare cycles. Nor is a mark, unless it and those before it need more than the drawn signposts leave. `Demands.share_with`, which shares out the cycles, reserves for signposts just what it would with no trails.
 5. **Tiles.** A sample's height and color come from its own tile if that was loaded when the frame began, and otherwise from that tile's own coarse copy. A loaded tile is all there. A missing tile never makes `draw` fail, and a sample costs the same either way.
 6. **The loader.** The memory has no more slots than `tile_slots`, and never grows. In a frame, the loader moves no more than `load_rate` cells, and no more tiles arrive than `tiles_loaded` says.
-7. **The report.** `cycles`, `terrain_pixels`, `shown_signposts` and each part of `sacrifice` are exactly those of the picture, given which signposts are in view. The nearest signpost that's dropped wouldn't have fit.
+7. **The report.** `cycles`, `terrain_pixels`, `trail_pixels`, `shown_signposts` and each part of `sacrifice` are exactly those of the picture, given which signposts and marks are in view. The nearest signpost that's dropped wouldn't have fit beside the marks that reserved cycles, and the nearest mark that's dropped wouldn't have fit in the frame.
+8. **Following.** Each camera that `follow` returns is over the map, and at least its clearance above the ground there, on both the full tile and its coarse copy.
 
-It isn't proved that a call never panics. Indexes and sums that aren't proved safe are checked at run time. So is the loader's choice, that each tile it installs is missing and its slot is empty.
+It isn't proved that a call never panics. Indexes and sums that aren't proved safe are checked at run time. So is the loader's choice, that each tile it installs is missing and its slot is empty, and so is the march's having stopped at the depth of each signpost and mark.
 
 ## What's only tested
-- Turning a camera into fixed point, and which cameras, maps and signposts are refused.
-- Which signposts are in view, and each one's distance and rectangle. These use floats. tests/sight.tests checks signposts against lines of sight.
+- Turning a camera into fixed point, and which cameras, maps, signposts, trails and settings for `follow` are refused.
+- Which signposts are in view, and each one's distance and rectangle. These use floats. tests/sight.tests checks signposts and marks against lines of sight.
+- Where marks are laid, that each has its own trail's color and thickness, which are in view, their distances and rectangles, and the order of ties.
+- The places, headings and pitch that `follow` gives, that it keeps to the climb, and that its altitudes are the lowest. tests/following_model.tests checks random trails against those rules.
 - Which tiles the loader chooses, that it keeps busy, and that `tiles_loaded` isn't too high.
 - The sky's colors, making sprites, `glide`, PPM files, and that `fly` is `draw` for each camera.
 
@@ -82,8 +134,10 @@ plain/ has a slow, plain version of the whole console, which chooses its own det
 
 | Where | Flights |
 |-|-|
-| tests/model.tests, loader_model.tests and limits.tests | Small random ones, and the largest signposts |
-| test/large_flights.sh | 50 random ones, with screens of up to 4096 pixels and maps of up to 26,811 cells on a side, and the benchmark's valley at up to 1920 by 1080. They run through the built code on all cores, with and without AVX-512. |
+| tests/model.tests, loader_model.tests and limits.tests | Small random ones with and without trails, and the largest signposts |
+| test/large_flights.sh | 50 random ones, with screens of up to 4096 pixels and maps of up to 26,811 cells on a side, and the benchmark's valley at up to 1920 by 1080, each with and without trails. They run through the built code on all cores, with and without AVX-512. |
 | slow/large_flights.sh | 1,950 more, which the gate doesn't run |
 
-test/random_flights.sh also pins a hash of 400 flights. A change that's meant to alter the pictures needs a new hash, and the same change in plain/ and in the description that the claims use.
+test/longest_trail.sh runs 2,000,001 marks and 1,000,000 cameras through the built code.
+
+test/random_flights.sh also pins a hash of 400 flights without trails. A change that's meant to alter the pictures needs a new hash, and the same change in plain/ and in the description that the claims use.
