@@ -1,9 +1,7 @@
 // Shares a frame's cycles between the terrain, the signposts and the marks, before anything is
 // drawn.
 
-import ./billboard {
-  Billboard, affordable_billboards, are_nearest_first, cycles_for, more_cost_more,
-}
+import ./billboard { Billboard, affordable_billboards, are_nearest_first, cycles_for }
 import ./cycles
 import ./detail { Distance, Plan, affordable_plan, fewest_samples, planned_samples }
 import ./view { cell }
@@ -51,9 +49,7 @@ pub proof fn none_later_may_reserve(demands: Demands, count: Int, sharp: Distanc
   require 0 <= count <= billboards.size, are_nearest_first(billboards)
   require demands.reserves_enough(count, sharp, available)
 
-  claim every at in count..billboards.size { demands.reserves_enough(at, sharp, available) } by {
-    more_cost_more(billboards, count + 1, at + 1)
-  }
+  claim every at in count..billboards.size { demands.reserves_enough(at, sharp, available) }
 }
 
 // Returns the terrain's plan, and how many of the signposts have cycles reserved for them.

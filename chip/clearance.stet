@@ -54,14 +54,10 @@ pub fn lowest_altitudes(floors: [F64], limits: [F64]) -> List<F64> {
   // A hill holds up the cameras after it, and then those before it.
   var altitudes = copy floors
   for i, limit in limits {
-    invariant are_above(altitudes, floors)
-
     if altitudes[i] - limit > altitudes[i + 1] { altitudes[i + 1] = altitudes[i] - limit }
   }
 
   for i, limit in reverse limits {
-    invariant are_above(altitudes, floors)
-
     if altitudes[i + 1] - limit > altitudes[i] { altitudes[i] = altitudes[i + 1] - limit }
   }
 

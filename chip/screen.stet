@@ -13,8 +13,8 @@ import ./frame { many_pixels }
 import ./march { Tally, march }
 import ./memory { row_of_points }
 import ./picture {
-  Picture, cover_is_nearer_ground, crosses, flag_marks_sprite, flags_tell_layer, no_marks_no_trail,
-  skips_marks, shows_in_either, skips_billboards,
+  Picture, cover_is_nearer_ground, crosses, flag_marks_sprite, flags_tell_layer, skips_marks,
+  shows_in_either, skips_billboards,
 }
 import ./scene { takes_no_more }
 import ./skyline { has_bit, lowest_bit }
@@ -137,17 +137,12 @@ pub fn Screen.add_marks(edit self, picture: Picture, drawn: Size, marked: Size) 
       starts_unmarked(panel, picture, number, drawn)
     }
 
-    prove every column in 0..@width { picture.trail_rows(drawn, 0, column, @height) == 0 } by {
-      no_marks_no_trail(picture, drawn, column, @height)
-    }
+    prove every column in 0..@width { picture.trail_rows(drawn, 0, column, @height) == 0 }
 
     return 0
   }
 
   @panels.parallel_each((number, edit panel) => {
-    invariant @panels.size == (@width + lanes - 1) / lanes
-    invariant every each in @panels { each.strip.height() == @height and each.strip.has_no_marks() }
-    invariant every i in number..@panels.size { @panels[i].has(picture, i, drawn) }
     invariant every i in 0..number { @panels[i].has_trails(picture, i, drawn, marked) }
 
     panel.draw_marks(picture, number, drawn, marked)
@@ -300,6 +295,7 @@ simd fn Panel.draw_marks(edit self, picture: Picture, number: Size, _drawn: Size
   spec var done = 0
   var stop = 0
   for i, at in @crossing_marks {
+    // The strip has every mark before `done`, and those are the ones that the loop has passed.
     invariant 0 <= done <= marked and has_marks(@strip, picture, number, _drawn, done)
     invariant every j in 0..@crossing_marks.size { (@crossing_marks[j] < done) == (j < i) }
 

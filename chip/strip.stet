@@ -263,8 +263,6 @@ pub inline fn Strip.count_trail_rows(self, backdrop: [u32]) -> Lanes {
 
   var counts = [u32(0); lanes]
   for level, behind in backdrop {
-    invariant every k in 0..lanes { counts[k] == @trail_rows(k, level, backdrop) }
-
     row = @pixels(level, behind)
     for k in 0..lanes {
       counts[k] +%= if row[k] >= is_sprite + is_trail { 1 } else { 0 }

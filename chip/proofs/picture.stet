@@ -64,8 +64,6 @@ pub proof fn flags_tell_layer(picture: Picture, drawn: Int, marked: Int, column:
   claim (pixel < is_sprite)
     == (picture.front(drawn, column, row) is none
       and picture.front_mark(marked, column, row) is none)
-
-  flag_marks_sprite(picture, drawn, column, row)
 }
 
 // Marks that don't cross a strip change nothing in it.
@@ -84,11 +82,4 @@ pub proof fn skips_marks(
     == picture.front_mark(from, strip_number * lanes + k, row)
 
   if from < to { skips_marks(picture, from, to - 1, strip_number, k, row) }
-}
-
-pub proof fn no_marks_no_trail(picture: Picture, drawn: Int, column: Int, end: Int) {
-  decreases max(end, 0)
-  claim picture.trail_rows(drawn, 0, column, end) == 0
-
-  if end > 0 { no_marks_no_trail(picture, drawn, column, end - 1) }
 }

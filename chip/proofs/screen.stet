@@ -231,7 +231,6 @@ proof fn draws_mark(
 
   claim has_marks(after, picture, number, drawn, at + 1)
 
-  unfold has_marks(before, picture, number, drawn, at)
   prove every k in 0..lanes {
     every row in 0..scene.view.height {
       after.pixel(row, k, scene.backdrop) == picture.marked_pixel(drawn, at + 1, left + k, row)
@@ -312,6 +311,7 @@ pub proof fn reads_picture(
   require screen.has_all(picture, drawn, marked), screen.is_read_out(pixels, picture.scene.backdrop)
   claim picture.is_in(pixels, drawn, marked)
 
+  // Each pixel was read from its own row of the strip that has its column.
   prove every x in 0..screen.width {
     every y in 0..screen.height {
       pixels.get(y * screen.width + x) is some(color)
