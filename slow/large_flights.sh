@@ -1,5 +1,5 @@
 #!/bin/sh
-# Goes on from test/large_flights.sh, for a few minutes. Run it from the project's top.
+# Goes on from test/large_flights.sh, for about ten minutes. Run it from the project's top.
 set -eu
 folder=$(mktemp -d)
 trap 'rm -rf "$folder"' EXIT
