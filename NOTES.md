@@ -1,7 +1,7 @@
 # Notes
 
 ## Open questions
-None.
+- **Should a camera that stands back rise over higher ground behind it?** The ticket takes its altitude from the places on the trail. On a trail that goes downhill, or turns beside a slope, that alone could put it inside the hill, against rule 8. For now it also keeps its clearance over the ground where it stands, and the cameras around it rise as the climb requires. A path that's clear anyway has just the altitudes that it has with `back` at 0. The alternatives are to refuse such a path, or to keep the clearance only over the trail.
 
 ## Rules that must always hold
 1. No terrain pixel is written twice in a frame.
@@ -12,6 +12,8 @@ None.
 6. The loader never holds more tiles, or moves them faster, than the console allows.
 7. Each frame says truthfully what it gave up.
 8. A camera that follows a trail keeps its clearance, whichever tiles have loaded.
+9. A console accepts every camera that following returns.
+10. Standing back changes neither the number of cameras nor any heading or pitch. It never brings a camera lower, and the altitude still keeps to the climb for each cell along the trail.
 
 ## Other rules
 - Detail is chosen before a frame is drawn, as if no column would fill up early. A frame can thus give up detail and still finish under its budget. The cycles that are left over and that nothing reserved go to the other signposts, and then to the other marks.
@@ -26,6 +28,8 @@ None.
 - A mark or a camera counts as falling at a trail's end if it misses by under a ten-billionth of the trail's length, so that rounding doesn't add a second one there.
 - When trails total over 1,000,000 cells, the refusal names the one that takes them over.
 - Clearance is measured from the ground as the chip reads it, in 256ths of a height and of the way between points. It's kept at each camera, and not between them. Drawing rounds any camera's altitude to a 256th.
+- A camera that stands back off the map has no ground under it to clear, however high the map's edge is. One that's so near the edge that a console rounds it onto the map counts as over it.
+- If `back` would put any camera at a position that a console refuses, the whole path is refused.
 - A signpost that's off the map is refused, and so is a label with a character that the font lacks.
 - A camera may be off the map, which then looks like a block in the haze. Its sides go down to height 0, or to the camera if that's lower.
 - A camera may be under the ground. It sees nothing that's behind the ground half a cell ahead, so one that's only just under still sees the sky.
