@@ -6,7 +6,7 @@ import parallel
 import ./chip/air { Air }
 import ./chip/billboard { affordable_billboards, are_all, cycles_for, more_cost_more }
 import ./chip/budget { Demands, none_later_may_reserve }
-import ./chip/clearance { is_clear }
+import ./chip/clearance { is_clear, keeps_clear }
 import ./chip/color
 import ./chip/cycles
 import ./chip/detail { Plan }
@@ -171,11 +171,18 @@ pub fn glide(waypoints: [Camera], frames_per_leg: Size) -> List<Camera> {
   path.glide(waypoints, frames_per_leg)
 }
 
-// Returns cameras directly above a trail, from its start to its end, as low as the clearance and
-// the climb allow.
+// Returns cameras that follow a trail from its start to its end, as low as the clearance and the
+// climb allow. Each is directly above its place on the trail, unless it's told to stand back.
 pub fn follow(land: Landscape, trail: Trail, how: Following = Following {}) -> List<Camera>
     fails BadTrail | BadFollowing {
   claim if succeeds {
+    every camera in result {
+      keeps_clear(land, camera.x, camera.y, camera.altitude, how.clearance)
+    }
+  }
+
+  // Only standing back takes a camera off the map.
+  claim if succeeds and how.back == 0.0 {
     every camera in result {
       is_clear(land, camera.x, camera.y, camera.altitude, how.clearance)
     }

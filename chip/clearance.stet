@@ -6,18 +6,54 @@ import ./memory { Coordinate }
 import ./patch { spacing }
 import ./signposts { place_on }
 import ./trail { Point }
-import ./view { Camera, cell, height_unit }
+import ./view { Camera, cell, height_unit, to_position }
 
 // Says that an altitude is clear of the ground that the chip draws at a place, whether or not its
 // tile has loaded.
 pub spec fn is_clear(land: Landscape, x: F64, y: F64, altitude: F64, clearance: F64) -> Bool {
-  place_on(land, x, y) is some((east, south)) and every is_coarse: Bool {
+  place_on(land, x, y) is some((east, south)) and is_above(land, east, south, altitude, clearance)
+}
+
+// Says the same of a camera that may be off the map. It has ground to clear if it's over the map,
+// either as it's given or as a console rounds it.
+pub spec fn keeps_clear(land: Landscape, x: F64, y: F64, altitude: F64, clearance: F64) -> Bool {
+  (place_on(land, x, y) is none or is_clear(land, x, y, altitude, clearance))
+    and if to_position(x) is some(east)
+        and to_position(y) is some(south)
+        and 0 <= east < land.columns * cell
+        and 0 <= south < land.rows * cell {
+          is_above(land, east, south, altitude, clearance)
+        }
+}
+
+spec fn is_above(land: Landscape, east: Int, south: Int, altitude: F64, clearance: F64) -> Bool {
+  every is_coarse: Bool {
     altitude >= F64(ground_height(land, east, south, is_coarse)) / 256.0 + clearance
   }
 }
 
+// Returns the lowest altitude for a camera that belongs to a place on a trail, and stands at a spot
+// that may be off the map. It clears the ground at both.
+pub fn floor_for(land: Landscape, place: Point, spot: Point, clearance: F64) -> F64 {
+  proved require 0.0 <= clearance <= 65_535.0
+  claim is_clear(land, place.x, place.y, result, clearance) and result.is_finite()
+  claim keeps_clear(land, spot.x, spot.y, result, clearance)
+
+  floor = floor_at(land, place, clearance)
+  if spot == place { return floor }
+  under = Point { x: onto_edge(spot.x), y: onto_edge(spot.y) }
+  if place_on(land, under.x, under.y) is none { return floor }
+  max(floor, floor_at(land, under, clearance))
+}
+
+// Behind a trail along the west or north edge, a sine's rounding can leave a camera a hair off the
+// map. A console puts it back on the edge.
+fn onto_edge(cells: F64) -> F64 {
+  if to_position(cells) == 0 { 0.0 } else { cells }
+}
+
 // Returns the lowest altitude that's clear of the ground.
-pub fn floor_at(land: Landscape, place: Point, clearance: F64) -> F64 {
+fn floor_at(land: Landscape, place: Point, clearance: F64) -> F64 {
   proved require 0.0 <= clearance <= 65_535.0
   claim is_clear(land, place.x, place.y, result, clearance) and result.is_finite()
 

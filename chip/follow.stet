@@ -1,9 +1,9 @@
 // Makes a camera path that follows a trail from above.
 
-import ./clearance { floor_at, is_clear, lowest_altitudes }
+import ./clearance { floor_for, is_clear, keeps_clear, lowest_altitudes }
 import ./landscape { Landscape }
 import ./trail { BadTrail, Point, Route, Trail }
-import ./view { BadCamera, Camera, is_pitch }
+import ./view { BadCamera, Camera, is_pitch, to_position }
 
 const max_cameras = 1_000_000
 const max_clearance = 65_535
@@ -17,9 +17,18 @@ pub data Following {
   clearance: F64 = 100.0,  // The least height above the ground, in the unit of the map's heights.
   climb: F64 = 5.0,        // The most that the altitude changes for each cell along the trail.
   pitch: F64 = -15.0,      // Degrees above level.
+  back: F64 = 0.0,         // Cells that a camera stands behind its place, opposite its heading.
 }
 
-pub type BadFollowing = speed | look | clearance | climb | pitch | too_many_cameras
+pub type BadFollowing =
+  | speed
+  | look
+  | clearance
+  | climb
+  | pitch
+  | too_many_cameras
+  | back
+  | too_far_back
 
 BadFollowing is Shown {
   fn text(self) -> Text {
@@ -30,6 +39,8 @@ BadFollowing is Shown {
       :climb => "the climb must be finite and at least 0"
       :pitch => "{BadCamera.pitch}"
       :too_many_cameras => "at this speed, the trail would need over {max_cameras} cameras"
+      :back => "the back must be finite and at least 0"
+      :too_far_back => "the back is too far, since {BadCamera.position}"
     }
   }
 }
@@ -40,11 +51,18 @@ fn Following.check(self) fails BadFollowing {
   if not (0.0 <= @clearance <= F64(max_clearance)) { fail :clearance }
   if not (@climb.is_finite() and @climb >= 0.0) { fail :climb }
   if not is_pitch(@pitch) { fail :pitch }
+  if not (@back.is_finite() and @back >= 0.0) { fail :back }
 }
 
 pub fn follow(land: Landscape, trail: Trail, how: Following) -> List<Camera>
     fails BadTrail | BadFollowing {
   claim if succeeds {
+    every camera in result {
+      keeps_clear(land, camera.x, camera.y, camera.altitude, how.clearance)
+    }
+  }
+
+  claim if succeeds and how.back == 0.0 {
     every camera in result {
       is_clear(land, camera.x, camera.y, camera.altitude, how.clearance)
     }
@@ -56,22 +74,38 @@ pub fn follow(land: Landscape, trail: Trail, how: Following) -> List<Camera>
 
   stations = route.stations(how.speed)
   places = stations.map(distance => route.at(distance))
-  floors = places.map(place => floor_at(land, place, how.clearance))
+  headings = headings_at(route, stations, how.look)
+  spots = List.filled_by(places.size, i => {
+    behind(places[i], headings[i], how.back) else fail BadFollowing.too_far_back
+  })
+
+  floors = List.filled_by(places.size, i => floor_for(land, places[i], spots[i], how.clearance))
   limits = List.filled_by(stations.size - 1, i => how.climb * (stations[i + 1] - stations[i]))
   altitudes = lowest_altitudes(floors, limits)
+  List.filled_by(spots.size, i => {
+    Point { x, y } = spots[i]
+    Camera { x, y, altitude: altitudes[i], heading: headings[i], pitch: how.pitch }
+  })
+}
 
-  var cameras = List<Camera>(), heading = 0.0
-  for i, distance in stations {
-    invariant every camera in cameras {
-      is_clear(land, camera.x, camera.y, camera.altitude, how.clearance)
-    }
-
-    heading = bearing(route.at(distance - how.look), route.at(distance + how.look)) else heading
-    Point { x, y } = places[i]
-    cameras.push(Camera { x, y, altitude: altitudes[i], heading, pitch: how.pitch })
+fn headings_at(route: Route, stations: [F64], look: F64) -> List<F64> {
+  var headings = List<F64>(), heading = 0.0
+  for distance in stations {
+    heading = bearing(route.at(distance - look), route.at(distance + look)) else heading
+    headings.push(heading)
   }
 
-  cameras
+  headings
+}
+
+// Returns the spot that's `back` cells from a place on the map, opposite a heading, or none if a
+// console would refuse a camera there.
+fn behind(place: Point, heading: F64, back: F64) -> Point? {
+  if back == 0.0 { return place }
+  angle = heading.to_radians()
+  (x, y) = (place.x - back * angle.sin(), place.y + back * angle.cos())
+  if to_position(x) is none or to_position(y) is none { return none }
+  Point { x, y }
 }
 
 // Returns degrees clockwise from north, from 0 up to 360.

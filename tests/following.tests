@@ -63,7 +63,7 @@ test "a trail of one point gives one camera, which faces north" {
 
 test "the defaults" {
   expect Following {}
-    == Following { speed: 2.0, look: 20.0, clearance: 100.0, climb: 5.0, pitch: -15.0 }
+    == Following { speed: 2.0, look: 20.0, clearance: 100.0, climb: 5.0, pitch: -15.0, back: 0.0 }
 }
 
 test "a trail that a console would refuse isn't followed" {
