@@ -17,6 +17,14 @@ fn main() {
     panic("the most cameras weren't made")
   }
 
+  // Standing back takes some of the cameras off each side of the map.
+  behind = follow(land, trail, Following { speed: 1e6 / 999_999.0, back: 40.0 })
+  if behind.size != 1_000_000
+      or behind[0].x != -40.0
+      or not behind.any(camera => camera.x > 512.0) {
+    panic("the most cameras didn't stand back")
+  }
+
   ample = Specs { width: 4096, height: 4096, cycle_budget: 1 << 40 }
   if dropped_marks(land, trail, ample) != 0 { panic("marks were dropped with cycles to spare") }
 

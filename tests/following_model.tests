@@ -1,10 +1,11 @@
 // Checks the cameras for random trails against the rules, and against the plain version's ground.
 
-import hillfly { Camera, Color, Following, Landscape, Point, Specs, Trail, follow }
+import hillfly { Camera, Color, Following, Landscape, Machine, Point, Specs, Trail, follow }
 import random
 import /plain/numbers { fixed }
 import /plain/shot { Shot, World }
 import /plain/trail { distances_along, gap, point_along }
+import ./scenes { small }
 
 fn rough_world(edit rng: random.Rng) -> World {
   (columns, rows, relief) = (1 + rng.below(64), 1 + rng.below(64), [3, 500, 65_536][rng.below(3)])
@@ -13,39 +14,60 @@ fn rough_world(edit rng: random.Rng) -> World {
   World { columns, rows, heights, colors, cell_size: 10, signs: [], specs: Specs {} }
 }
 
-// Returns the ground under a camera, with no tile loaded or with all of them, whichever is higher.
-fn ground_under(camera: Camera, world: World) -> F64 {
-  coarse = Shot { world, camera, loaded: Set() }
-  full = Shot { world, camera, loaded: Set.of([(0, 0), (0, 1), (1, 0), (1, 1)]) }
-  (x, y) = (fixed(camera.x), fixed(camera.y))
-  F64(max(coarse.height(x, y), full.height(x, y))) / 256.0
-}
-
-test "each camera is over its place, faces along the trail, and is as low as it may be" (
-  seed: u32,
-) {
-  var rng = random.new(seed)
-  world = rough_world(edit rng)
+fn random_trail(world: World, edit rng: random.Rng) -> Trail {
   points = List.filled_by(1 + rng.below(5), _ => Point {
     x: F64(rng.below(world.columns * 10)) / 10.0,
     y: F64(rng.below(world.rows * 10)) / 10.0,
   })
 
-  trail = Trail { points, color: 0 }
-  how = Following {
+  Trail { points, color: 0 }
+}
+
+fn random_settings(edit rng: random.Rng) -> Following {
+  Following {
     speed: F64(10 + rng.below(90)) / 10.0,
     look: 0.1 + rng.float() * 30.0,
     clearance: rng.float() * 200.0,
     climb: rng.float() * [0.0, 10.0, 5000.0][rng.below(3)],
   }
+}
 
+// Returns the ground under a camera, with no tile loaded or with all of them, whichever is higher.
+// There's none off the map.
+fn ground_under(camera: Camera, world: World) -> F64? {
+  coarse = Shot { world, camera, loaded: Set() }
+  full = Shot { world, camera, loaded: Set.of([(0, 0), (0, 1), (1, 0), (1, 1)]) }
+  (x, y) = (fixed(camera.x), fixed(camera.y))
+  if x < 0 or y < 0 or camera.x >= F64(world.columns) or camera.y >= F64(world.rows) { return none }
+
+  (east, south) = (min(x, world.columns * 65_536 - 1), min(y, world.rows * 65_536 - 1))
+  F64(max(coarse.height(east, south), full.height(east, south))) / 256.0
+}
+
+test "each camera stands back from its place, faces along the trail, and is as low as it may be" (
+  seed: u32,
+) {
+  var rng = random.new(seed)
+  world = rough_world(edit rng)
+  trail = random_trail(world, edit rng)
+  how = Following { ..random_settings(edit rng), back: each(0.0, 30.0) * rng.float() }
   cameras = follow(Landscape.new(world.columns, world.heights, world.colors, 10), trail, how)
   distances = distances_along(trail, how.speed)
   expect cameras.size == distances.size
 
-  floors = cameras.map(camera => ground_under(camera, world) + how.clearance)
+  // A camera clears the ground at its place, and any ground that it stands over.
+  places = distances.map(distance => point_along(trail, distance))
+  floors = List.filled_by(cameras.size, i => {
+    above_place = Camera { ..cameras[i], x: places[i].x, y: places[i].y }
+    at_place = ground_under(above_place, world) else panic("a trail is on the map")
+    max(at_place, ground_under(cameras[i], world) else at_place) + how.clearance
+  })
+
   for i, camera in cameras {
-    expect gap(Point { x: camera.x, y: camera.y }, point_along(trail, distances[i])) < 1e-9
+    // Going forward by `back` brings it to its place.
+    heading = camera.heading.to_radians()
+    ahead = Point { x: camera.x + how.back * heading.sin(), y: camera.y - how.back * heading.cos() }
+    expect gap(ahead, places[i]) < 1e-9
 
     // Every other camera's floor, less the climb from here to there, is a floor for this one.
     needs =
@@ -55,7 +77,7 @@ test "each camera is over its place, faces along the trail, and is as low as it 
 
     back = point_along(trail, distances[i] - how.look)
     on = point_along(trail, distances[i] + how.look)
-    (apart, heading) = (gap(back, on), camera.heading.to_radians())
+    apart = gap(back, on)
     expect 0.0 <= camera.heading < 360.0
     if apart < 0.01 {
       expect camera.heading == if i == 0 { 0.0 } else { cameras[i - 1].heading }
@@ -64,4 +86,38 @@ test "each camera is over its place, faces along the trail, and is as low as it 
         < 1e-9
     }
   }
+}
+
+test "standing back turns no camera, lowers none, and raises them only if one needs it" (
+  seed: u32,
+) {
+  var rng = random.new(seed)
+  world = rough_world(edit rng)
+  land = Landscape.new(world.columns, world.heights, world.colors, 10)
+  trail = random_trail(world, edit rng)
+  how = random_settings(edit rng)
+  above = follow(land, trail, how)
+  behind = follow(land, trail, Following { ..how, back: each(3.0, 30.0, 32_700.0) * rng.float() })
+  expect behind.size == above.size
+
+  distances = distances_along(trail, how.speed)
+  var is_raised = false, needs_raising = false
+  for i, camera in behind {
+    expect camera.heading == above[i].heading and camera.pitch == above[i].pitch
+    expect camera.altitude >= above[i].altitude
+    if i > 0 {
+      expect (camera.altitude - behind[i - 1].altitude).abs()
+        < how.climb * (distances[i] - distances[i - 1]) + 1e-6
+    }
+
+    if camera.altitude != above[i].altitude { is_raised = true }
+    if ground_under(camera, world) is some(ground) and above[i].altitude < ground + how.clearance {
+      needs_raising = true
+    }
+  }
+
+  expect is_raised == needs_raising
+
+  var machine = Machine.new(land, Specs { ..small, width: 1, height: 1, view_distance: 1 })
+  expect machine.fly(behind).size == behind.size
 }
