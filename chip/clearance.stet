@@ -32,6 +32,18 @@ spec fn is_above(land: Landscape, east: Int, south: Int, altitude: F64, clearanc
   }
 }
 
+pub proof fn higher_is_clear(land: Landscape, at: Point, low: F64, high: F64, clearance: F64) {
+  require high >= low
+
+  claim if is_clear(land, at.x, at.y, low, clearance) {
+    is_clear(land, at.x, at.y, high, clearance)
+  }
+
+  claim if keeps_clear(land, at.x, at.y, low, clearance) {
+    keeps_clear(land, at.x, at.y, high, clearance)
+  }
+}
+
 // Returns the lowest altitude for a camera that belongs to a place on a trail, and stands at a spot
 // that may be off the map. It clears the ground at both.
 pub fn floor_for(land: Landscape, place: Point, spot: Point, clearance: F64) -> F64 {
@@ -39,25 +51,29 @@ pub fn floor_for(land: Landscape, place: Point, spot: Point, clearance: F64) -> 
   claim is_clear(land, place.x, place.y, result, clearance) and result.is_finite()
   claim keeps_clear(land, spot.x, spot.y, result, clearance)
 
-  floor = floor_at(land, place, clearance)
-  if spot == place { return floor }
-  under = Point { x: onto_edge(spot.x), y: onto_edge(spot.y) }
-  if place_on(land, under.x, under.y) is none { return floor }
-  max(floor, floor_at(land, under, clearance))
+  (x, y) = place_on(land, place.x, place.y) else panic("a route stays on the map")
+  floor = floor_at(land, x, y, clearance)
+  (east, south) = position_under(land, spot) else return floor
+  if east == x and south == y { return floor }
+  under = floor_at(land, east, south, clearance)
+  if under > floor { under } else { floor }
 }
 
-// Behind a trail along the west or north edge, a sine's rounding can leave a camera a hair off the
-// map. A console puts it back on the edge.
-fn onto_edge(cells: F64) -> F64 {
-  if to_position(cells) == 0 { 0.0 } else { cells }
+// Returns the fixed-point position of the ground under a camera, or none if it's off the map.
+fn position_under(land: Landscape, spot: Point) -> (Coordinate, Coordinate)? {
+  if place_on(land, spot.x, spot.y) is some(found) { return found }
+
+  // Behind a trail along the west or north edge, a sine's rounding can leave a camera a hair off
+  // the map. A console puts it back on the edge.
+  (x, y) = (try to_position(spot.x), try to_position(spot.y))
+  if 0 <= x < land.columns * cell and 0 <= y < land.rows * cell { (x, y) } else { none }
 }
 
 // Returns the lowest altitude that's clear of the ground.
-fn floor_at(land: Landscape, place: Point, clearance: F64) -> F64 {
+fn floor_at(land: Landscape, x: Coordinate, y: Coordinate, clearance: F64) -> F64 {
   proved require 0.0 <= clearance <= 65_535.0
-  claim is_clear(land, place.x, place.y, result, clearance) and result.is_finite()
+  claim is_above(land, x, y, result, clearance) and result.is_finite()
 
-  (x, y) = place_on(land, place.x, place.y) else panic("a route stays on the map")
   (full, coarse) = (ground_at(land, x, y, false), ground_at(land, x, y, true))
   max(F64(full) / F64(height_unit) + clearance, F64(coarse) / F64(height_unit) + clearance)
 }

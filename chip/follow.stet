@@ -1,6 +1,6 @@
 // Makes a camera path that follows a trail from above.
 
-import ./clearance { floor_for, is_clear, keeps_clear, lowest_altitudes }
+import ./clearance { floor_for, higher_is_clear, is_clear, keeps_clear, lowest_altitudes }
 import ./landscape { Landscape }
 import ./trail { BadTrail, Point, Route, Trail }
 import ./view { BadCamera, Camera, is_pitch, to_position }
@@ -79,9 +79,21 @@ pub fn follow(land: Landscape, trail: Trail, how: Following) -> List<Camera>
     behind(places[i], headings[i], how.back) else fail BadFollowing.too_far_back
   })
 
+  prove if how.back == 0.0 {
+    every i, spot in spots { identical(spot, places[i]) }
+  }
+
   floors = List.filled_by(places.size, i => floor_for(land, places[i], spots[i], how.clearance))
   limits = List.filled_by(stations.size - 1, i => how.climb * (stations[i + 1] - stations[i]))
   altitudes = lowest_altitudes(floors, limits)
+  prove every i, spot in spots {
+    keeps_clear(land, spot.x, spot.y, altitudes[i], how.clearance)
+      and (how.back != 0.0 or is_clear(land, spot.x, spot.y, altitudes[i], how.clearance))
+  } by {
+    higher_is_clear(land, places[i], floors[i], altitudes[i], how.clearance)
+    higher_is_clear(land, spot, floors[i], altitudes[i], how.clearance)
+  }
+
   List.filled_by(spots.size, i => {
     Point { x, y } = spots[i]
     Camera { x, y, altitude: altitudes[i], heading: headings[i], pitch: how.pitch }
@@ -101,6 +113,8 @@ fn headings_at(route: Route, stations: [F64], look: F64) -> List<F64> {
 // Returns the spot that's `back` cells from a place on the map, opposite a heading, or none if a
 // console would refuse a camera there.
 fn behind(place: Point, heading: F64, back: F64) -> Point? {
+  claim if back == 0.0 { identical(result, place) }
+
   if back == 0.0 { return place }
   angle = heading.to_radians()
   (x, y) = (place.x - back * angle.sin(), place.y + back * angle.cos())
