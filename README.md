@@ -52,8 +52,9 @@ fn main() {
     color: 0xe8_3a24,
   }
 
-  // The cameras rise in time to clear the ridge. Making them first saves a copy of the map.
-  path = follow(land, trail, Following { speed: 10.0, clearance: 80.0 })
+  // The cameras stand back so that both ends of the trail show, and rise in time to clear the
+  // ridge. Making them first saves a copy of the map.
+  path = follow(land, trail, Following { speed: 10.0, clearance: 80.0, back: 20.0 })
   var machine = Machine.with_trails(land, [trail])
   for i, frame in machine.fly(path) {
     io.save("frame{i}.ppm", frame.ppm())
@@ -68,15 +69,20 @@ fn main() {
 
 A trail is drawn as **marks**: one at its start, one every half cell, and one at its end. Each is a solid square of the trail's thickness at any distance, and stands on the ground as a signpost does. Signposts are always in front of marks.
 
-`follow` puts a camera directly above the trail's start, every `speed` cells along it, and above its end, up to 1,000,000 cameras. It uses the lowest altitudes that keep both the clearance and the climb. Distances along a trail ignore height.
+`follow` makes a camera for the trail's start, for a place every `speed` cells along it, and for its end, up to 1,000,000 cameras. Each is directly above its place, unless you set `back`. It uses the lowest altitudes that keep both the clearance and the climb. Distances along a trail ignore height.
 
 | `Following` | Default | |
 |-|-|-|
 | `speed` | 2 | Cells from one camera to the next. It must be over 0. |
 | `look` | 20 | The heading points from the place this many cells back to the one this many on. It must be over 0. Where those are under 0.01 cells apart, the heading stays as it was, or north at first. |
-| `clearance` | 100 | Each camera's least height over the ground, on both the full tile and its coarse copy. From 0 to 65,535. |
+| `clearance` | 100 | Each camera's least height over the ground at its place and where it stands, on both the full tile and its coarse copy. From 0 to 65,535. |
 | `climb` | 5 | The most that the altitude changes for each cell along the trail. It can't be negative. |
 | `pitch` | -15 | From -89 to 89 degrees. |
+| `back` | 0 | Cells that each camera stands from its place, in a straight line opposite its heading. It must be finite, can't be negative, and can't take a camera's x or y outside -32,768 to 32,768. |
+
+**Set `back` to see the signposts at a trail's ends,** since the place right under a camera is below the picture. With the default screen and pitch, and cells that are 10 wide, a place shows from about 12 cells back for each 100 that the camera is above it.
+
+Standing back changes neither the number of cameras nor any heading or pitch, and a camera may end up off the map. Its altitude still comes from the places on the trail, so it's never lower. It's only higher where a camera would otherwise lose its clearance over the ground that it stands above, and then the others rise as the climb requires. `climb` is still for each cell along the trail, however far a camera itself moves.
 
 ## The console
 | `Specs` | Default | |
@@ -118,7 +124,7 @@ These hold for every call that returns. The main claims are on `Machine.draw`. T
 5. **Tiles.** A sample's height and color come from its own tile if that was loaded when the frame began, and otherwise from that tile's own coarse copy. A loaded tile is all there. A missing tile never makes `draw` fail, and a sample costs the same either way.
 6. **The loader.** The memory has no more slots than `tile_slots`, and never grows. In a frame, the loader moves no more than `load_rate` cells, and no more tiles arrive than `tiles_loaded` says.
 7. **The report.** `cycles`, `terrain_pixels`, `trail_pixels`, `shown_signposts` and each part of `sacrifice` are exactly those of the picture, given which signposts and marks are in view. The nearest signpost that's dropped wouldn't have fit beside the marks that reserved cycles, and the nearest mark that's dropped wouldn't have fit in the frame.
-8. **Following.** Each camera that `follow` returns is over the map, and at least its clearance above the ground there, on both the full tile and its coarse copy.
+8. **Following.** Each camera that `follow` returns over the map is at least its clearance above the ground where it stands, on both the full tile and its coarse copy. That includes one that a console rounds onto the map's edge. With `back` at 0, every camera is over the map.
 
 It isn't proved that a call never panics. Indexes and sums that aren't proved safe are checked at run time. So is the loader's choice, that each tile it installs is missing and its slot is empty, and so is the march's having stopped at the depth of each signpost and mark.
 
@@ -126,7 +132,7 @@ It isn't proved that a call never panics. Indexes and sums that aren't proved sa
 - Turning a camera into fixed point, and which cameras, maps, signposts, trails and settings for `follow` are refused.
 - Which signposts are in view, and each one's distance and rectangle. These use floats. tests/sight.tests checks signposts and marks against lines of sight.
 - Where marks are laid, that each has its own trail's color and thickness, which are in view, their distances and rectangles, and the order of ties.
-- The places, headings and pitch that `follow` gives, that it keeps to the climb, and that its altitudes are the lowest. tests/following_model.tests checks random trails against those rules.
+- The number of cameras that `follow` gives, their positions, headings and pitch, and that a console accepts them all. Also that it keeps to the climb, that its altitudes are the lowest, and that standing back lowers none. tests/following_model.tests checks random trails against those rules.
 - Which tiles the loader chooses, that it keeps busy, and that `tiles_loaded` isn't too high.
 - The sky's colors, making sprites, `glide`, PPM files, and that `fly` is `draw` for each camera.
 
@@ -138,6 +144,6 @@ plain/ has a slow, plain version of the whole console, which chooses its own det
 | test/large_flights.sh | 50 random ones, with screens of up to 4096 pixels and maps of up to 26,811 cells on a side, and the benchmark's valley at up to 1920 by 1080, each with and without trails. They run through the built code on all cores, with and without AVX-512. |
 | slow/large_flights.sh | 1,950 more, which the gate doesn't run |
 
-test/longest_trail.sh runs 2,000,001 marks and 1,000,000 cameras through the built code.
+test/longest_trail.sh runs 2,000,001 marks and 1,000,000 cameras through the built code, with and without `back`.
 
 test/random_flights.sh also pins a hash of 400 flights without trails. A change that's meant to alter the pictures needs a new hash, and the same change in plain/ and in the description that the claims use.
