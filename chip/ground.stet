@@ -90,8 +90,9 @@ pub proof fn ground_within(land: Landscape, x: Int, y: Int, is_coarse: Bool, pea
 
   claim 0 <= ground_height(land, x, y, is_coarse) <= peak * 256
 
-  // The ground is between the north and south edges, and each of those is between its two points.
   (across, down) = (share_past(x, is_coarse), share_past(y, is_coarse))
+
+  // The ground is between the north and south edges, and each of those is between its two points.
   stays_between(land.cell_height(west, north), land.cell_height(west + gap, north), across, 0, peak)
   stays_between(
     land.cell_height(west, north + gap),

@@ -291,12 +291,15 @@ simd fn Panel.draw_marks(edit self, picture: Picture, number: Size, _drawn: Size
   claim @strip.height() == picture.scene.view.height and @strip.has_no_marks()
   claim @has_trails(picture, number, _drawn, marked)
 
+  // Before any mark is drawn, the strip has just the terrain and the signposts.
   proof starts_unmarked(self, picture, number, _drawn)
   spec var done = 0
   var stop = 0
   for i, at in @crossing_marks {
-    // The strip has every mark before `done`, and those are the ones that the loop has passed.
+    // The strip has every mark before `done`.
     invariant 0 <= done <= marked and has_marks(@strip, picture, number, _drawn, done)
+
+    // Those are the ones that the loop has passed.
     invariant every j in 0..@crossing_marks.size { (@crossing_marks[j] < done) == (j < i) }
 
     if at >= marked { break }

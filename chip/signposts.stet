@@ -149,8 +149,10 @@ pub fn nearest_first(billboards: [Billboard]) -> List<Billboard> {
     List.filled_by(billboards.size, i => (u64(billboards[i].ahead) << position_bits) | u64(i))
   numbers.sort_u64s(edit keys)
 
-  // Each key still leads to its billboard, and the keys' order is that of the distances.
+  // Each key still leads to its billboard.
   prove every key in keys { is_key_in(billboards, key) }
+
+  // The keys' order is that of the distances.
   prove every j in 0..keys.size {
     every i in 0..j { keys[i] <= keys[j] }
   }

@@ -318,9 +318,6 @@ pub proof fn reads_picture(
         and color == picture.marked_pixel(drawn, marked, x, screen.height - 1 - y) % 0x100_0000
     }
   } by {
-    row_of_points(y, screen.width)
-    mul_monotonic(y + 1, screen.height, screen.width)
     unfold screen.color_at(y * screen.width + x, picture.scene.backdrop)
-    unfold has_marks(screen.panels[x / lanes].strip, picture, x / lanes, drawn, marked)
   }
 }
