@@ -115,24 +115,32 @@ The host marches 16 columns at a time, and doesn't read ground that's surely hid
 A `Machine` owns its map, at 6 bytes a cell. If you use the `Landscape` again after `Machine.new`, it's copied, which for that map takes 20 ms and 100 MB.
 
 ## What's proved
-These hold for every call that returns. The main claims are on `Machine.draw`. They compare a frame with a plain description, which follows one column at a time over the caller's own grids (chip/ground.stet, scene.stet, picture.stet and report.stet). The numbers are those of the rules in NOTES.md.
+Each frame that `Machine.draw` returns is proved to match a plain description of the picture, made from your own grids (chip/ground.stet, scene.stet, picture.stet and report.stet). The numbers below are those of the rules in NOTES.md.
 
-1. **Terrain.** Each pixel has the color of the nearest sample that covers it, or else the backdrop, unless a signpost or a mark is in front. A row that's drawn never changes as the march goes on, and nothing is left of an earlier frame. The march of a strip of columns writes its pixels in one sweep, which writes no row twice. The ground that the host passes over is really hidden.
-2. **Signposts and marks.** A signpost that's drawn shows at just those opaque pixels of its own sprite that have neither drawn ground as near as it is, nor a signpost before it. A mark that's drawn shows, in its hazed color, at just those pixels of its rectangle that have no such ground, no signpost and no mark before it. Both go nearest first. That's for the distance and rectangle that each was given, and working those out is only tested. Seen from off the map, no farther place on it lies in the empty rows under its near edge.
-3. **Cycles.** The march takes no more samples than its plan, and a frame takes no more cycles than its budget. Neither rests on a check at run time.
-4. **Detail.** The rays are those of plain integer arithmetic, and each has a sample at just the sampled depths where it's over the map. No step is skipped within the full-detail distance, no gap is wider than one that's farther away, and less detail only removes samples. That distance is the whole view, unless one more cell might not fit beside the signposts and marks that are drawn. Signposts take more than half of the spare cycles from it only for one that would otherwise be within it, and marks do the same with those that remain. No signpost within it is dropped, unless it and those before it need more than all of the spare cycles. Nor is a mark, unless it and those before it need more than the drawn signposts leave. `Demands.share_with`, which shares out the cycles, reserves for signposts just what it would with no trails.
-5. **Tiles.** A sample's height and color come from its own tile if that was loaded when the frame began, and otherwise from that tile's own coarse copy. A loaded tile is all there. A missing tile never makes `draw` fail, and a sample costs the same either way.
-6. **The loader.** The memory has no more slots than `tile_slots`, and never grows. In a frame, the loader moves no more than `load_rate` cells, and no more tiles arrive than `tiles_loaded` says.
-7. **The report.** `cycles`, `terrain_pixels`, `trail_pixels`, `shown_signposts` and each part of `sacrifice` are exactly those of the picture, given which signposts and marks are in view. The nearest signpost that's dropped wouldn't have fit beside the marks that reserved cycles, and the nearest mark that's dropped wouldn't have fit in the frame.
-8. **Following.** Each camera that `follow` returns over the map is at least its clearance above the ground where it stands, on both the full tile and its coarse copy. That includes one that a console rounds onto the map's edge. With `back` at 0, every camera is over the map.
+The proofs start once the camera is in fixed point, and the signposts and marks in view have their distances and rectangles. Those earlier steps are only tested.
 
-It isn't proved that a call never panics. Indexes and sums that aren't proved safe are checked at run time. So is the loader's choice, that each tile it installs is missing and its slot is empty, and so is the march's having stopped at the depth of each signpost and mark.
+1. **Terrain.** Each pixel shows the nearest sample of ground that covers it, or else the sky or haze, unless a signpost or a mark is in front. Nothing is left of an earlier frame. As a column is marched, a pixel that's drawn never changes, and no row is written out twice. No claim counts the writes over a whole frame.
+2. **Signposts and marks.** One that's drawn shows wherever it's opaque and nothing is in front of it, and nowhere else. Drawn ground is in front if it's as near or nearer. A nearer signpost is in front of a farther one, a nearer mark is in front of a farther one, and any signpost is in front of any mark. Each signpost has its own sprite. From off the map, you can't see under its edge to anything on it.
+3. **Cycles.** No frame takes more cycles than its budget.
+4. **Detail.**
+   - No step is skipped within the full-detail distance, and the gaps beyond it never narrow with distance. Less detail only removes samples.
+   - That distance is the whole view, unless one more cell might not fit beside the signposts and marks that are drawn.
+   - Signposts take over half of the spare cycles from the terrain only for one that would otherwise be within that distance. Marks do the same with the spare cycles that remain.
+   - Signposts and marks are each dropped from the farthest in, and only once the next doesn't fit. Within the full-detail distance, that means it wouldn't fit even beside the lowest detail.
+5. **Tiles.** The ground comes from its own tile, whole, if that was loaded when the frame began, and otherwise from that tile's own coarse copy. It costs the same either way, and a missing tile never makes `draw` fail.
+6. **The loader.** The memory never holds more than `tile_slots` tiles. During a frame, the loader copies no more than `load_rate` cells, and no more tiles arrive than `tiles_loaded` says.
+7. **The report.** `cycles`, `terrain_pixels`, `trail_pixels`, `shown_signposts` and each part of `sacrifice` are exact. `terrain_pixels` includes the ground that a signpost or a mark then covers.
+8. **Following.** Each camera from `follow` that's over the map is at least its clearance above the ground right under it, whichever tiles have loaded. With `back` at 0, every camera is over the map. **The way between cameras isn't kept clear,** so a flight can pass through a ridge that lies between two of them.
+
+It isn't proved that a call never panics. Some indexes and sums are checked at run time, and so are two rules: that the loader only puts a missing tile in an empty slot, and that the march noted the ground in front of each signpost and mark.
 
 ## What's only tested
-- Turning a camera into fixed point, and which cameras, maps, signposts, trails and settings for `follow` are refused.
-- Which signposts are in view, and each one's distance and rectangle. These use floats. tests/sight.tests checks signposts and marks against lines of sight.
-- Where marks are laid, that each has its own trail's color and thickness, which are in view, their distances and rectangles, and the order of ties.
-- The number of cameras that `follow` gives, their positions, headings and pitch, and that a console accepts them all. Also that it keeps to the climb, that its altitudes are the lowest, and that standing back lowers none. tests/following_model.tests checks random trails against those rules.
+- Turning cameras and places on the map into fixed point, and which cameras, maps, signposts, trails and settings for `follow` are refused.
+- Which signposts and marks are in view, each one's distance and rectangle, and the order of ties. tests/sight.tests checks them against lines of sight.
+- Where marks are laid, and that each has its own trail's color and thickness.
+- That signposts reserve the same cycles in a frame with trails as without. It's proved of the function that shares out the cycles, but not of how `draw` uses its answer.
+- The number of cameras that `follow` gives, their positions, headings and pitch, and that a console accepts them all.
+- That `follow` keeps to the climb, and uses the lowest altitudes. Also that a camera that stands back is never lower, and still clears its place on the trail. tests/following_model.tests checks these on random trails.
 - Which tiles the loader chooses, that it keeps busy, and that `tiles_loaded` isn't too high.
 - The sky's colors, making sprites, `glide`, PPM files, and that `fly` is `draw` for each camera.
 
