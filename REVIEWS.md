@@ -26,3 +26,30 @@ These follow the rules as they're written, but could hurt a user. Cells are 10 w
 6. **A high camera fills the memory with tiles that are below the picture.** On a flat map of 2,048 by 2,048, a level camera at (1024, 1800) and altitude 3,000 draws all of its 12,800 terrain pixels from coarse copies, even after `preload`. At altitude 2,000 it's 96%. README.md says that the loader favors the tiles in view, but that ignores altitude and pitch.
 
 You've already accepted that an undrawn ridge hides nothing. For scale, a post behind a wall that's one cell thick and about 130 cells away showed in 86 of 100 frames with 150,000 cycles, in all of them with no tile loaded, and in none with the default budget and the tiles loaded.
+
+## 2027-01-09, at 82f4d1f
+**No bug found** that a real user would meet. I looked where the review above didn't.
+
+### What I tried
+All of it ran from callers that aren't committed, and none of it relied on plain/.
+- README.md's trail example in a project of its own, by `stet run`, as a release and on one core. The frames were the same.
+- Flights at five screen sizes, through Python, JavaScript and WebAssembly builds, and eight consoles at once in tasks and in a parallel loop. All gave the same pictures as a single native console. I couldn't build for ARM here.
+- A copy of a console that's part way through a tile, a refused `fly` or `preload` followed by a good flight, and PPM files on both sides of 200,000 pixels. `with_trails` made no copy of a map of 8,192 by 8,192.
+- 3,000 paths from `follow`, against the tickets' rules with distances worked to 50 digits. They had jitter, pauses, loops and returns. Also 2,000 from `glide`.
+- 2,400 signposts and marks on flat ground against a pinhole camera, with cells from 1 to 1,000 wide. Each edge was within 2 pixels. On 2,400 slopes, wide signposts came out smaller, as they would with one end in the hill.
+- 3,000 preloads with a slot for every tile, at view distances from 1 up, which left no coarse pixel. `tiles_loaded` against `is_loaded` over 12,000 frames. It was one higher at times, and only with a `load_rate` that isn't whole tiles, where a tile can arrive and be replaced in one frame.
+- Three views at 276 budgets each, and the demo with bad arguments.
+
+One rounding is too small to count. A trail that goes between (10.3, 5) and (16.7, 5) for 156,250 legs is exactly 1,000,000 cells long, which README.md allows, and it's refused as over that.
+
+### For the owner to decide
+As above, these follow the rules but could hurt a user. The map is flat, cells are 10 wide and the settings are the defaults, unless they're given.
+
+1. **A rest stop in a recorded walk spins the camera.** Follow (100, 300), then (100, 250), (101, 250), (100, 251) forty times over, then (100, 200). Of the 120 cameras, 50 turn by over 45 degrees from the one before, and some by 180. With `back` at 20 they also jump by up to 40 cells. The heading only holds within 0.01 cells, which is far less than a GPS receiver wanders.
+2. **`fly` keeps every frame in memory.** README.md's examples use it, with no warning. Following 2,000 cells of trail at 1920 by 1080 took 8.5 GB. Calling `draw` for each camera avoids that.
+3. **Following can show little or none of the trail.** These follow (100, 300), (100, 200), which is 51 frames.
+   - With cells that are 1 wide and `back` at 20, only 4 frames show any of it. With cells 5 wide, signposts 10 tall at its ends still miss the first and last frames.
+   - With a pitch of -80 or -89, no frame shows any. Pitch slides the horizon, so a steep one gives a smear of the nearest cells, and not a view from above.
+4. **Where two trails share a path, the later one is invisible.** A red and a blue trail on the same points give no blue pixel, unless the blue is thicker. Likewise, a signpost at a loop's finish never shows if one of its size and shape is listed before it at the start.
+5. **A signpost can jump when its tile arrives,** where NOTES.md says "a little". On a map that's 200 high with columns 101 to 103 at 0, put one that's 30 tall at (102, 102). From (102, 150), at altitude 300 and pitch -15, it drops 67 of the screen's 200 rows.
+6. **Common place names are refused.** The font has no accents or commas, so `Sprite.signboard("Hütte")` fails. The message names the character, but README.md doesn't say which there are.
