@@ -25,6 +25,11 @@ pub fn field(height_at: fn(Int, Int) -> u16) -> Landscape {
 
 pub fn flat_field() -> Landscape { field((_, _) => 0) }
 
+// The same, with 320 by 320 cells.
+pub fn wide_field() -> Landscape {
+  Landscape.new(320, List.filled(320 * 320, u16(0)), List<Color>.filled(320 * 320, green), 10)
+}
+
 pub fn red_trail(points: [(F64, F64)]) -> Trail {
   Trail { points: points.map(((x, y)) => Point { x, y }), color: red }
 }
