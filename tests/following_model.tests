@@ -1,11 +1,12 @@
 // Checks the cameras for random trails against the rules, and against the plain version's ground.
 
 import hillfly { Camera, Color, Following, Landscape, Machine, Point, Specs, Trail, follow }
+import math { tau }
 import random
 import /plain/numbers { fixed }
 import /plain/shot { Shot, World }
-import /plain/trail { distances_along, gap, point_along }
-import ./scenes { small }
+import /plain/trail { distances_along, gap, length_of, point_along }
+import ./scenes { flat_field, small }
 
 fn rough_world(edit rng: random.Rng) -> World {
   (columns, rows, relief) = (1 + rng.below(64), 1 + rng.below(64), [3, 500, 65_536][rng.below(3)])
@@ -74,17 +75,74 @@ test "each camera stands back from its place, faces along the trail, and is as l
       List.filled_by(floors.size, j => floors[j] - how.climb * (distances[j] - distances[i]).abs())
     expect camera.altitude >= floors[i] and needs.all(need => camera.altitude > need - 1e-6)
     expect needs.any(need => camera.altitude < need + 1e-6)
+  }
 
-    back = point_along(trail, distances[i] - how.look)
-    on = point_along(trail, distances[i] + how.look)
-    apart = gap(back, on)
+  expect_headings(cameras, trail, how)
+}
+
+fn expect_headings(cameras: [Camera], trail: Trail, how: Following) {
+  // For each camera, how far east and south it is from the place back to the place on.
+  ways = distances_along(trail, how.speed).map(distance => {
+    (back, on) = (point_along(trail, distance - how.look), point_along(trail, distance + how.look))
+    between = min(how.look, distance) + min(how.look, length_of(trail) - distance)
+    if gap(back, on) < 0.01 or gap(back, on) < between / 16.0 { return none }
+    some((on.x - back.x, on.y - back.y))
+  })
+
+  for i, camera in cameras {
     expect 0.0 <= camera.heading < 360.0
-    if apart < 0.01 {
-      expect camera.heading == if i == 0 { 0.0 } else { cameras[i - 1].heading }
+    if ways[i] is some((east, south)) {
+      (heading, apart) = (camera.heading.to_radians(), east.hypot(south))
+      expect (apart * heading.sin() - east).hypot(apart * heading.cos() + south) < 1e-9
+    } else if ways[..i].any(way => way is not none) {
+      expect camera.heading == cameras[i - 1].heading
+    } else if ways.find_where(way => way is not none) is some(first) {
+      expect camera.heading == cameras[first].heading
     } else {
-      expect gap(Point { x: back.x + apart * heading.sin(), y: back.y - apart * heading.cos() }, on)
-        < 1e-9
+      expect camera.heading == 0.0
     }
+  }
+}
+
+fn moved(from: Point, cells: F64, angle: F64) -> Point {
+  Point { x: from.x + cells * angle.sin(), y: from.y - cells * angle.cos() }
+}
+
+// Returns a walk that rests at about half of its stops, and wanders up to `radius` cells from each.
+fn with_rests(stops: [Point], radius: F64, edit rng: random.Rng) -> Trail {
+  var points = List<Point>()
+  for stop in stops {
+    for _ in 0..1 + rng.below(2) * rng.below(300) {
+      points.push(moved(stop, radius * rng.float(), tau * rng.float()))
+    }
+  }
+
+  Trail { points, color: 0 }
+}
+
+test "headings keep to the rule on walks that turn and rest" (seed: u32) {
+  var rng = random.new(seed)
+  stops = List.filled_by(1 + rng.below(4), _ => Point {
+    x: 2.0 + rng.float() * 60.0,
+    y: 2.0 + rng.float() * 60.0,
+  })
+
+  trail = with_rests(stops, 2.0 * rng.float(), edit rng)
+  how = random_settings(edit rng)
+  expect_headings(follow(flat_field(), trail, how), trail, how)
+}
+
+test "on a straight walk, every camera faces the way that it goes, wherever it rests" (seed: u32) {
+  var rng = random.new(seed)
+  way = tau * rng.float()
+  stops = [-30.0, 60.0 * rng.float() - 30.0, 30.0].map(cells => {
+    moved(Point { x: 32.0, y: 32.0 }, cells, way)
+  })
+
+  // Half a cell of wander can turn the line between places 1.25 cells apart by under 24 degrees.
+  trail = with_rests(stops, 0.25, edit rng)
+  for camera in follow(flat_field(), trail, Following { speed: 1.0 + 4.0 * rng.float() }) {
+    expect (camera.heading.to_radians() - way).cos() > 24.0.to_radians().cos()
   }
 }
 
