@@ -74,11 +74,15 @@ A trail is drawn as **marks**: one at its start, one every half cell, and one at
 | `Following` | Default | |
 |-|-|-|
 | `speed` | 2 | Cells from one camera to the next. It must be over 0. |
-| `look` | 20 | The heading points from the place this many cells back to the one this many on. It must be over 0. Where those are under 0.01 cells apart, the heading stays as it was, or north at first. |
+| `look` | 20 | The heading points from the place this many cells back to the one this many on. It must be over 0. |
 | `clearance` | 100 | Each camera's least height over the ground at its place and where it stands, on both the full tile and its coarse copy. From 0 to 65,535. |
 | `climb` | 5 | The most that the altitude changes for each cell along the trail. It can't be negative. |
 | `pitch` | -15 | From -89 to 89 degrees. |
 | `back` | 0 | Cells that each camera stands from its place, in a straight line opposite its heading. It must be finite, can't be negative, and can't take a camera's x or y outside -32,768 to 32,768. |
+
+**The camera keeps its heading at a rest stop.** The two places give no heading if they're under 0.01 cells apart, or under a sixteenth of the length of trail between them, which stops at the trail's ends. A camera that gets none keeps the previous camera's. Those before the first that gets one take that one's, and if none gets one, all face north.
+
+The flight still lingers at a rest stop, since a GPS receiver's wander counts as distance along the trail. Wider wander needs a larger `look`. It can turn the camera any way once it's an eighth of `look` across, or a sixteenth at the trail's ends.
 
 **Set `back` to see the signposts at a trail's ends,** since the place right under a camera is below the picture. With the default screen and pitch, and cells that are 10 wide, a place shows from about 12 cells back for each 100 that the camera is above it.
 

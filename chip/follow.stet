@@ -11,6 +11,10 @@ const max_clearance = 65_535
 // Places that are fewer cells apart than this don't give a heading.
 const least_baseline = 0.01
 
+// Nor do places whose gap is under this part of the trail between them. A receiver's wander at a
+// rest stop adds length to a trail, and gets nowhere.
+const least_progress = 1.0 / 16.0
+
 pub data Following {
   speed: F64 = 2.0,        // Cells along the trail from one camera to the next.
   look: F64 = 20.0,        // The heading points from this many cells back to this many on.
@@ -100,14 +104,26 @@ pub fn follow(land: Landscape, trail: Trail, how: Following) -> List<Camera>
   })
 }
 
+// A station that gets no heading keeps the previous one's. Those before the first that gets one
+// take that, and if none does, they all face north.
 fn headings_at(route: Route, stations: [F64], look: F64) -> List<F64> {
-  var headings = List<F64>(), heading = 0.0
-  for distance in stations {
-    heading = bearing(route.at(distance - look), route.at(distance + look)) else heading
-    headings.push(heading)
+  var headings = List<F64>()
+  for i, distance in stations {
+    heading = heading_at(route, distance, look) else headings.last() else continue
+    headings.grow_to(i + 1, heading)
   }
 
+  headings.grow_to(stations.size, 0.0)
   headings
+}
+
+// Returns degrees clockwise from north, from 0 up to 360, or none if the trail around this distance
+// doesn't show which way the walk goes.
+fn heading_at(route: Route, distance: F64, look: F64) -> F64? {
+  (start, end) = (max(distance - look, 0.0), min(distance + look, route.length()))
+  (from, to) = (route.at(start), route.at(end))
+  if from.distance_to(to) < max(least_baseline, least_progress * (end - start)) { return none }
+  ((to.x - from.x).atan2(from.y - to.y).to_degrees() + 360.0) % 360.0
 }
 
 // Returns the spot that's `back` cells from a place on the map, opposite a heading, or none if a
@@ -120,10 +136,4 @@ fn behind(place: Point, heading: F64, back: F64) -> Point? {
   (x, y) = (place.x - back * angle.sin(), place.y + back * angle.cos())
   if to_position(x) is none or to_position(y) is none { return none }
   Point { x, y }
-}
-
-// Returns degrees clockwise from north, from 0 up to 360.
-fn bearing(from: Point, to: Point) -> F64? {
-  if from.distance_to(to) < least_baseline { return none }
-  ((to.x - from.x).atan2(from.y - to.y).to_degrees() + 360.0) % 360.0
 }
