@@ -141,10 +141,36 @@ test "the climb is for each cell along the trail, though a camera swings farther
   expect altitudes(cameras) == [420.0, 460.0, 500.0]
 }
 
-test "a camera that's off the map doesn't rise for the ground at its edge" {
-  land = field((_, y) => if y >= 60 { 400 } else { 0 })
-  expect altitudes(go_north(land, 24.0)) == [100.0, 100.0, 100.0]
-  expect altitudes(go_north(land, 23.5)) == [500.0, 450.0, 400.0]
+fn high_south_edge() -> Landscape {
+  field((_, y) => if y >= 60 { 400 } else { 0 })
+}
+
+test "a camera that's off the map clears the ground at its edge, however far off it is" {
+  land = high_south_edge()
+  expect spots(go_north(land, 24.0)) == [(32.0, 64.0), (32.0, 54.0), (32.0, 44.0)]
+  expect altitudes(go_north(land, each(23.5, 24.0))) == [500.0, 450.0, 400.0]
+  expect spots(go_north(land, 100.0)) == [(32.0, 140.0), (32.0, 130.0), (32.0, 120.0)]
+  expect altitudes(go_north(land, each(100.0, 32_728.0))) == [500.0, 500.0, 500.0]
+}
+
+test "a flight that starts off the map doesn't open on a blank wall" {
+  var machine = Machine.new(high_south_edge())
+  frame = machine.draw(go_north(high_south_edge(), 24.0)[0])
+  expect frame.pixels.any(pixel => pixel != frame.pixels[0])
+}
+
+test "a low edge doesn't bring a camera that's off the map lower" {
+  land = field((_, y) => if y >= 60 { 0 } else { 200 })
+  expect altitudes(go_north(land, 100.0)) == [300.0, 300.0, 300.0]
+}
+
+test "a camera that's off a corner of the map clears that corner" {
+  land = field((x, y) => if x == 0 and y == 0 { 400 } else { 0 })
+  trail = red_trail([(10.0, 10.0), (20.0, 20.0)])
+  cameras = follow(land, trail, Following { speed: 100.0, back: 20.0 })
+  expect spots(cameras) == [(-4.142, -4.142), (5.858, 5.858)]
+  expect cameras.all(camera => camera.heading == 135.0)
+  expect altitudes(cameras).map(to_three_decimals) == [500.0, 429.289]
 }
 
 test "behind a trail along the map's edge, rounding doesn't lose the ground" {
