@@ -1,7 +1,7 @@
 // How low a camera path may go.
 
 import ./ground { ground_height }
-import ./landscape { Landscape }
+import ./landscape { Landscape, Side }
 import ./memory { Coordinate }
 import ./patch { spacing }
 import ./signposts { place_on }
@@ -14,16 +14,22 @@ pub spec fn is_clear(land: Landscape, x: F64, y: F64, altitude: F64, clearance: 
   place_on(land, x, y) is some((east, south)) and is_above(land, east, south, altitude, clearance)
 }
 
-// Says the same of a camera that may be off the map. It has ground to clear if it's over the map,
-// either as it's given or as a console rounds it.
+// Says the same of the map's nearest point to a camera, which may be off the map.
 pub spec fn keeps_clear(land: Landscape, x: F64, y: F64, altitude: F64, clearance: F64) -> Bool {
-  (place_on(land, x, y) is none or is_clear(land, x, y, altitude, clearance))
-    and if to_position(x) is some(east)
-        and to_position(y) is some(south)
-        and 0 <= east < land.columns * cell
-        and 0 <= south < land.rows * cell {
-          is_above(land, east, south, altitude, clearance)
-        }
+  to_position(x) is some(camera_x)
+    and to_position(y) is some(camera_y)
+    and every east: Int, south: Int {
+      if is_nearest(east, camera_x, land.columns) and is_nearest(south, camera_y, land.rows) {
+        is_above(land, east, south, altitude, clearance)
+      }
+    }
+}
+
+// Along one axis, says that a position is on the map, and that a step toward the camera would leave
+// it unless the camera is right there.
+spec fn is_nearest(position: Int, camera: Int, side: Side) -> Bool {
+  0 <= position < side * cell
+    and (position == camera or not (0 <= position + (camera - position).sign() < side * cell))
 }
 
 spec fn is_above(land: Landscape, east: Int, south: Int, altitude: F64, clearance: F64) -> Bool {

@@ -33,14 +33,12 @@ fn random_settings(edit rng: random.Rng) -> Following {
   }
 }
 
-// Returns the ground under a camera, with no tile loaded or with all of them, whichever is higher.
-// There's none off the map.
-fn ground_under(camera: Camera, world: World) -> F64? {
+// Returns the ground at the map's nearest point to a camera, with no tile loaded or with all of
+// them, whichever is higher.
+fn nearest_ground(camera: Camera, world: World) -> F64 {
   coarse = Shot { world, camera, loaded: Set() }
   full = Shot { world, camera, loaded: Set.of([(0, 0), (0, 1), (1, 0), (1, 1)]) }
-  (x, y) = (fixed(camera.x), fixed(camera.y))
-  if x < 0 or y < 0 or camera.x >= F64(world.columns) or camera.y >= F64(world.rows) { return none }
-
+  (x, y) = (fixed(max(camera.x, 0.0)), fixed(max(camera.y, 0.0)))
   (east, south) = (min(x, world.columns * 65_536 - 1), min(y, world.rows * 65_536 - 1))
   F64(max(coarse.height(east, south), full.height(east, south))) / 256.0
 }
@@ -56,12 +54,11 @@ test "each camera stands back from its place, faces along the trail, and is as l
   distances = distances_along(trail, how.speed)
   expect cameras.size == distances.size
 
-  // A camera clears the ground at its place, and any ground that it stands over.
+  // A camera clears the ground at its place, and the nearest to where it stands.
   places = distances.map(distance => point_along(trail, distance))
   floors = List.filled_by(cameras.size, i => {
     above_place = Camera { ..cameras[i], x: places[i].x, y: places[i].y }
-    at_place = ground_under(above_place, world) else panic("a trail is on the map")
-    max(at_place, ground_under(cameras[i], world) else at_place) + how.clearance
+    max(nearest_ground(above_place, world), nearest_ground(cameras[i], world)) + how.clearance
   })
 
   for i, camera in cameras {
@@ -169,9 +166,7 @@ test "standing back turns no camera, lowers none, and raises them only if one ne
     }
 
     if camera.altitude != above[i].altitude { is_raised = true }
-    if ground_under(camera, world) is some(ground) and above[i].altitude < ground + how.clearance {
-      needs_raising = true
-    }
+    if above[i].altitude < nearest_ground(camera, world) + how.clearance { needs_raising = true }
   }
 
   expect is_raised == needs_raising
