@@ -1,7 +1,7 @@
 # Notes
 
 ## Open questions
-- **Should a camera that stands back rise over higher ground behind it?** The ticket takes its altitude from the places on the trail. On a trail that goes downhill, or turns beside a slope, that alone could put it inside the hill, against rule 8. For now it also keeps its clearance over the ground where it stands, and the cameras around it rise as the climb requires. A path that's clear anyway has just the altitudes that it has with `back` at 0. The alternatives are to refuse such a path, or to keep the clearance only over the trail.
+None.
 
 ## Rules that must always hold
 1. No terrain pixel is written twice in a frame.
@@ -11,7 +11,7 @@
 5. A frame never waits for a tile. A missing tile is drawn from its own coarse copy, and never from another tile or half of one.
 6. The loader never holds more tiles, or moves them faster, than the console allows.
 7. Each frame says truthfully what it gave up.
-8. A camera that follows a trail keeps its clearance, whichever tiles have loaded.
+8. A camera that follows a trail keeps its clearance over the map's nearest point, whichever tiles have loaded. So one that stands back rises over higher ground behind it, or over the map's edge however far off it is.
 9. A console accepts every camera that following returns.
 10. Standing back changes neither the number of cameras nor any heading or pitch. It never brings a camera lower, and the altitude still keeps to the climb for each cell along the trail.
 
@@ -28,7 +28,7 @@
 - A mark or a camera counts as falling at a trail's end if it misses by under a ten-billionth of the trail's length, so that rounding doesn't add a second one there.
 - When trails total over 1,000,000 cells, the refusal names the one that takes them over.
 - Clearance is measured from the ground as the chip reads it, in 256ths of a height and of the way between points. It's kept at each camera, and not between them. Drawing rounds any camera's altitude to a 256th.
-- A camera that stands back off the map has no ground under it to clear, however high the map's edge is. One that's so near the edge that a console rounds it onto the map counts as over it.
+- To the east and south, the map's nearest point is the last position that the chip can read, a 65,536th of a cell inside the edge.
 - If `back` would put any camera at a position that a console refuses, the whole path is refused.
 - A signpost that's off the map is refused, and so is a label with a character that the font lacks.
 - A camera may be off the map, which then looks like a block in the haze. Its sides go down to height 0, or to the camera if that's lower.

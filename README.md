@@ -75,7 +75,7 @@ A trail is drawn as **marks**: one at its start, one every half cell, and one at
 |-|-|-|
 | `speed` | 2 | Cells from one camera to the next. It must be over 0. |
 | `look` | 20 | The heading points from the place this many cells back to the one this many on. It must be over 0. |
-| `clearance` | 100 | Each camera's least height over the ground at its place and where it stands, on both the full tile and its coarse copy. From 0 to 65,535. |
+| `clearance` | 100 | Each camera's least height over the ground at its place, and over the map's nearest point to where it stands, on both the full tile and its coarse copy. From 0 to 65,535. |
 | `climb` | 5 | The most that the altitude changes for each cell along the trail. It can't be negative. |
 | `pitch` | -15 | From -89 to 89 degrees. |
 | `back` | 0 | Cells that each camera stands from its place, in a straight line opposite its heading. It must be finite, can't be negative, and can't take a camera's x or y outside -32,768 to 32,768. |
@@ -86,7 +86,7 @@ The flight still lingers at a rest stop, since a GPS receiver's wander counts as
 
 **Set `back` to see the signposts at a trail's ends,** since the place right under a camera is below the picture. With the default screen and pitch, and cells that are 10 wide, a place shows from about 12 cells back for each 100 that the camera is above it.
 
-Standing back changes neither the number of cameras nor any heading or pitch, and a camera may end up off the map. Its altitude still comes from the places on the trail, so it's never lower. It's only higher where a camera would otherwise lose its clearance over the ground that it stands above, and then the others rise as the climb requires. `climb` is still for each cell along the trail, however far a camera itself moves.
+Standing back changes neither the number of cameras nor any heading or pitch, and a camera may end up off the map. Its altitude still comes from the places on the trail, so it's never lower. It's only higher where a camera would otherwise lose its clearance over the ground that it stands above, and then the others rise as the climb requires. A camera that's off the map keeps its clearance over the map's nearest point, as if it stood there, however far off it is. `climb` is still for each cell along the trail, however far a camera itself moves.
 
 ## The console
 | `Specs` | Default | |
@@ -134,7 +134,7 @@ The proofs start once the camera is in fixed point, and the signposts and marks 
 5. **Tiles.** The ground comes from its own tile, whole, if that was loaded when the frame began, and otherwise from that tile's own coarse copy. It costs the same either way, and a missing tile never makes `draw` fail.
 6. **The loader.** The memory never holds more than `tile_slots` tiles. During a frame, the loader copies no more than `load_rate` cells, and no more tiles arrive than `tiles_loaded` says.
 7. **The report.** `cycles`, `terrain_pixels`, `trail_pixels`, `shown_signposts` and each part of `sacrifice` are exact. `terrain_pixels` includes the ground that a signpost or a mark then covers.
-8. **Following.** Each camera from `follow` that's over the map is at least its clearance above the ground right under it, whichever tiles have loaded. With `back` at 0, every camera is over the map. **The way between cameras isn't kept clear,** so a flight can pass through a ridge that lies between two of them.
+8. **Following.** Each camera from `follow` is at least its clearance above the ground right under it, or above the map's nearest point if it's off the map, whichever tiles have loaded. With `back` at 0, every camera is over the map. **The way between cameras isn't kept clear,** so a flight can pass through a ridge that lies between two of them.
 
 It isn't proved that a call never panics. Some indexes and sums are checked at run time, and so are two rules: that the loader only puts a missing tile in an empty slot, and that the march noted the ground in front of each signpost and mark.
 

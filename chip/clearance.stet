@@ -51,7 +51,7 @@ pub proof fn higher_is_clear(land: Landscape, at: Point, low: F64, high: F64, cl
 }
 
 // Returns the lowest altitude for a camera that belongs to a place on a trail, and stands at a spot
-// that may be off the map. It clears the ground at both.
+// that may be off the map. It clears the ground at the place, and the nearest to the spot.
 pub fn floor_for(land: Landscape, place: Point, spot: Point, clearance: F64) -> F64 {
   proved require 0.0 <= clearance <= 65_535.0
   claim is_clear(land, place.x, place.y, result, clearance) and result.is_finite()
@@ -59,20 +59,16 @@ pub fn floor_for(land: Landscape, place: Point, spot: Point, clearance: F64) -> 
 
   (x, y) = place_on(land, place.x, place.y) else panic("a route stays on the map")
   floor = floor_at(land, x, y, clearance)
-  (east, south) = position_under(land, spot) else return floor
+  (east, south) = (nearest_on(land.columns, spot.x), nearest_on(land.rows, spot.y))
   if east == x and south == y { return floor }
   under = floor_at(land, east, south, clearance)
   if under > floor { under } else { floor }
 }
 
-// Returns the fixed-point position of the ground under a camera, or none if it's off the map.
-fn position_under(land: Landscape, spot: Point) -> (Coordinate, Coordinate)? {
-  if place_on(land, spot.x, spot.y) is some(found) { return found }
-
-  // Behind a trail along the west or north edge, a sine's rounding can leave a camera a hair off
-  // the map. A console puts it back on the edge.
-  (x, y) = (try to_position(spot.x), try to_position(spot.y))
-  if 0 <= x < land.columns * cell and 0 <= y < land.rows * cell { (x, y) } else { none }
+// Along one axis, returns the map's nearest fixed-point position to a camera.
+fn nearest_on(side: Side, cells: F64) -> Coordinate {
+  position = to_position(cells) else panic("a console accepts the camera")
+  position.clamp(0, side * cell - 1)
 }
 
 // Returns the lowest altitude that's clear of the ground.
