@@ -11,8 +11,10 @@ fn picture(sprite: Sprite) -> List<Text> {
   })
 }
 
+fn lettered(label: Str) -> List<Text> { picture(Sprite.signboard(label, board: 0, ink: 1)) }
+
 test "a signboard has its label on a post" {
-  rows = picture(Sprite.signboard("Up 4>", board: 0, ink: 1))
+  rows = lettered("Up 4>")
   expect rows.size == 17 and rows[16] == rows[9]
   expect rows[..10] == [
     "+++++++++++++++++++++++",
@@ -28,12 +30,95 @@ test "a signboard has its label on a post" {
   ]
 }
 
+const in_font = "ABCDEFGHIJKLMNOPQRSTUVWXYZ0123456789 -.'<>,/()"
+
 test "no two characters look alike" {
-  characters = "ABCDEFGHIJKLMNOPQRSTUVWXYZ0123456789 -.'<>".char_list()
-  expect Set.of(characters.map(each => picture(Sprite.signboard("{each}", 0, 1)))).size == 42
+  expect Set.of(in_font.char_list().map(each => lettered("{each}"))).size == 46
 }
 
-fn lettered(label: Str) -> List<Text> { picture(Sprite.signboard(label, board: 0, ink: 1)) }
+test "the letters, digits and first marks keep their shapes" {
+  expect lettered("ABCDEFGHIJKLMNOPQRSTU")[2..7] == [
+    "+..#..##...##.##..###.###..##.#.#.###...#.#.#.#...#.#.##...#..##...#..##...##.###.#.#.+",
+    "+.#.#.#.#.#...#.#.#...#...#...#.#..#....#.#.#.#...###.#.#.#.#.#.#.#.#.#.#.#....#..#.#.+",
+    "+.###.##..#...#.#.##..##..#.#.###..#....#.##..#...###.#.#.#.#.##..#.#.##...#...#..#.#.+",
+    "+.#.#.#.#.#...#.#.#...#...#.#.#.#..#..#.#.#.#.#...#.#.#.#.#.#.#...###.#.#...#..#..#.#.+",
+    "+.#.#.##...##.##..###.#....##.#.#.###..#..#.#.###.#.#.#.#..#..#....##.#.#.##...#..###.+",
+  ]
+
+  expect lettered("VWXYZ0123456789 -.'<>")[2..7] == [
+    "+.#.#.#.#.#.#.#.#.###.###..#..##..##..#.#.###..##.###.###.###..............#....#.#...+",
+    "+.#.#.#.#.#.#.#.#...#.#.#.##....#...#.#.#.#...#.....#.#.#.#.#..............#...#...#..+",
+    "+.#.#.###..#...#...#..#.#..#...#...#..###.##..###..#..###.###.....###.........#.....#.+",
+    "+.#.#.###.#.#..#..#...#.#..#..#.....#...#...#.#.#..#..#.#...#..................#...#..+",
+    "+..#..#.#.#.#..#..###.###.###.###.##....#.##..###..#..###.##...........#........#.#...+",
+  ]
+}
+
+// Each spelling, and the characters that are drawn that way. The accented letters were listed with
+// Python's unicodedata.
+const respelled: List<(Text, Text)> = [
+  ("A", "ÀÁÂÃÄÅàáâãäåĀāĂăĄą"),
+  ("C", "ÇçĆćĈĉĊċČč"),
+  ("D", "Ďď"),
+  ("E", "ÈÉÊËèéêëĒēĔĕĖėĘęĚě"),
+  ("G", "ĜĝĞğĠġĢģ"),
+  ("H", "Ĥĥ"),
+  ("I", "ÌÍÎÏìíîïĨĩĪīĬĭĮįİ"),
+  ("J", "Ĵĵ"),
+  ("K", "Ķķ"),
+  ("L", "ĹĺĻļĽľ"),
+  ("N", "ÑñŃńŅņŇň"),
+  ("O", "ÒÓÔÕÖòóôõöŌōŎŏŐő"),
+  ("R", "ŔŕŖŗŘř"),
+  ("S", "ŚśŜŝŞşŠš"),
+  ("T", "ŢţŤť"),
+  ("U", "ÙÚÛÜùúûüŨũŪūŬŭŮůŰűŲų"),
+  ("W", "Ŵŵ"),
+  ("Y", "ÝýÿŶŷŸ"),
+  ("Z", "ŹźŻżŽž"),
+  ("AE", "Ææ"),
+  ("OE", "Œœ"),
+  ("TH", "Þþ"),
+  ("O", "Øø"),
+  ("L", "Łł"),
+  ("D", "ĐđÐð"),
+  ("SS", "ß"),
+  ("I", "ı"),
+  ("'", "’"),
+]
+
+// Returns every character that's accepted, with what it's drawn as.
+fn spellings() -> Map<Char, Text> {
+  var all = Map<Char, Text>()
+  for character in in_font.chars {
+    all[character] = "{character}"
+    all[character.lower_ascii()] = "{character}"
+  }
+
+  for (plain, characters) in respelled {
+    for character in characters.chars { all[character] = plain }
+  }
+
+  for code in 0x300..=0x36f { all[Char.of(u32(code)) else panic("it's an accent")] = "" }
+  all
+}
+
+test "each character in Unicode is drawn as it's spelled, or else refused by name" {
+  accepted = spellings()
+  for code in 0..=0x10_ffff {
+    character = Char.of(u32(code)) else continue
+    if accepted.get(character) is some(plain) {
+      expect lettered("<{character}{character}>") == lettered("<{plain}{plain}>")
+    } else {
+      expect Sprite.signboard("{character}") fails BadSprite.unknown_character(character)
+    }
+  }
+}
+
+test "a label's width counts the letters that are drawn" {
+  expect Sprite.signboard("e\u{301}".repeat(1023)).width == 4095
+  expect Sprite.signboard("ß".repeat(512)) fails :bad_side(4099)
+}
 
 test "a place name is drawn in plain letters" {
   (name, plain) = each(
