@@ -30,7 +30,8 @@ None.
 - Clearance is measured from the ground as the chip reads it, in 256ths of a height and of the way between points. It's kept at each camera, and not between them. Drawing rounds any camera's altitude to a 256th.
 - To the east and south, the map's nearest point is the last position that the chip can read, a 65,536th of a cell inside the edge.
 - If `back` would put any camera at a position that a console refuses, the whole path is refused.
-- A signpost that's off the map is refused, and so is a label with a character that the font lacks.
+- A signpost that's off the map is refused.
+- Only Unicode's canonical decompositions make a label's letter plain, so Ĳ, Ŀ, ŉ and ſ are refused.
 - A camera may be off the map, which then looks like a block in the haze. Its sides go down to height 0, or to the camera if that's lower.
 - A camera may be under the ground. It sees nothing that's behind the ground half a cell ahead, so one that's only just under still sees the sky.
 - A tile is usable from the frame after its last cell arrives. The tile that it replaces is gone from when the copying starts.

@@ -33,6 +33,18 @@ The demo shows a trail up a mountain valley, follows it, and saves 252 frames. T
     stet build demo/main.stet -o tmp/demo
     tmp/demo tmp/frames 1000000
 
+## Labels
+`Sprite.signboard` letters a label in capitals. It accepts these characters, and refuses any other with an `unknown_character` that names it.
+
+| Character | Drawn as |
+|-|-|
+| A to Z of either case, 0 to 9, the space, and `-` `.` `,` `'` `/` `(` `)` `<` `>` | Itself |
+| A letter from U+00C0 to U+017F that Unicode decomposes into one of A to Z and an accent, such as ü, Ê or ź | The plain letter |
+| An accent that comes as a separate character, U+0300 to U+036F | Nothing, and it takes no room |
+| æ, œ, þ, ø and ł, small or capital | AE, OE, TH, O and L |
+| đ and ð, small or capital | D |
+| The small ß, the dotless ı, and the curly apostrophe ’ (U+2019) | SS, I and `'` |
+
 ## Trails
 A console can show any number of surveyed trails, and `follow` makes a camera path along one.
 

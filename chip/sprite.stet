@@ -56,12 +56,15 @@ pub fn Sprite.new(width: Int, take pixels: List<Color?>) -> Sprite fails BadSpri
 }
 
 // Makes a lettered board on a post. The font has capitals, which it also uses for small letters,
-// digits, the space and - . ' < >
+// digits, the space and - . , ' / ( ) < >. README.md lists the others that are accepted, such as
+// accented letters, which are drawn as plain ones.
 pub fn Sprite.signboard(label: Str, board: Color = 0xff_d23c, ink: Color = 0x20_1810) -> Sprite
     fails BadSprite {
   var glyphs = List<font.Glyph>()
   for character in label.chars {
-    glyphs.push(font.glyph(character) else fail :unknown_character(character))
+    for letter in font.spelling(character).chars {
+      glyphs.push(font.glyph(letter) else fail :unknown_character(character))
+    }
   }
 
   needed = glyphs.size * spacing + 3
