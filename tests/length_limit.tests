@@ -1,6 +1,7 @@
 // Trails may total 1,000,000 cells, however their lengths round.
 
-import hillfly { BadTrail, Following, Machine, RefusedTrail, follow }
+import hillfly { BadTrail, Following, Machine, RefusedTrail, Trail, follow }
+import random
 import ./scenes { flat_field, red_trail, small }
 
 fn to_and_fro(west: F64, east: F64, legs: Size) -> List<(F64, F64)> {
@@ -21,4 +22,42 @@ test "a trail that's a thousandth of a cell longer is refused" {
   }
 
   expect follow(flat_field(), trail) fails BadTrail.too_long
+}
+
+// Returns a trail of equal legs that's over the limit by some ten-billionths of it.
+fn over_by(excess: F64, west: F64, legs: Size) -> Trail {
+  red_trail(to_and_fro(west, west + 1e6 * (1.0 + excess * 1e-10) / F64(legs), legs))
+}
+
+fn is_followed(trail: Trail) -> Bool {
+  _ = follow(flat_field(), trail, Following { speed: 1e7 }) catch BadTrail.too_long { return false }
+  true
+}
+
+test "any trail is accepted just if it's over by less than a ten-billionth" (seed: u32) {
+  var rng = random.new(seed)
+  (west, legs) = (rng.float() * 10.0, 20_000 + rng.below(10_000))
+  excess = each(0.0, 0.999, 1.001)
+  expect is_followed(over_by(excess, west, legs)) == (excess < 1.0)
+}
+
+// Added up one at a time, the first lot of legs come out 1.5 ten-billionths long, and the second
+// 0.5 short.
+test "rounding doesn't build up over millions of legs" {
+  expect is_followed(over_by(0.0, 10.3, 5_800_000))
+  expect not is_followed(over_by(1.1, 10.3, 2_000_000))
+}
+
+test "a console's trails share one allowance, whichever way they're split" {
+  (legs, excess) = (each(1, 250, 156_250), each(0.0, 0.999, 1.001))
+  points = over_by(excess, 10.3, 156_250).points[..=legs]
+  trails = List.filled_by(156_250 / legs, _ => Trail { points, color: 0 })
+  if excess < 1.0 {
+    expect Machine.with_trails(flat_field(), trails, small).specs == small
+  } else {
+    expect Machine.with_trails(flat_field(), trails, small) fails RefusedTrail {
+      index: trails.size - 1,
+      reason: :too_long,
+    }
+  }
 }
