@@ -26,7 +26,7 @@ None.
 - Of two signposts at the same distance, the one that's listed first is in front.
 - A mark stands, comes into view, and is hazed and hidden as a signpost with its rectangle would be. Signposts that are drawn are in front of all marks. Of two marks at the same distance, the earlier trail's is in front, and then the earlier mark.
 - A mark or a camera counts as falling at a trail's end if it misses by under a ten-billionth of the trail's length, so that rounding doesn't add a second one there.
-- When trails total over 1,000,000 cells, the refusal names the one that takes them over.
+- When trails total too much, the refusal names the one that takes them over.
 - Clearance is measured from the ground as the chip reads it, in 256ths of a height and of the way between points. It's kept at each camera, and not between them. Drawing rounds any camera's altitude to a 256th.
 - To the east and south, the map's nearest point is the last position that the chip can read, a 65,536th of a cell inside the edge.
 - If `back` would put any camera at a position that a console refuses, the whole path is refused.

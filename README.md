@@ -77,7 +77,7 @@ fn main() {
 }
 ```
 
-`Machine.with_trails` takes specs and signposts after the trails, as `Machine.new` does. A trail needs at least one point, all on the map, and a `thickness` of 1 to 8 pixels, which is normally 2. Trails may total 1,000,000 cells. A `RefusedTrail` says which trail broke a rule, and why.
+`Machine.with_trails` takes specs and signposts after the trails, as `Machine.new` does. A trail needs at least one point, all on the map, and a `thickness` of 1 to 8 pixels, which is normally 2. Trails may total 1,000,000 cells. To allow for rounding, a total that's over by less than a ten-billionth of that is accepted too. A `RefusedTrail` says which trail broke a rule, and why.
 
 A trail is drawn as **marks**: one at its start, one every half cell, and one at its end. Each is a solid square of the trail's thickness at any distance, and stands on the ground as a signpost does. Signposts are always in front of marks.
 

@@ -1,5 +1,6 @@
 // Makes a camera path that follows a trail from above.
 
+import math { ExactSum }
 import ./clearance { floor_for, higher_is_clear, is_clear, keeps_clear, lowest_altitudes }
 import ./landscape { Landscape }
 import ./trail { BadTrail, Point, Route, Trail }
@@ -72,7 +73,8 @@ pub fn follow(land: Landscape, trail: Trail, how: Following) -> List<Camera>
     }
   }
 
-  route = Route.new(trail, land)
+  var total_length = ExactSum.new()
+  route = Route.new(trail, land, edit total_length)
   how.check()
   if route.station_count(how.speed) > F64(max_cameras) { fail BadFollowing.too_many_cameras }
 

@@ -1,5 +1,6 @@
 // Lays marks along the trails, and finds those that are in view.
 
+import math { ExactSum }
 import ./billboard { Billboard, Extent, are_all, are_nearest_first }
 import ./color { Color }
 import ./landscape { Landscape }
@@ -23,13 +24,12 @@ pub type Mark { x: u32, y: u32, pub readonly color: Color, thickness: Thickness 
 
 // Returns the marks of each trail in turn, from its start to its end.
 pub fn marks_along(trails: [Trail], land: Landscape) -> List<Mark> fails RefusedTrail {
-  var marks = List<Mark>(), total_length = 0.0
+  var marks = List<Mark>(), total_length = ExactSum.new()
   for index, trail in trails {
-    route = Route.new(trail, land, total_length) catch reason {
+    route = Route.new(trail, land, edit total_length) catch reason {
       fail RefusedTrail { index, reason }
     }
 
-    total_length += route.length()
     for distance in route.stations(mark_spacing) {
       place = route.at(distance)
       (x, y) = place_on(land, place.x, place.y) else panic("a route stays on the map")

@@ -1,5 +1,6 @@
 // The caller's trails: which are refused, and the places along one.
 
+import math { ExactSum }
 import ./color { Color }
 import ./landscape { Landscape }
 import ./signposts { place_on }
@@ -45,19 +46,22 @@ BadTrail is Shown {
 pub type Route { points: [Point], distances: List<F64>, pub readonly thickness: Thickness }
   where points.size > 0 and distances.size == points.size
 
-// `earlier` is the total length of the trails before this one.
-pub fn Route.new(trail: Trail, land: Landscape, earlier: F64 = 0.0) -> Route fails BadTrail {
+// `total` has the length of the trails before this one, and gains this one's. It's exact because
+// a plain sum of millions of legs can be off by more than `length_error`.
+pub fn Route.new(trail: Trail, land: Landscape, edit total: ExactSum) -> Route fails BadTrail {
   var last = trail.points.first() else fail :no_points
   thickness = Thickness.of(trail.thickness) else fail :bad_thickness(trail.thickness)
   var distances = List<F64>(), length = 0.0
   for index, point in trail.points {
     if place_on(land, point.x, point.y) is none { fail :point_off_map(index) }
-    length += last.distance_to(point)
+    leg = last.distance_to(point)
+    length += leg
+    total.add(leg)
     distances.push(length)
     last = point
   }
 
-  if earlier + length > F64(max_total_length) { fail :too_long }
+  if total.value() >= F64(max_total_length) * (1.0 + length_error) { fail :too_long }
   Route { points: trail.points, distances, thickness }
 }
 

@@ -6,14 +6,20 @@ fn through(points: [(F64, F64)]) -> Trail {
   Trail { points: points.map(((x, y)) => Point { x, y }), color: 0 }
 }
 
+fn route_of(trail: Trail, land: Landscape, earlier: F64 = 0.0) -> Route {
+  var total = ExactSum.new()
+  total.add(earlier)
+  Route.new(trail, land, edit total)
+}
+
 fn stations_of(points: [(F64, F64)], spacing: F64) -> List<F64> {
   trail = through(points)
-  Route.new(trail, flat()).stations(spacing)
+  route_of(trail, flat()).stations(spacing)
 }
 
 test "a place is measured along the legs, past repeated points, and stops at the ends" {
   trail = through([(1.0, 1.0), (1.0, 1.0), (4.0, 5.0), (4.0, 5.0), (4.0, 1.0)])
-  route = Route.new(trail, flat())
+  route = route_of(trail, flat())
   expect route.length() == 9.0
   expect [-1.0, 0.0, 2.5, 5.0, 6.0, 9.0, 1e308].map(distance => route.at(distance))
     == through([
@@ -44,7 +50,7 @@ test "rounding doesn't put a second station at the end" {
 
 test "stations are counted without being made" {
   trail = through([(0.0, 0.0), (3.0, 0.0)])
-  route = Route.new(trail, flat())
+  route = route_of(trail, flat())
   expect [1.0, 0.99, 1e-320].map(spacing => route.station_count(spacing))
     == [4.0, 5.0, F64.infinity()]
 }
@@ -57,11 +63,11 @@ test "a bad trail is refused with the reason" {
 
   thickness = each(-1, 0, 9)
   trail = Trail { ..through([(1.0, 1.0)]), thickness }
-  expect Route.new(trail, flat()) fails BadTrail.bad_thickness(thickness)
+  expect route_of(trail, flat()) fails BadTrail.bad_thickness(thickness)
 }
 
 test "trails may total 1,000,000 cells and no more" {
   trail = through([(0.0, 0.0), (3.0, 0.0)])
-  expect Route.new(trail, flat(), earlier: 999_997.0).length() == 3.0
-  expect Route.new(trail, flat(), earlier: 999_997.001) fails :too_long
+  expect route_of(trail, flat(), earlier: 999_997.0).length() == 3.0
+  expect route_of(trail, flat(), earlier: 999_997.001) fails :too_long
 }
