@@ -1,34 +1,28 @@
 # Notes
 
-## Open questions
-None.
-
 ## Rules that must always hold
 1. No terrain pixel is written twice in a frame.
-2. A signpost or a trail's mark never shows through nearer ground that's drawn, and farther ground never hides it. Only ground that's drawn hides one. A tight budget can step over a ridge, and a missing tile can flatten it, and what's behind it then shows.
+2. A signpost or a trail's mark never shows through nearer ground that's drawn, and no other ground hides it.
 3. No frame takes more cycles than its budget.
 4. When cycles run short, the distance loses detail before the foreground does. Distant signposts may still keep half of the spare cycles, and distant marks half of those that the signposts leave.
 5. A frame never waits for a tile. A missing tile is drawn from its own coarse copy, and never from another tile or half of one.
 6. The loader never holds more tiles, or moves them faster, than the console allows.
 7. Each frame says truthfully what it gave up.
-8. A camera that follows a trail keeps its clearance over the map's nearest point, whichever tiles have loaded. So one that stands back rises over higher ground behind it, or over the map's edge however far off it is.
+8. A camera that follows a trail keeps its clearance over the map's nearest point, whichever tiles have loaded and however far off the map it stands.
 9. A console accepts every camera that following returns.
-10. Standing back changes neither the number of cameras nor any heading or pitch. It never brings a camera lower, and the altitude still keeps to the climb for each cell along the trail.
+10. Following keeps to the climb for each cell along the trail. Standing back may raise a camera, but never lowers or turns one, or changes how many there are.
 
 ## Other rules
-- Detail is chosen before a frame is drawn, as if no column would fill up early. A frame can thus give up detail and still finish under its budget. The cycles that are left over and that nothing reserved go to the other signposts, and then to the other marks.
-- The spare cycles are those above the least budget that the screen allows. A signpost that would be within the full-detail distance may reserve all of them, so the terrain can get blurry as a large one is passed. One that needs more than that may still be dropped.
-- Once a signpost doesn't fit in the cycles, every farther one is dropped too, even a cheaper one. The same goes for marks.
-- Signposts reserve their cycles as if there were no trails. Marks then reserve from the spare cycles that remain, by the same rule. So a trail can cost a signpost its leftover cycles but never its reserved ones, and a mark may be drawn beyond a signpost that's dropped.
+- The spare cycles are those above the least budget that the screen allows. Signposts reserve theirs first, as if there were no trails, and marks then reserve from what remains. One that would be within the full-detail distance may reserve all that's there, so the terrain can get blurry as a large one is passed. Once one doesn't fit, every farther one of its kind is dropped too, even a cheaper one.
+- Detail is chosen before a frame is drawn, as if no column would fill up early, so a frame can give up detail and still finish under its budget. The leftover cycles that nothing reserved go to the other signposts, and then to the other marks. So a trail can cost a signpost its leftover cycles, and a mark may be drawn beyond a signpost that's dropped.
 - Choosing the detail, placing the signposts and marks, and running the loader cost the chip no cycles.
-- A signpost stands on the ground as it's drawn, so it may shift a little when its tile arrives.
-- A signpost that's in view gets a rectangle of at least one pixel, even if its height is 0. That pixel is the middle of its sprite, which may be transparent. One that's less than half a cell ahead isn't in view.
-- Of two signposts at the same distance, the one that's listed first is in front.
-- A mark stands, comes into view, and is hazed and hidden as a signpost with its rectangle would be. Signposts that are drawn are in front of all marks. Of two marks at the same distance, the earlier trail's is in front, and then the earlier mark.
+- A signpost stands on the ground as it's drawn, so when its tile arrives, it moves as far as the ground does. One that's less than half a cell ahead isn't in view. A mark stands, comes into view, and is hazed and hidden as a signpost with its rectangle would be.
+- A signpost that's in view gets a rectangle of at least one pixel, even if its height is 0. That pixel is the middle of its sprite, which may be transparent.
+- Of two signposts or two marks at the same distance, the earlier is in front. Signposts and trails go in the order that they're listed, and a trail's marks from its start.
 - A mark or a camera counts as falling at a trail's end if it misses by under a ten-billionth of the trail's length, so that rounding doesn't add a second one there.
 - When trails total too much, the refusal names the one that takes them over.
-- Clearance is measured from the ground as the chip reads it, in 256ths of a height and of the way between points. It's kept at each camera, and not between them. Drawing rounds any camera's altitude to a 256th.
-- To the east and south, the map's nearest point is the last position that the chip can read, a 65,536th of a cell inside the edge.
+- Clearance is measured from the ground as the chip reads it, in 256ths of a height and of the way between points. To the east and south, the map's nearest point is the last position that the chip can read, a 65,536th of a cell inside the edge.
+- Drawing rounds any camera's altitude to a 256th.
 - If `back` would put any camera at a position that a console refuses, the whole path is refused.
 - A signpost that's off the map is refused.
 - Only Unicode's canonical decompositions make a label's letter plain, so Ĳ, Ŀ, ŉ and ſ are refused.
