@@ -36,7 +36,7 @@ test "no two characters look alike" {
   expect Set.of(in_font.char_list().map(each => lettered("{each}"))).size == 46
 }
 
-test "the letters, digits and first marks keep their shapes" {
+test "each letter, digit and punctuation sign has its own fixed shape" {
   expect lettered("ABCDEFGHIJKLMNOPQRSTU")[2..7] == [
     "+..#..##...##.##..###.###..##.#.#.###...#.#.#.#...#.#.##...#..##...#..##...##.###.#.#.+",
     "+.#.#.#.#.#...#.#.#...#...#...#.#..#....#.#.#.#...###.#.#.#.#.#.#.#.#.#.#.#....#..#.#.+",
@@ -51,6 +51,14 @@ test "the letters, digits and first marks keep their shapes" {
     "+.#.#.###..#...#...#..#.#..#...#...#..###.##..###..#..###.###.....###.........#.....#.+",
     "+.#.#.###.#.#..#..#...#.#..#..#.....#...#...#.#.#..#..#.#...#..................#...#..+",
     "+..#..#.#.#.#..#..###.###.###.###.##....#.##..###..#..###.##...........#........#.#...+",
+  ]
+
+  expect lettered(",/()")[2..7] == [
+    "+.......#..#...#..+",
+    "+.......#.#.....#.+",
+    "+......#..#.....#.+",
+    "+..#..#...#.....#.+",
+    "+.#...#....#...#..+",
   ]
 }
 

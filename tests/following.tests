@@ -140,6 +140,19 @@ test "a setting that's out of range is refused" {
   }
 }
 
+fn refusal(points: [(F64, F64)], how: Following) -> Text {
+  _ = follow(flat_field(), red_trail(points), how) catch problem { return "{problem}" }
+  panic("it's refused")
+}
+
+test "a path is refused for its trail first, then its settings, and then its number of cameras" {
+  (line, stopped) = ([(1.0, 5.0), (2.0, 5.0)], Following { speed: 0.0, look: 0.0 })
+  expect refusal([], stopped) == "the trail has no points"
+  expect refusal(line, stopped) == "the speed must be finite and over 0"
+  expect refusal(line, Following { speed: 1e-9, back: 1e9 })
+    == "at this speed, the trail would need over 1000000 cameras"
+}
+
 test "the most extreme settings give cameras that can be flown, even at the map's edge" {
   land = field((_, _) => 65_535)
   edge = 64.0 - 64.0 * F64.epsilon() / 2.0

@@ -1,5 +1,5 @@
-import hillfly { Camera, Machine, Specs }
-import ./scenes { northward, plain, small }
+import hillfly { BadCamera, Camera, Machine, Specs }
+import ./scenes { flat_field, northward, plain, small }
 
 const tile = 1024
 
@@ -58,6 +58,21 @@ test "with no slots, or a loader that has stopped, frames still come" {
   var machine = machine_with(slots, rate)
   first = machine.draw(northward)
   expect first.terrain_pixels > 0 and machine.draw(northward).pixels == first.pixels
+}
+
+test "preloading takes no notice of the load rate, and loads nothing for a bad camera" {
+  camera = Camera { x: 32.0, y: 40.0, altitude: 50.0 }
+  var machine = Machine.new(flat_field(), Specs { load_rate: 0 })
+  expect machine.preload(Camera { ..camera, pitch: 90.0 }) fails BadCamera.pitch
+  expect "{BadCamera.pitch}" == "a camera's pitch must be from -89 to 89 degrees"
+  expect loaded(machine) == ".... .... .... ...."
+
+  machine.preload(camera)
+  expect loaded(machine) == "##.. ##.. .... ...."
+
+  frame = machine.draw(camera)
+  expect frame.sacrifice.coarse_pixels == 0 and frame.tiles_loaded == 0
+  expect machine.is_loaded(63, 63) and not machine.is_loaded(64, 0)
 }
 
 type Slots = Int where 0 <= it <= 17

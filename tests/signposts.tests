@@ -1,5 +1,5 @@
-import hillfly { Camera, Color, Frame, Machine, Signpost, Specs, Sprite }
-import ./scenes { letters, northward, plain, small }
+import hillfly { Camera, Color, Frame, Landscape, Machine, Signpost, Specs, Sprite }
+import ./scenes { green, letters, northward, plain, red, small }
 
 const blue: Color = 0x00_00ff
 
@@ -40,6 +40,25 @@ test "a tall signpost shows only above the ridge" {
 test "a ridge hides a signpost even when it's drawn from a coarse copy" {
   var machine = Machine.new(plain(20), dark, [square(63.0, 20)])
   expect machine.draw(northward).shown_signposts == []
+}
+
+fn rows_with_red(frame: Frame) -> List<Int> {
+  List.filled_by(frame.height, y => y).filter(y => {
+    frame.pixels.chunk(y, frame.width).any(pixel => pixel >> 16 >= 0xf0)
+  })
+}
+
+test "when its tile arrives, a signpost moves as far as the ground does" {
+  // The coarse copy has no point in this gully.
+  heights = List.filled_by(192 * 192, i => if 101 <= i % 192 <= 103 { u16(0) } else { 200 })
+  land = Landscape.new(192, heights, List<Color>.filled(192 * 192, green), 10)
+  sign = Signpost { x: 102.0, y: 102.0, height: 30, sprite: Sprite.new(1, [red]) }
+  camera = Camera { x: 102.0, y: 150.0, altitude: 300.0, pitch: -15.0 }
+  var machine = Machine.new(land, Specs {}, [sign])
+  expect rows_with_red(machine.draw(camera)) == List.filled_by(10, i => 80 + i)
+
+  machine.preload(camera)
+  expect rows_with_red(machine.draw(camera)) == List.filled_by(10, i => 147 + i)
 }
 
 test "the nearer signpost is in front, and the first listed wins a tie" {

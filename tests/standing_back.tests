@@ -173,6 +173,15 @@ test "a camera that's off a corner of the map clears that corner" {
   expect altitudes(cameras).map(to_three_decimals) == [500.0, 429.289]
 }
 
+test "a camera that's off the southeast corner clears the last cell" {
+  land = field((x, y) => if x == 63 and y == 63 { 400 } else { 0 })
+  trail = red_trail([(53.0, 53.0), (43.0, 43.0)])
+  cameras = follow(land, trail, Following { speed: 100.0, back: 20.0 })
+  expect spots(cameras) == [(67.142, 67.142), (57.142, 57.142)]
+  expect cameras.all(camera => camera.heading == 315.0)
+  expect altitudes(cameras).map(to_three_decimals) == [500.0, 429.289]
+}
+
 test "behind a trail along the map's edge, rounding doesn't lose the ground" {
   land = field((x, y) => if 8 <= x + y <= 12 or 48 <= x <= 52 { 400 } else { 0 })
   trail = red_trail(each([(0.0, 30.0), (0.0, 32.0)], [(32.0, 0.0), (30.0, 0.0)]))

@@ -85,6 +85,18 @@ test "the nearer mark is in front, and the earlier trail wins a tie" {
   expect frame_of(flat_field(), [tied, near], small).pixel(16, 19) > 0xffff
 }
 
+// Neither the field, the sky nor the haze has this much red in it.
+fn red_pixels(frame: Frame) -> Size { frame.pixels.count(pixel => pixel >> 16 >= 0xf0) }
+
+test "where trails share a path, the earlier hides the later, unless that's thicker" {
+  later = Trail { ..ahead(), color: blue }
+  same = frame_of(flat_field(), [ahead(), later])
+  expect same.trail_pixels == 70 and red_pixels(same) == 70 and same.cycles == 169_696
+
+  thicker = frame_of(flat_field(), [ahead(), Trail { ..later, thickness: 4 }])
+  expect thicker.trail_pixels == 176 and red_pixels(thicker) == 18 and thicker.cycles == 170_200
+}
+
 test "a trail of one point has one mark, which costs only its pixels that are on the screen" {
   bare = frame_of(flat_field(), [], small)
   whole = frame_of(flat_field(), [red_trail([(32.0, 30.0)])], small)
@@ -154,4 +166,17 @@ test "a caller from before trails still handles every way that `new` can fail" {
   }
 
   panic("the budget is too small")
+}
+
+fn refusal(trail: Trail, specs: Specs) -> Text {
+  signs = [Signpost { x: 64.0, y: 10.0, height: 1, sprite: Sprite.new(1, [red]) }]
+  _ = Machine.with_trails(flat_field(), [trail], specs, signs) catch problem { return "{problem}" }
+  panic("the signpost is off the map")
+}
+
+test "a console is refused for its trails first, then its budget, and then its signposts" {
+  (no_cycles, dot) = (Specs { cycle_budget: 0 }, red_trail([(1.0, 1.0)]))
+  expect refusal(red_trail([]), no_cycles) == "trail 0 is refused: the trail has no points"
+  expect refusal(dot, no_cycles) == "this screen needs a cycle_budget of at least 89600"
+  expect refusal(dot, Specs {}) == "signpost 0 isn't on the map"
 }
