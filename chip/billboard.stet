@@ -202,8 +202,8 @@ pub inline fn Billboard.draw(
   strip_number: Size,
   edit strip: Strip,
 ) -> Bool {
-  proved require strip.has_no_marks() and is_backdrop(backdrop, strip.height())
-  claim strip.has_no_marks()
+  proved require strip.has_no_span_starts() and is_backdrop(backdrop, strip.height())
+  claim strip.has_no_span_starts()
     and strip.height() == old strip.height()
     and strip.floor == old strip.floor
   claim every k in 0..lanes {
@@ -299,9 +299,9 @@ pub inline fn Billboard.fill(
   strip_number: Size,
   edit strip: Strip,
 ) {
-  proved require strip.has_no_marks() and is_backdrop(backdrop, strip.height())
+  proved require strip.has_no_span_starts() and is_backdrop(backdrop, strip.height())
   proved require is_sprite <= color < starts_span
-  claim strip.has_no_marks()
+  claim strip.has_no_span_starts()
     and strip.height() == old strip.height()
     and strip.floor == old strip.floor
   claim every k in 0..lanes {

@@ -40,8 +40,8 @@ pub simd fn march(
   edit strip: Strip,
 ) -> Tally {
   proved require scene.is_consistent() and are_rising(stops) and covers.size == 0
-  proved require strip.height() == scene.view.height and strip.has_no_marks()
-  claim strip.height() == scene.view.height and strip.has_no_marks()
+  proved require strip.height() == scene.view.height and strip.has_no_span_starts()
+  claim strip.height() == scene.view.height and strip.has_no_span_starts()
   claim every k in 0..lanes { strip.floor[k] == scene.floor(number * lanes + k) }
 
   // Each column ends up full, and each row has the color of the nearest sample that covers it.

@@ -13,7 +13,7 @@ import ./frame { many_pixels }
 import ./march { Tally, march }
 import ./memory { row_of_points }
 import ./picture {
-  Picture, cover_is_nearer_ground, crosses, flag_marks_sprite, flags_tell_layer, skips_marks,
+  Picture, cover_is_nearer_ground, crosses, flag_tells_signpost, flags_tell_layer, skips_marks,
   shows_in_either, skips_billboards,
 }
 import ./scene { takes_no_more }
@@ -42,7 +42,7 @@ pub type Screen {
 }
   claim @panels.size == (@width + lanes - 1) / lanes
   claim every panel in @panels {
-    panel.strip.height() == @height and panel.strip.has_no_marks()
+    panel.strip.height() == @height and panel.strip.has_no_span_starts()
   }
   claim every pub method { @width == old @width and @height == old @height }
 
@@ -83,16 +83,19 @@ pub fn Screen.draw(edit self, picture: Picture, certain: Size) -> Tally {
     takes_no_more(picture.scene, fan.exits.size)
   }
 
-  (spans, mark_spans) = (Spans.of(picture.billboards), Spans.of(picture.marks))
+  (ranges, mark_ranges) = (StripRanges.of(picture.billboards), StripRanges.of(picture.marks))
   @panels.parallel_each((number, edit panel) => {
     invariant @panels.size == (@width + lanes - 1) / lanes
-    invariant every each in @panels { each.strip.height() == @height and each.strip.has_no_marks() }
+    invariant every each in @panels {
+      each.strip.height() == @height and each.strip.has_no_span_starts()
+    }
+
     invariant every i in 0..number {
       @panels[i].has(picture, i, certain)
         and @panels[i].tally.is_of(picture.scene, i * lanes, (i + 1) * lanes)
     }
 
-    panel.draw_terrain(picture, number, spans, mark_spans)
+    panel.draw_terrain(picture, number, ranges, mark_ranges)
     panel.draw_billboards(picture, number, 0, certain)
   })
 
@@ -158,33 +161,39 @@ pub fn Screen.add_marks(edit self, picture: Picture, drawn: Size, marked: Size) 
   total
 }
 
-// The first and last strips that each billboard crosses, padded to whole blocks with empty spans.
-data Spans { firsts: List<u8>, lasts: List<u8> }
+// The first and last strips that each billboard crosses, padded to whole blocks with empty ones.
+data StripRanges { firsts: List<u8>, lasts: List<u8> }
 
 const block = 64
 
-fn Spans.of(billboards: [Billboard]) -> Spans {
+fn StripRanges.of(billboards: [Billboard]) -> StripRanges {
   claim result.are_of(billboards)
 
   size = billboards.size.round_up(block)
-  var spans = Spans { firsts: List.filled(size, 1), lasts: List.filled(size, 0) }
-  for i, billboard in billboards { (spans.firsts[i], spans.lasts[i]) = billboard.strips() }
+  var ranges = StripRanges { firsts: List.filled(size, 1), lasts: List.filled(size, 0) }
+  for i, billboard in billboards { (ranges.firsts[i], ranges.lasts[i]) = billboard.strips() }
 
-  spans
+  ranges
 }
 
-fn Panel.draw_terrain(edit self, picture: Picture, number: Size, spans: Spans, mark_spans: Spans) {
+fn Panel.draw_terrain(
+  edit self,
+  picture: Picture,
+  number: Size,
+  ranges: StripRanges,
+  mark_ranges: StripRanges,
+) {
   proved require picture.scene.is_consistent()
     and are_nearest_first(picture.billboards)
-    and spans.are_of(picture.billboards)
-    and mark_spans.are_of(picture.marks)
-  proved require @strip.height() == picture.scene.view.height and @strip.has_no_marks()
-  claim @strip.height() == picture.scene.view.height and @strip.has_no_marks()
+    and ranges.are_of(picture.billboards)
+    and mark_ranges.are_of(picture.marks)
+  proved require @strip.height() == picture.scene.view.height and @strip.has_no_span_starts()
+  claim @strip.height() == picture.scene.view.height and @strip.has_no_span_starts()
   claim @has(picture, number, 0)
     and @tally.is_of(picture.scene, number * lanes, (number + 1) * lanes)
 
-  find_crossing(picture.billboards, u8(number), spans, edit @crossing)
-  find_crossing(picture.marks, u8(number), mark_spans, edit @crossing_marks)
+  find_crossing(picture.billboards, u8(number), ranges, edit @crossing)
+  find_crossing(picture.marks, u8(number), mark_ranges, edit @crossing_marks)
   @depths.clear()
   @covers.clear()
   @shown.clear()
@@ -220,15 +229,15 @@ inline fn find_depth(depths: [Depth], depth: Depth, from: Size) -> Size {
 simd fn find_crossing(
   _billboards: [Billboard],
   number: u8,
-  spans: Spans,
+  ranges: StripRanges,
   edit crossing: List<Size>,
 ) {
-  proved require spans.are_of(_billboards)
+  proved require ranges.are_of(_billboards)
   claim are_crossing(crossing, _billboards, number, _billboards.size)
 
   crossing.clear()
-  for i in 0..spans.firsts.size / block {
-    (firsts, lasts) = (spans.firsts.chunk(i, block), spans.lasts.chunk(i, block))
+  for i in 0..ranges.firsts.size / block {
+    (firsts, lasts) = (ranges.firsts.chunk(i, block), ranges.lasts.chunk(i, block))
     var found = masks.bitmask_x64(k => (firsts[k] <= number) & (number <= lasts[k]))
 
     spec var next = 0
@@ -252,9 +261,9 @@ simd fn Panel.draw_billboards(edit self, picture: Picture, number: Size, first: 
   proved require picture.scene.is_consistent()
     and @has(picture, number, first)
     and first <= end <= picture.billboards.size
-  proved require @strip.height() == picture.scene.view.height and @strip.has_no_marks()
+  proved require @strip.height() == picture.scene.view.height and @strip.has_no_span_starts()
   claim @strip.height() == picture.scene.view.height
-    and @strip.has_no_marks()
+    and @strip.has_no_span_starts()
     and @tally == old @tally
   claim @has(picture, number, end)
 
@@ -287,8 +296,8 @@ simd fn Panel.draw_billboards(edit self, picture: Picture, number: Size, first: 
 // Draws those of the first marks that cross this panel.
 simd fn Panel.draw_marks(edit self, picture: Picture, number: Size, _drawn: Size, marked: Size) {
   proved require picture.scene.is_consistent() and @has(picture, number, _drawn)
-  proved require @strip.height() == picture.scene.view.height and @strip.has_no_marks()
-  claim @strip.height() == picture.scene.view.height and @strip.has_no_marks()
+  proved require @strip.height() == picture.scene.view.height and @strip.has_no_span_starts()
+  claim @strip.height() == picture.scene.view.height and @strip.has_no_span_starts()
   claim @has_trails(picture, number, _drawn, marked)
 
   // Before any mark is drawn, the strip has just the terrain and the signposts.

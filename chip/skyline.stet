@@ -231,9 +231,9 @@ pub inline fn Skyline.draw(edit self, scene: Scene, _left: Size, edit strip: Str
       colors_step(scene, _left, k, before, after, addresses, depth, colors[k])
     }
 
-    spec unmarked = strip
+    spec unstarted = strip
     strip.start_spans(before, hazy)
-    proof adds_spans(scene, _left, unmarked, strip, before, after, addresses, depth, hazy)
+    proof adds_spans(scene, _left, unstarted, strip, before, after, addresses, depth, hazy)
   }
 
   proof skips_flat(@rises, @steps, @history, next, @steps)

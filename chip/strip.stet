@@ -1,9 +1,8 @@
 // Sixteen neighboring columns of the screen, which are drawn from the bottom up. Only this module
 // can write their pixels, so the rules about overwriting them are all here.
 //
-// The march doesn't write pixels. It marks the row where each span of ground starts, and one sweep
-// then writes every pixel once, in the color of the last mark under it. Those marks have
-// nothing to do with a trail's, which are sprites here.
+// The march doesn't write pixels. It puts a color in the row where each span of ground starts, and
+// one sweep then writes every pixel once, in the color of the last span start under it.
 
 part proofs/strip
 
@@ -16,11 +15,11 @@ pub type Levels = [u32; lanes]
 
 // These flags go above a color's 24 bits.
 pub const starts_span: u32 = 1 << 31
-pub const is_sprite: u32 = 1 << 30
-pub const is_trail: u32 = 1 << 29  // Only a sprite's pixel has this.
+pub const is_sprite: u32 = 1 << 30  // The pixel is a signpost's or a mark's.
+pub const is_trail: u32 = 1 << 29   // A mark's has this too.
 
 // The rows under `swept` hold pixels. Those above it are all backdrop, and hold leftovers from
-// earlier frames. One spare row takes the marks of columns that are full.
+// earlier frames. One spare row takes the span starts of columns that are full.
 pub type Strip {
   cells: List<u32>,
   pub readonly floor: Levels = [0; lanes],
@@ -48,23 +47,23 @@ pub spec fn Strip.span_color(self, level: Int, k: Int) -> Int {
   }
 }
 
-pub spec fn Strip.has_no_marks(self) -> Bool {
+pub spec fn Strip.has_no_span_starts(self) -> Bool {
   every i in 0..@cells.size - lanes { @cells[i] < starts_span }
 }
 
-pub spec fn Strip.has_no_marks_over(self, skyline: Levels) -> Bool {
+pub spec fn Strip.has_no_span_starts_over(self, skyline: Levels) -> Bool {
   every i in 0..@cells.size - lanes { i / lanes <= skyline[i % lanes] or @cells[i] < starts_span }
 }
 
 pub fn Strip.new(height: ScreenSide) -> Strip {
-  claim result.height() == height and result.has_no_marks()
+  claim result.height() == height and result.has_no_span_starts()
 
   Strip { cells: List.filled((height + 1) * lanes, 0), swept: 0 }
 }
 
-// Starts a span at the top of each column. A column that doesn't rise gets the mark again later.
+// Starts a span at the top of each column. A column that doesn't rise gets its start again later.
 pub inline fn Strip.start_spans(edit self, skyline: Levels, colors: Lanes) {
-  proved require @has_no_marks_over(skyline)
+  proved require @has_no_span_starts_over(skyline)
   proved require every k in 0..lanes { skyline[k] <= @height() and colors[k] <= 0xff_ffff }
 
   // Nothing under a column's skyline is drawn again.
@@ -74,43 +73,43 @@ pub inline fn Strip.start_spans(edit self, skyline: Levels, colors: Lanes) {
   }
 
   // The spans under it keep their colors, and the new one runs up from there.
-  claim @has_no_marks_over(skyline)
+  claim @has_no_span_starts_over(skyline)
   claim every k in 0..lanes {
     every level in 0..@height() {
       @span_color(level, k)
         == if level < skyline[k] { (old self).span_color(level, k) } else { Int(colors[k]) }
     }
   } by {
-    spans_after_mark(old self, self, k, skyline[k], colors[k], level)
+    spans_after_start(old self, self, k, skyline[k], colors[k], level)
   }
 
   simd.enable_gathers()
   spec before = @cells
-  var marks = colors, places = skyline
-  for k in 0..lanes { marks[k] |= starts_span }
+  var starts = colors, places = skyline
+  for k in 0..lanes { starts[k] |= starts_span }
   for k in 0..lanes { places[k] = skyline[k] *% lanes +% u32(k) }
 
   for k in 0..lanes {
     invariant every i in 0..@cells.size {
       @cells[i]
         == if i % lanes < k and i / lanes == skyline[i % lanes] {
-          marks[i % lanes]
+          starts[i % lanes]
         } else {
           before[i]
         }
     }
 
-    @cells[places[k]] = marks[k]
+    @cells[places[k]] = starts[k]
   }
 }
 
 // Writes each column's ground, from its floor up to its skyline, with backdrop under and over that.
 // The backdrop has a color for each level.
 pub inline fn Strip.sweep(edit self, floor: Levels, skyline: Levels, backdrop: [u32]) {
-  proved require @has_no_marks_over(skyline) and is_backdrop(backdrop, @height())
+  proved require @has_no_span_starts_over(skyline) and is_backdrop(backdrop, @height())
 
   // Each pixel is the color of its span or else backdrop, and nothing is left of an earlier frame.
-  claim @height() == old @height() and @floor == floor and @has_no_marks()
+  claim @height() == old @height() and @floor == floor and @has_no_span_starts()
   claim every k in 0..lanes {
     every level in 0..@height() {
       @pixel(level, k, backdrop) == (old self).swept_color(level, k, floor, skyline, backdrop)
@@ -120,9 +119,9 @@ pub inline fn Strip.sweep(edit self, floor: Levels, skyline: Levels, backdrop: [
   // No row is written twice.
   claim before Strip.put_row(_, row_level, _) { not Strip.put_row(level: row_level) called }
 
-  spec marked = self
+  spec unswept = self
 
-  // A column's last mark may be on its skyline, and mustn't be left for the next frame.
+  // A column's last span may start on its skyline, and that mustn't be left for the next frame.
   var end = u32(0)
   for k in 0..lanes { end = max(end, skyline[k]) }
   @swept = min(Int(end) + 1, backdrop.size)
@@ -130,15 +129,15 @@ pub inline fn Strip.sweep(edit self, floor: Levels, skyline: Levels, backdrop: [
 
   var ground = [u32(0); lanes]
   for level, behind in backdrop[..@swept] {
-    // Each column carries the color of its last mark up to the next.
+    // Each column carries the color of its last span start up to the next.
     invariant every k in 0..lanes {
-      ground[k] == marked.span_color(level - 1, k) and ground[k] < starts_span
+      ground[k] == unswept.span_color(level - 1, k) and ground[k] < starts_span
     }
 
-    invariant every i in level * lanes..@cells.size { @cells[i] == marked.cells[i] }
+    invariant every i in level * lanes..@cells.size { @cells[i] == unswept.cells[i] }
     invariant every i in 0..level * lanes {
       @cells[i] < starts_span
-        and @cells[i] == marked.swept_color(i / lanes, i % lanes, floor, skyline, backdrop)
+        and @cells[i] == unswept.swept_color(i / lanes, i % lanes, floor, skyline, backdrop)
     }
 
     var row = @row(level)
@@ -146,9 +145,9 @@ pub inline fn Strip.sweep(edit self, floor: Levels, skyline: Levels, backdrop: [
       ground[k] = if row[k] >= starts_span { row[k] ^ starts_span } else { ground[k] }
     }
 
-    // A mark in this row starts a new span.
+    // A new span may start in this row.
     prove every k in 0..lanes {
-      ground[k] == marked.span_color(level, k) and ground[k] < starts_span
+      ground[k] == unswept.span_color(level, k) and ground[k] < starts_span
     }
 
     for k in 0..lanes {
@@ -182,8 +181,11 @@ pub spec fn is_backdrop(colors: [u32], height: Int) -> Bool {
 
 // Writes out the backdrop up to a level, so that sprites can be drawn on it.
 pub inline fn Strip.extend(edit self, end: Size, backdrop: [u32]) {
-  proved require @has_no_marks() and is_backdrop(backdrop, @height())
-  claim @height() == old @height() and @floor == old @floor and @has_no_marks() and @swept >= end
+  proved require @has_no_span_starts() and is_backdrop(backdrop, @height())
+  claim @height() == old @height()
+    and @floor == old @floor
+    and @has_no_span_starts()
+    and @swept >= end
   claim every k in 0..lanes {
     every level in 0..@height() {
       @pixel(level, k, backdrop) == (old self).pixel(level, k, backdrop)
@@ -218,7 +220,7 @@ pub inline fn Strip.draw_sprite_row(edit self, level: Size, colors: Lanes, cover
   proved require every k in 0..lanes { colors[k] < starts_span }
   claim @floor == old @floor
     and @swept == old @swept
-    and (@has_no_marks() or not (old self).has_no_marks())
+    and (@has_no_span_starts() or not (old self).has_no_span_starts())
 
   // A sprite's pixel is drawn just where nothing nearer is, and every other pixel stays as it was.
   claim @cells.size == old @cells.size

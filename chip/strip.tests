@@ -34,7 +34,7 @@ test "ground that's taller than the screen fills the column until the next frame
   expect strip.column(0) == backdrop
 }
 
-test "no mark is left over for the next frame" {
+test "no span start is left over for the next frame" {
   var strip = Strip.new(5)
   strip.draw(0, [(2, 0xa), (2, 0xb)])
   strip.draw(1, [(4, 0xc)])

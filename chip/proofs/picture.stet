@@ -16,7 +16,7 @@ pub proof fn cover_is_nearer_ground(scene: Scene, column: Int, row: Int, ahead: 
   }
 }
 
-pub proof fn flag_marks_sprite(picture: Picture, drawn: Int, column: Int, row: Int) {
+pub proof fn flag_tells_signpost(picture: Picture, drawn: Int, column: Int, row: Int) {
   require picture.scene.is_consistent()
   claim (picture.pixel(drawn, column, row) < is_sprite)
     == (picture.front(drawn, column, row) is none)

@@ -1,6 +1,6 @@
 part of screen
 
-spec fn Spans.are_of(self, billboards: [Billboard]) -> Bool {
+spec fn StripRanges.are_of(self, billboards: [Billboard]) -> Bool {
   @firsts.size == @lasts.size
     and @firsts.size % block == 0
     and billboards.size <= @firsts.size
@@ -140,7 +140,7 @@ proof fn draws_billboard(
     }
   } by {
     cover_is_nearer_ground(scene, left + k, row, billboard.ahead)
-    flag_marks_sprite(picture, at, left + k, row)
+    flag_tells_signpost(picture, at, left + k, row)
   }
 
   unfold has_pixels(after, picture, number, at + 1)

@@ -230,11 +230,13 @@ proof fn adds_cover(
 
 // Says that each row of a strip under these levels is in a span of its own sample's color.
 pub spec fn has_spans(strip: Strip, scene: Scene, left: Int, levels: Levels) -> Bool {
-  strip.height() == scene.view.height and strip.has_no_marks_over(levels) and every k in 0..lanes {
-    every row in scene.floor(left + k)..Int(levels[k]) {
-      strip.span_color(row, k) == scene.color(left + k, scene.depth_shown(left + k, row))
+  strip.height() == scene.view.height
+    and strip.has_no_span_starts_over(levels)
+    and every k in 0..lanes {
+      every row in scene.floor(left + k)..Int(levels[k]) {
+        strip.span_color(row, k) == scene.color(left + k, scene.depth_shown(left + k, row))
+      }
     }
-  }
 }
 
 proof fn colors_step(
@@ -271,8 +273,8 @@ proof fn colors_step(
 proof fn adds_spans(
   scene: Scene,
   left: Int,
-  unmarked: Strip,
-  marked: Strip,
+  unstarted: Strip,
+  started: Strip,
   before: Levels,
   after: Levels,
   addresses: Lanes,
@@ -280,21 +282,21 @@ proof fn adds_spans(
   colors: Lanes,
 ) {
   require is_noted(scene, left, before, after, addresses, depth),
-    has_spans(unmarked, scene, left, before)
-  require marked.height() == unmarked.height(), marked.has_no_marks_over(before)
+    has_spans(unstarted, scene, left, before)
+  require started.height() == unstarted.height(), started.has_no_span_starts_over(before)
   require every k in 0..lanes {
     before[k] <= after[k] <= scene.view.height
       and (before[k] == after[k] or colors[k] == scene.color(left + k, depth))
   }
 
   require every k in 0..lanes {
-    every row in 0..marked.height() {
-      marked.span_color(row, k)
-        == if row < before[k] { unmarked.span_color(row, k) } else { Int(colors[k]) }
+    every row in 0..started.height() {
+      started.span_color(row, k)
+        == if row < before[k] { unstarted.span_color(row, k) } else { Int(colors[k]) }
     }
   }
 
-  claim has_spans(marked, scene, left, after)
+  claim has_spans(started, scene, left, after)
 
   prove every k in 0..lanes {
     every row in Int(before[k])..Int(after[k]) { scene.depth_shown(left + k, row) == depth }

@@ -1,6 +1,6 @@
 part of strip
 
-proof fn spans_after_mark(before: Strip, after: Strip, k: Int, top: Int, color: Int, level: Int) {
+proof fn spans_after_start(before: Strip, after: Strip, k: Int, top: Int, color: Int, level: Int) {
   require 0 <= k < lanes,
     0 <= top,
     0 <= color,
@@ -11,7 +11,7 @@ proof fn spans_after_mark(before: Strip, after: Strip, k: Int, top: Int, color: 
   decreases max(level + 1, 0)
   claim after.span_color(level, k) == if level < top { before.span_color(level, k) } else { color }
 
-  if level >= 0 { spans_after_mark(before, after, k, top, color, level - 1) }
+  if level >= 0 { spans_after_start(before, after, k, top, color, level - 1) }
 }
 
 pub spec fn Strip.takes_sprite(self, level: Int, k: Int, color: Int, cover: Int) -> Bool {
