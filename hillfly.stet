@@ -27,7 +27,7 @@ import ./chip/report {
 }
 import ./chip/scene { Scene, padding_is_empty, skips_the_difference }
 import ./chip/screen { Screen, reads_picture }
-import ./chip/signposts { Post, Posts }
+import ./chip/signposts as posting { Post, Posts }
 import ./chip/sprite
 import ./chip/trail as route
 import ./chip/view { Depth, View, cell, steps_per_cell }
@@ -42,7 +42,7 @@ pub type BadCamera = view.BadCamera
 pub type ScreenSide = view.ScreenSide
 pub type Sprite = sprite.Sprite
 pub type BadSprite = sprite.BadSprite
-pub type Signpost = signposts.Signpost
+pub type Signpost = posting.Signpost
 pub type Point = route.Point
 pub type Trail = route.Trail
 pub type BadTrail = route.BadTrail
@@ -234,10 +234,10 @@ pub fn Machine.draw(edit self, camera: Camera) -> Frame fails BadCamera {
       backdrop: before.air.backdrop(view),
     }
 
-    billboards = before.posts.project(view, before.specs.reach(), before.memory)
+    signposts = before.posts.project(view, before.specs.reach(), before.memory)
     marks = project_marks(before.laid, view, before.specs.reach(), before.memory)
-    picture = Picture { scene, posts: before.posts, billboards, laid: before.laid, marks }
-    are_all(billboards, :signpost)
+    picture = Picture { scene, posts: before.posts, signposts, laid: before.laid, marks }
+    are_all(signposts, :signpost)
       and are_all(marks, :mark)
       and has_pixels_of(result, picture)
       and reports_truly(result, picture)
@@ -253,12 +253,12 @@ pub fn Machine.draw(edit self, camera: Camera) -> Frame fails BadCamera {
 
   // The detail is chosen for the worst case before anything is drawn, so it's even across the
   // screen. The signposts that have cycles reserved are drawn with the terrain.
-  billboards = @posts.project(view, reach, @memory)
+  signposts = @posts.project(view, reach, @memory)
   marks = project_marks(@laid, view, reach, @memory)
   screen_cycles = cycles.for_screen(view.width, view.height)
-  demands = Demands { entries, exits, billboards }
+  demands = Demands { entries, exits, billboards: signposts }
   shares = demands.share_with(marks, @specs.cycle_budget - screen_cycles, @specs.view_distance)
-  (plan, certain) = (shares.plan, shares.signposts)
+  (plan, reserved_signposts) = (shares.plan, shares.signposts)
   backdrop = @air.backdrop(view)
   scene = Scene {
     view,
@@ -271,8 +271,8 @@ pub fn Machine.draw(edit self, camera: Camera) -> Frame fails BadCamera {
     backdrop,
   }
 
-  picture = Picture { scene, posts: @posts, billboards, laid: @laid, marks }
-  tally = @screen.draw(picture, certain)
+  picture = Picture { scene, posts: @posts, signposts, laid: @laid, marks }
+  tally = @screen.draw(picture, reserved_signposts)
   proof {
     padding_is_empty(scene, fan.exits.size)
     skips_the_difference(scene, @specs.view_distance, view.width)
@@ -282,24 +282,27 @@ pub fn Machine.draw(edit self, camera: Camera) -> Frame fails BadCamera {
 
   // The others get whatever the terrain turned out not to need, unless marks have reserved it.
   left = @specs.cycle_budget - terrain_cycles
-  (drawn, sprite_cycles) = affordable_billboards(billboards, left - shares.mark_cycles)
-  proof if drawn < certain { more_cost_more(billboards, drawn + 1, certain) }
-  @screen.add_billboards(picture, certain, drawn)
-  shown_signposts = @screen.shown(picture, drawn)
+  (drawn_signposts, signpost_cycles) = affordable_billboards(signposts, left - shares.mark_cycles)
+  proof if drawn_signposts < reserved_signposts {
+    more_cost_more(signposts, drawn_signposts + 1, reserved_signposts)
+  }
 
-  (marked, mark_cycles) = affordable_billboards(marks, left - sprite_cycles)
-  proof if marked < shares.marks { more_cost_more(marks, marked + 1, shares.marks) }
-  trail_pixels = @screen.add_marks(picture, drawn, marked)
+  @screen.add_signposts(picture, reserved_signposts, drawn_signposts)
+  shown_signposts = @screen.shown(picture, drawn_signposts)
+
+  (drawn_marks, mark_cycles) = affordable_billboards(marks, left - signpost_cycles)
+  proof if drawn_marks < shares.marks { more_cost_more(marks, drawn_marks + 1, shares.marks) }
+  trail_pixels = @screen.add_marks(picture, drawn_signposts, drawn_marks)
 
   spec drawn_picture = picture
   (pixels, tiles_loaded) =
     scan_and_load(@screen, backdrop, edit @loader, edit @memory, @land, view, @specs)
-  proof reads_picture(@screen, drawn_picture, drawn, marked, pixels)
+  proof reads_picture(@screen, drawn_picture, drawn_signposts, drawn_marks, pixels)
   finished = Frame {
     width: view.width,
     height: view.height,
     pixels,
-    cycles: terrain_cycles + sprite_cycles + mark_cycles,
+    cycles: terrain_cycles + signpost_cycles + mark_cycles,
     terrain_pixels: tally.terrain_pixels,
     trail_pixels,
     tiles_loaded,
@@ -308,26 +311,27 @@ pub fn Machine.draw(edit self, camera: Camera) -> Frame fails BadCamera {
       full_detail_distance: plan.sharp,
       skipped_samples: Plan.new(entries, exits, @specs.view_distance).samples - plan.samples,
       coarse_pixels: tally.coarse_pixels,
-      dropped_signposts: billboards[drawn..].map(billboard => billboard.index),
-      dropped_marks: marks.size - marked,
+      dropped_signposts: signposts[drawn_signposts..].map(billboard => billboard.index),
+      dropped_marks: marks.size - drawn_marks,
     },
   }
 
   proof {
     spec available = @specs.cycle_budget - screen_cycles
-    spec remaining = available - cycles_for(billboards[..certain])
-    none_later_may_reserve(demands, certain, plan.sharp, available)
+    spec remaining = available - cycles_for(signposts[..reserved_signposts])
+    none_later_may_reserve(demands, reserved_signposts, plan.sharp, available)
     none_later_may_reserve(
       Demands { entries, exits, billboards: marks },
       shares.marks,
       plan.sharp,
       remaining,
     )
-    more_cost_more(billboards, certain, drawn)
+    more_cost_more(signposts, reserved_signposts, drawn_signposts)
   }
 
   prove is_shared(
-    finished, drawn_picture, @specs.cycle_budget, @specs.view_distance, certain, shares.marks,
+    finished, drawn_picture, @specs.cycle_budget, @specs.view_distance, reserved_signposts,
+    shares.marks,
   )
   prove gives_up_no_more(finished, drawn_picture, @specs.cycle_budget, @specs.view_distance)
   prove keeps_the_foreground(finished, drawn_picture, @specs.cycle_budget)

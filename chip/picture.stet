@@ -11,12 +11,12 @@ import ./signposts { Posts }
 import ./strip { is_sprite, is_trail }
 import ./view { depth_step }
 
-// `billboards` has the signposts that are in view, nearest first, and `marks` has the same for the
+// `signposts` has the signposts that are in view, nearest first, and `marks` has the same for the
 // marks that are laid along the trails.
 pub data Picture {
   scene: Scene,
   posts: read Posts,
-  billboards: [Billboard],
+  signposts: [Billboard],
   laid: [Mark],
   marks: [Billboard],
 }
@@ -26,42 +26,48 @@ pub spec fn is_ground_within(scene: Scene, column: Int, row: Int, ahead: Int) ->
   scene.is_ground(column, row) and scene.depth_shown(column, row) * depth_step <= ahead
 }
 
-// A billboard's color at a pixel, with the `is_sprite` flag, or 0 if it has none there.
-pub spec fn Picture.sprite_color(self, at: Int, column: Int, row: Int) -> Int {
-  billboard = @billboards.get(at) else return 0
-  sprite = @posts.sprite_at(billboard.index) else return 0
-  billboard.color(sprite, @scene.air, @scene.view.height, column, row)
+// A signpost's color at a pixel, with the `is_sprite` flag, or 0 if it has none there.
+pub spec fn Picture.signpost_color(self, at: Int, column: Int, row: Int) -> Int {
+  signpost = @signposts.get(at) else return 0
+  sprite = @posts.sprite_at(signpost.index) else return 0
+  signpost.color(sprite, @scene.air, @scene.view.height, column, row)
 }
 
 // Nearer ground hides a signpost, and no other ground does.
-pub spec fn Picture.is_unhidden(self, at: Int, column: Int, row: Int) -> Bool {
-  @billboards.get(at) is some(billboard)
-    and @sprite_color(at, column, row) != 0
-    and not is_ground_within(@scene, column, row, billboard.ahead)
+pub spec fn Picture.is_signpost_unhidden(self, at: Int, column: Int, row: Int) -> Bool {
+  @signposts.get(at) is some(signpost)
+    and @signpost_color(at, column, row) != 0
+    and not is_ground_within(@scene, column, row, signpost.ahead)
 }
 
-// The first billboard that's unhidden at a pixel, of those that are drawn.
-pub spec fn Picture.front(self, drawn: Int, column: Int, row: Int) -> Int? {
+// The first signpost that's unhidden at a pixel, of those that are drawn.
+pub spec fn Picture.front_signpost(self, drawn_signposts: Int, column: Int, row: Int) -> Int? {
   opaque
 
-  claim if result is some(at) { 0 <= at < drawn and @is_unhidden(at, column, row) }
+  claim if result is some(at) {
+    0 <= at < drawn_signposts and @is_signpost_unhidden(at, column, row)
+  }
 
-  if drawn <= 0 { return none }
-  @front(drawn - 1, column, row)
-    else (if @is_unhidden(drawn - 1, column, row) { drawn - 1 } else { none })
+  if drawn_signposts <= 0 { return none }
+  @front_signpost(drawn_signposts - 1, column, row)
+    else (if @is_signpost_unhidden(drawn_signposts - 1, column, row) {
+      drawn_signposts - 1
+    } else {
+      none
+    })
 }
 
-// A pixel, once this many billboards are drawn. A signpost's has the `is_sprite` flag.
-pub spec fn Picture.pixel(self, drawn: Int, column: Int, row: Int) -> Int {
+// A pixel, once this many signposts are drawn. A signpost's has the `is_sprite` flag.
+pub spec fn Picture.pixel_with_signposts(self, drawn_signposts: Int, column: Int, row: Int) -> Int {
   opaque
-  if @front(drawn, column, row) is some(at) {
-    @sprite_color(at, column, row)
+  if @front_signpost(drawn_signposts, column, row) is some(at) {
+    @signpost_color(at, column, row)
   } else {
     @scene.pixel(column, row)
   }
 }
 
-// Says that a billboard, if it's drawn, is in front at some pixel of these columns.
+// Says that a signpost, if it's drawn, is in front at some pixel of these columns.
 pub spec fn Picture.shows(self, at: Int, left: Int, end: Int) -> Bool {
   opaque
   any column in left..end {
@@ -70,15 +76,15 @@ pub spec fn Picture.shows(self, at: Int, left: Int, end: Int) -> Bool {
 }
 
 pub spec fn Picture.is_in_front(self, at: Int, column: Int, row: Int) -> Bool {
-  @is_unhidden(at, column, row) and @front(at, column, row) is none
+  @is_signpost_unhidden(at, column, row) and @front_signpost(at, column, row) is none
 }
 
 // The caller's indexes of those that show, nearest first.
-pub spec fn Picture.shown(self, drawn: Int) -> [Size] {
-  if not (0 < drawn <= @billboards.size) { return [] }
-  nearer = @shown(drawn - 1)
-  if @shows(drawn - 1, 0, @scene.view.width) {
-    nearer + [@billboards[drawn - 1].index]
+pub spec fn Picture.shown(self, drawn_signposts: Int) -> [Size] {
+  if not (0 < drawn_signposts <= @signposts.size) { return [] }
+  nearer = @shown(drawn_signposts - 1)
+  if @shows(drawn_signposts - 1, 0, @scene.view.width) {
+    nearer + [@signposts[drawn_signposts - 1].index]
   } else {
     nearer
   }
@@ -92,14 +98,14 @@ pub spec fn Picture.is_mark_unhidden(self, at: Int, column: Int, row: Int) -> Bo
 }
 
 // The first mark that's unhidden at a pixel, of those that are drawn.
-pub spec fn Picture.front_mark(self, marked: Int, column: Int, row: Int) -> Int? {
+pub spec fn Picture.front_mark(self, drawn_marks: Int, column: Int, row: Int) -> Int? {
   opaque
 
-  claim if result is some(at) { 0 <= at < marked and @is_mark_unhidden(at, column, row) }
+  claim if result is some(at) { 0 <= at < drawn_marks and @is_mark_unhidden(at, column, row) }
 
-  if marked <= 0 { return none }
-  @front_mark(marked - 1, column, row)
-    else (if @is_mark_unhidden(marked - 1, column, row) { marked - 1 } else { none })
+  if drawn_marks <= 0 { return none }
+  @front_mark(drawn_marks - 1, column, row)
+    else (if @is_mark_unhidden(drawn_marks - 1, column, row) { drawn_marks - 1 } else { none })
 }
 
 // A mark's color in the haze, with both flags.
@@ -110,38 +116,66 @@ pub spec fn Picture.mark_color(self, at: Int) -> Int {
 }
 
 // A pixel, once this many signposts and marks are drawn. Any signpost is in front of any mark.
-pub spec fn Picture.marked_pixel(self, drawn: Int, marked: Int, column: Int, row: Int) -> Int {
+pub spec fn Picture.pixel_with_marks(
+  self,
+  drawn_signposts: Int,
+  drawn_marks: Int,
+  column: Int,
+  row: Int,
+) -> Int {
   opaque
-  if @front(drawn, column, row) is none and @front_mark(marked, column, row) is some(at) {
+  if @front_signpost(drawn_signposts, column, row) is none
+      and @front_mark(drawn_marks, column, row) is some(at) {
     @mark_color(at)
   } else {
-    @pixel(drawn, column, row)
+    @pixel_with_signposts(drawn_signposts, column, row)
   }
 }
 
-pub spec fn Picture.shows_trail(self, drawn: Int, marked: Int, column: Int, row: Int) -> Bool {
-  @front(drawn, column, row) is none and @front_mark(marked, column, row) is not none
+pub spec fn Picture.shows_trail(
+  self,
+  drawn_signposts: Int,
+  drawn_marks: Int,
+  column: Int,
+  row: Int,
+) -> Bool {
+  @front_signpost(drawn_signposts, column, row) is none
+    and @front_mark(drawn_marks, column, row) is not none
 }
 
 // How many of a column's rows, up to this one, show a trail.
-pub spec fn Picture.trail_rows(self, drawn: Int, marked: Int, column: Int, end: Int) -> Int {
+pub spec fn Picture.trail_rows(
+  self,
+  drawn_signposts: Int,
+  drawn_marks: Int,
+  column: Int,
+  end: Int,
+) -> Int {
   opaque
   if end <= 0 { return 0 }
-  @trail_rows(drawn, marked, column, end - 1) + Int(@shows_trail(drawn, marked, column, end - 1))
+  @trail_rows(drawn_signposts, drawn_marks, column, end - 1)
+    + Int(@shows_trail(drawn_signposts, drawn_marks, column, end - 1))
 }
 
 // The total for the columns from `left` up to `end`.
-pub spec fn Picture.trail_pixels(self, drawn: Int, marked: Int, left: Int, end: Int) -> Int {
-  range_list(left, end).sum(column => @trail_rows(drawn, marked, column, @scene.view.height))
+pub spec fn Picture.trail_pixels(
+  self,
+  drawn_signposts: Int,
+  drawn_marks: Int,
+  left: Int,
+  end: Int,
+) -> Int {
+  range_list(left, end)
+    .sum(column => @trail_rows(drawn_signposts, drawn_marks, column, @scene.view.height))
 }
 
 // Says that these are the picture's pixels, row by row from the top left.
-pub spec fn Picture.is_in(self, pixels: [Color], drawn: Int, marked: Int) -> Bool {
+pub spec fn Picture.is_in(self, pixels: [Color], drawn_signposts: Int, drawn_marks: Int) -> Bool {
   (width, height) = (@scene.view.width, @scene.view.height)
   every x in 0..width {
     every y in 0..height {
       pixels.get(y * width + x) is some(color)
-        and color == @marked_pixel(drawn, marked, x, height - 1 - y) % 0x100_0000
+        and color == @pixel_with_marks(drawn_signposts, drawn_marks, x, height - 1 - y) % 0x100_0000
     }
   }
 }

@@ -14,7 +14,7 @@ import ./march { Tally, march }
 import ./memory { row_of_points }
 import ./picture {
   Picture, cover_is_nearer_ground, crosses, flag_tells_signpost, flags_tell_layer, skips_marks,
-  shows_in_either, skips_billboards,
+  shows_in_either, skips_signposts,
 }
 import ./scene { takes_no_more }
 import ./skyline { has_bit, lowest_bit }
@@ -27,7 +27,7 @@ import ./view { Depth, ScreenSide, View, depth_step }
 type Panel {
   strip: Strip,
   tally: Tally = Tally {},
-  crossing: List<Size> = [],
+  crossing_signposts: List<Size> = [],
   crossing_marks: List<Size> = [],
   depths: List<Depth> = [],
   covers: List<Levels> = [],
@@ -58,32 +58,42 @@ pub fn Screen.new(width: ScreenSide, height: ScreenSide) -> Screen {
   }
 }
 
-// Says that the screen has a picture, with this many of its billboards.
-pub spec fn Screen.has(self, picture: Picture, drawn: Int) -> Bool {
+// Says that the screen has a picture, with this many of its signposts.
+pub spec fn Screen.holds_signposts(self, picture: Picture, drawn_signposts: Int) -> Bool {
   @is_for(picture.scene.view)
-    and every number, panel in @panels { panel.has(picture, number, drawn) }
+    and every number, panel in @panels { panel.holds_signposts(picture, number, drawn_signposts) }
 }
 
 // Says the same once this many of its marks are drawn too.
-pub spec fn Screen.has_all(self, picture: Picture, drawn: Int, marked: Int) -> Bool {
-  @is_for(picture.scene.view)
-    and every number, panel in @panels { has_marks(panel.strip, picture, number, drawn, marked) }
+pub spec fn Screen.holds_signposts_and_marks(
+  self,
+  picture: Picture,
+  drawn_signposts: Int,
+  drawn_marks: Int,
+) -> Bool {
+  @is_for(picture.scene.view) and every number, panel in @panels {
+    has_pixels_with_marks(panel.strip, picture, number, drawn_signposts, drawn_marks)
+  }
 }
 
-// Draws the terrain, and the first `certain` billboards. The others can be added afterward.
-pub fn Screen.draw(edit self, picture: Picture, certain: Size) -> Tally {
+// Draws the terrain, and the signposts that have cycles reserved. The others can be added
+// afterward.
+pub fn Screen.draw(edit self, picture: Picture, reserved_signposts: Size) -> Tally {
   spec fan = picture.scene.fan
   spec sharp = picture.scene.sharp
   proved require picture.scene.is_consistent() and @is_for(picture.scene.view)
-  proved require are_nearest_first(picture.billboards) and certain <= picture.billboards.size
-  claim @has(picture, certain) and result.is_of(picture.scene, 0, fan.exits.size)
+  proved require are_nearest_first(picture.signposts)
+    and reserved_signposts <= picture.signposts.size
+  claim @holds_signposts(picture, reserved_signposts)
+    and result.is_of(picture.scene, 0, fan.exits.size)
 
   // The march takes no more samples than its plan.
   claim result.samples <= planned_samples(fan.entries, fan.exits, sharp) by {
     takes_no_more(picture.scene, fan.exits.size)
   }
 
-  (ranges, mark_ranges) = (StripRanges.of(picture.billboards), StripRanges.of(picture.marks))
+  (signpost_ranges, mark_ranges) =
+    (StripRanges.of(picture.signposts), StripRanges.of(picture.marks))
   @panels.parallel_each((number, edit panel) => {
     invariant @panels.size == (@width + lanes - 1) / lanes
     invariant every each in @panels {
@@ -91,12 +101,12 @@ pub fn Screen.draw(edit self, picture: Picture, certain: Size) -> Tally {
     }
 
     invariant every i in 0..number {
-      @panels[i].has(picture, i, certain)
+      @panels[i].holds_signposts(picture, i, reserved_signposts)
         and @panels[i].tally.is_of(picture.scene, i * lanes, (i + 1) * lanes)
     }
 
-    panel.draw_terrain(picture, number, ranges, mark_ranges)
-    panel.draw_billboards(picture, number, 0, certain)
+    panel.draw_terrain(picture, number, signpost_ranges, mark_ranges)
+    panel.draw_signposts(picture, number, 0, reserved_signposts)
   })
 
   var total = Tally {}
@@ -111,49 +121,58 @@ pub fn Screen.draw(edit self, picture: Picture, certain: Size) -> Tally {
   total
 }
 
-// Draws the billboards from `first` up to `end`.
-pub fn Screen.add_billboards(edit self, picture: Picture, first: Size, end: Size) {
+// Draws the signposts from `first` up to `end`.
+pub fn Screen.add_signposts(edit self, picture: Picture, first: Size, end: Size) {
   proved require picture.scene.is_consistent()
-    and @has(picture, first)
-    and first <= end <= picture.billboards.size
-  claim @has(picture, end)
+    and @holds_signposts(picture, first)
+    and first <= end <= picture.signposts.size
+  claim @holds_signposts(picture, end)
 
   if first == end { return }
   @panels.parallel_each((number, edit panel) => {
     invariant every i, each in @panels {
-      each.has(picture, i, if i < number { end } else { first })
+      each.holds_signposts(picture, i, if i < number { end } else { first })
     }
 
-    panel.draw_billboards(picture, number, first, end)
+    panel.draw_signposts(picture, number, first, end)
   })
 }
 
 // Draws the first marks, and returns how many pixels show them. The signposts are all drawn by now,
 // which keeps them in front.
-pub fn Screen.add_marks(edit self, picture: Picture, drawn: Size, marked: Size) -> Size {
-  proved require picture.scene.is_consistent() and @has(picture, drawn)
-  claim @has_all(picture, drawn, marked)
-  claim result == picture.trail_pixels(drawn, marked, 0, @width)
+pub fn Screen.add_marks(
+  edit self,
+  picture: Picture,
+  drawn_signposts: Size,
+  drawn_marks: Size,
+) -> Size {
+  proved require picture.scene.is_consistent() and @holds_signposts(picture, drawn_signposts)
+  claim @holds_signposts_and_marks(picture, drawn_signposts, drawn_marks)
+  claim result == picture.trail_pixels(drawn_signposts, drawn_marks, 0, @width)
 
-  if marked == 0 {
-    prove every number, panel in @panels { has_marks(panel.strip, picture, number, drawn, 0) } by {
-      starts_unmarked(panel, picture, number, drawn)
+  if drawn_marks == 0 {
+    prove every number, panel in @panels {
+      has_pixels_with_marks(panel.strip, picture, number, drawn_signposts, 0)
+    } by {
+      starts_without_marks(panel, picture, number, drawn_signposts)
     }
 
-    prove every column in 0..@width { picture.trail_rows(drawn, 0, column, @height) == 0 }
+    prove every column in 0..@width { picture.trail_rows(drawn_signposts, 0, column, @height) == 0 }
 
     return 0
   }
 
   @panels.parallel_each((number, edit panel) => {
-    invariant every i in 0..number { @panels[i].has_trails(picture, i, drawn, marked) }
+    invariant every i in 0..number {
+      @panels[i].holds_and_counts_marks(picture, i, drawn_signposts, drawn_marks)
+    }
 
-    panel.draw_marks(picture, number, drawn, marked)
+    panel.draw_marks(picture, number, drawn_signposts, drawn_marks)
   })
 
   var total = 0
   for column in 0..@width {
-    invariant total == picture.trail_pixels(drawn, marked, 0, column)
+    invariant total == picture.trail_pixels(drawn_signposts, drawn_marks, 0, column)
 
     total += @panels[column / lanes].trail_rows[column % lanes]
   }
@@ -180,29 +199,29 @@ fn Panel.draw_terrain(
   edit self,
   picture: Picture,
   number: Size,
-  ranges: StripRanges,
+  signpost_ranges: StripRanges,
   mark_ranges: StripRanges,
 ) {
   proved require picture.scene.is_consistent()
-    and are_nearest_first(picture.billboards)
-    and ranges.are_of(picture.billboards)
+    and are_nearest_first(picture.signposts)
+    and signpost_ranges.are_of(picture.signposts)
     and mark_ranges.are_of(picture.marks)
   proved require @strip.height() == picture.scene.view.height and @strip.has_no_span_starts()
   claim @strip.height() == picture.scene.view.height and @strip.has_no_span_starts()
-  claim @has(picture, number, 0)
+  claim @holds_signposts(picture, number, 0)
     and @tally.is_of(picture.scene, number * lanes, (number + 1) * lanes)
 
-  find_crossing(picture.billboards, u8(number), ranges, edit @crossing)
+  find_crossing(picture.signposts, u8(number), signpost_ranges, edit @crossing_signposts)
   find_crossing(picture.marks, u8(number), mark_ranges, edit @crossing_marks)
   @depths.clear()
   @covers.clear()
   @shown.clear()
-  for i, at in @crossing {
+  for i, at in @crossing_signposts {
     invariant @depths.size == i and every j in 0..i {
-      @depths[j] == picture.billboards[@crossing[j]].ahead / depth_step
+      @depths[j] == picture.signposts[@crossing_signposts[j]].ahead / depth_step
     }
 
-    @depths.push(picture.billboards[at].depth())
+    @depths.push(picture.signposts[at].depth())
   }
 
   // Many marks may share a depth, and they need only one cover.
@@ -213,7 +232,9 @@ fn Panel.draw_terrain(
 
   if not @crossing_marks.is_empty() { @depths.sort() }
   @tally = march(picture.scene, number, @depths, edit @covers, edit @strip)
-  prove has_pixels(@strip, picture, number, 0) by { has_terrain(@strip, picture, number) }
+  prove has_pixels_with_signposts(@strip, picture, number, 0) by {
+    has_terrain(@strip, picture, number)
+  }
 }
 
 // Returns where a depth is in a list, looking on from an earlier position.
@@ -256,63 +277,73 @@ simd fn find_crossing(
   }
 }
 
-// Draws those of the billboards from `first` up to `end` that cross this panel.
-simd fn Panel.draw_billboards(edit self, picture: Picture, number: Size, first: Size, end: Size) {
+// Draws those of the signposts from `first` up to `end` that cross this panel.
+simd fn Panel.draw_signposts(edit self, picture: Picture, number: Size, first: Size, end: Size) {
   proved require picture.scene.is_consistent()
-    and @has(picture, number, first)
-    and first <= end <= picture.billboards.size
+    and @holds_signposts(picture, number, first)
+    and first <= end <= picture.signposts.size
   proved require @strip.height() == picture.scene.view.height and @strip.has_no_span_starts()
   claim @strip.height() == picture.scene.view.height
     and @strip.has_no_span_starts()
     and @tally == old @tally
-  claim @has(picture, number, end)
+  claim @holds_signposts(picture, number, end)
 
   simd.enable_gathers()
-  spec var drawn = first
+  spec var drawn_signposts = first
   var stop = 0
-  for i, at in @crossing {
-    invariant first <= drawn <= end
-      and has_pixels(@strip, picture, number, drawn)
-      and are_shown(@shown, picture, number, drawn)
-    invariant every j in 0..@crossing.size {
-      if first <= @crossing[j] < end { (@crossing[j] < drawn) == (j < i) }
+  for i, at in @crossing_signposts {
+    invariant first <= drawn_signposts <= end
+      and has_pixels_with_signposts(@strip, picture, number, drawn_signposts)
+      and are_shown(@shown, picture, number, drawn_signposts)
+    invariant every j in 0..@crossing_signposts.size {
+      if first <= @crossing_signposts[j] < end {
+        (@crossing_signposts[j] < drawn_signposts) == (j < i)
+      }
     }
 
     if not (first <= at < end) { continue }
-    proof skips_others(@strip, @shown, picture, number, drawn, at)
+    proof skips_other_signposts(@strip, @shown, picture, number, drawn_signposts, at)
     spec (before, shown_before) = (@strip, @shown)
-    (billboard, scene) = (picture.billboards[at], picture.scene)
+    (billboard, scene) = (picture.signposts[at], picture.scene)
     sprite = picture.posts.sprite(billboard.index)
     stop = find_depth(@depths, billboard.depth(), stop)
     shows = billboard.draw(sprite, scene.air, scene.backdrop, @covers[stop], number, edit @strip)
-    proof draws_billboard(before, @strip, picture, number, at, sprite, @covers[stop], shows)
+    proof draws_signpost(before, @strip, picture, number, at, sprite, @covers[stop], shows)
     if shows { @shown.push(at) }
-    spec drawn = at + 1
+    spec drawn_signposts = at + 1
   }
 
-  proof skips_others(@strip, @shown, picture, number, drawn, end)
+  proof skips_other_signposts(@strip, @shown, picture, number, drawn_signposts, end)
 }
 
 // Draws those of the first marks that cross this panel.
-simd fn Panel.draw_marks(edit self, picture: Picture, number: Size, _drawn: Size, marked: Size) {
-  proved require picture.scene.is_consistent() and @has(picture, number, _drawn)
+simd fn Panel.draw_marks(
+  edit self,
+  picture: Picture,
+  number: Size,
+  _drawn_signposts: Size,
+  drawn_marks: Size,
+) {
+  proved require picture.scene.is_consistent()
+    and @holds_signposts(picture, number, _drawn_signposts)
   proved require @strip.height() == picture.scene.view.height and @strip.has_no_span_starts()
   claim @strip.height() == picture.scene.view.height and @strip.has_no_span_starts()
-  claim @has_trails(picture, number, _drawn, marked)
+  claim @holds_and_counts_marks(picture, number, _drawn_signposts, drawn_marks)
 
   // Before any mark is drawn, the strip has just the terrain and the signposts.
-  proof starts_unmarked(self, picture, number, _drawn)
+  proof starts_without_marks(self, picture, number, _drawn_signposts)
   spec var done = 0
   var stop = 0
   for i, at in @crossing_marks {
     // The strip has every mark before `done`.
-    invariant 0 <= done <= marked and has_marks(@strip, picture, number, _drawn, done)
+    invariant 0 <= done <= drawn_marks
+      and has_pixels_with_marks(@strip, picture, number, _drawn_signposts, done)
 
     // Those are the ones that the loop has passed.
     invariant every j in 0..@crossing_marks.size { (@crossing_marks[j] < done) == (j < i) }
 
-    if at >= marked { break }
-    proof skips_other_marks(@strip, picture, number, _drawn, done, at)
+    if at >= drawn_marks { break }
+    proof skips_other_marks(@strip, picture, number, _drawn_signposts, done, at)
     spec before = @strip
     (mark, scene) = (picture.marks[at], picture.scene)
     (haze, color) = (scene.air.haze_at(mark.depth()), picture.laid[mark.index].color)
@@ -320,47 +351,55 @@ simd fn Panel.draw_marks(edit self, picture: Picture, number: Size, _drawn: Size
     stop = find_depth(@depths, mark.depth(), stop)
     flagged = haze.mix(color) + is_sprite + is_trail
     mark.fill(flagged, scene.backdrop, @covers[stop], number, edit @strip)
-    proof draws_mark(before, @strip, picture, number, _drawn, at, @covers[stop])
+    proof draws_mark(before, @strip, picture, number, _drawn_signposts, at, @covers[stop])
     spec done = at + 1
   }
 
-  proof skips_other_marks(@strip, picture, number, _drawn, done, marked)
+  proof skips_other_marks(@strip, picture, number, _drawn_signposts, done, drawn_marks)
   @trail_rows = @strip.count_trail_rows(picture.scene.backdrop)
   prove every k in 0..lanes {
-    @trail_rows[k]
-      == picture.trail_rows(_drawn, marked, number * lanes + k, picture.scene.view.height)
+    @trail_rows[k] == picture.trail_rows(
+      _drawn_signposts,
+      drawn_marks,
+      number * lanes + k,
+      picture.scene.view.height,
+    )
   } by {
-    counts_trail(@strip, picture, number, _drawn, marked, k, picture.scene.view.height)
+    counts_trail(
+      @strip, picture, number, _drawn_signposts, drawn_marks, k, picture.scene.view.height,
+    )
   }
 }
 
-// Returns the caller's index of each billboard that has a pixel in the picture.
-pub fn Screen.shown(self, picture: Picture, drawn: Size) -> List<Size> {
-  proved require @has(picture, drawn)
-    and drawn <= picture.billboards.size
-    and are_on_screen(picture.billboards, @width)
-  claim result == picture.shown(drawn)
+// Returns the caller's index of each signpost that has a pixel in the picture.
+pub fn Screen.shown(self, picture: Picture, drawn_signposts: Size) -> List<Size> {
+  proved require @holds_signposts(picture, drawn_signposts)
+    and drawn_signposts <= picture.signposts.size
+    and are_on_screen(picture.signposts, @width)
+  claim result == picture.shown(drawn_signposts)
 
-  var shows = List.filled(drawn, false), indexes = List<Size>()
+  var shows = List.filled(drawn_signposts, false), indexes = List<Size>()
   for number, panel in @panels {
     for i, found in panel.shown {
-      invariant every at in 0..drawn {
+      invariant every at in 0..drawn_signposts {
         shows[at] == (picture.shows(at, 0, number * lanes) or panel.shown[..i].has(at))
       }
 
       shows[found] = true
     }
 
-    // A billboard shows so far if it shows in the earlier strips or in this one.
-    prove every at in 0..drawn { shows[at] == picture.shows(at, 0, (number + 1) * lanes) } by {
+    // A signpost shows so far if it shows in the earlier strips or in this one.
+    prove every at in 0..drawn_signposts {
+      shows[at] == picture.shows(at, 0, (number + 1) * lanes)
+    } by {
       shows_in_either(picture, at, number * lanes, (number + 1) * lanes)
     }
   }
 
-  for at in 0..drawn {
+  for at in 0..drawn_signposts {
     invariant indexes == picture.shown(at)
 
-    if shows[at] { indexes.push(picture.billboards[at].index) }
+    if shows[at] { indexes.push(picture.signposts[at].index) }
   }
 
   indexes

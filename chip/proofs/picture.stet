@@ -16,10 +16,10 @@ pub proof fn cover_is_nearer_ground(scene: Scene, column: Int, row: Int, ahead: 
   }
 }
 
-pub proof fn flag_tells_signpost(picture: Picture, drawn: Int, column: Int, row: Int) {
+pub proof fn flag_tells_signpost(picture: Picture, drawn_signposts: Int, column: Int, row: Int) {
   require picture.scene.is_consistent()
-  claim (picture.pixel(drawn, column, row) < is_sprite)
-    == (picture.front(drawn, column, row) is none)
+  claim (picture.pixel_with_signposts(drawn_signposts, column, row) < is_sprite)
+    == (picture.front_signpost(drawn_signposts, column, row) is none)
 }
 
 pub spec fn crosses(billboards: [Billboard], at: Int, strip_number: Int) -> Bool {
@@ -27,8 +27,8 @@ pub spec fn crosses(billboards: [Billboard], at: Int, strip_number: Int) -> Bool
     and billboard.across.first / lanes <= strip_number <= (billboard.across.end - 1) / lanes
 }
 
-// Billboards that don't cross a strip change nothing in it.
-pub proof fn skips_billboards(
+// Signposts that don't cross a strip change nothing in it.
+pub proof fn skips_signposts(
   picture: Picture,
   from: Int,
   to: Int,
@@ -39,14 +39,12 @@ pub proof fn skips_billboards(
   require 0 <= from <= to,
     0 <= k < lanes,
     0 <= strip_number,
-    every at in from..to { not crosses(picture.billboards, at, strip_number) }
+    every at in from..to { not crosses(picture.signposts, at, strip_number) }
   decreases to - from
-  claim picture.pixel(to, strip_number * lanes + k, row)
-    == picture.pixel(from, strip_number * lanes + k, row)
+  claim picture.pixel_with_signposts(to, strip_number * lanes + k, row)
+    == picture.pixel_with_signposts(from, strip_number * lanes + k, row)
 
-  if from < to {
-    skips_billboards(picture, from, to - 1, strip_number, k, row)
-  }
+  if from < to { skips_signposts(picture, from, to - 1, strip_number, k, row) }
 }
 
 pub proof fn shows_in_either(picture: Picture, at: Int, middle: Int, end: Int) {
@@ -56,14 +54,21 @@ pub proof fn shows_in_either(picture: Picture, at: Int, middle: Int, end: Int) {
 }
 
 // The flags say whether a pixel shows a mark, a signpost or neither.
-pub proof fn flags_tell_layer(picture: Picture, drawn: Int, marked: Int, column: Int, row: Int) {
+pub proof fn flags_tell_layer(
+  picture: Picture,
+  drawn_signposts: Int,
+  drawn_marks: Int,
+  column: Int,
+  row: Int,
+) {
   require picture.scene.is_consistent()
 
-  spec pixel = picture.marked_pixel(drawn, marked, column, row)
-  claim (pixel >= is_sprite + is_trail) == picture.shows_trail(drawn, marked, column, row)
+  spec pixel = picture.pixel_with_marks(drawn_signposts, drawn_marks, column, row)
+  claim (pixel >= is_sprite + is_trail)
+    == picture.shows_trail(drawn_signposts, drawn_marks, column, row)
   claim (pixel < is_sprite)
-    == (picture.front(drawn, column, row) is none
-      and picture.front_mark(marked, column, row) is none)
+    == (picture.front_signpost(drawn_signposts, column, row) is none
+      and picture.front_mark(drawn_marks, column, row) is none)
 }
 
 // Marks that don't cross a strip change nothing in it.

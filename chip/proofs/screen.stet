@@ -27,30 +27,37 @@ spec fn are_crossing(crossing: [Size], billboards: [Billboard], number: Int, end
     }
 }
 
-spec fn has_pixels(strip: Strip, picture: Picture, number: Int, drawn: Int) -> Bool {
+spec fn has_pixels_with_signposts(
+  strip: Strip,
+  picture: Picture,
+  number: Int,
+  drawn_signposts: Int,
+) -> Bool {
   opaque
   every k in 0..lanes {
     every row in 0..picture.scene.view.height {
-      strip.pixel(row, k, picture.scene.backdrop) == picture.pixel(drawn, number * lanes + k, row)
+      strip.pixel(row, k, picture.scene.backdrop)
+        == picture.pixel_with_signposts(drawn_signposts, number * lanes + k, row)
     }
   }
 }
 
-spec fn are_shown(shown: [Size], picture: Picture, number: Int, drawn: Int) -> Bool {
+spec fn are_shown(shown: [Size], picture: Picture, number: Int, drawn_signposts: Int) -> Bool {
   every at: Size {
-    shown.has(at) == (at < drawn and picture.shows(at, number * lanes, (number + 1) * lanes))
+    shown.has(at)
+      == (at < drawn_signposts and picture.shows(at, number * lanes, (number + 1) * lanes))
   }
 }
 
-spec fn Panel.has(self, picture: Picture, number: Int, drawn: Int) -> Bool {
+spec fn Panel.holds_signposts(self, picture: Picture, number: Int, drawn_signposts: Int) -> Bool {
   opaque
-  are_crossing(@crossing, picture.billboards, number, picture.billboards.size)
+  are_crossing(@crossing_signposts, picture.signposts, number, picture.signposts.size)
     and are_crossing(@crossing_marks, picture.marks, number, picture.marks.size)
     and @covers.size == @depths.size
     and picture.scene.are_covers(@covers, number * lanes, @depths)
     and (every k in 0..lanes { @strip.floor[k] == picture.scene.floor(number * lanes + k) })
-    and has_pixels(@strip, picture, number, drawn)
-    and are_shown(@shown, picture, number, drawn)
+    and has_pixels_with_signposts(@strip, picture, number, drawn_signposts)
+    and are_shown(@shown, picture, number, drawn_signposts)
 }
 
 proof fn has_terrain(strip: Strip, picture: Picture, number: Int) {
@@ -60,10 +67,10 @@ proof fn has_terrain(strip: Strip, picture: Picture, number: Int) {
     }
   }
 
-  claim has_pixels(strip, picture, number, 0)
+  claim has_pixels_with_signposts(strip, picture, number, 0)
 }
 
-proof fn skips_others(
+proof fn skips_other_signposts(
   strip: Strip,
   shown: [Size],
   picture: Picture,
@@ -73,20 +80,23 @@ proof fn skips_others(
 ) {
   require 0 <= from <= to,
     0 <= number,
-    every at in from..to { not crosses(picture.billboards, at, number) }
-  require has_pixels(strip, picture, number, from), are_shown(shown, picture, number, from)
-  claim has_pixels(strip, picture, number, to) and are_shown(shown, picture, number, to)
+    every at in from..to { not crosses(picture.signposts, at, number) }
+  require has_pixels_with_signposts(strip, picture, number, from),
+    are_shown(shown, picture, number, from)
+  claim has_pixels_with_signposts(strip, picture, number, to)
+    and are_shown(shown, picture, number, to)
 
   prove every k in 0..lanes {
     every row in 0..picture.scene.view.height {
-      strip.pixel(row, k, picture.scene.backdrop) == picture.pixel(to, number * lanes + k, row)
+      strip.pixel(row, k, picture.scene.backdrop)
+        == picture.pixel_with_signposts(to, number * lanes + k, row)
     }
   } by {
-    skips_billboards(picture, from, to, number, k, row)
+    skips_signposts(picture, from, to, number, k, row)
   }
 }
 
-proof fn draws_billboard(
+proof fn draws_signpost(
   before: Strip,
   after: Strip,
   picture: Picture,
@@ -97,11 +107,11 @@ proof fn draws_billboard(
   shows: Bool,
 ) {
   require picture.scene.is_consistent(),
-    0 <= at < picture.billboards.size,
-    has_pixels(before, picture, number, at)
+    0 <= at < picture.signposts.size,
+    has_pixels_with_signposts(before, picture, number, at)
 
   spec scene = picture.scene
-  spec billboard = picture.billboards[at]
+  spec billboard = picture.signposts[at]
   spec left = number * lanes
 
   require picture.posts.sprite_at(billboard.index) is some(own) and identical(own, sprite)
@@ -123,10 +133,10 @@ proof fn draws_billboard(
     billboard.shows_in_row(sprite, scene.air, scene.backdrop, cover, left, before, row)
   }
 
-  claim has_pixels(after, picture, number, at + 1)
+  claim has_pixels_with_signposts(after, picture, number, at + 1)
     and shows == picture.shows(at, left, (number + 1) * lanes)
 
-  unfold has_pixels(before, picture, number, at)
+  unfold has_pixels_with_signposts(before, picture, number, at)
   prove every k in 0..lanes {
     every row in 0..scene.view.height {
       goes_in(
@@ -143,54 +153,71 @@ proof fn draws_billboard(
     flag_tells_signpost(picture, at, left + k, row)
   }
 
-  unfold has_pixels(after, picture, number, at + 1)
+  unfold has_pixels_with_signposts(after, picture, number, at + 1)
   prove every k in 0..lanes {
     every row in 0..scene.view.height {
-      after.pixel(row, k, scene.backdrop) == picture.pixel(at + 1, left + k, row)
+      after.pixel(row, k, scene.backdrop) == picture.pixel_with_signposts(at + 1, left + k, row)
     }
   }
 }
 
-spec fn has_marks(strip: Strip, picture: Picture, number: Int, drawn: Int, marked: Int) -> Bool {
+spec fn has_pixels_with_marks(
+  strip: Strip,
+  picture: Picture,
+  number: Int,
+  drawn_signposts: Int,
+  drawn_marks: Int,
+) -> Bool {
   opaque
   every k in 0..lanes {
     every row in 0..picture.scene.view.height {
       strip.pixel(row, k, picture.scene.backdrop)
-        == picture.marked_pixel(drawn, marked, number * lanes + k, row)
+        == picture.pixel_with_marks(drawn_signposts, drawn_marks, number * lanes + k, row)
     }
   }
 }
 
-spec fn Panel.has_trails(self, picture: Picture, number: Int, drawn: Int, marked: Int) -> Bool {
-  has_marks(@strip, picture, number, drawn, marked) and every k in 0..lanes {
-    @trail_rows[k]
-      == picture.trail_rows(drawn, marked, number * lanes + k, picture.scene.view.height)
-  }
+spec fn Panel.holds_and_counts_marks(
+  self,
+  picture: Picture,
+  number: Int,
+  drawn_signposts: Int,
+  drawn_marks: Int,
+) -> Bool {
+  has_pixels_with_marks(@strip, picture, number, drawn_signposts, drawn_marks)
+    and every k in 0..lanes {
+      @trail_rows[k] == picture.trail_rows(
+        drawn_signposts,
+        drawn_marks,
+        number * lanes + k,
+        picture.scene.view.height,
+      )
+    }
 }
 
-proof fn starts_unmarked(panel: Panel, picture: Picture, number: Int, drawn: Int) {
-  require panel.has(picture, number, drawn)
-  claim has_marks(panel.strip, picture, number, drawn, 0)
+proof fn starts_without_marks(panel: Panel, picture: Picture, number: Int, drawn_signposts: Int) {
+  require panel.holds_signposts(picture, number, drawn_signposts)
+  claim has_pixels_with_marks(panel.strip, picture, number, drawn_signposts, 0)
 }
 
 proof fn skips_other_marks(
   strip: Strip,
   picture: Picture,
   number: Int,
-  drawn: Int,
+  drawn_signposts: Int,
   from: Int,
   to: Int,
 ) {
   require 0 <= from <= to,
     0 <= number,
     every at in from..to { not crosses(picture.marks, at, number) }
-  require has_marks(strip, picture, number, drawn, from)
-  claim has_marks(strip, picture, number, drawn, to)
+  require has_pixels_with_marks(strip, picture, number, drawn_signposts, from)
+  claim has_pixels_with_marks(strip, picture, number, drawn_signposts, to)
 
   prove every k in 0..lanes {
     every row in 0..picture.scene.view.height {
       strip.pixel(row, k, picture.scene.backdrop)
-        == picture.marked_pixel(drawn, to, number * lanes + k, row)
+        == picture.pixel_with_marks(drawn_signposts, to, number * lanes + k, row)
     }
   } by {
     skips_marks(picture, from, to, number, k, row)
@@ -202,13 +229,13 @@ proof fn draws_mark(
   after: Strip,
   picture: Picture,
   number: Int,
-  drawn: Int,
+  drawn_signposts: Int,
   at: Int,
   cover: Levels,
 ) {
   require picture.scene.is_consistent(),
     0 <= at < picture.marks.size,
-    has_marks(before, picture, number, drawn, at)
+    has_pixels_with_marks(before, picture, number, drawn_signposts, at)
 
   spec scene = picture.scene
   spec mark = picture.marks[at]
@@ -229,15 +256,16 @@ proof fn draws_mark(
     }
   }
 
-  claim has_marks(after, picture, number, drawn, at + 1)
+  claim has_pixels_with_marks(after, picture, number, drawn_signposts, at + 1)
 
   prove every k in 0..lanes {
     every row in 0..scene.view.height {
-      after.pixel(row, k, scene.backdrop) == picture.marked_pixel(drawn, at + 1, left + k, row)
+      after.pixel(row, k, scene.backdrop)
+        == picture.pixel_with_marks(drawn_signposts, at + 1, left + k, row)
     }
   } by {
     cover_is_nearer_ground(scene, left + k, row, mark.ahead)
-    flags_tell_layer(picture, drawn, at, left + k, row)
+    flags_tell_layer(picture, drawn_signposts, at, left + k, row)
   }
 }
 
@@ -245,20 +273,21 @@ proof fn counts_trail(
   strip: Strip,
   picture: Picture,
   number: Int,
-  drawn: Int,
-  marked: Int,
+  drawn_signposts: Int,
+  drawn_marks: Int,
   k: Int,
   end: Int,
 ) {
-  require picture.scene.is_consistent(), has_marks(strip, picture, number, drawn, marked)
+  require picture.scene.is_consistent(),
+    has_pixels_with_marks(strip, picture, number, drawn_signposts, drawn_marks)
   require 0 <= k < lanes, 0 <= end <= picture.scene.view.height
   decreases end
   claim strip.trail_rows(k, end, picture.scene.backdrop)
-    == picture.trail_rows(drawn, marked, number * lanes + k, end)
+    == picture.trail_rows(drawn_signposts, drawn_marks, number * lanes + k, end)
 
   if end > 0 {
-    counts_trail(strip, picture, number, drawn, marked, k, end - 1)
-    flags_tell_layer(picture, drawn, marked, number * lanes + k, end - 1)
+    counts_trail(strip, picture, number, drawn_signposts, drawn_marks, k, end - 1)
+    flags_tell_layer(picture, drawn_signposts, drawn_marks, number * lanes + k, end - 1)
   }
 }
 
@@ -304,18 +333,21 @@ proof fn whole_rows(start: Int, size: Int, width: Int, height: Int) {
 pub proof fn reads_picture(
   screen: Screen,
   picture: Picture,
-  drawn: Int,
-  marked: Int,
+  drawn_signposts: Int,
+  drawn_marks: Int,
   pixels: [Color],
 ) {
-  require screen.has_all(picture, drawn, marked), screen.is_read_out(pixels, picture.scene.backdrop)
-  claim picture.is_in(pixels, drawn, marked)
+  require screen.holds_signposts_and_marks(picture, drawn_signposts, drawn_marks),
+    screen.is_read_out(pixels, picture.scene.backdrop)
+  claim picture.is_in(pixels, drawn_signposts, drawn_marks)
 
   // Each pixel was read from its own row of the strip that has its column.
   prove every x in 0..screen.width {
     every y in 0..screen.height {
       pixels.get(y * screen.width + x) is some(color)
-        and color == picture.marked_pixel(drawn, marked, x, screen.height - 1 - y) % 0x100_0000
+        and color
+          == picture.pixel_with_marks(drawn_signposts, drawn_marks, x, screen.height - 1 - y)
+            % 0x100_0000
     }
   } by {
     unfold screen.color_at(y * screen.width + x, picture.scene.backdrop)
