@@ -8,7 +8,7 @@ import ./color { Color, Tint }
 import ./cycles
 import ./fan { Lanes, lanes }
 import ./sprite { Sprite }
-import ./strip { Levels, Strip, is_backdrop, is_sprite, starts_span }
+import ./strip { Levels, Strip, is_backdrop, is_sprite, is_trail, starts_span }
 import ./view { Depth, ScreenSide, depth_step }
 
 // Where a sprite lies along one axis of the screen, and the part of that which is on the screen.
@@ -92,6 +92,9 @@ pub data Billboard { kind: Kind, index: Size, ahead: u32, across: Extent, down: 
 
 pub inline fn Billboard.depth(self) -> Depth { @ahead / depth_step }
 
+// What fills a billboard's rectangle. A signpost has a sprite, and a mark is solid.
+pub type Face = sprite(read Sprite) | solid(Color)
+
 pub spec fn are_nearest_first(billboards: [Billboard]) -> Bool {
   every j in 0..billboards.size {
     every i in 0..j { billboards[i].ahead <= billboards[j].ahead }
@@ -152,7 +155,12 @@ pub inline fn Billboard.strips(self) -> (u8, u8) {
   (u8(@across.first / lanes), u8((@across.end - 1) / lanes))
 }
 
-// A billboard's color at a pixel of the screen, with the `is_sprite` flag, or 0 if it has none
+// Says that a pixel is in a billboard's rectangle. Rows count from the bottom.
+pub spec fn Billboard.covers(self, height: Int, column: Int, row: Int) -> Bool {
+  @across.first <= column < @across.end and @down.first <= height - 1 - row < @down.end
+}
+
+// A sprite's color at a pixel of the screen, with the `is_sprite` flag, or 0 if it has none
 // there. Rows count from the bottom.
 pub spec fn Billboard.color(
   self,
@@ -174,6 +182,25 @@ pub spec fn Billboard.color(
   if texel == 0 { 0 } else { air.hazy(texel - is_sprite, @ahead / depth_step) + is_sprite }
 }
 
+// The same for either kind of face. A solid one also has the `is_trail` flag.
+pub spec fn Billboard.face_color(
+  self,
+  face: Face,
+  air: Air,
+  height: Int,
+  column: Int,
+  row: Int,
+) -> Int {
+  match face {
+    :sprite(sprite) => @color(sprite, air, height, column, row)
+    :solid(color) => if @covers(height, column, row) {
+      air.hazy(color, @ahead / depth_step) + is_sprite + is_trail
+    } else {
+      0
+    }
+  }
+}
+
 // Says that a sprite's color goes in a strip at this place, where there's neither an earlier sprite
 // nor ground that's under the cover.
 pub spec fn goes_in(
@@ -191,11 +218,11 @@ pub spec fn goes_in(
     and not (strip.floor[k] <= row < cover[k])
 }
 
-// Draws a signpost in one strip, wherever nothing nearer has been drawn, and returns whether any of
-// it shows there. The cover is the strip's skyline at the signpost's depth.
+// Draws a billboard in one strip, wherever nothing nearer has been drawn, and returns whether any
+// of it shows there. The cover is the strip's skyline at the billboard's depth.
 pub inline fn Billboard.draw(
   self,
-  sprite: Sprite,
+  face: Face,
   air: Air,
   backdrop: [u32],
   cover: Levels,
@@ -208,7 +235,7 @@ pub inline fn Billboard.draw(
     and strip.floor == old strip.floor
   claim every k in 0..lanes {
     every row in 0..backdrop.size {
-      color = @color(sprite, air, backdrop.size, strip_number * lanes + k, row)
+      color = @face_color(face, air, backdrop.size, strip_number * lanes + k, row)
       strip.pixel(row, k, backdrop)
         == if goes_in(old strip, backdrop, cover, row, k, color) {
           color
@@ -219,7 +246,7 @@ pub inline fn Billboard.draw(
   }
 
   claim result == any row in 0..backdrop.size {
-    @shows_in_row(sprite, air, backdrop, cover, strip_number * lanes, old strip, row)
+    @shows_in_row(face, air, backdrop, cover, strip_number * lanes, old strip, row)
   }
 
   left = strip_number * lanes
@@ -230,13 +257,27 @@ pub inline fn Billboard.draw(
   spec before = strip
   strip.extend(top, backdrop)
   haze = air.haze_at(@depth())
-  sprite_columns = @across.sources(left, covered, sprite.width)
-  var colors = [u32(0); lanes], shows = false, last_row = -1
+
+  // A solid face has the same colors in every row. A sprite's are read again when its row changes.
+  var colors = [u32(0); lanes], sprite_columns = covered, shows = false, last_row = -1
+  match face {
+    :sprite(sprite) => sprite_columns = @across.sources(left, covered, sprite.width)
+    :solid(color) => {
+      proof haze_blends(air, haze, @ahead / depth_step, color)
+      colors = masked(haze.mix(color) + is_sprite + is_trail, covered)
+    }
+  }
+
+  spec first_colors = colors
   for level in bottom..top {
-    invariant last_row == -1 or @are_colors(sprite, air, left, last_row, colors)
+    invariant match face {
+      :sprite(sprite) => last_row == -1 or @are_colors(sprite, air, left, last_row, colors)
+      :solid(_) => colors == first_colors
+    }
+
     invariant every k in 0..lanes {
       every row in 0..backdrop.size {
-        color = @color(sprite, air, backdrop.size, left + k, row)
+        color = @face_color(face, air, backdrop.size, left + k, row)
         strip.pixel(row, k, backdrop)
           == if row < level and goes_in(before, backdrop, cover, row, k, color) {
             color
@@ -246,18 +287,19 @@ pub inline fn Billboard.draw(
       }
     }
 
-    invariant shows == any row in 0..level {
-      @shows_in_row(sprite, air, backdrop, cover, left, before, row)
-    }
+    invariant shows
+      == any row in 0..level { @shows_in_row(face, air, backdrop, cover, left, before, row) }
 
-    sprite_row = @down.source(backdrop.size - 1 - level, sprite.height)
-    if sprite_row != last_row {
-      colors = @colors(sprite, air, haze, left, covered, sprite_columns, sprite_row)
-      last_row = sprite_row
+    if face is :sprite(sprite) {
+      sprite_row = @down.source(backdrop.size - 1 - level, sprite.height)
+      if sprite_row != last_row {
+        colors = @colors(sprite, air, haze, left, covered, sprite_columns, sprite_row)
+        last_row = sprite_row
+      }
     }
 
     prove every k in 0..lanes {
-      color = @color(sprite, air, backdrop.size, left + k, level)
+      color = @face_color(face, air, backdrop.size, left + k, level)
       colors[k] < starts_span
         and if colors[k] >= is_sprite { color == colors[k] } else { color == 0 }
     }
@@ -271,7 +313,7 @@ pub inline fn Billboard.draw(
 
 pub spec fn Billboard.shows_in_row(
   self,
-  sprite: Sprite,
+  face: Face,
   air: Air,
   backdrop: [u32],
   cover: Levels,
@@ -280,65 +322,7 @@ pub spec fn Billboard.shows_in_row(
   row: Int,
 ) -> Bool {
   any k in 0..lanes {
-    goes_in(strip, backdrop, cover, row, k, @color(sprite, air, backdrop.size, left + k, row))
-  }
-}
-
-// Says that a pixel is in a billboard's rectangle. Rows count from the bottom.
-pub spec fn Billboard.covers(self, height: Int, column: Int, row: Int) -> Bool {
-  @across.first <= column < @across.end and @down.first <= height - 1 - row < @down.end
-}
-
-// Fills the rectangle in one strip, wherever `draw` would put an opaque pixel. The color has its
-// flags.
-pub inline fn Billboard.fill(
-  self,
-  color: u32,
-  backdrop: [u32],
-  cover: Levels,
-  strip_number: Size,
-  edit strip: Strip,
-) {
-  proved require strip.has_no_span_starts() and is_backdrop(backdrop, strip.height())
-  proved require is_sprite <= color < starts_span
-  claim strip.has_no_span_starts()
-    and strip.height() == old strip.height()
-    and strip.floor == old strip.floor
-  claim every k in 0..lanes {
-    every row in 0..backdrop.size {
-      strip.pixel(row, k, backdrop)
-        == if @covers(backdrop.size, strip_number * lanes + k, row)
-            and goes_in(old strip, backdrop, cover, row, k, color) {
-              color
-            } else {
-              (old strip).pixel(row, k, backdrop)
-            }
-    }
-  }
-
-  covered = @across.masks(strip_number * lanes)
-  (bottom, top) = (backdrop.size - @down.end, backdrop.size - @down.first)
-  if strip.hides(covered, bottom, top, cover) { return }
-
-  spec before = strip
-  strip.extend(top, backdrop)
-  var colors = [color; lanes]
-  for k in 0..lanes { colors[k] &= covered[k] }
-  for level in bottom..top {
-    invariant every k in 0..lanes {
-      every row in 0..backdrop.size {
-        strip.pixel(row, k, backdrop)
-          == if row < level
-              and @covers(backdrop.size, strip_number * lanes + k, row)
-              and goes_in(before, backdrop, cover, row, k, color) {
-                color
-              } else {
-                before.pixel(row, k, backdrop)
-              }
-      }
-    }
-
-    _ = strip.draw_sprite_row(level, colors, cover)
+    goes_in(strip, backdrop, cover, row, k, @face_color(face, air, backdrop.size, left + k, row))
   }
 }
 
@@ -356,6 +340,17 @@ inline fn Extent.masks(self, left: Size) -> Lanes {
   }
 
   covered
+}
+
+// Returns a color in each lane whose mask is all ones, and 0 in each whose mask is 0.
+inline fn masked(color: u32, masks: Lanes) -> Lanes {
+  claim every k in 0..lanes {
+    (masks[k] != u32.max_value() or result[k] == color) and (masks[k] != 0 or result[k] == 0)
+  }
+
+  var colors = [color; lanes]
+  for k in 0..lanes { colors[k] &= masks[k] }
+  colors
 }
 
 // Returns one of the sprite's rows as a strip shows it. Only the opaque pixels have the flag.

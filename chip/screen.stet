@@ -4,8 +4,7 @@ part proofs/screen
 
 import masks
 import cpu/simd
-import ./air { haze_blends }
-import ./billboard { Billboard, are_nearest_first, are_on_screen, goes_in }
+import ./billboard { Billboard, Face, are_nearest_first, are_on_screen, goes_in }
 import ./color { Color }
 import ./detail { planned_samples }
 import ./fan { Lanes, lanes }
@@ -307,7 +306,8 @@ simd fn Panel.draw_signposts(edit self, picture: Picture, number: Size, first: S
     (billboard, scene) = (picture.signposts[at], picture.scene)
     sprite = picture.posts.sprite(billboard.index)
     stop = find_depth(@depths, billboard.depth(), stop)
-    shows = billboard.draw(sprite, scene.air, scene.backdrop, @covers[stop], number, edit @strip)
+    shows =
+      billboard.draw(:sprite(sprite), scene.air, scene.backdrop, @covers[stop], number, edit @strip)
     proof draws_signpost(before, @strip, picture, number, at, sprite, @covers[stop], shows)
     if shows { @shown.push(at) }
     spec drawn_signposts = at + 1
@@ -346,11 +346,9 @@ simd fn Panel.draw_marks(
     proof skips_other_marks(@strip, picture, number, _drawn_signposts, done, at)
     spec before = @strip
     (mark, scene) = (picture.marks[at], picture.scene)
-    (haze, color) = (scene.air.haze_at(mark.depth()), picture.laid[mark.index].color)
-    proof haze_blends(scene.air, haze, mark.ahead / depth_step, color)
+    face = Face.solid(picture.laid[mark.index].color)
     stop = find_depth(@depths, mark.depth(), stop)
-    flagged = haze.mix(color) + is_sprite + is_trail
-    mark.fill(flagged, scene.backdrop, @covers[stop], number, edit @strip)
+    _ = mark.draw(face, scene.air, scene.backdrop, @covers[stop], number, edit @strip)
     proof draws_mark(before, @strip, picture, number, _drawn_signposts, at, @covers[stop])
     spec done = at + 1
   }

@@ -130,7 +130,7 @@ proof fn draws_signpost(
   }
 
   require shows == any row in 0..scene.view.height {
-    billboard.shows_in_row(sprite, scene.air, scene.backdrop, cover, left, before, row)
+    billboard.shows_in_row(:sprite(sprite), scene.air, scene.backdrop, cover, left, before, row)
   }
 
   claim has_pixels_with_signposts(after, picture, number, at + 1)
