@@ -4,7 +4,7 @@ part proofs/screen
 
 import masks
 import cpu/simd
-import ./billboard { Billboard, Face, are_nearest_first, are_on_screen, goes_in }
+import ./billboard { Billboard, Face, Kind, are_nearest_first, are_on_screen, goes_in }
 import ./color { Color }
 import ./detail { planned_samples }
 import ./fan { Lanes, lanes }
@@ -17,7 +17,6 @@ import ./picture {
 }
 import ./scene { takes_no_more }
 import ./skyline { has_bit, lowest_bit }
-import ./sprite { Sprite }
 import ./strip { Levels, Strip, is_sprite, is_trail }
 import ./view { Depth, ScreenSide, View, depth_step }
 
@@ -57,21 +56,15 @@ pub fn Screen.new(width: ScreenSide, height: ScreenSide) -> Screen {
   }
 }
 
-// Says that the screen has a picture, with this many of its signposts.
-pub spec fn Screen.holds_signposts(self, picture: Picture, drawn_signposts: Int) -> Bool {
-  @is_for(picture.scene.view)
-    and every number, panel in @panels { panel.holds_signposts(picture, number, drawn_signposts) }
-}
-
-// Says the same once this many of its marks are drawn too.
-pub spec fn Screen.holds_signposts_and_marks(
+// Says that the screen has a picture's terrain, and this many of its signposts and marks.
+pub spec fn Screen.holds_picture(
   self,
   picture: Picture,
   drawn_signposts: Int,
   drawn_marks: Int,
 ) -> Bool {
   @is_for(picture.scene.view) and every number, panel in @panels {
-    has_pixels_with_marks(panel.strip, picture, number, drawn_signposts, drawn_marks)
+    panel.holds_picture(picture, number, drawn_signposts, drawn_marks)
   }
 }
 
@@ -83,7 +76,7 @@ pub fn Screen.draw(edit self, picture: Picture, reserved_signposts: Size) -> Tal
   proved require picture.scene.is_consistent() and @is_for(picture.scene.view)
   proved require are_nearest_first(picture.signposts)
     and reserved_signposts <= picture.signposts.size
-  claim @holds_signposts(picture, reserved_signposts)
+  claim @holds_picture(picture, reserved_signposts, 0)
     and result.is_of(picture.scene, 0, fan.exits.size)
 
   // The march takes no more samples than its plan.
@@ -100,7 +93,7 @@ pub fn Screen.draw(edit self, picture: Picture, reserved_signposts: Size) -> Tal
     }
 
     invariant every i in 0..number {
-      @panels[i].holds_signposts(picture, i, reserved_signposts)
+      @panels[i].holds_picture(picture, i, reserved_signposts, 0)
         and @panels[i].tally.is_of(picture.scene, i * lanes, (i + 1) * lanes)
     }
 
@@ -123,14 +116,14 @@ pub fn Screen.draw(edit self, picture: Picture, reserved_signposts: Size) -> Tal
 // Draws the signposts from `first` up to `end`.
 pub fn Screen.add_signposts(edit self, picture: Picture, first: Size, end: Size) {
   proved require picture.scene.is_consistent()
-    and @holds_signposts(picture, first)
+    and @holds_picture(picture, first, 0)
     and first <= end <= picture.signposts.size
-  claim @holds_signposts(picture, end)
+  claim @holds_picture(picture, end, 0)
 
   if first == end { return }
   @panels.parallel_each((number, edit panel) => {
     invariant every i, each in @panels {
-      each.holds_signposts(picture, i, if i < number { end } else { first })
+      each.holds_picture(picture, i, if i < number { end } else { first }, 0)
     }
 
     panel.draw_signposts(picture, number, first, end)
@@ -145,17 +138,11 @@ pub fn Screen.add_marks(
   drawn_signposts: Size,
   drawn_marks: Size,
 ) -> Size {
-  proved require picture.scene.is_consistent() and @holds_signposts(picture, drawn_signposts)
-  claim @holds_signposts_and_marks(picture, drawn_signposts, drawn_marks)
+  proved require picture.scene.is_consistent() and @holds_picture(picture, drawn_signposts, 0)
+  claim @holds_picture(picture, drawn_signposts, drawn_marks)
   claim result == picture.trail_pixels(drawn_signposts, drawn_marks, 0, @width)
 
   if drawn_marks == 0 {
-    prove every number, panel in @panels {
-      has_pixels_with_marks(panel.strip, picture, number, drawn_signposts, 0)
-    } by {
-      starts_without_marks(panel, picture, number, drawn_signposts)
-    }
-
     prove every column in 0..@width { picture.trail_rows(drawn_signposts, 0, column, @height) == 0 }
 
     return 0
@@ -163,7 +150,8 @@ pub fn Screen.add_marks(
 
   @panels.parallel_each((number, edit panel) => {
     invariant every i in 0..number {
-      @panels[i].holds_and_counts_marks(picture, i, drawn_signposts, drawn_marks)
+      @panels[i].holds_picture(picture, i, drawn_signposts, drawn_marks)
+        and @panels[i].has_counted_trail(picture, i, drawn_signposts, drawn_marks)
     }
 
     panel.draw_marks(picture, number, drawn_signposts, drawn_marks)
@@ -207,7 +195,7 @@ fn Panel.draw_terrain(
     and mark_ranges.are_of(picture.marks)
   proved require @strip.height() == picture.scene.view.height and @strip.has_no_span_starts()
   claim @strip.height() == picture.scene.view.height and @strip.has_no_span_starts()
-  claim @holds_signposts(picture, number, 0)
+  claim @holds_picture(picture, number, 0, 0)
     and @tally.is_of(picture.scene, number * lanes, (number + 1) * lanes)
 
   find_crossing(picture.signposts, u8(number), signpost_ranges, edit @crossing_signposts)
@@ -231,9 +219,7 @@ fn Panel.draw_terrain(
 
   if not @crossing_marks.is_empty() { @depths.sort() }
   @tally = march(picture.scene, number, @depths, edit @covers, edit @strip)
-  prove has_pixels_with_signposts(@strip, picture, number, 0) by {
-    has_terrain(@strip, picture, number)
-  }
+  prove has_pixels(@strip, picture, number, 0, 0) by { has_terrain(@strip, picture, number) }
 }
 
 // Returns where a depth is in a list, looking on from an earlier position.
@@ -276,102 +262,116 @@ simd fn find_crossing(
   }
 }
 
-// Draws those of the signposts from `first` up to `end` that cross this panel.
-simd fn Panel.draw_signposts(edit self, picture: Picture, number: Size, first: Size, end: Size) {
-  proved require picture.scene.is_consistent()
-    and @holds_signposts(picture, number, first)
-    and first <= end <= picture.signposts.size
+// Draws those of the signposts or marks from `first` up to `end` that cross this panel. Marks go
+// behind the signposts that are drawn. It's inline so that each kind gets a loop of its own.
+inline fn Panel.draw_billboards(
+  edit self,
+  picture: Picture,
+  number: Size,
+  kind: Kind,
+  first: Size,
+  end: Size,
+  _drawn_signposts: Size,
+) {
+  spec from = counts_with(kind, first, _drawn_signposts)
+  spec to = counts_with(kind, end, _drawn_signposts)
+  proved require picture.scene.is_consistent() and first <= end
+  proved require @holds_picture(picture, number, from.0, from.1)
   proved require @strip.height() == picture.scene.view.height and @strip.has_no_span_starts()
   claim @strip.height() == picture.scene.view.height
     and @strip.has_no_span_starts()
     and @tally == old @tally
-  claim @holds_signposts(picture, number, end)
+  claim @holds_picture(picture, number, to.0, to.1)
 
-  simd.enable_gathers()
-  spec var drawn_signposts = first
-  var stop = 0
-  for i, at in @crossing_signposts {
-    invariant first <= drawn_signposts <= end
-      and has_pixels_with_signposts(@strip, picture, number, drawn_signposts)
-      and are_shown(@shown, picture, number, drawn_signposts)
-    invariant every j in 0..@crossing_signposts.size {
-      if first <= @crossing_signposts[j] < end {
-        (@crossing_signposts[j] < drawn_signposts) == (j < i)
-      }
-    }
-
-    if not (first <= at < end) { continue }
-    proof skips_other_signposts(@strip, @shown, picture, number, drawn_signposts, at)
-    spec (before, shown_before) = (@strip, @shown)
-    (billboard, scene) = (picture.signposts[at], picture.scene)
-    sprite = picture.posts.sprite(billboard.index)
-    stop = find_depth(@depths, billboard.depth(), stop)
-    shows =
-      billboard.draw(:sprite(sprite), scene.air, scene.backdrop, @covers[stop], number, edit @strip)
-    proof draws_signpost(before, @strip, picture, number, at, sprite, @covers[stop], shows)
-    if shows { @shown.push(at) }
-    spec drawn_signposts = at + 1
+  (billboards, crossing) = match kind {
+    :signpost => (picture.signposts, @crossing_signposts[..])
+    :mark => (picture.marks, @crossing_marks[..])
   }
 
-  proof skips_other_signposts(@strip, @shown, picture, number, drawn_signposts, end)
+  spec var done = first
+  var stop = 0
+  for i, at in crossing {
+    // The strip has every billboard before `done`.
+    invariant first <= done <= end
+      and has_layer(@strip, @shown, picture, number, kind, done, _drawn_signposts)
+
+    // Those are the ones that the loop has passed.
+    invariant every j in 0..crossing.size {
+      if first <= crossing[j] { (crossing[j] < done) == (j < i) }
+    }
+
+    if at >= end { break }
+    if at < first { continue }
+    proof skips_others(@strip, @shown, picture, number, kind, done, at, _drawn_signposts)
+    spec before = @strip
+    (billboard, scene) = (billboards[at], picture.scene)
+    face = match kind {
+      :signpost => Face.sprite(picture.posts.sprite(billboard.index))
+      :mark => Face.solid(picture.laid[billboard.index].color)
+    }
+
+    stop = find_depth(@depths, billboard.depth(), stop)
+    shows = billboard.draw(face, scene.air, scene.backdrop, @covers[stop], number, edit @strip)
+    proof if kind is :signpost {
+      draws_signpost(before, @strip, picture, number, at, face, @covers[stop], shows)
+    } else {
+      draws_mark(before, @strip, picture, number, _drawn_signposts, at, face, @covers[stop])
+    }
+
+    if kind is :signpost and shows { @shown.push(at) }
+    spec done = at + 1
+  }
+
+  proof skips_others(@strip, @shown, picture, number, kind, done, end, _drawn_signposts)
 }
 
-// Draws those of the first marks that cross this panel.
+simd fn Panel.draw_signposts(edit self, picture: Picture, number: Size, first: Size, end: Size) {
+  proved require picture.scene.is_consistent() and first <= end
+  proved require @holds_picture(picture, number, first, 0)
+  proved require @strip.height() == picture.scene.view.height and @strip.has_no_span_starts()
+  claim @strip.height() == picture.scene.view.height
+    and @strip.has_no_span_starts()
+    and @tally == old @tally
+  claim @holds_picture(picture, number, end, 0)
+
+  simd.enable_gathers()
+  @draw_billboards(picture, number, :signpost, first, end, 0)
+}
+
+// Draws the first marks, and counts the pixels that show them in each column.
 simd fn Panel.draw_marks(
   edit self,
   picture: Picture,
   number: Size,
-  _drawn_signposts: Size,
+  drawn_signposts: Size,
   drawn_marks: Size,
 ) {
   proved require picture.scene.is_consistent()
-    and @holds_signposts(picture, number, _drawn_signposts)
+    and @holds_picture(picture, number, drawn_signposts, 0)
   proved require @strip.height() == picture.scene.view.height and @strip.has_no_span_starts()
   claim @strip.height() == picture.scene.view.height and @strip.has_no_span_starts()
-  claim @holds_and_counts_marks(picture, number, _drawn_signposts, drawn_marks)
+  claim @holds_picture(picture, number, drawn_signposts, drawn_marks)
+  claim @has_counted_trail(picture, number, drawn_signposts, drawn_marks)
 
-  // Before any mark is drawn, the strip has just the terrain and the signposts.
-  proof starts_without_marks(self, picture, number, _drawn_signposts)
-  spec var done = 0
-  var stop = 0
-  for i, at in @crossing_marks {
-    // The strip has every mark before `done`.
-    invariant 0 <= done <= drawn_marks
-      and has_pixels_with_marks(@strip, picture, number, _drawn_signposts, done)
-
-    // Those are the ones that the loop has passed.
-    invariant every j in 0..@crossing_marks.size { (@crossing_marks[j] < done) == (j < i) }
-
-    if at >= drawn_marks { break }
-    proof skips_other_marks(@strip, picture, number, _drawn_signposts, done, at)
-    spec before = @strip
-    (mark, scene) = (picture.marks[at], picture.scene)
-    face = Face.solid(picture.laid[mark.index].color)
-    stop = find_depth(@depths, mark.depth(), stop)
-    _ = mark.draw(face, scene.air, scene.backdrop, @covers[stop], number, edit @strip)
-    proof draws_mark(before, @strip, picture, number, _drawn_signposts, at, @covers[stop])
-    spec done = at + 1
-  }
-
-  proof skips_other_marks(@strip, picture, number, _drawn_signposts, done, drawn_marks)
+  @draw_billboards(picture, number, :mark, 0, drawn_marks, drawn_signposts)
   @trail_rows = @strip.count_trail_rows(picture.scene.backdrop)
   prove every k in 0..lanes {
     @trail_rows[k] == picture.trail_rows(
-      _drawn_signposts,
+      drawn_signposts,
       drawn_marks,
       number * lanes + k,
       picture.scene.view.height,
     )
   } by {
     counts_trail(
-      @strip, picture, number, _drawn_signposts, drawn_marks, k, picture.scene.view.height,
+      @strip, picture, number, drawn_signposts, drawn_marks, k, picture.scene.view.height,
     )
   }
 }
 
 // Returns the caller's index of each signpost that has a pixel in the picture.
 pub fn Screen.shown(self, picture: Picture, drawn_signposts: Size) -> List<Size> {
-  proved require @holds_signposts(picture, drawn_signposts)
+  proved require @holds_picture(picture, drawn_signposts, 0)
     and drawn_signposts <= picture.signposts.size
     and are_on_screen(picture.signposts, @width)
   claim result == picture.shown(drawn_signposts)

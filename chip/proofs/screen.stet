@@ -27,141 +27,8 @@ spec fn are_crossing(crossing: [Size], billboards: [Billboard], number: Int, end
     }
 }
 
-spec fn has_pixels_with_signposts(
-  strip: Strip,
-  picture: Picture,
-  number: Int,
-  drawn_signposts: Int,
-) -> Bool {
-  opaque
-  every k in 0..lanes {
-    every row in 0..picture.scene.view.height {
-      strip.pixel(row, k, picture.scene.backdrop)
-        == picture.pixel_with_signposts(drawn_signposts, number * lanes + k, row)
-    }
-  }
-}
-
-spec fn are_shown(shown: [Size], picture: Picture, number: Int, drawn_signposts: Int) -> Bool {
-  every at: Size {
-    shown.has(at)
-      == (at < drawn_signposts and picture.shows(at, number * lanes, (number + 1) * lanes))
-  }
-}
-
-spec fn Panel.holds_signposts(self, picture: Picture, number: Int, drawn_signposts: Int) -> Bool {
-  opaque
-  are_crossing(@crossing_signposts, picture.signposts, number, picture.signposts.size)
-    and are_crossing(@crossing_marks, picture.marks, number, picture.marks.size)
-    and @covers.size == @depths.size
-    and picture.scene.are_covers(@covers, number * lanes, @depths)
-    and (every k in 0..lanes { @strip.floor[k] == picture.scene.floor(number * lanes + k) })
-    and has_pixels_with_signposts(@strip, picture, number, drawn_signposts)
-    and are_shown(@shown, picture, number, drawn_signposts)
-}
-
-proof fn has_terrain(strip: Strip, picture: Picture, number: Int) {
-  require every k in 0..lanes {
-    every row in 0..picture.scene.view.height {
-      strip.pixel(row, k, picture.scene.backdrop) == picture.scene.pixel(number * lanes + k, row)
-    }
-  }
-
-  claim has_pixels_with_signposts(strip, picture, number, 0)
-}
-
-proof fn skips_other_signposts(
-  strip: Strip,
-  shown: [Size],
-  picture: Picture,
-  number: Int,
-  from: Int,
-  to: Int,
-) {
-  require 0 <= from <= to,
-    0 <= number,
-    every at in from..to { not crosses(picture.signposts, at, number) }
-  require has_pixels_with_signposts(strip, picture, number, from),
-    are_shown(shown, picture, number, from)
-  claim has_pixels_with_signposts(strip, picture, number, to)
-    and are_shown(shown, picture, number, to)
-
-  prove every k in 0..lanes {
-    every row in 0..picture.scene.view.height {
-      strip.pixel(row, k, picture.scene.backdrop)
-        == picture.pixel_with_signposts(to, number * lanes + k, row)
-    }
-  } by {
-    skips_signposts(picture, from, to, number, k, row)
-  }
-}
-
-proof fn draws_signpost(
-  before: Strip,
-  after: Strip,
-  picture: Picture,
-  number: Int,
-  at: Int,
-  sprite: Sprite,
-  cover: Levels,
-  shows: Bool,
-) {
-  require picture.scene.is_consistent(),
-    0 <= at < picture.signposts.size,
-    has_pixels_with_signposts(before, picture, number, at)
-
-  spec scene = picture.scene
-  spec billboard = picture.signposts[at]
-  spec left = number * lanes
-
-  require picture.posts.sprite_at(billboard.index) is some(own) and identical(own, sprite)
-  require scene.is_skyline(cover, left, billboard.ahead / depth_step),
-    every k in 0..lanes { before.floor[k] == scene.floor(left + k) }
-  require every k in 0..lanes {
-    every row in 0..scene.view.height {
-      color = billboard.color(sprite, scene.air, scene.view.height, left + k, row)
-      after.pixel(row, k, scene.backdrop)
-        == if goes_in(before, scene.backdrop, cover, row, k, color) {
-          color
-        } else {
-          Int(before.pixel(row, k, scene.backdrop))
-        }
-    }
-  }
-
-  require shows == any row in 0..scene.view.height {
-    billboard.shows_in_row(:sprite(sprite), scene.air, scene.backdrop, cover, left, before, row)
-  }
-
-  claim has_pixels_with_signposts(after, picture, number, at + 1)
-    and shows == picture.shows(at, left, (number + 1) * lanes)
-
-  unfold has_pixels_with_signposts(before, picture, number, at)
-  prove every k in 0..lanes {
-    every row in 0..scene.view.height {
-      goes_in(
-        before,
-        scene.backdrop,
-        cover,
-        row,
-        k,
-        billboard.color(sprite, scene.air, scene.view.height, left + k, row),
-      ) == picture.is_in_front(at, left + k, row)
-    }
-  } by {
-    cover_is_nearer_ground(scene, left + k, row, billboard.ahead)
-    flag_tells_signpost(picture, at, left + k, row)
-  }
-
-  unfold has_pixels_with_signposts(after, picture, number, at + 1)
-  prove every k in 0..lanes {
-    every row in 0..scene.view.height {
-      after.pixel(row, k, scene.backdrop) == picture.pixel_with_signposts(at + 1, left + k, row)
-    }
-  }
-}
-
-spec fn has_pixels_with_marks(
+// Says that a strip has a picture's terrain, and this many of its signposts and marks.
+spec fn has_pixels(
   strip: Strip,
   picture: Picture,
   number: Int,
@@ -177,50 +44,172 @@ spec fn has_pixels_with_marks(
   }
 }
 
-spec fn Panel.holds_and_counts_marks(
+spec fn are_shown(shown: [Size], picture: Picture, number: Int, drawn_signposts: Int) -> Bool {
+  every at: Size {
+    shown.has(at)
+      == (at < drawn_signposts and picture.shows(at, number * lanes, (number + 1) * lanes))
+  }
+}
+
+spec fn Panel.holds_picture(
   self,
   picture: Picture,
   number: Int,
   drawn_signposts: Int,
   drawn_marks: Int,
 ) -> Bool {
-  has_pixels_with_marks(@strip, picture, number, drawn_signposts, drawn_marks)
-    and every k in 0..lanes {
-      @trail_rows[k] == picture.trail_rows(
-        drawn_signposts,
-        drawn_marks,
-        number * lanes + k,
-        picture.scene.view.height,
-      )
+  opaque
+  are_crossing(@crossing_signposts, picture.signposts, number, picture.signposts.size)
+    and are_crossing(@crossing_marks, picture.marks, number, picture.marks.size)
+    and @covers.size == @depths.size
+    and picture.scene.are_covers(@covers, number * lanes, @depths)
+    and (every k in 0..lanes { @strip.floor[k] == picture.scene.floor(number * lanes + k) })
+    and has_pixels(@strip, picture, number, drawn_signposts, drawn_marks)
+    and are_shown(@shown, picture, number, drawn_signposts)
+}
+
+proof fn has_terrain(strip: Strip, picture: Picture, number: Int) {
+  require every k in 0..lanes {
+    every row in 0..picture.scene.view.height {
+      strip.pixel(row, k, picture.scene.backdrop) == picture.scene.pixel(number * lanes + k, row)
     }
+  }
+
+  claim has_pixels(strip, picture, number, 0, 0)
 }
 
-proof fn starts_without_marks(panel: Panel, picture: Picture, number: Int, drawn_signposts: Int) {
-  require panel.holds_signposts(picture, number, drawn_signposts)
-  claim has_pixels_with_marks(panel.strip, picture, number, drawn_signposts, 0)
+// How many signposts and marks are drawn, once some of one kind are. Signposts go first.
+spec fn counts_with(kind: Kind, count: Int, drawn_signposts: Int) -> (Int, Int) {
+  if kind is :signpost { (count, 0) } else { (drawn_signposts, count) }
 }
 
-proof fn skips_other_marks(
+spec fn has_layer(
   strip: Strip,
+  shown: [Size],
   picture: Picture,
   number: Int,
+  kind: Kind,
+  count: Int,
   drawn_signposts: Int,
+) -> Bool {
+  (signposts, marks) = counts_with(kind, count, drawn_signposts)
+  has_pixels(strip, picture, number, signposts, marks)
+    and are_shown(shown, picture, number, signposts)
+}
+
+proof fn skips_others(
+  strip: Strip,
+  shown: [Size],
+  picture: Picture,
+  number: Int,
+  kind: Kind,
   from: Int,
   to: Int,
+  drawn_signposts: Int,
 ) {
-  require 0 <= from <= to,
-    0 <= number,
-    every at in from..to { not crosses(picture.marks, at, number) }
-  require has_pixels_with_marks(strip, picture, number, drawn_signposts, from)
-  claim has_pixels_with_marks(strip, picture, number, drawn_signposts, to)
+  spec billboards = if kind is :signpost { picture.signposts } else { picture.marks }
 
+  require 0 <= from <= to, 0 <= number, every at in from..to { not crosses(billboards, at, number) }
+  require has_layer(strip, shown, picture, number, kind, from, drawn_signposts)
+
+  claim has_layer(strip, shown, picture, number, kind, to, drawn_signposts)
+
+  (signposts, marks) = counts_with(kind, to, drawn_signposts)
   prove every k in 0..lanes {
     every row in 0..picture.scene.view.height {
       strip.pixel(row, k, picture.scene.backdrop)
-        == picture.pixel_with_marks(drawn_signposts, to, number * lanes + k, row)
+        == picture.pixel_with_marks(signposts, marks, number * lanes + k, row)
     }
   } by {
-    skips_marks(picture, from, to, number, k, row)
+    if kind is :signpost {
+      skips_signposts(picture, from, to, number, k, row)
+    } else {
+      skips_marks(picture, from, to, number, k, row)
+    }
+  }
+}
+
+proof fn draws_signpost(
+  before: Strip,
+  after: Strip,
+  picture: Picture,
+  number: Int,
+  at: Int,
+  face: Face,
+  cover: Levels,
+  shows: Bool,
+) {
+  require picture.scene.is_consistent(),
+    0 <= at < picture.signposts.size,
+    has_pixels(before, picture, number, at, 0)
+
+  spec scene = picture.scene
+  spec billboard = picture.signposts[at]
+  spec left = number * lanes
+
+  require picture.posts.sprite_at(billboard.index) is some(own)
+    and face is :sprite(sprite)
+    and identical(own, sprite)
+  require scene.is_skyline(cover, left, billboard.ahead / depth_step),
+    every k in 0..lanes { before.floor[k] == scene.floor(left + k) }
+  require every k in 0..lanes {
+    every row in 0..scene.view.height {
+      color = billboard.face_color(face, scene.air, scene.view.height, left + k, row)
+      after.pixel(row, k, scene.backdrop)
+        == if goes_in(before, scene.backdrop, cover, row, k, color) {
+          color
+        } else {
+          Int(before.pixel(row, k, scene.backdrop))
+        }
+    }
+  }
+
+  require shows == any row in 0..scene.view.height {
+    billboard.shows_in_row(face, scene.air, scene.backdrop, cover, left, before, row)
+  }
+
+  claim has_pixels(after, picture, number, at + 1, 0)
+    and shows == picture.shows(at, left, (number + 1) * lanes)
+
+  unfold has_pixels(before, picture, number, at, 0)
+  prove every k in 0..lanes {
+    every row in 0..scene.view.height {
+      goes_in(
+        before,
+        scene.backdrop,
+        cover,
+        row,
+        k,
+        billboard.face_color(face, scene.air, scene.view.height, left + k, row),
+      ) == picture.is_in_front(at, left + k, row)
+    }
+  } by {
+    cover_is_nearer_ground(scene, left + k, row, billboard.ahead)
+    flag_tells_signpost(picture, at, left + k, row)
+  }
+
+  unfold has_pixels(after, picture, number, at + 1, 0)
+  prove every k in 0..lanes {
+    every row in 0..scene.view.height {
+      after.pixel(row, k, scene.backdrop) == picture.pixel_with_marks(at + 1, 0, left + k, row)
+    }
+  }
+}
+
+spec fn Panel.has_counted_trail(
+  self,
+  picture: Picture,
+  number: Int,
+  drawn_signposts: Int,
+  drawn_marks: Int,
+) -> Bool {
+  every k in 0..lanes {
+    @trail_rows[k] == picture.trail_rows(
+      drawn_signposts,
+      drawn_marks,
+      number * lanes + k,
+      picture.scene.view.height,
+    )
   }
 }
 
@@ -231,32 +220,33 @@ proof fn draws_mark(
   number: Int,
   drawn_signposts: Int,
   at: Int,
+  face: Face,
   cover: Levels,
 ) {
   require picture.scene.is_consistent(),
     0 <= at < picture.marks.size,
-    has_pixels_with_marks(before, picture, number, drawn_signposts, at)
+    has_pixels(before, picture, number, drawn_signposts, at)
 
   spec scene = picture.scene
   spec mark = picture.marks[at]
   spec left = number * lanes
-  spec color = picture.mark_color(at)
 
+  require picture.laid.get(mark.index) is some(own) and face is :solid(solid) and solid == own.color
   require scene.is_skyline(cover, left, mark.ahead / depth_step),
     every k in 0..lanes { before.floor[k] == scene.floor(left + k) }
   require every k in 0..lanes {
     every row in 0..scene.view.height {
+      color = mark.face_color(face, scene.air, scene.view.height, left + k, row)
       after.pixel(row, k, scene.backdrop)
-        == if mark.covers(scene.view.height, left + k, row)
-            and goes_in(before, scene.backdrop, cover, row, k, color) {
-              color
-            } else {
-              Int(before.pixel(row, k, scene.backdrop))
-            }
+        == if goes_in(before, scene.backdrop, cover, row, k, color) {
+          color
+        } else {
+          Int(before.pixel(row, k, scene.backdrop))
+        }
     }
   }
 
-  claim has_pixels_with_marks(after, picture, number, drawn_signposts, at + 1)
+  claim has_pixels(after, picture, number, drawn_signposts, at + 1)
 
   prove every k in 0..lanes {
     every row in 0..scene.view.height {
@@ -279,7 +269,7 @@ proof fn counts_trail(
   end: Int,
 ) {
   require picture.scene.is_consistent(),
-    has_pixels_with_marks(strip, picture, number, drawn_signposts, drawn_marks)
+    has_pixels(strip, picture, number, drawn_signposts, drawn_marks)
   require 0 <= k < lanes, 0 <= end <= picture.scene.view.height
   decreases end
   claim strip.trail_rows(k, end, picture.scene.backdrop)
@@ -337,7 +327,7 @@ pub proof fn reads_picture(
   drawn_marks: Int,
   pixels: [Color],
 ) {
-  require screen.holds_signposts_and_marks(picture, drawn_signposts, drawn_marks),
+  require screen.holds_picture(picture, drawn_signposts, drawn_marks),
     screen.is_read_out(pixels, picture.scene.backdrop)
   claim picture.is_in(pixels, drawn_signposts, drawn_marks)
 
