@@ -4,8 +4,8 @@ pub module
 
 import parallel
 import ./chip/air { Air }
-import ./chip/billboard { affordable_billboards, are_all, cycles_for, more_cost_more }
-import ./chip/budget { Demands, none_later_may_reserve }
+import ./chip/billboard { are_all, cycles_for, more_cost_more }
+import ./chip/budget { Budget, Demands, none_later_may_reserve }
 import ./chip/clearance { is_clear, keeps_clear }
 import ./chip/color
 import ./chip/cycles
@@ -249,21 +249,15 @@ pub fn Machine.draw(edit self, camera: Camera) -> Frame fails BadCamera {
   view = @view_of(camera)
   reach = @specs.reach()
   fan = Fan.new(view, @land.columns, @land.rows, reach)
-  (entries, exits) = (fan.entries[..view.width], fan.exits[..view.width])
-
-  // The detail is chosen for the worst case before anything is drawn, so it's even across the
-  // screen. The signposts that have cycles reserved are drawn with the terrain.
   signposts = @posts.project(view, reach, @memory)
   marks = project_marks(@laid, view, reach, @memory)
-  screen_cycles = cycles.for_screen(view.width, view.height)
-  demands = Demands { entries, exits, billboards: signposts }
-  shares = demands.share_with(marks, @specs.cycle_budget - screen_cycles, @specs.view_distance)
-  (plan, reserved_signposts) = (shares.plan, shares.signposts)
+  budget = Budget.new(@specs.cycle_budget, @specs.view_distance, view, fan, signposts, marks)
+  shares = budget.reserve()
   backdrop = @air.backdrop(view)
   scene = Scene {
     view,
     fan,
-    sharp: plan.sharp,
+    sharp: shares.plan.sharp,
     memory: @memory,
     peaks: @peaks,
     ladder: @ladder,
@@ -272,65 +266,60 @@ pub fn Machine.draw(edit self, camera: Camera) -> Frame fails BadCamera {
   }
 
   picture = Picture { scene, posts: @posts, signposts, laid: @laid, marks }
-  tally = @screen.draw(picture, reserved_signposts)
+  tally = @screen.draw(picture, shares.signposts)
   proof {
     padding_is_empty(scene, fan.exits.size)
     skips_the_difference(scene, @specs.view_distance, view.width)
   }
 
-  terrain_cycles = screen_cycles + tally.samples * cycles.per_sample
-
-  // The others get whatever the terrain turned out not to need, unless marks have reserved it.
-  left = @specs.cycle_budget - terrain_cycles
-  (drawn_signposts, signpost_cycles) = affordable_billboards(signposts, left - shares.mark_cycles)
-  proof if drawn_signposts < reserved_signposts {
-    more_cost_more(signposts, drawn_signposts + 1, reserved_signposts)
-  }
-
-  @screen.add_signposts(picture, reserved_signposts, drawn_signposts)
-  shown_signposts = @screen.shown(picture, drawn_signposts)
-
-  (drawn_marks, mark_cycles) = affordable_billboards(marks, left - signpost_cycles)
-  proof if drawn_marks < shares.marks { more_cost_more(marks, drawn_marks + 1, shares.marks) }
-  trail_pixels = @screen.add_marks(picture, drawn_signposts, drawn_marks)
+  spent = budget.spend(shares, tally.samples)
+  @screen.add_signposts(picture, shares.signposts, spent.signposts)
+  shown_signposts = @screen.shown(picture, spent.signposts)
+  trail_pixels = @screen.add_marks(picture, spent.signposts, spent.marks)
 
   spec drawn_picture = picture
   (pixels, tiles_loaded) =
     scan_and_load(@screen, backdrop, edit @loader, edit @memory, @land, view, @specs)
-  proof reads_picture(@screen, drawn_picture, drawn_signposts, drawn_marks, pixels)
+  proof reads_picture(@screen, drawn_picture, spent.signposts, spent.marks, pixels)
   finished = Frame {
     width: view.width,
     height: view.height,
     pixels,
-    cycles: terrain_cycles + signpost_cycles + mark_cycles,
+    cycles: spent.cycles,
     terrain_pixels: tally.terrain_pixels,
     trail_pixels,
     tiles_loaded,
     shown_signposts,
     sacrifice: Sacrifice {
-      full_detail_distance: plan.sharp,
-      skipped_samples: Plan.new(entries, exits, @specs.view_distance).samples - plan.samples,
+      full_detail_distance: shares.plan.sharp,
+      skipped_samples: Plan.new(budget.entries, budget.exits, @specs.view_distance).samples
+        - shares.plan.samples,
       coarse_pixels: tally.coarse_pixels,
-      dropped_signposts: signposts[drawn_signposts..].map(billboard => billboard.index),
-      dropped_marks: marks.size - drawn_marks,
+      dropped_signposts: signposts[spent.signposts..].map(billboard => billboard.index),
+      dropped_marks: marks.size - spent.marks,
     },
   }
 
   proof {
-    spec available = @specs.cycle_budget - screen_cycles
-    spec remaining = available - cycles_for(signposts[..reserved_signposts])
-    none_later_may_reserve(demands, reserved_signposts, plan.sharp, available)
+    spec available = @specs.cycle_budget - budget.for_screen
+    spec remaining = available - cycles_for(signposts[..shares.signposts])
     none_later_may_reserve(
-      Demands { entries, exits, billboards: marks },
+      Demands { entries: budget.entries, exits: budget.exits, billboards: signposts },
+      shares.signposts,
+      shares.plan.sharp,
+      available,
+    )
+    none_later_may_reserve(
+      Demands { entries: budget.entries, exits: budget.exits, billboards: marks },
       shares.marks,
-      plan.sharp,
+      shares.plan.sharp,
       remaining,
     )
-    more_cost_more(signposts, reserved_signposts, drawn_signposts)
+    more_cost_more(signposts, shares.signposts, spent.signposts)
   }
 
   prove is_shared(
-    finished, drawn_picture, @specs.cycle_budget, @specs.view_distance, reserved_signposts,
+    finished, drawn_picture, @specs.cycle_budget, @specs.view_distance, shares.signposts,
     shares.marks,
   )
   prove gives_up_no_more(finished, drawn_picture, @specs.cycle_budget, @specs.view_distance)

@@ -1,10 +1,13 @@
-// Shares a frame's cycles between the terrain, the signposts and the marks, before anything is
-// drawn.
+// Shares a frame's cycles between the terrain, the signposts and the marks. Each reserves some
+// before anything is drawn, and those that the terrain then doesn't need are handed out afterward.
 
-import ./billboard { Billboard, affordable_billboards, are_nearest_first, cycles_for }
+import ./billboard {
+  Billboard, affordable_billboards, are_nearest_first, cycles_for, more_cost_more,
+}
 import ./cycles
 import ./detail { Distance, Plan, affordable_plan, fewest_samples, planned_samples }
-import ./view { cell }
+import ./fan { Fan }
+import ./view { View, cell }
 
 // What a frame could spend cycles on: each column's way over the map, and the billboards in view.
 // Those are all signposts or all marks, and marks go by the rules that are given here for
@@ -53,7 +56,7 @@ pub proof fn none_later_may_reserve(demands: Demands, count: Int, sharp: Distanc
 }
 
 // Returns the terrain's plan, and how many of the signposts have cycles reserved for them.
-pub fn Demands.share(self, available: Size, limit: Distance) -> (Plan, Size) {
+fn Demands.share(self, available: Size, limit: Distance) -> (Plan, Size) {
   proved require @spare(available) >= 0
 
   spec sharp = result.0.sharp
@@ -82,35 +85,107 @@ pub fn Demands.share(self, available: Size, limit: Distance) -> (Plan, Size) {
   (plan, count)
 }
 
+// A frame's cycles, and all that it could spend them on. `for_screen` is the part that every frame
+// takes.
+pub data Budget {
+  total: Size,
+  for_screen: Size,
+  view_distance: Distance,
+  entries: [u16],
+  exits: [u16],
+  signposts: [Billboard],
+  marks: [Billboard],
+}
+
+pub fn Budget.new(
+  total: Size,
+  view_distance: Distance,
+  view: View,
+  fan: Fan,
+  signposts: [Billboard],
+  marks: [Billboard],
+) -> Budget {
+  (entries, exits) = (fan.entries[..view.width], fan.exits[..view.width])
+  for_screen = cycles.for_screen(view.width, view.height)
+  Budget { total, for_screen, view_distance, entries, exits, signposts, marks }
+}
+
+fn Budget.demands(self, billboards: [Billboard]) -> Demands {
+  Demands { entries: @entries, exits: @exits, billboards }
+}
+
 // `signposts` and `marks` are how many of each have cycles reserved, and `mark_cycles` is what
 // those marks take.
 pub data Shares { plan: Plan, signposts: Size, marks: Size = 0, mark_cycles: Size = 0 }
 
-// The signposts reserve as if there were no marks, and the marks from what that leaves.
-pub fn Demands.share_with(self, marks: [Billboard], available: Size, limit: Distance) -> Shares {
-  proved require @spare(available) >= 0
+// Says that the shares fit, that the signposts and marks reserve what they may, and that the
+// terrain has all the detail that fits beside them.
+pub spec fn Budget.is_reserved_as(self, shares: Shares) -> Bool {
+  if shares.signposts > @signposts.size or shares.marks > @marks.size { return false }
 
-  spec sharp = result.plan.sharp
-  claim result.plan.samples == planned_samples(@entries, @exits, sharp) and sharp <= limit
-  claim result.signposts == @share(available, limit).1
-  claim result.signposts <= @billboards.size and result.marks <= marks.size
-  claim result.mark_cycles == cycles_for(marks[..result.marks])
-  claim @may_reserve(result.signposts, available)
-    and @reserves_enough(result.signposts, sharp, available)
+  (sharp, available) = (shares.plan.sharp, @total - @for_screen)
+  remaining = available - cycles_for(@signposts[..shares.signposts])
+  signs = Demands { entries: @entries, exits: @exits, billboards: @signposts }
+  trails = Demands { entries: @entries, exits: @exits, billboards: @marks }
+  shares.plan.samples == planned_samples(@entries, @exits, sharp)
+    and sharp <= @view_distance
+    and shares.mark_cycles == cycles_for(@marks[..shares.marks])
+    and signs.may_reserve(shares.signposts, available)
+    and signs.reserves_enough(shares.signposts, sharp, available)
+    and trails.cycles(sharp, shares.marks) <= remaining
+    and (sharp == @view_distance or trails.cycles(sharp + 1, shares.marks) > remaining)
+    and trails.may_reserve(shares.marks, remaining)
+    and trails.reserves_enough(shares.marks, sharp, remaining)
+}
 
-  spec remaining = available - cycles_for(@billboards[..result.signposts])
-  spec trails = Demands { entries: @entries, exits: @exits, billboards: marks }
-  claim trails.cycles(sharp, result.marks) <= remaining
-  claim sharp == limit or trails.cycles(sharp + 1, result.marks) > remaining
-  claim trails.may_reserve(result.marks, remaining)
-    and trails.reserves_enough(result.marks, sharp, remaining)
+// The signposts reserve as if there were no marks, and the marks from what that leaves. The detail
+// is chosen for the worst case, so it's even across the screen.
+pub fn Budget.reserve(self) -> Shares {
+  proved require @demands(@signposts).spare(@total - @for_screen) >= 0
+  claim @is_reserved_as(result)
+  claim result.signposts == @demands(@signposts).share(@total - @for_screen, @view_distance).1
 
-  (plan, signposts) = @share(available, limit)
-  if marks.is_empty() { return Shares { plan, signposts } }
+  available = @total - @for_screen
+  (plan, signposts) = @demands(@signposts).share(available, @view_distance)
+  if @marks.is_empty() { return Shares { plan, signposts } }
 
-  rest = available - cost_of(@billboards[..signposts])
-  (lower, count) = Demands { ..self, billboards: marks }.share(rest, plan.sharp)
-  Shares { plan: lower, signposts, marks: count, mark_cycles: cost_of(marks[..count]) }
+  rest = available - cost_of(@signposts[..signposts])
+  (lower, marks) = @demands(@marks).share(rest, plan.sharp)
+  Shares { plan: lower, signposts, marks, mark_cycles: cost_of(@marks[..marks]) }
+}
+
+// How many signposts and marks are drawn, and the cycles that the whole frame takes.
+pub data Spending { signposts: Size, marks: Size, cycles: Size }
+
+// Once the terrain has taken its samples, what nothing reserved goes to the other signposts, and
+// then to the other marks.
+pub fn Budget.spend(self, shares: Shares, samples: Size) -> Spending {
+  proved require @is_reserved_as(shares) and samples <= shares.plan.samples
+
+  // All that reserved their cycles are drawn, and the frame keeps to its budget.
+  claim shares.signposts <= result.signposts <= @signposts.size
+    and shares.marks <= result.marks <= @marks.size
+
+  spec terrain = @for_screen + 4 * samples
+  claim result.cycles <= @total
+    and result.cycles
+      == terrain + cycles_for(@signposts[..result.signposts]) + cycles_for(@marks[..result.marks])
+
+  // The next of each kind wouldn't fit.
+  claim result.signposts == @signposts.size
+    or terrain + cycles_for(@signposts[..result.signposts + 1]) + shares.mark_cycles > @total
+  claim result.marks == @marks.size or result.cycles + @marks[result.marks].cycles() > @total
+
+  terrain_cycles = @for_screen + samples * cycles.per_sample
+  left = @total - terrain_cycles
+  (signposts, signpost_cycles) = affordable_billboards(@signposts, left - shares.mark_cycles)
+  proof if signposts < shares.signposts {
+    more_cost_more(@signposts, signposts + 1, shares.signposts)
+  }
+
+  (marks, mark_cycles) = affordable_billboards(@marks, left - signpost_cycles)
+  proof if marks < shares.marks { more_cost_more(@marks, marks + 1, shares.marks) }
+  Spending { signposts, marks, cycles: terrain_cycles + signpost_cycles + mark_cycles }
 }
 
 fn cost_of(billboards: [Billboard]) -> Size {
