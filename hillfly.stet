@@ -2,14 +2,13 @@
 
 pub module
 
-import parallel
 import ./chip/air { Air }
-import ./chip/billboard { are_all, cycles_for, more_cost_more }
-import ./chip/budget { Budget, Demands, none_later_may_reserve }
+import ./chip/billboard { are_all }
+import ./chip/budget { Budget }
 import ./chip/clearance { is_clear, keeps_clear }
 import ./chip/color
 import ./chip/cycles
-import ./chip/detail { Plan }
+import ./chip/detail
 import ./chip/fan { Fan }
 import ./chip/follow as following
 import ./chip/frame
@@ -21,12 +20,12 @@ import ./chip/memory { TileMemory, new_tiles }
 import ./chip/path
 import ./chip/peaks { Peaks }
 import ./chip/picture { Picture }
+import ./chip/render { render, scan_and_load }
 import ./chip/report {
-  gives_up_no_more, has_pixels_of, is_shared, keeps_the_foreground, keeps_the_near_trail,
-  reports_truly,
+  gives_up_no_more, has_pixels_of, keeps_the_foreground, keeps_the_near_trail, reports_truly,
 }
-import ./chip/scene { Scene, padding_is_empty, skips_the_difference }
-import ./chip/screen { Screen, reads_picture }
+import ./chip/scene { Scene }
+import ./chip/screen { Screen }
 import ./chip/signposts as posting { Post, Posts }
 import ./chip/sprite
 import ./chip/trail as route
@@ -246,18 +245,22 @@ pub fn Machine.draw(edit self, camera: Camera) -> Frame fails BadCamera {
       and keeps_the_near_trail(result, picture, @specs.cycle_budget)
   }
 
-  view = @view_of(camera)
-  reach = @specs.reach()
+  // Find what's in view.
+  (view, reach) = (@view_of(camera), @specs.reach())
   fan = Fan.new(view, @land.columns, @land.rows, reach)
   signposts = @posts.project(view, reach, @memory)
   marks = project_marks(@laid, view, reach, @memory)
+
+  // Share out the cycles, which decides the detail.
   budget = Budget.new(@specs.cycle_budget, @specs.view_distance, view, fan, signposts, marks)
   shares = budget.reserve()
-  backdrop = @air.backdrop(view)
+
+  // Draw it on the screen.
+  (sharp, backdrop) = (shares.plan.sharp, @air.backdrop(view))
   scene = Scene {
     view,
     fan,
-    sharp: shares.plan.sharp,
+    sharp,
     memory: @memory,
     peaks: @peaks,
     ladder: @ladder,
@@ -266,95 +269,18 @@ pub fn Machine.draw(edit self, camera: Camera) -> Frame fails BadCamera {
   }
 
   picture = Picture { scene, posts: @posts, signposts, laid: @laid, marks }
-  tally = @screen.draw(picture, shares.signposts)
-  proof {
-    padding_is_empty(scene, fan.exits.size)
-    skips_the_difference(scene, @specs.view_distance, view.width)
-  }
+  rendering = render(edit @screen, picture, budget, shares)
 
-  spent = budget.spend(shares, tally.samples)
-  @screen.add_signposts(picture, shares.signposts, spent.signposts)
-  shown_signposts = @screen.shown(picture, spent.signposts)
-  trail_pixels = @screen.add_marks(picture, spent.signposts, spent.marks)
-
-  spec drawn_picture = picture
-  (pixels, tiles_loaded) =
-    scan_and_load(@screen, backdrop, edit @loader, edit @memory, @land, view, @specs)
-  proof reads_picture(@screen, drawn_picture, spent.signposts, spent.marks, pixels)
-  finished = Frame {
-    width: view.width,
-    height: view.height,
-    pixels,
-    cycles: spent.cycles,
-    terrain_pixels: tally.terrain_pixels,
-    trail_pixels,
-    tiles_loaded,
-    shown_signposts,
-    sacrifice: Sacrifice {
-      full_detail_distance: shares.plan.sharp,
-      skipped_samples: Plan.new(budget.entries, budget.exits, @specs.view_distance).samples
-        - shares.plan.samples,
-      coarse_pixels: tally.coarse_pixels,
-      dropped_signposts: signposts[spent.signposts..].map(billboard => billboard.index),
-      dropped_marks: marks.size - spent.marks,
-    },
-  }
-
-  proof {
-    spec available = @specs.cycle_budget - budget.for_screen
-    spec remaining = available - cycles_for(signposts[..shares.signposts])
-    none_later_may_reserve(
-      Demands { entries: budget.entries, exits: budget.exits, billboards: signposts },
-      shares.signposts,
-      shares.plan.sharp,
-      available,
-    )
-    none_later_may_reserve(
-      Demands { entries: budget.entries, exits: budget.exits, billboards: marks },
-      shares.marks,
-      shares.plan.sharp,
-      remaining,
-    )
-    more_cost_more(signposts, shares.signposts, spent.signposts)
-  }
-
-  prove is_shared(
-    finished, drawn_picture, @specs.cycle_budget, @specs.view_distance, shares.signposts,
-    shares.marks,
+  // Read the screen out, while the loader brings in tiles.
+  (pixels, tiles_loaded) = scan_and_load(
+    @screen,
+    backdrop,
+    edit @loader,
+    edit @memory,
+    @land,
+    view,
+    reach,
+    @specs.load_rate,
   )
-  prove gives_up_no_more(finished, drawn_picture, @specs.cycle_budget, @specs.view_distance)
-  prove keeps_the_foreground(finished, drawn_picture, @specs.cycle_budget)
-  prove keeps_the_near_trail(finished, drawn_picture, @specs.cycle_budget)
-  finished
-}
-
-// Nothing reads the tile memory while the screen is read out, so another core can run the loader.
-// A large screen needs every core for itself.
-fn scan_and_load(
-  screen: Screen,
-  backdrop: [u32],
-  edit loader: Loader,
-  edit memory: TileMemory,
-  land: Landscape,
-  view: View,
-  specs: Specs,
-) -> (List<Color>, Size) {
-  proved require identical(land, memory.land)
-  claim screen.is_read_out(result.0, backdrop)
-  claim new_tiles(old memory.slots, memory.slots) <= result.1
-  claim result.1 * cells_per_tile + loader.cells_under_way()
-    <= (old loader).cells_under_way() + specs.load_rate
-  claim identical(memory.land, land) and memory.slots.size == old memory.slots.size
-
-  if screen.is_large() {
-    return (
-      screen.scan_out(backdrop),
-      loader.run(edit memory, land, view, specs.reach(), specs.load_rate),
-    )
-  }
-
-  parallel.both_complete(
-    () => screen.scan_out(backdrop),
-    () => loader.run(edit memory, land, view, specs.reach(), specs.load_rate),
-  )
+  rendering.into_frame(pixels, tiles_loaded)
 }

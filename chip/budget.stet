@@ -157,24 +157,25 @@ pub fn Budget.reserve(self) -> Shares {
 // How many signposts and marks are drawn, and the cycles that the whole frame takes.
 pub data Spending { signposts: Size, marks: Size, cycles: Size }
 
+// Says that all that reserved their cycles are drawn, that the frame keeps to its budget, and that
+// the next signpost and the next mark wouldn't.
+pub spec fn Budget.is_spent_as(self, shares: Shares, samples: Int, spent: Spending) -> Bool {
+  terrain = @for_screen + 4 * samples
+  shares.signposts <= spent.signposts <= @signposts.size
+    and shares.marks <= spent.marks <= @marks.size
+    and spent.cycles
+      == terrain + cycles_for(@signposts[..spent.signposts]) + cycles_for(@marks[..spent.marks])
+    and spent.cycles <= @total
+    and (spent.signposts == @signposts.size
+      or terrain + cycles_for(@signposts[..spent.signposts + 1]) + shares.mark_cycles > @total)
+    and (spent.marks == @marks.size or spent.cycles + @marks[spent.marks].cycles() > @total)
+}
+
 // Once the terrain has taken its samples, what nothing reserved goes to the other signposts, and
 // then to the other marks.
 pub fn Budget.spend(self, shares: Shares, samples: Size) -> Spending {
   proved require @is_reserved_as(shares) and samples <= shares.plan.samples
-
-  // All that reserved their cycles are drawn, and the frame keeps to its budget.
-  claim shares.signposts <= result.signposts <= @signposts.size
-    and shares.marks <= result.marks <= @marks.size
-
-  spec terrain = @for_screen + 4 * samples
-  claim result.cycles <= @total
-    and result.cycles
-      == terrain + cycles_for(@signposts[..result.signposts]) + cycles_for(@marks[..result.marks])
-
-  // The next of each kind wouldn't fit.
-  claim result.signposts == @signposts.size
-    or terrain + cycles_for(@signposts[..result.signposts + 1]) + shares.mark_cycles > @total
-  claim result.marks == @marks.size or result.cycles + @marks[result.marks].cycles() > @total
+  claim @is_spent_as(shares, samples, result)
 
   terrain_cycles = @for_screen + samples * cycles.per_sample
   left = @total - terrain_cycles

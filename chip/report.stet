@@ -42,7 +42,7 @@ pub spec fn reports_truly(frame: Frame, picture: Picture) -> Bool {
     and frame.sacrifice.skipped_samples == scene.samples_skipped(0, frame.width)
     and frame.sacrifice.coarse_pixels == scene.coarse_pixels(0, frame.width)
     and frame.sacrifice.dropped_signposts
-      == picture.signposts[drawn_signposts..].map(billboard => billboard.index)
+      == picture.signposts[drawn_signposts..].map(signpost => signpost.index)
     and frame.sacrifice.dropped_marks == picture.marks.size - drawn_marks
 }
 
