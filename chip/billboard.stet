@@ -3,6 +3,7 @@
 
 part proofs/billboard
 
+import sorted/numbers
 import ./air { Air, haze_blends }
 import ./color { Color, Tint }
 import ./cycles
@@ -107,6 +108,31 @@ pub spec fn are_all(billboards: [Billboard], kind: Kind) -> Bool {
 
 pub spec fn are_on_screen(billboards: [Billboard], width: Int) -> Bool {
   every billboard in billboards { billboard.across.end <= width }
+}
+
+const position_bits = 33
+
+// Plain numbers sort fastest, so each key has a distance above a position in the list.
+pub fn nearest_first(billboards: [Billboard]) -> List<Billboard> {
+  require billboards.size <= 1 << position_bits
+  claim are_nearest_first(result) and result.size == billboards.size
+  claim every billboard in result {
+    any i in 0..billboards.size { identical(billboard, billboards[i]) }
+  }
+
+  var keys =
+    List.filled_by(billboards.size, i => (u64(billboards[i].ahead) << position_bits) | u64(i))
+  numbers.sort_u64s(edit keys)
+
+  // Each key still leads to its billboard.
+  prove every key in keys { is_key_in(billboards, key) }
+
+  // The keys' order is that of the distances.
+  prove every j in 0..keys.size {
+    every i in 0..j { keys[i] <= keys[j] }
+  }
+
+  keys.map(key => billboards[Int(key % (1 << position_bits))])
 }
 
 // What claims call the cycles that some billboards take.

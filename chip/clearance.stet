@@ -1,10 +1,9 @@
 // How low a camera path may go.
 
+import ./coordinate { Coordinate, place_on }
 import ./ground { ground_height }
 import ./landscape { Landscape, Side }
-import ./memory { Coordinate }
 import ./patch { spacing }
-import ./signposts { place_on }
 import ./trail { Point }
 import ./view { Camera, cell, height_unit, to_position }
 

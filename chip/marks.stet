@@ -1,11 +1,11 @@
 // Lays marks along the trails, and finds those that are in view.
 
 import math { ExactSum }
-import ./billboard { Billboard, Extent, are_all, are_nearest_first }
+import ./billboard { Billboard, Extent, are_all, are_nearest_first, nearest_first }
 import ./color { Color }
+import ./coordinate { place_on }
 import ./landscape { Landscape }
 import ./memory { TileMemory }
-import ./signposts { nearest_first, place_on }
 import ./trail { BadTrail, Route, Thickness, Trail }
 import ./view { Depth, View, depth_step, scale_of }
 

@@ -8,6 +8,7 @@ part proofs/memory
 
 import parallel
 import cpu/simd
+import ./coordinate { Coordinate }
 import ./fan { Lanes, lanes }
 import ./ground {
   between, ground_color, ground_height, point_before, point_color, share_past, spacing_of,
@@ -28,9 +29,6 @@ pub const window_side = 4
 
 // Tiles are numbered row by row.
 pub type Tile = Size
-
-// A position on the map, in fixed point.
-pub type Coordinate = Int where 0 <= it < max_side * cell
 
 // A height in 256ths.
 pub type Elevation = Int where 0 <= it <= 65_535 * height_unit

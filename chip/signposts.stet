@@ -2,16 +2,14 @@
 
 import masks
 import cpu/simd512
-import sorted/numbers
-import ./billboard { Billboard, Extent, are_all, are_nearest_first, are_on_screen }
+import ./billboard { Billboard, Extent, are_all, are_nearest_first, are_on_screen, nearest_first }
+import ./coordinate { Coordinate, place_on }
 import ./fan { lanes }
 import ./landscape { CellSize, Landscape }
-import ./memory { Coordinate, TileMemory }
+import ./memory { TileMemory }
 import ./patch { height_bias }
 import ./sprite { Sprite }
-import ./view {
-  Depth, ScreenSide, View, cell, depth_step, height_unit, scale_bits, steps_per_cell, to_position,
-}
+import ./view { Depth, ScreenSide, View, cell, depth_step, height_unit, scale_bits, steps_per_cell }
 
 pub data Signpost {
   x: F64,       // Cells east of the map's west edge.
@@ -27,14 +25,6 @@ pub type Post { x: Coordinate, y: Coordinate, height: u16, sprite: Sprite }
 pub fn Post.of(signpost: Signpost, land: Landscape) -> Post? {
   (x, y) = try place_on(land, signpost.x, signpost.y)
   Post { x, y, height: signpost.height, sprite: signpost.sprite }
-}
-
-// Converts a place in cells to fixed point, or returns none if it's off the map.
-pub fn place_on(land: Landscape, x: F64, y: F64) -> (Coordinate, Coordinate)? {
-  if not (0.0 <= x < F64(land.columns) and 0.0 <= y < F64(land.rows)) { return none }
-
-  // Rounding mustn't carry it over the edge.
-  (min(try to_position(x), land.columns * cell - 1), min(try to_position(y), land.rows * cell - 1))
 }
 
 // A console's signposts. The lists of floats are for finding those that may be in view, and are
@@ -133,36 +123,6 @@ pub simd fn Posts.project(self, view: View, reach: Depth, memory: TileMemory) ->
   }
 
   nearest_first(billboards)
-}
-
-const position_bits = 33
-
-// Plain numbers sort fastest, so each key has a distance above a position in the list.
-pub fn nearest_first(billboards: [Billboard]) -> List<Billboard> {
-  require billboards.size <= 1 << position_bits
-  claim are_nearest_first(result) and result.size == billboards.size
-  claim every billboard in result {
-    any i in 0..billboards.size { identical(billboard, billboards[i]) }
-  }
-
-  var keys =
-    List.filled_by(billboards.size, i => (u64(billboards[i].ahead) << position_bits) | u64(i))
-  numbers.sort_u64s(edit keys)
-
-  // Each key still leads to its billboard.
-  prove every key in keys { is_key_in(billboards, key) }
-
-  // The keys' order is that of the distances.
-  prove every j in 0..keys.size {
-    every i in 0..j { keys[i] <= keys[j] }
-  }
-
-  keys.map(key => billboards[Int(key % (1 << position_bits))])
-}
-
-spec fn is_key_in(billboards: [Billboard], key: Int) -> Bool {
-  billboards.get(key % (1 << position_bits)) is some(billboard)
-    and billboard.ahead == key >> position_bits
 }
 
 type Floats = [F64; lanes]

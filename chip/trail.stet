@@ -2,8 +2,8 @@
 
 import math { ExactSum }
 import ./color { Color }
+import ./coordinate { place_on }
 import ./landscape { Landscape }
-import ./signposts { place_on }
 
 const max_thickness = 8
 const max_total_length = 1_000_000

@@ -61,3 +61,8 @@ pub proof fn more_cost_more(billboards: [Billboard], fewer: Int, more: Int) {
 
   if fewer < more { more_cost_more(billboards, fewer, more - 1) }
 }
+
+spec fn is_key_in(billboards: [Billboard], key: Int) -> Bool {
+  billboards.get(key % (1 << position_bits)) is some(billboard)
+    and billboard.ahead == key >> position_bits
+}
