@@ -5,7 +5,7 @@ pub module
 import ./chip/air { Air }
 import ./chip/billboard { are_all }
 import ./chip/budget { Budget }
-import ./chip/clearance { is_clear, keeps_clear }
+import ./chip/clearance { clears_ground_under, clears_nearest_ground }
 import ./chip/color
 import ./chip/cycles
 import ./chip/detail
@@ -176,14 +176,14 @@ pub fn follow(land: Landscape, trail: Trail, how: Following = Following {}) -> L
     fails BadTrail | BadFollowing {
   claim if succeeds {
     every camera in result {
-      keeps_clear(land, camera.x, camera.y, camera.altitude, how.clearance)
+      clears_nearest_ground(land, camera.x, camera.y, camera.altitude, how.clearance)
     }
   }
 
   // Only standing back takes a camera off the map.
   claim if succeeds and how.back == 0.0 {
     every camera in result {
-      is_clear(land, camera.x, camera.y, camera.altitude, how.clearance)
+      clears_ground_under(land, camera.x, camera.y, camera.altitude, how.clearance)
     }
   }
 

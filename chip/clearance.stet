@@ -7,14 +7,28 @@ import ./patch { spacing }
 import ./trail { Point }
 import ./view { Camera, cell, height_unit, to_position }
 
-// Says that an altitude is clear of the ground that the chip draws at a place, whether or not its
-// tile has loaded.
-pub spec fn is_clear(land: Landscape, x: F64, y: F64, altitude: F64, clearance: F64) -> Bool {
+pub const max_clearance = 65_535
+
+// Says that a camera is over the map, and clear of the ground that the chip draws right under it,
+// whether or not its tile has loaded.
+pub spec fn clears_ground_under(
+  land: Landscape,
+  x: F64,
+  y: F64,
+  altitude: F64,
+  clearance: F64,
+) -> Bool {
   place_on(land, x, y) is some((east, south)) and is_above(land, east, south, altitude, clearance)
 }
 
-// Says the same of the map's nearest point to a camera, which may be off the map.
-pub spec fn keeps_clear(land: Landscape, x: F64, y: F64, altitude: F64, clearance: F64) -> Bool {
+// Says that a camera, which may be off the map, is clear of the map's nearest point in that way.
+pub spec fn clears_nearest_ground(
+  land: Landscape,
+  x: F64,
+  y: F64,
+  altitude: F64,
+  clearance: F64,
+) -> Bool {
   to_position(x) is some(camera_x)
     and to_position(y) is some(camera_y)
     and every east: Int, south: Int {
@@ -40,27 +54,32 @@ spec fn is_above(land: Landscape, east: Int, south: Int, altitude: F64, clearanc
 pub proof fn higher_is_clear(land: Landscape, at: Point, low: F64, high: F64, clearance: F64) {
   require high >= low
 
-  claim if is_clear(land, at.x, at.y, low, clearance) {
-    is_clear(land, at.x, at.y, high, clearance)
+  claim if clears_ground_under(land, at.x, at.y, low, clearance) {
+    clears_ground_under(land, at.x, at.y, high, clearance)
   }
 
-  claim if keeps_clear(land, at.x, at.y, low, clearance) {
-    keeps_clear(land, at.x, at.y, high, clearance)
+  claim if clears_nearest_ground(land, at.x, at.y, low, clearance) {
+    clears_nearest_ground(land, at.x, at.y, high, clearance)
   }
 }
 
 // Returns the lowest altitude for a camera that belongs to a place on a trail, and stands at a spot
 // that may be off the map. It clears the ground at the place, and the nearest to the spot.
-pub fn floor_for(land: Landscape, place: Point, spot: Point, clearance: F64) -> F64 {
-  proved require 0.0 <= clearance <= 65_535.0
-  claim is_clear(land, place.x, place.y, result, clearance) and result.is_finite()
-  claim keeps_clear(land, spot.x, spot.y, result, clearance)
+pub fn floor_over_place_and_spot(
+  land: Landscape,
+  place: Point,
+  spot: Point,
+  clearance: F64,
+) -> F64 {
+  proved require 0.0 <= clearance <= F64(max_clearance)
+  claim clears_ground_under(land, place.x, place.y, result, clearance) and result.is_finite()
+  claim clears_nearest_ground(land, spot.x, spot.y, result, clearance)
 
   (x, y) = place_on(land, place.x, place.y) else panic("a route stays on the map")
-  floor = floor_at(land, x, y, clearance)
+  floor = floor_over_ground(land, x, y, clearance)
   (east, south) = (nearest_on(land.columns, spot.x), nearest_on(land.rows, spot.y))
   if east == x and south == y { return floor }
-  under = floor_at(land, east, south, clearance)
+  under = floor_over_ground(land, east, south, clearance)
   if under > floor { under } else { floor }
 }
 
@@ -71,8 +90,8 @@ fn nearest_on(side: Side, cells: F64) -> Coordinate {
 }
 
 // Returns the lowest altitude that's clear of the ground.
-fn floor_at(land: Landscape, x: Coordinate, y: Coordinate, clearance: F64) -> F64 {
-  proved require 0.0 <= clearance <= 65_535.0
+fn floor_over_ground(land: Landscape, x: Coordinate, y: Coordinate, clearance: F64) -> F64 {
+  proved require 0.0 <= clearance <= F64(max_clearance)
   claim is_above(land, x, y, result, clearance) and result.is_finite()
 
   (full, coarse) = (ground_at(land, x, y, false), ground_at(land, x, y, true))
@@ -81,7 +100,8 @@ fn floor_at(land: Landscape, x: Coordinate, y: Coordinate, clearance: F64) -> F6
 
 // Returns the height in 256ths that the chip would read, without a tile memory.
 fn ground_at(land: Landscape, x: Coordinate, y: Coordinate, is_coarse: Bool) -> Int {
-  claim result == ground_height(land, x, y, is_coarse) and 0 <= result <= 65_535 * height_unit
+  claim result == ground_height(land, x, y, is_coarse)
+    and 0 <= result <= Int(u16.max_value()) * height_unit
 
   gap = if is_coarse { spacing } else { 1 }
   (west, north) = (x / cell / gap * gap, y / cell / gap * gap)

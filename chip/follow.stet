@@ -1,13 +1,15 @@
 // Makes a camera path that follows a trail from above.
 
 import math { ExactSum }
-import ./clearance { floor_for, higher_is_clear, is_clear, keeps_clear, lowest_altitudes }
+import ./clearance {
+  clears_ground_under, clears_nearest_ground, floor_over_place_and_spot, higher_is_clear,
+  lowest_altitudes, max_clearance,
+}
 import ./landscape { Landscape }
 import ./trail { BadTrail, Point, Route, Trail }
 import ./view { BadCamera, Camera, is_pitch, to_position }
 
 const max_cameras = 1_000_000
-const max_clearance = 65_535
 
 // Places that are fewer cells apart than this don't give a heading.
 const least_baseline = 0.01
@@ -63,13 +65,13 @@ pub fn follow(land: Landscape, trail: Trail, how: Following) -> List<Camera>
     fails BadTrail | BadFollowing {
   claim if succeeds {
     every camera in result {
-      keeps_clear(land, camera.x, camera.y, camera.altitude, how.clearance)
+      clears_nearest_ground(land, camera.x, camera.y, camera.altitude, how.clearance)
     }
   }
 
   claim if succeeds and how.back == 0.0 {
     every camera in result {
-      is_clear(land, camera.x, camera.y, camera.altitude, how.clearance)
+      clears_ground_under(land, camera.x, camera.y, camera.altitude, how.clearance)
     }
   }
 
@@ -89,12 +91,16 @@ pub fn follow(land: Landscape, trail: Trail, how: Following) -> List<Camera>
     every i, spot in spots { identical(spot, places[i]) }
   }
 
-  floors = List.filled_by(places.size, i => floor_for(land, places[i], spots[i], how.clearance))
+  floors = List.filled_by(
+    places.size,
+    i => floor_over_place_and_spot(land, places[i], spots[i], how.clearance),
+  )
   limits = List.filled_by(stations.size - 1, i => how.climb * (stations[i + 1] - stations[i]))
   altitudes = lowest_altitudes(floors, limits)
   prove every i, spot in spots {
-    keeps_clear(land, spot.x, spot.y, altitudes[i], how.clearance)
-      and (how.back != 0.0 or is_clear(land, spot.x, spot.y, altitudes[i], how.clearance))
+    clears_nearest_ground(land, spot.x, spot.y, altitudes[i], how.clearance)
+      and (how.back != 0.0
+        or clears_ground_under(land, spot.x, spot.y, altitudes[i], how.clearance))
   } by {
     higher_is_clear(land, places[i], floors[i], altitudes[i], how.clearance)
     higher_is_clear(land, spot, floors[i], altitudes[i], how.clearance)
