@@ -10,6 +10,7 @@ import ./trail { BadTrail, Point, Route, Trail }
 import ./view { BadCamera, Camera, is_pitch, to_position }
 
 const max_cameras = 1_000_000
+const north = 0.0
 
 // Places that are fewer cells apart than this don't give a heading.
 const least_baseline = 0.01
@@ -112,17 +113,29 @@ pub fn follow(land: Landscape, trail: Trail, how: Following) -> List<Camera>
   })
 }
 
-// A station that gets no heading keeps the previous one's. Those before the first that gets one
-// take that, and if none does, they all face north.
 fn headings_at(route: Route, stations: [F64], look: F64) -> List<F64> {
-  var headings = List<F64>()
-  for i, distance in stations {
-    heading = heading_at(route, distance, look) else headings.last() else continue
-    headings.grow_to(i + 1, heading)
+  // If no station gets a heading, they all face north.
+  (first, opening) =
+    first_heading(route, stations, look) else return List.filled(stations.size, north)
+
+  // Those before the first that gets one take that.
+  var headings = List.filled(stations.size, opening)
+
+  // After it, one that gets none keeps the previous one's.
+  for i in first + 1..stations.size {
+    headings[i] = heading_at(route, stations[i], look) else headings[i - 1]
   }
 
-  headings.grow_to(stations.size, 0.0)
   headings
+}
+
+// Returns the position of the first station that gets a heading, and that heading.
+fn first_heading(route: Route, stations: [F64], look: F64) -> (Size, F64)? {
+  for i, distance in stations {
+    if heading_at(route, distance, look) is some(heading) { return (i, heading) }
+  }
+
+  none
 }
 
 // Returns degrees clockwise from north, from 0 up to 360, or none if the trail around this distance
