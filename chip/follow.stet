@@ -1,12 +1,12 @@
 // Makes a camera path that follows a trail from above.
 
-import math { ExactSum }
+import math { exact_sum }
 import ./clearance {
   clears_ground_under, clears_nearest_ground, floor_over_place_and_spot, higher_is_clear,
   lowest_altitudes, max_clearance,
 }
 import ./landscape { Landscape }
-import ./trail { BadTrail, Point, Route, Trail }
+import ./trail { BadTrail, Legs, Point, Route, Trail, check_total_length }
 import ./view { BadCamera, Camera, is_pitch, to_position }
 
 const max_cameras = 1_000_000
@@ -76,9 +76,10 @@ pub fn follow(land: Landscape, trail: Trail, how: Following) -> List<Camera>
     }
   }
 
-  var total_length = ExactSum.new()
-  route = Route.new(trail, land, edit total_length)
+  legs = Legs.of(trail, land)
+  check_total_length(exact_sum(legs.lengths))
   how.check()
+  route = Route.new(legs)
   if route.station_count(how.speed) > F64(max_cameras) { fail BadFollowing.too_many_cameras }
 
   stations = route.stations(how.speed)

@@ -6,7 +6,7 @@ import ./color { Color }
 import ./coordinate { place_on }
 import ./landscape { Landscape }
 import ./memory { TileMemory }
-import ./trail { BadTrail, Route, Thickness, Trail }
+import ./trail { BadTrail, Legs, Route, Thickness, Trail, check_total_length }
 import ./view { Depth, View, depth_step, scale_of }
 
 // In cells along a trail.
@@ -26,7 +26,12 @@ pub type Mark { x: u32, y: u32, pub readonly color: Color, thickness: Thickness 
 pub fn marks_along(trails: [Trail], land: Landscape) -> List<Mark> fails RefusedTrail {
   var marks = List<Mark>(), total_length = ExactSum.new()
   for index, trail in trails {
-    route = Route.new(trail, land, edit total_length) catch reason {
+    route = {
+      legs = Legs.of(trail, land)
+      total_length.add_all(legs.lengths)
+      check_total_length(total_length.value())
+      Route.new(legs)
+    } catch reason {
       fail RefusedTrail { index, reason }
     }
 

@@ -1,6 +1,5 @@
 // The caller's trails: which are refused, and the places along one.
 
-import math { ExactSum }
 import ./color { Color }
 import ./coordinate { place_on }
 import ./landscape { Landscape }
@@ -8,8 +7,13 @@ import ./landscape { Landscape }
 const max_thickness = 8
 const max_total_length = 1_000_000
 
-// Lengths are sums of rounded numbers, so they're only trusted to this part of themselves.
-const length_error = 1e-10
+// Each leg's length is rounded, so trails that are meant to total just the limit can come out a
+// little over. They're accepted if that's by under this part of it.
+const limit_tolerance = 1e-10
+
+// A station that misses a trail's end by under this part of its length counts as falling there, so
+// that rounding doesn't put a second one beside it.
+const end_tolerance = 1e-10
 
 pub type Thickness = Int where 1 <= it <= max_thickness
 
@@ -42,27 +46,40 @@ BadTrail is Shown {
   }
 }
 
-// A trail that's been accepted, with the distance along it to each point.
-pub type Route { points: [Point], distances: List<F64>, pub readonly thickness: Thickness }
-  where points.size > 0 and distances.size == points.size
+// A trail whose points and thickness are accepted, with the length of the leg that leads to each
+// point. The first is 0.
+pub type Legs { points: [Point], pub readonly lengths: List<F64>, thickness: Thickness }
+  where points.size > 0 and lengths.size == points.size
 
-// `total` has the length of the trails before this one, and gains this one's. It's exact because
-// a plain sum of millions of legs can be off by more than `length_error`.
-pub fn Route.new(trail: Trail, land: Landscape, edit total: ExactSum) -> Route fails BadTrail {
+pub fn Legs.of(trail: Trail, land: Landscape) -> Legs fails BadTrail {
   var last = trail.points.first() else fail :no_points
   thickness = Thickness.of(trail.thickness) else fail :bad_thickness(trail.thickness)
-  var distances = List<F64>(), length = 0.0
+  var lengths = List<F64>()
+  lengths.reserve_exact(trail.points.size)
   for index, point in trail.points {
     if place_on(land, point.x, point.y) is none { fail :point_off_map(index) }
-    leg = last.distance_to(point)
-    length += leg
-    total.add(leg)
-    distances.push(length)
+    lengths.push(last.distance_to(point))
     last = point
   }
 
-  if total.value() >= F64(max_total_length) * (1.0 + length_error) { fail :too_long }
-  Route { points: trail.points, distances, thickness }
+  Legs { points: trail.points, lengths, thickness }
+}
+
+// Refuses legs that total too much. They have to be summed exactly, since a plain sum of millions
+// can be off by more than the tolerance.
+pub fn check_total_length(cells: F64) fails BadTrail {
+  if cells >= F64(max_total_length) * (1.0 + limit_tolerance) { fail :too_long }
+}
+
+// A trail with the distance along it to each point.
+pub type Route { points: [Point], distances: List<F64>, pub readonly thickness: Thickness }
+  where points.size > 0 and distances.size == points.size
+
+pub fn Route.new(take legs: Legs) -> Route {
+  Legs { points, lengths, thickness } = take legs
+  var distances = lengths
+  for i in 1..distances.size { distances[i] += distances[i - 1] }
+  Route { points, distances, thickness }
 }
 
 internal fn Point.distance_to(self, other: Point) -> F64 { (other.x - @x).hypot(other.y - @y) }
@@ -96,5 +113,5 @@ pub fn Route.stations(self, spacing: F64) -> List<F64> {
 pub fn Route.station_count(self, spacing: F64) -> F64 {
   require spacing > 0.0
 
-  (@length() / spacing * (1.0 - length_error)).ceil() + 1.0
+  (@length() / spacing * (1.0 - end_tolerance)).ceil() + 1.0
 }

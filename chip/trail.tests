@@ -6,11 +6,7 @@ fn through(points: [(F64, F64)]) -> Trail {
   Trail { points: points.map(((x, y)) => Point { x, y }), color: 0 }
 }
 
-fn route_of(trail: Trail, land: Landscape, earlier: F64 = 0.0) -> Route {
-  var total = ExactSum.new()
-  total.add(earlier)
-  Route.new(trail, land, edit total)
-}
+fn route_of(trail: Trail, land: Landscape) -> Route { Route.new(Legs.of(trail, land)) }
 
 fn stations_of(points: [(F64, F64)], spacing: F64) -> List<F64> {
   trail = through(points)
@@ -66,8 +62,7 @@ test "a bad trail is refused with the reason" {
   expect route_of(trail, flat()) fails BadTrail.bad_thickness(thickness)
 }
 
-test "trails may total 1,000,000 cells and no more" {
-  trail = through([(0.0, 0.0), (3.0, 0.0)])
-  expect route_of(trail, flat(), earlier: 999_997.0).length() == 3.0
-  expect route_of(trail, flat(), earlier: 999_997.001) fails :too_long
+test "a total of 1,000,000 cells is accepted, and one that's a thousandth more is refused" {
+  expect check_total_length(999_997.0 + 3.0) succeeds
+  expect check_total_length(999_997.001 + 3.0) fails :too_long
 }
