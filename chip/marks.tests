@@ -3,24 +3,19 @@ import ./signposts { Post, Posts, Signpost }
 import ./sprite { Sprite }
 import ./trail { Point }
 import ./view { Camera, cell }
+import /tests/scenes { flat_field, red_trail }
 
-fn flat() -> Landscape {
-  Landscape.new(64, List.filled(64 * 64, u16(0)), List<Color>.filled(64 * 64, 0), 10)
-}
-
-fn along_north_edge(xs: [F64]) -> Trail {
-  Trail { points: xs.map(x => Point { x, y: 0.0 }), color: 0 }
-}
+fn along_north_edge(xs: [F64]) -> Trail { red_trail(xs.map(x => (x, 0.0))) }
 
 test "a trail has a mark at its start, every half cell, and at its end" {
   trails = [[1.0, 1.75, 1.25], [10.0], [3.0, 3.0, 2.0]].map(xs => along_north_edge(xs))
-  expect marks_along(trails, flat()).map(mark => F64(mark.x) / F64(cell))
+  expect marks_along(trails, flat_field()).map(mark => F64(mark.x) / F64(cell))
     == [1.0, 1.5, 1.5, 1.25, 10.0, 3.0, 2.5, 2.0]
 }
 
 test "the trail that takes the total over 1,000,000 cells is refused" {
   long = along_north_edge(List.filled_by(20_001, i => F64(i % 2 * 50)))
-  expect marks_along([along_north_edge([0.0, 0.1]), long], flat()) fails RefusedTrail {
+  expect marks_along([along_north_edge([0.0, 0.1]), long], flat_field()) fails RefusedTrail {
     index: 1,
     reason: :too_long,
   }

@@ -1,24 +1,17 @@
-fn flat() -> Landscape {
-  Landscape.new(64, List.filled(64 * 64, u16(0)), List<Color>.filled(64 * 64, 0), 10)
-}
-
-fn through(points: [(F64, F64)]) -> Trail {
-  Trail { points: points.map(((x, y)) => Point { x, y }), color: 0 }
-}
-
-fn route_of(trail: Trail, land: Landscape) -> Route { Route.new(Legs.of(trail, land)) }
+import /tests/scenes { flat_field, red_trail }
 
 fn stations_of(points: [(F64, F64)], spacing: F64) -> List<F64> {
-  trail = through(points)
-  route_of(trail, flat()).stations(spacing)
+  trail = red_trail(points)
+  Route.new(Legs.of(trail, flat_field())).stations(spacing)
 }
 
 test "a place is measured along the legs, past repeated points, and stops at the ends" {
-  trail = through([(1.0, 1.0), (1.0, 1.0), (4.0, 5.0), (4.0, 5.0), (4.0, 1.0)])
-  route = route_of(trail, flat())
+  trail = red_trail([(1.0, 1.0), (1.0, 1.0), (4.0, 5.0), (4.0, 5.0), (4.0, 1.0)])
+  land = flat_field()
+  route = Route.new(Legs.of(trail, land))
   expect route.length() == 9.0
   expect [-1.0, 0.0, 2.5, 5.0, 6.0, 9.0, 1e308].map(distance => route.at(distance))
-    == through([
+    == red_trail([
       (1.0, 1.0),
       (1.0, 1.0),
       (2.5, 3.0),
@@ -45,8 +38,9 @@ test "rounding doesn't put a second station at the end" {
 }
 
 test "stations are counted without being made" {
-  trail = through([(0.0, 0.0), (3.0, 0.0)])
-  route = route_of(trail, flat())
+  trail = red_trail([(0.0, 0.0), (3.0, 0.0)])
+  land = flat_field()
+  route = Route.new(Legs.of(trail, land))
   expect [1.0, 0.99, 1e-320].map(spacing => route.station_count(spacing))
     == [4.0, 5.0, F64.infinity()]
 }
@@ -58,8 +52,8 @@ test "a bad trail is refused with the reason" {
   expect stations_of([(1.0, 1.0), each((off, 1.0), (1.0, off))], 1.0) fails :point_off_map(1)
 
   thickness = each(-1, 0, 9)
-  trail = Trail { ..through([(1.0, 1.0)]), thickness }
-  expect route_of(trail, flat()) fails BadTrail.bad_thickness(thickness)
+  trail = Trail { ..red_trail([(1.0, 1.0)]), thickness }
+  expect Legs.of(trail, flat_field()) fails BadTrail.bad_thickness(thickness)
 }
 
 test "a total of 1,000,000 cells is accepted, and one that's a thousandth more is refused" {

@@ -1,5 +1,5 @@
 import hillfly { Camera, Landscape, Machine, Specs, glide }
-import ./scenes { northward, plain, small }
+import ./scenes { northward, meadow, small }
 
 test "a glide passes through each waypoint, and turns the shorter way" {
   start = Camera { x: 0.0, y: 8.0, altitude: 10.0, heading: 350.0 }
@@ -16,7 +16,7 @@ test "a glide with no legs has just its waypoints" {
 
 test "a glide turns evenly between headings of any size" {
   // These are 296 and 64 degrees.
-  var machine = Machine.new(plain(), small)
+  var machine = Machine.new(meadow(), small)
   path = glide([Camera { ..northward, heading: 1e308 }, Camera { ..northward, heading: -1e308 }], 2)
   expect machine.fly(path).size == 3 and path[1].heading == 360.0
 }
@@ -41,13 +41,13 @@ test "a glide turns by equal parts of the shorter way" (from: F64, to: F64, fram
 
 test "a flight is its cameras drawn in turn" {
   path = glide([northward, Camera { ..northward, y: 20.0, altitude: 30.0 }], 4)
-  var flown = Machine.new(plain(20), small), drawn = Machine.new(plain(20), small)
+  var flown = Machine.new(meadow(20), small), drawn = Machine.new(meadow(20), small)
   expect flown.fly(path) == path.map(camera => drawn.draw(camera))
   expect flown.fly([]) == []
 }
 
 test "a flight with a bad camera doesn't start" {
-  var machine = Machine.new(plain(), small)
+  var machine = Machine.new(meadow(), small)
   expect machine.fly([northward, Camera { ..northward, pitch: 90.0 }]) fails :pitch
   expect not machine.is_loaded(64, 127)
 }
@@ -61,8 +61,8 @@ test "a frame as a PPM file" {
 test "a large frame, which is read out in bands, has every pixel in its PPM file" {
   set_time_limit(120s)
   specs = Specs { ..small, width: 50, height: 4001, cycle_budget: 1 << 30, sky: 0x01_0203 }
-  var large = Machine.new(plain(20), specs)
-  var short = Machine.new(plain(20), Specs { ..specs, height: 41 })
+  var large = Machine.new(meadow(20), specs)
+  var short = Machine.new(meadow(20), Specs { ..specs, height: 41 })
   frame = large.draw(northward)
   expect frame.pixels[1980 * 50..2021 * 50] == short.draw(northward).pixels
 

@@ -1,8 +1,6 @@
 import hillfly { BadFollowing, BadTrail, Camera, Following, Machine, Trail, follow }
 import /plain/trail { distances_along, point_along }
-import ./scenes { field, flat_field, red_trail, small, wide_field }
-
-fn corner() -> Trail { red_trail([(10.0, 50.0), (10.0, 40.0), (20.0, 40.0)]) }
+import ./scenes { corner, field, flat_field, red_trail, small, spike_at, wide_field }
 
 fn places(cameras: [Camera]) -> List<(F64, F64)> { cameras.map(camera => (camera.x, camera.y)) }
 
@@ -23,7 +21,7 @@ test "the end of a trail gets a camera, though none falls there" {
 }
 
 fn over_spike(how: Following) -> List<F64> {
-  land = field((x, y) => if x == 32 and y == 32 { 400 } else { 0 })
+  land = spike_at(32, 32)
   follow(land, red_trail([(32.0, 40.0), (32.0, 24.0)]), how).map(camera => camera.altitude)
 }
 

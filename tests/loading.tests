@@ -1,13 +1,13 @@
 import hillfly { BadCamera, Camera, Machine, Specs }
-import ./scenes { flat_field, northward, plain, small }
+import ./scenes { flat_field, northward, meadow, small }
 
 const tile = 1024
 
 fn machine_with(tile_slots: Size, load_rate: Size) -> Machine {
-  Machine.new(plain(20), Specs { ..small, tile_slots, load_rate })
+  Machine.new(meadow(20), Specs { ..small, tile_slots, load_rate })
 }
 
-// Draws the plain's 4 by 4 tiles, from north to south, with # for those that are loaded.
+// Draws the meadow's 4 by 4 tiles, from north to south, with # for those that are loaded.
 fn loaded(machine: Machine) -> Text {
   rows = [0, 32, 64, 96].map(y => {
     [0, 32, 64, 96].map(x => if machine.is_loaded(x, y) { "#" } else { "." }).join("")
@@ -85,7 +85,7 @@ test "the loader keeps to its limits, and settles when the camera does" (
   hops: Hops,
 ) {
   var machine =
-    Machine.new(plain(), Specs { ..small, width: 2, tile_slots: slots, load_rate: rate })
+    Machine.new(meadow(), Specs { ..small, width: 2, tile_slots: slots, load_rate: rate })
   var camera = northward, total = 0
   for i, hop in hops {
     camera = Camera { x: F64(hop.0), y: F64(hop.1), altitude: 10.0, heading: F64(hop.2) * 1.5 }

@@ -1,7 +1,7 @@
 import hillfly {
   BadFollowing, Camera, Following, Landscape, Machine, Signpost, Specs, Sprite, Trail, follow,
 }
-import ./scenes { field, flat_field, red, red_trail, small }
+import ./scenes { corner, field, flat_field, red, red_trail, small, spike_at }
 
 fn due_north() -> Trail { red_trail([(32.0, 40.0), (32.0, 20.0)]) }
 
@@ -44,8 +44,7 @@ test "standing back shows the signposts at a trail's ends" {
 }
 
 test "at a corner, a camera stands opposite its heading, and not back along the trail" {
-  corner = red_trail([(10.0, 50.0), (10.0, 40.0), (20.0, 40.0)])
-  cameras = follow(flat_field(), corner, Following { speed: 5.0, look: 5.0, back: 4.0 })
+  cameras = follow(flat_field(), corner(), Following { speed: 5.0, look: 5.0, back: 4.0 })
   expect spots(cameras) == [(10.0, 54.0), (10.0, 49.0), (7.172, 42.828), (11.0, 40.0), (16.0, 40.0)]
   expect cameras.map(camera => camera.heading) == [0.0, 0.0, 45.0, 90.0, 90.0]
   expect altitudes(cameras) == List.filled(5, 100.0)
@@ -58,7 +57,7 @@ test "ground that falls away behind a camera doesn't bring it lower" {
 }
 
 test "cameras climb for a spike on the trail, though they stop short of it" {
-  land = field((x, y) => if x == 32 and y == 32 { 400 } else { 0 })
+  land = spike_at(32, 32)
   trail = red_trail([(32.0, 40.0), (32.0, 32.0)])
   cameras = follow(land, trail, Following { clearance: 50.0, climb: 40.0, back: 10.0 })
   expect spots(cameras) == [50.0, 48.0, 46.0, 44.0, 42.0].map(y => (32.0, y))
@@ -125,7 +124,7 @@ test "a camera keeps its clearance over ground that rises behind it" {
 }
 
 test "cameras clear a spike behind the trail and its coarse copy, and keep to the climb" {
-  land = field((x, y) => if x == 32 and y == 48 { 400 } else { 0 })
+  land = spike_at(32, 48)
   trail = red_trail([(32.0, 40.0), (32.0, 32.0)])
   how = Following { clearance: 50.0, back: 12.0 }
   expect altitudes(follow(land, trail, Following { ..how, climb: 1000.0 }))
@@ -135,9 +134,9 @@ test "cameras clear a spike behind the trail and its coarse copy, and keep to th
 }
 
 test "the climb is for each cell along the trail, though a camera swings farther at a corner" {
-  land = field((x, y) => if x == 24 and y == 40 { 400 } else { 0 })
-  corner = red_trail([(20.0, 44.0), (20.0, 40.0), (24.0, 40.0)])
-  cameras = follow(land, corner, Following { speed: 4.0, look: 1.0, climb: 10.0, back: 15.0 })
+  land = spike_at(24, 40)
+  turn = red_trail([(20.0, 44.0), (20.0, 40.0), (24.0, 40.0)])
+  cameras = follow(land, turn, Following { speed: 4.0, look: 1.0, climb: 10.0, back: 15.0 })
   expect altitudes(cameras) == [420.0, 460.0, 500.0]
 }
 
@@ -165,7 +164,7 @@ test "a low edge doesn't bring a camera that's off the map lower" {
 }
 
 test "a camera that's off a corner of the map clears that corner" {
-  land = field((x, y) => if x == 0 and y == 0 { 400 } else { 0 })
+  land = spike_at(0, 0)
   trail = red_trail([(10.0, 10.0), (20.0, 20.0)])
   cameras = follow(land, trail, Following { speed: 100.0, back: 20.0 })
   expect spots(cameras) == [(-4.142, -4.142), (5.858, 5.858)]
@@ -174,7 +173,7 @@ test "a camera that's off a corner of the map clears that corner" {
 }
 
 test "a camera that's off the southeast corner clears the last cell" {
-  land = field((x, y) => if x == 63 and y == 63 { 400 } else { 0 })
+  land = spike_at(63, 63)
   trail = red_trail([(53.0, 53.0), (43.0, 43.0)])
   cameras = follow(land, trail, Following { speed: 100.0, back: 20.0 })
   expect spots(cameras) == [(67.142, 67.142), (57.142, 57.142)]

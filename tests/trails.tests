@@ -1,25 +1,12 @@
 import hillfly {
-  BadSetup, BadTrail, Camera, Color, Frame, Landscape, Machine, RefusedTrail, Signpost, Specs,
-  Sprite, Trail,
+  BadSetup, BadTrail, Camera, Frame, Machine, RefusedTrail, Signpost, Specs, Sprite, Trail,
 }
-import ./scenes { field, flat_field, red, red_trail, small }
+import ./scenes { blue, field, flat_field, preloaded_frame, red, red_trail, small }
 
 const camera = Camera { x: 32.0, y: 40.0, altitude: 50.0 }
-const blue: Color = 0x00_00ff
 
 // This has 21 marks, from 10 to 20 cells ahead of the camera.
 fn ahead() -> Trail { red_trail([(32.0, 30.0), (32.0, 20.0)]) }
-
-fn frame_of(
-  land: Landscape,
-  trails: [Trail],
-  specs: Specs = Specs {},
-  signs: [Signpost] = [],
-) -> Frame {
-  var machine = Machine.with_trails(land, trails, specs, signs)
-  machine.preload(camera)
-  machine.draw(camera)
-}
 
 // Returns the column and row of each pixel where two frames differ, row by row.
 fn changes(before: Frame, after: Frame) -> List<(Int, Int)> {
@@ -32,7 +19,10 @@ fn changes(before: Frame, after: Frame) -> List<(Int, Int)> {
 }
 
 test "a trail shows as marks on the ground" {
-  (bare, frame) = (frame_of(flat_field(), []), frame_of(flat_field(), [ahead()]))
+  (bare, frame) = (
+    preloaded_frame(flat_field(), camera),
+    preloaded_frame(flat_field(), camera, trails: [ahead()]),
+  )
   expect frame.cycles == 169_444 and bare.cycles == 169_192
   expect frame.trail_pixels == 70 and bare.trail_pixels == 0 and frame.sacrifice.dropped_marks == 0
   expect frame.terrain_pixels == 25_424 and bare.terrain_pixels == 25_424
@@ -48,15 +38,16 @@ test "a trail shows as marks on the ground" {
 
 test "a ridge hides a trail, whose marks still cost their cycles" {
   land = field((_, y) => if 34 <= y <= 36 { 300 } else { 0 })
-  (bare, frame) = (frame_of(land, []), frame_of(land, [ahead()]))
+  (bare, frame) = (preloaded_frame(land, camera), preloaded_frame(land, camera, trails: [ahead()]))
   expect frame.trail_pixels == 0 and frame.sacrifice.dropped_marks == 0
   expect frame.cycles == 78_332 and bare.cycles == 78_080 and frame.pixels == bare.pixels
 }
 
 test "a signpost is in front of nearer marks" {
   signs = [Signpost { x: 32.0, y: 20.0, height: 10, sprite: Sprite.new(1, [blue]) }]
-  (bare, signed) = (frame_of(flat_field(), []), frame_of(flat_field(), [], signs: signs))
-  frame = frame_of(flat_field(), [ahead()], signs: signs)
+  (bare, signed) =
+    (preloaded_frame(flat_field(), camera), preloaded_frame(flat_field(), camera, signs: signs))
+  frame = preloaded_frame(flat_field(), camera, signs: signs, trails: [ahead()])
   expect frame.trail_pixels == 66 and frame.cycles == 169_604 and frame.shown_signposts == [0]
 
   post = changes(bare, signed)
@@ -64,8 +55,9 @@ test "a signpost is in front of nearer marks" {
 }
 
 test "on a tight budget the farthest marks are dropped" {
-  frame =
-    frame_of(flat_field(), [Trail { ..ahead(), thickness: 8 }], Specs { cycle_budget: 91_600 })
+  frame = preloaded_frame(flat_field(), camera, Specs { cycle_budget: 91_600 }, trails: [
+    Trail { ..ahead(), thickness: 8 },
+  ])
   expect frame.sacrifice.dropped_marks == 14 and frame.sacrifice.full_detail_distance == 3
   expect frame.trail_pixels == 208 and frame.cycles == 91_548
 
@@ -79,10 +71,10 @@ fn is_blue(frame: Frame, x: Size, y: Size) -> Bool { 0 < frame.pixel(x, y) <= 0x
 test "the nearer mark is in front, and the earlier trail wins a tie" {
   near = Trail { ..red_trail([(32.0, 30.0)]), color: blue }
   (tied, far) = (red_trail([(32.0, 30.0)]), red_trail([(32.0, 29.99)]))
-  expect is_blue(frame_of(flat_field(), [far, near], small), 16, 19)
-  expect is_blue(frame_of(flat_field(), [near, far], small), 16, 19)
-  expect is_blue(frame_of(flat_field(), [near, tied], small), 16, 19)
-  expect frame_of(flat_field(), [tied, near], small).pixel(16, 19) > 0xffff
+  expect is_blue(preloaded_frame(flat_field(), camera, small, trails: [far, near]), 16, 19)
+  expect is_blue(preloaded_frame(flat_field(), camera, small, trails: [near, far]), 16, 19)
+  expect is_blue(preloaded_frame(flat_field(), camera, small, trails: [near, tied]), 16, 19)
+  expect preloaded_frame(flat_field(), camera, small, trails: [tied, near]).pixel(16, 19) > 0xffff
 }
 
 // Neither the field, the sky nor the haze has this much red in it.
@@ -90,19 +82,22 @@ fn red_pixels(frame: Frame) -> Size { frame.pixels.count(pixel => pixel >> 16 >=
 
 test "where trails share a path, the earlier hides the later, unless that's thicker" {
   later = Trail { ..ahead(), color: blue }
-  same = frame_of(flat_field(), [ahead(), later])
+  same = preloaded_frame(flat_field(), camera, trails: [ahead(), later])
   expect same.trail_pixels == 70 and red_pixels(same) == 70 and same.cycles == 169_696
 
-  thicker = frame_of(flat_field(), [ahead(), Trail { ..later, thickness: 4 }])
+  thicker =
+    preloaded_frame(flat_field(), camera, trails: [ahead(), Trail { ..later, thickness: 4 }])
   expect thicker.trail_pixels == 176 and red_pixels(thicker) == 18 and thicker.cycles == 170_200
 }
 
 test "a trail of one point has one mark, which costs only its pixels that are on the screen" {
-  bare = frame_of(flat_field(), [], small)
-  whole = frame_of(flat_field(), [red_trail([(32.0, 30.0)])], small)
+  bare = preloaded_frame(flat_field(), camera, small)
+  whole = preloaded_frame(flat_field(), camera, small, trails: [red_trail([(32.0, 30.0)])])
   expect whole.trail_pixels == 4 and whole.cycles == bare.cycles + 4 + 2 * 4
 
-  cut = frame_of(flat_field(), [Trail { ..red_trail([(42.0, 30.0)]), thickness: 8 }], small)
+  cut = preloaded_frame(flat_field(), camera, small, trails: [
+    Trail { ..red_trail([(42.0, 30.0)]), thickness: 8 },
+  ])
   expect cut.trail_pixels == 32 and cut.cycles == bare.cycles + 4 + 2 * 32
 }
 
@@ -114,7 +109,13 @@ fn buried(marks: Size, signposts: Size, spare: Size) -> Frame {
   sign = Signpost { x: 32.0, y: 25.0, height: 0, sprite: Sprite.new(1, [blue]) }
   specs = Specs { ..small, cycle_budget: 3328 + spare }
   land = field((_, y) => if y > 35 { 1000 } else { 0 })
-  frame_of(land, List.filled(marks, dot), specs, List.filled(signposts, sign))
+  preloaded_frame(
+    land,
+    camera,
+    specs,
+    List.filled(signposts, sign),
+    trails: List.filled(marks, dot),
+  )
 }
 
 test "marks reserve half of what signposts don't, and signposts get the leftovers first" {
@@ -130,17 +131,18 @@ test "a mark in the foreground outlasts the detail of the terrain behind it" {
   // The marks are 2 cells ahead, and take 1320 of the 1600 spare cycles.
   dots = List.filled(10, Trail { ..red_trail([(32.0, 38.0)]), thickness: 8 })
   (land, specs) = (field((_, _) => 49), Specs { ..small, cycle_budget: 3328 + 1600 })
-  frame = frame_of(land, dots, specs)
+  frame = preloaded_frame(land, camera, specs, trails: dots)
   expect frame.sacrifice.dropped_marks == 0 and frame.trail_pixels == 64
   expect frame.sacrifice.full_detail_distance
-    < frame_of(land, [], specs).sacrifice.full_detail_distance
+    < preloaded_frame(land, camera, specs).sacrifice.full_detail_distance
 }
 
 test "a ridge that isn't drawn hides nothing" {
   // The coarse copy has no point on this ridge.
   land = field((_, y) => if y == 34 { 300 } else { 0 })
   var cold = Machine.with_trails(land, [ahead()])
-  expect cold.draw(camera).trail_pixels == 70 and frame_of(land, [ahead()]).trail_pixels == 0
+  expect cold.draw(camera).trail_pixels == 70
+    and preloaded_frame(land, camera, trails: [ahead()]).trail_pixels == 0
 }
 
 test "a refusal says which trail and why" {
