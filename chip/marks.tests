@@ -13,14 +13,6 @@ test "a trail has a mark at its start, every half cell, and at its end" {
     == [1.0, 1.5, 1.5, 1.25, 10.0, 3.0, 2.5, 2.0]
 }
 
-test "the trail that takes the total over 1,000,000 cells is refused" {
-  long = along_north_edge(List.filled_by(20_001, i => F64(i % 2 * 50)))
-  expect marks_along([along_north_edge([0.0, 0.1]), long], flat_field()) fails RefusedTrail {
-    index: 1,
-    reason: :too_long,
-  }
-}
-
 test "a mark lies on the screen just where a signpost of its size would" (seed: u32) {
   var rng = random.new(seed)
   heights = List.filled_by(16 * 16, _ => u16(rng.below(200)))

@@ -55,8 +55,3 @@ test "a bad trail is refused with the reason" {
   trail = Trail { ..red_trail([(1.0, 1.0)]), thickness }
   expect Legs.of(trail, flat_field()) fails BadTrail.bad_thickness(thickness)
 }
-
-test "a total of 1,000,000 cells is accepted, and one that's a thousandth more is refused" {
-  expect check_total_length(999_997.0 + 3.0) succeeds
-  expect check_total_length(999_997.001 + 3.0) fails :too_long
-}

@@ -105,9 +105,6 @@ test "a trail that a console would refuse isn't followed" {
   expect follow(land, red_trail([])) fails BadTrail.no_points
   expect follow(land, red_trail([(1.0, 1.0), (64.0, 10.0)])) fails BadTrail.point_off_map(1)
   expect follow(land, Trail { ..corner(), thickness: 9 }) fails BadTrail.bad_thickness(9)
-
-  long = red_trail(List.filled_by(20_002, i => (F64(i % 2 * 50), 0.0)))
-  expect follow(land, long) fails BadTrail.too_long
 }
 
 fn follow_corner(how: Following) -> List<Camera> { follow(flat_field(), corner(), how) }

@@ -1,4 +1,4 @@
-// Trails may total 1,000,000 cells, however their lengths round.
+// Trails may total 1,000,000 cells, and under a ten-billionth more to allow for rounding.
 
 import hillfly { BadTrail, Following, Machine, RefusedTrail, Trail, follow }
 import random
@@ -22,6 +22,30 @@ test "a trail that's a thousandth of a cell longer is refused" {
   }
 
   expect follow(flat_field(), trail) fails BadTrail.too_long
+}
+
+test "a trail that's a whole leg over the limit isn't followed" {
+  expect follow(flat_field(), red_trail(to_and_fro(0.0, 50.0, 20_001))) fails BadTrail.too_long
+}
+
+test "a last trail may bring the total to 1,000,000 cells, but not to a thousandth more" {
+  // With one more leg of 47 cells, these make 999,997.
+  laps = to_and_fro(0.0, 50.0, 19_999)
+  last = red_trail([(0.0, 0.0), (3.0, 0.0)])
+  (within, over) = (red_trail(laps + [(3.0, 5.0)]), red_trail(laps + [(2.999, 5.0)]))
+  expect Machine.with_trails(flat_field(), [within, last], small).specs == small
+  expect Machine.with_trails(flat_field(), [over, last]) fails RefusedTrail {
+    index: 1,
+    reason: :too_long,
+  }
+}
+
+test "the trail that takes the total over 1,000,000 cells is refused" {
+  trails = [red_trail(to_and_fro(0.0, 0.1, 1)), red_trail(to_and_fro(0.0, 50.0, 20_000))]
+  expect Machine.with_trails(flat_field(), trails) fails RefusedTrail {
+    index: 1,
+    reason: :too_long,
+  }
 }
 
 // Returns a trail of equal legs that's over the limit by some ten-billionths of it.
