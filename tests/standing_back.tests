@@ -1,21 +1,8 @@
-import hillfly {
-  BadFollowing, Camera, Following, Landscape, Machine, Signpost, Specs, Sprite, Trail, follow,
-}
-import ./scenes { corner, field, flat_field, red, red_trail, small, spike_at }
+// Where a camera stands when it's told to stand back, and how far back it may.
 
-fn due_north() -> Trail { red_trail([(32.0, 40.0), (32.0, 20.0)]) }
-
-fn go_north(land: Landscape, back: F64) -> List<Camera> {
-  follow(land, due_north(), Following { speed: 10.0, back })
-}
-
-fn to_three_decimals(number: F64) -> F64 { (number * 1000.0).round() / 1000.0 }
-
-fn spots(cameras: [Camera]) -> List<(F64, F64)> {
-  cameras.map(camera => (to_three_decimals(camera.x), to_three_decimals(camera.y)))
-}
-
-fn altitudes(cameras: [Camera]) -> List<F64> { cameras.map(camera => camera.altitude) }
+import hillfly { BadFollowing, Camera, Following, Machine, Signpost, Specs, Sprite, follow }
+import ./cameras { altitudes, due_north, go_north, spots }
+import ./scenes { corner, flat_field, red, red_trail, small }
 
 test "a camera that faces north stands south of its place" {
   expect go_north(flat_field(), 20.0) == [60.0, 50.0, 40.0].map(y => Camera {
@@ -48,20 +35,6 @@ test "at a corner, a camera stands opposite its heading, and not back along the 
   expect spots(cameras) == [(10.0, 54.0), (10.0, 49.0), (7.172, 42.828), (11.0, 40.0), (16.0, 40.0)]
   expect cameras.map(camera => camera.heading) == [0.0, 0.0, 45.0, 90.0, 90.0]
   expect altitudes(cameras) == List.filled(5, 100.0)
-}
-
-test "ground that falls away behind a camera doesn't bring it lower" {
-  land = field((_, y) => u16(2 * (63 - y)))
-  expect spots(go_north(land, 20.0)) == [(32.0, 60.0), (32.0, 50.0), (32.0, 40.0)]
-  expect altitudes(go_north(land, each(0.0, 20.0))) == [146.0, 166.0, 186.0]
-}
-
-test "cameras climb for a spike on the trail, though they stop short of it" {
-  land = spike_at(32, 32)
-  trail = red_trail([(32.0, 40.0), (32.0, 32.0)])
-  cameras = follow(land, trail, Following { clearance: 50.0, climb: 40.0, back: 10.0 })
-  expect spots(cameras) == [50.0, 48.0, 46.0, 44.0, 42.0].map(y => (32.0, y))
-  expect altitudes(cameras) == [130.0, 210.0, 290.0, 370.0, 450.0]
 }
 
 test "a camera may stand off the map" {
@@ -113,76 +86,4 @@ test "a path is refused if only its last camera is too far back" {
   how = Following { speed: 10.0, look: 1.0, back: 32_750.0 }
   expect follow(flat_field(), red_trail([(32.0, 30.0), (32.0, 40.0)]), how).size == 2
   expect follow(flat_field(), there_and_back, how) fails BadFollowing.too_far_back
-}
-
-test "a camera keeps its clearance over ground that rises behind it" {
-  land = field((_, y) => u16(20 * y))
-  how = Following { speed: 10.0, climb: 20.0 }
-  expect altitudes(follow(land, due_north(), how)) == [900.0, 700.0, 500.0]
-  expect altitudes(follow(land, due_north(), Following { ..how, back: 20.0 }))
-    == [1300.0, 1100.0, 900.0]
-}
-
-test "cameras clear a spike behind the trail and its coarse copy, and keep to the climb" {
-  land = spike_at(32, 48)
-  trail = red_trail([(32.0, 40.0), (32.0, 32.0)])
-  how = Following { clearance: 50.0, back: 12.0 }
-  expect altitudes(follow(land, trail, Following { ..how, climb: 1000.0 }))
-    == [50.0, 250.0, 450.0, 250.0, 50.0]
-  expect altitudes(follow(land, trail, Following { ..how, climb: 40.0 }))
-    == [290.0, 370.0, 450.0, 370.0, 290.0]
-}
-
-test "the climb is for each cell along the trail, though a camera swings farther at a corner" {
-  land = spike_at(24, 40)
-  turn = red_trail([(20.0, 44.0), (20.0, 40.0), (24.0, 40.0)])
-  cameras = follow(land, turn, Following { speed: 4.0, look: 1.0, climb: 10.0, back: 15.0 })
-  expect altitudes(cameras) == [420.0, 460.0, 500.0]
-}
-
-fn high_south_edge() -> Landscape {
-  field((_, y) => if y >= 60 { 400 } else { 0 })
-}
-
-test "a camera that's off the map clears the ground at its edge, however far off it is" {
-  land = high_south_edge()
-  expect spots(go_north(land, 24.0)) == [(32.0, 64.0), (32.0, 54.0), (32.0, 44.0)]
-  expect altitudes(go_north(land, each(23.5, 24.0))) == [500.0, 450.0, 400.0]
-  expect spots(go_north(land, 100.0)) == [(32.0, 140.0), (32.0, 130.0), (32.0, 120.0)]
-  expect altitudes(go_north(land, each(100.0, 32_728.0))) == [500.0, 500.0, 500.0]
-}
-
-test "a flight that starts off the map doesn't open on a blank wall" {
-  var machine = Machine.new(high_south_edge())
-  frame = machine.draw(go_north(high_south_edge(), 24.0)[0])
-  expect frame.pixels.any(pixel => pixel != frame.pixels[0])
-}
-
-test "a low edge doesn't bring a camera that's off the map lower" {
-  land = field((_, y) => if y >= 60 { 0 } else { 200 })
-  expect altitudes(go_north(land, 100.0)) == [300.0, 300.0, 300.0]
-}
-
-test "a camera that's off a corner of the map clears that corner" {
-  land = spike_at(0, 0)
-  trail = red_trail([(10.0, 10.0), (20.0, 20.0)])
-  cameras = follow(land, trail, Following { speed: 100.0, back: 20.0 })
-  expect spots(cameras) == [(-4.142, -4.142), (5.858, 5.858)]
-  expect cameras.all(camera => camera.heading == 135.0)
-  expect altitudes(cameras).map(to_three_decimals) == [500.0, 429.289]
-}
-
-test "a camera that's off the southeast corner clears the last cell" {
-  land = spike_at(63, 63)
-  trail = red_trail([(53.0, 53.0), (43.0, 43.0)])
-  cameras = follow(land, trail, Following { speed: 100.0, back: 20.0 })
-  expect spots(cameras) == [(67.142, 67.142), (57.142, 57.142)]
-  expect cameras.all(camera => camera.heading == 315.0)
-  expect altitudes(cameras).map(to_three_decimals) == [500.0, 429.289]
-}
-
-test "behind a trail along the map's edge, rounding doesn't lose the ground" {
-  land = field((x, y) => if 8 <= x + y <= 12 or 48 <= x <= 52 { 400 } else { 0 })
-  trail = red_trail(each([(0.0, 30.0), (0.0, 32.0)], [(32.0, 0.0), (30.0, 0.0)]))
-  expect altitudes(follow(land, trail, Following { back: 20.0 })) == [500.0, 500.0]
 }
