@@ -11,6 +11,11 @@ test "a mean is taken for each channel" {
   expect mean_of_16(u32(outer), u32(middle)) == 0x80_7f00
 }
 
-test "blending in lanes does the same" (from: Color, to: Color, share: Share, junk: u8) {
+test "blending in lanes gives the same colors as blending one at a time" (
+  from: Color,
+  to: Color,
+  share: Share,
+  junk: u8,
+) {
   expect Tint.new(to, share).over([from | (u32(junk) << 24)]) == [blend(from, to, share)]
 }

@@ -40,7 +40,7 @@ test "a camera that the chip can't hold is refused" {
   expect view_of(Camera { ..level, pitch: 90.0 }) fails :pitch
 }
 
-test "the most extreme projection fits" {
+test "the most extreme projection doesn't overflow" {
   camera = Camera { x: -32_768.0, y: 32_768.0, altitude: -1e6, heading: 1e300, pitch: 89.0 }
   view = View.new(camera, 4096, 4096, 1)
   expect view.row_of(65_535 * height_unit, view.scale_at(1)) < -4_000_000_000

@@ -52,7 +52,7 @@ test "a flight with a bad camera doesn't start" {
   expect not machine.is_loaded(64, 127)
 }
 
-test "a frame as a PPM file" {
+test "a frame's PPM file has a header, and then three bytes for each pixel" {
   specs = Specs { width: 2, height: 1, sky: 0x41_4243, haze: 0x41_4243 }
   var machine = Machine.new(Landscape.new(1, [0], [0], 1), specs)
   expect machine.draw(northward).ppm() == "P6\n2 1\n255\nABCABC".bytes

@@ -22,7 +22,7 @@ test "a trail of one point gives one camera, which faces north" {
     == [Camera { x: 10.0, y: 10.0, altitude: 100.0, heading: 0.0, pitch: -15.0 }]
 }
 
-test "the defaults" {
+test "`Following` has the defaults that README.md gives" {
   expect Following {}
     == Following { speed: 2.0, look: 20.0, clearance: 100.0, climb: 5.0, pitch: -15.0, back: 0.0 }
 }

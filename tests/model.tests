@@ -63,7 +63,7 @@ test "a flight's frames and reports are those of the plain version" (seed: u32) 
   expect_plain_flight(world, edit rng, frames: 4)
 }
 
-test "so are those of a wider screen among hills" (seed: u32) {
+test "a flight among hills, on a wider screen, is the plain version's" (seed: u32) {
   set_time_limit(120s)
   var rng = random.new(seed)
   world = hilly_world(edit rng)
@@ -80,7 +80,7 @@ fn random_trail(world: World, edit rng: random.Rng) -> Trail {
   Trail { points, color: u32(rng.below(1 << 24)), thickness: 1 + rng.below(8) }
 }
 
-test "and those with trails" (seed: u32, is_hilly: Bool) {
+test "a flight with trails is the plain version's" (seed: u32, is_hilly: Bool) {
   set_time_limit(120s)
   var rng = random.new(seed)
   var world = if is_hilly { hilly_world(edit rng) } else { random_world(edit rng) }

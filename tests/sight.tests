@@ -45,7 +45,7 @@ test "a signpost in a walled yard is seen from above the wall, and never from lo
   expect machine.draw(looking_at(sign.x, sign.y, 1000.0, edit rng)).shown_signposts == [0]
 }
 
-test "so is a trail" (seed: u32) {
+test "a trail in a walled yard is seen from above the wall, and never from lower" (seed: u32) {
   var rng = random.new(seed)
   trail = red_trail(List.filled_by(3, _ => (36.0 + rng.float() * 8.0, 36.0 + rng.float() * 8.0)))
   var machine =

@@ -145,7 +145,7 @@ test "a ridge that isn't drawn hides nothing" {
     and preloaded_frame(land, camera, trails: [ahead()]).trail_pixels == 0
 }
 
-test "a refusal says which trail and why" {
+test "a console that refuses a trail says which one and why" {
   (bad, reason) = each(
     (red_trail([(1.0, 1.0), (64.0, 10.0)]), BadTrail.point_off_map(1)),
     (red_trail([]), BadTrail.no_points),
@@ -156,7 +156,7 @@ test "a refusal says which trail and why" {
     == "trail 1 is refused: the trail has no points"
 }
 
-test "a caller from before trails still handles every way that `new` can fail" {
+test "`Machine.new` fails only for its budget or a signpost, and never for a trail" {
   land = flat_field()
   _ = Machine.new(land, Specs { cycle_budget: 0 }) catch problem {
     match problem {
