@@ -122,7 +122,7 @@ A frame's `sacrifice` has its `full_detail_distance`, `skipped_samples`, `coarse
 A map can have up to 32,768 cells on a side.
 
 ## Speed
-demo/bench.stet flies over a map of 4,096 by 4,096 cells with 2,000 signposts. On four quiet cores of a Xeon with AVX-512, a frame and its PPM file take about 0.09 ms on the default console, 0.05 ms with 150,000 cycles, and 1.3 ms at 1920 by 1080 with 20,000,000. With only AVX2 they take about a third longer.
+bench/main.stet flies over a map of 4,096 by 4,096 cells with 2,000 signposts. On four quiet cores of a Xeon with AVX-512, a frame and its PPM file take about 0.09 ms on the default console, 0.05 ms with 150,000 cycles, and 1.3 ms at 1920 by 1080 with 20,000,000. With only AVX2 they take about a third longer.
 
 The valley's trail, which is 3,500 cells long, adds about 0.1 ms on the default console. Each frame looks at every mark, so 1,000,000 cells of trail take 48 MB and about 10 ms a frame, or 300 MB more and 0.3 s with all of it in view.
 

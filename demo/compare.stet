@@ -1,8 +1,9 @@
 // Flies large flights on both the console and its plain version, and stops at a frame that differs.
 
-import hillfly { Camera, Color, Landscape, Machine, Signpost, Specs, Sprite }
+import hillfly { Camera, Color, Landscape, Machine, Specs }
 import ./odd_flight { Flight, Leg }
 import ./valley
+import /bench/workload { large_console, side, signposts }
 import /plain/machine { PlainMachine }
 import /plain/shot { World }
 
@@ -15,18 +16,10 @@ fn main() {
     compare("flight {seed} with trails", marked.world, marked.legs)
   }
 
-  var world = valley_world(4096)
+  var world = valley_world()
   legs = List.filled_by(4, i => valley_leg(world, i))
-  large = Specs {
-    width: 1920,
-    height: 1080,
-    view_distance: 2000,
-    cycle_budget: 20_000_000,
-    tile_slots: 2048,
-    load_rate: 32 * 1024,
-  }
 
-  for specs in [Specs {}, Specs { cycle_budget: 150_000 }, large] {
+  for specs in [Specs {}, Specs { cycle_budget: 150_000 }, large_console] {
     (world.specs, world.trails) = (specs, [])
     compare("the valley in {specs.cycle_budget} cycles", world, legs)
     world.trails = [valley.trail(world.rows)]
@@ -51,7 +44,7 @@ fn compare(name: Str, world: World, legs: [Leg]) {
 }
 
 // The benchmark's map and signposts.
-fn valley_world(side: Size) -> World {
+fn valley_world() -> World {
   land = valley.survey(side)
   World {
     columns: side,
@@ -59,11 +52,7 @@ fn valley_world(side: Size) -> World {
     heights: List.filled_by(side * side, i => land.height(i % side, i / side)),
     colors: List<Color>.filled_by(side * side, i => land.color(i % side, i / side)),
     cell_size: land.cell_size,
-    signs: List.filled_by(2000, i => {
-      y = (F64(i) + 0.5) * F64(side) / 2000.0
-      x = valley.trail_x(side, y) + F64(i * 37 % 61 - 30)
-      Signpost { x, y, height: u16(20 + i % 4 * 10), sprite: Sprite.signboard("Post {i}") }
-    }),
+    signs: signposts(),
     specs: Specs {},
   }
 }

@@ -1,36 +1,23 @@
 // Times the package on this computer, over the demo's valley. With the argument `check`, it also
 // hashes every picture, to show whether a change to the code has changed any. That slows it down.
 
-import hillfly { Camera, Frame, Landscape, Machine, Signpost, Specs, Sprite, glide }
-import ./valley
+import hillfly { Camera, Frame, Landscape, Machine, Specs, glide }
+import ./workload { large_console, side, signposts }
+import /demo/valley
 
-const side = 4096
 const legs = 60
 
 fn main() {
   hashes_pictures = Env.args().any(word => word == "check")
   land = valley.survey(side)
-  signs = List.filled_by(2000, i => {
-    y = (F64(i) + 0.5) * F64(side) / 2000.0
-    x = valley.trail_x(side, y) + F64(i * 37 % 61 - 30)
-    Signpost { x, y, height: u16(20 + i % 4 * 10), sprite: Sprite.signboard("Post {i}") }
-  })
-
+  signs = signposts()
   trails = [valley.trail(side)]
   waypoints = List.filled_by(legs + 1, i => waypoint(land, F64(i)))
-  large = Specs {
-    width: 1920,
-    height: 1080,
-    view_distance: 2000,
-    cycle_budget: 20_000_000,
-    tile_slots: 2048,
-    load_rate: 32 * 1024,
-  }
 
   for (name, specs, frames, trail_count) in [
     ("the default console", Specs {}, 6000, 0),
     ("150,000 cycles", Specs { cycle_budget: 150_000 }, 3000, 0),
-    ("1920 by 1080", large, 300, 0),
+    ("1920 by 1080", large_console, 300, 0),
     ("8 by 8", Specs { width: 8, height: 8, view_distance: 20, tile_slots: 4 }, 6000, 0),
     ("3 by 4096", Specs { width: 3, height: 4096, view_distance: 32_767 }, 300, 0),
     ("the default console with a trail", Specs {}, 6000, 1),
