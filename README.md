@@ -152,11 +152,11 @@ It isn't proved that a call never panics. Some indexes and sums are checked at r
 
 ## What's only tested
 - Turning cameras and places on the map into fixed point, and which cameras, maps, signposts, trails and settings for `follow` are refused.
-- Which signposts and marks are in view, each one's distance and rectangle, and the order of ties. tests/sight.tests checks them against lines of sight.
+- Which signposts and marks are in view, each one's distance and rectangle, and the order of ties. test/sight.tests checks them against lines of sight.
 - Where marks are laid, and that each has its own trail's color and thickness.
 - That signposts reserve the same cycles in a frame with trails as without. It's proved of the function that shares out the cycles, but not of how `draw` uses its answer.
 - The number of cameras that `follow` gives, their positions, headings and pitch, and that a console accepts them all.
-- That `follow` keeps to the climb, and uses the lowest altitudes. Also that a camera that stands back is never lower, and still clears its place on the trail. tests/following_model.tests checks these on random trails.
+- That `follow` keeps to the climb, and uses the lowest altitudes. Also that a camera that stands back is never lower, and still clears its place on the trail. test/following_model.tests checks these on random trails.
 - Which tiles the loader chooses, that it keeps busy, and that `tiles_loaded` isn't too high.
 - The sky's colors, making sprites, `glide`, PPM files, and that `fly` is `draw` for each camera.
 
@@ -164,7 +164,7 @@ plain/ has a slow, plain version of the whole console, which chooses its own det
 
 | Where | Flights |
 |-|-|
-| tests/model.tests, loader_model.tests and limits.tests | Small random ones with and without trails, and the largest signposts |
+| test/model.tests, loader_model.tests and limits.tests | Small random ones with and without trails, and the largest signposts |
 | test/large_flights.sh | 50 random ones, with screens of up to 4096 pixels and maps of up to 26,811 cells on a side, and the benchmark's valley at up to 1920 by 1080, each with and without trails. They run through the built code on all cores, with and without AVX-512. |
 | slow/large_flights.sh | 1,950 more, which the gate doesn't run |
 

@@ -3,7 +3,7 @@ import ./signposts { Post, Posts, Signpost }
 import ./sprite { Sprite }
 import ./trail { Point }
 import ./view { Camera, cell }
-import /tests/scenes { flat_field, red_trail }
+import /test/scenes { flat_field, red_trail }
 
 fn along_north_edge(xs: [F64]) -> Trail { red_trail(xs.map(x => (x, 0.0))) }
 

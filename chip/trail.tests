@@ -1,4 +1,4 @@
-import /tests/scenes { flat_field, red_trail }
+import /test/scenes { flat_field, red_trail }
 
 fn stations_of(points: [(F64, F64)], spacing: F64) -> List<F64> {
   trail = red_trail(points)

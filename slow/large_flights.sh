@@ -3,5 +3,5 @@
 set -eu
 folder=$(mktemp -d)
 trap 'rm -rf "$folder"' EXIT
-stet build demo/compare.stet -o "$folder/compare"
+stet build checks/compare.stet -o "$folder/compare"
 "$folder/compare" 50 2000

@@ -4,6 +4,6 @@ set -eu
 folder=$(mktemp -d)
 trap 'rm -rf "$folder"' EXIT
 for option in "" --no-avx512; do
-  stet build demo/compare.stet $option -o "$folder/compare"
+  stet build checks/compare.stet $option -o "$folder/compare"
   "$folder/compare" 0 50
 done

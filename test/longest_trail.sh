@@ -3,5 +3,5 @@
 set -eu
 folder=$(mktemp -d)
 trap 'rm -rf "$folder"' EXIT
-stet build demo/longest_trail.stet -o "$folder/longest"
+stet build checks/longest_trail.stet -o "$folder/longest"
 "$folder/longest"

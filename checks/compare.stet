@@ -2,8 +2,8 @@
 
 import hillfly { Camera, Color, Landscape, Machine, Specs }
 import ./odd_flight { Flight, Leg }
-import ./valley
 import /bench/workload { large_console, side, signposts }
+import /demo/valley
 import /plain/machine { PlainMachine }
 import /plain/shot { World }
 

@@ -1,4 +1,4 @@
-// Makes up flights whose maps and screens are larger and odder than tests/model.tests has time for.
+// Makes up flights whose maps and screens are larger and odder than test/model.tests has time for.
 
 import hillfly { Camera, Color, Point, Signpost, Specs, Sprite, Trail }
 import random
