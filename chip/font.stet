@@ -5,18 +5,75 @@ import unicode
 pub const width = 3
 pub const height = 5
 
-const characters = "abcdefghijklmnopqrstuvwxyz0123456789 -.'<>,/()"
-
-// There's a shape for each character. Its digits are its rows from the top down, in which 4, 2 and
-// 1 stand for the pixels from left to right.
-const shapes = [
-  25755, 65656, 34443, 65556, 74647, 74644, 34553, 55755, 72227, 11152, 55655, 44447, 57755,
-  65555, 25552, 65644, 25573, 65655, 34216, 72222, 55557, 55552, 55775, 55255, 55222, 71247,
-  75557, 26227, 61247, 61216, 55711, 74616, 34757, 71222, 75757, 75716,
-  0, 700, 2, 22000, 12421, 42124, 24, 11244, 24442, 21112,
+// Each character's rows from the top down, with # for ink.
+const drawings: List<(Char, Text)> = [
+  ('A', ".#. #.# ### #.# #.#"),
+  ('B', "##. #.# ##. #.# ##."),
+  ('C', ".## #.. #.. #.. .##"),
+  ('D', "##. #.# #.# #.# ##."),
+  ('E', "### #.. ##. #.. ###"),
+  ('F', "### #.. ##. #.. #.."),
+  ('G', ".## #.. #.# #.# .##"),
+  ('H', "#.# #.# ### #.# #.#"),
+  ('I', "### .#. .#. .#. ###"),
+  ('J', "..# ..# ..# #.# .#."),
+  ('K', "#.# #.# ##. #.# #.#"),
+  ('L', "#.. #.. #.. #.. ###"),
+  ('M', "#.# ### ### #.# #.#"),
+  ('N', "##. #.# #.# #.# #.#"),
+  ('O', ".#. #.# #.# #.# .#."),
+  ('P', "##. #.# ##. #.. #.."),
+  ('Q', ".#. #.# #.# ### .##"),
+  ('R', "##. #.# ##. #.# #.#"),
+  ('S', ".## #.. .#. ..# ##."),
+  ('T', "### .#. .#. .#. .#."),
+  ('U', "#.# #.# #.# #.# ###"),
+  ('V', "#.# #.# #.# #.# .#."),
+  ('W', "#.# #.# ### ### #.#"),
+  ('X', "#.# #.# .#. #.# #.#"),
+  ('Y', "#.# #.# .#. .#. .#."),
+  ('Z', "### ..# .#. #.. ###"),
+  ('0', "### #.# #.# #.# ###"),
+  ('1', ".#. ##. .#. .#. ###"),
+  ('2', "##. ..# .#. #.. ###"),
+  ('3', "##. ..# .#. ..# ##."),
+  ('4', "#.# #.# ### ..# ..#"),
+  ('5', "### #.. ##. ..# ##."),
+  ('6', ".## #.. ### #.# ###"),
+  ('7', "### ..# .#. .#. .#."),
+  ('8', "### #.# ### #.# ###"),
+  ('9', "### #.# ### ..# ##."),
+  (' ', "... ... ... ... ..."),
+  ('-', "... ... ### ... ..."),
+  ('.', "... ... ... ... .#."),
+  ('\'', ".#. .#. ... ... ..."),
+  ('<', "..# .#. #.. .#. ..#"),
+  ('>', "#.. .#. ..# .#. #.."),
+  (',', "... ... ... .#. #.."),
+  ('/', "..# ..# .#. #.. #.."),
+  ('(', ".#. #.. #.. #.. .#."),
+  (')', ".#. ..# ..# ..# .#."),
 ]
 
+// Each row has a bit for each pixel, and the highest is on the left.
 pub type Glyph { rows: [u8; height] }
+
+// The drawings by ASCII code, where a small letter has its capital's.
+const glyphs: List<Glyph?> = glyphs_by_code()
+
+fn glyphs_by_code() -> List<Glyph?> {
+  var all = List<Glyph?>.filled(128, none)
+  for (character, drawing) in drawings {
+    var rows = [u8(0); height]
+    for y, row in drawing.split(' ').list() {
+      for pixel in row.bytes { rows[y] = rows[y] * 2 + u8(Int(pixel == '#')) }
+    }
+
+    for code in [Int(character), Int(character.lower_ascii())] { all[code] = Glyph { rows } }
+  }
+
+  all
+}
 
 // Returns the plain letters that stand in for a character, or else the character itself.
 pub fn spelling(character: Char) -> Text {
@@ -40,12 +97,7 @@ pub fn spelling(character: Char) -> Text {
   }
 }
 
-pub fn glyph(character: Char) -> Glyph? {
-  byte = try u8.of(Int(character))
-  var shape = shapes[try characters.bytes.find(byte.lower_ascii())], rows = [u8(0); height]
-  for y in reverse 0..height { (rows[y], shape) = (u8(shape % 10), shape / 10) }
-  Glyph { rows }
-}
+pub fn glyph(character: Char) -> Glyph? { try glyphs.get(Int(character)) }
 
 // Any pixel outside the glyph is blank.
 pub fn Glyph.has_ink(self, x: Int, y: Int) -> Bool {
