@@ -76,8 +76,6 @@ internal fn Landscape.height_row(self, y: Size) -> [u16] {
   claim result.size == @columns
   claim every x: Size { result[min(x, @columns - 1)] == @cell_height(x, y) }
 
-  claim every x in 0..@columns { result[x] == @cell_height(x, y) }
-
   @heights.chunk(min(y, @rows - 1), @columns)
 }
 
