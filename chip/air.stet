@@ -6,10 +6,18 @@ import ./view { Depth, ScreenSide, View }
 // `sky` has a color for each row above the horizon, up to where it stops changing.
 pub type Air { pub readonly haze: Color, pub readonly reach: Depth, sky: List<Color> }
 
+// The sky is clear of haze from a third of the screen's width above the horizon, or about 34
+// degrees. It goes by the width because that spans the same angle on every screen.
+const fades_per_width = 3
+
 // The sky fades into the haze toward the horizon, and below that there's only haze.
 pub fn Air.new(width: ScreenSide, sky: Color, haze: Color, reach: Depth) -> Air {
-  colors =
-    List<Color>.filled_by(width / 3 + 2, rows => blend(haze, sky, min(rows * 768 / width, 256)))
+  // The rows count from 0, and one more makes up for rounding down, so the last is all sky.
+  colors = List<Color>.filled_by(width / fades_per_width + 2, rows => {
+    share_in_256ths = rows * fades_per_width * 256 / width
+    blend(haze, sky, min(share_in_256ths, 256))
+  })
+
   Air { haze, reach, sky: colors }
 }
 

@@ -53,7 +53,8 @@ pub proof fn looks_no_higher(view: View, height: Int, peak: Int, scale: Int, nea
 // Under this scale, a projection fits a vector's multiplication of 32-bit numbers.
 pub const narrow_scales = 1 << 27
 
-// A view's projection, for heights in 256ths less the bias.
+// A view's projection, for heights in 256ths less the bias. `offset` is in rows, with 32 bits of
+// fraction. It's the horizon's level, plus half a row so that `level` rounds to the nearest.
 pub type Projection {
   pub readonly altitude: i32,
   offset: Int,
@@ -82,8 +83,10 @@ pub inline fn Projection.level(self, height: i32, scale: i32) -> i32 {
     max(result, 0) == @view.level(unbiased, scale)
   }
 
+  // A scale has 28 bits of fraction, and 4 more make 32. The whole rows are then the high half of
+  // a product of two 32-bit numbers, which a vector can pick out. `narrow_scales` leaves room for
+  // those 4 bits.
   rise = height -% @altitude
-
   min(i32.wrap((Int(rise) * Int(scale <<% 4) +% @offset) >> 32), @height)
 }
 

@@ -371,6 +371,9 @@ pub inline fn pages_in(window: Lanes, xs: Lanes, ys: Lanes) -> Lanes {
     }
   }
 
+  // This is `row * 4 + column`. Shifting y by 2 less leaves its row in the bits of 0xc, and the
+  // column comes from the others. Masks that are opposites make that a single instruction with
+  // AVX-512. The last mask shows that the index is inside the window, so it needs no guard.
   var pages = xs
   for k in 0..lanes {
     pages[k] =
