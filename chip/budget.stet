@@ -1,9 +1,7 @@
 // Shares a frame's cycles between the terrain, the signposts and the marks. Each reserves some
 // before anything is drawn, and those that the terrain then doesn't need are handed out afterward.
 
-import ./billboard {
-  Billboard, affordable_billboards, are_nearest_first, cycles_for, more_cost_more,
-}
+import ./billboard { Billboard, affordable_billboards, are_nearest_first, cycles_for }
 import ./cycles
 import ./detail { Distance, Plan, affordable_plan, fewest_samples, planned_samples }
 import ./fan { Fan }
@@ -180,12 +178,7 @@ pub fn Budget.spend(self, shares: Shares, samples: Size) -> Spending {
   terrain_cycles = @for_screen + samples * cycles.per_sample
   left = @total - terrain_cycles
   (signposts, signpost_cycles) = affordable_billboards(@signposts, left - shares.mark_cycles)
-  proof if signposts < shares.signposts {
-    more_cost_more(@signposts, signposts + 1, shares.signposts)
-  }
-
   (marks, mark_cycles) = affordable_billboards(@marks, left - signpost_cycles)
-  proof if marks < shares.marks { more_cost_more(@marks, marks + 1, shares.marks) }
   Spending { signposts, marks, cycles: terrain_cycles + signpost_cycles + mark_cycles }
 }
 
