@@ -13,7 +13,7 @@
 10. Following keeps to the climb for each cell along the trail. Standing back may raise a camera, but never lowers or turns one, or changes how many there are.
 
 ## Other rules
-- The spare cycles are those above the least budget that the screen allows. Signposts reserve theirs first, as if there were no trails, and marks then reserve from what remains. One that would be within the full-detail distance may reserve all that's there, so the terrain can get blurry as a large one is passed. Once one doesn't fit, every farther one of its kind is dropped too, even a cheaper one.
+- Signposts reserve spare cycles first, as if there were no trails, and marks then reserve from what remains. One that would be within the full-detail distance may reserve all that's there, so the terrain can get blurry as a large one is passed. Once one doesn't fit, every farther one of its kind is dropped too, even a cheaper one.
 - Detail is chosen before a frame is drawn, as if no column would fill up early, so a frame can give up detail and still finish under its budget. The leftover cycles that nothing reserved go to the other signposts, and then to the other marks. So a trail can cost a signpost its leftover cycles, and a mark may be drawn beyond a signpost that's dropped.
 - Choosing the detail, placing the signposts and marks, and running the loader cost the chip no cycles.
 - A signpost stands on the ground as it's drawn, so when its tile arrives, it moves as far as the ground does. One that's less than half a cell ahead isn't in view. A mark stands, comes into view, and is hazed and hidden as a signpost with its rectangle would be.
@@ -23,8 +23,6 @@
 - When trails total too much, the refusal names the one that takes them over.
 - Clearance is measured from the ground as the chip reads it, in 256ths of a height and of the way between points. To the east and south, the map's nearest point is the last position that the chip can read, a 65,536th of a cell inside the edge.
 - Drawing rounds any camera's altitude to a 256th.
-- If `back` would put any camera at a position that a console refuses, the whole path is refused.
-- A signpost that's off the map is refused.
 - Only Unicode's canonical decompositions make a label's letter plain, so Ĳ, Ŀ, ŉ and ſ are refused.
 - A camera may be off the map, which then looks like a block in the haze. Its sides go down to height 0, or to the camera if that's lower.
 - A camera may be under the ground. It sees nothing that's behind the ground half a cell ahead, so one that's only just under still sees the sky.
